@@ -1,0 +1,36 @@
+# Notes
+
+## Open questions
+The brief doesn't settle these. Each says what the app does for now.
+
+- **May the instructor record courses for a crew?** Only if she puts herself on that crew, so that the sheet always shows who laid what.
+- **Can a trainee take back a course that they recorded by mistake?** No, since only the instructor may lower a wall. The page asks before it records one. Her only remedy is a strip, which lowers every part that stands above that course.
+- **Should a face be stopped from running ahead?** No. The sheet records what was really built, warns the trainee, and doesn't score it.
+- **Is the board public?** No. It has people's names and the instructor's criticism, so it's only for those on the course.
+
+## Rules that must always hold
+
+Who may see and do what:
+
+| Who | May see | May do |
+|-|-|-|
+| A visitor | Nothing | Create an account, and sign in |
+| Someone who isn't on a crew | Their own name | Wait to be put on a crew |
+| A trainee on a crew | The board, and every crew's sheet | Record courses on their own crew's wall |
+| An instructor | All of that, and people's email addresses | Strip any wall, set up and file crews, place people on them, manage accounts, and load the sample crews |
+
+1. A crew's score is the lowest of its near face, its hearting and its far face.
+2. Nobody can add to another crew's wall.
+3. Two people who report the same course count once, even if one report arrives after that course has been stripped.
+4. A part rises one course at a time, and never above the wall's planned height.
+5. Only an instructor can lower a wall, and she has to give a reason.
+6. A strip lowers whatever stood above the chosen course to that course, and leaves everything else alone.
+7. Every change to a wall is a line on its sheet, with who made it and when. No line is ever changed or removed.
+8. Only an instructor decides which crews there are, and who is on them.
+9. Nobody outside the course can see a crew, a wall or another person's name.
+
+## Other rules
+- "Stripped to course 3" leaves course 3 standing. Course 0 is the ground.
+- Crews with the same score share a place, shown as "=2", and are listed by name. The next place is skipped.
+- A person is on one crew at a time. If they move, what they recorded stays on the old crew's sheet.
+- A wall is planned at 1 to 30 courses. The plan can be changed, but not to less than what's standing.
