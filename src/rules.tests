@@ -11,7 +11,7 @@ fn site() -> State {
 
 // Returns the name of the rule that this edit breaks, or "" if it's allowed. Ida is an instructor.
 fn broken_rule(user_id: Str, make_edit: fn(edit State)) -> Text {
-  role: Role = if user_id == "ida" { :staff } else { :member }
+  role: Role = if user_id == "ida" { :instructor } else { :trainee }
   before = site()
   var after = copy before, tx = saved_state.fake_tx(user_id, Moment.epoch(), role.rank())
   make_edit(edit after)

@@ -19,7 +19,7 @@ pub view Layout(children: view()) {
 // Goes around the screens that need an account.
 pub view Shell(children: view()) in Layout {
   live name = await Server.account.my_name()
-  live is_staff = await Server.account.is_staff()
+  live is_instructor = await Server.account.is_instructor()
 
   // Keeps the screen up to date with what the others on the site do.
   task live { await Server.follow_changes() }
@@ -29,7 +29,7 @@ pub view Shell(children: view()) in Layout {
       <a class="brand" href="/"><Icon name={icons.brick_wall}/>"Walling Scores"</a>
       <nav>
         <NavLink to="/"><Icon name={icons.clipboard_list}/>"Board"</NavLink>
-        if @is_staff {
+        if @is_instructor {
           <NavLink to="/people"><Icon name={icons.users}/>"People"</NavLink>
         }
       </nav>
