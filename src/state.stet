@@ -6,6 +6,7 @@ import server/backend { User }
 import server/members
 import server/saved_state
 import server/store
+import ../share/wall { Wall, max_courses }
 import ./roles { Role }
 
 // A form shows the message that follows each `where`.
@@ -18,12 +19,12 @@ pub type CrewName = Text
 pub type Stretch = Text
   where not it.is_blank() and it.char_count() <= 80, "Say where it is, in up to 80 characters."
 
-pub type Planned = Int where 1 <= it <= 30, "Plan from 1 to 30 courses."
+pub type Planned = Int where 1 <= it <= max_courses, "Plan from 1 to 30 courses."
 
 // What an instructor sets out for a crew to build.
 pub data Job { name: CrewName, stretch: Stretch, planned: Planned }
 
-pub data Crew { job: Job }
+pub data Crew { job: Job, wall: Wall = Wall {} } where wall.top() <= job.planned
 
 // The tables without `pub` are private, so other modules can only read them through access.stet.
 pub type State {

@@ -1,0 +1,81 @@
+// A stretch of wall, and how it's scored. The server and the page both use this.
+
+// The parts are in the order that they stand across the wall.
+pub table Part | label: Str  | noun: Str {
+  near         | "Near face" | "near face"
+  hearting     | "Hearting"  | "hearting"
+  far          | "Far face"  | "far face"
+}
+
+pub const max_courses = 30
+
+// How many courses stand, which is also the number of the top one. The ground is 0.
+pub type Height = Int where 0 <= it <= max_courses, "Choose a course from 0 to 30."
+
+pub data Wall { near: Height = 0, hearting: Height = 0, far: Height = 0 }
+
+pub fn Wall.height(self, part: Part) -> Height {
+  match part {
+    :near => @near
+    :hearting => @hearting
+    :far => @far
+  }
+}
+
+pub fn Wall.score(self) -> Height {
+  // A course counts if both faces and the hearting are up to it, and not otherwise.
+  claim every course: Int {
+    (course <= result) == (course <= @near and course <= @hearting and course <= @far)
+  }
+
+  min(@near, min(@hearting, @far))
+}
+
+pub fn Wall.top(self) -> Height {
+  claim every course: Int {
+    (course <= result) == (course <= @near or course <= @hearting or course <= @far)
+  }
+
+  max(@near, max(@hearting, @far))
+}
+
+pub fn Wall.is_level(self) -> Bool { @score() == @top() }
+
+// Whether this part is keeping a course that's been started from counting.
+pub fn Wall.is_held_back_by(self, part: Part) -> Bool {
+  claim result
+    == (every other: Part { @height(part) <= @height(other) }
+      and any other: Part { @height(part) < @height(other) })
+
+  @height(part) == @score() and not @is_level()
+}
+
+pub fn Wall.raised_to(self, part: Part, course: Height) -> Wall {
+  claim result.height(part) == max(course, @height(part))
+  claim every other: Part { other == part or result.height(other) == @height(other) }
+
+  match part {
+    :near => Wall { ..self, near: max(@near, course) }
+    :hearting => Wall { ..self, hearting: max(@hearting, course) }
+    :far => Wall { ..self, far: max(@far, course) }
+  }
+}
+
+// The course itself is left standing.
+pub fn Wall.stripped_to(self, course: Height) -> Wall {
+  claim every part: Part {
+    result.height(part) == if @height(part) > course { course } else { @height(part) }
+  }
+
+  // A crew never gains by a strip, and never loses a course that it wasn't told to take down.
+  claim min(course, @score()) <= result.score() <= @score()
+
+  Wall { near: min(@near, course), hearting: min(@hearting, course), far: min(@far, course) }
+}
+
+// Racing upward earns nothing, however high that part goes.
+pub proof fn racing_earns_nothing(wall: Wall, part: Part, course: Height) {
+  claim if any other: Part { other != part and wall.height(other) <= wall.height(part) } {
+    wall.raised_to(part, course).score() == wall.score()
+  }
+}
