@@ -3,3 +3,9 @@
 part of state
 
 pub fn State.all_crews(self, _user: User) -> List<(Text, Crew)> { @crews.all().to_list() }
+
+pub fn State.crew(self, _user: User, id: Str) -> Crew { @find_crew(id) }
+
+fn State.find_crew(self, id: Str) -> Crew {
+  @crews.get(id) else fail calls.not_found("There's no such crew.")
+}

@@ -42,7 +42,7 @@ fn set_up_users(name: Str) -> Customer {
   Customer {
     people: [user],
     staff: [copy ida],  // They may see every user's data.
-    staff_only: ["/_calls/people/*"],
+    staff_only: ["/_calls/crews/*", "/_calls/people/*"],
     refused: [(signed_out, "/_calls/account/my_name")],
     leavers: [(leaver, ida.new_call(Server.people.set_disabled(leaver_id, true)))],
   }

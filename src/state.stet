@@ -1,8 +1,10 @@
 // What the server saves. rules.stet has the rules that every change has to follow, and access.stet
 // says who may see what.
-part access, rules
+part access, crew_changes, rules
 
-import server/backend { User }
+import calls
+import unicode
+import server/backend { Staff, User }
 import server/members
 import server/saved_state
 import server/store

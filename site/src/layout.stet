@@ -30,6 +30,7 @@ pub view Shell(children: view()) in Layout {
       <nav>
         <NavLink to="/"><Icon name={icons.clipboard_list}/>"Board"</NavLink>
         if @is_instructor {
+          <NavLink to="/crews"><Icon name={icons.ruler}/>"Crews"</NavLink>
           <NavLink to="/people"><Icon name={icons.users}/>"People"</NavLink>
         }
       </nav>

@@ -1,0 +1,28 @@
+// How an instructor changes the crews.
+part of state
+
+pub fn State.add_crew(edit self, _instructor: Staff, id: Str, job: Job) {
+  @check_name_is_free(id, job.name)
+  @crews.insert(id, Crew { job })
+}
+
+pub fn State.set_job(edit self, _instructor: Staff, id: Str, job: Job) {
+  crew = @find_crew(id)
+  @check_name_is_free(id, job.name)
+  top = crew.wall.top()
+  if job.planned < top {
+    fail calls.invalid("This wall is already up to course {top}. Plan at least that, or strip it.")
+  }
+
+  @crews.put(id, Crew { ..crew, job })
+}
+
+fn State.check_name_is_free(self, own_id: Str, name: Str) {
+  wanted = unicode.name_key(name)
+  for row in @crews.all() {
+    other = row.value()
+    if row.key() != own_id and unicode.name_key(other.job.name) == wanted {
+      fail calls.invalid("There's already a crew called {other.job.name} on the board.")
+    }
+  }
+}

@@ -1,0 +1,64 @@
+import test_tabs { css }
+import server/scenarios { TestClient }
+import ./account { joined, signed_in }
+import ./main { play }
+import ./state { CrewName, Planned }
+
+pub fn job_for(name: CrewName, planned: Planned = 8) -> Job {
+  Job { name, stretch: "By the beck", planned }
+}
+
+// Returns the new crew's id.
+pub fn set_out(instructor: TestClient, name: CrewName, planned: Planned = 8) -> Text {
+  instructor.send(Server.crews.add(job_for(name, planned)))
+}
+
+test "an instructor sets out a crew, and edits it" with scenarios, test_tabs {
+  play(() => {
+    tab = signed_in("ida").open_tab("/")
+    tab.click("Crews")
+    tab.type("Crew's name", "Gate")
+    tab.type("Their stretch", "Gate to the ash")
+    tab.type("Courses to build", "31")
+    tab.click("Add crew")
+    expect tab.is_visible("Plan from 1 to 30 courses.")
+    tab.type("Courses to build", "12")
+    tab.click("Add crew")
+    expect tab.is_visible("Gate to the ash · 12 courses") and tab.value("Crew's name") == ""
+
+    tab.click("Edit Gate")
+    tab.type("Courses planned", "1")
+    tab.click("Save")
+    expect tab.is_visible("Gate to the ash · 1 course") and tab.count(css("dialog")) == 0
+  })
+}
+
+test "two crews on the board can't have the same name" with scenarios {
+  play(() => {
+    ida = signed_in("ida")
+    (_, beck) = (set_out(ida, "Gate"), set_out(ida, "Beck"))
+    taken = "There's already a crew called Gate on the board."
+    expect set_out(ida, " gATE") fails e and e.message == taken
+    renaming = Server.crews.update(beck, Edit.of(job_for("Beck"), job_for("Gate")))
+    expect ida.send(renaming) fails e and e.message == taken
+  })
+}
+
+test "an edit from an old screen doesn't undo a newer one" with scenarios {
+  play(() => {
+    ida = signed_in("ida")
+    id = set_out(ida, "Gate")
+    _ = ida.send(Server.crews.update(id, Edit.of(job_for("Gate"), job_for("Gate", 12))))
+    expect ida.send(Server.crews.update(id, Edit.of(job_for("Gate"), job_for("Stile")))) fails _
+    expect ida.send(Server.crews.list())[0].job == job_for("Gate", 12)
+  })
+}
+
+test "a trainee can't set out or edit a crew" with scenarios {
+  play(() => {
+    (ann, id) = (joined("ann"), set_out(signed_in("ida"), "Gate"))
+    expect set_out(ann, "Ann's") fails e and e.kind is :forbidden
+    editing = Server.crews.update(id, Edit.of(job_for("Gate"), job_for("Gate", 1)))
+    expect ann.send(editing) fails e and e.kind is :forbidden
+  })
+}
