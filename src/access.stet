@@ -2,9 +2,30 @@
 // themselves.
 part of state
 
-pub fn State.all_crews(self, _user: User) -> List<(Text, Crew)> { @crews.all().to_list() }
+// Someone who is on the course, and so may see every crew. Only this module can make one, so a
+// query can't skip the check.
+pub check Viewer { pub readonly is_instructor: Bool, pub readonly crew_id: Text? }
 
-pub fn State.crew(self, _user: User, id: Str) -> Crew { @find_crew(id) }
+// Returns none for someone who has an account, but hasn't been put on a crew.
+pub fn State.admit(self, user: User) -> Viewer? {
+  claim (result is none) == (user.role < Role.instructor.rank() and not @places.has(user.id))
+
+  (is_instructor, crew_id) = (roles.is_instructor(user.role), @places.get(user.id))
+  if is_instructor or crew_id is not none { Viewer { is_instructor, crew_id } } else { none }
+}
+
+pub fn State.viewer(self, user: User) -> Viewer {
+  @admit(user) else fail calls.forbidden("Ask your instructor to put you on a crew first.")
+}
+
+pub fn State.staff_viewer(self, staff: Staff) -> Viewer { @viewer(User.of_staff(staff)) }
+
+pub fn State.all_crews(self, _viewer: Viewer) -> List<(Text, Crew)> { @crews.all().to_list() }
+
+pub fn State.crew(self, _viewer: Viewer, id: Str) -> Crew { @find_crew(id) }
+
+// The id of the crew that this person is on.
+pub fn State.place_of(self, _viewer: Viewer, person_id: Str) -> Text? { @places.get(person_id) }
 
 fn State.find_crew(self, id: Str) -> Crew {
   @crews.get(id) else fail calls.not_found("There's no such crew.")

@@ -2,8 +2,10 @@ import server/access_test { Customer }
 import server/scenarios { anonymous }
 import server/two_worlds
 import ./account { joined, signed_in }
+import ./crews { set_out }
 import ./main { play }
 import ./people { invited }
+import ./state { CrewName }
 
 // This fails if a user can see or change what's another's, or use what's only for instructors. It
 // finds each export by itself, and the list has what the app is meant
@@ -13,7 +15,6 @@ test "each route keeps users apart" with scenarios {
   access_test.run(play, set_up_users, [
     :shared("/_calls/account/join"),
     :shared("/_calls/reset/*"),
-    :shared("/_calls/board/standings"),
   ])
 }
 
@@ -39,6 +40,7 @@ fn set_up_users(name: Str) -> Customer {
   (user, signed_out, ida) = (joined(name), joined("old-{name}"), signed_in("ida"))
   expect signed_out.post("/_calls/sign_out", "").status() == 204
   (leaver, leaver_id) = invited("left-{name}", :instructor)
+  _ = set_out(ida, CrewName.of("Crew {name}") else panic("that's short enough"))
   Customer {
     people: [user],
     staff: [copy ida],  // They may see every user's data.

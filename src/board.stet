@@ -4,6 +4,8 @@ import ./state { Job, State }
 
 pub data Standing { key id: Text, job: Job }
 
-export query standings(user: User, db: State) -> List<Standing> {
-  db.all_crews(user).map(((id, crew)) => Standing { id, job: crew.job })
+// Returns none to someone who is waiting to be put on a crew.
+export query standings(user: User, db: State) -> List<Standing>? {
+  viewer = try db.admit(user)
+  db.all_crews(viewer).map(((id, crew)) => Standing { id, job: crew.job })
 }

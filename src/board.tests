@@ -8,8 +8,8 @@ test "a visitor is asked to sign in, and a sign-out clears every tab" with scena
     expect anonymous().send(Server.board.standings()) fails e and e.kind is :signed_out
     tab = open_tab("/")
     join_by_form(tab, "ann")
-    expect tab.is_visible("No crews have been set out yet.")
+    expect tab.is_visible("You're not on a crew yet")
     open_tab("/").click("Sign out")
-    expect tab.is_visible("Sign in") and not tab.is_visible("No crews have been set out yet.")
+    expect tab.is_visible("Sign in") and not tab.is_visible("You're not on a crew yet")
   })
 }

@@ -17,6 +17,15 @@ pub fn State.set_job(edit self, _instructor: Staff, id: Str, job: Job) {
   @crews.put(id, Crew { ..crew, job })
 }
 
+pub fn State.put_on_crew(edit self, _instructor: Staff, person_id: Str, crew_id: Str) {
+  _ = @find_crew(crew_id)
+  @places.put(person_id, crew_id)
+}
+
+pub fn State.take_off_crew(edit self, _instructor: Staff, person_id: Str) {
+  @places.remove(person_id)
+}
+
 fn State.check_name_is_free(self, own_id: Str, name: Str) {
   wanted = unicode.name_key(name)
   for row in @crews.all() {

@@ -1,13 +1,13 @@
 // What an instructor does to set out the site.
 import calls { Edit }
-import server/backend { Staff, Tx, User }
+import server/backend { Staff, Tx }
 import ./state { Job, State }
 
 pub data ListedCrew { key id: Text, job: Job }
 
 // In the order that they were set out.
 export query list(staff: Staff, db: State) -> List<ListedCrew> {
-  db.all_crews(User.of_staff(staff)).map(((id, crew)) => ListedCrew { id, job: crew.job })
+  db.all_crews(db.staff_viewer(staff)).map(((id, crew)) => ListedCrew { id, job: crew.job })
 }
 
 export mutation add(staff: Staff, edit db: State, edit tx: Tx, job: Job) -> Text {
@@ -17,7 +17,7 @@ export mutation add(staff: Staff, edit db: State, edit tx: Tx, job: Job) -> Text
 }
 
 export mutation update(staff: Staff, edit db: State, id: Text, change: Edit<Job>) -> Job {
-  job = change.over(db.crew(User.of_staff(staff), id).job)
+  job = change.over(db.crew(db.staff_viewer(staff), id).job)
   db.set_job(staff, id, job)
   job
 }

@@ -3,6 +3,8 @@
 //
 // Nothing here sets a password or an address, since whoever can do that can sign in as anyone, and
 // read what's private to them. People choose their own passwords, by a link that's mailed to them.
+import calls
+import fields
 import server/backend { After, Staff, Tx }
 import server/members
 import server/password_reset
@@ -30,21 +32,38 @@ pub data Person {
   name: Text,
   email: Text,
   role: Role,
+  crew_id: Text?,
   is_invited: Bool,
   is_disabled: Bool,
   may_change: Bool,
 }
 
+pub Person is fields.Fields
+
 export query list(staff: Staff) -> List<Person> {
+  db = database.state()
+  viewer = db.staff_viewer(staff)
   database.members().list().items.map(member => Person {
     id: member.id,
-    name: account.name_of(database.state(), member.id),
+    name: account.name_of(db, member.id),
     email: member.name,
     role: roles.with_rank(member.role),
+    crew_id: db.place_of(viewer, member.id),
     is_invited: member.invited,
     is_disabled: member.disabled,
     may_change: member.id != staff.id,
   })
+}
+
+// Puts someone on a crew, or with none, takes them off theirs.
+export mutation place(staff: Staff, edit db: State, edit tx: Tx, id: Text, crew_id: Text?) {
+  member = tx.members.get(id) else fail calls.not_found("That person no longer has an account.")
+  new_crew = crew_id else return db.take_off_crew(staff, id)
+  if member.disabled {
+    fail calls.invalid("Enable their account before you put them on a crew.")
+  }
+
+  db.put_on_crew(staff, id, new_crew)
 }
 
 // Adds a member, and mails them a link. Until they've used it, inviting them again sends a new one.
@@ -69,22 +88,24 @@ Invitation is backend.Change {
 export mutation withdraw(staff: Staff, edit db: State, edit tx: Tx, id: Text) {
   members.withdraw_invitation(edit tx, id, members.as_staff(staff), database)
   db.names.remove(id)
+  db.take_off_crew(staff, id)
 }
 
 export mutation set_role(staff: Staff, edit _db: State, edit tx: Tx, id: Text, role: Role) {
   members.set_role(edit tx, id, role.rank(), members.as_staff(staff), database)
 }
 
-// For someone who has left. They're signed out and can't sign in, and their rows stay.
+// For someone who has left. They're signed out and taken off their crew. What they recorded stays.
 export mutation set_disabled(
   staff: Staff,
-  edit _db: State,
+  edit db: State,
   edit tx: Tx,
   id: Text,
   is_disabled: Bool,
 ) {
   if is_disabled {
     members.disable(edit tx, id, members.as_staff(staff), database)
+    db.take_off_crew(staff, id)
   } else {
     members.enable(edit tx, id, members.as_staff(staff), database)
   }

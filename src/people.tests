@@ -1,6 +1,8 @@
 import test_tabs { open_tab }
-import server/scenarios { TestClient, anonymous, checkpoint }
-import ./account { mailed_code, signed_in }
+import server/scenarios { TestClient, anonymous, becomes_true, checkpoint }
+import ./account { joined, mailed_code, signed_in }
+import ./board
+import ./crews { set_out }
 import ./main { play }
 import ./people
 import ./reset
@@ -14,7 +16,14 @@ pub fn invited(name: Str, role: Role = :trainee) -> (TestClient, Text) {
   (signed_in(name), id_of(ida, name))
 }
 
-fn id_of(staff: TestClient, name: Str) -> Text {
+// Returns a trainee who is on this crew.
+pub fn crew_member(name: Str, crew_id: Str) -> TestClient {
+  (trainee, id) = invited(name)
+  signed_in("ida").send(Server.people.place(id, crew_id))
+  trainee
+}
+
+pub fn id_of(staff: TestClient, name: Str) -> Text {
   everyone = staff.send(Server.people.list())
   copy (everyone.first_where(it => it.email == "{name}@example.com") else panic("not listed")).id
 }
@@ -31,9 +40,11 @@ test "an instructor invites another, demotes them, and disables them" with scena
 
     ann = signed_in("ann")
     expect ann.send(Server.people.list()).size == 2
-    office.click("Make ann@example.com trainee")
+    office.click("Change ann@example.com")
+    office.click("Make trainee")
     expect ann.send(Server.people.list()) fails e and e.kind is :forbidden
-    office.click("Disable ann@example.com")
+    office.click("Change ann@example.com")
+    office.click("Disable")
     expect ann.send(Server.people.list()) fails e and e.kind is :signed_out
   })
 }
@@ -44,5 +55,42 @@ test "an instructor can disable another, even the first, but not themselves" wit
     ann.send(Server.people.set_disabled(id_of(ann, "ida"), true))
     expect first.send(Server.people.list()) fails e and e.kind is :signed_out
     expect ann.send(Server.people.set_disabled(ann_id, true)) fails e and e.kind is :forbidden
+  })
+}
+
+test "the board appears when a trainee is put on a crew, and goes when they're taken off"
+    with scenarios, test_tabs {
+  play(() => {
+    (ida, phone) = (signed_in("ida"), joined("ann").open_tab("/"))
+    _ = set_out(ida, "Gate")
+    office = ida.open_tab("/people")
+    expect office.is_visible("1 trainee is waiting for a crew.") and not phone.is_visible("Gate")
+
+    office.type("ann's crew", "Gate")
+    expect becomes_true(5s, () => phone.is_visible("Gate"))
+    expect not office.is_visible("1 trainee is waiting for a crew.")
+
+    office.type("ann's crew", "No crew")
+    expect becomes_true(5s, () => phone.is_visible("You're not on a crew yet"))
+  })
+}
+
+test "a trainee can't choose their own crew" with scenarios {
+  play(() => {
+    ((ann, ann_id), gate) = (invited("ann"), set_out(signed_in("ida"), "Gate"))
+    expect ann.send(Server.people.place(ann_id, gate)) fails e and e.kind is :forbidden
+    expect ann.send(Server.board.standings()) is none
+  })
+}
+
+test "someone who is disabled leaves their crew, and can't be put on one" with scenarios {
+  play(() => {
+    ida = signed_in("ida")
+    gate = set_out(ida, "Gate")
+    _ = crew_member("ann", gate)
+    ann_id = id_of(ida, "ann")
+    ida.send(Server.people.set_disabled(ann_id, true))
+    expect ida.send(Server.people.place(ann_id, gate)) fails e and e.kind is :invalid
+    expect ida.send(Server.people.list()).all(person => person.crew_id is none)
   })
 }

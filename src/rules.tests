@@ -6,6 +6,7 @@ const gate_job = Job { name: "Gate", stretch: "By the gate", planned: 8 }
 fn site() -> State {
   var current = State {}
   current.crews.insert("gate", Crew { job: gate_job })
+  current.places.insert("ann", "gate")
   current
 }
 
@@ -29,4 +30,11 @@ test "only an instructor sets up a crew" {
   (id, crew) = (each("gate", "new"), Crew { job: Job { ..gate_job, planned: 9 } })
   expect broken_rule("ida", db => db.crews.put(id, crew)) == ""
   expect broken_rule("ann", db => db.crews.put(id, crew)) == "only an instructor sets up a crew"
+}
+
+test "only an instructor says who is on a crew" {
+  rule = "only an instructor says who is on a crew"
+  expect broken_rule("ida", db => db.places.put("cy", "gate")) == ""
+  expect broken_rule(each("ann", "cy"), db => db.places.put("cy", "gate")) == rule
+  expect broken_rule("ann", db => db.places.remove("ann")) == rule
 }

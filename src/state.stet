@@ -28,11 +28,19 @@ pub data Job { name: CrewName, stretch: Stretch, planned: Planned }
 
 pub data Crew { job: Job, wall: Wall = Wall {} } where wall.top() <= job.planned
 
+data PlaceIndexes { crew: store.Index<Text> }
+
+PlaceIndexes is store.Indexes<Text, Text> {
+  fn add_keys(edit self, _person_id: Text, crew_id: Text) { @crew.add(crew_id) }
+}
+
 // The tables without `pub` are private, so other modules can only read them through access.stet.
 pub type State {
   // By user id. Show these to others, and not email addresses.
   pub names: store.Table<Text, UserName> = store.Table(),
   crews: store.Table<Text, Crew> = store.Table(),  // by id
+  // The id of the crew that each person is on, by user id.
+  places: store.Table<Text, Text, store.InMemory, PlaceIndexes> = store.Table(),
 }
 
 pub State is store.Tables

@@ -1,73 +1,125 @@
 // The instructor's list of accounts. For anyone else the query is refused, and they get the error
 // page.
+import icons { Icon }
+import extra/data_table
+import widgets/menus
+import ../../src/crews { ListedCrew }
 import ../../src/people { Person }
 import ../../src/roles { Role }
 import ./layout { Field, Shell }
 
+const columns = [
+  data_table.column("name", "Name", also_shows: ["email"]),
+  data_table.column("role", "Role"),
+  data_table.column("crew", "Crew", has_data: false),
+  data_table.actions_column("Account"),
+]
+
 view PeopleScreen() at "/people" in Shell {
   live everyone = await Server.people.list()
+  live all_crews = await Server.crews.list()
+  live table = data_table.table(@everyone, person => person.id, columns, default_sort: "name")
+  live waiting = @everyone.count(is_waiting)
 
   <title>"People"</title>
-  <h1>"People"</h1>
-  <ul class="list">
-    for person in @everyone { <PersonRow person={person}/> }
-  </ul>
-  <h2>"Invite someone"</h2>
+  <header>
+    <hgroup>
+      <h1>"People"</h1>
+      <p>
+        "Trainees can create their own accounts. They see nothing until you put them on a crew."
+      </p>
+    </hgroup>
+  </header>
+  if @waiting > 0 {
+    <p class="alert warning">
+      "{@waiting.with_noun("trainee is", "trainees are")} waiting for a crew."
+    </p>
+  }
+  <data_table.DataTable table={@table} label="People">
+    view cell(person, field) {
+      match field {
+        "name" => <div>{person.name} <small class="muted email">{person.email}</small></div>
+        "role" => <RoleLabel person={person}/>
+        "crew" => <CrewPicker person={person} choices={@all_crews}/>
+        else => if person.may_change { <AccountMenu person={person}/> }
+      }
+    }
+  </data_table.DataTable>
+  <section>
+    <h2>"Invite someone"</h2>
+    <InvitationForm/>
+  </section>
+}
+
+fn is_waiting(person: Person) -> Bool {
+  person.role is :trainee and person.crew_id is none and not person.is_disabled
+}
+
+view RoleLabel(person: Person) {
+  <span>
+    {person.role.name}
+    if person.is_invited { ", invited" }
+    if person.is_disabled { ", disabled" }
+  </span>
+}
+
+// The choice shows at once, and goes back if the server refuses it.
+view CrewPicker(person: Person, choices: List<ListedCrew>) {
+  live chosen = match Server.people.place.pending_for(person.id) {
+    some(call) => call.crew_id else ""
+    none => person.crew_id else ""
+  }
+
+  <select
+    aria-label="{person.name}'s crew"
+    disabled={person.is_disabled}
+    value={@chosen}
+    on.change={Server.people.place(person.id, if value == "" { none } else { value })}
+  >
+    <option value="">"No crew"</option>
+    for crew in choices { <option value={crew.id}>{crew.job.name}</option> }
+  </select>
+}
+
+view AccountMenu(person: Person) {
+  <menus.Menu class="ghost icon" aria-label="Change {person.email}">
+    view label() { <Icon name={icons.ellipsis}/> }
+    for role in Role.all.filter(it => it != person.role) key role {
+      <menus.MenuItem on.click={await Server.people.set_role(person.id, role)}>
+        "Make {role.name}"
+      </menus.MenuItem>
+    }
+    <menus.MenuItem on.click={await Server.people.set_disabled(person.id, not person.is_disabled)}>
+      if person.is_disabled { "Enable" } else { "Disable" }
+    </menus.MenuItem>
+    if person.is_invited {
+      <menus.MenuItem on.click={await Server.people.withdraw(person.id)}>
+        "Withdraw invitation"
+      </menus.MenuItem>
+    }
+  </menus.Menu>
+}
+
+view InvitationForm() {
   <form
-    class="card"
     on.submit={
       await Server.people.invite(form)
       form.reset()
     }
   >
-    <Field label="Their name" name="name" required autocomplete="off"/>
-    <Field label="Their email" name="email" type="email" required autocomplete="off"/>
-    <label>
-      "Their role"
-      <select name="role">
-        for role in Role.all key role {
-          <option value={role}>{role.name}</option>
-        }
-      </select>
-    </label>
-    <p class="muted">"An instructor can demote or disable any other, including you."</p>
-    <button class="primary">"Invite"</button>
-  </form>
-}
-
-view PersonRow(person: Person) {
-  <li tabindex="-1">
-    <div>
-      "{person.name} ({person.email})"
-      <small>
-        {person.role.name}
-        if person.is_invited { ", invited" }
-      </small>
+    <div class="columns">
+      <Field label="Their name" name="name" required autocomplete="off"/>
+      <Field label="Their email" name="email" type="email" required autocomplete="off"/>
+      <label>
+        "Their role"
+        <select name="role">
+          for role in Role.all key role { <option value={role}>{role.name}</option> }
+        </select>
+      </label>
     </div>
-    if person.may_change {
-      for role in Role.all.filter(it => it != person.role) key role {
-        <button
-          aria-label="Make {person.email} {role.name}"
-          on.click={await Server.people.set_role(person.id, role)}
-        >
-          "Make {role.name}"
-        </button>
-      }
-      verb = if person.is_disabled { "Enable" } else { "Disable" }
-      <button
-        aria-label="{verb} {person.email}"
-        on.click={await Server.people.set_disabled(person.id, not person.is_disabled)}
-      >
-        {verb}
-      </button>
-      if person.is_invited {
-        <button
-          aria-label="Delete {person.email}"
-          on.click={await Server.people.withdraw(person.id)}
-        >
-          "Delete"
-        </button>
-      }
-    }
-  </li>
+    <div class="row">
+      <button class="primary">"Invite"</button>
+      <p class="muted">"An instructor can demote or disable any other, including you."</p>
+    </div>
+  </form>
 }
