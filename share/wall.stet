@@ -12,6 +12,8 @@ pub const max_courses = 30
 // How many courses stand, which is also the number of the top one. The ground is 0.
 pub type Height = Int where 0 <= it <= max_courses, "Choose a course from 0 to 30."
 
+pub type Course = Int where 1 <= it <= max_courses, "Choose a course from 1 to 30."
+
 pub data Wall { near: Height = 0, hearting: Height = 0, far: Height = 0 }
 
 pub fn Wall.height(self, part: Part) -> Height {
@@ -48,6 +50,14 @@ pub fn Wall.is_held_back_by(self, part: Part) -> Bool {
       and any other: Part { @height(part) < @height(other) })
 
   @height(part) == @score() and not @is_level()
+}
+
+// How many courses this wall has that the other lacks, counting each part separately.
+pub fn Wall.courses_above(self, other: Wall) -> Int {
+  claim (result == 0) == every part: Part { @height(part) <= other.height(part) }
+  claim every part: Part { @height(part) - other.height(part) <= result }
+
+  max(0, @near - other.near) + max(0, @hearting - other.hearting) + max(0, @far - other.far)
 }
 
 pub fn Wall.raised_to(self, part: Part, course: Height) -> Wall {

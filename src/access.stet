@@ -1,5 +1,5 @@
-// Who may see what. Queries get their rows from these functions, and don't test the caller
-// themselves.
+// Who may see and change what. Queries get their rows from these functions, and don't test the
+// caller themselves.
 part of state
 
 // Someone who is on the course, and so may see every crew. Only this module can make one, so a
@@ -26,6 +26,20 @@ pub fn State.crew(self, _viewer: Viewer, id: Str) -> Crew { @find_crew(id) }
 
 // The id of the crew that this person is on.
 pub fn State.place_of(self, _viewer: Viewer, person_id: Str) -> Text? { @places.get(person_id) }
+
+// Oldest first.
+pub fn State.sheet_lines(self, _viewer: Viewer, crew_id: Str) -> List<Line> {
+  @lines.all().under(crew_id).values()
+}
+
+// The refusal is the same whether or not there's such a crew, so a stranger learns nothing from it.
+fn State.own_crew(self, user_id: Str, crew_id: Str) -> Crew {
+  if @places.get(user_id) != crew_id {
+    fail calls.forbidden("You can only record courses on your own crew's wall.")
+  }
+
+  @find_crew(crew_id)
+}
 
 fn State.find_crew(self, id: Str) -> Crew {
   @crews.get(id) else fail calls.not_found("There's no such crew.")

@@ -7,9 +7,9 @@ pub State is saved_state.Stored {
   keeps_jobs = true
   staff_role = Role.instructor.rank()  // The lowest rank for an export that takes `Staff`.
 
-  fn rules(before: State, after: State, edit tx: saved_state.Tx) {
+  fn rules(before: State, after: State, edit tx: Tx) {
     // A new table won't compile until it's listed here.
-    State { names, crews, places } = after
+    State { names, crews, places, lines } = after
     is_instructor = roles.is_instructor(tx.role)
 
     only_own_name = names.all_changes(before.names, (id, _, _) => id == tx.user_id)
@@ -23,5 +23,47 @@ pub State is saved_state.Stored {
     kept_places =
       tx.keeps_rule("only an instructor says who is on a crew", is_instructor or same_places)
     proved require kept_places
+
+    only_own_wall = crews.all_changes(before.crews, (id, was, now) => {
+      before.places.get(tx.user_id) == id or wall_of(now).courses_above(wall_of(was)) == 0
+    })
+
+    kept_own_wall = tx.keeps_rule("only its own crew adds to a wall", only_own_wall)
+    proved require kept_own_wall
+
+    one_at_a_time = crews.all_changes(before.crews, (_, was, now) => {
+      wall_of(now).courses_above(wall_of(was)) <= 1
+    })
+
+    kept_one_at_a_time = tx.keeps_rule("a wall rises one course at a time", one_at_a_time)
+    proved require kept_one_at_a_time
+
+    is_written = crews.all_changes(before.crews, (id, was, now) => after.tells_of(tx, id, was, now))
+    kept_written = tx.keeps_rule("every change to a wall is signed on its sheet", is_written)
+    proved require kept_written
+
+    nothing_made_up = lines.all_changes(before.lines, ((id, number), _, _) => {
+      line_count_of(before.crews.get(id)) < number <= line_count_of(crews.get(id))
+    })
+
+    is_fixed = lines.all_old_rows(before.lines, _ => false)
+    kept_history =
+      tx.keeps_rule("a sheet only gains lines at its end", is_fixed and nothing_made_up)
+    proved require kept_history
   }
+}
+
+// A crew that isn't there has a bare wall, and an empty sheet.
+fn wall_of(crew: Crew?) -> Wall { crew?.wall else Wall {} }
+fn line_count_of(crew: Crew?) -> Int { crew?.line_count else 0 }
+
+// Whether the sheet's one new line is a true account of what the caller has just done to the wall.
+// If the wall and the sheet are as they were, there's nothing to tell.
+fn State.tells_of(self, tx: Tx, id: Str, was: Crew?, now: Crew?) -> Bool {
+  number = line_count_of(now)
+  if number == line_count_of(was) { return wall_of(now) == wall_of(was) }
+  line = @lines.get((id, number)) else return false
+  number - 1 == line_count_of(was)
+    and (line.before, line.after()) == (wall_of(was), wall_of(now))
+    and (line.author_id, line.at) == (tx.user_id, tx.now)
 }

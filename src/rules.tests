@@ -3,12 +3,28 @@
 
 const gate_job = Job { name: "Gate", stretch: "By the gate", planned: 8 }
 
+// Ann is on the Gate crew, and has laid two courses of its near face. Bo is on the Beck crew.
 fn site() -> State {
   var current = State {}
   current.crews.insert("gate", Crew { job: gate_job })
+  current.crews.insert("beck", Crew { job: gate_job })
+  current.places.insert("bo", "beck")
+  force(edit current, "ann", :laid(:near, 1))
+  force(edit current, "ann", :laid(:near, 2))
   current.places.insert("ann", "gate")
   current
 }
+
+fn gate(db: State) -> Crew { db.crews.get("gate") else panic("it's on the site") }
+
+// Changes the Gate crew's wall and sheet, with none of the mutations' checks.
+fn force(edit db: State, author_id: Str, event: Event, at: Moment = Moment.epoch()) {
+  line = Line { at, author_id, author: author_id, before: gate(db).wall, event }
+  db.crews.put("gate", gate(db).with_line(line))
+  db.lines.put(("gate", gate(db).line_count), line)
+}
+
+fn set_wall(edit db: State, wall: Wall) { db.crews.put("gate", Crew { ..gate(db), wall }) }
 
 // Returns the name of the rule that this edit breaks, or "" if it's allowed. Ida is an instructor.
 fn broken_rule(user_id: Str, make_edit: fn(edit State)) -> Text {
@@ -27,7 +43,7 @@ test "only an instructor sets someone else's name" {
 }
 
 test "only an instructor sets up a crew" {
-  (id, crew) = (each("gate", "new"), Crew { job: Job { ..gate_job, planned: 9 } })
+  (id, crew) = (each("beck", "new"), Crew { job: Job { ..gate_job, planned: 9 } })
   expect broken_rule("ida", db => db.crews.put(id, crew)) == ""
   expect broken_rule("ann", db => db.crews.put(id, crew)) == "only an instructor sets up a crew"
 }
@@ -37,4 +53,47 @@ test "only an instructor says who is on a crew" {
   expect broken_rule("ida", db => db.places.put("cy", "gate")) == ""
   expect broken_rule(each("ann", "cy"), db => db.places.put("cy", "gate")) == rule
   expect broken_rule("ann", db => db.places.remove("ann")) == rule
+}
+
+test "only its own crew adds to a wall" {
+  expect broken_rule("ann", db => force(edit db, "ann", :laid(:near, 3))) == ""
+  outsider = each("bo", "ida", "stranger")
+  expect broken_rule(outsider, db => force(edit db, outsider, :laid(each(Part.all), 3)))
+    == "only its own crew adds to a wall"
+}
+
+test "a wall rises one course at a time" {
+  expect broken_rule("ann", db => force(edit db, "ann", :laid(:far, 2)))
+    == "a wall rises one course at a time"
+}
+
+test "every change to a wall is signed on its sheet" {
+  rule = "every change to a wall is signed on its sheet"
+  expect broken_rule("ann", db => set_wall(edit db, Wall { near: 3 })) == rule
+  expect broken_rule("ann", db => force(edit db, "bo", :laid(:near, 3))) == rule
+  expect broken_rule("ann", db => force(edit db, "ann", :laid(:near, 3), Moment.epoch() + 1h))
+    == rule
+  expect broken_rule("ida", db => db.crews.remove("gate")) == rule
+
+  // The line tells of the hearting, but it's the near face that went up.
+  misreported = broken_rule("ann", db => {
+    force(edit db, "ann", :laid(:hearting, 1))
+    set_wall(edit db, Wall { near: 3 })
+  })
+
+  expect misreported == rule
+}
+
+test "a sheet only gains lines at its end" {
+  rule = "a sheet only gains lines at its end"
+  line = Line {
+    at: Moment.epoch(),
+    author_id: "ida",
+    author: "Ida",
+    before: Wall {},
+    event: :laid(:far, 1),
+  }
+
+  expect broken_rule("ida", db => db.lines.put(("gate", each(0, 1, 2, 3)), line)) == rule
+  expect broken_rule("ida", db => db.lines.remove(("gate", each(1, 2)))) == rule
 }

@@ -1,14 +1,14 @@
 // What the server saves. rules.stet has the rules that every change has to follow, and access.stet
 // says who may see what.
-part access, crew_changes, rules
+part access, crew_changes, rules, wall_changes
 
 import calls
 import unicode
-import server/backend { Staff, User }
+import server/backend { Staff, Tx, User }
 import server/members
 import server/saved_state
 import server/store
-import ../share/wall { Wall, max_courses }
+import ../share/wall { Course, Part, Wall, max_courses }
 import ./roles { Role }
 
 // A form shows the message that follows each `where`.
@@ -26,7 +26,23 @@ pub type Planned = Int where 1 <= it <= max_courses, "Plan from 1 to 30 courses.
 // What an instructor sets out for a crew to build.
 pub data Job { name: CrewName, stretch: Stretch, planned: Planned }
 
-pub data Crew { job: Job, wall: Wall = Wall {} } where wall.top() <= job.planned
+pub data Crew { job: Job, wall: Wall = Wall {}, line_count: Int = 0 }
+  where wall.top() <= job.planned
+
+pub type Event = laid(part: Part, course: Course)
+
+// One line of a crew's sheet. `author` is the name that they had when they signed it.
+pub data Line { at: Moment, author_id: Text, author: Text, before: Wall, event: Event }
+
+pub fn Line.after(self) -> Wall {
+  match @event {
+    :laid(part, course) => @before.raised_to(part, course)
+  }
+}
+
+fn Crew.with_line(self, line: Line) -> Crew {
+  Crew { ..self, wall: line.after(), line_count: @line_count + 1 }
+}
 
 data PlaceIndexes { crew: store.Index<Text> }
 
@@ -41,6 +57,8 @@ pub type State {
   crews: store.Table<Text, Crew> = store.Table(),  // by id
   // The id of the crew that each person is on, by user id.
   places: store.Table<Text, Text, store.InMemory, PlaceIndexes> = store.Table(),
+  // By the crew's id and the line's number, which starts at 1.
+  lines: store.Table<(Text, Int), Line> = store.Table(),
 }
 
 pub State is store.Tables

@@ -1,0 +1,50 @@
+// How a wall changes. Each change is also written on the crew's sheet.
+part of state
+
+// A trainee's word that a course is up. It names the course, and doesn't say "one more", so that a
+// second report of the same work can be told from new work.
+pub data Report { part: Part, course: Course }
+
+// Returns false if the course had already been counted.
+pub fn State.record(edit self, tx: Tx, crew_id: Str, report: Report) -> Bool {
+  spec was = (old self).crews.row(crew_id)
+  claim succeeds
+    == ((old self).places.row(tx.user_id) == crew_id
+      and was is some(crew)
+      and accepts(crew, report))
+  claim if succeeds and was is some(crew) {
+    result == (report.course > crew.wall.height(report.part))
+      and @crews.row(crew_id)?.wall == crew.wall.raised_to(report.part, report.course)
+  }
+
+  claim if succeeds and not result { identical(self, old self) }
+
+  crew = @own_crew(tx.user_id, crew_id)
+  check_report(crew, report)
+  if report.course <= crew.wall.height(report.part) { return false }
+  @write_line(tx, crew_id, crew, :laid(report.part, report.course))
+  true
+}
+
+spec fn accepts(crew: Crew, report: Report) -> Bool {
+  report.course <= crew.job.planned and report.course - 1 <= crew.wall.height(report.part)
+}
+
+fn check_report(crew: Crew, report: Report) {
+  if report.course > crew.job.planned {
+    fail calls.invalid("This wall is only planned up to course {crew.job.planned}.")
+  }
+
+  next = crew.wall.height(report.part) + 1
+  if report.course > next {
+    fail calls.invalid("Course {next} of the {report.part.noun} has to be recorded first.")
+  }
+}
+
+fn State.write_line(edit self, tx: Tx, crew_id: Str, crew: Crew, event: Event) {
+  author = @names.get(tx.user_id) else panic("every account has a name")
+  line = Line { at: tx.now, author_id: tx.user_id, author, before: crew.wall, event }
+  written = crew.with_line(line)
+  @lines.insert((crew_id, written.line_count), line)
+  @crews.put(crew_id, written)
+}
