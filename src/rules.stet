@@ -38,6 +38,14 @@ pub State is saved_state.Stored {
     kept_one_at_a_time = tx.keeps_rule("a wall rises one course at a time", one_at_a_time)
     proved require kept_one_at_a_time
 
+    never_lowered = crews.all_changes(before.crews, (_, was, now) => {
+      wall_of(was).courses_above(wall_of(now)) == 0
+    })
+
+    kept_lowering =
+      tx.keeps_rule("only an instructor lowers a wall", is_instructor or never_lowered)
+    proved require kept_lowering
+
     is_written = crews.all_changes(before.crews, (id, was, now) => after.tells_of(tx, id, was, now))
     kept_written = tx.keeps_rule("every change to a wall is signed on its sheet", is_written)
     proved require kept_written

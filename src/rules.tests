@@ -67,12 +67,21 @@ test "a wall rises one course at a time" {
     == "a wall rises one course at a time"
 }
 
+test "only an instructor lowers a wall" {
+  strip: Event = :stripped(each(0, 1), "Loose")
+  expect broken_rule("ida", db => force(edit db, "ida", strip)) == ""
+  trainee = each("ann", "bo")
+  expect broken_rule(trainee, db => force(edit db, trainee, strip))
+    == "only an instructor lowers a wall"
+}
+
 test "every change to a wall is signed on its sheet" {
   rule = "every change to a wall is signed on its sheet"
   expect broken_rule("ann", db => set_wall(edit db, Wall { near: 3 })) == rule
   expect broken_rule("ann", db => force(edit db, "bo", :laid(:near, 3))) == rule
   expect broken_rule("ann", db => force(edit db, "ann", :laid(:near, 3), Moment.epoch() + 1h))
     == rule
+  expect broken_rule("ida", db => set_wall(edit db, Wall { near: 1 })) == rule
   expect broken_rule("ida", db => db.crews.remove("gate")) == rule
 
   // The line tells of the hearting, but it's the near face that went up.

@@ -8,7 +8,7 @@ import server/backend { Staff, Tx, User }
 import server/members
 import server/saved_state
 import server/store
-import ../share/wall { Course, Part, Wall, max_courses }
+import ../share/wall { Course, Height, Part, Wall, max_courses }
 import ./roles { Role }
 
 // A form shows the message that follows each `where`.
@@ -26,10 +26,14 @@ pub type Planned = Int where 1 <= it <= max_courses, "Plan from 1 to 30 courses.
 // What an instructor sets out for a crew to build.
 pub data Job { name: CrewName, stretch: Stretch, planned: Planned }
 
-pub data Crew { job: Job, wall: Wall = Wall {}, line_count: Int = 0 }
+// `last_strip` is the number of the line that last stripped the wall, or 0 if none has.
+pub data Crew { job: Job, wall: Wall = Wall {}, line_count: Int = 0, last_strip: Int = 0 }
   where wall.top() <= job.planned
 
-pub type Event = laid(part: Part, course: Course)
+pub type Reason = Text
+  where not it.is_blank() and it.char_count() <= 160, "Give a reason, in up to 160 characters."
+
+pub type Event = laid(part: Part, course: Course) | stripped(course: Height, reason: Reason)
 
 // One line of a crew's sheet. `author` is the name that they had when they signed it.
 pub data Line { at: Moment, author_id: Text, author: Text, before: Wall, event: Event }
@@ -37,11 +41,14 @@ pub data Line { at: Moment, author_id: Text, author: Text, before: Wall, event: 
 pub fn Line.after(self) -> Wall {
   match @event {
     :laid(part, course) => @before.raised_to(part, course)
+    :stripped(course, _) => @before.stripped_to(course)
   }
 }
 
 fn Crew.with_line(self, line: Line) -> Crew {
-  Crew { ..self, wall: line.after(), line_count: @line_count + 1 }
+  number = @line_count + 1
+  last_strip = if line.event is :stripped(_, _) { number } else { @last_strip }
+  Crew { ..self, wall: line.after(), line_count: number, last_strip }
 }
 
 data PlaceIndexes { crew: store.Index<Text> }

@@ -2,8 +2,9 @@
 part of state
 
 // A trainee's word that a course is up. It names the course, and doesn't say "one more", so that a
-// second report of the same work can be told from new work.
-pub data Report { part: Part, course: Course }
+// second report of the same work can be told from new work. `last_strip` is the crew's, as the
+// trainee saw it, so that a late report can't put back a course that has been stripped.
+pub data Report { part: Part, course: Course, last_strip: Int }
 
 // Returns false if the course had already been counted.
 pub fn State.record(edit self, tx: Tx, crew_id: Str, report: Report) -> Bool {
@@ -17,6 +18,7 @@ pub fn State.record(edit self, tx: Tx, crew_id: Str, report: Report) -> Bool {
       and @crews.row(crew_id)?.wall == crew.wall.raised_to(report.part, report.course)
   }
 
+  claim @crews.differs_only_at(old @crews, crew_id)
   claim if succeeds and not result { identical(self, old self) }
 
   crew = @own_crew(tx.user_id, crew_id)
@@ -27,10 +29,16 @@ pub fn State.record(edit self, tx: Tx, crew_id: Str, report: Report) -> Bool {
 }
 
 spec fn accepts(crew: Crew, report: Report) -> Bool {
-  report.course <= crew.job.planned and report.course - 1 <= crew.wall.height(report.part)
+  report.last_strip == crew.last_strip
+    and report.course <= crew.job.planned
+    and report.course - 1 <= crew.wall.height(report.part)
 }
 
 fn check_report(crew: Crew, report: Report) {
+  if report.last_strip != crew.last_strip {
+    fail calls.invalid("Not recorded: this wall has just been stripped. Look at it again first.")
+  }
+
   if report.course > crew.job.planned {
     fail calls.invalid("This wall is only planned up to course {crew.job.planned}.")
   }
@@ -39,6 +47,28 @@ fn check_report(crew: Crew, report: Report) {
   if report.course > next {
     fail calls.invalid("Course {next} of the {report.part.noun} has to be recorded first.")
   }
+}
+
+pub fn State.strip(
+  edit self,
+  _instructor: Staff,
+  tx: Tx,
+  crew_id: Str,
+  course: Height,
+  reason: Reason,
+) {
+  spec was = (old self).crews.row(crew_id)
+  claim succeeds == (was is some(crew) and course < crew.wall.top())
+  claim if succeeds and was is some(crew) {
+    @crews.row(crew_id)?.wall == crew.wall.stripped_to(course)
+      and @lines.row((crew_id, crew.line_count + 1))?.event == :stripped(course, reason)
+  }
+
+  claim @crews.differs_only_at(old @crews, crew_id)
+
+  crew = @find_crew(crew_id)
+  if course >= crew.wall.top() { fail calls.invalid("Nothing stands above course {course}.") }
+  @write_line(tx, crew_id, crew, :stripped(course, reason))
 }
 
 fn State.write_line(edit self, tx: Tx, crew_id: Str, crew: Crew, event: Event) {

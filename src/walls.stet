@@ -1,6 +1,15 @@
-// Recording courses on a wall.
-import server/backend { Tx, User }
-import ./state { Report, State }
+// Recording courses on a wall, and stripping them.
+import calls { Seen }
+import server/backend { Staff, Tx, User }
+import ../share/wall { Height, Wall }
+import ./state { Crew, Reason, Report, State }
+
+// A wall as someone saw it. With `last_strip`, one that has been stripped and rebuilt is different.
+pub data Survey { key crew_id: Text, wall: Wall, last_strip: Int }
+
+pub fn survey_of(crew_id: Str, crew: Crew) -> Survey {
+  Survey { crew_id, wall: crew.wall, last_strip: crew.last_strip }
+}
 
 // What became of a report.
 pub type Receipt = counted | already_counted(by: Text)
@@ -16,4 +25,21 @@ export mutation record(
   lines = db.sheet_lines(db.viewer(user), crew_id)
   first_report = lines.last_where(line => line.event == :laid(report.part, report.course))
   :already_counted(first_report?.author else panic("every course that stands has a line"))
+}
+
+// An order that arrives late is refused, since it could take down work that she has never seen.
+export mutation strip(
+  staff: Staff,
+  edit db: State,
+  edit tx: Tx,
+  seen: Seen<Survey>,
+  course: Height,
+  reason: Reason,
+) {
+  crew_id = seen.value.crew_id
+  seen.check_unchanged(
+    survey_of(crew_id, db.crew(db.staff_viewer(staff), crew_id)),
+    message: "This wall has changed since you saw it. Check it, and then stamp the order again.",
+  )
+  db.strip(staff, tx, crew_id, course, reason)
 }

@@ -1,12 +1,12 @@
 import calls { Edit }
 import tasks
 import server/scenarios { TestClient, anonymous, kill, start }
-import ../share/wall { Course, Part, Wall }
+import ../share/wall { Course, Part }
 import ./account { joined, signed_in }
-import ./board
 import ./crews { job_for, set_out }
 import ./main { play }
 import ./people { crew_member, id_of }
+import ./sheets
 
 // Ida is the instructor. Ann and Bo are the Gate crew, whose wall is planned at 8 courses.
 pub data Site { ida: TestClient, ann: TestClient, bo: TestClient, gate: Text }
@@ -17,23 +17,35 @@ pub fn open_site() -> Site {
   Site { ida, ann: crew_member("ann", gate), bo: crew_member("bo", gate), gate }
 }
 
-pub fn wall_of(viewer: TestClient, crew_id: Str) -> Wall {
-  standings = viewer.send(Server.board.standings()) else panic("they're on the course")
-  standings.first_where(it => it.id == crew_id)?.wall else panic("it's on the board")
+pub fn survey(viewer: TestClient, crew_id: Str) -> Survey {
+  viewer.send(Server.sheets.sheet(crew_id)).survey
 }
 
-fn lay(trainee: TestClient, crew_id: Str, part: Part, course: Course) -> Receipt {
-  trainee.send(Server.walls.record(crew_id, Report { part, course }))
+pub fn wall_of(viewer: TestClient, crew_id: Str) -> Wall { survey(viewer, crew_id).wall }
+
+// Reports a course from a screen that hasn't heard of any strip, unless it's given one.
+fn lay(
+  trainee: TestClient,
+  crew_id: Str,
+  part: Part,
+  course: Course,
+  last_strip: Int = 0,
+) -> Receipt {
+  trainee.send(Server.walls.record(crew_id, Report { part, course, last_strip }))
 }
 
 // Records each course that's missing, a part at a time.
 pub fn build(trainee: TestClient, crew_id: Str, wanted: Wall) {
-  standing = wall_of(trainee, crew_id)
+  seen = survey(trainee, crew_id)
   for part in Part.all {
-    for course in standing.height(part) + 1..=wanted.height(part) {
-      expect lay(trainee, crew_id, part, course) == :counted
+    for course in seen.wall.height(part) + 1..=wanted.height(part) {
+      expect lay(trainee, crew_id, part, course, seen.last_strip) == :counted
     }
   }
+}
+
+pub fn order_strip(instructor: TestClient, crew_id: Str, course: Height, reason: Reason = "Loose") {
+  instructor.send(Server.walls.strip(Seen.of(survey(instructor, crew_id)), course, reason))
 }
 
 test "a second report of a course is told who recorded it, and changes nothing" with scenarios {
@@ -107,5 +119,72 @@ test "only a crew's present members can add to its wall" with scenarios {
 
     expect lay(anonymous(), gate, :near, 1) fails e and e.kind is :signed_out
     expect wall_of(ann, gate) == Wall {}
+  })
+}
+
+// ## Stripping
+
+test "a strip lowers what stood above the course, on that wall alone" with scenarios {
+  play(() => {
+    Site { ida, ann, gate, .. } = open_site()
+    beck = set_out(ida, "Beck")
+    build(crew_member("cy", beck), beck, Wall { near: 5 })
+    build(ann, gate, Wall { near: 6, hearting: 1, far: 4 })
+    order_strip(ida, gate, 3)
+    expect wall_of(ida, gate) == Wall { near: 3, hearting: 1, far: 3 }
+    expect wall_of(ida, beck) == Wall { near: 5 }
+    expect order_strip(ida, gate, 3) fails e and e.message == "Nothing stands above course 3."
+  })
+}
+
+test "a trainee can't strip a wall, even their own" with scenarios {
+  play(() => {
+    Site { ann, gate, .. } = open_site()
+    build(ann, gate, Wall { near: 2 })
+    expect order_strip(ann, gate, 0) fails e and e.kind is :forbidden
+    expect wall_of(ann, gate) == Wall { near: 2 }
+  })
+}
+
+test "a late report doesn't put back a course that has been stripped" with scenarios {
+  play(() => {
+    Site { ida, ann, bo, gate } = open_site()
+    build(ann, gate, Wall { near: 3 })
+    order_strip(ida, gate, 2)
+    expect lay(bo, gate, :near, 3) fails e and e.message.contains("has just been stripped")
+    expect wall_of(bo, gate) == Wall { near: 2 }
+
+    // Once it has really been laid again, it counts again, and is Bo's work.
+    build(bo, gate, Wall { near: 3 })
+    expect lay(ann, gate, :near, 3, survey(ann, gate).last_strip) == :already_counted("bo")
+  })
+}
+
+test "a late order doesn't take down a wall that has been rebuilt to the same height"
+    with scenarios {
+  play(() => {
+    Site { ida, ann, gate, .. } = open_site()
+    build(ann, gate, Wall { far: 2 })
+    late_order = Server.walls.strip(Seen.of(survey(ida, gate)), 0, "Loose")
+    order_strip(ida, gate, 0)
+    build(ann, gate, Wall { far: 2 })
+    expect ida.send(late_order) fails e and e.message.contains("has changed since you saw it")
+    expect wall_of(ann, gate) == Wall { far: 2 }
+  })
+}
+
+test "of a report and a strip that cross, the second is refused" with scenarios {
+  play(() => {
+    Site { ida, ann, gate, .. } = open_site()
+    build(ann, gate, Wall { near: 2 })
+    order = Server.walls.strip(Seen.of(survey(ida, gate)), 1, "Loose")
+    var is_laid = false, is_stripped = false
+    simulate(only: [], () => {
+      (is_laid, is_stripped) =
+        tasks.all(() => not (lay(ann, gate, :near, 3) fails _), () => not (ida.send(order) fails _))
+    })
+
+    expect is_laid != is_stripped
+    expect wall_of(ann, gate) == Wall { near: if is_laid { 3 } else { 1 } }
   })
 }
