@@ -27,6 +27,18 @@ pub fn State.crew(self, _viewer: Viewer, id: Str) -> Crew { @find_crew(id) }
 // The id of the crew that this person is on.
 pub fn State.place_of(self, _viewer: Viewer, person_id: Str) -> Text? { @places.get(person_id) }
 
+// In the order of the alphabet.
+pub fn State.member_names(self, _viewer: Viewer, crew_id: Str) -> List<Text> {
+  ids = @places.all_with_key(it => it.crew, crew_id).keys()
+  var found: List<Text> = ids.map(id => @names.get(id) else panic("every account has a name"))
+  text_order.sort_by(edit found, name => name)
+  found
+}
+
+pub fn State.sheet_line(self, _viewer: Viewer, crew_id: Str, number: Int) -> Line? {
+  @lines.get((crew_id, number))
+}
+
 // Oldest first.
 pub fn State.sheet_lines(self, _viewer: Viewer, crew_id: Str) -> List<Line> {
   @lines.all().under(crew_id).values()

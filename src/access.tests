@@ -1,51 +1,100 @@
+import calls { Edit, Seen }
 import server/access_test { Customer }
+import server/request_search
 import server/scenarios { anonymous }
 import server/two_worlds
+import ../share/wall { Wall }
 import ./account { joined, signed_in }
+import ./account
+import ./people
+import ./walls
 import ./crews { set_out }
 import ./main { play }
-import ./people { invited }
-import ./state { CrewName }
+import ./people { crew_member, id_of, invited }
+import ./walls { build, open_site, order_strip, survey }
 
-// This fails if a user can see or change what's another's, or use what's only for instructors. It
-// finds each export by itself, and the list has what the app is meant
-// to share.
-test "each route keeps users apart" with scenarios {
+// This fails if one crew can change another's wall, or a trainee can use what's only for
+// instructors. It finds each export by itself, and the list has what the app is meant to share.
+test "each route keeps crews apart" with scenarios {
   set_time_limit(5m)
-  access_test.run(play, set_up_users, [
+  access_test.run(play, set_up_crew, [
     :shared("/_calls/account/join"),
     :shared("/_calls/reset/*"),
+    :shared("/_calls/board/standings"),
+    :shared("/_calls/sheets/sheet"),
   ])
 }
 
-// The test above lets a `:shared` route send anything. This one plays a scene twice, changing only
-// a secret, and fails if any route then sends an outsider something different. Copy it for each
-// thing that your app hides, such as a private title or a bid.
-test "only an instructor can tell what a trainee's email address is" with scenarios {
+test "no request breaks a rule or panics" (seed: request_search.Seed) with scenarios {
+  set_time_limit(5m)
+  request_search.run(play, seed, set_up_crew)
+}
+
+// This is called for each of two crews, on one server. If the test can't make an export work, it
+// prints a line to add here.
+fn set_up_crew(name: Str) -> Customer {
+  (ida, waiting, signed_out) = (signed_in("ida"), joined("new-{name}"), joined("old-{name}"))
+  expect signed_out.post("/_calls/sign_out", "").status() == 204
+  crew_id = set_out(ida, "Crew {name}", planned: 3)
+  trainee = crew_member(name, crew_id)
+  (leaver, leaver_id) = invited("left-{name}", :instructor)
+  ida.send(Server.people.place(leaver_id, crew_id))
+  build(trainee, crew_id, Wall { near: 3, far: 1 })
+  order_strip(ida, crew_id, 2)
+  ida.send(Server.people.invite("gone-{name}", "gone-{name}@example.com", :trainee))
+  ida.send(Server.people.withdraw(id_of(ida, "gone-{name}")))
+  Customer {
+    people: [trainee],
+    staff: [copy ida],
+    staff_only: ["/_calls/crews/*", "/_calls/people/*", "/_calls/walls/strip"],
+    refused: [
+      (signed_out, "/_calls/account/my_name /_calls/board/* /_calls/sheets/* /_calls/walls/*"),
+      (waiting, "/_calls/crews/* /_calls/people/* /_calls/sheets/* /_calls/walls/*"),
+    ],
+    leavers: [(leaver, ida.new_call(Server.people.set_disabled(leaver_id, true)))],
+  }
+}
+
+// The tests below play a scene twice, changing only a secret, and fail if any route then sends an
+// outsider something different.
+
+test "nobody outside the course can tell what's happening on a wall" with scenarios {
   set_time_limit(5m)
   two_worlds.run(play, worlds => {
-    (ida, (bo, _)) = (signed_in("ida"), invited("bo"))
+    (site, waiting) = (open_site(), joined("cy"))
+    build(site.ann, site.gate, Wall { near: 2 })
+    seen = Seen.of(survey(site.ida, site.gate))
     _ = worlds.secretly_either(
-      owner: ida,
-      outsiders: [bo, anonymous()],
-      () => ida.post_call(Server.people.invite("Ann", "ann@example.com", :trainee)),
-      () => ida.post_call(Server.people.invite("Ann", "amy@example.com", :trainee)),
+      owner: site.ida,
+      outsiders: [waiting, anonymous()],
+      () => site.ida.post_call(Server.walls.strip(seen, 1, "Running joint")),
+      () => site.ida.post_call(Server.walls.strip(seen, 0, "Traced stones")),
     )
   })
 }
 
-// This is called for each of two users, on one server. If the test can't make an export work, it
-// prints a line to add here, and a release waits for that.
-fn set_up_users(name: Str) -> Customer {
-  (user, signed_out, ida) = (joined(name), joined("old-{name}"), signed_in("ida"))
-  expect signed_out.post("/_calls/sign_out", "").status() == 204
-  (leaver, leaver_id) = invited("left-{name}", :instructor)
-  _ = set_out(ida, CrewName.of("Crew {name}") else panic("that's short enough"))
-  Customer {
-    people: [user],
-    staff: [copy ida],  // They may see every user's data.
-    staff_only: ["/_calls/crews/*", "/_calls/people/*"],
-    refused: [(signed_out, "/_calls/account/my_name")],
-    leavers: [(leaver, ida.new_call(Server.people.set_disabled(leaver_id, true)))],
-  }
+test "nobody outside the course can tell who is on it" with scenarios {
+  set_time_limit(5m)
+  two_worlds.run(play, worlds => {
+    (site, waiting) = (open_site(), joined("cy"))
+    _ = worlds.secretly_either(
+      owner: site.ann,
+      outsiders: [waiting, anonymous()],
+      () => site.ann.post_call(Server.account.rename(Edit.of("ann", "Ann Airey"))),
+      () => site.ann.post_call(Server.account.rename(Edit.of("ann", "Ann Alder"))),
+    )
+  })
+}
+
+test "only an instructor can tell what a trainee's email address is" with scenarios {
+  set_time_limit(5m)
+  two_worlds.run(play, worlds => {
+    site = open_site()
+    _ = worlds.secretly_either(
+      owner: site.ida,
+      outsiders: [copy site.bo, anonymous()],
+      () => site.ida.post_call(Server.people.invite("Cy", "cy@example.com", :trainee)),
+      () => site.ida.post_call(Server.people.invite("Cy", "cyd@example.com", :trainee)),
+    )
+  })
 }

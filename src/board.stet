@@ -1,12 +1,49 @@
 // The scoreboard.
+import fields
+import extra/text_order
 import server/backend { User }
-import ../share/wall { Wall }
-import ./state { Job, State }
+import ../share/wall { Height, Wall }
+import ./ranking { Place }
+import ./state { Crew, Job, State, Viewer }
 
-pub data Standing { key id: Text, job: Job, wall: Wall }
+// An instructor's order to strip a wall.
+pub data Stamp { course: Height, reason: Text, author: Text, at: Moment }
 
-// Returns none to someone who is waiting to be put on a crew.
+pub data Standing {
+  key id: Text,
+  job: Job,
+  wall: Wall,
+  place: Place,
+  members: List<Text>,
+  stamp: Stamp?,
+  is_own: Bool,
+}
+
+pub Standing is fields.Fields
+
+// Gives the leaders first, or none to someone who is waiting to be put on a crew.
 export query standings(user: User, db: State) -> List<Standing>? {
   viewer = try db.admit(user)
-  db.all_crews(viewer).map(((id, crew)) => Standing { id, job: crew.job, wall: crew.wall })
+  crews = db.all_crews(viewer)
+  scores: List<Int> = crews.map(((_, crew)) => crew.wall.score())
+  var rows = crews.map(((id, crew)) => Standing {
+    id,
+    job: crew.job,
+    wall: crew.wall,
+    place: ranking.place_among(scores, crew.wall.score()),
+    members: db.member_names(viewer, id),
+    stamp: latest_stamp(db, viewer, id, crew),
+    is_own: viewer.crew_id == id,
+  })
+
+  // Sorts are stable, so crews that tie stay in the order of their names.
+  text_order.sort_by(edit rows, row => row.job.name)
+  rows.sort_by(row => row.place.number)
+  rows
+}
+
+pub fn latest_stamp(db: State, viewer: Viewer, crew_id: Str, crew: Crew) -> Stamp? {
+  line = try db.sheet_line(viewer, crew_id, crew.last_strip)
+  :stripped(course, reason) = line.event else panic("last_strip is the number of a strip")
+  Stamp { course, reason, author: line.author, at: line.at }
 }

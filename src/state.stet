@@ -4,6 +4,7 @@ part access, crew_changes, rules, wall_changes
 
 import calls
 import unicode
+import extra/text_order
 import server/backend { Staff, Tx, User }
 import server/members
 import server/saved_state
