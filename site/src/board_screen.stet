@@ -1,6 +1,7 @@
 // The scoreboard.
 import ../../src/board
 import ./layout { Shell }
+import ./section { Section }
 
 view BoardScreen() at "/" in Shell {
   live standings = await Server.board.standings()
@@ -21,6 +22,8 @@ view SiteReturn(standings: List<board.Standing>) {
   <h1>"Site return"</h1>
   if standings.is_empty() { <p class="empty">"No crews have been set out yet."</p> }
   <ul class="list">
-    for standing in standings { <li>{standing.job.name}</li> }
+    for standing in standings {
+      <li><Section wall={standing.wall} planned={standing.job.planned}/>{standing.job.name}</li>
+    }
   </ul>
 }
