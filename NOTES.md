@@ -33,4 +33,5 @@ Who may see and do what:
 - "Stripped to course 3" leaves course 3 standing. Course 0 is the ground.
 - Crews with the same score share a place, shown as "=2", and are listed by name. The next place is skipped.
 - A person is on one crew at a time. If they move, what they recorded stays on the old crew's sheet.
+- The sample crews go only on an empty board. They arrive with a made-up history, are marked as samples, and then follow the same rules as any other crew.
 - A wall is planned at 1 to 30 courses. The plan can be changed, but not to less than what's standing.

@@ -40,13 +40,13 @@ fn set_up_crew(name: Str) -> Customer {
   (leaver, leaver_id) = invited("left-{name}", :instructor)
   ida.send(Server.people.place(leaver_id, crew_id))
   build(trainee, crew_id, Wall { near: 3, far: 1 })
-  order_strip(ida, crew_id, 2)
   ida.send(Server.people.invite("gone-{name}", "gone-{name}@example.com", :trainee))
   ida.send(Server.people.withdraw(id_of(ida, "gone-{name}")))
+  order_strip(ida, crew_id, 2)
   Customer {
     people: [trainee],
     staff: [copy ida],
-    staff_only: ["/_calls/crews/*", "/_calls/people/*", "/_calls/walls/strip"],
+    staff_only: ["/_calls/crews/*", "/_calls/people/*", "/_calls/sample/*", "/_calls/walls/strip"],
     refused: [
       (signed_out, "/_calls/account/my_name /_calls/board/* /_calls/sheets/* /_calls/walls/*"),
       (waiting, "/_calls/crews/* /_calls/people/* /_calls/sheets/* /_calls/walls/*"),

@@ -17,6 +17,7 @@ pub data Standing {
   members: List<Text>,
   stamp: Stamp?,
   is_own: Bool,
+  is_sample: Bool,
 }
 
 pub Standing is fields.Fields
@@ -34,6 +35,7 @@ export query standings(user: User, db: State) -> List<Standing>? {
     members: db.member_names(viewer, id),
     stamp: latest_stamp(db, viewer, id, crew),
     is_own: viewer.crew_id == id,
+    is_sample: crew.is_sample,
   })
 
   // Sorts are stable, so crews that tie stay in the order of their names.

@@ -6,6 +6,14 @@ pub fn State.add_crew(edit self, _instructor: Staff, id: Str, job: Job) {
   @crews.insert(id, Crew { job })
 }
 
+// Only a sample crew starts with a history, and the board says which those are.
+pub fn State.add_sample_crew(edit self, _instructor: Staff, id: Str, job: Job, lines: [Line]) {
+  wall = lines.last()?.after() else Wall {}
+  last_strip = lines.find_last_where(line => line.event is :stripped(_, _)).map(i => i + 1) else 0
+  @crews.insert(id, Crew { job, wall, line_count: lines.size, last_strip, is_sample: true })
+  for i, line in lines { @lines.insert((id, i + 1), line) }
+}
+
 pub fn State.set_job(edit self, _instructor: Staff, id: Str, job: Job) {
   crew = @find_crew(id)
   @check_name_is_free(id, job.name)

@@ -7,6 +7,7 @@ import ./board
 import ./crews
 import ./people
 import ./reset
+import ./sample
 import ./sheets
 import ./state { database }
 import ./walls
@@ -25,6 +26,7 @@ pub fn add(edit router: backend.Router) {
   crews.add_routes(edit router)
   people.add_routes(edit router)
   reset.add_routes(edit router)
+  sample.add_routes(edit router)
   sheets.add_routes(edit router)
   walls.add_routes(edit router)
   backend.add_sign_out(edit router, database)

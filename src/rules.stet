@@ -25,14 +25,16 @@ pub State is saved_state.Stored {
     proved require kept_places
 
     only_own_wall = crews.all_changes(before.crews, (id, was, now) => {
-      before.places.get(tx.user_id) == id or wall_of(now).courses_above(wall_of(was)) == 0
+      is_new_sample(was, now)
+        or before.places.get(tx.user_id) == id
+        or wall_of(now).courses_above(wall_of(was)) == 0
     })
 
     kept_own_wall = tx.keeps_rule("only its own crew adds to a wall", only_own_wall)
     proved require kept_own_wall
 
     one_at_a_time = crews.all_changes(before.crews, (_, was, now) => {
-      wall_of(now).courses_above(wall_of(was)) <= 1
+      is_new_sample(was, now) or wall_of(now).courses_above(wall_of(was)) <= 1
     })
 
     kept_one_at_a_time = tx.keeps_rule("a wall rises one course at a time", one_at_a_time)
@@ -46,7 +48,10 @@ pub State is saved_state.Stored {
       tx.keeps_rule("only an instructor lowers a wall", is_instructor or never_lowered)
     proved require kept_lowering
 
-    is_written = crews.all_changes(before.crews, (id, was, now) => after.tells_of(tx, id, was, now))
+    is_written = crews.all_changes(before.crews, (id, was, now) => {
+      is_new_sample(was, now) or after.tells_of(tx, id, was, now)
+    })
+
     kept_written = tx.keeps_rule("every change to a wall is signed on its sheet", is_written)
     proved require kept_written
 
@@ -60,6 +65,10 @@ pub State is saved_state.Stored {
     proved require kept_history
   }
 }
+
+// A sample crew arrives with a made-up history. From then on, it follows the same rules as the
+// rest.
+fn is_new_sample(was: Crew?, now: Crew?) -> Bool { was is none and now?.is_sample == true }
 
 // A crew that isn't there has a bare wall, and an empty sheet.
 fn wall_of(crew: Crew?) -> Wall { crew?.wall else Wall {} }

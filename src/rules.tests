@@ -106,3 +106,14 @@ test "a sheet only gains lines at its end" {
   expect broken_rule("ida", db => db.lines.put(("gate", each(0, 1, 2, 3)), line)) == rule
   expect broken_rule("ida", db => db.lines.remove(("gate", each(1, 2)))) == rule
 }
+
+test "only a new sample crew can start with a wall" {
+  built = Crew { job: gate_job, wall: Wall { near: 5 } }
+  sample = Crew { ..built, is_sample: true }
+  expect broken_rule("ida", db => db.crews.put("new", sample)) == ""
+  expect broken_rule("ann", db => db.crews.put("new", sample))
+    == "only an instructor sets up a crew"
+  expect broken_rule("ida", db => db.crews.put("new", built)) == "only its own crew adds to a wall"
+  expect broken_rule("ida", db => db.crews.put("beck", sample))
+    == "only its own crew adds to a wall"
+}

@@ -27,9 +27,13 @@ pub type Planned = Int where 1 <= it <= max_courses, "Plan from 1 to 30 courses.
 // What an instructor sets out for a crew to build.
 pub data Job { name: CrewName, stretch: Stretch, planned: Planned }
 
-// `last_strip` is the number of the line that last stripped the wall, or 0 if none has.
-pub data Crew { job: Job, wall: Wall = Wall {}, line_count: Int = 0, last_strip: Int = 0 }
-  where wall.top() <= job.planned
+pub data Crew {
+  job: Job,
+  wall: Wall = Wall {},
+  line_count: Int = 0,
+  last_strip: Int = 0,  // The number of the line that last stripped the wall, or 0 if none has.
+  is_sample: Bool = false,
+} where wall.top() <= job.planned
 
 pub type Reason = Text
   where not it.is_blank() and it.char_count() <= 160, "Give a reason, in up to 160 characters."
