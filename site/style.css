@@ -1,16 +1,27 @@
 @import "stet/look";
+@import "./styles/paper.css";
+@import "./styles/board.css";
 
-/* The build works out the page's colors from this one. `stet doc PAGE-PARTS.look` has the other settings, and the classes. */
+/* The build works out the page's colors from this one. */
 @palette { color: #4f6136; gray: warm; buttons: ink }
 
 :root {
-  --stone: light-dark(#8e9083, #a3a596);
-  --loose-stone: light-dark(#ece9df, #3c3c36);
-  --lagging: light-dark(#955000, #f3b559);
-  --gap: light-dark(#fbd88f, #6b4510);
-  --stamp: light-dark(#b0261e, #ff9186);
+  --radius: 3px;
+  --font-heading: Rockwell, "Roboto Slab", "Bitstream Charter", Georgia, "DejaVu Serif", serif;
   --font-typed: "Courier Prime", "Courier New", "Liberation Mono", ui-monospace, monospace;
+
+  --background: light-dark(#f1eee4, #161613);
+  --card: light-dark(#fffdf6, #21211d);
+  --rule: light-dark(#37352e, #8f8c80);
+  --stone: light-dark(#9a9c8e, #8b8d7f);
+  --loose-stone: light-dark(#f1eee4, #33332d);
+  --lagging: light-dark(#874800, #f8c476);
+  --hollow: light-dark(#fbd88f, #5f3d0e);
+  --stamp: light-dark(#b0261e, #ff9186);
 }
+
+.own-name { max-width: 12rem; overflow: hidden; text-overflow: ellipsis; white-space: nowrap }
+.email { display: block }
 
 .sign-in { width: 100%; max-width: 24rem; margin-inline: auto }
 .signed-out { visibility: hidden }

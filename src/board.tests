@@ -1,6 +1,7 @@
-import test_tabs { open_tab }
-import server/scenarios { anonymous }
-import ./account { join_by_form }
+import test_tabs { BrowserTab, css, open_tab }
+import server/scenarios { anonymous, wait }
+import ../share/wall { Part }
+import ./account { join_by_form, signed_in }
 import ./crews { set_out }
 import ./people { crew_member }
 import ./walls { build, open_site, order_strip }
@@ -42,4 +43,66 @@ test "a crew's stamp is its latest, and stays while they rebuild" with scenarios
     stamp = site.bo.send(Server.board.standings())?.first()?.stamp
     expect stamp is some(Stamp { course: 1, reason: "Running joint", author: "Instructor", .. })
   })
+}
+
+// ## Through the page
+
+test "the board shows each crew's place, heights, score and remarks" with scenarios, test_tabs {
+  play(() => {
+    tab = signed_in("ida").open_tab("/")
+    expect tab.is_visible("There are no crews on the board.")
+    tab.click("Load sample crews")
+
+    expect tab.texts(css("td .row-link"))
+      == ["Throughstones", "Beck Side", "Cheek Enders", "Lunky Gang", "Hares"]
+    expect tab.texts(css("td.cell-place")) == ["1", "2", "=3", "=3", "5"]
+    expect tab.texts(css("td.cell-near")) == ["7", "6", "5", "7", "8"]
+    expect tab.texts(css("td.cell-hearting")) == ["7", "6", "6", "6", "3"]
+    expect tab.texts(css("td.cell-far")) == ["7", "6", "5", "5", "6"]
+    expect tab.texts(css("td.cell-score")) == ["7 of 10", "6 of 6", "5 of 10", "5 of 10", "3 of 10"]
+    expect tab.texts(css(".lagging")) == ["5", "5", "5", "3"]
+    expect tab.texts(css(".progress")) == [
+      "Level",
+      "Finished",
+      "Held back by both faces",
+      "Held back by the far face",
+      "Held back by the hearting",
+    ]
+    expect tab.texts(css(".stamp strong")) == ["Stripped to course 3", "Stripped to course 2"]
+    expect tab.texts(css(".boxes dd")) == ["Mar 1, 2027", "26 courses", "2 of 5"]
+    expect tab.count(css(".cope")) == 1
+  })
+}
+
+test "an open board redraws a section as it's built and stripped" with scenarios, test_tabs {
+  play(() => {
+    site = open_site()
+    tab = site.bo.open_tab("/")
+    expect tab.is_visible("Your crew")
+      and tab.is_visible("ann, bo")
+      and tab.is_visible("Not started")
+
+    build(site.ann, site.gate, Wall { near: 5, hearting: 2, far: 3 })
+    wait(5s)
+    expect drawn(tab, "is-counted") == [2, 2, 2]
+    expect drawn(tab, "is-uncounted") == [3, 0, 1]
+    expect drawn(tab, "is-missing") == [0, 3, 0]
+
+    order_strip(site.ida, site.gate, 1, "Footings rock")
+    wait(5s)
+    expect drawn(tab, "block") == [1, 1, 1] and tab.is_visible("Footings rock")
+  })
+}
+
+test "a board that's left open overnight has the new day's date" with scenarios, test_tabs {
+  play(() => {
+    tab = signed_in("ida").open_tab("/")
+    wait(16h)
+    expect tab.is_visible("Mar 2, 2027")
+  })
+}
+
+// How many courses of the near face, the hearting and the far face are drawn with this class.
+pub fn drawn(tab: BrowserTab, class: Str, inside: Str = ".cell-section") -> List<Int> {
+  Part.all.map(part => tab.count(css("{inside} .part-{part.name}.{class}")))
 }

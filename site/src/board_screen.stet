@@ -1,16 +1,26 @@
-// The scoreboard.
-import ../../src/board
+// The scoreboard, which is laid out as a printed site return.
+import icons { Icon }
+import locale
+import ../../src/board { Standing }
+import ./board_table { BoardTable }
 import ./layout { Shell }
-import ./section { Section }
+import ./section { SectionKey }
+import ../../src/account
+import ../../src/sample
 
 view BoardScreen() at "/" in Shell {
   live standings = await Server.board.standings()
+  live is_instructor = await Server.account.is_instructor()
 
-  if @standings is some(standings) { <SiteReturn standings={standings}/> } else { <Waiting/> }
+  <title>"Site return"</title>
+  match @standings {
+    some(standings) => <SiteReturn standings={standings} is_instructor={@is_instructor}/>
+    none => <Waiting/>
+  }
 }
 
 view Waiting() {
-  <div class="empty">
+  <div class="paper empty">
     <h1>"You're not on a crew yet"</h1>
     <p>
       "Tell your instructor that you've signed in. The board will appear here once you're on a crew."
@@ -18,12 +28,65 @@ view Waiting() {
   </div>
 }
 
-view SiteReturn(standings: List<board.Standing>) {
-  <h1>"Site return"</h1>
-  if standings.is_empty() { <p class="empty">"No crews have been set out yet."</p> }
-  <ul class="list">
-    for standing in standings {
-      <li><Section wall={standing.wall} planned={standing.job.planned}/>{standing.job.name}</li>
+view SiteReturn(standings: List<Standing>, is_instructor: Bool) {
+  <article class="paper">
+    <header>
+      <hgroup>
+        <p class="caption">"Dry stone walling · Crews in training"</p>
+        <h1>"Site return"</h1>
+      </hgroup>
+      <div class="row screen-only">
+        <button class="wide-only" on.click={Window.print()}>
+          <Icon name={icons.printer}/>"Print"
+        </button>
+        if standings.first_where(it => it.is_own) is some(own) {
+          <a class="button primary" href="/crews/{own.id}">"Record a course"</a>
+        }
+      </div>
+    </header>
+    <Totals standings={standings}/>
+    if standings.is_empty() {
+      <NoCrews is_instructor={is_instructor}/>
+    } else {
+      <BoardTable standings={standings}/>
     }
-  </ul>
+    <footer>
+      <p>"A course counts only once both faces and the hearting between them are up."</p>
+      <SectionKey/>
+      <p class="caption signature">"Checked on site by"</p>
+    </footer>
+  </article>
+}
+
+view Totals(standings: List<Standing>) {
+  var now = Clock.now()
+
+  // The board may be left on show overnight.
+  task keep_date {
+    loop {
+      await sleep(1m)
+      @now = Clock.now()
+    }
+  }
+
+  <dl class="boxes">
+    <div><dt>"Date"</dt><dd>{locale.moment_date(@now)}</dd></div>
+    <div><dt>"Counted"</dt><dd>{standings.sum(it => Int(it.wall.score())).with_noun("course", "courses")}</dd></div>
+    <div>
+      <dt>"Crews level"</dt>
+      <dd>"{standings.count(it => it.wall.is_level())} of {standings.size}"</dd>
+    </div>
+  </dl>
+}
+
+view NoCrews(is_instructor: Bool) {
+  <div class="empty">
+    <p>"There are no crews on the board."</p>
+    if is_instructor {
+      <div class="row">
+        <a class="button primary" href="/crews">"Set out the crews"</a>
+        <button on.click={await Server.sample.load()}>"Load sample crews"</button>
+      </div>
+    }
+  </div>
 }

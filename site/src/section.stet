@@ -23,3 +23,22 @@ pub view Section(wall: Wall, planned: Course, strip_to: Height? = none, ...svg) 
     <text x="144" y="165">"far"</text>
   </svg>
 }
+
+pub view SectionKey() {
+  <ul class="key">
+    <li>
+      <svg viewBox="0 0 20 12" aria-hidden="true"><path class="is-counted" d={swatch}/></svg>
+      "Counted"
+    </li>
+    <li>
+      <svg viewBox="0 0 20 12" aria-hidden="true"><path class="is-uncounted" d={swatch}/></svg>
+      "Laid, not yet counted"
+    </li>
+    <li>
+      <svg viewBox="0 0 20 12" aria-hidden="true"><path class="is-missing" d={swatch}/></svg>
+      "Holding the crew back"
+    </li>
+  </ul>
+}
+
+const swatch = "M1,11L2,1H18L19,11Z"

@@ -1,0 +1,77 @@
+// The table on the site return, with a row for each crew.
+import extra/data_table
+import ../../share/wall { Part, Wall }
+import ../../src/board { Standing }
+import ./section { Section }
+import ./stamp { StampMark }
+import ./wording
+
+// The order is the result, so no column can be sorted by.
+fn column(field: Literal, label: Str) -> data_table.Column {
+  data_table.column(field, label, cell_class: "cell-{field}", has_data: false)
+}
+
+const columns = [
+  column("place", "Place"),
+  column("crew", "Crew and stretch"),
+  column("section", "Section"),
+  column("near", "Near"),
+  column("hearting", "Hearting"),
+  column("far", "Far"),
+  column("score", "Score"),
+  column("remarks", "Remarks"),
+]
+
+pub view BoardTable(standings: List<Standing>) {
+  live table = data_table.table(standings, standing => standing.id, columns)
+
+  <data_table.Table table={@table} label="Standings" class="ruled standings" cards={false}>
+    view cell(standing, field) { <StandingCell standing={standing} field={field}/> }
+  </data_table.Table>
+  if @table.page_count > 1 { <data_table.Footer table={@table}/> }
+}
+
+view StandingCell(standing: Standing, field: Str) {
+  live wall = standing.wall
+
+  if Part.from_name(field) is some(part) {
+    <PartHeight wall={@wall} part={part}/>
+  } else {
+    match field {
+      "place" => <span class="place">{wording.place(standing.place)}</span>
+      "crew" => <CrewHeading standing={standing}/>
+      "section" => <Section wall={@wall} planned={standing.job.planned}/>
+      "score" => <span class="score">
+        <b>"{@wall.score()}"</b><small>" of {standing.job.planned}"</small>
+      </span>
+      else => <Remarks standing={standing}/>
+    }
+  }
+}
+
+view CrewHeading(standing: Standing) {
+  <div class="crew-heading">
+    <div class="row">
+      <a class="row-link" href="/crews/{standing.id}">{standing.job.name}</a>
+      if standing.is_own { <span class="badge primary own">"Your crew"</span> }
+    </div>
+    <span>{standing.job.stretch}</span>
+    if standing.is_sample { <small class="muted">"Sample crew"</small> }
+    if not standing.members.is_empty() {
+      <small class="muted">{standing.members.join(", ")}</small>
+    }
+  </div>
+}
+
+view PartHeight(wall: Wall, part: Part) {
+  <span class="height" class.lagging={wall.is_held_back_by(part)}>"{wall.height(part)}"</span>
+}
+
+view Remarks(standing: Standing) {
+  <div class="remarks">
+    <p class="progress" class.behind={not standing.wall.is_level()}>
+      {wording.progress(standing.wall, standing.job.planned)}
+    </p>
+    if standing.stamp is some(stamp) { <StampMark stamp={stamp}/> }
+  </div>
+}
