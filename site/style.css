@@ -23,6 +23,10 @@
 .own-name { max-width: 12rem; overflow: hidden; text-overflow: ellipsis; white-space: nowrap }
 .email { display: block }
 
+/* On a phone, the toasts have to clear the navigation along the bottom. */
+.toasts { --toasts-inset: auto 1rem 4.5rem auto }
+.confirm-buttons button { min-height: 2.75rem }
+
 .sign-in { width: 100%; max-width: 24rem; margin-inline: auto }
 .signed-out { visibility: hidden }
 .sign-in-again { width: 26rem; border: 0; background: none; box-shadow: none }

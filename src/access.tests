@@ -49,7 +49,7 @@ fn set_up_crew(name: Str) -> Customer {
     staff_only: ["/_calls/crews/*", "/_calls/people/*", "/_calls/sample/*", "/_calls/walls/strip"],
     refused: [
       (signed_out, "/_calls/account/my_name /_calls/board/* /_calls/sheets/* /_calls/walls/*"),
-      (waiting, "/_calls/crews/* /_calls/people/* /_calls/sheets/* /_calls/walls/*"),
+      (waiting, "/_calls/crews/* /_calls/people/* /_calls/sheets/sheet /_calls/walls/*"),
     ],
     leavers: [(leaver, ida.new_call(Server.people.set_disabled(leaver_id, true)))],
   }

@@ -1,17 +1,45 @@
 // A crew's sheet, which has its wall and the history of it.
 import server/backend { User }
-import ./state { Job, State }
+import ../share/wall { Course, Part }
+import ./board { Stamp }
+import ./state { Job, Line, State }
 import ./walls { Survey }
 
-pub data Sheet { job: Job, survey: Survey, may_record: Bool, may_strip: Bool }
+// Who recorded the course that's now on top of a part.
+pub data TopCourse { part: Part, course: Course, author: Text, at: Moment }
+
+pub data Sheet {
+  job: Job,
+  survey: Survey,
+  members: List<Text>,
+  is_sample: Bool,
+  top_courses: List<TopCourse>,
+  stamp: Stamp?,
+  may_record: Bool,
+  may_strip: Bool,
+}
 
 export query sheet(user: User, db: State, crew_id: Text) -> Sheet {
   viewer = db.viewer(user)
   crew = db.crew(viewer, crew_id)
+  lines = db.sheet_lines(viewer, crew_id)
   Sheet {
     job: crew.job,
     survey: walls.survey_of(crew_id, crew),
+    members: db.member_names(viewer, crew_id),
+    is_sample: crew.is_sample,
+    top_courses: Part.all.filter_map(part => top_course(lines, part, crew.wall.height(part))),
+    stamp: board.latest_stamp(db, viewer, crew_id, crew),
     may_record: viewer.crew_id == crew_id,
     may_strip: viewer.is_instructor,
   }
+}
+
+// The id of the crew that the user is on.
+export query own_crew(user: User, db: State) -> Text? { db.admit(user)?.crew_id }
+
+fn top_course(lines: [Line], part: Part, height: Int) -> TopCourse? {
+  course = try Course.of(height)
+  line = walls.line_that_laid(lines, part, course)
+  TopCourse { part, course, author: line.author, at: line.at }
 }

@@ -71,7 +71,10 @@ view Totals(standings: List<Standing>) {
 
   <dl class="boxes">
     <div><dt>"Date"</dt><dd>{locale.moment_date(@now)}</dd></div>
-    <div><dt>"Counted"</dt><dd>{standings.sum(it => Int(it.wall.score())).with_noun("course", "courses")}</dd></div>
+    <div>
+      <dt>"Counted"</dt>
+      <dd>{standings.sum(it => Int(it.wall.score())).with_noun("course", "courses")}</dd>
+    </div>
     <div>
       <dt>"Crews level"</dt>
       <dd>"{standings.count(it => it.wall.is_level())} of {standings.size}"</dd>

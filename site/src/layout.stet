@@ -1,7 +1,10 @@
 // What the screens share.
 import icons { Icon }
 import router
+import widgets/dialog
+import widgets/toasts
 import ../../src/account
+import ../../src/sheets
 import ./sign_in { SignInAgain }
 
 // Goes around every screen.
@@ -20,6 +23,7 @@ pub view Layout(children: view()) {
 pub view Shell(children: view()) in Layout {
   live name = await Server.account.my_name()
   live is_instructor = await Server.account.is_instructor()
+  live own_crew = await Server.sheets.own_crew()
 
   // Keeps the screen up to date with what the others on the site do.
   task live { await Server.follow_changes() }
@@ -29,6 +33,9 @@ pub view Shell(children: view()) in Layout {
       <a class="brand" href="/"><Icon name={icons.brick_wall}/>"Walling Scores"</a>
       <nav>
         <NavLink to="/"><Icon name={icons.clipboard_list}/>"Board"</NavLink>
+        if @own_crew is some(id) {
+          <NavLink to="/crews/{id}"><Icon name={icons.hammer}/>"My wall"</NavLink>
+        }
         if @is_instructor {
           <NavLink to="/crews"><Icon name={icons.ruler}/>"Crews"</NavLink>
           <NavLink to="/people"><Icon name={icons.users}/>"People"</NavLink>
@@ -41,6 +48,8 @@ pub view Shell(children: view()) in Layout {
     </header>
     <main class="flow">children()</main>
   </div>
+  <dialog.ConfirmDialog/>
+  <toasts.ToastList/>
 }
 
 view NavLink(to: Href, children: view()) {

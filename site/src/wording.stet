@@ -11,9 +11,27 @@ pub fn progress(wall: Wall, planned: Course) -> Text {
   if wall.score() == planned { return "Finished" }
   if wall.top() == 0 { return "Not started" }
   if wall.is_level() { return "Level" }
-  lagging = Part.all.filter(part => wall.is_held_back_by(part))
-  if lagging == [:near, :far] { return "Held back by both faces" }
-  "Held back by the {lagging.map(part => part.noun).join(" and ")}"
+  "Held back by {names_of(Part.all.filter(part => wall.is_held_back_by(part)))}"
+}
+
+// What recording this course would do for the crew's score.
+pub fn outlook(wall: Wall, part: Part, course: Course) -> Text {
+  raised = wall.raised_to(part, course)
+  if raised.score() > wall.score() {
+    return "Course {course} brings your score to {raised.score()}."
+  }
+
+  lowest = names_of(Part.all.filter(other => raised.is_held_back_by(other)))
+  lead = course - raised.score()
+  if lead == 1 {
+    return "Course {course} will count once you've brought up {lowest}."
+  }
+
+  "Course {course} is {lead} above {lowest}, and adds nothing to your score."
+}
+
+fn names_of(parts: [Part]) -> Text {
+  if parts == [:near, :far] { "both faces" } else { "the {parts.map(it => it.noun).join(" and ")}" }
 }
 
 pub fn level_name(course: Height) -> Text {
@@ -35,4 +53,13 @@ test "a wall's progress names what's holding it back" {
   expect progress(Wall { near: 4, hearting: 4, far: 3 }, 4) == "Held back by the far face"
   expect progress(Wall { near: 3, hearting: 3, far: 3 }, 4) == "Level"
   expect progress(Wall { near: 4, hearting: 4, far: 4 }, 4) == "Finished"
+}
+
+test "a trainee is told what a course would do for their score" {
+  expect outlook(Wall { near: 3, far: 1 }, :hearting, 1) == "Course 1 brings your score to 1."
+  expect outlook(Wall {}, :hearting, 1) == "Course 1 will count once you've brought up both faces."
+  expect outlook(Wall { near: 2 }, :far, 1)
+    == "Course 1 will count once you've brought up the hearting."
+  expect outlook(Wall { near: 1, hearting: 1 }, :near, 2)
+    == "Course 2 is 2 above the far face, and adds nothing to your score."
 }

@@ -1,5 +1,5 @@
 /* The standings. This restyles extra/data_table, so it can't be scoped to one file's views. */
-.standings tr:has(.own) { --row-background: color-mix(in srgb, var(--primary) 8%, var(--card)) }
+.standings tr:has(.own) { --row-background: color-mix(in srgb, var(--primary-text) 9%, var(--card)) }
 .standings :is(.cell-place, .cell-near, .cell-hearting, .cell-far, .cell-score) { width: 4.5rem; text-align: center }
 .standings .cell-section { width: 8.5rem; min-width: 7rem; }
 .standings .cell-remarks { width: 30% }

@@ -9,7 +9,7 @@
   box-shadow: 0 1px 2px #0002, 0 8px 24px #0001;
 }
 
-.paper > :is(header, footer), .paper > footer > p { margin: 0 }
+.paper :is(header, footer, p, h2, section) { margin: 0 }
 .paper > header { display: flex; flex-wrap: wrap; align-items: end; justify-content: space-between; gap: 0.75rem }
 .paper > header h1 { font-size: clamp(1.6rem, 5vw, 2.4rem); line-height: 1.1; overflow-wrap: anywhere }
 .paper > footer { display: flex; flex-wrap: wrap; justify-content: space-between; gap: 0.5rem 2rem; font-size: 0.85rem }

@@ -1,0 +1,55 @@
+// One crew's sheet. Its members record their courses here.
+import ../../share/wall { Part }
+import ../../src/sheets { Sheet }
+import ./layout { Shell }
+import ./section { Section, SectionKey }
+import ./stamp { StampMark }
+import ./tally { Tally }
+import ./wording
+
+view SheetScreen(id: Text) at "/crews/{id}" in Shell {
+  live sheet = await Server.sheets.sheet(id)
+
+  <title>{@sheet.job.name}</title>
+  <article class="paper">
+    <header>
+      <hgroup>
+        <p class="caption">
+          if @sheet.may_record { "Your crew's sheet" } else { "Crew's sheet" }
+        </p>
+        <h1>{@sheet.job.name}</h1>
+      </hgroup>
+    </header>
+    <StateOfWall sheet={@sheet}/>
+    <dl class="boxes">
+      <div><dt>"Stretch"</dt><dd>{@sheet.job.stretch}</dd></div>
+      <div><dt>"Crew"</dt><dd>{members_of(@sheet)}</dd></div>
+    </dl>
+    <footer><SectionKey/></footer>
+  </article>
+}
+
+fn members_of(sheet: Sheet) -> Text {
+  if not sheet.members.is_empty() { return sheet.members.join(", ") }
+  if sheet.is_sample { "Sample crew" } else { "Nobody" }
+}
+
+view StateOfWall(sheet: Sheet) {
+  live wall = sheet.survey.wall
+  live planned = sheet.job.planned
+
+  <div class="state-of-wall">
+    <div class="drawing"><Section wall={@wall} planned={@planned}/></div>
+    <div class="result" role="status">
+      <p class="caption">"Score"</p>
+      <p class="score"><b>"{@wall.score()}"</b><small>" of {@planned}"</small></p>
+      <p class="progress" class.behind={not @wall.is_level()}>
+        {wording.progress(@wall, @planned)}
+      </p>
+    </div>
+    <div class="tallies">
+      for part in Part.all key part { <Tally sheet={sheet} part={part}/> }
+    </div>
+    if sheet.stamp is some(stamp) { <div class="latest-stamp"><StampMark stamp={stamp}/></div> }
+  </div>
+}

@@ -1,0 +1,115 @@
+import test_tabs { BrowserTab, css }
+import server/scenarios { kill, start, wait }
+import ../share/wall { Wall }
+import ./account { joined }
+import ./board { drawn }
+import ./crews { set_out }
+import ./main { play }
+import ./people { id_of }
+import ./walls { build, open_site, order_strip, wall_of }
+
+fn record_on(tab: BrowserTab, what: Str) {
+  tab.click("Record {what}")
+  tab.click("Yes, record it")
+}
+
+fn figures(tab: BrowserTab) -> List<Text> { tab.texts(css(".tally .figure")) }
+
+fn says(tab: BrowserTab, words: Str) -> Bool { tab.screen().contains(words) }
+
+test "a course scores once a trainee has recorded all three parts" with scenarios, test_tabs {
+  play(() => {
+    tab = open_site().ann.open_tab("/")
+    tab.click("Record a course")
+    record_on(tab, "course 1 of the near face")
+    record_on(tab, "course 2 of the near face")
+    record_on(tab, "course 1 of the far face")
+    expect figures(tab) == ["2", "0", "1"] and tab.texts(css(".score")) == ["0 of 8"]
+    expect tab.texts(css(".tally small")) == ["by ann", "Nothing laid", "by ann"]
+    expect tab.texts(css(".tally.behind h2")) == ["Hearting"]
+    expect drawn(tab, "is-missing", inside: ".drawing") == [0, 2, 0]
+
+    record_on(tab, "course 1 of the hearting")
+    expect figures(tab) == ["2", "1", "1"] and tab.texts(css(".score")) == ["1 of 8"]
+    expect tab.is_visible("Held back by the hearting and far face")
+  })
+}
+
+test "the question warns of racing ahead, and Not yet records nothing" with scenarios, test_tabs {
+  play(() => {
+    site = open_site()
+    build(site.bo, site.gate, Wall { near: 3, hearting: 1, far: 2 })
+    wait(5m)
+    tab = site.ann.open_tab("/")
+    tab.click("My wall")
+    tab.click("Record course 4 of the near face")
+    expect says(tab, "bo recorded the course below it 5 minutes ago.")
+    expect says(tab, "Course 4 is 3 above the hearting, and adds nothing to your score.")
+    tab.click("Not yet")
+    expect wall_of(site.ann, site.gate).near == 3
+  })
+}
+
+test "two phones that are asked about the same course count it once" with scenarios, test_tabs {
+  play(() => {
+    site = open_site()
+    (ann, bo) = (site.ann.open_tab("/crews/{site.gate}"), site.bo.open_tab("/crews/{site.gate}"))
+    bo.click("Record course 1 of the hearting")
+    record_on(ann, "course 1 of the hearting")
+    wait(5s)
+    bo.click("Yes, record it")
+    expect bo.is_visible("ann had already recorded course 1. It counts once.")
+    expect figures(ann) == ["0", "1", "0"] and figures(bo) == ["0", "1", "0"]
+  })
+}
+
+test "a course whose reply is lost counts once, and outlasts a restart" with scenarios, test_tabs {
+  play(() => {
+    site = open_site()
+    tab = site.ann.open_tab("/crews/{site.gate}")
+    tab.click("Record course 1 of the far face")
+    tab.set_network(:lost_reply(1))
+    tab.click("Yes, record it")
+    wait(20s)
+    kill()
+    start([])
+    tab.reload()
+    expect figures(tab) == ["0", "0", "1"]
+  })
+}
+
+test "a trainee is told if the wall was stripped while they were asked" with scenarios, test_tabs {
+  play(() => {
+    site = open_site()
+    build(site.ann, site.gate, Wall { near: 2 })
+    tab = site.bo.open_tab("/crews/{site.gate}")
+    tab.click("Record course 3 of the near face")
+    order_strip(site.ida, site.gate, 1, "Traced stones")
+    wait(5s)
+    tab.click("Yes, record it")
+    expect says(tab, "Not recorded: this wall has just been stripped.")
+    expect figures(tab) == ["1", "0", "0"] and tab.is_visible("Traced stones")
+  })
+}
+
+test "there's no button for a finished part, or on another crew's sheet" with scenarios, test_tabs {
+  play(() => {
+    site = open_site()
+    build(site.ann, site.gate, Wall { near: 8 })
+    tab = site.bo.open_tab("/crews/{site.gate}")
+    expect tab.texts(css(".tally button")) == ["Record course 1", "Record course 1"]
+
+    site.ida.send(Server.people.place(id_of(site.ida, "bo"), set_out(site.ida, "Beck")))
+    wait(5s)
+    expect figures(tab) == ["8", "0", "0"] and tab.count(css(".paper button")) == 0
+  })
+}
+
+test "a link to a sheet tells someone without a crew what to do" with scenarios, test_tabs {
+  play(() => {
+    site = open_site()
+    tab = joined("cy").open_tab("/crews/{site.gate}")
+    expect tab.is_visible("Ask your instructor to put you on a crew first.")
+    expect site.ann.open_tab("/crews/none").is_visible("There's no such crew.")
+  })
+}
