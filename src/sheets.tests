@@ -113,3 +113,51 @@ test "a link to a sheet tells someone without a crew what to do" with scenarios,
     expect site.ann.open_tab("/crews/none").is_visible("There's no such crew.")
   })
 }
+
+// ## Stripping
+
+test "the instructor sees what would come down, and stamps her reason" with scenarios, test_tabs {
+  play(() => {
+    site = open_site()
+    build(site.ann, site.gate, Wall { near: 6, hearting: 2, far: 4 })
+    (tab, phone) = (site.ida.open_tab("/"), site.bo.open_tab("/crews/{site.gate}"))
+    tab.click("Gate")
+    tab.click("Order a strip")
+    expect tab.value("Strip back to") == "2"
+    tab.type("Strip back to", "course 1")
+    expect says(tab, "The score drops from 2 to 1.")
+    tab.type("Strip back to", "course 3")
+    expect tab.texts(css(".losses"))
+      == ["Takes off 3 courses of the near face and 1 of the far face. The score stays at 2."]
+    expect drawn(tab, "is-condemned", inside: "dialog") == [3, 0, 1]
+
+    tab.type("Reason", " ")
+    tab.click("Stamp the order")
+    expect tab.is_visible("Give a reason, in up to 160 characters.")
+    tab.type("Reason", "Hollow")
+    tab.click("Stamp the order")
+    wait(5s)
+    expect figures(phone) == ["3", "2", "3"] and tab.count(css("dialog")) == 0
+    expect phone.texts(css(".latest-stamp strong")) == ["Stripped to course 3"]
+    expect phone.texts(css(".latest-stamp p")) == ["Hollow"]
+    expect not phone.is_visible("Order a strip")
+  })
+}
+
+test "an order is stopped once if the wall changes while it's written" with scenarios, test_tabs {
+  play(() => {
+    site = open_site()
+    build(site.ann, site.gate, Wall { near: 2 })
+    tab = site.ida.open_tab("/crews/{site.gate}")
+    tab.click("Order a strip")
+    tab.type("Reason", "Hollow")
+    build(site.ann, site.gate, Wall { near: 2, hearting: 2 })
+    wait(5s)
+    tab.click("Stamp the order")
+    expect says(tab, "has changed") and figures(tab) == ["2", "2", "0"]
+
+    tab.click("Stamp the order")
+    expect figures(tab) == ["0", "0", "0"] and says(tab, "Stripped to the ground")
+    expect not tab.is_visible("Order a strip")
+  })
+}

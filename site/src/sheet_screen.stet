@@ -1,14 +1,17 @@
 // One crew's sheet. Its members record their courses here.
+import icons { Icon }
 import ../../share/wall { Part }
 import ../../src/sheets { Sheet }
 import ./layout { Shell }
 import ./section { Section, SectionKey }
 import ./stamp { StampMark }
+import ./strip_dialog { StripDialog }
 import ./tally { Tally }
 import ./wording
 
 view SheetScreen(id: Text) at "/crews/{id}" in Shell {
   live sheet = await Server.sheets.sheet(id)
+  var is_stripping = false
 
   <title>{@sheet.job.name}</title>
   <article class="paper">
@@ -19,6 +22,11 @@ view SheetScreen(id: Text) at "/crews/{id}" in Shell {
         </p>
         <h1>{@sheet.job.name}</h1>
       </hgroup>
+      if @sheet.may_strip and @sheet.survey.wall.top() > 0 {
+        <button class="danger screen-only" on.click={@is_stripping = true}>
+          <Icon name={icons.stamp}/>"Order a strip"
+        </button>
+      }
     </header>
     <StateOfWall sheet={@sheet}/>
     <dl class="boxes">
@@ -27,6 +35,9 @@ view SheetScreen(id: Text) at "/crews/{id}" in Shell {
     </dl>
     <footer><SectionKey/></footer>
   </article>
+  if @is_stripping {
+    <StripDialog sheet={@sheet} on.close={@is_stripping = false}/>
+  }
 }
 
 fn members_of(sheet: Sheet) -> Text {

@@ -30,6 +30,23 @@ pub fn outlook(wall: Wall, part: Part, course: Course) -> Text {
   "Course {course} is {lead} above {lowest}, and adds nothing to your score."
 }
 
+// What a strip takes off a wall, part by part.
+pub fn losses(wall: Wall, course: Height) -> Text {
+  var amounts = List<Text>()
+  for part in Part.all {
+    lost = wall.height(part) - course
+    if lost <= 0 { continue }
+    amount = if amounts.is_empty() { lost.with_noun("course", "courses") } else { "{lost}" }
+    amounts.push("{amount} of the {part.noun}")
+  }
+
+  if amounts.is_empty() {
+    "Nothing stands above that."
+  } else {
+    "Takes off {locale.list(amounts)}."
+  }
+}
+
 fn names_of(parts: [Part]) -> Text {
   if parts == [:near, :far] { "both faces" } else { "the {parts.map(it => it.noun).join(" and ")}" }
 }
