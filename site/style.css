@@ -1,6 +1,7 @@
 @import "stet/look";
 @import "./styles/paper.css";
 @import "./styles/board.css";
+@import "./styles/history.css";
 
 /* The build works out the page's colors from this one. */
 @palette { color: #4f6136; gray: warm; buttons: ink }

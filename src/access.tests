@@ -21,6 +21,7 @@ test "each route keeps crews apart" with scenarios {
     :shared("/_calls/account/join"),
     :shared("/_calls/reset/*"),
     :shared("/_calls/board/standings"),
+    :shared("/_calls/history/entries"),
     :shared("/_calls/sheets/sheet"),
   ])
 }
@@ -29,6 +30,14 @@ test "no request breaks a rule or panics" (seed: request_search.Seed) with scena
   set_time_limit(5m)
   request_search.run(play, seed, set_up_crew)
 }
+
+// These list what may be used, so that a route that's added later has to refuse them too.
+const for_visitors = """
+  /_calls/account/join /_calls/account/sign_in /_calls/reset/* /_calls/session /_calls/sign_out
+  """
+
+// The two queries answer none to them.
+const for_those_waiting = "/_calls/account/* /_calls/board/standings /_calls/sheets/own_crew"
 
 // This is called for each of two crews, on one server. If the test can't make an export work, it
 // prints a line to add here.
@@ -48,8 +57,8 @@ fn set_up_crew(name: Str) -> Customer {
     staff: [copy ida],
     staff_only: ["/_calls/crews/*", "/_calls/people/*", "/_calls/sample/*", "/_calls/walls/strip"],
     refused: [
-      (signed_out, "/_calls/account/my_name /_calls/board/* /_calls/sheets/* /_calls/walls/*"),
-      (waiting, "/_calls/crews/* /_calls/people/* /_calls/sheets/sheet /_calls/walls/*"),
+      (signed_out, "/_calls/* except {for_visitors}"),
+      (waiting, "/_calls/* except {for_visitors} {for_those_waiting}"),
     ],
     leavers: [(leaver, ida.new_call(Server.people.set_disabled(leaver_id, true)))],
   }

@@ -5,6 +5,7 @@ import ./account
 import ./account_mail
 import ./board
 import ./crews
+import ./history
 import ./people
 import ./reset
 import ./sample
@@ -24,6 +25,7 @@ pub fn add(edit router: backend.Router) {
   account.add_routes(edit router)
   board.add_routes(edit router)
   crews.add_routes(edit router)
+  history.add_routes(edit router)
   people.add_routes(edit router)
   reset.add_routes(edit router)
   sample.add_routes(edit router)

@@ -2,24 +2,20 @@
 import extra/data_table
 import ../../share/wall { Part, Wall }
 import ../../src/board { Standing }
+import ./form_columns { drawn_column }
 import ./section { Section }
 import ./stamp { StampMark }
 import ./wording
 
-// The order is the result, so no column can be sorted by.
-fn column(field: Literal, label: Str) -> data_table.Column {
-  data_table.column(field, label, cell_class: "cell-{field}", has_data: false)
-}
-
 const columns = [
-  column("place", "Place"),
-  column("crew", "Crew and stretch"),
-  column("section", "Section"),
-  column("near", "Near"),
-  column("hearting", "Hearting"),
-  column("far", "Far"),
-  column("score", "Score"),
-  column("remarks", "Remarks"),
+  drawn_column("place", "Place"),
+  drawn_column("crew", "Crew and stretch"),
+  drawn_column("section", "Section"),
+  drawn_column("near", "Near"),
+  drawn_column("hearting", "Hearting"),
+  drawn_column("far", "Far"),
+  drawn_column("score", "Score"),
+  drawn_column("remarks", "Remarks"),
 ]
 
 pub view BoardTable(standings: List<Standing>) {

@@ -1,9 +1,11 @@
 // One crew's sheet. Its members record their courses here.
 import icons { Icon }
 import ../../share/wall { Part }
+import ../../src/history
 import ../../src/sheets { Sheet }
+import ./history_table { HistoryTable }
 import ./layout { Shell }
-import ./section { Section, SectionKey }
+import ./section { Section }
 import ./stamp { StampMark }
 import ./strip_dialog { StripDialog }
 import ./tally { Tally }
@@ -11,6 +13,7 @@ import ./wording
 
 view SheetScreen(id: Text) at "/crews/{id}" in Shell {
   live sheet = await Server.sheets.sheet(id)
+  live entries = await Server.history.entries(id)
   var is_stripping = false
 
   <title>{@sheet.job.name}</title>
@@ -33,7 +36,8 @@ view SheetScreen(id: Text) at "/crews/{id}" in Shell {
       <div><dt>"Stretch"</dt><dd>{@sheet.job.stretch}</dd></div>
       <div><dt>"Crew"</dt><dd>{members_of(@sheet)}</dd></div>
     </dl>
-    <footer><SectionKey/></footer>
+    <h2>"History"</h2>
+    <HistoryTable entries={@entries} planned={@sheet.job.planned}/>
   </article>
   if @is_stripping {
     <StripDialog sheet={@sheet} on.close={@is_stripping = false}/>

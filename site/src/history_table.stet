@@ -1,0 +1,77 @@
+// Everything that has happened to a wall. Work that has been stripped is struck out, and stays
+// legible.
+import extra/data_table
+import ../../share/wall { Course, Part }
+import ../../src/board { Stamp }
+import ../../src/history { Entry }
+import ./form_columns { drawn_column }
+import ./section { Section }
+import ./stamp { StampMark }
+import ./wording
+
+const columns = [
+  drawn_column("line", "Line"),
+  drawn_column("entry", "Entry"),
+  drawn_column("signed", "Signed"),
+  drawn_column("near", "Near"),
+  drawn_column("hearting", "Hearting"),
+  drawn_column("far", "Far"),
+  drawn_column("score", "Score"),
+]
+
+pub view HistoryTable(entries: List<Entry>, planned: Course) {
+  live table = data_table.table(entries, entry => "{entry.number}", columns)
+
+  if entries.is_empty() {
+    <p class="empty">"Nothing has been recorded on this wall yet."</p>
+  } else {
+    <data_table.Table table={@table} label="History" class="ruled history" cards={false}>
+      view cell(entry, field) {
+        <EntryCell entry={entry} field={field} planned={planned}/>
+      }
+    </data_table.Table>
+    if entries.size > shortest_page { <data_table.Footer table={@table}/> }
+  }
+}
+
+const shortest_page = 10
+
+view EntryCell(entry: Entry, field: Str, planned: Course) {
+  if Part.from_name(field) is some(part) {
+    "{entry.after.height(part)}"
+  } else {
+    match field {
+      "line" => "{entry.number}"
+      "entry" => <WhatHappened entry={entry} planned={planned}/>
+      "signed" => <div>
+        {entry.author} " " <small class="muted">{wording.when(entry.at)}</small>
+      </div>
+      else => <span class.moved={entry.after.score() != entry.before.score()}>
+        "{entry.after.score()}"
+      </span>
+    }
+  }
+}
+
+view WhatHappened(entry: Entry, planned: Course) {
+  match entry.event {
+    :laid(part, course) => {
+      work = "{part.label}, course {course}"
+      if entry.stripped_at is some(line) {
+        <div><del>{work}</del> " " <small class="struck">"stripped at line {line}"</small></div>
+      } else {
+        {work}
+      }
+    }
+    :stripped(course, reason) => {
+      <div class="strip-order">
+        // The plan may have been lowered since, to less than what stood then.
+        <Section wall={entry.before} planned={max(planned, entry.before.top())} strip_to={course}/>
+        <div>
+          <StampMark stamp={Stamp { course, reason, author: entry.author, at: entry.at }}/>
+          <small class="losses">{wording.losses(entry.before, course)}</small>
+        </div>
+      </div>
+    }
+  }
+}

@@ -1,0 +1,59 @@
+import calls { Edit }
+import test_tabs { css }
+import server/scenarios
+import ./account
+import ./main { play }
+import ./walls { build, open_site, order_strip }
+
+test "stripped work is struck out, but stays on the sheet" with scenarios, test_tabs {
+  play(() => {
+    site = open_site()
+    tab = site.bo.open_tab("/crews/{site.gate}")
+    expect tab.is_visible("Nothing has been recorded on this wall yet.")
+    build(site.ann, site.gate, Wall { near: 2, hearting: 1, far: 1 })
+    order_strip(site.ida, site.gate, 1, "Traced")
+    build(site.bo, site.gate, Wall { near: 2 })
+    order_strip(site.ida, site.gate, 0, "Footings rock")
+    build(site.bo, site.gate, Wall { far: 1 })
+    tab.reload()
+
+    expect tab.texts(css("td.cell-line")) == ["8", "7", "6", "5", "4", "3", "2", "1"]
+    expect tab.texts(css("td.cell-near")) == ["0", "0", "2", "1", "2", "2", "2", "1"]
+    expect tab.texts(css("td.cell-hearting")) == ["0", "0", "1", "1", "1", "1", "0", "0"]
+    expect tab.texts(css("td.cell-far")) == ["1", "0", "1", "1", "1", "0", "0", "0"]
+    expect tab.texts(css("td.cell-score")) == ["0", "0", "1", "1", "1", "0", "0", "0"]
+    expect tab.texts(css("td.cell-signed")).map(signed => Text(signed.cut(' ').0))
+      == ["bo", "Instructor", "bo", "Instructor", "ann", "ann", "ann", "ann"]
+    expect tab.texts(css("td .stamp p")) == ["Footings rock", "Traced"]
+    expect tab.texts(css("td .losses"))[1] == "Takes off 1 course of the near face."
+    expect tab.texts(css("td.cell-entry")).filter(it => not it.contains("Takes off")) == [
+      "Far face, course 1",
+      "Near face, course 2 stripped at line 7",
+      "Far face, course 1 stripped at line 7",
+      "Hearting, course 1 stripped at line 7",
+      "Near face, course 2 stripped at line 5",
+      "Near face, course 1 stripped at line 7",
+    ]
+  })
+}
+
+test "a long sheet's oldest lines are on its last page" with scenarios, test_tabs {
+  play(() => {
+    site = open_site()
+    build(site.ann, site.gate, Wall { near: 8, hearting: 8, far: 8 })
+    order_strip(site.ida, site.gate, 7)
+    build(site.ann, site.gate, Wall { near: 8, far: 8 })
+    tab = site.ida.open_tab("/crews/{site.gate}")
+    tab.click("Next page")
+    expect tab.texts(css("td.cell-line")) == ["2", "1"]
+  })
+}
+
+test "a line keeps the name that it was signed with" with scenarios {
+  play(() => {
+    site = open_site()
+    build(site.ann, site.gate, Wall { near: 1 })
+    _ = site.ann.send(Server.account.rename(Edit.of("ann", "bo")))
+    expect site.ida.send(Server.history.entries(site.gate)).map(it => it.author) == ["ann"]
+  })
+}
