@@ -22,6 +22,10 @@ pub fn State.staff_viewer(self, staff: Staff) -> Viewer { @viewer(User.of_staff(
 
 pub fn State.all_crews(self, _viewer: Viewer) -> List<(Text, Crew)> { @crews.all().to_list() }
 
+pub fn State.crews_on_board(self, viewer: Viewer) -> List<(Text, Crew)> {
+  @all_crews(viewer).filter(((_, crew)) => not crew.is_filed)
+}
+
 pub fn State.crew(self, _viewer: Viewer, id: Str) -> Crew { @find_crew(id) }
 
 // The id of the crew that this person is on.
@@ -50,7 +54,13 @@ fn State.own_crew(self, user_id: Str, crew_id: Str) -> Crew {
     fail calls.forbidden("You can only record courses on your own crew's wall.")
   }
 
-  @find_crew(crew_id)
+  @open_crew(crew_id)
+}
+
+fn State.open_crew(self, id: Str) -> Crew {
+  crew = @find_crew(id)
+  if crew.is_filed { fail calls.invalid("That crew's sheet has been filed.") }
+  crew
 }
 
 fn State.find_crew(self, id: Str) -> Crew {

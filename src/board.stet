@@ -25,7 +25,7 @@ pub Standing is fields.Fields
 // Gives the leaders first, or none to someone who is waiting to be put on a crew.
 export query standings(user: User, db: State) -> List<Standing>? {
   viewer = try db.admit(user)
-  crews = db.all_crews(viewer)
+  crews = db.crews_on_board(viewer)
   scores: List<Int> = crews.map(((_, crew)) => crew.wall.score())
   var rows = crews.map(((id, crew)) => Standing {
     id,

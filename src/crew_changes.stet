@@ -8,6 +8,15 @@ pub fn State.add_crew(edit self, _instructor: Staff, id: Str, job: Job) {
 
 // Only a sample crew starts with a history, and the board says which those are.
 pub fn State.add_sample_crew(edit self, _instructor: Staff, id: Str, job: Job, lines: [Line]) {
+  // The proofs of the rules rest on these, which say that it adds one crew and only its lines.
+  claim identical(self, State { ..old self, crews: @crews, lines: @lines })
+  claim @crews.differs_only_at(old @crews, id) and not (old @crews).has(id)
+  claim @crews.row(id) is some(crew) and crew.is_sample and crew.line_count == lines.size
+  claim every key: (Text, Int) {
+    identical(@lines.row(key), (old @lines).row(key))
+      or (key.0 == id and 1 <= key.1 <= lines.size and (old @lines).row(key) is none)
+  }
+
   wall = lines.last()?.after() else Wall {}
   last_strip = lines.find_last_where(line => line.event is :stripped(_, _)).map(i => i + 1) else 0
   @crews.insert(id, Crew { job, wall, line_count: lines.size, last_strip, is_sample: true })
@@ -15,7 +24,7 @@ pub fn State.add_sample_crew(edit self, _instructor: Staff, id: Str, job: Job, l
 }
 
 pub fn State.set_job(edit self, _instructor: Staff, id: Str, job: Job) {
-  crew = @find_crew(id)
+  crew = @open_crew(id)
   @check_name_is_free(id, job.name)
   top = crew.wall.top()
   if job.planned < top {
@@ -25,8 +34,20 @@ pub fn State.set_job(edit self, _instructor: Staff, id: Str, job: Job) {
   @crews.put(id, Crew { ..crew, job })
 }
 
+// Its members are taken off it, so that last course's trainees don't watch the next one's board.
+pub fn State.file_crew(edit self, _instructor: Staff, id: Str) {
+  @crews.put(id, Crew { ..@find_crew(id), is_filed: true })
+  for person_id in @places.all_with_key(it => it.crew, id).keys() { @places.remove(person_id) }
+}
+
+pub fn State.restore_crew(edit self, _instructor: Staff, id: Str) {
+  crew = @find_crew(id)
+  @check_name_is_free(id, crew.job.name)
+  @crews.put(id, Crew { ..crew, is_filed: false })
+}
+
 pub fn State.put_on_crew(edit self, _instructor: Staff, person_id: Str, crew_id: Str) {
-  _ = @find_crew(crew_id)
+  _ = @open_crew(crew_id)
   @places.put(person_id, crew_id)
 }
 
@@ -38,7 +59,7 @@ fn State.check_name_is_free(self, own_id: Str, name: Str) {
   wanted = unicode.name_key(name)
   for row in @crews.all() {
     other = row.value()
-    if row.key() != own_id and unicode.name_key(other.job.name) == wanted {
+    if row.key() != own_id and not other.is_filed and unicode.name_key(other.job.name) == wanted {
       fail calls.invalid("There's already a crew called {other.job.name} on the board.")
     }
   }

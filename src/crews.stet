@@ -1,13 +1,18 @@
 // What an instructor does to set out the site.
-import calls { Edit }
+import calls { Edit, Seen }
 import server/backend { Staff, Tx }
-import ./state { Job, State }
+import ./state { Crew, Job, State, Viewer }
 
-pub data ListedCrew { key id: Text, job: Job }
+pub data ListedCrew { key id: Text, job: Job, members: List<Text>, is_filed: Bool }
+
+fn listed(db: State, viewer: Viewer, id: Str, crew: Crew) -> ListedCrew {
+  ListedCrew { id, job: crew.job, members: db.member_names(viewer, id), is_filed: crew.is_filed }
+}
 
 // In the order that they were set out.
 export query list(staff: Staff, db: State) -> List<ListedCrew> {
-  db.all_crews(db.staff_viewer(staff)).map(((id, crew)) => ListedCrew { id, job: crew.job })
+  viewer = db.staff_viewer(staff)
+  db.all_crews(viewer).map(((id, crew)) => listed(db, viewer, id, crew))
 }
 
 export mutation add(staff: Staff, edit db: State, edit tx: Tx, job: Job) -> Text {
@@ -21,3 +26,12 @@ export mutation update(staff: Staff, edit db: State, id: Text, change: Edit<Job>
   db.set_job(staff, id, job)
   job
 }
+
+// For when a course is over. Nothing is ever deleted, so that the history stays readable.
+export mutation file(staff: Staff, edit db: State, seen: Seen<ListedCrew>) {
+  (viewer, id) = (db.staff_viewer(staff), seen.value.id)
+  seen.check_unchanged(listed(db, viewer, id, db.crew(viewer, id)))
+  db.file_crew(staff, id)
+}
+
+export mutation restore(staff: Staff, edit db: State, id: Text) { db.restore_crew(staff, id) }

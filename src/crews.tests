@@ -2,6 +2,10 @@ import test_tabs { css }
 import server/scenarios { TestClient }
 import ./account { joined, signed_in }
 import ./main { play }
+import ./people { id_of }
+import ./walls { build, open_site, order_strip }
+import ../share/wall { Wall }
+import ./board
 import ./state { CrewName, Planned }
 
 pub fn job_for(name: CrewName, planned: Planned = 8) -> Job {
@@ -60,5 +64,56 @@ test "a trainee can't set out or edit a crew" with scenarios {
     expect set_out(ann, "Ann's") fails e and e.kind is :forbidden
     editing = Server.crews.update(id, Edit.of(job_for("Gate"), job_for("Gate", 1)))
     expect ann.send(editing) fails e and e.kind is :forbidden
+  })
+}
+
+// ## Filing
+
+fn file_first_crew(instructor: TestClient) {
+  instructor.send(Server.crews.file(Seen.of(instructor.send(Server.crews.list())[0])))
+}
+
+test "a filed crew leaves the board, keeps its history, and can be put back"
+    with scenarios, test_tabs {
+  play(() => {
+    site = open_site()
+    build(site.ann, site.gate, Wall { near: 2 })
+    tab = site.ida.open_tab("/crews")
+    tab.click("File Gate")
+    tab.click("File it")
+    expect site.ida.send(Server.board.standings())?.size == 0
+    expect site.ann.send(Server.board.standings()) is none
+
+    tab.click("Gate")
+    expect tab.is_visible("Filed sheet") and not tab.is_visible("Order a strip")
+    expect tab.texts(css("td.cell-entry")) == ["Near face, course 2", "Near face, course 1"]
+
+    tab.click("Crews")
+    tab.click("Put back Gate")
+    expect site.ida.send(Server.board.standings())?.first()?.wall == Wall { near: 2 }
+  })
+}
+
+test "a filed crew can't be stripped, edited or joined" with scenarios {
+  play(() => {
+    site = open_site()
+    build(site.ann, site.gate, Wall { near: 2 })
+    file_first_crew(site.ida)
+    filed = "That crew's sheet has been filed."
+    expect order_strip(site.ida, site.gate, 0) fails e and e.message == filed
+    editing = Server.crews.update(site.gate, Edit.of(job_for("Gate"), job_for("Stile")))
+    expect site.ida.send(editing) fails e and e.message == filed
+    joining = Server.people.place(id_of(site.ida, "ann"), site.gate)
+    expect site.ida.send(joining) fails e and e.message == filed
+  })
+}
+
+test "the next course can reuse a filed crew's name" with scenarios {
+  play(() => {
+    ida = signed_in("ida")
+    old_gate = set_out(ida, "Gate")
+    file_first_crew(ida)
+    _ = set_out(ida, "Gate")
+    expect ida.send(Server.crews.restore(old_gate)) fails e and e.message.contains("already a crew")
   })
 }

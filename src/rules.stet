@@ -15,7 +15,10 @@ pub State is saved_state.Stored {
     only_own_name = names.all_changes(before.names, (id, _, _) => id == tx.user_id)
     tx.guard_rule("only an instructor sets someone else's name", is_instructor or only_own_name)
 
-    same_crews = crews.all_changes(before.crews, (_, was, now) => was?.job == now?.job)
+    same_crews = crews.all_changes(before.crews, (_, was, now) => {
+      was?.job == now?.job and was?.is_filed == now?.is_filed
+    })
+
     kept_crews = tx.keeps_rule("only an instructor sets up a crew", is_instructor or same_crews)
     proved require kept_crews
 
@@ -55,6 +58,13 @@ pub State is saved_state.Stored {
     kept_written = tx.keeps_rule("every change to a wall is signed on its sheet", is_written)
     proved require kept_written
 
+    is_closed = crews.all_changes(before.crews, (_, was, now) => {
+      was?.is_filed != true or line_count_of(now) == line_count_of(was)
+    })
+
+    kept_closed = tx.keeps_rule("nothing is added to a filed sheet", is_closed)
+    proved require kept_closed
+
     nothing_made_up = lines.all_changes(before.lines, ((id, number), _, _) => {
       line_count_of(before.crews.get(id)) < number <= line_count_of(crews.get(id))
     })
@@ -63,6 +73,21 @@ pub State is saved_state.Stored {
     kept_history =
       tx.keeps_rule("a sheet only gains lines at its end", is_fixed and nothing_made_up)
     proved require kept_history
+  }
+
+  // A release also tests these on the rows that it starts with.
+  fn invariants(before: State, after: State, edit checks: saved_state.Checks) {
+    State { crews, places, .. } = after
+    joins_open_crew =
+      places.all_new_values(before.places, id => id, id => crews.get(id)?.is_filed == false)
+    none_left_behind = crews.all_changes(before.crews, (id, _, now) => {
+      now?.is_filed == false or places.count_by(it => it.crew, id) == 0
+    })
+
+    checks.guard_rule(
+      "people are only on crews that are on the board",
+      joins_open_crew and none_left_behind,
+    )
   }
 }
 

@@ -27,9 +27,8 @@ fn force(edit db: State, author_id: Str, event: Event, at: Moment = Moment.epoch
 fn set_wall(edit db: State, wall: Wall) { db.crews.put("gate", Crew { ..gate(db), wall }) }
 
 // Returns the name of the rule that this edit breaks, or "" if it's allowed. Ida is an instructor.
-fn broken_rule(user_id: Str, make_edit: fn(edit State)) -> Text {
+fn broken_rule(user_id: Str, before: State = site(), make_edit: fn(edit State)) -> Text {
   role: Role = if user_id == "ida" { :instructor } else { :trainee }
-  before = site()
   var after = copy before, tx = saved_state.fake_tx(user_id, Moment.epoch(), role.rank())
   make_edit(edit after)
   saved_state.run_rules(before, after, edit tx)
@@ -116,4 +115,25 @@ test "only a new sample crew can start with a wall" {
   expect broken_rule("ida", db => db.crews.put("new", built)) == "only its own crew adds to a wall"
   expect broken_rule("ida", db => db.crews.put("beck", sample))
     == "only its own crew adds to a wall"
+}
+
+fn file_gate(edit db: State) {
+  db.crews.put("gate", Crew { ..gate(db), is_filed: true })
+  db.places.remove("ann")
+}
+
+test "only an instructor files a sheet, and then nothing is added to it" {
+  expect broken_rule("ida", db => file_gate(edit db)) == ""
+  expect broken_rule("ann", db => file_gate(edit db)) == "only an instructor sets up a crew"
+
+  var filed = site()
+  file_gate(edit filed)
+  expect broken_rule("ida", before: filed, db => force(edit db, "ida", :stripped(0, "Loose")))
+    == "nothing is added to a filed sheet"
+}
+
+test "people are only on crews that are on the board" {
+  rule = "people are only on crews that are on the board"
+  expect broken_rule("ida", db => db.places.put("cy", "nowhere")) == rule
+  expect broken_rule("ida", db => db.crews.put("gate", Crew { ..gate(db), is_filed: true })) == rule
 }

@@ -47,7 +47,7 @@ const stories: List<Story> = [
 ]
 
 export mutation load(staff: Staff, edit db: State, edit tx: Tx) {
-  if not db.all_crews(db.staff_viewer(staff)).is_empty() {
+  if not db.crews_on_board(db.staff_viewer(staff)).is_empty() {
     fail calls.invalid("The sample crews can only go on an empty board.")
   }
 

@@ -13,6 +13,7 @@ pub data Sheet {
   survey: Survey,
   members: List<Text>,
   is_sample: Bool,
+  is_filed: Bool,
   top_courses: List<TopCourse>,
   stamp: Stamp?,
   may_record: Bool,
@@ -28,10 +29,11 @@ export query sheet(user: User, db: State, crew_id: Text) -> Sheet {
     survey: walls.survey_of(crew_id, crew),
     members: db.member_names(viewer, crew_id),
     is_sample: crew.is_sample,
+    is_filed: crew.is_filed,
     top_courses: Part.all.filter_map(part => top_course(lines, part, crew.wall.height(part))),
     stamp: board.latest_stamp(db, viewer, crew_id, crew),
     may_record: viewer.crew_id == crew_id,
-    may_strip: viewer.is_instructor,
+    may_strip: viewer.is_instructor and not crew.is_filed,
   }
 }
 

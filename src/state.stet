@@ -33,6 +33,7 @@ pub data Crew {
   line_count: Int = 0,
   last_strip: Int = 0,  // The number of the line that last stripped the wall, or 0 if none has.
   is_sample: Bool = false,
+  is_filed: Bool = false,  // A filed crew is off the board, and its sheet can only be read.
 } where wall.top() <= job.planned
 
 pub type Reason = Text

@@ -29,7 +29,8 @@ pub fn State.record(edit self, tx: Tx, crew_id: Str, report: Report) -> Bool {
 }
 
 spec fn accepts(crew: Crew, report: Report) -> Bool {
-  report.last_strip == crew.last_strip
+  not crew.is_filed
+    and report.last_strip == crew.last_strip
     and report.course <= crew.job.planned
     and report.course - 1 <= crew.wall.height(report.part)
 }
@@ -58,7 +59,7 @@ pub fn State.strip(
   reason: Reason,
 ) {
   spec was = (old self).crews.row(crew_id)
-  claim succeeds == (was is some(crew) and course < crew.wall.top())
+  claim succeeds == (was is some(crew) and not crew.is_filed and course < crew.wall.top())
   claim if succeeds and was is some(crew) {
     @crews.row(crew_id)?.wall == crew.wall.stripped_to(course)
       and @lines.row((crew_id, crew.line_count + 1))?.event == :stripped(course, reason)
@@ -66,7 +67,7 @@ pub fn State.strip(
 
   claim @crews.differs_only_at(old @crews, crew_id)
 
-  crew = @find_crew(crew_id)
+  crew = @open_crew(crew_id)
   if course >= crew.wall.top() { fail calls.invalid("Nothing stands above course {course}.") }
   @write_line(tx, crew_id, crew, :stripped(course, reason))
 }

@@ -1,4 +1,5 @@
 // Where an instructor sets out the crews and their stretches.
+import calls
 import editing { Draft }
 import widgets/dialog
 import ../../src/crews { ListedCrew }
@@ -7,6 +8,8 @@ import ./layout { Field, Shell }
 
 view CrewsScreen() at "/crews" in Shell {
   live all_crews = await Server.crews.list()
+  live on_board = @all_crews.filter(crew => not crew.is_filed)
+  live filed = @all_crews.filter(crew => crew.is_filed).reversed()
 
   <title>"Crews"</title>
   <header>
@@ -18,9 +21,9 @@ view CrewsScreen() at "/crews" in Shell {
   <div class="columns">
     <section class="wide">
       <h2>"On the board"</h2>
-      if @all_crews.is_empty() { <p class="empty">"There are no crews on the board."</p> }
+      if @on_board.is_empty() { <p class="empty">"There are no crews on the board."</p> }
       <ul class="list">
-        for crew in @all_crews { <CrewRow crew={crew}/> }
+        for crew in @on_board { <CrewRow crew={crew}/> }
       </ul>
     </section>
     <section>
@@ -28,22 +31,61 @@ view CrewsScreen() at "/crews" in Shell {
       <NewCrewForm/>
     </section>
   </div>
+  if not @filed.is_empty() {
+    <section>
+      <h2>"Filed"</h2>
+      <ul class="list">
+        for crew in @filed { <FiledRow crew={crew}/> }
+      </ul>
+    </section>
+  }
 }
 
 view CrewRow(crew: ListedCrew) {
-  live job = crew.job
+  live name = crew.job.name
+  live decision = calls.deciding_on(crew)
   var is_editing = false
 
   <li>
-    <div>
-      <a href="/crews/{crew.id}">{@job.name}</a>
-      <small>"{@job.stretch} · {@job.planned.with_noun("course", "courses")}"</small>
-    </div>
-    <button class="small" aria-label="Edit {@job.name}" on.click={@is_editing = true}>
-      "Edit"
+    <CrewSummary crew={crew}/>
+    <button class="small" aria-label="Edit {@name}" on.click={@is_editing = true}>"Edit"</button>
+    <button
+      class="small"
+      aria-label="File {@name}"
+      on.click={
+        if await dialog.confirm("File {@name}?", detail: what_filing_does, accept: "File it") {
+          await Server.crews.file(@decision.seen)
+        }
+      }
+    >
+      "File"
     </button>
     if @is_editing { <CrewEditor crew={crew} on.close={@is_editing = false}/> }
   </li>
+}
+
+const what_filing_does =
+  "The crew leaves the board, and its members are taken off it. You can still read its sheet."
+
+view FiledRow(crew: ListedCrew) {
+  <li>
+    <CrewSummary crew={crew}/>
+    <button
+      class="small"
+      aria-label="Put back {crew.job.name}"
+      on.click={await Server.crews.restore(crew.id)}
+    >
+      "Put back"
+    </button>
+  </li>
+}
+
+view CrewSummary(crew: ListedCrew) {
+  <div class="crew-summary">
+    <a href="/crews/{crew.id}">{crew.job.name}</a>
+    <small>"{crew.job.stretch} · {crew.job.planned.with_noun("course", "courses")}"</small>
+    if not crew.members.is_empty() { <small>{crew.members.join(", ")}</small> }
+  </div>
 }
 
 view NewCrewForm() {

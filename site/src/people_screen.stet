@@ -18,6 +18,7 @@ const columns = [
 view PeopleScreen() at "/people" in Shell {
   live everyone = await Server.people.list()
   live all_crews = await Server.crews.list()
+  live open_crews = @all_crews.filter(crew => not crew.is_filed)
   live table = data_table.table(@everyone, person => person.id, columns, default_sort: "name")
   live waiting = @everyone.count(is_waiting)
 
@@ -40,7 +41,7 @@ view PeopleScreen() at "/people" in Shell {
       match field {
         "name" => <div>{person.name} <small class="muted email">{person.email}</small></div>
         "role" => <RoleLabel person={person}/>
-        "crew" => <CrewPicker person={person} choices={@all_crews}/>
+        "crew" => <CrewPicker person={person} choices={@open_crews}/>
         else => if person.may_change { <AccountMenu person={person}/> }
       }
     }

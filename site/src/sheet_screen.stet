@@ -20,9 +20,7 @@ view SheetScreen(id: Text) at "/crews/{id}" in Shell {
   <article class="paper">
     <header>
       <hgroup>
-        <p class="caption">
-          if @sheet.may_record { "Your crew's sheet" } else { "Crew's sheet" }
-        </p>
+        <p class="caption">{caption_of(@sheet)}</p>
         <h1>{@sheet.job.name}</h1>
       </hgroup>
       if @sheet.may_strip and @sheet.survey.wall.top() > 0 {
@@ -44,9 +42,14 @@ view SheetScreen(id: Text) at "/crews/{id}" in Shell {
   }
 }
 
+fn caption_of(sheet: Sheet) -> Text {
+  if sheet.is_filed { return "Filed sheet" }
+  if sheet.may_record { "Your crew's sheet" } else { "Crew's sheet" }
+}
+
 fn members_of(sheet: Sheet) -> Text {
   if not sheet.members.is_empty() { return sheet.members.join(", ") }
-  if sheet.is_sample { "Sample crew" } else { "Nobody" }
+  if sheet.is_sample { "Sample crew" } else { "Nobody at present" }
 }
 
 view StateOfWall(sheet: Sheet) {
