@@ -21,14 +21,24 @@
   --stamp: light-dark(#b0261e, #ff9186);
 }
 
-.own-name { max-width: 12rem; overflow: hidden; text-overflow: ellipsis; white-space: nowrap }
+@media print {
+  :root { --background: white; --card: white }
+}
+
+.crew-summary, .crew-summary small { overflow-wrap: anywhere; white-space: normal }
+.brand { white-space: nowrap }
+.own-name { max-width: min(12rem, 20vw); overflow: hidden; text-overflow: ellipsis; white-space: nowrap }
+.people { --row-background: var(--card) }
 .email { display: block }
 
 /* On a phone, the toasts have to clear the navigation along the bottom. */
 .toasts { --toasts-inset: auto 1rem 4.5rem auto }
 .confirm-buttons button { min-height: 2.75rem }
 
-.sign-in { width: 100%; max-width: 24rem; margin-inline: auto }
+.in-place-of-screen { display: grid; gap: 1rem; padding: clamp(1rem, 5vw, 3rem) 1rem }
+.sign-in { width: 100%; max-width: 26rem; margin-inline: auto }
+.masthead { display: grid; justify-items: center; gap: 0.5rem; text-align: center }
+.masthead svg { max-width: 9rem }
 .signed-out { visibility: hidden }
 .sign-in-again { width: 26rem; border: 0; background: none; box-shadow: none }
 .sign-in-again[open] { display: grid; gap: 1rem }

@@ -96,7 +96,7 @@ test "an open board redraws a section as it's built and stripped" with scenarios
 
 test "a board that's left open overnight has the new day's date" with scenarios, test_tabs {
   play(() => {
-    tab = signed_in("ida").open_tab("/")
+    tab = open_site().ida.open_tab("/")
     wait(16h)
     expect tab.is_visible("Mar 2, 2027")
   })

@@ -64,11 +64,11 @@ test "the board appears when a trainee is put on a crew, and goes when they're t
     (ida, phone) = (signed_in("ida"), joined("ann").open_tab("/"))
     _ = set_out(ida, "Gate")
     office = ida.open_tab("/people")
-    expect office.is_visible("1 trainee is waiting for a crew.") and not phone.is_visible("Gate")
+    expect office.is_visible("1 trainee isn't on a crew.") and not phone.is_visible("Gate")
 
     office.type("ann's crew", "Gate")
     expect becomes_true(5s, () => phone.is_visible("Gate"))
-    expect not office.is_visible("1 trainee is waiting for a crew.")
+    expect not office.is_visible("1 trainee isn't on a crew.")
 
     office.type("ann's crew", "No crew")
     expect becomes_true(5s, () => phone.is_visible("You're not on a crew yet"))

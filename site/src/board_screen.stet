@@ -44,10 +44,10 @@ view SiteReturn(standings: List<Standing>, is_instructor: Bool) {
         }
       </div>
     </header>
-    <Totals standings={standings}/>
     if standings.is_empty() {
       <NoCrews is_instructor={is_instructor}/>
     } else {
+      <Totals standings={standings}/>
       <BoardTable standings={standings}/>
     }
     <footer>

@@ -12,33 +12,35 @@ view CrewsScreen() at "/crews" in Shell {
   live filed = @all_crews.filter(crew => crew.is_filed).reversed()
 
   <title>"Crews"</title>
-  <header>
-    <hgroup>
-      <h1>"Crews"</h1>
-      <p>"Give each crew a stretch, and then put " <a href="/people">"people"</a> " on it."</p>
-    </hgroup>
-  </header>
-  <div class="columns">
-    <section class="wide">
-      <h2>"On the board"</h2>
-      if @on_board.is_empty() { <p class="empty">"There are no crews on the board."</p> }
-      <ul class="list">
-        for crew in @on_board { <CrewRow crew={crew}/> }
-      </ul>
-    </section>
-    <section>
-      <h2>"Set out a stretch"</h2>
-      <NewCrewForm/>
-    </section>
-  </div>
-  if not @filed.is_empty() {
-    <section>
-      <h2>"Filed"</h2>
-      <ul class="list">
-        for crew in @filed { <FiledRow crew={crew}/> }
-      </ul>
-    </section>
-  }
+  <article class="paper">
+    <header>
+      <hgroup>
+        <h1>"Crews"</h1>
+        <p>"Give each crew a stretch, and then put " <a href="/people">"people"</a> " on it."</p>
+      </hgroup>
+    </header>
+    <div class="columns">
+      <section class="wide">
+        <h2>"On the board"</h2>
+        if @on_board.is_empty() { <p class="empty">"There are no crews on the board."</p> }
+        <ul class="list">
+          for crew in @on_board { <CrewRow crew={crew}/> }
+        </ul>
+      </section>
+      <section>
+        <h2>"Set out a stretch"</h2>
+        <NewCrewForm/>
+      </section>
+    </div>
+    if not @filed.is_empty() {
+      <section>
+        <h2>"Filed"</h2>
+        <ul class="list">
+          for crew in @filed { <FiledRow crew={crew}/> }
+        </ul>
+      </section>
+    }
+  </article>
 }
 
 view CrewRow(crew: ListedCrew) {

@@ -60,7 +60,7 @@ view NavLink(to: Href, children: view()) {
   </a>
 }
 
-// Goes around the screens for getting in, and the error page.
+// Goes around the screens for choosing a password.
 pub view Entrance(children: view()) in Layout { <main class="flow narrow">children()</main> }
 
 // An input and its label. If what's typed is refused, Stet puts the reason after the label, inside

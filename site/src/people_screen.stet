@@ -23,33 +23,37 @@ view PeopleScreen() at "/people" in Shell {
   live waiting = @everyone.count(is_waiting)
 
   <title>"People"</title>
-  <header>
-    <hgroup>
-      <h1>"People"</h1>
-      <p>
-        "Trainees can create their own accounts. They see nothing until you put them on a crew."
+  <article class="paper">
+    <header>
+      <hgroup>
+        <h1>"People"</h1>
+        <p>
+          "Trainees can create their own accounts. They see nothing until you put them on a crew."
+        </p>
+      </hgroup>
+    </header>
+    if @waiting > 0 {
+      <p class="alert warning">
+        "{@waiting.with_noun("trainee isn't", "trainees aren't")} on a crew."
       </p>
-    </hgroup>
-  </header>
-  if @waiting > 0 {
-    <p class="alert warning">
-      "{@waiting.with_noun("trainee is", "trainees are")} waiting for a crew."
-    </p>
-  }
-  <data_table.DataTable table={@table} label="People">
-    view cell(person, field) {
-      match field {
-        "name" => <div>{person.name} <small class="muted email">{person.email}</small></div>
-        "role" => <RoleLabel person={person}/>
-        "crew" => <CrewPicker person={person} choices={@open_crews}/>
-        else => if person.may_change { <AccountMenu person={person}/> }
-      }
     }
-  </data_table.DataTable>
-  <section>
-    <h2>"Invite someone"</h2>
-    <InvitationForm/>
-  </section>
+    <data_table.Search table={@table}/>
+    <data_table.Table table={@table} label="People" class="people">
+      view cell(person, field) {
+        match field {
+          "name" => <div>{person.name} <small class="muted email">{person.email}</small></div>
+          "role" => <RoleLabel person={person}/>
+          "crew" => <CrewPicker person={person} choices={@open_crews}/>
+          else => if person.may_change { <AccountMenu person={person}/> }
+        }
+      }
+    </data_table.Table>
+    if @table.page_count > 1 { <data_table.Footer table={@table}/> }
+    <section>
+      <h2>"Invite someone"</h2>
+      <InvitationForm/>
+    </section>
+  </article>
 }
 
 fn is_waiting(person: Person) -> Bool {

@@ -8,7 +8,7 @@ text { fill: var(--muted-foreground); font: var(--section-label, 14px) var(--fon
 .string.cut { stroke: var(--stamp); stroke-width: 1.5 }
 
 .block { transition: fill 0.4s }
-.is-counted, .cope { fill: var(--stone) }
+.is-counted, .cope { fill: var(--stone); stroke: light-dark(var(--foreground), var(--card)) }
 .is-uncounted { fill: var(--loose-stone) }
 .is-missing { fill: var(--hollow); stroke: var(--lagging); stroke-dasharray: 2 1.5 }
 .is-condemned { fill: color-mix(in srgb, var(--stamp) 22%, var(--card)); stroke: var(--stamp) }

@@ -1,11 +1,13 @@
 .state-of-wall {
   display: grid;
-  grid-template: "drawing result stamp" auto "drawing tallies tallies" 1fr / minmax(0, 22rem) 1fr auto;
+  grid-template: "drawing result stamp" 1fr "drawing tallies tallies" auto / minmax(0, 22rem) 1fr auto;
   gap: 1rem 2rem;
 }
 
 .drawing { grid-area: drawing; --section-label: 8px }
 .result { grid-area: result; display: grid; align-content: center; gap: 0.25rem }
+.result .score { white-space: normal }
+.result .score small { white-space: nowrap }
 .result .score b { font-size: 4rem }
 .latest-stamp { grid-area: stamp; align-self: center }
 .tallies { grid-area: tallies; display: grid; grid-template-columns: repeat(3, minmax(0, 1fr)); align-self: end; gap: 0.5rem }

@@ -60,7 +60,7 @@ view StateOfWall(sheet: Sheet) {
     <div class="drawing"><Section wall={@wall} planned={@planned}/></div>
     <div class="result" role="status">
       <p class="caption">"Score"</p>
-      <p class="score"><b>"{@wall.score()}"</b><small>" of {@planned}"</small></p>
+      <p class="score"><b>"{@wall.score()}"</b> " " <small>"of {@planned}"</small></p>
       <p class="progress" class.behind={not @wall.is_level()}>
         {wording.progress(@wall, @planned)}
       </p>

@@ -43,7 +43,7 @@ pub view StripDialog(sheet: Sheet, on.close) {
             </select>
           </label>
           <p class="losses" role="status">
-            "{wording.losses(@wall, @course)} {score_change(@wall, @course)}"
+            "Takes off {wording.losses(@wall, @course)}. {score_change(@wall, @course)}"
           </p>
         </div>
       </div>

@@ -40,11 +40,7 @@ pub fn losses(wall: Wall, course: Height) -> Text {
     amounts.push("{amount} of the {part.noun}")
   }
 
-  if amounts.is_empty() {
-    "Nothing stands above that."
-  } else {
-    "Takes off {locale.list(amounts)}."
-  }
+  if amounts.is_empty() { "nothing" } else { locale.list(amounts) }
 }
 
 fn names_of(parts: [Part]) -> Text {

@@ -2,6 +2,8 @@
 .standings tr:has(.own) { --row-background: color-mix(in srgb, var(--primary-text) 9%, var(--card)) }
 .standings :is(.cell-place, .cell-near, .cell-hearting, .cell-far, .cell-score) { width: 4.5rem; text-align: center }
 .standings .cell-section { width: 8.5rem; min-width: 7rem; }
+.standings th:is(:first-child, :nth-child(n + 3):not(:last-child)) { text-align: center }
+.standings .cell-crew { min-width: 11rem }
 .standings .cell-remarks { width: 30% }
 .standings .score small { display: block }
 
@@ -15,7 +17,7 @@
 .height.lagging { border: 1.5px solid; border-radius: 50%; background: var(--hollow); color: var(--lagging); font-weight: 700 }
 
 /* On a phone each crew gets a block of the form, with its section on the left. */
-@media screen and (max-width: 52rem) {
+@media screen and (max-width: 60rem) {
   .standings :is(table, tbody) { display: block }
   .standings thead { position: absolute; width: 1px; height: 1px; overflow: hidden; clip-path: inset(50%) }
   .standings tbody tr {

@@ -12,9 +12,14 @@
 .paper :is(header, footer, p, h2, section) { margin: 0 }
 .paper > header { display: flex; flex-wrap: wrap; align-items: end; justify-content: space-between; gap: 0.75rem }
 .paper > header h1 { font-size: clamp(1.6rem, 5vw, 2.4rem); line-height: 1.1; overflow-wrap: anywhere }
+.paper h2:not(.caption) { font: 700 1.2rem var(--font-heading) }
+.paper hgroup { display: grid; gap: 0.3rem }
+.paper > .columns { column-gap: 3rem }
+.paper .empty { gap: 1rem }
+.paper section { display: grid; align-content: start; gap: 0.75rem }
 .paper > footer { display: flex; flex-wrap: wrap; justify-content: space-between; gap: 0.5rem 2rem; font-size: 0.85rem }
 
-.caption, .boxes dt, .paper th {
+.caption, .boxes dt, .ruled th {
   color: var(--muted-foreground);
   font: 700 0.7rem/1.4 var(--font-sans);
   letter-spacing: 0.09em;
@@ -41,7 +46,9 @@
 .signature { display: none }
 
 @media print {
-  .paper { padding: 0; border: 0; box-shadow: none }
+  /* The return is laid out for a wide screen, and is scaled down to fit the sheet. */
+  .paper { padding: 0; border: 0; box-shadow: none; zoom: 0.68 }
+  .ruled :is(tr, td) { box-shadow: none }
   .screen-only, .shell > header { display: none }
-  .signature { display: block; width: 100%; margin-top: 1.5rem; border-bottom: 1px solid var(--rule) }
+  .signature { display: block; width: 100%; max-width: none; padding-top: 2.5rem; border-bottom: 1px solid var(--rule) }
 }
