@@ -8,18 +8,17 @@ pub State is saved_state.Stored {
   staff_role = Role.instructor.rank()  // The lowest rank for an export that takes `Staff`.
 
   fn rules(before: State, after: State, edit tx: Tx) {
-    // A new table won't compile until it's listed here.
-    State { names, crews, places, lines } = after
+    // A new table won't compile until it's listed here, so that it isn't left without a rule.
+    State { names, crews: _, places, lines: _ } = after
     is_instructor = roles.is_instructor(tx.role)
 
     only_own_name = names.all_changes(before.names, (id, _, _) => id == tx.user_id)
     tx.guard_rule("only an instructor sets someone else's name", is_instructor or only_own_name)
 
-    same_crews = crews.all_changes(before.crews, (_, was, now) => {
-      was?.job == now?.job and was?.is_filed == now?.is_filed
-    })
-
-    kept_crews = tx.keeps_rule("only an instructor sets up a crew", is_instructor or same_crews)
+    kept_crews = tx.keeps_rule(
+      "only an instructor sets up a crew",
+      is_instructor or has_same_crews(before, after),
+    )
     proved require kept_crews
 
     same_places = places.all_changes(before.places, (_, was, now) => was == now)
@@ -27,51 +26,36 @@ pub State is saved_state.Stored {
       tx.keeps_rule("only an instructor says who is on a crew", is_instructor or same_places)
     proved require kept_places
 
-    only_own_wall = crews.all_changes(before.crews, (id, was, now) => {
-      is_new_sample(was, now)
-        or before.places.get(tx.user_id) == id
-        or wall_of(now).courses_above(wall_of(was)) == 0
-    })
+    kept_standing = tx.keeps_rule(
+      "only an instructor lowers a wall",
+      is_instructor or lowers_no_wall(before, after),
+    )
+    proved require kept_standing
 
-    kept_own_wall = tx.keeps_rule("only its own crew adds to a wall", only_own_wall)
-    proved require kept_own_wall
+    kept_own =
+      tx.keeps_rule("only its own crew adds to a wall", raises_only_own_wall(before, after, tx))
+    proved require kept_own
 
-    one_at_a_time = crews.all_changes(before.crews, (_, was, now) => {
-      is_new_sample(was, now) or wall_of(now).courses_above(wall_of(was)) <= 1
-    })
+    kept_pace = tx.keeps_rule("a wall rises one course at a time", skips_no_course(before, after))
+    proved require kept_pace
 
-    kept_one_at_a_time = tx.keeps_rule("a wall rises one course at a time", one_at_a_time)
-    proved require kept_one_at_a_time
+    kept_marks = tx.keeps_rule(
+      "a strip puts every earlier report out of date",
+      marks_each_strip(before, after),
+    )
+    proved require kept_marks
 
-    never_lowered = crews.all_changes(before.crews, (_, was, now) => {
-      wall_of(was).courses_above(wall_of(now)) == 0
-    })
+    kept_signed = tx.keeps_rule(
+      "every change to a wall is signed on its sheet",
+      signs_each_change(before, after, tx),
+    )
+    proved require kept_signed
 
-    kept_lowering =
-      tx.keeps_rule("only an instructor lowers a wall", is_instructor or never_lowered)
-    proved require kept_lowering
+    kept_filed =
+      tx.keeps_rule("nothing is added to a filed sheet", leaves_filed_sheets(before, after))
+    proved require kept_filed
 
-    is_written = crews.all_changes(before.crews, (id, was, now) => {
-      is_new_sample(was, now) or after.tells_of(tx, id, was, now)
-    })
-
-    kept_written = tx.keeps_rule("every change to a wall is signed on its sheet", is_written)
-    proved require kept_written
-
-    is_closed = crews.all_changes(before.crews, (_, was, now) => {
-      was?.is_filed != true or line_count_of(now) == line_count_of(was)
-    })
-
-    kept_closed = tx.keeps_rule("nothing is added to a filed sheet", is_closed)
-    proved require kept_closed
-
-    nothing_made_up = lines.all_changes(before.lines, ((id, number), _, _) => {
-      line_count_of(before.crews.get(id)) < number <= line_count_of(crews.get(id))
-    })
-
-    is_fixed = lines.all_old_rows(before.lines, _ => false)
-    kept_history =
-      tx.keeps_rule("a sheet only gains lines at its end", is_fixed and nothing_made_up)
+    kept_history = tx.keeps_rule("a sheet only gains lines at its end", only_appends(before, after))
     proved require kept_history
   }
 
@@ -91,6 +75,59 @@ pub State is saved_state.Stored {
   }
 }
 
+// ## What each rule asks of a change
+
+fn has_same_crews(before: State, after: State) -> Bool {
+  after.crews.all_changes(before.crews, (_, was, now) => {
+    was?.job == now?.job and was?.is_filed == now?.is_filed
+  })
+}
+
+fn lowers_no_wall(before: State, after: State) -> Bool {
+  after.crews.all_changes(before.crews, (_, was, now) => not is_lowered(was, now))
+}
+
+fn raises_only_own_wall(before: State, after: State, tx: Tx) -> Bool {
+  after.crews.all_changes(before.crews, (id, was, now) => {
+    is_new_sample(was, now) or courses_added(was, now) == 0 or before.places.get(tx.user_id) == id
+  })
+}
+
+fn skips_no_course(before: State, after: State) -> Bool {
+  after.crews.all_changes(before.crews, (_, was, now) => {
+    is_new_sample(was, now) or courses_added(was, now) <= 1
+  })
+}
+
+// A report has to quote `last_strip`, so that must never return to a value that it has had.
+fn marks_each_strip(before: State, after: State) -> Bool {
+  after.crews.all_changes(before.crews, (_, was, now) => {
+    (earlier, later) = (was?.last_strip else 0, now?.last_strip else 0)
+    if is_lowered(was, now) { later > earlier } else { later >= earlier }
+  })
+}
+
+fn signs_each_change(before: State, after: State, tx: Tx) -> Bool {
+  after.crews.all_changes(before.crews, (id, was, now) => {
+    is_new_sample(was, now) or after.tells_of(tx, id, was, now)
+  })
+}
+
+fn leaves_filed_sheets(before: State, after: State) -> Bool {
+  after.crews.all_changes(before.crews, (_, was, now) => {
+    was?.is_filed != true or line_count_of(now) == line_count_of(was)
+  })
+}
+
+fn only_appends(before: State, after: State) -> Bool {
+  after.lines.all_old_rows(before.lines, _ => false)
+    and after.lines.all_changes(before.lines, ((id, number), _, _) => {
+      line_count_of(before.crews.get(id)) < number <= line_count_of(after.crews.get(id))
+    })
+}
+
+// ## Comparing one crew before and after
+
 // A sample crew arrives with a made-up history. From then on, it follows the same rules as the
 // rest.
 fn is_new_sample(was: Crew?, now: Crew?) -> Bool { was is none and now?.is_sample == true }
@@ -98,6 +135,9 @@ fn is_new_sample(was: Crew?, now: Crew?) -> Bool { was is none and now?.is_sampl
 // A crew that isn't there has a bare wall, and an empty sheet.
 fn wall_of(crew: Crew?) -> Wall { crew?.wall else Wall {} }
 fn line_count_of(crew: Crew?) -> Int { crew?.line_count else 0 }
+
+fn courses_added(was: Crew?, now: Crew?) -> Int { wall_of(now).courses_above(wall_of(was)) }
+fn is_lowered(was: Crew?, now: Crew?) -> Bool { wall_of(was).courses_above(wall_of(now)) > 0 }
 
 // Whether the sheet's one new line is a true account of what the caller has just done to the wall.
 // If the wall and the sheet are as they were, there's nothing to tell.

@@ -74,14 +74,25 @@ test "only an instructor lowers a wall" {
     == "only an instructor lowers a wall"
 }
 
+test "a strip puts every earlier report out of date" {
+  rule = "a strip puts every earlier report out of date"
+  expect broken_rule("ida", db => set_wall(edit db, Wall { near: 1 })) == rule
+  expect broken_rule("ida", db => db.crews.remove("gate")) == rule
+
+  var stripped = site()
+  force(edit stripped, "ida", :stripped(1, "Loose"))
+  forgetful = Crew { ..gate(stripped), last_strip: 0 }
+  expect broken_rule("ida", before: stripped, db => db.crews.put("gate", forgetful)) == rule
+}
+
 test "every change to a wall is signed on its sheet" {
   rule = "every change to a wall is signed on its sheet"
   expect broken_rule("ann", db => set_wall(edit db, Wall { near: 3 })) == rule
   expect broken_rule("ann", db => force(edit db, "bo", :laid(:near, 3))) == rule
   expect broken_rule("ann", db => force(edit db, "ann", :laid(:near, 3), Moment.epoch() + 1h))
     == rule
-  expect broken_rule("ida", db => set_wall(edit db, Wall { near: 1 })) == rule
-  expect broken_rule("ida", db => db.crews.remove("gate")) == rule
+  unwritten_strip = Crew { ..gate(site()), wall: Wall { near: 1 }, last_strip: 2 }
+  expect broken_rule("ida", db => db.crews.put("gate", unwritten_strip)) == rule
 
   // The line tells of the hearting, but it's the near face that went up.
   misreported = broken_rule("ann", db => {

@@ -34,7 +34,7 @@ pub data Crew {
   last_strip: Int = 0,  // The number of the line that last stripped the wall, or 0 if none has.
   is_sample: Bool = false,
   is_filed: Bool = false,  // A filed crew is off the board, and its sheet can only be read.
-} where wall.top() <= job.planned
+} where wall.top() <= job.planned and 0 <= last_strip <= line_count
 
 pub type Reason = Text
   where not it.is_blank() and it.char_count() <= 160, "Give a reason, in up to 160 characters."
