@@ -88,6 +88,9 @@ test "an open board redraws a section as it's built and stripped" with scenarios
     expect drawn(tab, "is-uncounted") == [3, 0, 1]
     expect drawn(tab, "is-missing") == [0, 3, 0]
 
+    // The string is at the score. The ground is at 150, and each of eight courses is 16 high.
+    expect tab.attribute(css(".string"), "d") == "M16,118H184"
+
     order_strip(site.ida, site.gate, 1, "Footings rock")
     wait(5s)
     expect drawn(tab, "block") == [1, 1, 1] and tab.is_visible("Footings rock")

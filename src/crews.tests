@@ -79,6 +79,7 @@ test "a filed crew leaves the board, keeps its history, and can be put back"
     site = open_site()
     build(site.ann, site.gate, Wall { near: 2 })
     tab = site.ida.open_tab("/crews")
+    expect tab.is_visible("ann, bo")
     tab.click("File Gate")
     tab.click("File it")
     expect site.ida.send(Server.board.standings())?.size == 0
@@ -87,6 +88,9 @@ test "a filed crew leaves the board, keeps its history, and can be put back"
     tab.click("Gate")
     expect tab.is_visible("Filed sheet") and not tab.is_visible("Order a strip")
     expect tab.texts(css("td.cell-entry")) == ["Near face, course 2", "Near face, course 1"]
+
+    tab.click("People")
+    expect tab.count(css("option", text: "Gate")) == 0
 
     tab.click("Crews")
     tab.click("Put back Gate")

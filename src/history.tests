@@ -1,7 +1,8 @@
 import calls { Edit }
 import test_tabs { css }
-import server/scenarios
+import server/scenarios { wait }
 import ./account
+import ./board { drawn }
 import ./main { play }
 import ./walls { build, open_site, order_strip }
 
@@ -14,6 +15,7 @@ test "stripped work is struck out, but stays on the sheet" with scenarios, test_
     order_strip(site.ida, site.gate, 1, "Traced")
     build(site.bo, site.gate, Wall { near: 2 })
     order_strip(site.ida, site.gate, 0, "Footings rock")
+    wait(95m)
     build(site.bo, site.gate, Wall { far: 1 })
     tab.reload()
 
@@ -24,6 +26,8 @@ test "stripped work is struck out, but stays on the sheet" with scenarios, test_
     expect tab.texts(css("td.cell-score")) == ["0", "0", "1", "1", "1", "0", "0", "0"]
     expect tab.texts(css("td.cell-signed")).map(signed => Text(signed.cut(' ').0))
       == ["bo", "Instructor", "bo", "Instructor", "ann", "ann", "ann", "ann"]
+    expect tab.texts(css("td.cell-signed small"))[..2] == ["Mar 1, 10:35 AM", "Mar 1, 9:00 AM"]
+    expect drawn(tab, "is-condemned", inside: ".strip-order") == [3, 1, 1]
     expect tab.texts(css("td .stamp p")) == ["Footings rock", "Traced"]
     expect tab.texts(css("td .losses"))[1] == "Took off 1 course of the near face."
     expect tab.texts(css("td.cell-entry")).filter(it => not it.contains("Took off")) == [

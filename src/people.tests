@@ -94,3 +94,15 @@ test "someone who is disabled leaves their crew, and can't be put on one" with s
     expect ida.send(Server.people.list()).all(person => person.crew_id is none)
   })
 }
+
+test "a withdrawn invitation gives up its place on a crew" with scenarios {
+  play(() => {
+    ida = signed_in("ida")
+    ida.send(Server.people.invite("Ann", "ann@example.com", :trainee))
+    ann_id = id_of(ida, "ann")
+    ida.send(Server.people.place(ann_id, set_out(ida, "Gate")))
+    expect ida.send(Server.board.standings())?.first()?.members == ["Ann"]
+    ida.send(Server.people.withdraw(ann_id))
+    expect ida.send(Server.board.standings())?.first()?.members.size == 0
+  })
+}

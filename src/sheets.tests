@@ -38,10 +38,13 @@ test "a course scores once a trainee has recorded all three parts" with scenario
 test "the question warns of racing ahead, and Not yet records nothing" with scenarios, test_tabs {
   play(() => {
     site = open_site()
+    build(site.ann, site.gate, Wall { near: 2, hearting: 1 })
     build(site.bo, site.gate, Wall { near: 3, hearting: 1, far: 2 })
     wait(5m)
     tab = site.ann.open_tab("/")
     tab.click("My wall")
+    expect tab.texts(css(".tally small")) == ["by bo", "by ann", "by bo"]
+    expect tab.texts(css(".boxes dd")) == ["By the beck", "ann, bo"]
     tab.click("Record course 4 of the near face")
     expect says(tab, "bo recorded the course below it 5 minutes ago.")
     expect says(tab, "Course 4 is 3 above the hearting, and adds nothing to your score.")
