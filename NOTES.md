@@ -6,6 +6,7 @@ The brief doesn't settle these. Each says what the app does for now.
 - **May the instructor record courses for a crew?** Only if she puts herself on that crew, so that the sheet always shows who laid what.
 - **Can a trainee take back a course that they recorded by mistake?** No, since only the instructor may lower a wall. The page asks before it records one. Her only remedy is a strip, which lowers every part that stands above that course.
 - **Should a face be stopped from running ahead?** No. The sheet records what was really built, warns the trainee, and doesn't score it.
+- **Can anyone create an account?** Yes, but they see nothing until an instructor puts them on a crew. To allow only invitations, change share/joining.stet.
 - **Is the board public?** No. It has people's names and the instructor's criticism, so it's only for those on the course.
 
 ## Rules that must always hold
@@ -38,6 +39,6 @@ Who may see and do what:
 - A report or a strip order is refused if it was made before a strip that it hadn't seen. An order is also refused if the wall has risen meanwhile. Either can be given again.
 - Crews are filed, and never deleted. Filing takes a crew off the board and its members off the crew, so they stop seeing the board. Its sheet can still be read, and it can be put back, without its members.
 - Disabling someone takes them off their crew.
-- People can change their own name. A line keeps the name that it was signed with.
+- People can change their own name, and two may have the same one. A line keeps the name that it was signed with.
 - The sample crews go only on an empty board. They arrive with a made-up history, are marked as samples, and then follow the same rules as any other crew.
 - A wall is planned at 1 to 30 courses. The plan can be changed, but not to less than what's standing.
