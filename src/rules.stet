@@ -57,6 +57,24 @@ pub State is saved_state.Stored {
 
     kept_history = tx.keeps_rule("a sheet only gains lines at its end", only_appends(before, after))
     proved require kept_history
+
+    kept_stamps = tx.keeps_rule(
+      "only an instructor stamps a sheet",
+      is_instructor or adds_no_stamp(before, after),
+    )
+    proved require kept_stamps
+
+    kept_credit = tx.keeps_rule(
+      "only its own crew signs for a course",
+      credits_only_own_crew(before, after, tx),
+    )
+    proved require kept_credit
+
+    kept_authors = tx.keeps_rule(
+      "a line is signed with its author's own name",
+      signs_with_own_name(before, after, tx),
+    )
+    proved require kept_authors
   }
 
   // A release also tests these on the rows that it starts with.
@@ -124,6 +142,26 @@ fn only_appends(before: State, after: State) -> Bool {
     and after.lines.all_changes(before.lines, ((id, number), _, _) => {
       line_count_of(before.crews.get(id)) < number <= line_count_of(after.crews.get(id))
     })
+}
+
+// The next three look at the new lines, so they also cover one that leaves the wall as it was.
+fn adds_no_stamp(before: State, after: State) -> Bool {
+  after.lines.all_changes(before.lines, (_, _, line) => line?.event is not some(:stripped(_, _)))
+}
+
+fn credits_only_own_crew(before: State, after: State, tx: Tx) -> Bool {
+  after.lines.all_changes(before.lines, ((id, _), _, line) => {
+    is_new_sample(before.crews.get(id), after.crews.get(id))
+      or line?.event is not some(:laid(_, _))
+      or before.places.get(tx.user_id) == id
+  })
+}
+
+fn signs_with_own_name(before: State, after: State, tx: Tx) -> Bool {
+  after.lines.all_changes(before.lines, ((id, _), _, line) => {
+    is_new_sample(before.crews.get(id), after.crews.get(id))
+      or (before.names.get(tx.user_id) is some(name) and line?.author == name)
+  })
 }
 
 // ## Comparing one crew before and after

@@ -6,6 +6,7 @@ const gate_job = Job { name: "Gate", stretch: "By the gate", planned: 8 }
 // Ann is on the Gate crew, and has laid two courses of its near face. Bo is on the Beck crew.
 fn site() -> State {
   var current = State {}
+  for id in ["ann", "bo", "cy", "ida"] { current.names.insert(id, id.upper_ascii()) }
   current.crews.insert("gate", Crew { job: gate_job })
   current.crews.insert("beck", Crew { job: gate_job })
   current.places.insert("bo", "beck")
@@ -19,7 +20,11 @@ fn gate(db: State) -> Crew { db.crews.get("gate") else panic("it's on the site")
 
 // Changes the Gate crew's wall and sheet, with none of the mutations' checks.
 fn force(edit db: State, author_id: Str, event: Event, at: Moment = Moment.epoch()) {
-  line = Line { at, author_id, author: author_id, before: gate(db).wall, event }
+  author = author_id.upper_ascii()
+  write(edit db, Line { at, author_id, author, before: gate(db).wall, event })
+}
+
+fn write(edit db: State, line: Line) {
   db.crews.put("gate", gate(db).with_line(line))
   db.lines.put(("gate", gate(db).line_count), line)
 }
@@ -115,6 +120,33 @@ test "a sheet only gains lines at its end" {
 
   expect broken_rule("ida", db => db.lines.put(("gate", each(0, 1, 2, 3)), line)) == rule
   expect broken_rule("ida", db => db.lines.remove(("gate", each(1, 2)))) == rule
+}
+
+test "a trainee can't stamp a sheet, even with a stamp that lowers nothing" {
+  trainee = each("ann", "bo")
+  expect broken_rule(trainee, db => force(edit db, trainee, :stripped(each(2, 8), "Rubbish")))
+    == "only an instructor stamps a sheet"
+}
+
+test "an outsider can't sign for a course, even one that already stands" {
+  outsider = each("bo", "cy", "ida")
+  expect broken_rule(outsider, db => force(edit db, outsider, :laid(:near, each(1, 2))))
+    == "only its own crew signs for a course"
+}
+
+test "a line is signed with its author's own name" {
+  rule = "a line is signed with its author's own name"
+  (author_id, event) = each(("ann", Event.laid(:near, 3)), ("ida", Event.stripped(1, "Loose")))
+  forged = Line { at: Moment.epoch(), author_id, author: "BO", before: Wall { near: 2 }, event }
+  expect broken_rule(author_id, db => write(edit db, forged)) == rule
+
+  // It's no help to take that name in the same change.
+  renamed = broken_rule(author_id, db => {
+    db.names.put(author_id, "BO")
+    write(edit db, forged)
+  })
+
+  expect renamed == rule
 }
 
 test "only a new sample crew can start with a wall" {
