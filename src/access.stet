@@ -23,6 +23,11 @@ pub fn State.staff_viewer(self, staff: Staff) -> Viewer { @viewer(User.of_staff(
 pub fn State.all_crews(self, _viewer: Viewer) -> List<(Text, Crew)> { @crews.all().to_list() }
 
 pub fn State.crews_on_board(self, viewer: Viewer) -> List<(Text, Crew)> {
+  claim every (id, crew) in result { @crews.row(id) == crew and not crew.is_filed }
+  claim every id: Text {
+    if @crews.row(id) is some(crew) and not crew.is_filed { result.has((id, crew)) }
+  }
+
   @all_crews(viewer).filter(((_, crew)) => not crew.is_filed)
 }
 

@@ -75,6 +75,24 @@ pub State is saved_state.Stored {
       signs_with_own_name(before, after, tx),
     )
     proved require kept_authors
+
+    kept_all = tx.keeps_rule("a crew is never deleted", deletes_no_crew(before, after))
+    proved require kept_all
+
+    kept_samples = tx.keeps_rule(
+      "a crew never becomes a sample, or stops being one",
+      keeps_sample_marks(before, after),
+    )
+    proved require kept_samples
+
+    kept_apart = tx.keeps_rule(
+      "sample crews only go on an empty board",
+      adds_samples_to_empty_board(before, after),
+    )
+    proved require kept_apart
+
+    kept_jobs = tx.keeps_rule("a filed crew can't be edited", leaves_filed_jobs(before, after))
+    proved require kept_jobs
   }
 
   // A release also tests these on the rows that it starts with.
@@ -161,6 +179,37 @@ fn signs_with_own_name(before: State, after: State, tx: Tx) -> Bool {
   after.lines.all_changes(before.lines, ((id, _), _, line) => {
     is_new_sample(before.crews.get(id), after.crews.get(id))
       or (before.names.get(tx.user_id) is some(name) and line?.author == name)
+  })
+}
+
+fn deletes_no_crew(before: State, after: State) -> Bool {
+  after.crews.all_changes(before.crews, (_, _, now) => now is not none)
+}
+
+fn keeps_sample_marks(before: State, after: State) -> Bool {
+  after.crews.all_changes(before.crews, (_, was, now) => {
+    was is none or was?.is_sample == now?.is_sample
+  })
+}
+
+fn adds_samples_to_empty_board(before: State, after: State) -> Bool {
+  after.crews.all_changes(before.crews, (_, was, now) => not is_new_sample(was, now))
+    or before.has_empty_board()
+}
+
+fn State.has_empty_board(self) -> Bool {
+  claim result == every id: Text { @crews.row(id)?.is_filed != false }
+
+  for row in @crews.all() {
+    if not row.value().is_filed { return false }
+  }
+
+  true
+}
+
+fn leaves_filed_jobs(before: State, after: State) -> Bool {
+  after.crews.all_changes(before.crews, (_, was, now) => {
+    was?.is_filed != true or was?.job == now?.job
   })
 }
 

@@ -152,12 +152,40 @@ test "a line is signed with its author's own name" {
 test "only a new sample crew can start with a wall" {
   built = Crew { job: gate_job, wall: Wall { near: 5 } }
   sample = Crew { ..built, is_sample: true }
-  expect broken_rule("ida", db => db.crews.put("new", sample)) == ""
+  expect broken_rule("ida", before: State {}, db => db.crews.put("new", sample)) == ""
   expect broken_rule("ann", db => db.crews.put("new", sample))
     == "only an instructor sets up a crew"
   expect broken_rule("ida", db => db.crews.put("new", built)) == "only its own crew adds to a wall"
   expect broken_rule("ida", db => db.crews.put("beck", sample))
     == "only its own crew adds to a wall"
+}
+
+test "a crew is never deleted, even if its sheet is empty" {
+  deleted = broken_rule("ida", db => {
+    db.crews.remove("beck")
+    db.places.remove("bo")
+  })
+
+  expect deleted == "a crew is never deleted"
+}
+
+test "a crew never becomes a sample, or stops being one" {
+  (user_id, is_sample) = (each("ann", "bo", "ida"), each(true, false))
+  var before = site()
+  before.crews.put("gate", Crew { ..gate(before), is_sample })
+  flipped = Crew { ..gate(before), is_sample: not is_sample }
+  expect broken_rule(user_id, before: before, db => db.crews.put("gate", flipped))
+    == "a crew never becomes a sample, or stops being one"
+}
+
+test "sample crews only go on an empty board" {
+  sample = Crew { job: gate_job, is_sample: true }
+  expect broken_rule("ida", db => db.crews.put("new", sample))
+    == "sample crews only go on an empty board"
+
+  var last_year = State {}
+  last_year.crews.insert("gate", Crew { job: gate_job, is_filed: true })
+  expect broken_rule("ida", before: last_year, db => db.crews.put("new", sample)) == ""
 }
 
 fn file_gate(edit db: State) {
@@ -173,6 +201,16 @@ test "only an instructor files a sheet, and then nothing is added to it" {
   file_gate(edit filed)
   expect broken_rule("ida", before: filed, db => force(edit db, "ida", :stripped(0, "Loose")))
     == "nothing is added to a filed sheet"
+}
+
+test "a filed crew can be put back, but not edited" {
+  var filed = site()
+  file_gate(edit filed)
+  restored = Crew { ..gate(filed), is_filed: false }
+  expect broken_rule("ida", before: filed, db => db.crews.put("gate", restored)) == ""
+  edited = Crew { ..gate(filed), job: Job { ..gate_job, planned: 2 } }
+  expect broken_rule("ida", before: filed, db => db.crews.put("gate", edited))
+    == "a filed crew can't be edited"
 }
 
 test "people are only on crews that are on the board" {
