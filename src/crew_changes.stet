@@ -8,6 +8,8 @@ pub fn State.add_crew(edit self, _instructor: Staff, id: Str, job: Job) {
 
 // Only a sample crew starts with a history, and the board says which those are.
 pub fn State.add_sample_crew(edit self, _instructor: Staff, id: Str, job: Job, lines: [Line]) {
+  require is_true_history(lines)
+
   // The proofs of the rules rest on these, which say that it adds one crew and only its lines.
   claim identical(self, State { ..old self, crews: @crews, lines: @lines })
   claim @crews.differs_only_at(old @crews, id) and not (old @crews).has(id)
@@ -17,10 +19,25 @@ pub fn State.add_sample_crew(edit self, _instructor: Staff, id: Str, job: Job, l
       or (key.0 == id and 1 <= key.1 <= lines.size and (old @lines).row(key) is none)
   }
 
-  wall = lines.last()?.after() else Wall {}
+  claim @crews.row(id) is some(crew) and @is_true_crew(id, crew)
+  claim every number: Int {
+    if 1 <= number <= lines.size {
+      @lines.row((id, number)) is some(line) and @is_true_line(id, number, line)
+    }
+  }
+
+  wall = wall_at(lines, lines.size)
   last_strip = lines.find_last_where(line => line.event is :stripped(_, _)).map(i => i + 1) else 0
   @crews.insert(id, Crew { job, wall, line_count: lines.size, last_strip, is_sample: true })
-  for i, line in lines { @lines.insert((id, i + 1), line) }
+  for i, line in lines {
+    invariant every number in 1..=i { identical(@lines.row((id, number)), some(lines[number - 1])) }
+
+    @lines.insert((id, i + 1), line)
+  }
+
+  prove every number in 0..=lines.size { @wall_at_line(id, number) == wall_at(lines, number) }
+  prove last_strip == 0 or lines[last_strip - 1].event is :stripped(_, _)
+  prove every i in last_strip..lines.size { lines[i].event is :laid(_, _) }
 }
 
 pub fn State.set_job(edit self, _instructor: Staff, id: Str, job: Job) {

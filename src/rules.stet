@@ -108,6 +108,24 @@ pub State is saved_state.Stored {
       "people are only on crews that are on the board",
       joins_open_crew and none_left_behind,
     )
+
+    kept_real = checks.keeps_rule(
+      "a line lays the next course, or takes something down",
+      has_only_real_work(before, after),
+    )
+    proved require kept_real
+
+    kept_sum =
+      checks.keeps_rule("a sheet's lines add up to its wall", adds_up_to_wall(before, after))
+    proved require kept_sum
+
+    kept_stamp = checks.keeps_rule(
+      "a crew's stamp is the latest strip on its sheet",
+      marks_latest_strip(before, after),
+    )
+    proved require kept_stamp
+
+    proved require if before.has_true_sheets() and checks.have_passed() { after.has_true_sheets() }
   }
 }
 

@@ -149,10 +149,32 @@ test "a line is signed with its author's own name" {
   expect renamed == rule
 }
 
+// Loads Gate on an empty board, as a sample with this history, which `spoil` may then tamper with.
+fn broken_by_sample(events: [Event], spoil: fn(edit State) = leave_alone) -> Text {
+  broken_rule("ida", before: State {}, db => {
+    db.crews.put("gate", Crew { job: gate_job, is_sample: true })
+    for event in events {
+      write(edit db, Line {
+        at: Moment.epoch(),
+        author_id: "",
+        author: "Morag",
+        before: gate(db).wall,
+        event,
+      })
+    }
+
+    spoil(edit db)
+  })
+}
+
+fn leave_alone(edit _db: State) {}
+
 test "only a new sample crew can start with a wall" {
   built = Crew { job: gate_job, wall: Wall { near: 5 } }
   sample = Crew { ..built, is_sample: true }
-  expect broken_rule("ida", before: State {}, db => db.crews.put("new", sample)) == ""
+  expect broken_by_sample([:laid(:near, 1), :laid(:near, 2), :stripped(1, "Loose")]) == ""
+  expect broken_rule("ida", before: State {}, db => db.crews.put("new", sample))
+    == "a sheet's lines add up to its wall"
   expect broken_rule("ann", db => db.crews.put("new", sample))
     == "only an instructor sets up a crew"
   expect broken_rule("ida", db => db.crews.put("new", built)) == "only its own crew adds to a wall"
@@ -217,4 +239,63 @@ test "people are only on crews that are on the board" {
   rule = "people are only on crews that are on the board"
   expect broken_rule("ida", db => db.places.put("cy", "nowhere")) == rule
   expect broken_rule("ida", db => db.crews.put("gate", Crew { ..gate(db), is_filed: true })) == rule
+}
+
+// ## A sheet is a true account of its wall
+
+test "a line lays the next course, or takes something down" {
+  rule = "a line lays the next course, or takes something down"
+  expect broken_rule("ann", db => force(edit db, "ann", :laid(:near, each(1, 2)))) == rule
+  expect broken_rule("ida", db => force(edit db, "ida", :stripped(each(2, 8), "Rubbish"))) == rule
+}
+
+test "a crew's stamp is the latest strip on its sheet" {
+  rule = "a crew's stamp is the latest strip on its sheet"
+  user_id = each("ann", "bo", "ida")
+  misled = Crew { ..gate(site()), last_strip: each(1, 2) }
+  expect broken_rule(user_id, db => db.crews.put("gate", misled)) == rule
+
+  var rebuilt = site()
+  force(edit rebuilt, "ida", :stripped(1, "Loose"))
+  force(edit rebuilt, "ann", :laid(:near, 2))
+  hidden = Crew { ..gate(rebuilt), last_strip: 4 }
+  expect broken_rule(user_id, before: rebuilt, db => db.crews.put("gate", hidden)) == rule
+}
+
+test "a sample's history is made up, but it has to be one that could have happened" {
+  not_real = "a line lays the next course, or takes something down"
+  expect broken_by_sample([:laid(:far, 2)]) == not_real
+  expect broken_by_sample([:laid(:far, 1), :laid(:far, 1)]) == not_real
+
+  events: List<Event> = [
+    :laid(:far, 1), :stripped(0, "Loose"), :laid(:far, 1), :stripped(0, "Again"),
+  ]
+  expect broken_by_sample(events) == ""
+  expect broken_by_sample(events, spoil: db => db.lines.remove(("gate", each(1..=4))))
+    == "a sheet's lines add up to its wall"
+  expect broken_by_sample(events, spoil: db => set_wall(edit db, Wall { far: 1 }))
+    == "a sheet's lines add up to its wall"
+  expect broken_by_sample(events, spoil: db => db.crews.put("gate", Crew {
+    ..gate(db),
+    last_strip: each(0, 2, 3),
+  })) == "a crew's stamp is the latest strip on its sheet"
+}
+
+// This is written from the brief, so it would notice a gap between the rules.
+test "of all the lines that anyone could write, the rules allow just the honest ones" {
+  var events = List<Event>()
+  for course in 0..=4 {
+    events.push(:stripped(course, "Loose"))
+    for part in Part.all { events.push(:laid(part, course + 1)) }
+  }
+
+  user_id = each("ann", "bo", "cy", "ida")
+  allowed = events.filter(event => broken_rule(user_id, db => force(edit db, user_id, event)) == "")
+  honest: List<Event> = match user_id {
+    "ann" => [:laid(:hearting, 1), :laid(:far, 1), :laid(:near, 3)]
+    "ida" => [:stripped(0, "Loose"), :stripped(1, "Loose")]
+    else => []
+  }
+
+  expect allowed == honest
 }

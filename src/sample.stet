@@ -52,6 +52,8 @@ export mutation load(staff: Staff, edit db: State, edit tx: Tx) {
   }
 
   for story in stories {
+    invariant db.only_gains_true_sheets(old db)
+
     db.add_sample_crew(staff, tx.new_id(), story.job, lines_of(story, tx.now))
   }
 }

@@ -1,6 +1,6 @@
 // What the server saves. rules.stet has the rules that every change has to follow, and access.stet
 // says who may see what.
-part access, crew_changes, rules, wall_changes
+part access, crew_changes, rules, sheet_rules, wall_changes
 
 import calls
 import unicode
@@ -45,6 +45,18 @@ pub type Event = laid(part: Part, course: Course) | stripped(course: Height, rea
 pub data Line { at: Moment, author_id: Text, author: Text, before: Wall, event: Event }
 
 pub fn Line.after(self) -> Wall {
+  // The rules and the code both call this, so only this claim would notice a mistake in it.
+  claim every part: Part {
+    result.height(part) == match @event {
+      :laid(laid, course) => if laid == part {
+        max(course, @before.height(part))
+      } else {
+        @before.height(part)
+      }
+      :stripped(course, _) => min(course, @before.height(part))
+    }
+  }
+
   match @event {
     :laid(part, course) => @before.raised_to(part, course)
     :stripped(course, _) => @before.stripped_to(course)
