@@ -6,14 +6,50 @@ pub fn State.add_crew(edit self, _instructor: Staff, id: Str, job: Job) {
   @crews.insert(id, Crew { job })
 }
 
+pub data Sample { id: Text, job: Job, lines: List<Line> }
+
 // Only a sample crew starts with a history, and the board says which those are.
-pub fn State.add_sample_crew(edit self, _instructor: Staff, id: Str, job: Job, lines: [Line]) {
+pub fn State.add_samples(edit self, _instructor: Staff, samples: [Sample]) {
+  // The proofs of the rules rest on these, and on the claims of `add_sample`.
+  claim identical(self, State { ..old self, crews: @crews, lines: @lines })
+  claim @only_gains_samples(old self)
+  claim if (old self).has_true_sheets() { @has_true_sheets() }
+
+  for sample in samples {
+    invariant @only_gains_samples(old self)
+
+    @add_sample(sample.id, sample.job, sample.lines)
+  }
+}
+
+// Nothing that was there before has changed, and each new crew is a sample with a true sheet.
+spec fn State.only_gains_samples(self, before: State) -> Bool {
+  every key: (Text, Int) {
+    identical(@lines.row(key), before.lines.row(key))
+      or (before.crews.row(key.0) is none
+        and before.lines.row(key) is none
+        and @lines.row(key) is some(line)
+        and @is_true_line(key.0, key.1, line))
+  }
+    and every id: Text {
+      identical(@crews.row(id), before.crews.row(id))
+        or (before.crews.row(id) is none
+          and @crews.row(id) is some(crew)
+          and crew.is_sample
+          and not crew.is_filed
+          and @is_true_crew(id, crew))
+    }
+}
+
+fn State.add_sample(edit self, id: Str, job: Job, lines: [Line]) {
   require is_true_history(lines)
 
-  // The proofs of the rules rest on these, which say that it adds one crew and only its lines.
   claim identical(self, State { ..old self, crews: @crews, lines: @lines })
   claim @crews.differs_only_at(old @crews, id) and not (old @crews).has(id)
-  claim @crews.row(id) is some(crew) and crew.is_sample and crew.line_count == lines.size
+  claim @crews.row(id) is some(crew)
+    and crew.is_sample
+    and not crew.is_filed
+    and crew.line_count == lines.size
   claim every key: (Text, Int) {
     identical(@lines.row(key), (old @lines).row(key))
       or (key.0 == id and 1 <= key.1 <= lines.size and (old @lines).row(key) is none)
@@ -54,7 +90,14 @@ pub fn State.set_job(edit self, _instructor: Staff, id: Str, job: Job) {
 // Its members are taken off it, so that last course's trainees don't watch the next one's board.
 pub fn State.file_crew(edit self, _instructor: Staff, id: Str) {
   @crews.put(id, Crew { ..@find_crew(id), is_filed: true })
-  for person_id in @places.all_with_key(it => it.crew, id).keys() { @places.remove(person_id) }
+  member_ids = @places.all_with_key(it => it.crew, id).keys()
+  for done, person_id in member_ids {
+    invariant every other: Text {
+      if @places.row(other) == id { member_ids[done..].has(other) }
+    }
+
+    @places.remove(person_id)
+  }
 }
 
 pub fn State.restore_crew(edit self, _instructor: Staff, id: Str) {
@@ -65,6 +108,7 @@ pub fn State.restore_crew(edit self, _instructor: Staff, id: Str) {
 
 pub fn State.put_on_crew(edit self, _instructor: Staff, person_id: Str, crew_id: Str) {
   _ = @open_crew(crew_id)
+  if not @names.has(person_id) { panic("every account has a name") }
   @places.put(person_id, crew_id)
 }
 

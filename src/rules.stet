@@ -13,7 +13,9 @@ pub State is saved_state.Stored {
     is_instructor = roles.is_instructor(tx.role)
 
     only_own_name = names.all_changes(before.names, (id, _, _) => id == tx.user_id)
-    tx.guard_rule("only an instructor sets someone else's name", is_instructor or only_own_name)
+    kept_names =
+      tx.keeps_rule("only an instructor sets someone else's name", is_instructor or only_own_name)
+    proved require kept_names
 
     kept_crews = tx.keeps_rule(
       "only an instructor sets up a crew",
@@ -97,17 +99,26 @@ pub State is saved_state.Stored {
 
   // A release also tests these on the rows that it starts with.
   fn invariants(before: State, after: State, edit checks: saved_state.Checks) {
-    State { crews, places, .. } = after
+    State { names, crews, places, .. } = after
     joins_open_crew =
       places.all_new_values(before.places, id => id, id => crews.get(id)?.is_filed == false)
     none_left_behind = crews.all_changes(before.crews, (id, _, now) => {
       now?.is_filed == false or places.count_by(it => it.crew, id) == 0
     })
 
-    checks.guard_rule(
+    kept_open = checks.keeps_rule(
       "people are only on crews that are on the board",
       joins_open_crew and none_left_behind,
     )
+    proved require kept_open
+
+    // The board lists each crew's members, so one without a name would break it for everyone.
+    joins_with_name =
+      places.all_changes(before.places, (id, _, now) => now is none or names.has(id))
+    keeps_name =
+      names.all_changes(before.names, (id, _, now) => now is not none or not places.has(id))
+    kept_named = checks.keeps_rule("everyone on a crew has a name", joins_with_name and keeps_name)
+    proved require kept_named
 
     kept_real = checks.keeps_rule(
       "a line lays the next course, or takes something down",

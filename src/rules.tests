@@ -241,6 +241,13 @@ test "people are only on crews that are on the board" {
   expect broken_rule("ida", db => db.crews.put("gate", Crew { ..gate(db), is_filed: true })) == rule
 }
 
+test "everyone on a crew has a name" {
+  rule = "everyone on a crew has a name"
+  expect broken_rule("ida", db => db.places.put("stranger", "gate")) == rule
+  expect broken_rule(each("ann", "ida"), db => db.names.remove("ann")) == rule
+  expect broken_rule("ida", db => db.names.remove("cy")) == ""
+}
+
 // ## A sheet is a true account of its wall
 
 test "a line lays the next course, or takes something down" {

@@ -2,7 +2,7 @@
 import calls
 import server/backend { Staff, Tx }
 import ../share/wall { Height, Part, Wall }
-import ./state { Event, Job, Line, Reason, State }
+import ./state { Event, Job, Line, Reason, Sample, State }
 
 type Step = build(Wall) | strip(Height, Reason)
 
@@ -51,11 +51,12 @@ export mutation load(staff: Staff, edit db: State, edit tx: Tx) {
     fail calls.invalid("The sample crews can only go on an empty board.")
   }
 
+  var samples = List<Sample>()
   for story in stories {
-    invariant db.only_gains_true_sheets(old db)
-
-    db.add_sample_crew(staff, tx.new_id(), story.job, lines_of(story, tx.now))
+    samples.push(Sample { id: tx.new_id(), job: story.job, lines: lines_of(story, tx.now) })
   }
+
+  db.add_samples(staff, samples)
 }
 
 // The work is spread over the last five hours.

@@ -43,22 +43,6 @@ pub spec fn State.has_true_sheets(self) -> Bool {
 
 pub proof fn new_state_has_true_sheets() { claim State {}.has_true_sheets() }
 
-// Nothing that was there before has changed, and each new crew and line is true.
-pub spec fn State.only_gains_true_sheets(self, before: State) -> Bool {
-  every key: (Text, Int) {
-    identical(@lines.row(key), before.lines.row(key))
-      or (before.crews.row(key.0) is none
-        and @lines.row(key) is some(line)
-        and @is_true_line(key.0, key.1, line))
-  }
-    and every id: Text {
-      identical(@crews.row(id), before.crews.row(id))
-        or (before.crews.row(id) is none
-          and @crews.row(id) is some(crew)
-          and @is_true_crew(id, crew))
-    }
-}
-
 spec fn State.is_true_line(self, id: Str, number: Int, line: Line) -> Bool {
   line.is_real_work() and @is_in_sequence(id, number, line) and @is_marked(id, number, line)
 }
