@@ -50,7 +50,15 @@ pub fn State.sheet_line(self, _viewer: Viewer, crew_id: Str, number: Int) -> Lin
 
 // Oldest first.
 pub fn State.sheet_lines(self, _viewer: Viewer, crew_id: Str) -> List<Line> {
-  @lines.all().under(crew_id).values()
+  claim result.size == line_count_of(@crews.row(crew_id))
+  claim every i, line in result { @lines.row((crew_id, i + 1)) == line }
+  claim if @has_true_sheets() {
+    is_true_history(result) and wall_at(result, result.size) == @standing_wall(crew_id)
+  }
+
+  List.filled_by(line_count_of(@crews.get(crew_id)), i => {
+    @lines.get((crew_id, i + 1)) else panic("a sheet has no gaps")
+  })
 }
 
 // The refusal is the same whether or not there's such a crew, so a stranger learns nothing from it.

@@ -1,8 +1,8 @@
 // The lines of a crew's sheet, as they're shown.
 import fields
 import server/backend { User }
-import ../share/wall { Wall }
-import ./state { Event, Line, State }
+import ../share/wall { Course, Part, Wall }
+import ./state { Event, Line, State, is_true_history, wall_at }
 
 pub data Entry {
   key number: Int,
@@ -18,10 +18,86 @@ pub Entry is fields.Fields
 
 // Gives the newest first.
 export query entries(user: User, db: State, crew_id: Text) -> List<Entry> {
+  claim if succeeds {
+    result.size == db.saved_line_count(crew_id) and every i, entry in result {
+      entry.number == result.size - i
+        and db.saved_line(crew_id, entry.number) is some(line)
+        and entry.shows(line)
+    }
+  }
+
+  claim if succeeds and db.has_true_sheets() {
+    credits_all_that_stands(result, db.standing_wall(crew_id))
+      and credits_nothing_else(result, db.standing_wall(crew_id))
+      and credits_nothing_twice(result)
+  }
+
   entries_of(db.sheet_lines(db.viewer(user), crew_id)).reversed()
 }
 
+spec fn Entry.shows(self, line: Line) -> Bool {
+  (@at, @author, @event) == (line.at, line.author, line.event)
+    and (@before, @after) == (line.before, line.after())
+}
+
+// A line credits someone with a course until it's struck out.
+spec fn Entry.credits(self, part: Part, course: Course) -> Bool {
+  @event == :laid(part, course) and @stripped_at is none
+}
+
+spec fn credits_all_that_stands(shown: [Entry], wall: Wall) -> Bool {
+  every part: Part, course: Course {
+    if course <= wall.height(part) {
+      any entry in shown { entry.credits(part, course) }
+    }
+  }
+}
+
+spec fn credits_nothing_else(shown: [Entry], wall: Wall) -> Bool {
+  every entry in shown {
+    if entry.event is :laid(part, course) and entry.stripped_at is none {
+      course <= wall.height(part)
+    }
+  }
+}
+
+spec fn credits_nothing_twice(shown: [Entry]) -> Bool {
+  every i in 0..shown.size {
+    every j in 0..shown.size {
+      if shown[i].event is :laid(part, course)
+          and shown[i].stripped_at is none
+          and shown[j].credits(part, course) {
+        i == j
+      }
+    }
+  }
+}
+
 fn entries_of(lines: [Line]) -> List<Entry> {
+  claim result.size == lines.size
+  claim every i, entry in result {
+    entry.number == i + 1
+      and entry.shows(lines[i])
+      and entry.stripped_at == strip_that_undid(lines, i)
+  }
+
+  claim if is_true_history(lines) {
+    credits_all_that_stands(result, wall_at(lines, lines.size))
+      and credits_nothing_else(result, wall_at(lines, lines.size))
+      and credits_nothing_twice(result)
+  }
+
+  prove every part: Part, course: Course {
+    if is_true_history(lines) and course <= wall_at(lines, lines.size).height(part) {
+      any i in 0..lines.size {
+        lines[i].event == :laid(part, course)
+          and stands_through(lines, part, course, i + 1, lines.size)
+      }
+    }
+  } by {
+    standing_course_has_a_line(lines, part, course, lines.size)
+  }
+
   List.filled_by(lines.size, i => Entry {
     number: i + 1,
     at: lines[i].at,
@@ -34,10 +110,43 @@ fn entries_of(lines: [Line]) -> List<Entry> {
 }
 
 fn strip_that_undid(lines: [Line], position: Int) -> Int? {
+  proved require 0 <= position < lines.size
+  claim if lines[position].event is :stripped(_, _) { result is none }
+
+  // This goes by the heights of the wall, and not by what the strips said.
+  claim if is_true_history(lines) and lines[position].event is :laid(part, course) {
+    match result {
+      none => stands_through(lines, part, course, position + 1, lines.size)
+      some(number) => position + 1 < number <= lines.size
+        and stands_through(lines, part, course, position + 1, number - 1)
+        and wall_at(lines, number).height(part) < course
+    }
+  }
+
   :laid(_, course) = lines[position].event else return none
   for later in position + 1..lines.size {
+    invariant if is_true_history(lines) and lines[position].event is :laid(part, _) {
+      stands_through(lines, part, course, position + 1, later)
+    }
+
     if lines[later].event is :stripped(kept, _) and kept < course { return later + 1 }
   }
 
   none
+}
+
+// Whether the course was up after each of the lines with these numbers.
+spec fn stands_through(lines: [Line], part: Part, course: Int, first: Int, last: Int) -> Bool {
+  every number in first..=last { course <= wall_at(lines, number).height(part) }
+}
+
+proof fn standing_course_has_a_line(lines: [Line], part: Part, course: Course, count: Int) {
+  require is_true_history(lines) and 0 <= count <= lines.size
+  claim if course <= wall_at(lines, count).height(part) {
+    any i in 0..count {
+      lines[i].event == :laid(part, course) and stands_through(lines, part, course, i + 1, count)
+    }
+  }
+
+  if count > 0 { standing_course_has_a_line(lines, part, course, count - 1) }
 }

@@ -19,6 +19,8 @@ pub fn is_true_history(lines: [Line]) -> Bool {
 
 // The wall as it stood once this many lines had been written.
 pub fn wall_at(lines: [Line], count: Int) -> Wall {
+  require 0 <= count <= lines.size
+
   if count == 0 { Wall {} } else { lines[count - 1].after() }
 }
 
@@ -42,6 +44,11 @@ pub spec fn State.has_true_sheets(self) -> Bool {
 }
 
 pub proof fn new_state_has_true_sheets() { claim State {}.has_true_sheets() }
+
+// For other modules' claims, since they can't name the tables.
+pub spec fn State.saved_line(self, id: Str, number: Int) -> Line? { @lines.row((id, number)) }
+pub spec fn State.saved_line_count(self, id: Str) -> Int { line_count_of(@crews.row(id)) }
+pub spec fn State.standing_wall(self, id: Str) -> Wall { wall_of(@crews.row(id)) }
 
 spec fn State.is_true_line(self, id: Str, number: Int, line: Line) -> Bool {
   line.is_real_work() and @is_in_sequence(id, number, line) and @is_marked(id, number, line)
