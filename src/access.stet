@@ -56,6 +56,15 @@ pub fn State.sheet_lines(self, _viewer: Viewer, crew_id: Str) -> List<Line> {
     is_true_history(result) and wall_at(result, result.size) == @standing_wall(crew_id)
   }
 
+  // So the panic below can't be reached.
+  prove every number: Int {
+    if @has_true_sheets() and 1 <= number <= @saved_line_count(crew_id) {
+      @lines.row((crew_id, number)) is not none
+    }
+  } by {
+    has_no_gaps(self, crew_id, number)
+  }
+
   List.filled_by(line_count_of(@crews.get(crew_id)), i => {
     @lines.get((crew_id, i + 1)) else panic("a sheet has no gaps")
   })

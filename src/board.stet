@@ -45,7 +45,26 @@ export query standings(user: User, db: State) -> List<Standing>? {
 }
 
 pub fn latest_stamp(db: State, viewer: Viewer, crew_id: Str, crew: Crew) -> Stamp? {
+  proved require db.saved_crew(crew_id) == crew
+
+  // The stamp is the sheet's latest strip, word for word, and every stripped wall has one.
+  claim if result is some(stamp) {
+    db.saved_line(crew_id, crew.last_strip) is some(line)
+      and line.event is :stripped(course, reason)
+      and stamp == Stamp { course, reason, author: line.author, at: line.at }
+  }
+
+  claim every number: Int {
+    if db.has_true_sheets() and db.saved_line(crew_id, number)?.event is some(:stripped(_, _)) {
+      result is not none and number <= crew.last_strip
+    }
+  }
+
   line = try db.sheet_line(viewer, crew_id, crew.last_strip)
-  :stripped(course, reason) = line.event else panic("last_strip is the number of a strip")
+  :stripped(course, reason) = line.event else {
+    prove not db.has_true_sheets()  // So this panic can't be reached.
+    panic("last_strip is the number of a strip")
+  }
+
   Stamp { course, reason, author: line.author, at: line.at }
 }

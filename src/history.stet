@@ -2,7 +2,7 @@
 import fields
 import server/backend { User }
 import ../share/wall { Course, Part, Wall }
-import ./state { Event, Line, State, is_true_history, wall_at }
+import ./state { Event, Line, State, Viewer, is_true_history, wall_at }
 
 pub data Entry {
   key number: Int,
@@ -133,6 +133,35 @@ fn strip_that_undid(lines: [Line], position: Int) -> Int? {
   }
 
   none
+}
+
+// A course that has been stripped and laid again has several lines, and this is the latest.
+pub fn line_that_laid(db: State, viewer: Viewer, crew_id: Str, part: Part, course: Course) -> Line {
+  proved require course <= db.standing_wall(crew_id).height(part)
+
+  // The course has stood ever since, so this is the line that the history doesn't strike out.
+  claim if db.has_true_sheets() {
+    succeeds and result.event == :laid(part, course) and any number: Int {
+      db.saved_line(crew_id, number) == result and stands_since(db, crew_id, number, part, course)
+    }
+  }
+
+  for i in reverse 0..db.crew(viewer, crew_id).line_count {
+    invariant if db.has_true_sheets() { i >= 1 and stands_since(db, crew_id, i, part, course) }
+
+    if db.sheet_line(viewer, crew_id, i + 1) is some(line) and line.event == :laid(part, course) {
+      return line
+    }
+  }
+
+  prove not db.has_true_sheets()  // So this panic can't be reached.
+  panic("every course that stands has a line")
+}
+
+spec fn stands_since(db: State, crew_id: Str, first: Int, part: Part, course: Course) -> Bool {
+  every number in first..=db.saved_line_count(crew_id) {
+    db.saved_line(crew_id, number) is some(line) and course <= line.after().height(part)
+  }
 }
 
 // Whether the course was up after each of the lines with these numbers.

@@ -45,7 +45,18 @@ pub spec fn State.has_true_sheets(self) -> Bool {
 
 pub proof fn new_state_has_true_sheets() { claim State {}.has_true_sheets() }
 
+// The last line is there, and each line follows from the one above it.
+proof fn has_no_gaps(db: State, id: Str, number: Int) {
+  decreases db.saved_line_count(id) - number
+  claim if db.has_true_sheets() and 1 <= number <= db.saved_line_count(id) {
+    db.lines.row((id, number)) is not none
+  }
+
+  if 1 <= number < db.saved_line_count(id) { has_no_gaps(db, id, number + 1) }
+}
+
 // For other modules' claims, since they can't name the tables.
+pub spec fn State.saved_crew(self, id: Str) -> Crew? { @crews.row(id) }
 pub spec fn State.saved_line(self, id: Str, number: Int) -> Line? { @lines.row((id, number)) }
 pub spec fn State.saved_line_count(self, id: Str) -> Int { line_count_of(@crews.row(id)) }
 pub spec fn State.standing_wall(self, id: Str) -> Wall { wall_of(@crews.row(id)) }

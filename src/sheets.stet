@@ -2,7 +2,8 @@
 import server/backend { User }
 import ../share/wall { Course, Part }
 import ./board { Stamp }
-import ./state { Job, Line, State }
+import ./history
+import ./state { Job, State, Viewer }
 import ./walls { Survey }
 
 // Who recorded the course that's now on top of a part.
@@ -23,14 +24,13 @@ pub data Sheet {
 export query sheet(user: User, db: State, crew_id: Text) -> Sheet {
   viewer = db.viewer(user)
   crew = db.crew(viewer, crew_id)
-  lines = db.sheet_lines(viewer, crew_id)
   Sheet {
     job: crew.job,
     survey: walls.survey_of(crew_id, crew),
     members: db.member_names(viewer, crew_id),
     is_sample: crew.is_sample,
     is_filed: crew.is_filed,
-    top_courses: Part.all.filter_map(part => top_course(lines, part, crew.wall.height(part))),
+    top_courses: Part.all.filter_map(part => top_course(db, viewer, crew_id, part)),
     stamp: board.latest_stamp(db, viewer, crew_id, crew),
     may_record: viewer.crew_id == crew_id,
     may_strip: viewer.is_instructor and not crew.is_filed,
@@ -40,8 +40,8 @@ export query sheet(user: User, db: State, crew_id: Text) -> Sheet {
 // The id of the crew that the user is on.
 export query own_crew(user: User, db: State) -> Text? { db.admit(user)?.crew_id }
 
-fn top_course(lines: [Line], part: Part, height: Int) -> TopCourse? {
-  course = try Course.of(height)
-  line = walls.line_that_laid(lines, part, course)
+fn top_course(db: State, viewer: Viewer, crew_id: Str, part: Part) -> TopCourse? {
+  course = try Course.of(db.crew(viewer, crew_id).wall.height(part))
+  line = history.line_that_laid(db, viewer, crew_id, part, course)
   TopCourse { part, course, author: line.author, at: line.at }
 }

@@ -1,8 +1,9 @@
 // Recording courses on a wall, and stripping them.
 import calls { Seen }
 import server/backend { Staff, Tx, User }
-import ../share/wall { Course, Height, Part, Wall }
-import ./state { Crew, Line, Reason, Report, State }
+import ../share/wall { Height, Wall }
+import ./history
+import ./state { Crew, Reason, Report, State }
 
 // A wall as someone saw it. With `last_strip`, one that has been stripped and rebuilt is different.
 pub data Survey { key crew_id: Text, wall: Wall, last_strip: Int }
@@ -22,14 +23,8 @@ export mutation record(
   report: Report,
 ) -> Receipt {
   if db.record(tx, crew_id, report) { return :counted }
-  lines = db.sheet_lines(db.viewer(user), crew_id)
-  :already_counted(line_that_laid(lines, report.part, report.course).author)
-}
-
-// A course that has been stripped and laid again has several lines, and this is the latest.
-pub fn line_that_laid(lines: [Line], part: Part, course: Course) -> Line {
-  lines.last_where(line => line.event == :laid(part, course))
-    else panic("every course that stands has a line")
+  line = history.line_that_laid(db, db.viewer(user), crew_id, report.part, report.course)
+  :already_counted(line.author)
 }
 
 // An order that arrives late is refused, since it could take down work that she has never seen.

@@ -1,6 +1,7 @@
 import calls { Edit }
 import tasks
 import server/scenarios { TestClient, anonymous, kill, start }
+import ../share/wall { Course, Part }
 import ./account { joined, signed_in }
 import ./crews { job_for, set_out }
 import ./main { play }
