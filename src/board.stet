@@ -24,6 +24,8 @@ pub Standing is fields.Fields
 
 // Gives the leaders first, or none to someone who is waiting to be put on a crew.
 export query standings(user: User, db: State) -> List<Standing>? {
+  claim if succeeds and result is some(rows) { lists_each_crew(rows, db) and is_ranked(rows) }
+
   viewer = try db.admit(user)
   crews = db.crews_on_board(viewer)
   scores: List<Int> = crews.map(((_, crew)) => crew.wall.score())
@@ -38,10 +40,40 @@ export query standings(user: User, db: State) -> List<Standing>? {
     is_sample: crew.is_sample,
   })
 
-  // Sorts are stable, so crews that tie stay in the order of their names.
-  text_order.sort_by(edit rows, row => row.job.name)
-  rows.sort_by(row => row.place.number)
+  prove every row in rows {
+    scores.has(row.wall.score()) and row.place == ranking.place_among(scores, row.wall.score())
+  }
+
+  prove every a in rows, b in rows {
+    (a.wall.score() > b.wall.score()) == (a.place.number < b.place.number)
+  } by {
+    ranking.higher_score_is_ahead(scores, a.wall.score(), b.wall.score())
+    ranking.higher_score_is_ahead(scores, b.wall.score(), a.wall.score())
+  }
+
+  prove lists_each_crew(rows, db)
+  rows.sort_by(row => (row.place.number, text_order.sort_key(row.job.name)))
   rows
+}
+
+spec fn lists_each_crew(rows: [Standing], db: State) -> Bool {
+  every row in rows {
+    db.saved_crew(row.id) is some(crew)
+      and not crew.is_filed
+      and (row.job, row.wall, row.is_sample) == (crew.job, crew.wall, crew.is_sample)
+  }
+    and every id: Text {
+      if db.saved_crew(id)?.is_filed == false {
+        any row in rows { row.id == id }
+      }
+    }
+}
+
+// Only the score decides a place, and no crew is listed above one that has scored more.
+spec fn is_ranked(rows: [Standing]) -> Bool {
+  every a in rows, b in rows {
+    (a.wall.score() > b.wall.score()) == (a.place.number < b.place.number)
+  } and every i in 1..rows.size { rows[i - 1].wall.score() >= rows[i].wall.score() }
 }
 
 pub fn latest_stamp(db: State, viewer: Viewer, crew_id: Str, crew: Crew) -> Stamp? {

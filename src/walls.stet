@@ -22,6 +22,12 @@ export mutation record(
   crew_id: Text,
   report: Report,
 ) -> Receipt {
+  spec was = (old db).standing_wall(crew_id)
+  claim if succeeds {
+    db.standing_wall(crew_id) == was.raised_to(report.part, report.course)
+      and (result == :counted) == (report.course > was.height(report.part))
+  }
+
   if db.record(tx, crew_id, report) { return :counted }
   line = history.line_that_laid(db, db.viewer(user), crew_id, report.part, report.course)
   :already_counted(line.author)
@@ -36,6 +42,15 @@ export mutation strip(
   course: Height,
   reason: Reason,
 ) {
+  // What comes down is just what she was shown, and her reason is the sheet's new last line.
+  spec id = seen.value.crew_id
+  claim if succeeds {
+    (old db).saved_crew(id) is some(crew)
+      and (crew.wall, crew.last_strip) == (seen.value.wall, seen.value.last_strip)
+      and db.standing_wall(id) == seen.value.wall.stripped_to(course)
+      and db.saved_line(id, crew.line_count + 1)?.event == :stripped(course, reason)
+  }
+
   crew_id = seen.value.crew_id
   seen.check_unchanged(
     survey_of(crew_id, db.crew(db.staff_viewer(staff), crew_id)),
