@@ -14,6 +14,11 @@ pub fn State.admit(self, user: User) -> Viewer? {
   if is_instructor or crew_id is not none { Viewer { is_instructor, crew_id } } else { none }
 }
 
+// For privacy.stet. It doesn't call `admit`, or a mistake there would change that proof too.
+pub spec fn State.is_outsider(self, user: User) -> Bool {
+  user.role < Role.instructor.rank() and @places.row(user.id) is none
+}
+
 pub fn State.viewer(self, user: User) -> Viewer {
   @admit(user) else fail calls.forbidden("Ask your instructor to put you on a crew first.")
 }

@@ -1,12 +1,13 @@
 import calls { Edit, Seen }
 import server/access_test { Customer }
 import server/request_search
-import server/scenarios { anonymous }
+import server/scenarios { TestClient, anonymous }
 import server/two_worlds
 import ../share/wall { Wall }
 import ./account { joined, signed_in }
 import ./account
 import ./people
+import ./sample
 import ./walls
 import ./crews { set_out }
 import ./main { play }
@@ -79,6 +80,8 @@ test "nobody outside the course can tell what's happening on a wall" with scenar
       () => site.ida.post_call(Server.walls.strip(seen, 1, "Running joint")),
       () => site.ida.post_call(Server.walls.strip(seen, 0, "Traced stones")),
     )
+
+    try_to_load_samples([waiting, anonymous()])
   })
 }
 
@@ -92,6 +95,8 @@ test "nobody outside the course can tell who is on it" with scenarios {
       () => site.ann.post_call(Server.account.rename(Edit.of("ann", "Ann Airey"))),
       () => site.ann.post_call(Server.account.rename(Edit.of("ann", "Ann Alder"))),
     )
+
+    try_to_load_samples([waiting, anonymous()])
   })
 }
 
@@ -105,5 +110,14 @@ test "only an instructor can tell what a trainee's email address is" with scenar
       () => site.ida.post_call(Server.people.invite("Cy", "cy@example.com", :trainee)),
       () => site.ida.post_call(Server.people.invite("Cy", "cyd@example.com", :trainee)),
     )
+
+    try_to_load_samples([copy site.bo, anonymous()])
   })
+}
+
+// Nobody can load them on a board that has a crew, so `two_worlds` finds no example to copy.
+fn try_to_load_samples(outsiders: [TestClient]) {
+  for outsider in outsiders {
+    expect outsider.send(Server.sample.load()) fails e and e.kind is :forbidden | :signed_out
+  }
 }
