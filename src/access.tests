@@ -1,12 +1,13 @@
 import calls { Edit, Seen }
 import server/access_test { Customer }
 import server/request_search
-import server/scenarios { TestClient, anonymous }
+import server/scenarios { TestClient, anonymous, checkpoint }
 import server/two_worlds
 import ../share/wall { Wall }
-import ./account { joined, signed_in }
+import ./account { joined, mailed_code, signed_in }
 import ./account
 import ./people
+import ./reset
 import ./sample
 import ./walls
 import ./crews { set_out }
@@ -29,7 +30,55 @@ test "each route keeps crews apart" with scenarios {
 
 test "no request breaks a rule or panics" (seed: request_search.Seed) with scenarios {
   set_time_limit(5m)
-  request_search.run(play, seed, set_up_crew)
+
+  // These can't save on this site, and the next test's search has them do so.
+  request_search.run(play, seed, set_up_crew, except: [
+    "POST /_calls/people/withdraw",
+    "POST /_calls/reset/set_password",
+    "POST /_calls/sample/load",
+  ])
+}
+
+test "no request breaks a rule or panics between courses" (seed: request_search.Seed)
+    with scenarios {
+  set_time_limit(5m)
+
+  // The search above has these save, on a site that has crews at work.
+  request_search.run(
+    play,
+    seed,
+    set_up_empty_board,
+    except: [
+      "POST /_calls/crews/file",
+      "POST /_calls/crews/update",
+      "POST /_calls/walls/record",
+      "POST /_calls/walls/strip",
+    ],
+    requests: 150,
+  )
+}
+
+// This leaves the board empty, so that the samples can be loaded, and leaves invitations open.
+fn set_up_empty_board(name: Str) -> Customer {
+  (ida, since) = (signed_in("ida"), checkpoint())
+  trainee = joined(name)
+  for prefix in ["gone", "keen", "slow", "late"] {
+    ida.send(Server.people.invite("{prefix}-{name}", "{prefix}-{name}@example.com", :trainee))
+  }
+
+  ida.send(Server.people.withdraw(id_of(ida, "gone-{name}")))
+
+  // The search can't read mail, so each code is also shown to it in a reply, as a name.
+  used_code = trainee.send(Server.account.rename(Edit.of(name, mailed_code("keen-{name}", since))))
+  trainee.send(Server.reset.set_password(used_code, "a-password"))
+  _ = trainee.send(Server.account.rename(Edit.of(used_code, mailed_code("slow-{name}", since))))
+
+  ida.send(Server.sample.load())
+  for crew in ida.send(Server.crews.list()) {
+    if not crew.is_filed { ida.send(Server.crews.file(Seen.of(crew))) }
+  }
+
+  Customer { people: [trainee], staff: [ida] }
 }
 
 // These list what may be used, so that a route that's added later has to refuse them too.
