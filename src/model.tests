@@ -1,107 +1,306 @@
-// Plays random days on the real server, from screens that are often out of date, and compares the
-// board and the history with a plain model that keeps a list of the stones in the wall.
-import calls { Seen }
+// Plays random days on the real server, from screens that are often out of date, and compares each
+// reply, the board and the sheets with the plain model in site_model.tests.
+import calls { Edit, Seen }
 import server/scenarios { TestClient, kill, start }
 import ../share/wall { Course, Part }
+import ./account { signed_in }
+import ./account
 import ./board
+import ./crews { job_for, set_out }
+import ./crews
 import ./history
 import ./main { play }
-import ./state { Report }
+import ./people { id_of, invited }
+import ./people
+import ./sheets
+import ./site_model { Model, ModelCrew, Person, board_row }
+import ./state { Planned, Report }
 import ./walls { Survey, open_site, survey }
+import ./walls
 
-type Trainee = ann | bo
 type Few = Int where 1 <= it <= 3
 
-type Step =
-  | glance(Trainee)
-  | record_unseen(Trainee, Part)  // From whatever their screen last showed.
-  | record(Trainee, Part)
-  | lay_whole_course(Trainee)
-  | strip(courses_down: Few)
+table Name     | text: Str {
+  gate         | "Gate"
+  shouted_gate | "GATE"
+  beck         | "beck"
+  stile        | "Stile"
+}
+
+type Pick = Int where 0 <= it <= 2  // One of the crews, counting round if there are fewer.
+
+type Work =
+  | glance(Person)
+  | record_unseen(Person, Part)  // From whatever their screen last showed.
+  | record(Person, Part)
+  | lay_whole_course(Person)
+  | strip(Pick, courses_down: Few)
   | restart
 
-type Model { stones: List<(Part, Int)> = [], strips: Int = 0, lines: Int = 0 }
+type Upheaval =
+  | visit(Person, Pick)  // They open a sheet, which may be another crew's.
+  | strip_unseen(Person, courses_down: Few)
+  | move(Person, Pick)
+  | take_off(Person)
+  | disable_briefly(Person)
+  | rename(Person, like: Person)
+  | set_out(Name, Few)
+  | replan(Pick, Few)
+  | rename_crew(Pick, Name)
+  | file(Pick)
+  | restore(Pick)
 
-fn Model.height(self, part: Part) -> Int { @stones.count(stone => stone.0 == part) }
+// Someone's phone, with the sheet that it last showed, and the model's crew as it was then.
+data Phone { client: TestClient, id: Text, crew: Int = 0, seen: Survey, known: ModelCrew }
 
-fn Model.score(self) -> Int {
-  var whole = 0
-  while Part.all.all(part => @stones.has((part, whole + 1))) { whole += 1 }
-  whole
+data Day { phones: List<Phone>, model: Model }
+
+// Ann and Bo are the Gate crew, and Cy is waiting for a place.
+fn begin_day() -> Day {
+  site = open_site()
+  (seen, known) =
+    (survey(site.ida, site.gate), ModelCrew { id: site.gate, name: "Gate", planned: 8 })
+  clients = [site.ann, site.bo, invited("cy").0, copy site.ida]
+  phones = Person.all.map(who => Phone {
+    client: clients[Int(who)],
+    id: id_of(site.ida, who.name),
+    seen,
+    known,
+  })
+
+  var model = Model { crews: [known] }
+  model.places[:ann] = 0
+  model.places[:bo] = 0
+  Day { phones, model }
 }
 
-// A trainee's phone, with what it last showed and how many strips there had been by then.
-type Phone { client: TestClient, seen: Survey, strips_seen: Int = 0 }
+fn Day.client(self, who: Person) -> TestClient { @phones[Int(who)].client }
+fn Day.picked(self, pick: Pick) -> Int { pick % @model.crews.size }
 
-fn Phone.refresh(edit self, model: Model) {
-  @seen = survey(@client, @seen.crew_id)
-  @strips_seen = model.strips
-}
+// ## On the wall
 
-fn Phone.press(self, part: Part, edit model: Model) {
-  course: Course = @seen.wall.height(part) + 1
-  call = Server.walls.record(@seen.crew_id, Report { part, course, last_strip: @seen.last_strip })
-  if @strips_seen != model.strips or course > 8 {
-    expect @client.send(call) fails e and e.kind is :invalid
-  } else if model.stones.has((part, course)) {
-    expect @client.send(call) is :already_counted(_)
-  } else {
-    expect @client.send(call) is :counted
-    model.stones.push((part, course))
-    model.lines += 1
+fn Day.work(edit self, step: Work) {
+  match step {
+    :glance(who) => @open_own_sheet(who)
+    :record_unseen(who, part) => @press(who, part)
+    :record(who, part) => {
+      @open_own_sheet(who)
+      @press(who, part)
+    }
+    :lay_whole_course(who) => {
+      @open_own_sheet(who)
+      for part in Part.all { @press(who, part) }
+    }
+    :strip(pick, courses_down) => {
+      @open_sheet(:ida, @picked(pick))
+      @order(:ida, courses_down)
+    }
+    :restart => {
+      kill()
+      start([])
+    }
   }
 }
 
-fn strip_down(instructor: TestClient, crew_id: Str, courses_down: Int, edit model: Model) {
-  highest = model.stones.map(stone => stone.1).max() else return
-  kept = max(0, highest - courses_down)
-  instructor.send(Server.walls.strip(Seen.of(survey(instructor, crew_id)), kept, "Loose"))
-  model.stones.retain(stone => stone.1 <= kept)
-  model.strips += 1
-  model.lines += 1
+fn Day.open_own_sheet(edit self, who: Person) {
+  @open_sheet(who, @model.places.get(who) else @phones[Int(who)].crew)
 }
 
-fn compare(viewer: TestClient, crew_id: Str, model: Model) {
-  shown = viewer.send(Server.board.standings())?.first()?.wall else panic("it's on the board")
-  expect shown.score() == model.score()
-  expect Part.all.all(part => shown.height(part) == model.height(part))
+fn Day.open_sheet(edit self, who: Person, crew: Int) {
+  known = copy @model.crews[crew]
+  call = Server.sheets.sheet(known.id)
+  if not @model.is_on_course(who) {
+    expect @client(who).send(call) fails e and e.kind is :forbidden
+    return
+  }
 
-  entries = viewer.send(Server.history.entries(crew_id)).reversed()
-  not_struck_out = entries.filter_map(entry => match entry.event {
-    :laid(part, course) if entry.stripped_at is none => some((part, Int(course)))
-    else => none
-  })
-
-  expect entries.size == model.lines and not_struck_out == model.stones
+  sheet = @client(who).send(call)
+  expect sheet.may_record == (@model.places.get(who) == crew)
+  expect sheet.may_strip == (who == :ida and not known.is_filed)
+  @phones[Int(who)] = Phone { ..@phones[Int(who)], crew, seen: sheet.survey, known }
 }
 
-test "the board and the history match a list of stones" (steps: [Step; 30]) with scenarios {
-  set_time_limit(2m)
-  play(() => {
-    site = open_site()
-    bare = survey(site.ida, site.gate)
-    var phones = [Phone { client: site.ann, seen: bare }, Phone { client: site.bo, seen: bare }]
-    var model = Model {}
-    for step in steps {
-      match step {
-        :glance(who) => phones[Int(who)].refresh(model)
-        :record_unseen(who, part) => phones[Int(who)].press(part, edit model)
-        :record(who, part) => {
-          phones[Int(who)].refresh(model)
-          phones[Int(who)].press(part, edit model)
-        }
-        :lay_whole_course(who) => {
-          phones[Int(who)].refresh(model)
-          for part in Part.all { phones[Int(who)].press(part, edit model) }
-        }
-        :strip(courses_down) => strip_down(site.ida, site.gate, courses_down, edit model)
-        :restart => {
-          kill()
-          start([])
-        }
+fn Day.press(edit self, who: Person, part: Part) {
+  Phone { client, crew, seen, known, .. } = copy @phones[Int(who)]
+  now = copy @model.crews[crew]
+  course: Course = known.height(part) + 1
+  call = Server.walls.record(now.id, Report { part, course, last_strip: seen.last_strip })
+  if @model.places.get(who) != crew {
+    expect client.send(call) fails e and e.kind is :forbidden
+  } else if known.orders != now.orders or course > now.planned {
+    expect client.send(call) fails e and e.kind is :invalid
+  } else if now.stone(part, course) is some(stone) {
+    expect client.send(call) == :already_counted(stone.author)
+  } else {
+    expect client.send(call) == :counted
+    @model.crews[crew].lay(part, course, @model.name_of(who))
+  }
+}
+
+fn Day.order(edit self, who: Person, courses_down: Few) {
+  Phone { client, crew, seen, known, .. } = copy @phones[Int(who)]
+  now = copy @model.crews[crew]
+  (kept, reason) = (max(0, known.top() - courses_down), "Fault {now.line_count()}")
+  call = Server.walls.strip(Seen.of(seen), kept, reason)
+  if who != :ida {
+    expect client.send(call) fails e and e.kind is :forbidden
+  } else if known.line_count() != now.line_count() {
+    expect client.send(call) fails e and e.message.contains("has changed since you saw it")
+  } else if now.is_filed or now.stones.is_empty() {
+    expect client.send(call) fails e and e.kind is :invalid
+  } else {
+    client.send(call)
+    @model.crews[crew].strip(kept, reason, @model.name_of(who))
+  }
+}
+
+// ## In the office
+
+fn Day.upheave(edit self, step: Upheaval) {
+  ida = @client(:ida)
+  match step {
+    :visit(who, pick) => @open_sheet(who, @picked(pick))
+    :strip_unseen(who, courses_down) => @order(who, courses_down)
+    :move(who, pick) => {
+      crew = @picked(pick)
+      call = Server.people.place(@phones[Int(who)].id, @model.crews[crew].id)
+      if @model.crews[crew].is_filed {
+        expect ida.send(call) fails e and e.kind is :invalid
+      } else {
+        ida.send(call)
+        @model.places[who] = crew
+      }
+    }
+    :take_off(who) => {
+      ida.send(Server.people.place(@phones[Int(who)].id, none))
+      _ = @model.places.swap_remove(who)
+    }
+    :disable_briefly(who) => if who != :ida {
+      for is_disabled in [true, false] {
+        ida.send(Server.people.set_disabled(@phones[Int(who)].id, is_disabled))
       }
 
-      compare(site.bo, site.gate, model)
+      @phones[Int(who)].client = signed_in(who.name)
+      _ = @model.places.swap_remove(who)
+    }
+    :rename(who, like) => {
+      _ = @client(who).send(Server.account.rename(Edit.of(@model.name_of(who), like.name)))
+      @model.names[Int(who)] = like.name
+    }
+    :set_out(name, planned) => if @model.is_name_taken(name.text, "") {
+      expect set_out(ida, name.text, planned) fails e and e.kind is :invalid
+    } else {
+      @model.crews.push(ModelCrew {
+        id: set_out(ida, name.text, planned),
+        name: name.text,
+        planned,
+      })
+    }
+    :replan(pick, planned) =>
+      @edit_crew(@picked(pick), copy @model.crews[@picked(pick)].name, planned)
+    :rename_crew(pick, name) =>
+      @edit_crew(@picked(pick), name.text, @model.crews[@picked(pick)].planned)
+    :file(pick) => {
+      crew = @picked(pick)
+      ida.send(Server.crews.file(Seen.of(ida.send(Server.crews.list())[crew])))
+      @model.crews[crew].is_filed = true
+      @model.places.retain((_, place) => place != crew)
+    }
+    :restore(pick) => {
+      ModelCrew { id, name, .. } = copy @model.crews[@picked(pick)]
+      if @model.is_name_taken(name, id) {
+        expect ida.send(Server.crews.restore(id)) fails e and e.kind is :invalid
+      } else {
+        ida.send(Server.crews.restore(id))
+        @model.crews[@picked(pick)].is_filed = false
+      }
+    }
+  }
+}
+
+fn Day.edit_crew(edit self, crew: Int, name: Text, planned: Planned) {
+  now = copy @model.crews[crew]
+  call =
+    Server.crews.update(now.id, Edit.of(job_for(now.name, now.planned), job_for(name, planned)))
+  if now.is_filed or planned < now.top() or @model.is_name_taken(name, now.id) {
+    expect @client(:ida).send(call) fails e and e.kind is :invalid
+  } else {
+    _ = @client(:ida).send(call)
+    @model.crews[crew] = ModelCrew { ..now, name, planned }
+  }
+}
+
+// ## Comparing
+
+fn Day.compare_board(self, who: Person) {
+  shown = @client(who).send(Server.board.standings())
+  expect (shown is not none) == @model.is_on_course(who)
+  rows = shown else return
+  in_words = rows.map(
+    row => board_row(
+      "{if row.place.is_shared { "=" } else { "" }}{row.place.number}",
+      row.job.name,
+      Part.all.map(part => Int(row.wall.height(part))),
+      row.wall.score(),
+      row.job.planned,
+      row.members,
+      row.stamp.map(stamp => Text("{stamp.reason} to {stamp.course} by {stamp.author}")),
+    )
+  )
+
+  expect in_words == @model.board()
+  own_id = @model.places.get(who).map(crew => copy @model.crews[crew].id)
+  expect rows.all(row => row.is_own == (own_id == row.id))
+}
+
+fn compare_sheet(viewer: TestClient, crew: ModelCrew) {
+  in_words = viewer.send(Server.history.entries(crew.id))
+    .map(entry => match (entry.event, entry.stripped_at) {
+      (:laid(part, course), none) => Text("{entry.author}: {part.name} {course}")
+      (:laid(part, course), some(line)) =>
+        "{entry.author}: {part.name} {course}, struck out at {line}"
+      (:stripped(course, reason), _) => "{entry.author}: down to {course}, {reason}"
+    })
+
+  expect in_words == crew.history()
+  credited = viewer.send(Server.sheets.sheet(crew.id)).top_courses.map(top => copy top.author)
+  expect credited == Part.all.filter_map(part => crew.stone(part, crew.height(part))?.author)
+}
+
+fn Day.compare(self, who: Person) {
+  @compare_board(who)
+  for crew in @model.crews { compare_sheet(@client(:ida), crew) }
+}
+
+test "the board and the history match a list of stones" (steps: [Work; 30]) with scenarios {
+  set_time_limit(2m)
+  play(() => {
+    var day = begin_day()
+
+    // With everyone on one crew, their reports cross more often.
+    for who in [Person.cy, :ida] { day.upheave(:move(who, 0)) }
+    for step in steps {
+      day.work(step)
+      day.compare(:bo)
+    }
+  })
+}
+
+test "they still match while people move, plans change and crews are filed" (
+  rounds: [(Upheaval, [Work; 2]); 16],
+) with scenarios {
+  set_time_limit(2m)
+  play(() => {
+    var day = begin_day()
+    day.upheave(:set_out(:beck, 3))
+    day.upheave(:move(:cy, 1))
+    for (upheaval, steps) in rounds {
+      day.upheave(upheaval)
+      for who in Person.all { day.compare_board(who) }
+      for step in steps {
+        day.work(step)
+        day.compare(:ida)
+      }
     }
   })
 }

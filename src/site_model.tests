@@ -1,0 +1,119 @@
+// A plain model of the whole site, written from NOTES.md, for the random days in model.tests. It
+// keeps a list of each wall's stones, and calls none of the server's code.
+import ../share/wall { Part }
+
+pub type Person = ann | bo | cy | ida  // Ida is the instructor.
+
+pub data Stone { part: Part, course: Int, author: Text, line: Int }
+pub data Order { course: Int, reason: Text, author: Text, line: Int }
+
+pub data ModelCrew {
+  id: Text,
+  name: Text,
+  planned: Int,
+  is_filed: Bool = false,
+  stones: List<Stone> = [],
+  fallen: List<(Stone, Int)> = [],  // Each has the line of the order that took it down.
+  orders: List<Order> = [],
+}
+
+pub fn ModelCrew.height(self, part: Part) -> Int { @stones.count(stone => stone.part == part) }
+pub fn ModelCrew.heights(self) -> List<Int> { Part.all.map(part => @height(part)) }
+pub fn ModelCrew.top(self) -> Int { @stones.map(stone => stone.course).max() else 0 }
+pub fn ModelCrew.line_count(self) -> Int { @stones.size + @fallen.size + @orders.size }
+
+pub fn ModelCrew.stone(self, part: Part, course: Int) -> Stone? {
+  @stones.first_where(stone => stone.part == part and stone.course == course)
+}
+
+pub fn ModelCrew.score(self) -> Int {
+  var whole = 0
+  while Part.all.all(part => @stone(part, whole + 1) is not none) { whole += 1 }
+  whole
+}
+
+pub fn ModelCrew.lay(edit self, part: Part, course: Int, author: Str) {
+  @stones.push(Stone { part, course, author, line: @line_count() + 1 })
+}
+
+pub fn ModelCrew.strip(edit self, course: Int, reason: Str, author: Str) {
+  line = @line_count() + 1
+  @orders.push(Order { course, reason, author, line })
+  for stone in @stones.filter(stone => stone.course > course) { @fallen.push((stone, line)) }
+  @stones.retain(stone => stone.course <= course)
+}
+
+// Each line in words, with the newest first.
+pub fn ModelCrew.history(self) -> List<Text> {
+  var lines = List.filled(@line_count(), Text(""))
+  for stone in @stones {
+    lines[stone.line - 1] = "{stone.author}: {stone.part.name} {stone.course}"
+  }
+
+  for (stone, line) in @fallen {
+    lines[stone.line - 1] = "{stone.author}: {stone.part.name} {stone.course}, struck out at {line}"
+  }
+
+  for order in @orders {
+    lines[order.line - 1] = "{order.author}: down to {order.course}, {order.reason}"
+  }
+
+  lines.reversed()
+}
+
+pub data Model {
+  crews: List<ModelCrew> = [],
+  names: List<Text> = ["ann", "bo", "cy", "Instructor"],  // by person
+  places: Map<Person, Int> = Map(),  // The position of each person's crew in `crews`.
+}
+
+pub fn Model.name_of(self, person: Person) -> Text { @names[Int(person)] }
+pub fn Model.is_on_course(self, person: Person) -> Bool { person == :ida or @places.has(person) }
+
+pub fn Model.members(self, crew: Int) -> List<Text> {
+  Person.all
+    .filter(person => @places.get(person) == crew)
+    .map(person => @name_of(person))
+    .sorted_by(name => name.lower_ascii())
+}
+
+pub fn Model.is_name_taken(self, name: Str, own_id: Str) -> Bool {
+  @crews.any(
+    crew => crew.id != own_id and not crew.is_filed and crew.name.equals_no_case_ascii(name)
+  )
+}
+
+// Each row in words, from the top.
+pub fn Model.board(self) -> List<Text> {
+  var rows = List<Text>()
+  for score in reverse 0..=30 {
+    var tied = List<Int>()
+    for position, crew in @crews {
+      if not crew.is_filed and crew.score() == score { tied.push(position) }
+    }
+
+    place: Text = "{if tied.size > 1 { "=" } else { "" }}{rows.size + 1}"
+    for position in tied.sorted_by(position => @crews[position].name.lower_ascii()) {
+      crew = @crews[position]
+      stamp =
+        crew.orders.last().map(order => Text("{order.reason} to {order.course} by {order.author}"))
+      rows.push(
+        board_row(place, crew.name, crew.heights(), score, crew.planned, @members(position), stamp)
+      )
+    }
+  }
+
+  rows
+}
+
+pub fn board_row(
+  place: Str,
+  name: Str,
+  heights: [Int],
+  score: Int,
+  planned: Int,
+  members: [Text],
+  stamp: Text?,
+) -> Text {
+  "{place} {name} ({members.join(", ")}): {heights.map(it => Text("{it}")).join("/")}, {score} of {planned}, {stamp else "no stamp"}"
+}
