@@ -4,8 +4,10 @@ import server/scenarios { TestClient, anonymous, kill, start }
 import ../share/wall { Course, Part }
 import ./account { joined, signed_in }
 import ./crews { job_for, set_out }
+import ./crews
 import ./main { play }
 import ./people { crew_member, id_of }
+import ./people
 import ./sheets
 
 // Ida is the instructor. Ann and Bo are the Gate crew, whose wall is planned at 8 courses.
@@ -186,5 +188,51 @@ test "of a report and a strip that cross, the second is refused" with scenarios 
 
     expect is_laid != is_stripped
     expect wall_of(ann, gate) == Wall { near: if is_laid { 3 } else { 1 } }
+  })
+}
+
+// ## When things cross, or the server fails
+
+test "a report that crosses with a move or a filing is counted in full, or refused" with scenarios {
+  play(() => {
+    Site { ida, ann, gate, .. } = open_site()
+    (ann_id, beck) = (id_of(ida, "ann"), set_out(ida, "Beck"))
+    listed = Seen.of(ida.send(Server.crews.list())[0])
+    is_filing = each(false, true)
+    var is_laid = false
+    simulate(only: [], () => {
+      (is_laid, _) = tasks.all(
+        () => not (lay(ann, gate, :near, 1) fails e and e.kind is :forbidden),
+        () => if is_filing {
+          ida.send(Server.crews.file(listed))
+        } else {
+          ida.send(Server.people.place(ann_id, beck))
+        },
+      )
+    })
+
+    laid = if is_laid { 1 } else { 0 }
+    expect wall_of(ida, gate) == Wall { near: laid } and wall_of(ida, beck) == Wall {}
+    expect ida.send(Server.history.entries(gate)).size == laid
+    expect lay(ann, gate, :far, 1) fails e and e.kind is :forbidden
+  })
+}
+
+test "whatever fails, a strip that's sent again is stamped once, and a confirmed one isn't lost"
+    with scenarios {
+  play(() => {
+    Site { ida, ann, gate, .. } = open_site()
+    build(ann, gate, Wall { near: 2, far: 1 })
+    order = Server.walls.strip(Seen.of(survey(ida, gate)), 1, "Loose")
+    same_call = ida.with_header("idempotency-key", "k1")
+    var is_confirmed = false
+    simulate(() => { is_confirmed = not (same_call.send(order) fails _) })
+
+    stripped = Wall { near: 1, far: 1 }
+    if is_confirmed { expect wall_of(ann, gate) == stripped }
+    same_call.send(order)
+    expect wall_of(ann, gate) == stripped
+    expect ann.send(Server.history.entries(gate)).map(entry => entry.stripped_at)
+      == [none, none, 4, none]
   })
 }
