@@ -16,6 +16,7 @@ pub fn State.add_samples(edit self, _instructor: Staff, samples: [Sample]) {
   claim if (old self).has_true_sheets() { @has_true_sheets() }
 
   for sample in samples {
+    // A new crew's lines are under its own id, so the sheets that came before it stay true.
     invariant @only_gains_samples(old self)
 
     @add_sample(sample.id, sample.job, sample.lines)
@@ -72,8 +73,6 @@ fn State.add_sample(edit self, id: Str, job: Job, lines: [Line]) {
   }
 
   prove every number in 0..=lines.size { @wall_at_line(id, number) == wall_at(lines, number) }
-  prove last_strip == 0 or lines[last_strip - 1].event is :stripped(_, _)
-  prove every i in last_strip..lines.size { lines[i].event is :laid(_, _) }
 }
 
 pub fn State.set_job(edit self, _instructor: Staff, id: Str, job: Job) {

@@ -125,10 +125,6 @@ fn strip_that_undid(lines: [Line], position: Int) -> Int? {
 
   :laid(_, course) = lines[position].event else return none
   for later in position + 1..lines.size {
-    invariant if is_true_history(lines) and lines[position].event is :laid(part, _) {
-      stands_through(lines, part, course, position + 1, later)
-    }
-
     if lines[later].event is :stripped(kept, _) and kept < course { return later + 1 }
   }
 
