@@ -106,6 +106,14 @@ test "every change to a wall is signed on its sheet" {
   })
 
   expect misreported == rule
+
+  // The last line is true, but another has been slipped in above it.
+  padded = broken_rule("ann", db => {
+    force(edit db, "ann", :laid(:near, 2))
+    force(edit db, "ann", :laid(:near, 3))
+  })
+
+  expect padded == rule
 }
 
 test "a sheet only gains lines at its end" {
@@ -286,6 +294,32 @@ test "a sample's history is made up, but it has to be one that could have happen
     ..gate(db),
     last_strip: each(0, 2, 3),
   })) == "a crew's stamp is the latest strip on its sheet"
+}
+
+test "each line starts from the wall that the one above it left" {
+  events: List<Event> = [:laid(:far, 1), :laid(:far, 2)]
+  expect broken_by_sample(events, spoil: db => db.lines.put(("gate", 1), first_line(:near)))
+    == "a sheet's lines add up to its wall"
+}
+
+// In a change, another rule refuses this first. A release only runs the invariants.
+test "a release doesn't start on a line that no crew counts" {
+  before = State {}
+  var stored = copy before
+  stored.crews.put("gate", Crew { job: gate_job })
+  expect adds_up_to_wall(before, stored)
+  stored.lines.put((each("gate", "nowhere"), 1), first_line(:near))
+  expect not adds_up_to_wall(before, stored)
+}
+
+fn first_line(part: Part) -> Line {
+  Line {
+    at: Moment.epoch(),
+    author_id: "",
+    author: "Morag",
+    before: Wall {},
+    event: :laid(part, 1),
+  }
 }
 
 // This is written from the brief, so it would notice a gap between the rules.
