@@ -7,6 +7,7 @@ The brief doesn't settle these. Each says what the app does for now.
 - **Can a trainee take back a course that they recorded by mistake?** No, since only the instructor may lower a wall. The page asks before it records one. Her only remedy is a strip, which lowers every part that stands above that course.
 - **Should a face be stopped from running ahead?** No. The sheet records what was really built, warns the trainee, and doesn't score it.
 - **Can anyone create an account?** Yes, but they see nothing until an instructor puts them on a crew. To allow only invitations, change share/joining.stet.
+- **May someone take a name that another person has?** Yes, so a trainee could take a crewmate's name and sign a course with it. The line saves their account too, but no screen shows that.
 - **Is the board public?** No. It has people's names and the instructor's criticism, so it's only for those on the course.
 
 ## Rules that must always hold
@@ -21,14 +22,17 @@ Who may see and do what:
 | An instructor | All of that, and people's email addresses | Strip any wall, set up and file crews, place people on them, manage accounts, and load the sample crews |
 
 1. A crew's score is the lowest of its near face, its hearting and its far face.
-2. Nobody can add to another crew's wall.
+2. Nobody can add to another crew's wall, or sign for a course on it.
 3. Two people who report the same course count once, even if one report arrives after that course has been stripped.
 4. A part rises one course at a time, and never above the wall's planned height.
-5. Only an instructor can lower a wall, and she has to give a reason.
+5. Only an instructor can lower a wall or stamp its sheet, and she has to give a reason.
 6. A strip lowers whatever stood above the chosen course to that course, and leaves everything else alone.
-7. Every change to a wall is a line on its sheet, with who made it and when. No line is ever changed or removed.
+7. Every change to a wall is a line on its sheet, with who made it, in their own name, and when. No line is ever changed or removed.
 8. Only an instructor decides which crews there are, and who is on them.
 9. Nobody outside the course can see a crew, a wall or another person's name.
+10. A sheet's lines add up to its wall, and each lays the next course or takes something down. That goes for a sample's too.
+11. The history strikes out just the courses that came down, so each course that stands has one line that isn't struck out.
+12. A crew is never deleted, and never becomes a sample or stops being one.
 
 ## Other rules
 - "Stripped to course 3" leaves course 3 standing. Course 0 is the ground.
@@ -37,7 +41,7 @@ Who may see and do what:
 - Two crews on the board can't have the same name, whatever its capitals.
 - The board shows each crew's latest stamp, even after they've rebuilt. A stamp can't be withdrawn or reworded.
 - A report or a strip order is refused if it was made before a strip that it hadn't seen. An order is also refused if the wall has risen meanwhile. Either can be given again.
-- Crews are filed, and never deleted. Filing takes a crew off the board and its members off the crew, so they stop seeing the board. Its sheet can still be read, and it can be put back, without its members.
+- Filing takes a crew off the board and its members off the crew, so they stop seeing the board. Its sheet can still be read. It can't be edited, but it can be put back, without its members.
 - Disabling someone takes them off their crew.
 - People can change their own name, and two may have the same one. A line keeps the name that it was signed with.
 - The sample crews go only on an empty board. They arrive with a made-up history, are marked as samples, and then follow the same rules as any other crew.

@@ -15,27 +15,44 @@ Open http://127.0.0.1:8081 and sign in with those, as the first instructor. The 
 Any instructor can demote or disable any other. NOTES.md has who may do what, the rules, and the open questions.
 
 ## What's proved
-`stet prove` shows that no mutation can break these, including one that's added later (src/rules.stet):
-- Only a crew's own members add to its wall, one course at a time.
-- Only an instructor lowers a wall, sets up or files a crew, or says who is on one.
-- Every change to a wall adds one line to its sheet, which matches the change and has the caller's account and the time. No line is changed or removed, and none is added to a filed sheet.
+`stet prove` shows that no mutation can break these, including one that's added later (src/rules.stet and src/sheet_rules.stet). Each is also checked on every change.
+- Only a crew's own members add to its wall or sign for a course on it, one course at a time.
+- Only an instructor lowers a wall, stamps a sheet, sets up or files a crew, says who is on one, or sets someone else's name.
+- Every change to a wall adds one line to its sheet, with the caller's account, the name that they had, and the time. No line is changed or removed.
+- Every line lays the next course or takes something down, so a course that stands can't get a second line. A sheet's lines add up to its wall, and a crew's stamp is its latest strip.
+- A crew is never deleted, and never becomes a sample or stops being one. Samples only go on an empty board.
+- A filed crew has no members, gains no lines and can't be edited. Everyone on a crew has a name.
 
-The history that a sample crew is loaded with is made up, and is excepted from the rules about who lays and signs.
+The history that a sample crew is loaded with is made up, so it's excepted from the rules about who lays and signs, and how much at once. That it could really have happened is checked as it's loaded. A new release checks the saved rows for the fourth rule, and for who is on a crew, before it starts.
 
-It shows these of the functions that do the work (share/wall.stet, src/wall_changes.stet and src/ranking.stet):
-- The score is the lowest of the three parts. Raising a part that isn't alone at the bottom earns nothing.
-- A member's report of the next course is accepted, up to the planned height. A report of a course that already stands changes nothing, and one that was made before the latest strip is refused.
-- A strip lowers what stood above its course to that course, leaves the other parts and the other crews alone, and saves the reason.
-- A crew with a higher score gets a better place.
+It shows these of what the server does and replies:
+- **Scoring** (share/wall.stet, src/board.stet). The score is the lowest of the three parts, and raising a part that isn't alone at the bottom earns nothing. The board has every crew that isn't filed, with its saved wall, and no others. A higher score gets a better place and is listed first, and equal scores share a place.
+- **Recording** (src/wall_changes.stet, src/walls.stet). A member's report of the next course is accepted, up to the planned height. A report of a course that already stands changes nothing, and one that was made before the latest strip is refused.
+- **Stripping** (the same files). A strip lowers what stood above its course to that course, leaves the other parts and the other crews alone, and saves the reason. It's only carried out on the wall that the instructor was shown.
+- **The history** (src/history.stet). It has every line, as it was saved, and strikes out just the courses that came down, each at the line that took it down. Every course that stands has exactly one line that isn't struck out. Looking up that line, or a crew's stamp, always finds the right one.
+- **Outsiders** (src/privacy.stet). Someone who isn't on the course gets the same reply or refusal from the board, a sheet, a history or a report, whatever crews, walls and other names are saved.
+
+Where the proofs stop:
+- They trust Stet's store, and its sign-in to say who is calling and whether they're an instructor.
+- They end at the server's reply, and don't cover how the page draws it.
+- A claim about a call says nothing if that call panics, which saves nothing. Three lookups on a sheet are proved not to: its lines, its stamp, and who laid a course that stands.
+- The proof about outsiders covers the calls that it lists, so a new query has to be added to it. It leaves out timing, and the calls for accounts and for instructors.
+
+## What's only checked as it runs
+A wall never stands above its plan, and a reason or a name is never blank. Their types check those whenever one is made.
 
 ## What's only tested
 `stet test` covers the rest, with several people using the real page and server in a simulation:
-- That the screens send the right report, and show the right figures, drawings, stamps and history. Random days are also compared with a plain model.
-- That nobody outside the course learns about a wall or a name, and that only instructors see email addresses. The tables of crews, places and lines are private, and reading them takes a `Viewer` from src/access.stet.
-- That a strip order from an out-of-date screen is refused, and what happens when calls cross, a reply is lost or the server restarts.
-- Accounts, roles and crews' names.
+- That the screens send the right report, and show the right figures, drawings, stamps and history.
+- The places' exact numbers, the order of crews that tie, each crew's list of members, and that the right stamp and author are put in each row of a reply.
+- That a valid request to set out, edit, file or restore a crew, or to place someone, is accepted, and that two crews on the board can't share a name.
+- Random days with several crews, in which people move, plans change and crews are filed. These are compared with a plain model after every step.
+- That no other route tells an outsider about a wall or a name, and that only instructors see email addresses. The tables of crews, places and lines are private, and reading them takes a `Viewer` from src/access.stet.
+- What happens when calls cross, a reply is lost, the server restarts or its disk fails. Each race is tried in only about a dozen orders.
+- Accounts and roles, and that disabling someone takes them off their crew.
+- That each rule above refuses a change that breaks it (src/rules.tests), and that generated requests cause no panic. Two searches share that work, and between them get every mutation to save.
 
-Three rules are checked on every change, and not proved: a wall never stands above its plan, people are only on crews that are on the board, and only an instructor sets someone else's name. The layout was checked by eye, in Chromium alone. Recording needs a connection, and isn't queued for later.
+The layout was checked by eye, in Chromium alone. Recording needs a connection, and isn't queued for later.
 
 ## The code
 Start at share/wall.stet, and then src/state.stet and its parts. The other files in src/ export what the screens in site/src/ call. After changing a saved type, run `stet accept`.
