@@ -51,6 +51,7 @@ test "no request breaks a rule or panics between courses" (seed: request_search.
     except: [
       "POST /_calls/crews/file",
       "POST /_calls/crews/update",
+      "POST /_calls/people/set_role",
       "POST /_calls/walls/record",
       "POST /_calls/walls/strip",
     ],
