@@ -35,7 +35,7 @@ It shows these of what the server does and replies:
 Where the proofs stop:
 - They trust Stet's store, and its sign-in to say who is calling and whether they're an instructor.
 - They end at the server's reply, and don't cover how the page draws it.
-- A claim about a call says nothing if that call panics, which saves nothing. Three lookups on a sheet are proved not to: its lines, its stamp, and who laid a course that stands.
+- A claim about a call says nothing if that call panics, which saves nothing. The panics for a missing line, a wrong stamp or a course that nobody laid are proved to be out of reach, and the rest are only searched for by tests.
 - The proof about outsiders covers the calls that it lists, so a new query has to be added to it. It leaves out timing, and the calls for accounts and for instructors.
 
 ## What's only checked as it runs
@@ -48,7 +48,7 @@ A wall never stands above its plan, and a reason or a name is never blank. Their
 - That a valid request to set out, edit, file or restore a crew, or to place someone, is accepted, and that two crews on the board can't share a name.
 - Random days with several crews, in which people move, plans change and crews are filed. These are compared with a plain model after every step.
 - That no other route tells an outsider about a wall or a name, and that only instructors see email addresses. The tables of crews, places and lines are private, and reading them takes a `Viewer` from src/access.stet.
-- What happens when calls cross, a reply is lost, the server restarts or its disk fails. Each race is tried in only about a dozen orders.
+- What happens when calls cross, a reply is lost, the server restarts or its disk fails. Each race is tried in only 11 to 20 orders.
 - Accounts and roles, and that disabling someone takes them off their crew.
 - That each rule above refuses a change that breaks it (src/rules.tests), and that generated requests cause no panic. Two searches share that work, and between them get every mutation to save.
 
