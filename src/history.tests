@@ -61,3 +61,18 @@ test "a line keeps the name that it was signed with" with scenarios {
     expect site.ida.send(Server.history.entries(site.gate)).map(it => it.author) == ["ann"]
   })
 }
+
+test "a course that's signed in a crewmate's name shows who really signed it"
+    with scenarios, test_tabs {
+  play(() => {
+    site = open_site()
+    build(site.ann, site.gate, Wall { near: 1 })
+    _ = site.bo.send(Server.account.rename(Edit.of("bo", "ann")))
+    build(site.bo, site.gate, Wall { near: 1, far: 1 })
+    _ = site.bo.send(Server.account.rename(Edit.of("ann", "bo")))
+
+    tab = site.ida.open_tab("/crews/{site.gate}")
+    expect tab.texts(css("td.cell-signed")) == ["ann (now bo) Mar 1, 9:00 AM", "ann Mar 1, 9:00 AM"]
+    expect tab.texts(css(".tally small")) == ["by ann", "Nothing laid", "by ann (now bo)"]
+  })
+}
