@@ -130,10 +130,10 @@ fn Day.press(edit self, who: Person, part: Part) {
   } else if known.orders != now.orders or course > now.planned {
     expect client.send(call) fails e and e.kind is :invalid
   } else if now.stone(part, course) is some(stone) {
-    expect client.send(call) == :already_counted(stone.author)
+    expect client.send(call) == :already_counted(@model.credit(stone.author))
   } else {
     expect client.send(call) == :counted
-    @model.crews[crew].lay(part, course, @model.name_of(who))
+    @model.crews[crew].lay(part, course, @model.signer(who))
   }
 }
 
@@ -150,7 +150,7 @@ fn Day.order(edit self, who: Person, courses_down: Few) {
     expect client.send(call) fails e and e.kind is :invalid
   } else {
     client.send(call)
-    @model.crews[crew].strip(kept, reason, @model.name_of(who))
+    @model.crews[crew].strip(kept, reason, @model.signer(who))
   }
 }
 
@@ -253,7 +253,8 @@ fn Day.compare_board(self, who: Person) {
   expect rows.all(row => row.is_own == (own_id == row.id))
 }
 
-fn compare_sheet(viewer: TestClient, crew: ModelCrew) {
+fn Day.compare_sheet(self, crew: ModelCrew) {
+  viewer = @client(:ida)
   in_words = viewer.send(Server.history.entries(crew.id))
     .map(entry => match (entry.event, entry.stripped_at) {
       (:laid(part, course), none) => Text("{entry.author}: {part.name} {course}")
@@ -262,14 +263,15 @@ fn compare_sheet(viewer: TestClient, crew: ModelCrew) {
       (:stripped(course, reason), _) => "{entry.author}: down to {course}, {reason}"
     })
 
-  expect in_words == crew.history()
+  expect in_words == crew.history(@model)
   credited = viewer.send(Server.sheets.sheet(crew.id)).top_courses.map(top => copy top.author)
-  expect credited == Part.all.filter_map(part => crew.stone(part, crew.height(part))?.author)
+  top_stones = Part.all.filter_map(part => crew.stone(part, crew.height(part)))
+  expect credited == top_stones.map(stone => @model.credit(stone.author))
 }
 
 fn Day.compare(self, who: Person) {
   @compare_board(who)
-  for crew in @model.crews { compare_sheet(@client(:ida), crew) }
+  for crew in @model.crews { @compare_sheet(crew) }
 }
 
 test "the board and the history match a list of stones" (steps: [Work; 30]) with scenarios {
@@ -301,6 +303,22 @@ test "they still match while people move, plans change and crews are filed" (
         day.work(step)
         day.compare(:ida)
       }
+    }
+  })
+}
+
+test "everyone is credited with their own work, however they swap names" (
+  rounds: [(Person, Person, Part, Work); 10],
+) with scenarios {
+  set_time_limit(2m)
+  play(() => {
+    var day = begin_day()
+    for who in [Person.cy, :ida] { day.upheave(:move(who, 0)) }
+    for (who, like, part, step) in rounds {
+      day.upheave(:rename(who, like))
+      day.work(:record(who, part))
+      day.work(step)
+      day.compare(:bo)
     }
   })
 }

@@ -4,8 +4,11 @@ import ../share/wall { Part }
 
 pub type Person = ann | bo | cy | ida  // Ida is the instructor.
 
-pub data Stone { part: Part, course: Int, author: Text, line: Int }
-pub data Order { course: Int, reason: Text, author: Text, line: Int }
+// Who really signed, and the name that they had then.
+pub data Signer { person: Person, name: Text }
+
+pub data Stone { part: Part, course: Int, author: Signer, line: Int }
+pub data Order { course: Int, reason: Text, author: Signer, line: Int }
 
 pub data ModelCrew {
   id: Text,
@@ -32,11 +35,11 @@ pub fn ModelCrew.score(self) -> Int {
   whole
 }
 
-pub fn ModelCrew.lay(edit self, part: Part, course: Int, author: Str) {
+pub fn ModelCrew.lay(edit self, part: Part, course: Int, author: Signer) {
   @stones.push(Stone { part, course, author, line: @line_count() + 1 })
 }
 
-pub fn ModelCrew.strip(edit self, course: Int, reason: Str, author: Str) {
+pub fn ModelCrew.strip(edit self, course: Int, reason: Str, author: Signer) {
   line = @line_count() + 1
   @orders.push(Order { course, reason, author, line })
   for stone in @stones.filter(stone => stone.course > course) { @fallen.push((stone, line)) }
@@ -44,18 +47,18 @@ pub fn ModelCrew.strip(edit self, course: Int, reason: Str, author: Str) {
 }
 
 // Each line in words, with the newest first.
-pub fn ModelCrew.history(self) -> List<Text> {
+pub fn ModelCrew.history(self, site: Model) -> List<Text> {
   var lines = List.filled(@line_count(), Text(""))
   for stone in @stones {
-    lines[stone.line - 1] = "{stone.author}: {stone.part.name} {stone.course}"
+    lines[stone.line - 1] = "{site.credit(stone.author)}: {stone.part.name} {stone.course}"
   }
 
   for (stone, line) in @fallen {
-    lines[stone.line - 1] = "{stone.author}: {stone.part.name} {stone.course}, struck out at {line}"
+    lines[stone.line - 1] = "{site.credit(stone.author)}: {stone.part.name} {stone.course}, struck out at {line}"
   }
 
   for order in @orders {
-    lines[order.line - 1] = "{order.author}: down to {order.course}, {order.reason}"
+    lines[order.line - 1] = "{site.credit(order.author)}: down to {order.course}, {order.reason}"
   }
 
   lines.reversed()
@@ -69,6 +72,14 @@ pub data Model {
 
 pub fn Model.name_of(self, person: Person) -> Text { @names[Int(person)] }
 pub fn Model.is_on_course(self, person: Person) -> Bool { person == :ida or @places.has(person) }
+
+pub fn Model.signer(self, person: Person) -> Signer { Signer { person, name: @name_of(person) } }
+
+// Whatever names have been swapped since, this ends with the one that the signer answers to today.
+pub fn Model.credit(self, signer: Signer) -> Text {
+  today = @name_of(signer.person)
+  if today == signer.name { today } else { "{signer.name} (now {today})" }
+}
 
 pub fn Model.members(self, crew: Int) -> List<Text> {
   Person.all
@@ -96,7 +107,7 @@ pub fn Model.board(self) -> List<Text> {
     for position in tied.sorted_by(position => @crews[position].name.lower_ascii()) {
       crew = @crews[position]
       stamp =
-        crew.orders.last().map(order => Text("{order.reason} to {order.course} by {order.author}"))
+        crew.orders.last().map(order => Text("{order.reason} to {order.course} by {@credit(order.author)}"))
       rows.push(
         board_row(place, crew.name, crew.heights(), score, crew.planned, @members(position), stamp)
       )
