@@ -7,7 +7,7 @@ The brief doesn't settle these. Each says what the app does for now.
 - **Can a trainee take back a course that they recorded by mistake?** No, since only the instructor may lower a wall. The page asks before it records one. Her only remedy is a strip, which lowers every part that stands above that course.
 - **Should a face be stopped from running ahead?** No. The sheet records what was really built, warns the trainee, and doesn't score it.
 - **Can anyone create an account?** Yes, but they see nothing until an instructor puts them on a crew. To allow only invitations, change share/joining.stet.
-- **May someone take a name that another person has?** Yes, so a trainee could take a crewmate's name and sign a course with it. The line saves their account too, but no screen shows that.
+- **May someone take a name that another person has?** Yes, since two trainees may really share one, and a refusal would tell an outsider who is on the course. While they share it, their lines look alike. Once either changes it, the sheet tells them apart.
 - **Is the board public?** No. It has people's names and the instructor's criticism, so it's only for those on the course.
 
 ## Rules that must always hold
@@ -43,6 +43,6 @@ Who may see and do what:
 - A report or a strip order is refused if it was made before a strip that it hadn't seen. An order is also refused if the wall has risen meanwhile. Either can be given again.
 - Filing takes a crew off the board and its members off the crew, so they stop seeing the board. Its sheet can still be read. It can't be edited, but it can be put back, without its members.
 - Disabling someone takes them off their crew.
-- People can change their own name, and two may have the same one. A line keeps the name that it was signed with.
+- People can change their own name, and two may have the same one. A line keeps the name that it was signed with, and adds its author's present one if that's different, as in "Ann (now Bo)". That goes for someone who has left the course too.
 - The sample crews go only on an empty board. They arrive with a made-up history, are marked as samples, and then follow the same rules as any other crew.
 - A wall is planned at 1 to 30 courses. The plan can be changed, but not to less than what's standing.

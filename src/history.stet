@@ -22,7 +22,7 @@ export query entries(user: User, db: State, crew_id: Text) -> List<Entry> {
     result.size == db.saved_line_count(crew_id) and every i, entry in result {
       entry.number == result.size - i
         and db.saved_line(crew_id, entry.number) is some(line)
-        and entry.shows(line)
+        and entry.shows(db, line)
     }
   }
 
@@ -32,11 +32,11 @@ export query entries(user: User, db: State, crew_id: Text) -> List<Entry> {
       and credits_nothing_twice(result)
   }
 
-  entries_of(db.sheet_lines(db.viewer(user), crew_id)).reversed()
+  entries_of(db, db.sheet_lines(db.viewer(user), crew_id)).reversed()
 }
 
-spec fn Entry.shows(self, line: Line) -> Bool {
-  (@at, @author, @event) == (line.at, line.author, line.event)
+spec fn Entry.shows(self, db: State, line: Line) -> Bool {
+  (@at, @author, @event) == (line.at, db.signature(line), line.event)
     and (@before, @after) == (line.before, line.after())
 }
 
@@ -73,11 +73,11 @@ spec fn credits_nothing_twice(shown: [Entry]) -> Bool {
   }
 }
 
-fn entries_of(lines: [Line]) -> List<Entry> {
+fn entries_of(db: State, lines: [Line]) -> List<Entry> {
   claim result.size == lines.size
   claim every i, entry in result {
     entry.number == i + 1
-      and entry.shows(lines[i])
+      and entry.shows(db, lines[i])
       and entry.stripped_at == strip_that_undid(lines, i)
   }
 
@@ -101,7 +101,7 @@ fn entries_of(lines: [Line]) -> List<Entry> {
   List.filled_by(lines.size, i => Entry {
     number: i + 1,
     at: lines[i].at,
-    author: lines[i].author,
+    author: db.signature(lines[i]),
     event: lines[i].event,
     before: lines[i].before,
     after: lines[i].after(),

@@ -53,12 +53,12 @@ test "a long sheet's oldest lines are on its last page" with scenarios, test_tab
   })
 }
 
-test "a line keeps the name that it was signed with" with scenarios {
+test "a line keeps the name that it was signed with, beside its author's new one" with scenarios {
   play(() => {
     site = open_site()
     build(site.ann, site.gate, Wall { near: 1 })
     _ = site.ann.send(Server.account.rename(Edit.of("ann", "bo")))
-    expect site.ida.send(Server.history.entries(site.gate)).map(it => it.author) == ["ann"]
+    expect site.ida.send(Server.history.entries(site.gate)).map(it => it.author) == ["ann (now bo)"]
   })
 }
 

@@ -54,7 +54,8 @@ pub fn ModelCrew.history(self, site: Model) -> List<Text> {
   }
 
   for (stone, line) in @fallen {
-    lines[stone.line - 1] = "{site.credit(stone.author)}: {stone.part.name} {stone.course}, struck out at {line}"
+    lines[stone.line - 1] =
+      "{site.credit(stone.author)}: {stone.part.name} {stone.course}, struck out at {line}"
   }
 
   for order in @orders {
@@ -106,8 +107,8 @@ pub fn Model.board(self) -> List<Text> {
     place: Text = "{if tied.size > 1 { "=" } else { "" }}{rows.size + 1}"
     for position in tied.sorted_by(position => @crews[position].name.lower_ascii()) {
       crew = @crews[position]
-      stamp =
-        crew.orders.last().map(order => Text("{order.reason} to {order.course} by {@credit(order.author)}"))
+      stamp = crew.orders.last()
+        .map(order => Text("{order.reason} to {order.course} by {@credit(order.author)}"))
       rows.push(
         board_row(place, crew.name, crew.heights(), score, crew.planned, @members(position), stamp)
       )

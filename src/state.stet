@@ -41,7 +41,8 @@ pub type Reason = Text
 
 pub type Event = laid(part: Part, course: Course) | stripped(course: Height, reason: Reason)
 
-// One line of a crew's sheet. `author` is the name that they had when they signed it.
+// One line of a crew's sheet. `author` is the name that they had when they signed it, which may
+// have been someone else's, so show `State.signature` in its place.
 pub data Line { at: Moment, author_id: Text, author: Text, before: Wall, event: Event }
 
 pub fn Line.after(self) -> Wall {
@@ -87,6 +88,20 @@ pub type State {
 }
 
 pub State is store.Tables
+
+// How to name whoever signed a line. Anyone can take another's name for a minute and sign with it,
+// so this adds the name that they go by now, if that's different.
+pub fn State.signature(self, line: Line) -> Text {
+  // The claims about stamps and the history call this too, so only these would notice a mistake.
+  claim result.starts_with(line.author)
+  claim (result == line.author)
+    == (@names.row(line.author_id) is none or @names.row(line.author_id) == line.author)
+
+  match @names.get(line.author_id) {
+    some(today) if today != line.author => "{line.author} (now {today})"
+    else => line.author
+  }
+}
 
 pub const database = saved_state.Database<State>.new()
 

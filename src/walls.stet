@@ -30,7 +30,7 @@ export mutation record(
 
   if db.record(tx, crew_id, report) { return :counted }
   line = history.line_that_laid(db, db.viewer(user), crew_id, report.part, report.course)
-  :already_counted(line.author)
+  :already_counted(db.signature(line))
 }
 
 // An order that arrives late is refused, since it could take down work that she has never seen.

@@ -19,7 +19,9 @@ view NameForm(name: account.UserName) {
 
   <form class="card" edits={edit @draft} key={1} on.submit={await Server.account.rename(form)}>
     <Field label="Your name" value={edit @draft} required autocomplete="name"/>
-    <p class="muted">"Lines that you've already signed keep the name that you had then."</p>
+    <p class="muted">
+      "Lines that you've already signed keep the name that you had then, beside your new one."
+    </p>
     <button>"Change name"</button>
   </form>
 }
