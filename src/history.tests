@@ -76,3 +76,16 @@ test "a course that's signed in a crewmate's name shows who really signed it"
     expect tab.texts(css(".tally small")) == ["by ann", "Nothing laid", "by ann (now bo)"]
   })
 }
+
+test "a long name doesn't push the history's figures off the sheet" with scenarios, test_tabs {
+  play(() => {
+    site = open_site()
+    _ = site.ann.send(Server.account.rename(Edit.of("ann", "M".repeat(100))))
+    build(site.ann, site.gate, Wall { near: 2 })
+    order_strip(site.ida, site.gate, 1, "Hollow. Pack the hearting as you go.")
+    tab = site.ida.open_tab("/crews/{site.gate}")
+    expect not tab.overflows_horizontally(css(".history"))
+    stamp = tab.bounding_box(css("td .stamp"))
+    expect stamp.width > stamp.height
+  })
+}
