@@ -1,0 +1,55 @@
+// These run in Chromium, since the simulated browser has no layout.
+import calls { Edit }
+import test_tabs { BrowserTab, css }
+import server/scenarios
+import ../share/wall { Wall }
+import ./account { signed_in }
+import ./account
+import ./crews
+import ./main { play }
+import ./people { crew_member }
+import ./state { Job }
+import ./walls { build, order_strip }
+
+fn is_all_in_view(tab: BrowserTab) -> Bool {
+  not tab.overflows_horizontally(css("html, .paper, .ruled, .people, dialog"))
+}
+
+// Every text is as long as it may be, in wide letters, with nowhere to break a line.
+test "whatever people have typed, nothing is pushed out of view" with scenarios, test_tabs {
+  set_time_limit(2m)
+  play(() => {
+    (ida, crew) = (signed_in("ida"), "W".repeat(40))
+    id = ida.send(Server.crews.add(Job { name: crew, stretch: "W".repeat(80), planned: 30 }))
+    ann = crew_member("a".repeat(60), id)
+    _ = ann.send(Server.account.rename(Edit.of("a".repeat(60), "W".repeat(100))))
+    _ = ida.send(Server.account.rename(Edit.of("Instructor", "M".repeat(100))))
+    build(ann, id, Wall { near: 3, far: 1 })
+    order_strip(ida, id, 2, "W".repeat(160))
+
+    (office, phone) = (ida.open_tab("/"), ann.open_tab("/crews/{id}"))
+    var spoiled = List<Text>()
+    for width in [360, 1000, 1280] {
+      office.resize(width, 800)
+      for path in ["/", "/people", "/account", "/crews", "/crews/{id}"] {
+        office.visit(path)
+        if not is_all_in_view(office) { spoiled.push("{path} at {width}") }
+      }
+
+      phone.resize(width, 800)
+      for (tab, path, button) in [
+        (office, "/crews/{id}", "Order a strip"),
+        (office, "/crews", "Edit {crew}"),
+        (office, "/crews", "File {crew}"),
+        (phone, "/crews/{id}", "Record course 3 of the near face"),
+      ] {
+        tab.visit(path)
+        tab.click(button)
+        if not is_all_in_view(tab) { spoiled.push("{button} at {width}") }
+        tab.press("escape")
+      }
+    }
+
+    expect spoiled.is_empty()
+  })
+}
