@@ -25,10 +25,13 @@
   :root { --background: white; --card: white }
 }
 
-.crew-summary, .crew-summary small { overflow-wrap: anywhere; white-space: normal }
+/* What people type may have no spaces to break at. */
+.crew-summary, .crew-summary small, .person, dialog :is(h2, p), .toasts { overflow-wrap: anywhere; white-space: normal }
+
 .brand { white-space: nowrap }
 .own-name { max-width: min(12rem, 20vw); overflow: hidden; text-overflow: ellipsis; white-space: nowrap }
 .people { --row-background: var(--card) }
+.people select { max-width: 14rem; text-overflow: ellipsis }
 .email { display: block }
 
 /* On a phone, the toasts have to clear the navigation along the bottom. */

@@ -3,7 +3,7 @@
 .history :is(.cell-line, .cell-near, .cell-hearting, .cell-far, .cell-score) { width: 4rem; text-align: center }
 .history :is(.cell-line, .cell-score) { color: var(--muted-foreground) }
 .history th:is(:first-child, :nth-child(n + 4)) { text-align: center }
-.history .cell-signed { width: 13rem }
+.history .cell-signed { width: 13rem; overflow-wrap: anywhere }
 .history .moved { color: var(--foreground); font-weight: 700 }
 .history del { color: var(--muted-foreground); text-decoration-color: var(--stamp) }
 .history .struck { color: var(--stamp) }
@@ -18,7 +18,7 @@
   .history tbody tr { display: grid; grid-template-columns: 2rem minmax(0, 1fr); padding: 0.45rem 0.6rem }
   .history tbody tr + tr { border-top: 1px solid var(--rule) }
   .history tbody tr > td[class] { width: auto; height: auto; padding: 0; overflow: visible; border: 0; text-align: start }
-  .history .cell-signed { grid-column: 2; color: var(--muted-foreground); font-size: 0.8rem; overflow-wrap: anywhere }
+  .history .cell-signed { grid-column: 2; color: var(--muted-foreground); font-size: 0.8rem }
   .history .cell-signed small { display: inline; font-size: inherit }
   .strip-order { grid-template-columns: 1fr; gap: 0.5rem; padding-top: 0 }
   .strip-order svg { max-width: 8rem }
