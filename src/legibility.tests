@@ -30,3 +30,16 @@ test "no form takes text that shows nothing, or turns the words after it backwar
     }
   })
 }
+
+test "any script can be read, along with the invisible marks that it needs" {
+  expect is_legible(
+    each("Ann", " 7 ", "?", "Siân", "石垣", "דנה\u{200f}", "علی\u{200c}رضا", "👷\u{200d}♀\u{fe0f}")
+  )
+}
+
+test "invisible characters can't be read, and nor can text that sets a direction" {
+  expect not is_legible(
+    each("", " \t", "\u{a0}", "\u{1}", "\u{200e}", "\u{3164}", "\u{2800}", "\u{fe0f}")
+  )
+  expect not is_legible("Ann{each('\u{202a}', '\u{202e}', '\u{2066}', '\u{2069}')}")
+}

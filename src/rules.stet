@@ -95,6 +95,10 @@ pub State is saved_state.Stored {
 
     kept_jobs = tx.keeps_rule("a filed crew can't be edited", leaves_filed_jobs(before, after))
     proved require kept_jobs
+
+    kept_legible =
+      tx.keeps_rule("what people type can be read", adds_only_legible_text(before, after))
+    proved require kept_legible
   }
 
   // A release also tests these on the rows that it starts with.
@@ -240,6 +244,20 @@ fn leaves_filed_jobs(before: State, after: State) -> Bool {
   after.crews.all_changes(before.crews, (_, was, now) => {
     was?.is_filed != true or was?.job == now?.job
   })
+}
+
+// Nobody types a sample's words.
+fn adds_only_legible_text(before: State, after: State) -> Bool {
+  after.names.all_changes(before.names, (_, _, now) => now.map(name => is_legible(name)) != false)
+    and after.crews.all_changes(before.crews, (_, was, now) => {
+      is_new_sample(was, now)
+        or was?.job == now?.job
+        or (now is some(crew) and is_legible(crew.job.name) and is_legible(crew.job.stretch))
+    })
+    and after.lines.all_changes(before.lines, ((id, _), _, line) => {
+      some(:stripped(_, reason)) = line?.event else return true
+      is_new_sample(before.crews.get(id), after.crews.get(id)) or is_legible(reason)
+    })
 }
 
 // ## Comparing one crew before and after

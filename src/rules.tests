@@ -157,6 +157,14 @@ test "a line is signed with its author's own name" {
   expect renamed == rule
 }
 
+test "what people type can be read" {
+  (rule, unseen) = ("what people type can be read", "\u{200e}")
+  expect broken_rule("ann", db => db.names.put("ann", unseen)) == rule
+  expect broken_rule("ida", db => force(edit db, "ida", :stripped(1, unseen))) == rule
+  job = each(Job { ..gate_job, name: unseen }, Job { ..gate_job, stretch: unseen })
+  expect broken_rule("ida", db => db.crews.put(each("beck", "new"), Crew { job })) == rule
+}
+
 // Loads Gate on an empty board, as a sample with this history, which `spoil` may then tamper with.
 fn broken_by_sample(events: [Event], spoil: fn(edit State) = leave_alone) -> Text {
   broken_rule("ida", before: State {}, db => {

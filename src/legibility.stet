@@ -1,0 +1,22 @@
+// Whether what someone has typed can be read once it's on a screen. The saved types can't ask for
+// this, since they have to accept every row that an earlier release saved.
+import unicode
+
+pub fn is_legible(text: Str) -> Bool {
+  var has_ink = false
+  for c in text.chars {
+    if sets_direction(c) { return false }
+    if leaves_ink(c) { has_ink = true }
+  }
+
+  has_ink
+}
+
+// These can run on past the end of a name, and turn the words after it backward.
+fn sets_direction(c: Char) -> Bool { c is '\u{202a}'..='\u{202e}' | '\u{2066}'..='\u{2069}' }
+
+fn leaves_ink(c: Char) -> Bool {
+  unicode.is_printable(c)
+    and not unicode.is_default_ignorable(c)
+    and c is not ' ' | '\u{2800}'  // The second is an empty Braille cell.
+}
