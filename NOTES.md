@@ -44,5 +44,6 @@ Who may see and do what:
 - Filing takes a crew off the board and its members off the crew, so they stop seeing the board. Its sheet can still be read. It can't be edited, but it can be put back, without its members.
 - Disabling someone takes them off their crew.
 - People can change their own name, and two may have the same one. A line keeps the name that it was signed with, and adds its author's present one if that's different, as in "Ann (now Bo)". That goes for someone who has left the course too.
+- A name, a stretch or a reason is refused if none of it shows, or if it has a hidden character that sets the direction of text, as one pasted from a contacts list may.
 - The sample crews go only on an empty board. They arrive with a made-up history, are marked as samples, and then follow the same rules as any other crew.
 - A wall is planned at 1 to 30 courses. The plan can be changed, but not to less than what's standing.

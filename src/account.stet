@@ -3,6 +3,7 @@ import calls { Edit }
 import server/backend { Password, Session, User }
 import ../share/joining { anyone_may_join }
 import ./account_mail
+import ./legibility { check_legible }
 import ./roles
 import ./state { database, State }
 
@@ -18,6 +19,7 @@ export query my_name(user: User, db: State) -> UserName {
 // with.
 export mutation rename(user: User, edit db: State, name: Edit<UserName>) -> UserName {
   new_name = name.over(my_name(user, db))
+  check_legible(new_name, "name")
   db.names.put(user.id, new_name)
   new_name
 }
@@ -38,6 +40,7 @@ export mutation join(
   safe to repeat
 
   if not anyone_may_join { fail calls.forbidden("You need an invitation to join.") }
+  check_legible(name, "name")
   account_mail.check_can_send()
   backend.sign_up_with_code(edit session, email, password, code, database, (draft, user) => {
     draft.state.names.insert(user.id, name)

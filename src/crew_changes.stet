@@ -2,7 +2,7 @@
 part of state
 
 pub fn State.add_crew(edit self, _instructor: Staff, id: Str, job: Job) {
-  @check_name_is_free(id, job.name)
+  @check_job(id, job)
   @crews.insert(id, Crew { job })
 }
 
@@ -77,7 +77,7 @@ fn State.add_sample(edit self, id: Str, job: Job, lines: [Line]) {
 
 pub fn State.set_job(edit self, _instructor: Staff, id: Str, job: Job) {
   crew = @open_crew(id)
-  @check_name_is_free(id, job.name)
+  @check_job(id, job)
   top = crew.wall.top()
   if job.planned < top {
     fail calls.invalid("This wall is already up to course {top}. Plan at least that, or strip it.")
@@ -113,6 +113,12 @@ pub fn State.put_on_crew(edit self, _instructor: Staff, person_id: Str, crew_id:
 
 pub fn State.take_off_crew(edit self, _instructor: Staff, person_id: Str) {
   @places.remove(person_id)
+}
+
+fn State.check_job(self, id: Str, job: Job) {
+  check_legible(job.name, "name")
+  check_legible(job.stretch, "stretch")
+  @check_name_is_free(id, job.name)
 }
 
 fn State.check_name_is_free(self, own_id: Str, name: Str) {

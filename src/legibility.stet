@@ -1,6 +1,16 @@
 // Whether what someone has typed can be read once it's on a screen. The saved types can't ask for
 // this, since they have to accept every row that an earlier release saved.
+import calls
 import unicode
+
+// `what` names the field, as in "name".
+pub fn check_legible(text: Str, what: Str) {
+  claim succeeds == is_legible(text)
+
+  if not is_legible(text) {
+    fail calls.invalid("That {what} has hidden characters. Clear it, and type it again.")
+  }
+}
 
 pub fn is_legible(text: Str) -> Bool {
   var has_ink = false

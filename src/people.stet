@@ -11,9 +11,12 @@ import server/password_reset
 import ./account
 import ./account { UserName }
 import ./account_mail
+import ./legibility { check_legible, is_legible }
 import ./roles
 import ./roles { Role }
 import ./state { database, State }
+
+const placeholder_name = "Instructor"
 
 // If the role went to whoever joined first, a stranger could take over a new server. If no
 // instructor can sign in, a new ADMIN_EMAIL adds another, who can then disable the old ones.
@@ -23,7 +26,11 @@ pub fn add_first_instructor() {
     "ADMIN_PASSWORD",
     database,
     Role.instructor.rank(),
-    (draft, instructor) => { draft.state.names.insert(instructor.id, "Instructor") },
+    (draft, instructor) => {
+      // The proof of the rules needs this, since the prover can't work through Unicode's tables.
+      if not is_legible(placeholder_name) { panic("a plain word can be read") }
+      draft.state.names.insert(instructor.id, placeholder_name)
+    },
   )
 }
 
@@ -78,6 +85,7 @@ data Invitation { name: UserName, email: Text, role: Role }
 
 Invitation is backend.Change {
   fn save(self, staff: Staff, edit db: State, edit tx: Tx) {
+    check_legible(@name, "name")
     member = password_reset.invite(edit tx, @email, members.as_staff(staff), database)
     members.set_role(edit tx, member.id, @role.rank(), members.as_staff(staff), database)
     db.names.put(member.id, @name)

@@ -10,7 +10,7 @@ import server/members
 import server/saved_state
 import server/store
 import ../share/wall { Course, Height, Part, Wall, max_courses }
-import ./legibility { is_legible }
+import ./legibility { check_legible, is_legible }
 import ./roles { Role }
 
 // A form shows the message that follows each `where`.

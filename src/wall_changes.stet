@@ -59,7 +59,8 @@ pub fn State.strip(
   reason: Reason,
 ) {
   spec was = (old self).crews.row(crew_id)
-  claim succeeds == (was is some(crew) and not crew.is_filed and course < crew.wall.top())
+  claim succeeds
+    == (was is some(crew) and not crew.is_filed and course < crew.wall.top() and is_legible(reason))
   claim if succeeds and was is some(crew) {
     @crews.row(crew_id)?.wall == crew.wall.stripped_to(course)
       and @lines.row((crew_id, crew.line_count + 1))?.event == :stripped(course, reason)
@@ -69,6 +70,7 @@ pub fn State.strip(
 
   crew = @open_crew(crew_id)
   if course >= crew.wall.top() { fail calls.invalid("Nothing stands above course {course}.") }
+  check_legible(reason, "reason")
   @write_line(tx, crew_id, crew, :stripped(course, reason))
 }
 

@@ -41,7 +41,9 @@ view PeopleScreen() at "/people" in Shell {
     <data_table.Table table={@table} label="People" class="people">
       view cell(person, field) {
         match field {
-          "name" => <div class="person">{person.name} <small class="muted email">{person.email}</small></div>
+          "name" => <div class="person">
+            {person.name} <small class="muted email">{person.email}</small>
+          </div>
           "role" => <RoleLabel person={person}/>
           "crew" => <CrewPicker person={person} choices={@open_crews}/>
           else => if person.may_change { <AccountMenu person={person}/> }
