@@ -48,6 +48,15 @@ test "two crews on the board can't have the same name" with scenarios {
   })
 }
 
+test "a second space doesn't make a crew's name a new one" with scenarios {
+  play(() => {
+    ida = signed_in("ida")
+    _ = set_out(ida, "Top Gate")
+    expect set_out(ida, "Top  Gate") fails e
+      and e.message == "There's already a crew called Top Gate on the board."
+  })
+}
+
 test "an edit from an old screen doesn't undo a newer one" with scenarios {
   play(() => {
     ida = signed_in("ida")
