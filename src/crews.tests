@@ -57,6 +57,40 @@ test "a second space doesn't make a crew's name a new one" with scenarios {
   })
 }
 
+type Gap = Int where 0 <= it <= 4
+type Speck = Int where 0 <= it <= 4
+
+// One way to type a name of two words. Only the second word changes how it reads.
+data Spelling { is_beck: Bool, is_shouted: Bool, gap: Gap, speck: Speck, speck_follows_gap: Bool }
+
+fn Spelling.typed(self) -> CrewName {
+  gaps: [Str] = [" ", "  ", "\t", "\u{a0}", " \u{2009}"]
+  specks: [Str] = ["", "\u{ad}", "\u{200b}", "\u{200e}", "\u{feff}"]
+  (gap, speck, word) = (gaps[@gap], specks[@speck], if @is_beck { "Beck" } else { "Gate" })
+  name: Text = if @speck_follows_gap { "Top{gap}{speck} {word}" } else { "To{speck}p{gap}{word}" }
+  if @is_shouted { name.upper_ascii() } else { name }
+}
+
+test "a name is taken just when it reads the same as another on the board" (
+  first: Spelling,
+  second: Spelling,
+) with scenarios {
+  play(() => {
+    (ida, is_taken) = (signed_in("ida"), first.is_beck == second.is_beck)
+    filed = set_out(ida, second.typed())
+    file_first_crew(ida)
+    (_, stile) = (set_out(ida, first.typed()), set_out(ida, "Stile"))
+    renaming = Edit.of(job_for("Stile"), job_for(second.typed()))
+    is_refused = match each(0, 1, 2) {
+      0 => set_out(ida, second.typed()) fails _
+      1 => ida.send(Server.crews.update(stile, renaming)) fails _
+      else => ida.send(Server.crews.restore(filed)) fails _
+    }
+
+    expect is_refused == is_taken
+  })
+}
+
 test "an edit from an old screen doesn't undo a newer one" with scenarios {
   play(() => {
     ida = signed_in("ida")
