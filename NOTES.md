@@ -38,7 +38,7 @@ Who may see and do what:
 - "Stripped to course 3" leaves course 3 standing. Course 0 is the ground.
 - Crews with the same score share a place, shown as "=2", and are listed by name. The next place is skipped.
 - A person is on one crew at a time. If they move, what they recorded stays on the old crew's sheet.
-- Two crews on the board can't have the same name, whatever its capitals.
+- Two crews on the board can't have the same name, whatever its capitals, extra spaces or invisible characters.
 - The board shows each crew's latest stamp, even after they've rebuilt. A stamp can't be withdrawn or reworded.
 - A report or a strip order is refused if it was made before a strip that it hadn't seen. An order is also refused if the wall has risen meanwhile. Either can be given again.
 - Filing takes a crew off the board and its members off the crew, so they stop seeing the board. Its sheet can still be read. It can't be edited, but it can be put back, without its members.

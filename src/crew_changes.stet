@@ -122,10 +122,10 @@ fn State.check_job(self, id: Str, job: Job) {
 }
 
 fn State.check_name_is_free(self, own_id: Str, name: Str) {
-  wanted = unicode.name_key(name)
+  wanted = reading_key(name)
   for row in @crews.all() {
     other = row.value()
-    if row.key() != own_id and not other.is_filed and unicode.name_key(other.job.name) == wanted {
+    if row.key() != own_id and not other.is_filed and reading_key(other.job.name) == wanted {
       fail calls.invalid("There's already a crew called {other.job.name} on the board.")
     }
   }

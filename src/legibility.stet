@@ -22,6 +22,16 @@ pub fn is_legible(text: Str) -> Bool {
   has_ink
 }
 
+// Two names have the same key if they differ only in capitals, extra spaces and hidden characters.
+pub fn reading_key(name: Str) -> Text {
+  var shown = ""
+  for c in name.chars {
+    if not unicode.is_default_ignorable(c) { shown.push_char(c) }
+  }
+
+  unicode.name_key(unicode.words(shown).join(" "))
+}
+
 // These can run on past the end of a name, and turn the words after it backward.
 fn sets_direction(c: Char) -> Bool { c is '\u{202a}'..='\u{202e}' | '\u{2066}'..='\u{2069}' }
 

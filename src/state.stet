@@ -3,14 +3,13 @@
 part access, crew_changes, rules, sheet_rules, wall_changes
 
 import calls
-import unicode
 import extra/text_order
 import server/backend { Staff, Tx, User }
 import server/members
 import server/saved_state
 import server/store
 import ../share/wall { Course, Height, Part, Wall, max_courses }
-import ./legibility { check_legible, is_legible }
+import ./legibility { check_legible, is_legible, reading_key }
 import ./roles { Role }
 
 // A form shows the message that follows each `where`.
