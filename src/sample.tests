@@ -1,7 +1,10 @@
+import test_tabs
 import server/scenarios
 import ./account { joined, signed_in }
 import ./board
+import ./crews
 import ./main { play }
+import ./people { crew_member }
 
 test "each sample sheet is in order, and ends before now" {
   now = Moment.epoch() + 24h
@@ -21,5 +24,14 @@ test "only an instructor loads the sample crews, and only on an empty board" wit
 
     rows = ida.send(Server.board.standings()) else []
     expect rows.map(row => row.wall.score()) == [7, 6, 5, 5, 3] and rows.all(row => row.is_sample)
+  })
+}
+
+test "a sample's sheet still says so once someone is on its crew" with scenarios, test_tabs {
+  play(() => {
+    ida = signed_in("ida")
+    ida.send(Server.sample.load())
+    hares = copy ida.send(Server.crews.list())[1].id
+    expect crew_member("ann", hares).open_tab("/crews/{hares}").is_visible("Sample crew")
   })
 }
