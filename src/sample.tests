@@ -1,7 +1,9 @@
+import calls { Seen }
 import test_tabs
 import server/scenarios
 import ./account { joined, signed_in }
 import ./board
+import ./crews { set_out }
 import ./crews
 import ./main { play }
 import ./people { crew_member }
@@ -33,5 +35,25 @@ test "a sample's sheet still says so once someone is on its crew" with scenarios
     ida.send(Server.sample.load())
     hares = copy ida.send(Server.crews.list())[1].id
     expect crew_member("ann", hares).open_tab("/crews/{hares}").is_visible("Sample crew")
+  })
+}
+
+test "every screen marks the samples and no other crew, whatever has happened to them"
+    with scenarios, test_tabs {
+  play(() => {
+    ida = signed_in("ida")
+    ida.send(Server.sample.load())
+    (sample, real) = (copy ida.send(Server.crews.list())[0].id, set_out(ida, "Gate"))
+    (has_members, is_filed) = (each(false, true), each(false, true))
+    if has_members { _ = (crew_member("ann", sample), crew_member("bo", real)) }
+    for crew in ida.send(Server.crews.list()) {
+      if is_filed and (crew.id == sample or crew.id == real) {
+        ida.send(Server.crews.file(Seen.of(crew)))
+      }
+    }
+
+    paths: List<Text> = ["/", "/crews", "/crews/{sample}", "/crews/{real}"]
+    marks = paths.map(path => ida.open_tab(path).screen().split_text("Sample crew").list().size - 1)
+    expect marks == [if is_filed { 4 } else { 5 }, 5, 1, 0]
   })
 }
