@@ -3,10 +3,16 @@ import calls { Edit, Seen }
 import server/backend { Staff, Tx }
 import ./state { Crew, Job, State, Viewer }
 
-pub data ListedCrew { key id: Text, job: Job, members: List<Text>, is_filed: Bool }
+pub data ListedCrew { key id: Text, job: Job, members: List<Text>, is_sample: Bool, is_filed: Bool }
 
 fn listed(db: State, viewer: Viewer, id: Str, crew: Crew) -> ListedCrew {
-  ListedCrew { id, job: crew.job, members: db.member_names(viewer, id), is_filed: crew.is_filed }
+  ListedCrew {
+    id,
+    job: crew.job,
+    members: db.member_names(viewer, id),
+    is_sample: crew.is_sample,
+    is_filed: crew.is_filed,
+  }
 }
 
 // In the order that they were set out.

@@ -86,6 +86,7 @@ view CrewSummary(crew: ListedCrew) {
   <div class="crew-summary">
     <a href="/crews/{crew.id}">{crew.job.name}</a>
     <small>"{crew.job.stretch} · {crew.job.planned.with_noun("course", "courses")}"</small>
+    if crew.is_sample { <small>"Sample crew"</small> }
     if not crew.members.is_empty() { <small>{crew.members.join(", ")}</small> }
   </div>
 }

@@ -22,6 +22,7 @@ view SheetScreen(id: Text) at "/crews/{id}" in Shell {
       <hgroup>
         <p class="caption">{caption_of(@sheet)}</p>
         <h1>{@sheet.job.name}</h1>
+        if @sheet.is_sample { <p class="muted">"Sample crew"</p> }
       </hgroup>
       if @sheet.may_strip and @sheet.survey.wall.top() > 0 {
         <button class="danger screen-only" on.click={@is_stripping = true}>
@@ -48,8 +49,7 @@ fn caption_of(sheet: Sheet) -> Text {
 }
 
 fn members_of(sheet: Sheet) -> Text {
-  if not sheet.members.is_empty() { return sheet.members.join(", ") }
-  if sheet.is_sample { "Sample crew" } else { "Nobody at present" }
+  if sheet.members.is_empty() { "Nobody at present" } else { sheet.members.join(", ") }
 }
 
 view StateOfWall(sheet: Sheet) {
