@@ -26,6 +26,9 @@ pub Standing is fields.Fields
 export query standings(user: User, db: State) -> List<Standing>? {
   claim if succeeds and result is some(rows) { lists_each_crew(rows, db) and is_ranked(rows) }
 
+  // Or a board that was kept from everyone would pass.
+  claim succeeds and (result is none) == db.is_outsider(user)
+
   viewer = try db.admit(user)
   crews = db.crews_on_board(viewer)
   scores: List<Int> = crews.map(((_, crew)) => crew.wall.score())

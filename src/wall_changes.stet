@@ -9,10 +9,7 @@ pub data Report { part: Part, course: Course, last_strip: Int }
 // Returns false if the course had already been counted.
 pub fn State.record(edit self, tx: Tx, crew_id: Str, report: Report) -> Bool {
   spec was = (old self).crews.row(crew_id)
-  claim succeeds
-    == ((old self).places.row(tx.user_id) == crew_id
-      and was is some(crew)
-      and accepts(crew, report))
+  claim succeeds == (old self).takes_report(tx.user_id, crew_id, report)
   claim if succeeds and was is some(crew) {
     result == (report.course > crew.wall.height(report.part))
       and @crews.row(crew_id)?.wall == crew.wall.raised_to(report.part, report.course)
@@ -26,6 +23,10 @@ pub fn State.record(edit self, tx: Tx, crew_id: Str, report: Report) -> Bool {
   if report.course <= crew.wall.height(report.part) { return false }
   @write_line(tx, crew_id, crew, :laid(report.part, report.course))
   true
+}
+
+pub spec fn State.takes_report(self, user_id: Str, crew_id: Str, report: Report) -> Bool {
+  @places.row(user_id) == crew_id and @crews.row(crew_id) is some(crew) and accepts(crew, report)
 }
 
 spec fn accepts(crew: Crew, report: Report) -> Bool {

@@ -28,6 +28,11 @@ export mutation record(
       and (result == :counted) == (report.course > was.height(report.part))
   }
 
+  // Or a server that refused every report would pass.
+  claim if (old db).has_true_sheets() and tx.user_id == user.id {
+    succeeds == (old db).takes_report(user.id, crew_id, report)
+  }
+
   if db.record(tx, crew_id, report) { return :counted }
   line = history.line_that_laid(db, db.viewer(user), crew_id, report.part, report.course)
   :already_counted(db.signature(line))
@@ -49,6 +54,10 @@ export mutation strip(
       and (crew.wall, crew.last_strip) == (seen.value.wall, seen.value.last_strip)
       and db.standing_wall(id) == seen.value.wall.stripped_to(course)
       and db.saved_line(id, crew.line_count + 1)?.event == :stripped(course, reason)
+  }
+
+  claim every other: Text {
+    other == id or db.saved_crew(other) == (old db).saved_crew(other)
   }
 
   crew_id = seen.value.crew_id
