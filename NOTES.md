@@ -4,10 +4,12 @@
 The brief doesn't settle these. Each says what the app does for now.
 
 - **May the instructor record courses for a crew?** Only if she puts herself on that crew, so that the sheet always shows who laid what.
-- **Can a trainee take back a course that they recorded by mistake?** No, since only the instructor may lower a wall. The page asks before it records one. Her only remedy is a strip, which lowers every part that stands above that course.
+- **Can a trainee take back a course that they recorded by mistake?** No, since only the instructor may lower a wall. The page asks before it records one. Her only remedy is a strip, which lowers every part that stands above that course, so sound work on the other parts is struck out too, and has to be recorded again.
 - **Should a face be stopped from running ahead?** No. The sheet records what was really built, warns the trainee, and doesn't score it.
 - **Can anyone create an account?** Yes, but they see nothing until an instructor puts them on a crew. To allow only invitations, change share/joining.stet.
 - **May someone take a name that another person has?** Yes, since two trainees may really share one, and a refusal would tell an outsider who is on the course. While they share it, their lines look alike. Once either changes it, the sheet tells them apart.
+- **Should a printout have every row?** It has the page that's showing, 25 rows unless more are chosen, and says so at its foot. A finished wall of 10 courses has 30 lines.
+- **Should a line's date have its year?** It has only the day and the time, so a sheet that was filed over a year ago doesn't say which year it's from.
 - **Is the board public?** No. It has people's names and the instructor's criticism, so it's only for those on the course.
 
 ## Rules that must always hold
@@ -45,5 +47,5 @@ Who may see and do what:
 - Disabling someone takes them off their crew.
 - People can change their own name, and two may have the same one. A line keeps the name that it was signed with, and adds its author's present one if that's different, as in "Ann (now Bo)". That goes for someone who has left the course too.
 - A name, a stretch or a reason is refused if none of it shows, or if it has a hidden character that sets the direction of text, as one pasted from a contacts list may.
-- The sample crews go only on an empty board. They arrive with a made-up history, are marked as samples, and then follow the same rules as any other crew.
+- The sample crews can only be loaded on an empty board. They arrive with a made-up history, are marked as samples on the board, on their sheets and under Crews, and then follow the same rules as any other crew. So they can stand beside real crews, and be ranked with them.
 - A wall is planned at 1 to 30 courses. The plan can be changed, but not to less than what's standing.

@@ -5,7 +5,7 @@ A shared scoreboard for walling crews in training. Trainees record courses from 
 ## Starting it
     ADMIN_EMAIL=you@example.com ADMIN_PASSWORD=a-long-password stet run --watch
 
-Open http://127.0.0.1:8081 and sign in with those, as the first instructor. The server also starts without them, but then has no instructor. This and the tests need Node 22.15 or later.
+Open http://127.0.0.1:8081 and sign in with those, as the first instructor. The server also starts without them, but then has no instructor. This and the tests need Node 22.15 or later, and the tests of the layout need Chromium.
 
 1. Press your name, at the top, to change it. It goes on your stamps.
 2. Set out the crews under Crews, or press "Load sample crews" on the empty board.
@@ -20,16 +20,17 @@ Any instructor can demote or disable any other. NOTES.md has who may do what, th
 - Only an instructor lowers a wall, stamps a sheet, sets up or files a crew, says who is on one, or sets someone else's name.
 - Every change to a wall adds one line to its sheet, with the caller's account, the name that they had, and the time. No line is changed or removed.
 - Every line lays the next course or takes something down, so a course that stands can't get a second line. A sheet's lines add up to its wall, and a crew's stamp is its latest strip.
-- A crew is never deleted, and never becomes a sample or stops being one. Samples only go on an empty board.
+- A crew is never deleted, and never becomes a sample or stops being one. Samples are only loaded on an empty board, though a filed one can be put back beside real crews.
 - A filed crew has no members, gains no lines and can't be edited. Everyone on a crew has a name.
+- A new name, stretch or reason passes the test for text that can be read (src/legibility.stet). Which characters that test lets through is only tested.
 
-The history that a sample crew is loaded with is made up, so it's excepted from the rules about who lays and signs, and how much at once. That it could really have happened is checked as it's loaded. A new release checks the saved rows for the fourth rule, and for who is on a crew, before it starts.
+The history that a sample crew is loaded with is made up, so it's excepted from the rules about who lays and signs, how much at once, and readable text. That it could really have happened is checked as it's loaded. A new release checks the saved rows for the fourth rule, and for who is on a crew, before it starts.
 
 It shows these of what the server does and replies:
-- **Scoring** (share/wall.stet, src/board.stet). The score is the lowest of the three parts, and raising a part that isn't alone at the bottom earns nothing. The board has every crew that isn't filed, with its saved wall, and no others. A higher score gets a better place and is listed first, and equal scores share a place.
+- **Scoring** (share/wall.stet, src/board.stet). The score is the lowest of the three parts, and raising a part that isn't alone at the bottom earns nothing. Everyone on the course gets the board, which has every crew that isn't filed, with its saved wall, and no others. A higher score gets a better place and is listed first, and equal scores share a place.
 - **Recording** (src/wall_changes.stet, src/walls.stet). A member's report of the next course is accepted, up to the planned height. A report of a course that already stands changes nothing, and one that was made before the latest strip is refused.
 - **Stripping** (the same files). A strip lowers what stood above its course to that course, leaves the other parts and the other crews alone, and saves the reason. It's only carried out on the wall that the instructor was shown.
-- **The history** (src/history.stet). It has every line, as it was saved, and strikes out just the courses that came down, each at the line that took it down. Every course that stands has exactly one line that isn't struck out. Looking up that line, or a crew's stamp, always finds the right one.
+- **The history** (src/history.stet). It has every line, as it was saved, with a note after the name of any signer who has since been renamed. It strikes out just the courses that came down, each at the line that took it down. Every course that stands has exactly one line that isn't struck out. Looking up that line, or a crew's stamp, always finds the right one.
 - **Outsiders** (src/privacy.stet). Someone who isn't on the course gets the same reply or refusal from the board, a sheet, a history or a report, whatever crews, walls and other names are saved.
 
 Where the proofs stop:
@@ -39,20 +40,21 @@ Where the proofs stop:
 - The proof about outsiders covers the calls that it lists, so a new query has to be added to it. It leaves out timing, and the calls for accounts and for instructors.
 
 ## What's only checked as it runs
-A wall never stands above its plan, and a reason or a name is never blank. Their types check those whenever one is made.
+A wall never stands above its plan, and a name, a stretch or a reason is never too long. Their types check those whenever one is made.
 
 ## What's only tested
 `stet test` covers the rest, with several people using the real page and server in a simulation:
 - That the screens send the right report, and show the right figures, drawings, stamps and history.
-- The places' exact numbers, the order of crews that tie, each crew's list of members, and that the right stamp and author are put in each row of a reply.
-- That a valid request to set out, edit, file or restore a crew, or to place someone, is accepted, and that two crews on the board can't share a name.
+- The places' exact numbers, the order of crews that tie, that no crew is listed twice, and each crew's list of members.
+- That the right stamp and author are put in each row of a reply, and that the note on a renamed signer gives their present name.
+- That a valid request to read a sheet, to strip a wall, to set out, edit, file or restore a crew, or to place someone, is accepted, and that two crews on the board can't share a name.
 - Random days with several crews, in which people move, plans change and crews are filed. These are compared with a plain model after every step.
 - That no other route tells an outsider about a wall or a name, and that only instructors see email addresses. The tables of crews, places and lines are private, and reading them takes a `Viewer` from src/access.stet.
 - What happens when calls cross, a reply is lost, the server restarts or its disk fails. Each race is tried in only 11 to 20 orders.
 - Accounts and roles, and that disabling someone takes them off their crew.
 - That each rule above refuses a change that breaks it (src/rules.tests), and that generated requests cause no panic. Two searches share that work, and between them get every mutation to save.
 
-The layout was checked by eye, in Chromium alone. Recording needs a connection, and isn't queued for later.
+A test in Chromium checks that the longest text pushes nothing out of view. The rest of the layout was checked by eye, in Chromium alone. Recording needs a connection, and isn't queued for later.
 
 ## The code
 Start at share/wall.stet, and then src/state.stet and its parts. The other files in src/ export what the screens in site/src/ call. After changing a saved type, run `stet accept`.
