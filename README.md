@@ -50,7 +50,7 @@ A wall never stands above its plan, and a name, a stretch or a reason is never t
 - That a valid request to read a sheet, to strip a wall, to set out, edit, file or restore a crew, or to place someone, is accepted, and that two crews on the board can't share a name.
 - Random days with several crews, in which people move, plans change and crews are filed. These are compared with a plain model after every step.
 - That no other route tells an outsider about a wall or a name, and that only instructors see email addresses. The tables of crews, places and lines are private, and reading them takes a `Viewer` from src/access.stet.
-- What happens when calls cross, a reply is lost, the server restarts or its disk fails. Each race is tried in only 11 to 20 orders.
+- What happens when calls cross, a reply is lost, the server restarts or its disk fails. Each race is tried in only about 10 to 20 orders.
 - Accounts and roles, and that disabling someone takes them off their crew.
 - That each rule above refuses a change that breaks it (src/rules.tests), and that generated requests cause no panic. Two searches share that work, and between them get every mutation to save.
 
