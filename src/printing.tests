@@ -1,0 +1,60 @@
+// What a printout has. `set_printing` stands for the browser's own print command.
+import test_tabs { BrowserTab, css }
+import server/scenarios
+import ../share/wall { Wall }
+import ./account { signed_in }
+import ./crews { set_out }
+import ./main { play }
+import ./people { crew_member }
+import ./walls { build, order_strip }
+
+fn controls(tab: BrowserTab) -> List<Text> {
+  tab.texts(css("button, .button, input, select, textarea, nav"))
+}
+
+fn line_numbers(tab: BrowserTab) -> List<Text> { tab.texts(css("td.cell-line")) }
+
+fn countdown(first: Size) -> List<Text> { List.filled_by(first, i => "{first - i}") }
+
+test "a finished wall's printout has all 33 lines, with its strip" with scenarios, test_tabs {
+  set_time_limit(2m)
+  play(() => {
+    ida = signed_in("ida")
+    gate = set_out(ida, "Gate", planned: 10)
+    ann = crew_member("ann", gate)
+    build(ann, gate, Wall { near: 3 })
+    order_strip(ida, gate, 1, "Hollow")
+    build(ann, gate, Wall { near: 10, hearting: 10, far: 10 })
+
+    tab = ida.open_tab("/crews/{gate}")
+    tab.set_printing(true)
+    expect line_numbers(tab) == countdown(33)
+    entries = tab.texts(css("td.cell-entry"))
+    expect entries[29].contains("Stripped to course 1 Hollow")
+    expect entries[30..] == [
+      "Near face, course 3 stripped at line 4",
+      "Near face, course 2 stripped at line 4",
+      "Near face, course 1",
+    ]
+    expect controls(tab).is_empty() and not tab.screen().contains("Rows per page")
+  })
+}
+
+test "a printed return has all 27 crews, above the place to sign" with scenarios, test_tabs {
+  set_time_limit(2m)
+  play(() => {
+    ida = signed_in("ida")
+    for number in 1..=26 { _ = set_out(ida, "Crew {number}") }
+    gate = set_out(ida, "Gate")
+    build(crew_member("ann", gate), gate, Wall { near: 1, hearting: 1, far: 1 })
+
+    tab = ida.open_tab("/")
+    tab.set_printing(true)
+    places = tab.texts(css("td.cell-place"))
+    expect places.size == 27 and places[0] == "1" and places[1..].all(it => it == "=2")
+    expect tab.texts(css(".signature")) == ["Checked on site by"]
+    last_row = tab.bounding_boxes(css("tbody tr"))[26]
+    expect tab.bounding_box(css(".signature")).y >= last_row.y + last_row.height
+    expect controls(tab).is_empty()
+  })
+}
