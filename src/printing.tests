@@ -1,12 +1,13 @@
 // What a printout has. `set_printing` stands for the browser's own print command.
 import test_tabs { BrowserTab, css }
-import server/scenarios
+import server/scenarios { wait }
 import ../share/wall { Wall }
 import ./account { signed_in }
+import ./board
 import ./crews { set_out }
 import ./main { play }
 import ./people { crew_member }
-import ./walls { build, order_strip }
+import ./walls { build, open_site, order_strip }
 
 fn controls(tab: BrowserTab) -> List<Text> {
   tab.texts(css("button, .button, input, select, textarea, nav"))
@@ -56,5 +57,78 @@ test "a printed return has all 27 crews, above the place to sign" with scenarios
     last_row = tab.bounding_boxes(css("tbody tr"))[26]
     expect tab.bounding_box(css(".signature")).y >= last_row.y + last_row.height
     expect controls(tab).is_empty()
+  })
+}
+
+// These are each just past a size that a page of rows is likely to have.
+const row_counts: [Size] = [1, 11, 26, 51, 101, 251]
+
+test "however long a sheet grows, it prints each line once, newest first"
+    with scenarios, test_tabs {
+  set_time_limit(5m)
+  play(() => {
+    site = open_site()
+    tab = site.ann.open_tab("/crews/{site.gate}")
+    var written = 0
+    for count in row_counts {
+      while written < count {
+        written += 1
+        if written % 9 == 0 {
+          order_strip(site.ida, site.gate, 0)
+        } else {
+          build(site.ann, site.gate, Wall { near: written % 9 })
+        }
+      }
+
+      wait(5s)
+      tab.set_printing(true)
+      expect line_numbers(tab) == countdown(count) and controls(tab).is_empty()
+      tab.set_printing(false)
+    }
+  })
+}
+
+test "however long the board grows, it prints each crew once, in its order"
+    with scenarios, test_tabs {
+  set_time_limit(5m)
+  play(() => {
+    ida = signed_in("ida")
+    tab = ida.open_tab("/")
+    var added = 0
+    for count in row_counts {
+      while added < count {
+        added += 1
+        _ = set_out(ida, "Crew {1000 - added}")
+      }
+
+      wait(5s)
+      ranked = ida.send(Server.board.standings()) else panic("she's an instructor")
+      tab.set_printing(true)
+      expect tab.texts(css("td .row-link")) == ranked.map(row => Text(row.job.name))
+      expect ranked.size == count and controls(tab).is_empty()
+      tab.set_printing(false)
+    }
+  })
+}
+
+test "a sheet prints the same whatever is open over it" with scenarios, test_tabs {
+  set_time_limit(2m)
+  play(() => {
+    site = open_site()
+    build(site.ann, site.gate, Wall { near: 2 })
+    (office, phone) =
+      (site.ida.open_tab("/crews/{site.gate}"), site.ann.open_tab("/crews/{site.gate}"))
+    for (tab, button, count) in [
+      (office, "Order a strip", 2),
+      (phone, "Record course 3 of the near face", 2),
+      (phone, "Yes, record it", 3),  // This leaves a toast.
+    ] {
+      tab.click(button)
+      shown = tab.screen()
+      tab.set_printing(true)
+      expect line_numbers(tab) == countdown(count) and controls(tab).is_empty()
+      tab.set_printing(false)
+      expect tab.screen() == shown
+    }
   })
 }
