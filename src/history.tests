@@ -41,15 +41,14 @@ test "stripped work is struck out, but stays on the sheet" with scenarios, test_
   })
 }
 
-test "a long sheet's oldest lines are on its last page" with scenarios, test_tabs {
+test "a long sheet's oldest lines are on the screen too" with scenarios, test_tabs {
   play(() => {
     site = open_site()
     build(site.ann, site.gate, Wall { near: 8, hearting: 8, far: 8 })
     order_strip(site.ida, site.gate, 7)
     build(site.ann, site.gate, Wall { near: 8, far: 8 })
     tab = site.ida.open_tab("/crews/{site.gate}")
-    tab.click("Next page")
-    expect tab.texts(css("td.cell-line")) == ["2", "1"]
+    expect tab.texts(css("td.cell-line"))[25..] == ["2", "1"]
   })
 }
 

@@ -86,7 +86,7 @@ class Browser:
 
     def print_to_a4(self, path):
         self.send("Page.navigate", url=URL + path)
-        is_drawn = f"location.pathname == '{path}' && !!document.querySelector('td.cell-score')"
+        is_drawn = "document.readyState == 'complete' && !!document.querySelector('td.cell-score')"
         wait_for(path, lambda: self.send("Runtime.evaluate", expression=is_drawn)["result"]["value"])
         pdf = self.send("Page.printToPDF", paperWidth=8.27, paperHeight=11.69, generateTaggedPDF=True)
         return base64.b64decode(pdf["data"])

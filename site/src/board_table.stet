@@ -2,7 +2,7 @@
 import extra/data_table
 import ../../share/wall { Part, Wall }
 import ../../src/board { Standing }
-import ./form_columns { drawn_column }
+import ./form_columns { drawn_column, one_page }
 import ./section { Section }
 import ./stamp { StampMark }
 import ./wording
@@ -19,12 +19,12 @@ const columns = [
 ]
 
 pub view BoardTable(standings: List<Standing>) {
-  live table = data_table.table(standings, standing => standing.id, columns)
+  live table =
+    data_table.table(standings, standing => standing.id, columns, query: one_page(standings.size))
 
   <data_table.Table table={@table} label="Standings" class="ruled standings" cards={false}>
     view cell(standing, field) { <StandingCell standing={standing} field={field}/> }
   </data_table.Table>
-  if @table.page_count > 1 { <data_table.Footer table={@table}/> }
 }
 
 view StandingCell(standing: Standing, field: Str) {

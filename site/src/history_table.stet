@@ -4,7 +4,7 @@ import extra/data_table
 import ../../share/wall { Course, Part }
 import ../../src/board { Stamp }
 import ../../src/history { Entry }
-import ./form_columns { drawn_column }
+import ./form_columns { drawn_column, one_page }
 import ./section { Section }
 import ./stamp { StampMark }
 import ./wording
@@ -20,7 +20,8 @@ const columns = [
 ]
 
 pub view HistoryTable(entries: List<Entry>, planned: Course) {
-  live table = data_table.table(entries, entry => "{entry.number}", columns)
+  live table =
+    data_table.table(entries, entry => "{entry.number}", columns, query: one_page(entries.size))
 
   if entries.is_empty() {
     <p class="empty">"Nothing has been recorded on this wall yet."</p>
@@ -30,11 +31,8 @@ pub view HistoryTable(entries: List<Entry>, planned: Course) {
         <EntryCell entry={entry} field={field} planned={planned}/>
       }
     </data_table.Table>
-    if entries.size > shortest_page { <data_table.Footer table={@table}/> }
   }
 }
-
-const shortest_page = 10
 
 view EntryCell(entry: Entry, field: Str, planned: Course) {
   if Part.from_name(field) is some(part) {

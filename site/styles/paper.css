@@ -49,6 +49,6 @@
   /* The return is laid out for a wide screen, and is scaled down to fit the sheet. */
   .paper { padding: 0; border: 0; box-shadow: none; zoom: 0.68 }
   .ruled :is(tr, td) { box-shadow: none }
-  .screen-only, .shell > header { display: none }
+  .screen-only, .shell > header, dialog[open] { display: none }
   .signature { display: block; width: 100%; max-width: none; padding-top: 2.5rem; border-bottom: 1px solid var(--rule) }
 }
