@@ -1,4 +1,5 @@
 // What a printout has. `set_printing` stands for the browser's own print command.
+import calls { Seen }
 import test_tabs { BrowserTab, css }
 import server/scenarios { wait }
 import ../share/wall { Wall }
@@ -17,7 +18,7 @@ fn line_numbers(tab: BrowserTab) -> List<Text> { tab.texts(css("td.cell-line")) 
 
 fn countdown(first: Size) -> List<Text> { List.filled_by(first, i => "{first - i}") }
 
-test "a finished wall's printout has all 33 lines, with its strip" with scenarios, test_tabs {
+test "a finished wall's printout has all 33 lines, filed or not" with scenarios, test_tabs {
   set_time_limit(2m)
   play(() => {
     ida = signed_in("ida")
@@ -26,8 +27,13 @@ test "a finished wall's printout has all 33 lines, with its strip" with scenario
     build(ann, gate, Wall { near: 3 })
     order_strip(ida, gate, 1, "Hollow")
     build(ann, gate, Wall { near: 10, hearting: 10, far: 10 })
+    is_filed = each(false, true)
+    if is_filed {
+      ida.send(Server.crews.file(Seen.of(ida.send(Server.crews.list())[0])))
+    }
 
     tab = ida.open_tab("/crews/{gate}")
+    tab.click("Print")
     tab.set_printing(true)
     expect line_numbers(tab) == countdown(33)
     entries = tab.texts(css("td.cell-entry"))
@@ -50,6 +56,7 @@ test "a printed return has all 27 crews, above the place to sign" with scenarios
     build(crew_member("ann", gate), gate, Wall { near: 1, hearting: 1, far: 1 })
 
     tab = ida.open_tab("/")
+    tab.click("Print")
     tab.set_printing(true)
     places = tab.texts(css("td.cell-place"))
     expect places.size == 27 and places[0] == "1" and places[1..].all(it => it == "=2")

@@ -104,7 +104,7 @@ test "there's no button for a finished part, or on another crew's sheet" with sc
 
     site.ida.send(Server.people.place(id_of(site.ida, "bo"), set_out(site.ida, "Beck")))
     wait(5s)
-    expect figures(tab) == ["8", "0", "0"] and tab.count(css(".paper button")) == 0
+    expect figures(tab) == ["8", "0", "0"] and tab.texts(css(".paper button")) == ["Print"]
   })
 }
 

@@ -1,9 +1,9 @@
 // The scoreboard, which is laid out as a printed site return.
-import icons { Icon }
 import locale
 import ../../src/board { Standing }
 import ./board_table { BoardTable }
 import ./layout { Shell }
+import ./print_button { PrintButton }
 import ./section { SectionKey }
 import ../../src/account
 import ../../src/sample
@@ -36,9 +36,7 @@ view SiteReturn(standings: List<Standing>, is_instructor: Bool) {
         <h1>"Site return"</h1>
       </hgroup>
       <div class="row screen-only">
-        <button class="wide-only" on.click={Window.print()}>
-          <Icon name={icons.printer}/>"Print"
-        </button>
+        <PrintButton/>
         if standings.first_where(it => it.is_own) is some(own) {
           <a class="button primary" href="/crews/{own.id}">"Record a course"</a>
         }

@@ -5,6 +5,7 @@ import ../../src/history
 import ../../src/sheets { Sheet }
 import ./history_table { HistoryTable }
 import ./layout { Shell }
+import ./print_button { PrintButton }
 import ./section { Section }
 import ./stamp { StampMark }
 import ./strip_dialog { StripDialog }
@@ -24,11 +25,14 @@ view SheetScreen(id: Text) at "/crews/{id}" in Shell {
         <h1>{@sheet.job.name}</h1>
         if @sheet.is_sample { <p class="muted">"Sample crew"</p> }
       </hgroup>
-      if @sheet.may_strip and @sheet.survey.wall.top() > 0 {
-        <button class="danger screen-only" on.click={@is_stripping = true}>
-          <Icon name={icons.stamp}/>"Order a strip"
-        </button>
-      }
+      <div class="row screen-only">
+        <PrintButton/>
+        if @sheet.may_strip and @sheet.survey.wall.top() > 0 {
+          <button class="danger" on.click={@is_stripping = true}>
+            <Icon name={icons.stamp}/>"Order a strip"
+          </button>
+        }
+      </div>
     </header>
     <StateOfWall sheet={@sheet}/>
     <dl class="boxes">
