@@ -1,0 +1,32 @@
+// The dates on lines and stamps.
+import test_tabs { css }
+import time
+import server/scenarios { wait }
+import ../share/wall { Wall }
+import ./main { play }
+import ./walls { Site, build, open_site, order_strip }
+
+// In UTC, a course is laid in the last minute of 2027, and stripped two minutes later.
+fn site_at_new_year() -> Site {
+  wait((time.parse("2027-12-31T23:59:00Z") else panic("that's a time")) - Clock.now())
+  site = open_site()
+  build(site.ann, site.gate, Wall { near: 1 })
+  wait(2m)
+  order_strip(site.ida, site.gate, 0)
+  site
+}
+
+test "every line and stamp has its own year, even if that's this one" with scenarios, test_tabs {
+  play(() => {
+    site = site_at_new_year()
+    tab = site.ann.open_tab("/crews/{site.gate}")
+    expect tab.texts(css("td.cell-signed small"))
+      == ["Jan 1, 2028, 12:01 AM", "Dec 31, 2027, 11:59 PM"]
+
+    stamped = "Instructor, Jan 1, 2028, 12:01 AM"
+    expect tab.texts(css(".history .stamp small")) == [stamped]
+    expect tab.texts(css(".latest-stamp small")) == [stamped]
+    tab.click("Board")
+    expect tab.texts(css(".stamp small")) == [stamped]
+  })
+}
