@@ -1,8 +1,9 @@
 // The dates on lines and stamps.
-import test_tabs { css }
+import test_tabs { css, open_blank_tab }
 import time
 import server/scenarios { wait }
 import ../share/wall { Wall }
+import ./account { sign_in_by_form }
 import ./main { play }
 import ./walls { Site, build, open_site, order_strip }
 
@@ -28,5 +29,21 @@ test "every line and stamp has its own year, even if that's this one" with scena
     expect tab.texts(css(".latest-stamp small")) == [stamped]
     tab.click("Board")
     expect tab.texts(css(".stamp small")) == [stamped]
+  })
+}
+
+test "a date and its year follow the reader's format and time zone" with scenarios, test_tabs {
+  (language, zone, stripped, laid) = each(
+    ("en-GB", "America/New_York", "31 Dec 2027, 19:01", "31 Dec 2027, 18:59"),
+    ("en-US", "Asia/Tokyo", "Jan 1, 2028, 9:01 AM", "Jan 1, 2028, 8:59 AM"),
+  )
+
+  play(() => {
+    (site, tab) = (site_at_new_year(), open_blank_tab())
+    tab.set_language(language)
+    tab.set_time_zone(zone)
+    tab.visit("/crews/{site.gate}")
+    sign_in_by_form(tab, "ann", "a-password")
+    expect tab.texts(css("td.cell-signed small")) == [stripped, laid]
   })
 }

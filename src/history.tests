@@ -26,7 +26,8 @@ test "stripped work is struck out, but stays on the sheet" with scenarios, test_
     expect tab.texts(css("td.cell-score")) == ["0", "0", "1", "1", "1", "0", "0", "0"]
     expect tab.texts(css("td.cell-signed")).map(signed => Text(signed.cut(' ').0))
       == ["bo", "Instructor", "bo", "Instructor", "ann", "ann", "ann", "ann"]
-    expect tab.texts(css("td.cell-signed small"))[..2] == ["Mar 1, 10:35 AM", "Mar 1, 9:00 AM"]
+    expect tab.texts(css("td.cell-signed small"))[..2]
+      == ["Mar 1, 2027, 10:35 AM", "Mar 1, 2027, 9:00 AM"]
     expect drawn(tab, "is-condemned", inside: ".strip-order") == [3, 1, 1]
     expect tab.texts(css("td .stamp p")) == ["Footings rock", "Traced"]
     expect tab.texts(css("td .losses"))[1] == "Took off 1 course of the near face."
@@ -71,7 +72,8 @@ test "a course that's signed in a crewmate's name shows who really signed it"
     _ = site.bo.send(Server.account.rename(Edit.of("ann", "bo")))
 
     tab = site.ida.open_tab("/crews/{site.gate}")
-    expect tab.texts(css("td.cell-signed")) == ["ann (now bo) Mar 1, 9:00 AM", "ann Mar 1, 9:00 AM"]
+    expect tab.texts(css("td.cell-signed"))
+      == ["ann (now bo) Mar 1, 2027, 9:00 AM", "ann Mar 1, 2027, 9:00 AM"]
     expect tab.texts(css(".tally small")) == ["by ann", "Nothing laid", "by ann (now bo)"]
   })
 }

@@ -1,7 +1,7 @@
 // These run in Chromium, since the simulated browser has no layout.
 import calls { Edit }
 import test_tabs { BrowserTab, css }
-import server/scenarios
+import server/scenarios { TestClient }
 import ../share/wall { Wall }
 import ./account { signed_in }
 import ./account
@@ -15,18 +15,24 @@ fn is_all_in_view(tab: BrowserTab) -> Bool {
   not tab.overflows_horizontally(css("html, .paper, .ruled, .people, dialog"))
 }
 
+data WordySite { ida: TestClient, ann: TestClient, crew: Text, id: Text }
+
 // Every text is as long as it may be, in wide letters, with nowhere to break a line.
+fn open_wordy_site() -> WordySite {
+  (ida, crew) = (signed_in("ida"), "W".repeat(40))
+  id = ida.send(Server.crews.add(Job { name: crew, stretch: "W".repeat(80), planned: 30 }))
+  ann = crew_member("a".repeat(60), id)
+  _ = ann.send(Server.account.rename(Edit.of("a".repeat(60), "W".repeat(100))))
+  _ = ida.send(Server.account.rename(Edit.of("Instructor", "M".repeat(100))))
+  build(ann, id, Wall { near: 3, far: 1 })
+  order_strip(ida, id, 2, "W".repeat(160))
+  WordySite { ida, ann, crew, id }
+}
+
 test "whatever people have typed, nothing is pushed out of view" with scenarios, test_tabs {
   set_time_limit(2m)
   play(() => {
-    (ida, crew) = (signed_in("ida"), "W".repeat(40))
-    id = ida.send(Server.crews.add(Job { name: crew, stretch: "W".repeat(80), planned: 30 }))
-    ann = crew_member("a".repeat(60), id)
-    _ = ann.send(Server.account.rename(Edit.of("a".repeat(60), "W".repeat(100))))
-    _ = ida.send(Server.account.rename(Edit.of("Instructor", "M".repeat(100))))
-    build(ann, id, Wall { near: 3, far: 1 })
-    order_strip(ida, id, 2, "W".repeat(160))
-
+    WordySite { ida, ann, crew, id } = open_wordy_site()
     (office, phone) = (ida.open_tab("/"), ann.open_tab("/crews/{id}"))
     var spoiled = List<Text>()
     for width in [360, 1000, 1280] {
@@ -51,5 +57,33 @@ test "whatever people have typed, nothing is pushed out of view" with scenarios,
     }
 
     expect spoiled.is_empty()
+  })
+}
+
+test "on a phone, each date is wholly in view, with its year" with scenarios, test_tabs {
+  set_time_limit(2m)
+  play(() => {
+    WordySite { ann, id, .. } = open_wordy_site()
+    (phone, dates) = (ann.open_tab("/"), css(".stamp small, .cell-signed small"))
+    phone.resize(360, 800)
+
+    // The sheet has five lines, and the stamp at its head.
+    for (path, count) in [("/", 1), ("/crews/{id}", 6)] {
+      phone.visit(path)
+      expect phone.texts(dates).count(it => it.ends_with("Mar 1, 2027, 9:00 AM")) == count
+      expect phone.bounding_boxes(dates).all(box => 0.0 <= box.x and box.x + box.width <= 360.0)
+      expect is_all_in_view(phone) and not phone.overflows_horizontally(css(".stamp"))
+    }
+  })
+}
+
+test "whatever people have typed, nothing is pushed off the paper" with scenarios, test_tabs {
+  set_time_limit(2m)
+  play(() => {
+    WordySite { ida, id, .. } = open_wordy_site()
+    tab = ida.open_tab(each("/", "/crews/{id}"))
+    tab.resize(680, 1000)  // This is A4, less its margins.
+    tab.set_printing(true)
+    expect is_all_in_view(tab)
   })
 }

@@ -55,9 +55,8 @@ pub fn place(rank: Place) -> Text {
   if rank.is_shared { "={rank.number}" } else { "{rank.number}" }
 }
 
-pub fn when(at: Moment) -> Text {
-  "{locale.moment_date(at, :month_and_day)}, {locale.moment_time(at)}"
-}
+// Sheets are kept for years, so even this year's dates have their year.
+pub fn when(at: Moment) -> Text { locale.date_time(at) }
 
 test "a wall's progress names what's holding it back" {
   expect progress(Wall {}, 4) == "Not started"
