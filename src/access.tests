@@ -135,16 +135,34 @@ test "nobody outside the course can tell what's happening on a wall" with scenar
   })
 }
 
-test "nobody outside the course can tell who is on it" with scenarios {
+// Outsiders guess with each word of the scene, so a secret name has to be a single word.
+test "nobody outside the course can learn a name, or test a guess at one" with scenarios {
   set_time_limit(5m)
+  whose = each("ann", "Instructor", "di")
   two_worlds.run(play, worlds => {
-    (site, waiting) = (open_site(), joined("cy"))
+    (site, waiting, also_waiting) = (open_site(), joined("cy"), joined("di"))
+    owner = match whose {
+      "ann" => copy site.ann
+      "di" => also_waiting
+      else => copy site.ida
+    }
+
     _ = worlds.secretly_either(
-      owner: site.ann,
+      owner: owner,
       outsiders: [waiting, anonymous()],
-      () => site.ann.post_call(Server.account.rename(Edit.of("ann", "Ann Airey"))),
-      () => site.ann.post_call(Server.account.rename(Edit.of("ann", "Ann Alder"))),
+      () => owner.post_call(Server.account.rename(Edit.of(whose, "Airey"))),
+      () => owner.post_call(Server.account.rename(Edit.of(whose, "Alder"))),
     )
+
+    // This puts copies of the names on a sheet.
+    build(site.ann, site.gate, Wall { near: 2 })
+    order_strip(site.ida, site.gate, 1)
+
+    // Taking a name is a guess too. The guesser gives it up, or it would be in both worlds.
+    guesser = joined("Airey")
+    for (was, now) in [("Airey", "zed"), ("zed", "Airey"), ("Airey", "zed")] {
+      expect guesser.send(Server.account.rename(Edit.of(was, now))) == now
+    }
 
     try_to_load_samples([waiting, anonymous()])
   })
