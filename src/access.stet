@@ -41,6 +41,18 @@ pub fn State.crew(self, _viewer: Viewer, id: Str) -> Crew { @find_crew(id) }
 // The id of the crew that this person is on.
 pub fn State.place_of(self, _viewer: Viewer, person_id: Str) -> Text? { @places.get(person_id) }
 
+// This is the only name that can be read without a Viewer.
+pub fn State.own_name(self, user: User) -> UserName {
+  @names.get(user.id) else panic("every account has a name")
+}
+
+pub fn State.name_of(self, _viewer: Viewer, person_id: Str) -> Text {
+  @names.get(person_id) else ""
+}
+
+// This takes a Viewer because anyone can make up a line, and so ask after any person's name.
+pub fn State.signature(self, _viewer: Viewer, line: Line) -> Text { @signed_as(line) }
+
 // In the order of the alphabet.
 pub fn State.member_names(self, _viewer: Viewer, crew_id: Str) -> List<Text> {
   ids = @places.all_with_key(it => it.crew, crew_id).keys()

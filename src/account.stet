@@ -9,18 +9,14 @@ import ./state { database, State }
 
 pub type UserName = state.UserName
 
-pub fn name_of(db: State, user_id: Str) -> Text { db.names.get(user_id) else "" }
-
-export query my_name(user: User, db: State) -> UserName {
-  db.names.get(user.id) else panic("every account has a name")
-}
+export query my_name(user: User, db: State) -> UserName { db.own_name(user) }
 
 // The first instructor comes from the server's settings, so this is how she gets a name to sign
 // with.
 export mutation rename(user: User, edit db: State, name: Edit<UserName>) -> UserName {
   new_name = name.over(my_name(user, db))
   check_legible(new_name, "name")
-  db.names.put(user.id, new_name)
+  db.set_own_name(user, new_name)
   new_name
 }
 
@@ -43,7 +39,7 @@ export mutation join(
   check_legible(name, "name")
   account_mail.check_can_send()
   backend.sign_up_with_code(edit session, email, password, code, database, (draft, user) => {
-    draft.state.names.insert(user.id, name)
+    draft.state.name_new_member(user, name)
   })
 }
 

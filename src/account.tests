@@ -90,3 +90,13 @@ test "the first instructor gives herself a name" with scenarios, test_tabs {
     expect tab.texts(css(".own-name")) == ["Ida Raistrick"]
   })
 }
+
+test "someone who isn't on a crew sees and changes their own name" with scenarios, test_tabs {
+  play(() => {
+    tab = joined("cy").open_tab("/account")
+    expect tab.value("Your name") == "cy"
+    tab.type("Your name", "Cy Fell")
+    tab.click("Change name")
+    expect tab.texts(css(".own-name")) == ["Cy Fell"]
+  })
+}

@@ -86,7 +86,7 @@ pub fn latest_stamp(db: State, viewer: Viewer, crew_id: Str, crew: Crew) -> Stam
   claim if result is some(stamp) {
     db.saved_line(crew_id, crew.last_strip) is some(line)
       and line.event is :stripped(course, reason)
-      and stamp == Stamp { course, reason, author: db.signature(line), at: line.at }
+      and stamp == Stamp { course, reason, author: db.saved_signature(line), at: line.at }
   }
 
   claim every number: Int {
@@ -101,5 +101,5 @@ pub fn latest_stamp(db: State, viewer: Viewer, crew_id: Str, crew: Crew) -> Stam
     panic("last_strip is the number of a strip")
   }
 
-  Stamp { course, reason, author: db.signature(line), at: line.at }
+  Stamp { course, reason, author: db.signature(viewer, line), at: line.at }
 }

@@ -32,11 +32,12 @@ export query entries(user: User, db: State, crew_id: Text) -> List<Entry> {
       and credits_nothing_twice(result)
   }
 
-  entries_of(db, db.sheet_lines(db.viewer(user), crew_id)).reversed()
+  viewer = db.viewer(user)
+  entries_of(db, viewer, db.sheet_lines(viewer, crew_id)).reversed()
 }
 
 spec fn Entry.shows(self, db: State, line: Line) -> Bool {
-  (@at, @author, @event) == (line.at, db.signature(line), line.event)
+  (@at, @author, @event) == (line.at, db.saved_signature(line), line.event)
     and (@before, @after) == (line.before, line.after())
 }
 
@@ -73,7 +74,7 @@ spec fn credits_nothing_twice(shown: [Entry]) -> Bool {
   }
 }
 
-fn entries_of(db: State, lines: [Line]) -> List<Entry> {
+fn entries_of(db: State, viewer: Viewer, lines: [Line]) -> List<Entry> {
   claim result.size == lines.size
   claim every i, entry in result {
     entry.number == i + 1
@@ -101,7 +102,7 @@ fn entries_of(db: State, lines: [Line]) -> List<Entry> {
   List.filled_by(lines.size, i => Entry {
     number: i + 1,
     at: lines[i].at,
-    author: db.signature(lines[i]),
+    author: db.signature(viewer, lines[i]),
     event: lines[i].event,
     before: lines[i].before,
     after: lines[i].after(),

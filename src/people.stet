@@ -8,7 +8,6 @@ import fields
 import server/backend { After, Staff, Tx }
 import server/members
 import server/password_reset
-import ./account
 import ./account { UserName }
 import ./account_mail
 import ./legibility { check_legible, is_legible }
@@ -29,7 +28,7 @@ pub fn add_first_instructor() {
     (draft, instructor) => {
       // The proof of the rules needs this, since the prover can't work through Unicode's tables.
       if not is_legible(placeholder_name) { panic("a plain word can be read") }
-      draft.state.names.insert(instructor.id, placeholder_name)
+      draft.state.name_new_member(instructor, placeholder_name)
     },
   )
 }
@@ -52,7 +51,7 @@ export query list(staff: Staff) -> List<Person> {
   viewer = db.staff_viewer(staff)
   database.members().list().items.map(member => Person {
     id: member.id,
-    name: account.name_of(db, member.id),
+    name: db.name_of(viewer, member.id),
     email: member.name,
     role: roles.with_rank(member.role),
     crew_id: db.place_of(viewer, member.id),
@@ -88,14 +87,14 @@ Invitation is backend.Change {
     check_legible(@name, "name")
     member = password_reset.invite(edit tx, @email, members.as_staff(staff), database)
     members.set_role(edit tx, member.id, @role.rank(), members.as_staff(staff), database)
-    db.names.put(member.id, @name)
+    db.set_name(staff, member.id, @name)
   }
 }
 
 // Removes someone who hasn't accepted, which ends their link and frees their address.
 export mutation withdraw(staff: Staff, edit db: State, edit tx: Tx, id: Text) {
   members.withdraw_invitation(edit tx, id, members.as_staff(staff), database)
-  db.names.remove(id)
+  db.remove_name(staff, id)
   db.take_off_crew(staff, id)
 }
 

@@ -28,7 +28,7 @@ pub type Query = my_name | standings | own_crew | sheet(crew_id: Text) | entries
 pub fn outsider_reads_nothing(user: User, one: State, other: State, asked: Query) -> ProofOnly<Bool>
     fails nothing {
   proved require one.is_outsider(user) and other.is_outsider(user)
-  proved require one.names.row(user.id) == other.names.row(user.id)
+  proved require one.saved_name(user.id) == other.saved_name(user.id)
   claim result
 
   match asked {

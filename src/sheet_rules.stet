@@ -56,6 +56,8 @@ proof fn has_no_gaps(db: State, id: Str, number: Int) {
 }
 
 // For other modules' claims, since they can't name the tables.
+pub spec fn State.saved_name(self, id: Str) -> UserName? { @names.row(id) }
+pub spec fn State.saved_signature(self, line: Line) -> Text { @signed_as(line) }
 pub spec fn State.saved_crew(self, id: Str) -> Crew? { @crews.row(id) }
 pub spec fn State.saved_line(self, id: Str, number: Int) -> Line? { @lines.row((id, number)) }
 pub spec fn State.saved_line_count(self, id: Str) -> Int { line_count_of(@crews.row(id)) }

@@ -43,5 +43,5 @@ export query own_crew(user: User, db: State) -> Text? { db.admit(user)?.crew_id 
 fn top_course(db: State, viewer: Viewer, crew_id: Str, part: Part) -> TopCourse? {
   course = try Course.of(db.crew(viewer, crew_id).wall.height(part))
   line = history.line_that_laid(db, viewer, crew_id, part, course)
-  TopCourse { part, course, author: db.signature(line), at: line.at }
+  TopCourse { part, course, author: db.signature(viewer, line), at: line.at }
 }

@@ -1,6 +1,6 @@
 // What the server saves. rules.stet has the rules that every change has to follow, and access.stet
 // says who may see what.
-part access, crew_changes, rules, sheet_rules, wall_changes
+part access, crew_changes, name_changes, rules, sheet_rules, wall_changes
 
 import calls
 import extra/text_order
@@ -76,10 +76,10 @@ PlaceIndexes is store.Indexes<Text, Text> {
   fn add_keys(edit self, _person_id: Text, crew_id: Text) { @crew.add(crew_id) }
 }
 
-// The tables without `pub` are private, so other modules can only read them through access.stet.
+// The tables are private, so other modules can only read them through access.stet.
 pub type State {
   // By user id. Show these to others, and not email addresses.
-  pub names: store.Table<Text, UserName> = store.Table(),
+  names: store.Table<Text, UserName> = store.Table(),
   crews: store.Table<Text, Crew> = store.Table(),  // by id
   // The id of the crew that each person is on, by user id.
   places: store.Table<Text, Text, store.InMemory, PlaceIndexes> = store.Table(),
@@ -91,7 +91,7 @@ pub State is store.Tables
 
 // How to name whoever signed a line. Anyone can take another's name for a minute and sign with it,
 // so this adds the name that they go by now, if that's different.
-pub fn State.signature(self, line: Line) -> Text {
+fn State.signed_as(self, line: Line) -> Text {
   // The claims about stamps and the history call this too, so only these would notice a mistake.
   claim result.starts_with(line.author)
   claim (result == line.author)

@@ -34,8 +34,9 @@ export mutation record(
   }
 
   if db.record(tx, crew_id, report) { return :counted }
-  line = history.line_that_laid(db, db.viewer(user), crew_id, report.part, report.course)
-  :already_counted(db.signature(line))
+  viewer = db.viewer(user)
+  line = history.line_that_laid(db, viewer, crew_id, report.part, report.course)
+  :already_counted(db.signature(viewer, line))
 }
 
 // An order that arrives late is refused, since it could take down work that she has never seen.
