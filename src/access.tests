@@ -82,13 +82,19 @@ fn set_up_empty_board(name: Str) -> Customer {
   Customer { people: [trainee], staff: [ida] }
 }
 
-// These list what may be used, so that a route that's added later has to refuse them too.
+// These list what may be used, so that a route that's added later has to refuse them too. Name
+// each route in full, since a `*` would let a new one through.
 const for_visitors = """
-  /_calls/account/join /_calls/account/sign_in /_calls/reset/* /_calls/session /_calls/sign_out
+  /_calls/account/join /_calls/account/sign_in /_calls/session /_calls/sign_out
+  /_calls/reset/send_link /_calls/reset/set_password
   """
 
-// The two queries answer none to them.
-const for_those_waiting = "/_calls/account/* /_calls/board/standings /_calls/sheets/own_crew"
+// The last two answer none to them. A query that reads the tables belongs here only if privacy.stet
+// proves that it tells them nothing.
+const for_those_waiting = """
+  /_calls/account/my_name /_calls/account/rename /_calls/account/change_password
+  /_calls/account/is_instructor /_calls/board/standings /_calls/sheets/own_crew
+  """
 
 // This is called for each of two crews, on one server. If the test can't make an export work, it
 // prints a line to add here.
