@@ -1,18 +1,18 @@
 # Dry Stone Walling Scores
 
-A shared scoreboard for walling crews in training. Trainees record courses from their phones, on the near face, the far face or the hearting between them, and a crew's score is the lowest of the three. The board is a site return that can be printed, with a cross-section of each wall that shows which part is holding the crew back. The instructor can order a wall stripped to a course, and her reason is stamped on its sheet.
+A shared scoreboard for walling crews in training. Trainees record courses from their phones, on the near face, the far face or the hearting between them, and a crew's score is the lowest of the three. The board is a site return that can be printed, with a cross-section of each wall that shows which part is holding the crew back. The instructor can order a wall stripped to a course, and her reason is stamped on its sheet, which can be printed too.
 
 ## Starting it
     ADMIN_EMAIL=you@example.com ADMIN_PASSWORD=a-long-password stet run --watch
 
-Open http://127.0.0.1:8081 and sign in with those, as the first instructor. The server also starts without them, but then has no instructor. This and the tests need Node 22.15 or later, and the tests of the layout need Chromium.
+Open http://127.0.0.1:8081 and sign in with those, as the first instructor. The server also starts without them, but then has no instructor. This and the tests need Node 22.15 or later, and the tests of layout and printing need Chromium and Python 3.9 or later.
 
 1. Press your name, at the top, to change it. It goes on your stamps.
 2. Set out the crews under Crews, or press "Load sample crews" on the empty board.
 3. Have the trainees create accounts, or invite them, and put each on a crew under People. Both go by email, which `stet run` prints in place of sending. To try recording, put yourself on a crew.
 4. When the course is over, file its crews.
 
-Any instructor can demote or disable any other. NOTES.md has who may do what, the rules, and the open questions.
+Any instructor can demote or disable any other. NOTES.md has who may do what, and the rules.
 
 ## What's proved
 `stet prove` shows that no mutation can break these, including one that's added later (src/rules.stet and src/sheet_rules.stet). Each is also checked on every change.
@@ -37,7 +37,10 @@ Where the proofs stop:
 - They trust Stet's store, and its sign-in to say who is calling and whether they're an instructor.
 - They end at the server's reply, and don't cover how the page draws it.
 - A claim about a call says nothing if that call panics, which saves nothing. The panics for a missing line, a wrong stamp or a course that nobody laid are proved to be out of reach, and the rest are only searched for by tests.
-- The proof about outsiders covers the calls that it lists, so a new query has to be added to it. It leaves out timing, and the calls for accounts and for instructors.
+- The proof about outsiders covers only the calls that it lists. It leaves out timing, and the calls for accounts and for instructors. A new call is left to the compiler and the tests, as below.
+
+## What the compiler checks
+Every table is private to src/state.stet and its parts. To read a crew, a line or someone else's name, a query needs a `Viewer` from src/access.stet, which an outsider can't get. That a new function in those parts doesn't give one away is only tested.
 
 ## What's only checked as it runs
 A wall never stands above its plan, and a name, a stretch or a reason is never too long. Their types check those whenever one is made.
@@ -49,12 +52,14 @@ A wall never stands above its plan, and a name, a stretch or a reason is never t
 - That the right stamp and author are put in each row of a reply, and that the note on a renamed signer gives their present name.
 - That a valid request to read a sheet, to strip a wall, to set out, edit, file or restore a crew, or to place someone, is accepted, and that two crews on the board can't share a name.
 - Random days with several crews, in which people move, plans change and crews are filed. These are compared with a plain model after every step.
-- That no other route tells an outsider about a wall or a name, and that only instructors see email addresses. The tables of crews, places and lines are private, and reading them takes a `Viewer` from src/access.stet.
+- That no other route tells an outsider about a wall or a name, or lets them test a guess at a name, and that only instructors see email addresses. These tests find the routes by themselves, and a new one fails them unless it refuses outsiders.
+- That a printout has every row once, in order, and no control (src/printing.tests), and that on A4 its headings repeat and no row is cut (test/paper.py). Both use Chromium alone.
+- That each date has its year, in the reader's format and time zone.
 - What happens when calls cross, a reply is lost, the server restarts or its disk fails. Each race is tried in only about 10 to 20 orders.
 - Accounts and roles, and that disabling someone takes them off their crew.
 - That each rule above refuses a change that breaks it (src/rules.tests), and that generated requests cause no panic. Two searches share that work, and between them get every mutation to save.
 
-A test in Chromium checks that the longest text pushes nothing out of view. The rest of the layout was checked by eye, in Chromium alone. Recording needs a connection, and isn't queued for later.
+Tests in Chromium check that the longest text pushes nothing out of view, or off the paper. The rest of the layout was checked by eye, in Chromium alone. Recording needs a connection, and isn't queued for later.
 
 ## The code
 Start at share/wall.stet, and then src/state.stet and its parts. The other files in src/ export what the screens in site/src/ call. After changing a saved type, run `stet accept`.
