@@ -51,7 +51,11 @@ pub fn State.name_of(self, _viewer: Viewer, person_id: Str) -> Text {
 }
 
 // This takes a Viewer because anyone can make up a line, and so ask after any person's name.
-pub fn State.signature(self, _viewer: Viewer, line: Line) -> Text { @signed_as(line) }
+pub fn State.signature(self, _viewer: Viewer, line: Line) -> Text {
+  claim result == @saved_signature(line)
+
+  @signed_as(line)
+}
 
 // In the order of the alphabet.
 pub fn State.member_names(self, _viewer: Viewer, crew_id: Str) -> List<Text> {
