@@ -11,12 +11,12 @@ Who may see and do what:
 |-|-|-|
 | A visitor | Nothing | Create an account, and sign in |
 | Someone who isn't on a crew | Their own name | Wait to be put on a crew |
-| A trainee on a crew | The board, and every crew's sheet | Record courses on their own crew's wall |
-| An instructor | All of that, and people's email addresses | Strip any wall, set up and file crews, place people on them, manage accounts, and load the sample crews |
+| A trainee on a crew | The board, and every crew's sheet | Record courses on their own crew's wall, and flag them as mistakes |
+| An instructor | All of that, and people's email addresses | Strip or correct any wall, answer flags, set up and file crews, place people on them, manage accounts, and load the sample crews |
 
 1. A crew's score is the lowest of its near face, its hearting and its far face.
 2. Nobody can add to another crew's wall, or sign for a course on it.
-3. Two people who report the same course count once, even if one report arrives after that course has been stripped.
+3. Two people who report the same course count once, even if one report arrives after that course has been stripped or corrected away.
 4. A part rises one course at a time, and never above the wall's planned height.
 5. Only an instructor can lower a wall or stamp its sheet, and she has to give a reason.
 6. A strip lowers whatever stood above the chosen course to that course, and leaves everything else alone.
@@ -27,24 +27,35 @@ Who may see and do what:
 11. The history strikes out just the courses that came down, so each course that stands has one line that isn't struck out.
 12. A crew is never deleted, and never becomes a sample or stops being one.
 13. A printout has every line of its sheet, or every crew on the board, exactly once.
+14. A correction lowers just the chosen part, to just the chosen height.
+15. A course that was corrected away comes back only by a report from someone who had seen the correction.
+16. Only its own crew flags a course.
+17. No flag changes a wall or is lost, and every open flag is on a course that stands.
 
 ## Other rules
 - Anyone may create an account, but the board is private to those on the course.
 - An instructor records courses only for a crew that she's on.
-- A trainee can't take back a course, so the page asks before it records one. The only remedy is a strip, which also takes down any sound work above that course.
+- A trainee can't take back a course, so the page asks before it records one. They can flag it, for an instructor to put right.
+- A member can flag any course that stands on their crew's sheet, whoever recorded it, and the page asks first. A flag belongs to that one line, and isn't a line itself. It can't be withdrawn, and stays if its author leaves the crew.
+- Flagging a struck-out line is refused, even if its course has been laid again, and so is flagging a strip or a correction. Otherwise a second flag on a line changes nothing, and is told who flagged it, even after an answer. The page offers no button on a line that it knows is flagged.
+- A flag is open until an instructor answers "It stands", or its course comes down. The page asks before it sends that answer, and answering a flag that isn't open is refused. The line shows for good who flagged it and who answered, and when.
+- The board lists a crew's open flags by line number, lowest first, each as "Flagged: far face, course 4".
+- An instructor can correct any wall on the board, flagged or not. She chooses one part and a lower height, down to the ground, and gives a reason as for a strip. She first sees what comes off, and the new score. Starting from a flag fills in its part, and the height just below its course.
+- A correction is one line, as in "Far face corrected to course 3", and each course that it takes off is struck out with "corrected at line 16". It isn't a stamp, and leaves the crew's stamp as it was. Flags and corrections are in blue ink, and red is kept for strips.
+- The section and its key draw a course that's holding the crew back as an empty amber outline.
 - A face that runs ahead is warned of, and not refused.
 - "Stripped to course 3" leaves course 3 standing. Course 0 is the ground.
 - Crews with the same score share a place, shown as "=2", and are listed by name. The next place is skipped.
 - A person is on one crew at a time. If they move, what they recorded stays on the old crew's sheet.
 - Two crews on the board can't have the same name, whatever its capitals, extra spaces or invisible characters.
 - The board shows each crew's latest stamp, even after they've rebuilt. A stamp can't be withdrawn or reworded.
-- A report or a strip order is refused if it was made before a strip that it hadn't seen. An order is also refused if the wall has risen meanwhile. Either can be given again.
-- Filing takes a crew off the board and its members off the crew, so they stop seeing the board. Its sheet can still be read. It can't be edited, but it can be put back, without its members.
+- A report is refused if it was made before a strip that it hadn't seen, or before such a correction of the same part. A correction or a strip order is refused if the wall has changed since she saw it, even if it's back at the same heights. A flag or an answer is no change to the wall. Whatever was refused can be given again.
+- Filing takes a crew off the board and its members off the crew, so they stop seeing the board. Its sheet can still be read. It can't be edited, flagged or corrected, but it can be put back, without its members. A crew with an open flag can't be filed, and the refusal says why.
 - Disabling someone takes them off their crew.
-- People can change their own name, and two may have the same one. A line keeps the name that it was signed with, and adds its author's present one if that's different, as in "Ann (now Bo)". That goes for someone who has left the course too.
+- People can change their own name, and two may have the same one. A line, a flag or an answer keeps the name that it was signed with, and adds its author's present one if that's different, as in "Ann (now Bo)". That goes for someone who has left the course too.
 - A name, a stretch or a reason is refused if none of it shows, or if it has a hidden character that sets the direction of text, as one pasted from a contacts list may.
-- Every date on a line or a stamp has its year, and is in the reader's own format and time zone.
+- Every date on a line, a stamp, a flag or an answer has its year, and is in the reader's own format and time zone.
 - The board and a sheet show all their rows, with no pages. They print in the same order, a sheet's newest line first, by the browser's own command or by the Print button, which a phone doesn't show. A filed sheet prints too.
-- No control or dialog is printed with them. Column headings repeat on each piece of paper, and no row or stamp is cut in two.
+- Flags and corrections print with them, but no control or dialog does. Column headings repeat on each piece of paper, and no row or stamp is cut in two.
 - The sample crews can only be loaded on an empty board. They arrive with a made-up history, are marked as samples on the board, on their sheets and under Crews, and then follow the same rules as any other crew. So they can stand beside real crews, and be ranked with them.
 - A wall is planned at 1 to 30 courses. The plan can be changed, but not to less than what's standing.
