@@ -17,6 +17,7 @@
   --stone: light-dark(#9a9c8e, #8b8d7f);
   --loose-stone: light-dark(#f1eee4, #33332d);
   --lagging: light-dark(#874800, #f8c476);
+  --amber: light-dark(#c77700, #f5a623);
   --hollow: light-dark(#fbd88f, #5f3d0e);
   --stamp: light-dark(#b0261e, #ff9186);
 }

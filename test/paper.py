@@ -2,6 +2,7 @@
 """Prints a sheet and the board to A4 in Chromium, and reads the PDFs back.
 
 A test tab's printout isn't split into pieces of paper, so only this sees where the breaks fall.
+Nor can a test tab say how a shape is painted, so this checks that too.
 """
 import base64, json, os, re, shutil, subprocess, tempfile, time, urllib.request, uuid, zlib
 
@@ -84,10 +85,16 @@ class Browser:
         for cookie in cookies.cookiejar:
             self.send("Network.setCookie", name=cookie.name, value=cookie.value, url=URL)
 
-    def print_to_a4(self, path):
+    def evaluate(self, expression):
+        return self.send("Runtime.evaluate", expression=expression, returnByValue=True)["result"]["value"]
+
+    def visit(self, path):
         self.send("Page.navigate", url=URL + path)
         is_drawn = "document.readyState == 'complete' && !!document.querySelector('td.cell-score')"
-        wait_for(path, lambda: self.send("Runtime.evaluate", expression=is_drawn)["result"]["value"])
+        wait_for(path, lambda: self.evaluate(is_drawn))
+
+    def print_to_a4(self, path):
+        self.visit(path)
         pdf = self.send("Page.printToPDF", paperWidth=8.27, paperHeight=11.69, generateTaggedPDF=True)
         return base64.b64decode(pdf["data"])
 
@@ -172,6 +179,21 @@ def check_sheets(browser):
     call("crews/file", seen=call("crews/list")[1])
 
 
+def check_missing_courses(browser):
+    crew = join_new_crew("Hollow")
+    build(crew, near=6, hearting=2, far=4)
+    paints = """[...document.querySelectorAll('.is-missing')]
+        .map(shape => getComputedStyle(shape)).map(style => [style.fill, style.stroke])"""
+    empty_amber = ["none", "rgb(199, 119, 0)"]
+    for media in ["print", ""]:  # The second is the screen's own.
+        browser.send("Emulation.setEmulatedMedia", media=media)
+        # Courses 3 to 6 of the hearting are missing, and the board also has the key.
+        for path, count in [("/", 5), (f"/crews/{crew}", 4)]:
+            browser.visit(path)
+            assert browser.evaluate(paints) == [empty_amber] * count, browser.evaluate(paints)
+    call("crews/file", seen=call("crews/list")[-1])
+
+
 def check_board(browser):
     for number in range(27):
         crew = join_new_crew(f"Crew {number}")
@@ -200,6 +222,7 @@ def main():
             call("account/sign_in", **LOGIN)
             browser.open_signed_in_tab()
             check_sheets(browser)
+            check_missing_courses(browser)
             check_board(browser)
         finally:
             for process in [browser.process, server]:

@@ -10,7 +10,7 @@ text { fill: var(--muted-foreground); font: var(--section-label, 14px) var(--fon
 .block { transition: fill 0.4s }
 .is-counted, .cope { fill: var(--stone); stroke: light-dark(var(--foreground), var(--card)) }
 .is-uncounted { fill: var(--loose-stone) }
-.is-missing { fill: var(--hollow); stroke: var(--lagging); stroke-dasharray: 2 1.5 }
+.is-missing { fill: none; stroke: var(--amber); stroke-width: 1.1; stroke-dasharray: 3 1.5 }
 .is-condemned { fill: color-mix(in srgb, var(--stamp) 22%, var(--card)); stroke: var(--stamp) }
 
 .key { display: flex; flex-wrap: wrap; gap: 0.25rem 1rem; margin: 0; padding: 0; list-style: none }
