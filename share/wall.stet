@@ -83,6 +83,43 @@ pub fn Wall.stripped_to(self, course: Height) -> Wall {
   Wall { near: min(@near, course), hearting: min(@hearting, course), far: min(@far, course) }
 }
 
+// As in a strip, the course itself is left standing.
+pub fn Wall.corrected_to(self, part: Part, course: Height) -> Wall {
+  claim result.height(part) == min(course, @height(part))
+  claim every other: Part { other == part or result.height(other) == @height(other) }
+
+  match part {
+    :near => Wall { ..self, near: min(@near, course) }
+    :hearting => Wall { ..self, hearting: min(@hearting, course) }
+    :far => Wall { ..self, far: min(@far, course) }
+  }
+}
+
+// For each part, the number of the line that last corrected it, or 0 if none has.
+pub data LastCorrections { near: Int = 0, hearting: Int = 0, far: Int = 0 }
+
+pub fn LastCorrections.line_for(self, part: Part) -> Int {
+  match part {
+    :near => @near
+    :hearting => @hearting
+    :far => @far
+  }
+}
+
+pub fn LastCorrections.with_line(self, part: Part, number: Int) -> LastCorrections {
+  claim every other: Part {
+    result.line_for(other) == if other == part { number } else { @line_for(other) }
+  }
+
+  match part {
+    :near => LastCorrections { ..self, near: number }
+    :hearting => LastCorrections { ..self, hearting: number }
+    :far => LastCorrections { ..self, far: number }
+  }
+}
+
+pub fn LastCorrections.latest(self) -> Int { max(@near, max(@hearting, @far)) }
+
 // Racing upward earns nothing, however high that part goes.
 pub proof fn racing_earns_nothing(wall: Wall, part: Part, course: Height) {
   claim if any other: Part { other != part and wall.height(other) <= wall.height(part) } {

@@ -20,6 +20,7 @@
   --amber: light-dark(#c77700, #f5a623);
   --hollow: light-dark(#fbd88f, #5f3d0e);
   --stamp: light-dark(#b0261e, #ff9186);
+  --ink: light-dark(#1f4788, #a3c3f7);  /* Putting a slip right is no disgrace, so it isn't in red. */
 }
 
 @media print {

@@ -13,7 +13,7 @@ import ./walls
 import ./crews { set_out }
 import ./main { play }
 import ./people { crew_member, id_of, invited }
-import ./walls { build, open_site, order_strip, survey }
+import ./walls { build, open_site, order_correction, order_strip, survey }
 
 // This fails if one crew can change another's wall, or a trainee can use what's only for
 // instructors. It finds each export by itself, and the list has what the app is meant to share.
@@ -52,6 +52,7 @@ test "no request breaks a rule or panics between courses" (seed: request_search.
       "POST /_calls/crews/file",
       "POST /_calls/crews/update",
       "POST /_calls/people/set_role",
+      "POST /_calls/walls/correct",
       "POST /_calls/walls/record",
       "POST /_calls/walls/strip",
     ],
@@ -109,10 +110,14 @@ fn set_up_crew(name: Str) -> Customer {
   ida.send(Server.people.invite("gone-{name}", "gone-{name}@example.com", :trainee))
   ida.send(Server.people.withdraw(id_of(ida, "gone-{name}")))
   order_strip(ida, crew_id, 2)
+  order_correction(ida, crew_id, :near, 1)
   Customer {
     people: [trainee],
     staff: [copy ida],
-    staff_only: ["/_calls/crews/*", "/_calls/people/*", "/_calls/sample/*", "/_calls/walls/strip"],
+    staff_only: [
+      "/_calls/crews/*", "/_calls/people/*", "/_calls/sample/*", "/_calls/walls/correct",
+      "/_calls/walls/strip",
+    ],
     refused: [
       (signed_out, "/_calls/* except {for_visitors}"),
       (waiting, "/_calls/* except {for_visitors} {for_those_waiting}"),
@@ -185,6 +190,7 @@ test "only an instructor can tell what a trainee's email address is" with scenar
       () => site.ida.post_call(Server.people.invite("Cy", "cyd@example.com", :trainee)),
     )
 
+    build(site.bo, site.gate, Wall { near: 1 })
     try_to_load_samples([copy site.bo, anonymous()])
   })
 }

@@ -4,6 +4,9 @@ import server/backend { User }
 import ../share/wall { Course, Part, Wall }
 import ./state { Event, Line, State, Viewer, is_true_history, wall_at }
 
+// The line that took a course down, which is a correction or else a strip.
+pub data Strike { line: Int, is_correction: Bool }
+
 pub data Entry {
   key number: Int,
   at: Moment,
@@ -11,7 +14,7 @@ pub data Entry {
   event: Event,
   before: Wall,
   after: Wall,
-  stripped_at: Int?,  // For a course that has since come down, the number of that strip's line.
+  struck_out: Strike?,  // For a course that has since come down.
 }
 
 pub Entry is fields.Fields
@@ -43,7 +46,7 @@ spec fn Entry.shows(self, db: State, line: Line) -> Bool {
 
 // A line credits someone with a course until it's struck out.
 spec fn Entry.credits(self, part: Part, course: Course) -> Bool {
-  @event == :laid(part, course) and @stripped_at is none
+  @event == :laid(part, course) and @struck_out is none
 }
 
 spec fn credits_all_that_stands(shown: [Entry], wall: Wall) -> Bool {
@@ -56,7 +59,7 @@ spec fn credits_all_that_stands(shown: [Entry], wall: Wall) -> Bool {
 
 spec fn credits_nothing_else(shown: [Entry], wall: Wall) -> Bool {
   every entry in shown {
-    if entry.event is :laid(part, course) and entry.stripped_at is none {
+    if entry.event is :laid(part, course) and entry.struck_out is none {
       course <= wall.height(part)
     }
   }
@@ -66,7 +69,7 @@ spec fn credits_nothing_twice(shown: [Entry]) -> Bool {
   every i in 0..shown.size {
     every j in 0..shown.size {
       if shown[i].event is :laid(part, course)
-          and shown[i].stripped_at is none
+          and shown[i].struck_out is none
           and shown[j].credits(part, course) {
         i == j
       }
@@ -77,9 +80,7 @@ spec fn credits_nothing_twice(shown: [Entry]) -> Bool {
 fn entries_of(db: State, viewer: Viewer, lines: [Line]) -> List<Entry> {
   claim result.size == lines.size
   claim every i, entry in result {
-    entry.number == i + 1
-      and entry.shows(db, lines[i])
-      and entry.stripped_at == strip_that_undid(lines, i)
+    entry.number == i + 1 and entry.shows(db, lines[i]) and entry.struck_out == strike_of(lines, i)
   }
 
   claim if is_true_history(lines) {
@@ -106,33 +107,41 @@ fn entries_of(db: State, viewer: Viewer, lines: [Line]) -> List<Entry> {
     event: lines[i].event,
     before: lines[i].before,
     after: lines[i].after(),
-    stripped_at: strip_that_undid(lines, i),
+    struck_out: strike_of(lines, i),
   })
 }
 
-fn strip_that_undid(lines: [Line], position: Int) -> Int? {
+fn strike_of(lines: [Line], position: Int) -> Strike? {
   proved require 0 <= position < lines.size
-  claim if lines[position].event is :stripped(_, _) { result is none }
+  claim if lines[position].event is not :laid(_, _) { result is none }
 
-  // This goes by the heights of the wall, and not by what the strips said.
+  // This goes by the heights of the wall, and not by what the orders said.
   claim if is_true_history(lines) and lines[position].event is :laid(part, course) {
     match result {
       none => stands_through(lines, part, course, position + 1, lines.size)
-      some(number) => position + 1 < number <= lines.size
+      some(Strike { line: number, is_correction }) => position + 1 < number <= lines.size
         and stands_through(lines, part, course, position + 1, number - 1)
         and wall_at(lines, number).height(part) < course
+        and is_correction == (lines[number - 1].event is :corrected(_, _, _))
     }
   }
 
-  :laid(_, course) = lines[position].event else return none
+  :laid(part, course) = lines[position].event else return none
   for later in position + 1..lines.size {
-    if lines[later].event is :stripped(kept, _) and kept < course { return later + 1 }
+    match lines[later].event {
+      :stripped(kept, _) if kept < course => return Strike { line: later + 1, is_correction: false }
+      :corrected(chosen, kept, _) if chosen == part and kept < course => return Strike {
+        line: later + 1,
+        is_correction: true,
+      }
+      else => {}
+    }
   }
 
   none
 }
 
-// A course that has been stripped and laid again has several lines, and this is the latest.
+// A course that has come down and been laid again has several lines, and this is the latest.
 pub fn line_that_laid(db: State, viewer: Viewer, crew_id: Str, part: Part, course: Course) -> Line {
   proved require course <= db.standing_wall(crew_id).height(part)
 

@@ -14,8 +14,8 @@ import ./people { id_of, invited }
 import ./people
 import ./sheets
 import ./site_model { Model, ModelCrew, Person, board_row }
-import ./state { Planned, Report }
-import ./walls { Survey, open_site, survey }
+import ./state { Planned }
+import ./walls { Survey, open_site, report_on, survey }
 import ./walls
 
 type Few = Int where 1 <= it <= 3
@@ -124,7 +124,7 @@ fn Day.press(edit self, who: Person, part: Part) {
   Phone { client, crew, seen, known, .. } = copy @phones[Int(who)]
   now = copy @model.crews[crew]
   course: Course = known.height(part) + 1
-  call = Server.walls.record(now.id, Report { part, course, last_strip: seen.last_strip })
+  call = Server.walls.record(now.id, report_on(seen, part, course))
   if @model.places.get(who) != crew {
     expect client.send(call) fails e and e.kind is :forbidden
   } else if known.orders != now.orders or course > now.planned {
@@ -256,11 +256,12 @@ fn Day.compare_board(self, who: Person) {
 fn Day.compare_sheet(self, crew: ModelCrew) {
   viewer = @client(:ida)
   in_words = viewer.send(Server.history.entries(crew.id))
-    .map(entry => match (entry.event, entry.stripped_at) {
+    .map(entry => match (entry.event, entry.struck_out?.line) {
       (:laid(part, course), none) => Text("{entry.author}: {part.name} {course}")
       (:laid(part, course), some(line)) =>
         "{entry.author}: {part.name} {course}, struck out at {line}"
       (:stripped(course, reason), _) => "{entry.author}: down to {course}, {reason}"
+      (:corrected(part, course, reason), _) => "{entry.author}: {part.name} to {course}, {reason}"
     })
 
   expect in_words == crew.history(@model)

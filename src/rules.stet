@@ -42,8 +42,8 @@ pub State is saved_state.Stored {
     proved require kept_pace
 
     kept_marks = tx.keeps_rule(
-      "a strip puts every earlier report out of date",
-      marks_each_strip(before, after),
+      "lowering a part puts every earlier report of it out of date",
+      marks_each_lowering(before, after),
     )
     proved require kept_marks
 
@@ -168,11 +168,11 @@ fn skips_no_course(before: State, after: State) -> Bool {
   })
 }
 
-// A report has to quote `last_strip`, so that must never return to a value that it has had.
-fn marks_each_strip(before: State, after: State) -> Bool {
+fn marks_each_lowering(before: State, after: State) -> Bool {
   after.crews.all_changes(before.crews, (_, was, now) => {
-    (earlier, later) = (was?.last_strip else 0, now?.last_strip else 0)
-    if is_lowered(was, now) { later > earlier } else { later >= earlier }
+    is_marked_if_lowered(was, now, :near)
+      and is_marked_if_lowered(was, now, :hearting)
+      and is_marked_if_lowered(was, now, :far)
   })
 }
 
@@ -255,7 +255,7 @@ fn adds_only_legible_text(before: State, after: State) -> Bool {
         or (now is some(crew) and is_legible(crew.job.name) and is_legible(crew.job.stretch))
     })
     and after.lines.all_changes(before.lines, ((id, _), _, line) => {
-      some(:stripped(_, reason)) = line?.event else return true
+      some(:stripped(_, reason) | :corrected(_, _, reason)) = line?.event else return true
       is_new_sample(before.crews.get(id), after.crews.get(id)) or is_legible(reason)
     })
 }
@@ -272,6 +272,18 @@ fn line_count_of(crew: Crew?) -> Int { crew?.line_count else 0 }
 
 fn courses_added(was: Crew?, now: Crew?) -> Int { wall_of(now).courses_above(wall_of(was)) }
 fn is_lowered(was: Crew?, now: Crew?) -> Bool { wall_of(was).courses_above(wall_of(now)) > 0 }
+
+// A report has to quote both of these marks, so neither may ever return to a value that it has had.
+fn is_marked_if_lowered(was: Crew?, now: Crew?, part: Part) -> Bool {
+  (earlier, later) = (marks_of(was, part), marks_of(now, part))
+  later.0 >= earlier.0
+    and later.1 >= earlier.1
+    and (later != earlier or wall_of(now).height(part) >= wall_of(was).height(part))
+}
+
+fn marks_of(crew: Crew?, part: Part) -> (Int, Int) {
+  (crew?.last_strip else 0, crew?.last_corrections.line_for(part) else 0)
+}
 
 // Whether the sheet's one new line is a true account of what the caller has just done to the wall.
 // If the wall and the sheet are as they were, there's nothing to tell.

@@ -72,15 +72,16 @@ test "a wall rises one course at a time" {
 }
 
 test "only an instructor lowers a wall" {
-  strip: Event = :stripped(each(0, 1), "Loose")
-  expect broken_rule("ida", db => force(edit db, "ida", strip)) == ""
+  course = each(0, 1)
+  order = each(Event.stripped(course, "Loose"), Event.corrected(:near, course, "Slip"))
+  expect broken_rule("ida", db => force(edit db, "ida", order)) == ""
   trainee = each("ann", "bo")
-  expect broken_rule(trainee, db => force(edit db, trainee, strip))
+  expect broken_rule(trainee, db => force(edit db, trainee, order))
     == "only an instructor lowers a wall"
 }
 
-test "a strip puts every earlier report out of date" {
-  rule = "a strip puts every earlier report out of date"
+test "lowering a part puts every earlier report of it out of date" {
+  rule = "lowering a part puts every earlier report of it out of date"
   expect broken_rule("ida", db => set_wall(edit db, Wall { near: 1 })) == rule
   expect broken_rule("ida", db => db.crews.remove("gate")) == rule
 
@@ -88,6 +89,19 @@ test "a strip puts every earlier report out of date" {
   force(edit stripped, "ida", :stripped(1, "Loose"))
   forgetful = Crew { ..gate(stripped), last_strip: 0 }
   expect broken_rule("ida", before: stripped, db => db.crews.put("gate", forgetful)) == rule
+
+  var corrected = site()
+  force(edit corrected, "ida", :corrected(:near, 1, "Slip"))
+  unmarked = Crew { ..gate(corrected), last_corrections: LastCorrections {} }
+  expect broken_rule("ida", before: corrected, db => db.crews.put("gate", unmarked)) == rule
+
+  // The near face has come down, but it's the far face that's marked.
+  mismarked = broken_rule("ida", db => {
+    force(edit db, "ida", :corrected(:near, 1, "Slip"))
+    db.crews.put("gate", Crew { ..gate(db), last_corrections: LastCorrections { far: 3 } })
+  })
+
+  expect mismarked == rule
 }
 
 test "every change to a wall is signed on its sheet" {
@@ -106,6 +120,14 @@ test "every change to a wall is signed on its sheet" {
   })
 
   expect misreported == rule
+
+  // The line corrects the near face to course 1, but more than that came down.
+  overdone = broken_rule("ida", db => {
+    force(edit db, "ida", :corrected(:near, 1, "Slip"))
+    set_wall(edit db, Wall {})
+  })
+
+  expect overdone == rule
 
   // The last line is true, but another has been slipped in above it.
   padded = broken_rule("ann", db => {
@@ -161,6 +183,7 @@ test "what people type can be read" {
   (rule, unseen) = ("what people type can be read", "\u{200e}")
   expect broken_rule("ann", db => db.names.put("ann", unseen)) == rule
   expect broken_rule("ida", db => force(edit db, "ida", :stripped(1, unseen))) == rule
+  expect broken_rule("ida", db => force(edit db, "ida", :corrected(:near, 1, unseen))) == rule
   job = each(Job { ..gate_job, name: unseen }, Job { ..gate_job, stretch: unseen })
   expect broken_rule("ida", db => db.crews.put(each("beck", "new"), Crew { job })) == rule
 }
@@ -270,6 +293,8 @@ test "a line lays the next course, or takes something down" {
   rule = "a line lays the next course, or takes something down"
   expect broken_rule("ann", db => force(edit db, "ann", :laid(:near, each(1, 2)))) == rule
   expect broken_rule("ida", db => force(edit db, "ida", :stripped(each(2, 8), "Rubbish"))) == rule
+  expect broken_rule("ida", db => force(edit db, "ida", :corrected(each(Part.all), 2, "Slip")))
+    == rule
 }
 
 test "a crew's stamp is the latest strip on its sheet" {
@@ -335,14 +360,20 @@ test "of all the lines that anyone could write, the rules allow just the honest 
   var events = List<Event>()
   for course in 0..=4 {
     events.push(:stripped(course, "Loose"))
-    for part in Part.all { events.push(:laid(part, course + 1)) }
+    for part in Part.all {
+      events.push(:laid(part, course + 1))
+      events.push(:corrected(part, course, "Slip"))
+    }
   }
 
   user_id = each("ann", "bo", "cy", "ida")
   allowed = events.filter(event => broken_rule(user_id, db => force(edit db, user_id, event)) == "")
   honest: List<Event> = match user_id {
     "ann" => [:laid(:hearting, 1), :laid(:far, 1), :laid(:near, 3)]
-    "ida" => [:stripped(0, "Loose"), :stripped(1, "Loose")]
+    "ida" => [
+      :stripped(0, "Loose"), :corrected(:near, 0, "Slip"), :stripped(1, "Loose"),
+      :corrected(:near, 1, "Slip"),
+    ]
     else => []
   }
 

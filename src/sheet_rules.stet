@@ -24,11 +24,12 @@ pub fn wall_at(lines: [Line], count: Int) -> Wall {
   if count == 0 { Wall {} } else { lines[count - 1].after() }
 }
 
-// A second line for a course that stands isn't, and nor is a stamp that takes nothing down.
+// A second line for a course that stands isn't, and nor is an order that takes nothing down.
 pub fn Line.is_real_work(self) -> Bool {
   match @event {
     :laid(part, course) => course == @before.height(part) + 1
     :stripped(course, _) => course < @before.top()
+    :corrected(part, course, _) => course < @before.height(part)
   }
 }
 
@@ -85,7 +86,7 @@ fn State.ends_at_wall(self, id: Str, crew: Crew) -> Bool {
 
 // No strip comes after the crew's `last_strip`.
 fn State.is_marked(self, id: Str, number: Int, line: Line) -> Bool {
-  line.event is :laid(_, _) or number <= (@crews.get(id)?.last_strip else 0)
+  line.event is not :stripped(_, _) or number <= (@crews.get(id)?.last_strip else 0)
 }
 
 fn State.marks_a_strip(self, id: Str, crew: Crew) -> Bool {

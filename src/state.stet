@@ -8,7 +8,7 @@ import server/backend { Staff, Tx, User }
 import server/members
 import server/saved_state
 import server/store
-import ../share/wall { Course, Height, Part, Wall, max_courses }
+import ../share/wall { Course, Height, LastCorrections, Part, Wall, max_courses }
 import ./legibility { check_legible, is_legible, reading_key }
 import ./roles { Role }
 
@@ -32,14 +32,21 @@ pub data Crew {
   wall: Wall = Wall {},
   line_count: Int = 0,
   last_strip: Int = 0,  // The number of the line that last stripped the wall, or 0 if none has.
+  last_corrections: LastCorrections = LastCorrections {},
   is_sample: Bool = false,
   is_filed: Bool = false,  // A filed crew is off the board, and its sheet can only be read.
-} where wall.top() <= job.planned and 0 <= last_strip <= line_count
+}
+  where wall.top() <= job.planned
+    and 0 <= last_strip <= line_count
+    and last_corrections.latest() <= line_count
 
 pub type Reason = Text
   where not it.is_blank() and it.char_count() <= 160, "Give a reason, in up to 160 characters."
 
-pub type Event = laid(part: Part, course: Course) | stripped(course: Height, reason: Reason)
+pub type Event =
+  | laid(part: Part, course: Course)
+  | stripped(course: Height, reason: Reason)
+  | corrected(part: Part, course: Height, reason: Reason)
 
 // One line of a crew's sheet. `author` is the name that they had when they signed it, which may
 // have been someone else's, so show `State.signature` in its place.
@@ -55,19 +62,32 @@ pub fn Line.after(self) -> Wall {
         @before.height(part)
       }
       :stripped(course, _) => min(course, @before.height(part))
+      :corrected(chosen, course, _) => if chosen == part {
+        min(course, @before.height(part))
+      } else {
+        @before.height(part)
+      }
     }
   }
 
   match @event {
     :laid(part, course) => @before.raised_to(part, course)
     :stripped(course, _) => @before.stripped_to(course)
+    :corrected(part, course, _) => @before.corrected_to(part, course)
   }
 }
 
 fn Crew.with_line(self, line: Line) -> Crew {
   number = @line_count + 1
-  last_strip = if line.event is :stripped(_, _) { number } else { @last_strip }
-  Crew { ..self, wall: line.after(), line_count: number, last_strip }
+  written = Crew { ..self, wall: line.after(), line_count: number }
+  match line.event {
+    :laid(_, _) => written
+    :stripped(_, _) => Crew { ..written, last_strip: number }
+    :corrected(part, _, _) => Crew {
+      ..written,
+      last_corrections: @last_corrections.with_line(part, number),
+    }
+  }
 }
 
 data PlaceIndexes { crew: store.Index<Text> }

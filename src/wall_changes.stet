@@ -2,9 +2,10 @@
 part of state
 
 // A trainee's word that a course is up. It names the course, and doesn't say "one more", so that a
-// second report of the same work can be told from new work. `last_strip` is the crew's, as the
-// trainee saw it, so that a late report can't put back a course that has been stripped.
-pub data Report { part: Part, course: Course, last_strip: Int }
+// second report of the same work can be told from new work. `last_strip` is the crew's and
+// `last_correction` is this part's, as the trainee saw them, so that a late report can't put back a
+// course that has come down.
+pub data Report { part: Part, course: Course, last_strip: Int, last_correction: Int }
 
 // Returns false if the course had already been counted.
 pub fn State.record(edit self, tx: Tx, crew_id: Str, report: Report) -> Bool {
@@ -32,6 +33,7 @@ pub spec fn State.takes_report(self, user_id: Str, crew_id: Str, report: Report)
 spec fn accepts(crew: Crew, report: Report) -> Bool {
   not crew.is_filed
     and report.last_strip == crew.last_strip
+    and report.last_correction == crew.last_corrections.line_for(report.part)
     and report.course <= crew.job.planned
     and report.course - 1 <= crew.wall.height(report.part)
 }
@@ -39,6 +41,12 @@ spec fn accepts(crew: Crew, report: Report) -> Bool {
 fn check_report(crew: Crew, report: Report) {
   if report.last_strip != crew.last_strip {
     fail calls.invalid("Not recorded: this wall has just been stripped. Look at it again first.")
+  }
+
+  if report.last_correction != crew.last_corrections.line_for(report.part) {
+    fail calls.invalid(
+      "Not recorded: the {report.part.noun} has just been corrected. Look at it again first."
+    )
   }
 
   if report.course > crew.job.planned {
@@ -73,6 +81,46 @@ pub fn State.strip(
   if course >= crew.wall.top() { fail calls.invalid("Nothing stands above course {course}.") }
   check_legible(reason, "reason")
   @write_line(tx, crew_id, crew, :stripped(course, reason))
+}
+
+pub fn State.correct(
+  edit self,
+  _instructor: Staff,
+  tx: Tx,
+  crew_id: Str,
+  part: Part,
+  course: Height,
+  reason: Reason,
+) {
+  spec was = (old self).crews.row(crew_id)
+  claim succeeds
+    == (was is some(crew)
+      and not crew.is_filed
+      and course < crew.wall.height(part)
+      and is_legible(reason))
+  claim if succeeds and was is some(crew) {
+    @crews.row(crew_id)?.wall == crew.wall.corrected_to(part, course)
+      and @crews.row(crew_id)?.last_strip == crew.last_strip
+      and @lines.row((crew_id, crew.line_count + 1))?.event == :corrected(part, course, reason)
+  }
+
+  claim @crews.differs_only_at(old @crews, crew_id)
+
+  // No report of this part that would have been taken before is taken now, and nobody who is
+  // working on another part is put out.
+  claim every user_id: Text, report: Report {
+    if succeeds and (old self).takes_report(user_id, crew_id, report) {
+      @takes_report(user_id, crew_id, report) == (report.part != part)
+    }
+  }
+
+  crew = @open_crew(crew_id)
+  if course >= crew.wall.height(part) {
+    fail calls.invalid("The {part.noun} has nothing above course {course}.")
+  }
+
+  check_legible(reason, "reason")
+  @write_line(tx, crew_id, crew, :corrected(part, course, reason))
 }
 
 fn State.write_line(edit self, tx: Tx, crew_id: Str, crew: Crew, event: Event) {

@@ -1,15 +1,29 @@
-// Recording courses on a wall, and stripping them.
+// Recording courses on a wall, and taking them down by a strip or a correction.
 import calls { Seen }
 import server/backend { Staff, Tx, User }
-import ../share/wall { Height, Wall }
+import ../share/wall { Height, LastCorrections, Part, Wall }
 import ./history
 import ./state { Crew, Reason, Report, State }
 
-// A wall as someone saw it. With `last_strip`, one that has been stripped and rebuilt is different.
-pub data Survey { key crew_id: Text, wall: Wall, last_strip: Int }
+// A wall as someone saw it. With the last two, one that has been lowered and rebuilt is different.
+pub data Survey {
+  key crew_id: Text,
+  wall: Wall,
+  last_strip: Int,
+  last_corrections: LastCorrections,
+}
 
 pub fn survey_of(crew_id: Str, crew: Crew) -> Survey {
-  Survey { crew_id, wall: crew.wall, last_strip: crew.last_strip }
+  Survey {
+    crew_id,
+    wall: crew.wall,
+    last_strip: crew.last_strip,
+    last_corrections: crew.last_corrections,
+  }
+}
+
+spec fn Survey.still_shows(self, crew: Crew) -> Bool {
+  (@wall, @last_strip, @last_corrections) == (crew.wall, crew.last_strip, crew.last_corrections)
 }
 
 // What became of a report.
@@ -52,7 +66,7 @@ export mutation strip(
   spec id = seen.value.crew_id
   claim if succeeds {
     (old db).saved_crew(id) is some(crew)
-      and (crew.wall, crew.last_strip) == (seen.value.wall, seen.value.last_strip)
+      and seen.value.still_shows(crew)
       and db.standing_wall(id) == seen.value.wall.stripped_to(course)
       and db.saved_line(id, crew.line_count + 1)?.event == :stripped(course, reason)
   }
@@ -67,4 +81,39 @@ export mutation strip(
     message: "This wall has changed since you saw it. Check it, and then stamp the order again.",
   )
   db.strip(staff, tx, crew_id, course, reason)
+}
+
+// Puts one part right. A late one is refused, as a late strip is.
+export mutation correct(
+  staff: Staff,
+  edit db: State,
+  edit tx: Tx,
+  seen: Seen<Survey>,
+  part: Part,
+  course: Height,
+  reason: Reason,
+) {
+  // The chosen part ends at the chosen height, and the others and the stamp stay as she saw them.
+  spec id = seen.value.crew_id
+  claim if succeeds {
+    (old db).saved_crew(id) is some(crew)
+      and seen.value.still_shows(crew)
+      and db.saved_crew(id)?.last_strip == crew.last_strip
+      and db.saved_line(id, crew.line_count + 1)?.event == :corrected(part, course, reason)
+      and every any_part: Part {
+        db.standing_wall(id).height(any_part)
+          == if any_part == part { course } else { seen.value.wall.height(any_part) }
+      }
+  }
+
+  claim every other: Text {
+    other == id or db.saved_crew(other) == (old db).saved_crew(other)
+  }
+
+  crew_id = seen.value.crew_id
+  seen.check_unchanged(
+    survey_of(crew_id, db.crew(db.staff_viewer(staff), crew_id)),
+    message: "This wall has changed since you saw it. Check it, and then correct it again.",
+  )
+  db.correct(staff, tx, crew_id, part, course, reason)
 }

@@ -25,15 +25,24 @@ pub fn survey(viewer: TestClient, crew_id: Str) -> Survey {
 
 pub fn wall_of(viewer: TestClient, crew_id: Str) -> Wall { survey(viewer, crew_id).wall }
 
-// Reports a course from a screen that hasn't heard of any strip, unless it's given one.
-fn lay(
-  trainee: TestClient,
-  crew_id: Str,
-  part: Part,
-  course: Course,
-  last_strip: Int = 0,
-) -> Receipt {
-  trainee.send(Server.walls.record(crew_id, Report { part, course, last_strip }))
+// Reports a course from a screen that hasn't heard of any strip or correction.
+fn lay(trainee: TestClient, crew_id: Str, part: Part, course: Course) -> Receipt {
+  trainee.send(Server.walls.record(crew_id, Report {
+    part,
+    course,
+    last_strip: 0,
+    last_correction: 0,
+  }))
+}
+
+// Reports a course from a screen that shows this.
+pub fn lay_on(trainee: TestClient, seen: Survey, part: Part, course: Course) -> Receipt {
+  trainee.send(Server.walls.record(seen.crew_id, report_on(seen, part, course)))
+}
+
+pub fn report_on(seen: Survey, part: Part, course: Course) -> Report {
+  last_correction = seen.last_corrections.line_for(part)
+  Report { part, course, last_strip: seen.last_strip, last_correction }
 }
 
 // Records each course that's missing, a part at a time.
@@ -41,13 +50,23 @@ pub fn build(trainee: TestClient, crew_id: Str, wanted: Wall) {
   seen = survey(trainee, crew_id)
   for part in Part.all {
     for course in seen.wall.height(part) + 1..=wanted.height(part) {
-      expect lay(trainee, crew_id, part, course, seen.last_strip) == :counted
+      expect lay_on(trainee, seen, part, course) == :counted
     }
   }
 }
 
 pub fn order_strip(instructor: TestClient, crew_id: Str, course: Height, reason: Reason = "Loose") {
   instructor.send(Server.walls.strip(Seen.of(survey(instructor, crew_id)), course, reason))
+}
+
+pub fn order_correction(
+  instructor: TestClient,
+  crew_id: Str,
+  part: Part,
+  course: Height,
+  reason: Reason = "Wrong button",
+) {
+  instructor.send(Server.walls.correct(Seen.of(survey(instructor, crew_id)), part, course, reason))
 }
 
 test "a second report of a course is told who recorded it, and changes nothing" with scenarios {
@@ -158,7 +177,7 @@ test "a late report doesn't put back a course that has been stripped" with scena
 
     // Once it has really been laid again, it counts again, and is Bo's work.
     build(bo, gate, Wall { near: 3 })
-    expect lay(ann, gate, :near, 3, survey(ann, gate).last_strip) == :already_counted("bo")
+    expect lay_on(ann, survey(ann, gate), :near, 3) == :already_counted("bo")
   })
 }
 
@@ -232,7 +251,7 @@ test "whatever fails, a strip that's sent again is stamped once, and a confirmed
     if is_confirmed { expect wall_of(ann, gate) == stripped }
     same_call.send(order)
     expect wall_of(ann, gate) == stripped
-    expect ann.send(Server.history.entries(gate)).map(entry => entry.stripped_at)
+    expect ann.send(Server.history.entries(gate)).map(entry => entry.struck_out?.line)
       == [none, none, 4, none]
   })
 }

@@ -44,7 +44,8 @@ def build(crew, **heights):
     seen = call("sheets/sheet", crew_id=crew)["survey"]
     for part, height in heights.items():
         for course in range(seen["wall"][part] + 1, height + 1):
-            report = {"part": part, "course": course, "last_strip": seen["last_strip"]}
+            report = {"part": part, "course": course, "last_strip": seen["last_strip"],
+                      "last_correction": seen["last_corrections"][part]}
             call("walls/record", crew_id=crew, report=report)
 
 

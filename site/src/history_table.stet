@@ -1,4 +1,4 @@
-// Everything that has happened to a wall. Work that has been stripped is struck out, and stays
+// Everything that has happened to a wall. Work that has come down is struck out, and stays
 // legible.
 import extra/data_table
 import ../../share/wall { Course, Part }
@@ -55,8 +55,13 @@ view WhatHappened(entry: Entry, planned: Course) {
   match entry.event {
     :laid(part, course) => {
       work = "{part.label}, course {course}"
-      if entry.stripped_at is some(line) {
-        <div><del>{work}</del> " " <small class="struck">"stripped at line {line}"</small></div>
+      if entry.struck_out is some(strike) {
+        <div class.corrected={strike.is_correction}>
+          <del>{work}</del> " "
+          <small class="struck">
+            "{if strike.is_correction { "corrected" } else { "stripped" }} at line {strike.line}"
+          </small>
+        </div>
       } else {
         {work}
       }
@@ -69,6 +74,12 @@ view WhatHappened(entry: Entry, planned: Course) {
           <StampMark stamp={Stamp { course, reason, author: entry.author, at: entry.at }}/>
           <small class="losses">"Took off {wording.losses(entry.before, course)}."</small>
         </div>
+      </div>
+    }
+    :corrected(part, course, reason) => {
+      <div class="correction">
+        <p>"{part.label} corrected to {wording.level_name(course)}"</p>
+        <small>{reason}</small>
       </div>
     }
   }

@@ -40,7 +40,8 @@ pub view Tally(sheet: Sheet, part: Part) {
 // open, this is then a second report of that one, and not a report of the next.
 fn ask_and_record(sheet: Sheet, part: Part, course: Course) {
   crew_id = copy sheet.survey.crew_id
-  report = Report { part, course, last_strip: sheet.survey.last_strip }
+  last_correction = sheet.survey.last_corrections.line_for(part)
+  report = Report { part, course, last_strip: sheet.survey.last_strip, last_correction }
   question = "Is course {course} of the {part.noun} up?"
   detail = what_to_know(sheet, part, course)
   if not await dialog.confirm(

@@ -7,6 +7,12 @@
 .history .moved { color: var(--foreground); font-weight: 700 }
 .history del { color: var(--muted-foreground); text-decoration-color: var(--stamp) }
 .history .struck { color: var(--stamp) }
+.history .corrected del { text-decoration-color: var(--ink) }
+.history .corrected .struck { color: var(--ink) }
+
+.correction { color: var(--ink); overflow-wrap: anywhere }
+.correction p { font-weight: 700 }
+.correction small { color: inherit }
 
 .strip-order { display: grid; grid-template-columns: 7rem 1fr; align-items: center; gap: 1rem; padding-block: 0.5rem }
 .strip-order .losses { display: block; margin-top: 0.6rem }

@@ -1,0 +1,177 @@
+// Correcting one part of a wall.
+import calls { Seen }
+import tasks
+import test_tabs { BrowserTab, css }
+import server/scenarios { TestClient }
+import ../share/wall { Part, Wall }
+import ./account { joined, signed_in }
+import ./board { Standing }
+import ./board
+import ./crews { set_out }
+import ./crews
+import ./history
+import ./main { play }
+import ./people { crew_member, invited }
+import ./walls { build, lay_on, open_site, order_correction, order_strip, survey, wall_of }
+import ./walls
+
+// Ida and Jo are instructors. Ann has recorded Gate's near 1 to 6 (lines 1 to 6), hearting 1 to 5
+// (lines 7 to 11) and far 1 to 4 (lines 12 to 15), and Bo is her crewmate. Cy is on Beck, which is
+// level at 4. Di has no crew.
+pub data BusySite {
+  ida: TestClient,
+  jo: TestClient,
+  ann: TestClient,
+  bo: TestClient,
+  cy: TestClient,
+  di: TestClient,
+  gate: Text,
+  beck: Text,
+}
+
+pub const as_built = Wall { near: 6, hearting: 5, far: 4 }
+
+pub fn open_busy_site() -> BusySite {
+  walls.Site { ida, ann, bo, gate } = open_site()
+  beck = set_out(ida, "Beck")
+  cy = crew_member("cy", beck)
+  build(ann, gate, as_built)
+  build(cy, beck, Wall { near: 4, hearting: 4, far: 4 })
+  BusySite { ida, jo: invited("jo", :instructor).0, ann, bo, cy, di: joined("di"), gate, beck }
+}
+
+pub fn BusySite.gate_row(self) -> Standing {
+  @cy.send(Server.board.standings())?.first_where(it => it.id == @gate) else panic("it's not filed")
+}
+
+pub fn BusySite.gate_entries(self) -> List<history.Entry> {
+  @ida.send(Server.history.entries(@gate))
+}
+
+pub fn BusySite.file_gate(self) {
+  @ida.send(Server.crews.file(Seen.of(@ida.send(Server.crews.list())[0])))
+}
+
+// Each struck-out line's number and its note, from line 1 on.
+pub fn strikes(tab: BrowserTab) -> List<Text> {
+  (numbers, notes) = (tab.texts(css("tr:has(del) .cell-line")), tab.texts(css(".struck")))
+  List.filled_by(notes.size, i => Text("{numbers[i]} {notes[i]}")).reversed()
+}
+
+test "a correction is one line, strikes out just its own courses, and isn't a stamp"
+    with scenarios, test_tabs {
+  play(() => {
+    site = open_busy_site()
+    order_correction(site.ida, site.gate, :far, 3)
+    expect site.gate_row().stamp is none
+    order_strip(site.ida, site.gate, 5)
+    order_correction(site.jo, site.gate, :hearting, 0, "Never packed")
+    expect site.gate_row() is Standing { wall: Wall { near: 5, hearting: 0, far: 3 }, .. }
+    expect site.gate_row().stamp?.course == 5
+    expect wall_of(site.cy, site.beck) == Wall { near: 4, hearting: 4, far: 4 }
+
+    tab = site.cy.open_tab("/crews/{site.gate}")
+    expect tab.texts(css(".correction")) == [
+      "Hearting corrected to the ground Never packed",
+      "Far face corrected to course 3 Wrong button",
+    ]
+    expect tab.texts(css("td.cell-signed"))[0] == "jo Mar 1, 2027, 9:00 AM"
+    expect tab.texts(css(".stamp strong")) == ["Stripped to course 5", "Stripped to course 5"]
+    expect strikes(tab) == [
+      "6 stripped at line 17",
+      "7 corrected at line 18",
+      "8 corrected at line 18",
+      "9 corrected at line 18",
+      "10 corrected at line 18",
+      "11 corrected at line 18",
+      "15 corrected at line 16",
+    ]
+  })
+}
+
+test "a correction needs an instructor, a lower height, a reason and a crew on the board"
+    with scenarios {
+  play(() => {
+    site = open_busy_site()
+    BusySite { ida, ann, gate, .. } = copy site
+    before = site.gate_entries()
+    expect order_correction(ann, gate, :far, 3) fails e and e.kind is :forbidden
+    for course in 4..=5 {
+      expect order_correction(ida, gate, :far, course) fails e
+        and e.message == "The far face has nothing above course {course}."
+    }
+
+    // The first two aren't a Reason, so only a forged call can carry them.
+    call = ida.new_call(Server.walls.correct(Seen.of(survey(ida, gate)), :far, 3, "REASON"))
+    for (reason, why) in [
+      (Text(" "), "Give a reason"),
+      ("x".repeat(161), "up to 160 characters"),
+      ("\u{200e}", "hidden characters"),
+    ] {
+      reply = ida.post("/_calls/walls/correct", call.body.replace("REASON", reason))
+      expect reply.status() == 400 and reply.text_at("message").contains(why)
+    }
+
+    site.file_gate()
+    expect order_correction(ida, gate, :far, 3) fails e
+      and e.message == "That crew's sheet has been filed."
+    expect wall_of(ida, gate) == as_built and site.gate_entries() == before
+  })
+}
+
+// ## When things cross
+
+test "a late report is refused if its own part has been corrected, and not otherwise"
+    with scenarios {
+  play(() => {
+    BusySite { ida, bo, gate, .. } = open_busy_site()
+    seen = survey(bo, gate)
+    order_correction(ida, gate, :far, 3)
+    order_correction(ida, gate, :near, 5)
+    for (part, course) in [(Part.far, 4), (:far, 5), (:near, 6), (:near, 1)] {
+      expect lay_on(bo, seen, part, course) fails e
+        and e.message
+          == "Not recorded: the {part.noun} has just been corrected. Look at it again first."
+    }
+
+    expect lay_on(bo, seen, :hearting, 6) == :counted
+    expect wall_of(bo, gate) == Wall { near: 5, hearting: 6, far: 3 }
+    expect lay_on(bo, survey(bo, gate), :far, 4) == :counted
+  })
+}
+
+test "a late order is refused, even if the wall is back at the same heights" with scenarios {
+  play(() => {
+    BusySite { ida, jo, ann, gate, .. } = open_busy_site()
+    seen = Seen.of(survey(ida, gate))
+    if each(true, false) { order_correction(jo, gate, :far, 3) } else { order_strip(jo, gate, 3) }
+    build(ann, gate, as_built)
+    for order in [
+      Server.walls.correct(seen, :near, 5, "Slip"),
+      Server.walls.strip(seen, 2, "Loose"),
+    ] {
+      expect ida.send(order) fails e and e.message.contains("has changed since you saw it")
+    }
+
+    expect wall_of(ann, gate) == as_built
+  })
+}
+
+test "of a report and two corrections that cross, only the first is carried out" with scenarios {
+  play(() => {
+    BusySite { ida, jo, bo, gate, .. } = open_busy_site()
+    seen = survey(ida, gate)
+    var done = (false, false, false)
+    simulate(only: [], () => {
+      done = tasks.all(
+        () => not (lay_on(bo, seen, :far, 5) fails _),
+        () => not (ida.send(Server.walls.correct(Seen.of(seen), :far, 3, "Slip")) fails _),
+        () => not (jo.send(Server.walls.correct(Seen.of(seen), :far, 2, "Slip")) fails _),
+      )
+    })
+
+    expect (done, wall_of(bo, gate).far) is ((true, false, false), 5)
+      | ((false, true, false), 3)
+      | ((false, false, true), 2)
+  })
+}
