@@ -30,6 +30,10 @@
 /* What people type may have no spaces to break at. */
 .crew-summary, .crew-summary small, .person, dialog :is(h2, p), .toasts { overflow-wrap: anywhere; white-space: normal }
 
+/* What a strip or a correction would take down. */
+.preview { display: grid; grid-template-columns: 1fr 1fr; align-items: center; gap: 1rem; --section-label: 11px }
+.preview .losses { min-height: 4lh; margin: 0; font-size: 0.875rem }
+
 .brand { white-space: nowrap }
 .own-name { max-width: min(12rem, 20vw); overflow: hidden; text-overflow: ellipsis; white-space: nowrap }
 .people { --row-background: var(--card) }

@@ -2,10 +2,10 @@
 import calls { Seen }
 import tasks
 import test_tabs { BrowserTab, css }
-import server/scenarios { TestClient }
+import server/scenarios { TestClient, wait }
 import ../share/wall { Part, Wall }
 import ./account { joined, signed_in }
-import ./board { Standing }
+import ./board { Standing, drawn }
 import ./board
 import ./crews { set_out }
 import ./crews
@@ -173,5 +173,85 @@ test "of a report and two corrections that cross, only the first is carried out"
     expect (done, wall_of(bo, gate).far) is ((true, false, false), 5)
       | ((false, true, false), 3)
       | ((false, false, true), 2)
+  })
+}
+
+// ## Through the page
+
+pub fn sign_correction(tab: BrowserTab, reason: Str = "Wrong button") {
+  tab.type("Reason", reason)
+  tab.click("Sign the correction")
+}
+
+test "the instructor chooses a part and a height, and first sees what comes off"
+    with scenarios, test_tabs {
+  play(() => {
+    site = open_busy_site()
+    (tab, phone) = (site.ida.open_tab("/crews/{site.gate}"), site.bo.open_tab("/"))
+    tab.click("Make a correction")
+    expect tab.texts(css(".losses"))
+      == ["Takes off 1 course of the near face. The score stays at 4."]
+    tab.type("Part", "Hearting")
+    expect tab.value("Really stands at") == "4"
+    expect tab.texts(css("dialog option"))[3..]
+      == ["course 4", "course 3", "course 2", "course 1", "the ground"]
+    tab.type("Really stands at", "course 2")
+    expect tab.texts(css(".losses"))
+      == ["Takes off 3 courses of the hearting. The score drops from 4 to 2."]
+    expect drawn(tab, "is-condemned", inside: "dialog") == [0, 3, 0]
+
+    sign_correction(tab, each(" ", "x".repeat(161)))
+    expect tab.is_visible("Give a reason, in up to 160 characters.")
+    sign_correction(tab)
+    wait(5s)
+    expect tab.count(css("dialog")) == 0
+      and wall_of(site.bo, site.gate) == Wall { ..as_built, hearting: 2 }
+    expect drawn(tab, "is-missing", inside: ".drawing") == [0, 4, 0]
+    expect drawn(phone, "is-missing") == [0, 4, 0] and phone.count(css(".stamp")) == 0
+    phone.click("My wall")
+    expect not phone.is_visible("Make a correction")
+  })
+}
+
+test "a trainee is told that the part was corrected, and can then record the course again"
+    with scenarios, test_tabs {
+  play(() => {
+    site = open_busy_site()
+    phone = site.bo.open_tab("/crews/{site.gate}")
+    phone.click("Record course 5 of the far face")
+    phone.set_network(:late_request(5s))
+    phone.click("Yes, record it")
+    order_correction(site.ida, site.gate, :far, 3)
+    wait(8s)
+    expect phone.screen().contains("Not recorded: the far face has just been corrected.")
+    phone.click("Record course 4 of the far face")
+    phone.click("Yes, record it")
+    expect phone.texts(css(".tally small")) == ["by ann", "by ann", "by bo"]
+    expect wall_of(site.bo, site.gate) == as_built
+  })
+}
+
+test "an order is stopped if the wall is corrected and rebuilt, before or after she confirms"
+    with scenarios, test_tabs {
+  (opener, signer) =
+    each(("Make a correction", "Sign the correction"), ("Order a strip", "Stamp the order"))
+  is_held_up = each(true, false)
+  play(() => {
+    site = open_busy_site()
+    tab = site.ida.open_tab("/crews/{site.gate}")
+    tab.click(opener)
+    tab.type("Reason", "Slip")
+    if is_held_up {
+      tab.set_network(:late_request(5s))
+      tab.click(signer)
+    }
+
+    order_correction(site.jo, site.gate, :far, 3)
+    build(site.ann, site.gate, as_built)
+    wait(8s)
+    if not is_held_up { tab.click(signer) }
+    expect tab.screen().contains("has changed") and site.gate_entries().size == 17
+    tab.click(signer)
+    expect site.gate_entries().size == 18
   })
 }

@@ -45,6 +45,7 @@ test "whatever people have typed, nothing is pushed out of view" with scenarios,
       phone.resize(width, 800)
       for (tab, path, button) in [
         (office, "/crews/{id}", "Order a strip"),
+        (office, "/crews/{id}", "Make a correction"),
         (office, "/crews", "Edit {crew}"),
         (office, "/crews", "File {crew}"),
         (phone, "/crews/{id}", "Record course 3 of the near face"),

@@ -116,7 +116,7 @@ fn Day.open_sheet(edit self, who: Person, crew: Int) {
 
   sheet = @client(who).send(call)
   expect sheet.may_record == (@model.places.get(who) == crew)
-  expect sheet.may_strip == (who == :ida and not known.is_filed)
+  expect sheet.may_lower == (who == :ida and not known.is_filed)
   @phones[Int(who)] = Phone { ..@phones[Int(who)], crew, seen: sheet.survey, known }
 }
 

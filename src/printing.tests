@@ -125,8 +125,10 @@ test "a sheet prints the same whatever is open over it" with scenarios, test_tab
     build(site.ann, site.gate, Wall { near: 2 })
     (office, phone) =
       (site.ida.open_tab("/crews/{site.gate}"), site.ann.open_tab("/crews/{site.gate}"))
+    second_office = site.ida.open_tab("/crews/{site.gate}")
     for (tab, button, count) in [
       (office, "Order a strip", 2),
+      (second_office, "Make a correction", 2),
       (phone, "Record course 3 of the near face", 2),
       (phone, "Yes, record it", 3),  // This leaves a toast.
     ] {

@@ -18,7 +18,7 @@ pub data Sheet {
   top_courses: List<TopCourse>,
   stamp: Stamp?,
   may_record: Bool,
-  may_strip: Bool,
+  may_lower: Bool,  // By a strip or a correction.
 }
 
 export query sheet(user: User, db: State, crew_id: Text) -> Sheet {
@@ -33,7 +33,7 @@ export query sheet(user: User, db: State, crew_id: Text) -> Sheet {
     top_courses: Part.all.filter_map(part => top_course(db, viewer, crew_id, part)),
     stamp: board.latest_stamp(db, viewer, crew_id, crew),
     may_record: viewer.crew_id == crew_id,
-    may_strip: viewer.is_instructor and not crew.is_filed,
+    may_lower: viewer.is_instructor and not crew.is_filed,
   }
 }
 

@@ -72,7 +72,7 @@ view WhatHappened(entry: Entry, planned: Course) {
         <Section wall={entry.before} planned={max(planned, entry.before.top())} strip_to={course}/>
         <div>
           <StampMark stamp={Stamp { course, reason, author: entry.author, at: entry.at }}/>
-          <small class="losses">"Took off {wording.losses(entry.before, course)}."</small>
+          <small class="losses">"Took off {wording.losses(entry.before, entry.after)}."</small>
         </div>
       </div>
     }

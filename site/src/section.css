@@ -12,6 +12,7 @@ text { fill: var(--muted-foreground); font: var(--section-label, 14px) var(--fon
 .is-uncounted { fill: var(--loose-stone) }
 .is-missing { fill: none; stroke: var(--amber); stroke-width: 1.1; stroke-dasharray: 3 1.5 }
 .is-condemned { fill: color-mix(in srgb, var(--stamp) 22%, var(--card)); stroke: var(--stamp) }
+.correcting .is-condemned { fill: color-mix(in srgb, var(--ink) 22%, var(--card)); stroke: var(--ink) }
 
 .key { display: flex; flex-wrap: wrap; gap: 0.25rem 1rem; margin: 0; padding: 0; list-style: none }
 .key li { display: flex; align-items: center; gap: 0.4rem; margin: 0 }

@@ -3,20 +3,34 @@ import ../../share/wall { Course, Height, Wall }
 import ./section_shapes { Profile }
 import ./wording
 
-// With `strip_to`, it marks what a strip to that course takes down.
-pub view Section(wall: Wall, planned: Course, strip_to: Height? = none, ...svg) {
+// With `strip_to`, it marks what a strip to that course takes down. With `corrected`, it marks what
+// comes off to leave that wall.
+pub view Section(
+  wall: Wall,
+  planned: Course,
+  strip_to: Height? = none,
+  corrected: Wall? = none,
+  ...svg,
+) {
   live profile = Profile(planned)
+  live left = if strip_to is some(course) { some(wall.stripped_to(course)) } else { corrected }
 
-  <svg viewBox="14 0 172 168" role="img" aria-label="Cross-section: {wording.heights(wall)}" ...>
+  <svg
+    viewBox="14 0 172 168"
+    class.correcting={corrected is not none}
+    role="img"
+    aria-label="Cross-section: {wording.heights(wall)}"
+    ...
+  >
     <path class="frame" d={@profile.frame()}/>
-    for block in @profile.blocks(wall, strip_to) key (block.part, block.course) {
+    for block in @profile.blocks(wall, @left) key (block.part, block.course) {
       <path class="block part-{block.part.name} is-{block.condition.name}" d={block.outline}/>
     }
-    if wall.score() == planned and strip_to is none { <path class="cope" d={@profile.cope()}/> }
+    if wall.score() == planned and @left is none { <path class="cope" d={@profile.cope()}/> }
     <path class="ground" d="M16,{section_shapes.ground + 0.5}H184"/>
     if strip_to is some(course) {
       <path class="string cut" d="M16,{@profile.level(course)}H184"/>
-    } else if not wall.is_level() and wall.score() > 0 {
+    } else if corrected is none and not wall.is_level() and wall.score() > 0 {
       <path class="string" d="M16,{@profile.level(wall.score())}H184"/>
     }
     <text x="56" y="165">"near"</text>

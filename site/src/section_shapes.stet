@@ -1,5 +1,5 @@
 // The shapes in a wall's cross-section. The near face is on the left, and y runs down the page.
-import ../../share/wall { Course, Height, Part, Wall }
+import ../../share/wall { Course, Part, Wall }
 
 pub const centre = 100.0
 pub const ground = 150.0
@@ -12,26 +12,26 @@ const hearting_share = 0.36
 const joint = 0.7
 
 // A course that's `missing` is one that the part holding the crew back still needs. One that's
-// `condemned` comes down in a strip.
+// `condemned` comes down in a strip or a correction.
 pub type Condition = counted | uncounted | missing | condemned
 
 // One course of one part. `outline` is an SVG path.
 pub data Block { part: Part, course: Course, condition: Condition, outline: Text }
 
-// Returns none where there's nothing to draw.
-pub fn condition_of(wall: Wall, part: Part, course: Course, strip_to: Height?) -> Condition? {
+// `left` is what such an order leaves standing. Returns none where there's nothing to draw.
+pub fn condition_of(wall: Wall, part: Part, course: Course, left: Wall?) -> Condition? {
   claim (result is some(:counted | :uncounted | :condemned)) == (course <= wall.height(part))
-  claim if strip_to is none { (result == :counted) == (course <= wall.score()) }
-  claim if strip_to is some(kept) {
-    (result == :condemned) == (wall.stripped_to(kept).height(part) < course <= wall.height(part))
+  claim if left is none { (result == :counted) == (course <= wall.score()) }
+  claim if left is some(kept) {
+    (result == :condemned) == (kept.height(part) < course <= wall.height(part))
   }
 
   if course > wall.height(part) {
-    is_needed = strip_to is none and wall.is_held_back_by(part) and course <= wall.top()
+    is_needed = left is none and wall.is_held_back_by(part) and course <= wall.top()
     return if is_needed { :missing } else { none }
   }
 
-  if strip_to is some(kept) and course > kept { return :condemned }
+  if left is some(kept) and course > kept.height(part) { return :condemned }
   if course <= wall.score() { :counted } else { :uncounted }
 }
 
@@ -45,11 +45,11 @@ pub fn Profile.new(planned: Course) -> Profile {
 // The y of the top of this course.
 pub fn Profile.level(self, course: Int) -> F64 { ground - F64(course) * @course_height }
 
-pub fn Profile.blocks(self, wall: Wall, strip_to: Height?) -> List<Block> {
+pub fn Profile.blocks(self, wall: Wall, left: Wall?) -> List<Block> {
   var blocks = List<Block>()
   for course in 1..=wall.top() {
     for part in Part.all {
-      condition = condition_of(wall, part, course, strip_to) else continue
+      condition = condition_of(wall, part, course, left) else continue
       outline = if condition is :missing { @gap(part, course) } else { @stones(part, course) }
       blocks.push(Block { part, course, condition, outline })
     }

@@ -1,5 +1,5 @@
-fn courses(wall: Wall, part: Part, condition: Condition, strip_to: Height? = none) -> List<Int> {
-  blocks = Profile(10).blocks(wall, strip_to)
+fn courses(wall: Wall, part: Part, condition: Condition) -> List<Int> {
+  blocks = Profile(10).blocks(wall, none)
   blocks.filter(it => it.part == part and it.condition == condition).map(it => Int(it.course))
 }
 

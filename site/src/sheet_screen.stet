@@ -3,6 +3,7 @@ import icons { Icon }
 import ../../share/wall { Part }
 import ../../src/history
 import ../../src/sheets { Sheet }
+import ./correction_dialog { CorrectionDialog, Proposal, one_course_off }
 import ./history_table { HistoryTable }
 import ./layout { Shell }
 import ./print_button { PrintButton }
@@ -16,6 +17,7 @@ view SheetScreen(id: Text) at "/crews/{id}" in Shell {
   live sheet = await Server.sheets.sheet(id)
   live entries = await Server.history.entries(id)
   var is_stripping = false
+  var correcting: Proposal? = none
 
   <title>{@sheet.job.name}</title>
   <article class="paper">
@@ -27,7 +29,10 @@ view SheetScreen(id: Text) at "/crews/{id}" in Shell {
       </hgroup>
       <div class="row screen-only">
         <PrintButton/>
-        if @sheet.may_strip and @sheet.survey.wall.top() > 0 {
+        if @sheet.may_lower and @sheet.top_courses.first() is some(top) {
+          <button on.click={@correcting = one_course_off(@sheet, top.part)}>
+            <Icon name={icons.pen_line}/>"Make a correction"
+          </button>
           <button class="danger" on.click={@is_stripping = true}>
             <Icon name={icons.stamp}/>"Order a strip"
           </button>
@@ -44,6 +49,9 @@ view SheetScreen(id: Text) at "/crews/{id}" in Shell {
   </article>
   if @is_stripping {
     <StripDialog sheet={@sheet} on.close={@is_stripping = false}/>
+  }
+  if @correcting is some(offered) {
+    <CorrectionDialog sheet={@sheet} offered={offered} on.close={@correcting = none}/>
   }
 }
 

@@ -42,9 +42,7 @@ pub view StripDialog(sheet: Sheet, on.close) {
               }
             </select>
           </label>
-          <p class="losses" role="status">
-            "Takes off {wording.losses(@wall, @course)}. {score_change(@wall, @course)}"
-          </p>
+          <p class="losses" role="status">{wording.forecast(@wall, @wall.stripped_to(@course))}</p>
         </div>
       </div>
       <Field label="Reason" name="reason" list="usual-reasons" required autocomplete="off"/>
@@ -63,13 +61,4 @@ pub view StripDialog(sheet: Sheet, on.close) {
 // That's back to where the wall is level, or if it's level now, one course down.
 fn likeliest_course(wall: Wall) -> Height {
   if wall.is_level() { max(0, wall.top() - 1) } else { wall.score() }
-}
-
-fn score_change(wall: Wall, course: Height) -> Text {
-  score = wall.stripped_to(course).score()
-  if score == wall.score() {
-    "The score stays at {score}."
-  } else {
-    "The score drops from {wall.score()} to {score}."
-  }
 }

@@ -30,17 +30,23 @@ pub fn outlook(wall: Wall, part: Part, course: Course) -> Text {
   "Course {course} is {lead} above {lowest}, and adds nothing to your score."
 }
 
-// What a strip takes off a wall, part by part.
-pub fn losses(wall: Wall, course: Height) -> Text {
+// What a strip or a correction takes off a wall, part by part.
+pub fn losses(wall: Wall, left: Wall) -> Text {
   var amounts = List<Text>()
   for part in Part.all {
-    lost = wall.height(part) - course
+    lost = wall.height(part) - left.height(part)
     if lost <= 0 { continue }
     amount = if amounts.is_empty() { lost.with_noun("course", "courses") } else { "{lost}" }
     amounts.push("{amount} of the {part.noun}")
   }
 
   if amounts.is_empty() { "nothing" } else { locale.list(amounts) }
+}
+
+// What an instructor is told before she lowers a wall.
+pub fn forecast(wall: Wall, left: Wall) -> Text {
+  change = if left.score() == wall.score() { "stays at" } else { "drops from {wall.score()} to" }
+  "Takes off {losses(wall, left)}. The score {change} {left.score()}."
 }
 
 fn names_of(parts: [Part]) -> Text {
