@@ -54,7 +54,13 @@ pub fn State.name_of(self, _viewer: Viewer, person_id: Str) -> Text {
 pub fn State.signature(self, _viewer: Viewer, line: Line) -> Text {
   claim result == @saved_signature(line)
 
-  @signed_as(line)
+  @signed_as(line.author_id, line.author)
+}
+
+pub fn State.mark_signature(self, _viewer: Viewer, mark: Mark) -> Text {
+  claim result == @saved_mark_signature(mark)
+
+  @signed_as(mark.author_id, mark.author)
 }
 
 // In the order of the alphabet.
@@ -67,6 +73,15 @@ pub fn State.member_names(self, _viewer: Viewer, crew_id: Str) -> List<Text> {
 
 pub fn State.sheet_line(self, _viewer: Viewer, crew_id: Str, number: Int) -> Line? {
   @lines.get((crew_id, number))
+}
+
+pub fn State.sheet_flag(self, _viewer: Viewer, crew_id: Str, number: Int) -> Flag? {
+  @flags.get((crew_id, number))
+}
+
+// Lowest line first.
+pub fn State.open_flags(self, _viewer: Viewer, crew_id: Str) -> List<LaidCourse> {
+  @flagged_courses(crew_id)
 }
 
 // Oldest first.
@@ -92,9 +107,9 @@ pub fn State.sheet_lines(self, _viewer: Viewer, crew_id: Str) -> List<Line> {
 }
 
 // The refusal is the same whether or not there's such a crew, so a stranger learns nothing from it.
-fn State.own_crew(self, user_id: Str, crew_id: Str) -> Crew {
+fn State.own_crew(self, user_id: Str, crew_id: Str, verb: Str) -> Crew {
   if @places.get(user_id) != crew_id {
-    fail calls.forbidden("You can only record courses on your own crew's wall.")
+    fail calls.forbidden("You can only {verb} courses on your own crew's wall.")
   }
 
   @open_crew(crew_id)

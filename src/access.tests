@@ -6,6 +6,7 @@ import server/two_worlds
 import ../share/wall { Wall }
 import ./account { joined, mailed_code, signed_in }
 import ./account
+import ./flags
 import ./people
 import ./reset
 import ./sample
@@ -51,6 +52,8 @@ test "no request breaks a rule or panics between courses" (seed: request_search.
     except: [
       "POST /_calls/crews/file",
       "POST /_calls/crews/update",
+      "POST /_calls/flags/let_stand",
+      "POST /_calls/flags/raise",
       "POST /_calls/people/set_role",
       "POST /_calls/walls/correct",
       "POST /_calls/walls/record",
@@ -109,14 +112,16 @@ fn set_up_crew(name: Str) -> Customer {
   build(trainee, crew_id, Wall { near: 3, far: 1 })
   ida.send(Server.people.invite("gone-{name}", "gone-{name}@example.com", :trainee))
   ida.send(Server.people.withdraw(id_of(ida, "gone-{name}")))
+  for line in [1, 3] { _ = trainee.send(Server.flags.raise(crew_id, line)) }
+  ida.send(Server.flags.let_stand(crew_id, 1))
   order_strip(ida, crew_id, 2)
   order_correction(ida, crew_id, :near, 1)
   Customer {
     people: [trainee],
     staff: [copy ida],
     staff_only: [
-      "/_calls/crews/*", "/_calls/people/*", "/_calls/sample/*", "/_calls/walls/correct",
-      "/_calls/walls/strip",
+      "/_calls/crews/*", "/_calls/flags/let_stand", "/_calls/people/*", "/_calls/sample/*",
+      "/_calls/walls/correct", "/_calls/walls/strip",
     ],
     refused: [
       (signed_out, "/_calls/* except {for_visitors}"),
@@ -146,6 +151,34 @@ test "nobody outside the course can tell what's happening on a wall" with scenar
   })
 }
 
+test "nobody outside the course can tell what's been flagged or corrected" with scenarios {
+  set_time_limit(5m)
+  is_correcting = each(false, true)
+  two_worlds.run(play, worlds => {
+    (site, waiting) = (open_site(), joined("cy"))
+    build(site.ann, site.gate, Wall { near: 2 })
+    seen = Seen.of(survey(site.ida, site.gate))
+    owner = if is_correcting { copy site.ida } else { copy site.ann }
+    _ = worlds.secretly_either(
+      owner: owner,
+      outsiders: [copy waiting, anonymous()],
+      () => if is_correcting {
+        owner.post_call(Server.walls.correct(seen, :near, 1, "Slip"))
+      } else {
+        owner.post_call(Server.flags.raise(site.gate, 1))
+      },
+      () => if is_correcting {
+        owner.post_call(Server.walls.correct(seen, :near, 0, "Glove"))
+      } else {
+        owner.post_call(Server.flags.raise(site.gate, 2))
+      },
+    )
+
+    for line in 1..=3 { _ = waiting.post_call(Server.flags.raise(site.gate, line)) }
+    try_to_load_samples([waiting, anonymous()])
+  })
+}
+
 // Outsiders guess with each word of the scene, so a secret name has to be a single word.
 test "nobody outside the course can learn a name, or test a guess at one" with scenarios {
   set_time_limit(5m)
@@ -167,6 +200,8 @@ test "nobody outside the course can learn a name, or test a guess at one" with s
 
     // This puts copies of the names on a sheet.
     build(site.ann, site.gate, Wall { near: 2 })
+    _ = site.ann.send(Server.flags.raise(site.gate, 1))
+    site.ida.send(Server.flags.let_stand(site.gate, 1))
     order_strip(site.ida, site.gate, 1)
 
     // Taking a name is a guess too. The guesser gives it up, or it would be in both worlds.

@@ -4,7 +4,7 @@ import extra/text_order
 import server/backend { User }
 import ../share/wall { Height, Wall }
 import ./ranking { Place }
-import ./state { Crew, Job, State, Viewer }
+import ./state { Crew, Job, LaidCourse, State, Viewer }
 
 // An instructor's order to strip a wall.
 pub data Stamp { course: Height, reason: Text, author: Text, at: Moment }
@@ -16,6 +16,7 @@ pub data Standing {
   place: Place,
   members: List<Text>,
   stamp: Stamp?,
+  flagged: List<LaidCourse>,  // The courses that have an open flag, lowest line first.
   is_own: Bool,
   is_sample: Bool,
 }
@@ -39,6 +40,7 @@ export query standings(user: User, db: State) -> List<Standing>? {
     place: ranking.place_among(scores, crew.wall.score()),
     members: db.member_names(viewer, id),
     stamp: latest_stamp(db, viewer, id, crew),
+    flagged: db.open_flags(viewer, id),
     is_own: viewer.crew_id == id,
     is_sample: crew.is_sample,
   })
@@ -64,6 +66,7 @@ spec fn lists_each_crew(rows: [Standing], db: State) -> Bool {
     db.saved_crew(row.id) is some(crew)
       and not crew.is_filed
       and (row.job, row.wall, row.is_sample) == (crew.job, crew.wall, crew.is_sample)
+      and db.are_open_flags(row.id, row.flagged)
   }
     and every id: Text {
       if db.saved_crew(id)?.is_filed == false {

@@ -88,6 +88,12 @@ pub fn State.set_job(edit self, _instructor: Staff, id: Str, job: Job) {
 
 // Its members are taken off it, so that last course's trainees don't watch the next one's board.
 pub fn State.file_crew(edit self, _instructor: Staff, id: Str) {
+  if @flagged_courses(id).first() is some(flagged) {
+    fail calls.invalid(
+      "Not filed: line {flagged.line} of its sheet has an open flag. Correct the wall, or answer that it stands."
+    )
+  }
+
   @crews.put(id, Crew { ..@find_crew(id), is_filed: true })
   member_ids = @places.all_with_key(it => it.crew, id).keys()
   for done, person_id in member_ids {

@@ -2,10 +2,15 @@
 import fields
 import server/backend { User }
 import ../share/wall { Course, Part, Wall }
-import ./state { Event, Line, State, Viewer, is_true_history, wall_at }
+import ./state { Event, Line, Mark, State, Viewer, is_true_history, wall_at }
 
 // The line that took a course down, which is a correction or else a strip.
 pub data Strike { line: Int, is_correction: Bool }
+
+pub data Signature { author: Text, at: Moment }
+
+// Who flagged a line, and who said that it stands.
+pub data ShownFlag { raised: Signature, answer: Signature? }
 
 pub data Entry {
   key number: Int,
@@ -15,6 +20,7 @@ pub data Entry {
   before: Wall,
   after: Wall,
   struck_out: Strike?,  // For a course that has since come down.
+  flag: ShownFlag?,
 }
 
 pub Entry is fields.Fields
@@ -26,6 +32,7 @@ export query entries(user: User, db: State, crew_id: Text) -> List<Entry> {
       entry.number == result.size - i
         and db.saved_line(crew_id, entry.number) is some(line)
         and entry.shows(db, line)
+        and entry.shows_flag(db, crew_id)
     }
   }
 
@@ -36,12 +43,28 @@ export query entries(user: User, db: State, crew_id: Text) -> List<Entry> {
   }
 
   viewer = db.viewer(user)
-  entries_of(db, viewer, db.sheet_lines(viewer, crew_id)).reversed()
+  entries_of(db, viewer, crew_id, db.sheet_lines(viewer, crew_id)).reversed()
 }
 
 spec fn Entry.shows(self, db: State, line: Line) -> Bool {
   (@at, @author, @event) == (line.at, db.saved_signature(line), line.event)
     and (@before, @after) == (line.before, line.after())
+}
+
+spec fn Entry.shows_flag(self, db: State, crew_id: Str) -> Bool {
+  match db.saved_flag(crew_id, @number) {
+    none => @flag is none
+    some(saved) => @flag is some(shown)
+      and tells_of(db, shown.raised, saved.raised)
+      and tells_of(db, shown.answer, saved.answer)
+  }
+}
+
+spec fn tells_of(db: State, shown: Signature?, saved: Mark?) -> Bool {
+  match saved {
+    none => shown is none
+    some(mark) => shown?.at == mark.at and shown?.author == db.saved_mark_signature(mark)
+  }
 }
 
 // A line credits someone with a course until it's struck out.
@@ -77,10 +100,13 @@ spec fn credits_nothing_twice(shown: [Entry]) -> Bool {
   }
 }
 
-fn entries_of(db: State, viewer: Viewer, lines: [Line]) -> List<Entry> {
+fn entries_of(db: State, viewer: Viewer, crew_id: Str, lines: [Line]) -> List<Entry> {
   claim result.size == lines.size
   claim every i, entry in result {
-    entry.number == i + 1 and entry.shows(db, lines[i]) and entry.struck_out == strike_of(lines, i)
+    entry.number == i + 1
+      and entry.shows(db, lines[i])
+      and entry.shows_flag(db, crew_id)
+      and entry.struck_out == strike_of(lines, i)
   }
 
   claim if is_true_history(lines) {
@@ -108,7 +134,20 @@ fn entries_of(db: State, viewer: Viewer, lines: [Line]) -> List<Entry> {
     before: lines[i].before,
     after: lines[i].after(),
     struck_out: strike_of(lines, i),
+    flag: flag_on(db, viewer, crew_id, i + 1),
   })
+}
+
+fn flag_on(db: State, viewer: Viewer, crew_id: Str, number: Int) -> ShownFlag? {
+  flag = try db.sheet_flag(viewer, crew_id, number)
+  ShownFlag {
+    raised: signature_of(db, viewer, flag.raised),
+    answer: flag.answer.map(mark => signature_of(db, viewer, mark)),
+  }
+}
+
+fn signature_of(db: State, viewer: Viewer, mark: Mark) -> Signature {
+  Signature { author: db.mark_signature(viewer, mark), at: mark.at }
 }
 
 fn strike_of(lines: [Line], position: Int) -> Strike? {
@@ -148,12 +187,12 @@ pub fn line_that_laid(db: State, viewer: Viewer, crew_id: Str, part: Part, cours
   // The course has stood ever since, so this is the line that the history doesn't strike out.
   claim if db.has_true_sheets() {
     succeeds and result.event == :laid(part, course) and any number: Int {
-      db.saved_line(crew_id, number) == result and stands_since(db, crew_id, number, part, course)
+      db.saved_line(crew_id, number) == result and db.stands_since(crew_id, number, part, course)
     }
   }
 
   for i in reverse 0..db.crew(viewer, crew_id).line_count {
-    invariant if db.has_true_sheets() { i >= 1 and stands_since(db, crew_id, i, part, course) }
+    invariant if db.has_true_sheets() { i >= 1 and db.stands_since(crew_id, i, part, course) }
 
     if db.sheet_line(viewer, crew_id, i + 1) is some(line) and line.event == :laid(part, course) {
       return line
@@ -162,12 +201,6 @@ pub fn line_that_laid(db: State, viewer: Viewer, crew_id: Str, part: Part, cours
 
   prove not db.has_true_sheets()  // So this panic can't be reached.
   panic("every course that stands has a line")
-}
-
-spec fn stands_since(db: State, crew_id: Str, first: Int, part: Part, course: Course) -> Bool {
-  every number in first..=db.saved_line_count(crew_id) {
-    db.saved_line(crew_id, number) is some(line) and course <= line.after().height(part)
-  }
 }
 
 // Whether the course was up after each of the lines with these numbers.

@@ -4,6 +4,7 @@
 import server/backend { Tx, User }
 import ./account
 import ./board
+import ./flags
 import ./history
 import ./sheets
 import ./state { Report, State }
@@ -54,5 +55,22 @@ pub fn outsider_guesses_nothing(
 
   first = outcome(() => walls.record(user, edit one, edit tx, crew_id, report))
   second = outcome(() => walls.record(user, edit other, edit tx, crew_id, report))
+  proof_only(identical(first, second))
+}
+
+// Nor whether a line exists, or who has flagged it, by flagging it themselves.
+pub fn outsider_flags_nothing(
+  user: User,
+  edit one: State,
+  edit other: State,
+  edit tx: Tx,
+  crew_id: Text,
+  line: Int,
+) -> ProofOnly<Bool> fails nothing {
+  proved require tx.user_id == user.id and one.is_outsider(user) and other.is_outsider(user)
+  claim result
+
+  first = outcome(() => flags.raise(user, edit one, edit tx, crew_id, line))
+  second = outcome(() => flags.raise(user, edit other, edit tx, crew_id, line))
   proof_only(identical(first, second))
 }

@@ -9,7 +9,7 @@ pub State is saved_state.Stored {
 
   fn rules(before: State, after: State, edit tx: Tx) {
     // A new table won't compile until it's listed here, so that it isn't left without a rule.
-    State { names, crews: _, places, lines: _ } = after
+    State { names, crews: _, places, lines: _, flags: _ } = after
     is_instructor = roles.is_instructor(tx.role)
 
     only_own_name = names.all_changes(before.names, (id, _, _) => id == tx.user_id)
@@ -99,6 +99,39 @@ pub State is saved_state.Stored {
     kept_legible =
       tx.keeps_rule("what people type can be read", adds_only_legible_text(before, after))
     proved require kept_legible
+
+    kept_flaggers =
+      tx.keeps_rule("only its own crew flags a course", flags_only_own_sheet(before, after, tx))
+    proved require kept_flaggers
+
+    kept_flags =
+      tx.keeps_rule("a flag or an answer is never changed or lost", loses_no_flag(before, after))
+    proved require kept_flags
+
+    kept_answers = tx.keeps_rule(
+      "only an instructor answers a flag",
+      is_instructor or answers_no_flag(before, after),
+    )
+    proved require kept_answers
+
+    kept_marked = tx.keeps_rule(
+      "a flag or an answer is signed in its author's own name",
+      signs_each_mark(before, after, tx),
+    )
+    proved require kept_marked
+
+    kept_live = tx.keeps_rule(
+      "only a standing course on the board is flagged or answered for",
+      marks_only_what_stands(before, after),
+    )
+    proved require kept_live
+
+    kept_walls = tx.keeps_rule("no flag changes a wall", flags_change_no_wall(before, after))
+    proved require kept_walls
+
+    kept_unfiled =
+      tx.keeps_rule("a crew with an open flag isn't filed", files_no_open_flag(before, after))
+    proved require kept_unfiled
   }
 
   // A release also tests these on the rows that it starts with.

@@ -379,3 +379,104 @@ test "of all the lines that anyone could write, the rules allow just the honest 
 
   expect allowed == honest
 }
+
+// ## Flags
+
+fn mark_by(user_id: Str) -> Mark {
+  Mark { at: Moment.epoch(), author_id: user_id, author: user_id.upper_ascii() }
+}
+
+fn put_flag(edit db: State, number: Int, raised: Mark = mark_by("ann"), answer: Mark? = none) {
+  db.flags.put(("gate", number), Flag { raised, answer })
+}
+
+// Ann has flagged line 2.
+fn flagged_site(answer: Mark? = none) -> State {
+  var current = site()
+  put_flag(edit current, 2, answer: answer)
+  current
+}
+
+test "only its own crew flags a course" {
+  expect broken_rule("ann", db => put_flag(edit db, each(1, 2))) == ""
+  outsider = each("bo", "cy", "ida")
+  expect broken_rule(outsider, db => put_flag(edit db, 2, raised: mark_by(outsider)))
+    == "only its own crew flags a course"
+}
+
+test "a flag or an answer is never changed or lost" {
+  (rule, user_id) = ("a flag or an answer is never changed or lost", each("ann", "ida"))
+  (open, answered) = (flagged_site(), flagged_site(answer: mark_by("jo")))
+  expect broken_rule(user_id, before: open, db => db.flags.remove(("gate", 2))) == rule
+  expect broken_rule("ida", before: open, db => put_flag(edit db, 2, raised: mark_by("ida")))
+    == rule
+  answer = each(none, some(mark_by(user_id)))
+  expect broken_rule(user_id, before: answered, db => put_flag(edit db, 2, answer: answer)) == rule
+}
+
+test "only an instructor answers a flag" {
+  (rule, open) = ("only an instructor answers a flag", flagged_site())
+  expect broken_rule("ida", before: open, db => put_flag(edit db, 2, answer: mark_by("ida"))) == ""
+  expect broken_rule(
+    "ann",
+    before: open,
+    db => put_flag(edit db, each(1, 2), answer: mark_by("ann")),
+  ) == rule
+}
+
+test "a flag or an answer is signed in its author's own name" {
+  rule = "a flag or an answer is signed in its author's own name"
+  user_id = each("ann", "ida")
+  own = mark_by(user_id)
+  forged = each(
+    Mark { ..own, author: "BO" },
+    Mark { ..own, author_id: "bo" },
+    Mark { ..own, at: own.at + 1h },
+  )
+  broken = broken_rule(user_id, before: flagged_site(), db => {
+    if user_id == "ann" {
+      put_flag(edit db, 1, raised: forged)
+    } else {
+      put_flag(edit db, 2, answer: forged)
+    }
+  })
+
+  expect broken == rule
+}
+
+test "only a standing course on the board is flagged or answered for" {
+  (rule, answer) =
+    ("only a standing course on the board is flagged or answered for", mark_by("ida"))
+  var rebuilt = site()
+  force(edit rebuilt, "ida", each(Event.stripped(1, "Loose"), Event.corrected(:near, 1, "Slip")))
+  force(edit rebuilt, "ann", :laid(:near, 2))
+  for number in 0..=5 {
+    expect broken_rule("ann", before: rebuilt, db => put_flag(edit db, number))
+      == if number is 1 | 4 { "" } else { rule }
+  }
+
+  put_flag(edit rebuilt, 2)
+  expect broken_rule("ida", before: rebuilt, db => put_flag(edit db, 2, answer: answer)) == rule
+
+  var filed = flagged_site()
+  file_gate(edit filed)
+  expect broken_rule("ida", before: filed, db => put_flag(edit db, 2, answer: answer)) == rule
+}
+
+test "no flag changes a wall" {
+  with_work = broken_rule("ann", db => {
+    put_flag(edit db, 2)
+    force(edit db, "ann", :laid(:far, 1))
+  })
+
+  expect with_work == "no flag changes a wall"
+}
+
+test "a crew with an open flag isn't filed" {
+  expect broken_rule("ida", before: flagged_site(), db => file_gate(edit db))
+    == "a crew with an open flag isn't filed"
+  var corrected = flagged_site()
+  force(edit corrected, "ida", :corrected(:near, 1, "Slip"))
+  closed = each(corrected, flagged_site(answer: mark_by("ida")))
+  expect broken_rule("ida", before: closed, db => file_gate(edit db)) == ""
+}

@@ -1,6 +1,6 @@
 // What the server saves. rules.stet has the rules that every change has to follow, and access.stet
 // says who may see what.
-part access, crew_changes, name_changes, rules, sheet_rules, wall_changes
+part access, crew_changes, flag_changes, flag_rules, name_changes, rules, sheet_rules, wall_changes
 
 import calls
 import extra/text_order
@@ -90,6 +90,13 @@ fn Crew.with_line(self, line: Line) -> Crew {
   }
 }
 
+// Who flagged a line or answered its flag, and when. Show `State.mark_signature` for the author.
+pub data Mark { at: Moment, author_id: Text, author: Text }
+
+// A crew's word that a line is a mistake. The only answer is an instructor's "It stands". Whether
+// it's open isn't saved, but read off the sheet, so a flag closes when its course comes down.
+pub data Flag { raised: Mark, answer: Mark? = none }
+
 data PlaceIndexes { crew: store.Index<Text> }
 
 PlaceIndexes is store.Indexes<Text, Text> {
@@ -105,21 +112,21 @@ pub type State {
   places: store.Table<Text, Text, store.InMemory, PlaceIndexes> = store.Table(),
   // By the crew's id and the line's number, which starts at 1.
   lines: store.Table<(Text, Int), Line> = store.Table(),
+  flags: store.Table<(Text, Int), Flag> = store.Table(),  // by the key of their line
 }
 
 pub State is store.Tables
 
-// How to name whoever signed a line. Anyone can take another's name for a minute and sign with it,
-// so this adds the name that they go by now, if that's different.
-fn State.signed_as(self, line: Line) -> Text {
+// How to name whoever signed something. Anyone can take another's name for a minute and sign with
+// it, so this adds the name that they go by now, if that's different.
+fn State.signed_as(self, author_id: Str, author: Str) -> Text {
   // The claims about stamps and the history call this too, so only these would notice a mistake.
-  claim result.starts_with(line.author)
-  claim (result == line.author)
-    == (@names.row(line.author_id) is none or @names.row(line.author_id) == line.author)
+  claim result.starts_with(author)
+  claim (result == author) == (@names.row(author_id) is none or @names.row(author_id) == author)
 
-  match @names.get(line.author_id) {
-    some(today) if today != line.author => "{line.author} (now {today})"
-    else => line.author
+  match @names.get(author_id) {
+    some(today) if today != author => "{author} (now {today})"
+    else => Text(author)
   }
 }
 

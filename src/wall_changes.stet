@@ -19,7 +19,7 @@ pub fn State.record(edit self, tx: Tx, crew_id: Str, report: Report) -> Bool {
   claim @crews.differs_only_at(old @crews, crew_id)
   claim if succeeds and not result { identical(self, old self) }
 
-  crew = @own_crew(tx.user_id, crew_id)
+  crew = @own_crew(tx.user_id, crew_id, "record")
   check_report(crew, report)
   if report.course <= crew.wall.height(report.part) { return false }
   @write_line(tx, crew_id, crew, :laid(report.part, report.course))

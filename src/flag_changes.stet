@@ -1,0 +1,95 @@
+// How a line is flagged as a mistake, and how that's answered. Neither changes a wall.
+part of state
+
+// Returns the line's earlier flag, if it has one, and then changes nothing.
+pub fn State.raise_flag(edit self, tx: Tx, crew_id: Str, number: Int) -> Flag? {
+  claim succeeds == (old self).takes_flag(tx.user_id, crew_id, number)
+  claim if succeeds { result == (old @flags).row((crew_id, number)) }
+  claim if succeeds and result is none {
+    @has_open_flag(crew_id, number)
+  } else {
+    identical(self, old self)
+  }
+
+  _ = @own_crew(tx.user_id, crew_id, "flag")
+  if @standing_course(crew_id, number) is none {
+    fail calls.invalid("Not flagged: line {number} isn't a course that's still standing.")
+  }
+
+  if @flags.get((crew_id, number)) is some(earlier) { return earlier }
+  @flags.insert((crew_id, number), Flag { raised: @mark_of(tx) })
+  none
+}
+
+pub spec fn State.takes_flag(self, user_id: Str, crew_id: Str, number: Int) -> Bool {
+  @places.row(user_id) == crew_id
+    and @crews.row(crew_id)?.is_filed == false
+    and @line_stands(crew_id, number)
+}
+
+pub fn State.let_stand(edit self, _instructor: Staff, tx: Tx, crew_id: Str, number: Int) {
+  _ = @open_crew(crew_id)
+  flag = @flags.get((crew_id, number)) else fail calls.invalid("Line {number} isn't flagged.")
+  if flag.answer is not none { fail calls.invalid("That flag has already been answered.") }
+  if @standing_course(crew_id, number) is none {
+    fail calls.invalid("That flag is closed, since its course has come down.")
+  }
+
+  @flags.put((crew_id, number), Flag { ..flag, answer: @mark_of(tx) })
+}
+
+fn State.mark_of(self, tx: Tx) -> Mark {
+  author = @names.get(tx.user_id) else panic("every account has a name")
+  Mark { at: tx.now, author_id: tx.user_id, author }
+}
+
+// ## Which flags are open
+
+// A course, with the number of the line that laid it.
+pub data LaidCourse { key line: Int, part: Part, course: Course }
+
+// Whether this line laid a course that hasn't come down since, even for a while.
+pub spec fn State.line_stands(self, id: Str, number: Int) -> Bool {
+  @saved_line(id, number)?.event is some(:laid(part, course))
+    and @stands_since(id, number, part, course)
+}
+
+pub spec fn State.has_open_flag(self, id: Str, number: Int) -> Bool {
+  @saved_flag(id, number) is some(flag) and flag.answer is none and @line_stands(id, number)
+}
+
+pub spec fn State.are_open_flags(self, id: Str, listed: [LaidCourse]) -> Bool {
+  every laid in listed {
+    @has_open_flag(id, laid.line)
+      and @saved_line(id, laid.line)?.event == :laid(laid.part, laid.course)
+  }
+    and every number: Int {
+      if @has_open_flag(id, number) {
+        any laid in listed { laid.line == number }
+      }
+    }
+}
+
+// Returns none if the line is struck out, or never laid a course.
+fn State.standing_course(self, id: Str, number: Int) -> LaidCourse? {
+  claim (result is not none) == @line_stands(id, number)
+  claim if result is some(laid) {
+    laid.line == number and @saved_line(id, number)?.event == :laid(laid.part, laid.course)
+  }
+
+  some(:laid(part, course)) = @lines.get((id, number))?.event else return none
+  for later in number..=line_count_of(@crews.get(id)) {
+    line = try @lines.get((id, later))
+    if line.after().height(part) < course { return none }
+  }
+
+  LaidCourse { line: number, part, course }
+}
+
+fn State.flagged_courses(self, id: Str) -> List<LaidCourse> {
+  claim @are_open_flags(id, result)
+
+  @flags.all().under(id).to_list().filter_map((((_, number), flag)) => {
+    if flag.answer is none { @standing_course(id, number) } else { none }
+  })
+}
