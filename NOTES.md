@@ -37,7 +37,7 @@ Who may see and do what:
 - An instructor records courses only for a crew that she's on.
 - A trainee can't take back a course, so the page asks before it records one. They can flag it, for an instructor to put right.
 - A member can flag any course that stands on their crew's sheet, whoever recorded it, and the page asks first. A flag belongs to that one line, and isn't a line itself. It can't be withdrawn, and stays if its author leaves the crew.
-- Flagging a struck-out line is refused, even if its course has been laid again, and so is flagging a strip or a correction. Otherwise a second flag on a line changes nothing, and is told who flagged it, even after an answer. The page offers no button on a line that it knows is flagged.
+- Flagging a struck-out line is refused, even if its course has been laid again, and so is flagging a strip or a correction. Otherwise a second flag on a line changes nothing, and is told who flagged it, even after an answer.
 - A flag is open until an instructor answers "It stands", or its course comes down. The page asks before it sends that answer, and answering a flag that isn't open is refused. The line shows for good who flagged it and who answered, and when.
 - The board lists a crew's open flags by line number, lowest first, each as "Flagged: far face, course 4".
 - An instructor can correct any wall on the board, flagged or not. She chooses one part and a lower height, down to the ground, and gives a reason as for a strip. She first sees what comes off, and the new score. Starting from a flag fills in its part, and the height just below its course.

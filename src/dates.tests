@@ -1,18 +1,22 @@
-// The dates on lines and stamps.
+// The dates on lines, stamps and flags.
 import test_tabs { css, open_blank_tab }
 import time
 import server/scenarios { wait }
 import ../share/wall { Wall }
 import ./account { sign_in_by_form }
+import ./flags
 import ./main { play }
 import ./walls { Site, build, open_site, order_strip }
 
-// In UTC, a course is laid in the last minute of 2027, and stripped two minutes later.
+// In UTC, a course is laid and flagged in the last minute of 2027. The answer and a strip come two
+// minutes later.
 fn site_at_new_year() -> Site {
   wait((time.parse("2027-12-31T23:59:00Z") else panic("that's a time")) - Clock.now())
   site = open_site()
   build(site.ann, site.gate, Wall { near: 1 })
+  _ = site.ann.send(Server.flags.raise(site.gate, 1))
   wait(2m)
+  site.ida.send(Server.flags.let_stand(site.gate, 1))
   order_strip(site.ida, site.gate, 0)
   site
 }
@@ -45,5 +49,7 @@ test "a date and its year follow the reader's format and time zone" with scenari
     tab.visit("/crews/{site.gate}")
     sign_in_by_form(tab, "ann", "a-password")
     expect tab.texts(css("td.cell-signed small")) == [stripped, laid]
+    expect tab.texts(css(".flag-note small"))
+      == ["Flagged by ann, {laid}", "It stands, said Instructor, {stripped}"]
   })
 }

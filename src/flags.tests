@@ -1,9 +1,13 @@
-import calls { Seen }
+import calls { Edit, Seen }
 import tasks
-import server/scenarios { TestClient, anonymous }
+import test_tabs { BrowserTab, css }
+import server/scenarios { TestClient, anonymous, kill, start, wait }
 import ../share/wall { Wall }
-import ./corrections { BusySite, as_built, open_busy_site }
+import ./account
+import ./corrections { BusySite, as_built, open_busy_site, sign_correction, strikes }
 import ./main { play }
+import ./people { id_of }
+import ./people
 import ./walls { build, order_correction, order_strip, survey, wall_of }
 import ./walls
 import ./crews
@@ -142,5 +146,176 @@ test "whatever fails, a confirmed flag isn't lost" with scenarios {
 
     if is_confirmed { expect open_lines(site) == [15] }
     expect flag(same_call, site.gate, 15) == :flagged and open_lines(site) == [15]
+  })
+}
+
+// ## Through the page
+
+fn flag_on(tab: BrowserTab, line: Int) {
+  tab.click("Flag line {line}")
+  tab.click("Yes, flag it")
+  wait(2s)
+}
+
+fn listed(board: BrowserTab) -> List<Text> { board.texts(css(".flagged p")) }
+
+test "a stray course is flagged, corrected from its flag, and recorded again"
+    with scenarios, test_tabs {
+  play(() => {
+    site = open_busy_site()
+    sheet = "/crews/{site.gate}"
+    (bo, ann) = (site.bo.open_tab(sheet), site.ann.open_tab(sheet))
+    (ida, board) = (site.ida.open_tab(sheet), site.cy.open_tab("/"))
+    bo.click("Flag line 15")
+    expect bo.is_visible("Flag course 4 of the far face as a mistake?")
+    bo.click("Cancel")
+    expect open_lines(site).is_empty()
+
+    ann.click("Flag line 15")
+    flag_on(bo, 15)
+    expect bo.is_visible("Line 15 is flagged.")
+    expect site.gate_row().wall == as_built and ida.count(css("td.cell-line")) == 15
+    expect board.texts(css("td.cell-place")) == ["=1", "=1"]
+    expect listed(board) == ["Flagged: far face, course 4"]
+    ann.click("Yes, flag it")
+    expect ann.is_visible("bo had already flagged line 15.")
+
+    ida.click("Correct line 15")
+    expect (ida.value("Part"), ida.value("Really stands at")) == ("far", "3")
+    expect ida.is_visible("Takes off 1 course of the far face. The score drops from 4 to 3.")
+    sign_correction(ida)
+    wait(2s)
+    expect site.gate_row().wall == Wall { ..as_built, far: 3 }
+    expect board.texts(css("td.cell-place")) == ["1", "2"]
+    expect board.count(css(".stamp, .flagged")) == 0
+    expect bo.texts(css("td.cell-entry"))[..2] == [
+      "Far face corrected to course 3 Wrong button",
+      "Far face, course 4 corrected at line 16 Flagged by bo, Mar 1, 2027, 9:00 AM",
+    ]
+    expect strikes(bo) == ["15 corrected at line 16"] and ida.count(css(".history button")) == 0
+
+    ann.click("Record course 4 of the far face")
+    ann.click("Yes, record it")
+    expect ann.texts(css("td.cell-line"))[0] == "17"
+    expect ann.texts(css("td.cell-entry"))[0] == "Far face, course 4 Flag"
+    expect ann.count(css(".flag-button")) == 15
+    board.click("Gate")
+    expect board.count(css(".flag-note")) == 1 and board.count(css(".history button")) == 0
+  })
+}
+
+test "a trainee is told if the course came down while their flag was on its way"
+    with scenarios, test_tabs {
+  play(() => {
+    site = open_busy_site()
+    phone = site.bo.open_tab("/crews/{site.gate}")
+    phone.click("Flag line 15")
+    phone.set_network(:late_request(5s))
+    phone.click("Yes, flag it")
+    order_correction(site.ida, site.gate, :far, 3)
+    build(site.ann, site.gate, as_built)
+    wait(8s)
+    expect phone.screen().contains("Not flagged: line 15") and open_lines(site).is_empty()
+  })
+}
+
+test "flags are listed by line, and close as their courses come down" with scenarios, test_tabs {
+  play(() => {
+    site = open_busy_site()
+    BusySite { ida, bo, cy, gate, .. } = copy site
+    (phone, board) = (bo.open_tab("/crews/{gate}"), cy.open_tab("/"))
+    for line in [15, 6, 4] { flag_on(phone, line) }
+    (near_4, far_4) = ("Flagged: near face, course 4", "Flagged: far face, course 4")
+    expect listed(board) == [near_4, "Flagged: near face, course 6", far_4]
+
+    order_strip(ida, gate, 5)
+    wait(2s)
+    expect wall_of(bo, gate) == Wall { near: 5, hearting: 5, far: 4 }
+    expect listed(board) == [near_4, far_4]
+
+    order_correction(ida, gate, :near, 2)
+    wait(2s)
+    expect wall_of(bo, gate) == Wall { near: 2, hearting: 5, far: 4 } and listed(board) == [far_4]
+    expect board.texts(css("td.cell-score")) == ["4 of 8", "2 of 8"]
+    expect board.texts(css(".stamp strong")) == ["Stripped to course 5"]
+
+    order_strip(ida, gate, 3)
+    kill()
+    start([])
+    for tab in [phone, board] { tab.reload() }
+    expect wall_of(bo, gate) == Wall { near: 2, hearting: 3, far: 3 } and listed(board).is_empty()
+    expect strikes(phone) == [
+      "3 corrected at line 17",
+      "4 corrected at line 17",
+      "5 corrected at line 17",
+      "6 stripped at line 16",
+      "10 stripped at line 18",
+      "11 stripped at line 18",
+      "15 stripped at line 18",
+    ]
+    expect phone.texts(css("tr:has(.flag-note) .cell-line")) == ["15", "6", "4"]
+  })
+}
+
+test "a flag fills in its own course, whatever she chose before" with scenarios, test_tabs {
+  play(() => {
+    site = open_busy_site()
+    _ = flag(site.bo, site.gate, 4)
+    tab = site.ida.open_tab("/crews/{site.gate}")
+    tab.click("Make a correction")
+    tab.type("Part", "Hearting")
+    tab.type("Really stands at", "the ground")
+    if each(true, false) { tab.click("Cancel") } else { tab.reload() }
+    tab.click("Correct line 4")
+    expect (tab.value("Part"), tab.value("Really stands at")) == ("near", "3")
+
+    // A flag that comes while she writes doesn't stop her.
+    _ = flag(site.bo, site.gate, 15)
+    wait(2s)
+    sign_correction(tab)
+    expect site.gate_row().wall == Wall { ..as_built, near: 3 } and open_lines(site) == [15]
+  })
+}
+
+test "a flag outlasts its author's move, and holds up filing until it's answered"
+    with scenarios, test_tabs {
+  play(() => {
+    site = open_busy_site()
+    BusySite { ida, bo, gate, beck, .. } = copy site
+    _ = flag(bo, gate, 15)
+    ida.send(Server.people.place(id_of(ida, "bo"), beck))
+    _ = bo.send(Server.account.rename(Edit.of("bo", "bob")))
+    tab = ida.open_tab("/crews")
+    tab.click("File Gate")
+    tab.click("File it")
+    expect tab.screen().contains("Not filed: line 15 of its sheet has an open flag.")
+    expect open_lines(site) == [15] and site.gate_row().members == ["ann"]
+
+    wait(1h)
+    tab.click("Gate")
+    jo = site.jo.open_tab("/crews/{gate}")
+    for asked in [tab, jo] { asked.click("It stands: line 15") }
+    jo.set_network(:late_request(5s))
+    for asked in [jo, tab] { asked.click("Yes, it stands") }
+    wait(8s)
+    expect jo.screen().contains("That flag has already been answered.")
+    notes: List<Text> = [
+      "Flagged by bo (now bob), Mar 1, 2027, 9:00 AM",
+      "It stands, said Instructor, Mar 1, 2027, 10:00 AM",
+    ]
+    expect tab.texts(css(".flag-note small")) == notes and tab.count(css("td.cell-line")) == 15
+    expect open_lines(site).is_empty() and tab.count(css(".history button")) == 0
+
+    site.file_gate()
+    wait(2s)
+    expect tab.texts(css(".paper button")) == ["Print"]
+    expect order_correction(ida, gate, :hearting, 0) fails e and e.kind is :invalid
+    ida.send(Server.crews.restore(gate))
+    order_correction(ida, gate, :hearting, 0)
+    wait(2s)
+    expect tab.texts(css(".correction p")) == ["Hearting corrected to the ground"]
+    expect tab.texts(css("tr:has(del) .cell-line")) == ["11", "10", "9", "8", "7"]
+    expect wall_of(ida, gate) == Wall { ..as_built, hearting: 0 }
+    expect tab.texts(css(".flag-note small")) == notes
   })
 }

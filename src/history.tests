@@ -32,7 +32,7 @@ test "stripped work is struck out, but stays on the sheet" with scenarios, test_
     expect tab.texts(css("td .stamp p")) == ["Footings rock", "Traced"]
     expect tab.texts(css("td .losses"))[1] == "Took off 1 course of the near face."
     expect tab.texts(css("td.cell-entry")).filter(it => not it.contains("Took off")) == [
-      "Far face, course 1",
+      "Far face, course 1 Flag",
       "Near face, course 2 stripped at line 7",
       "Far face, course 1 stripped at line 7",
       "Hearting, course 1 stripped at line 7",

@@ -6,10 +6,11 @@ import ../share/wall { Wall }
 import ./account { signed_in }
 import ./account
 import ./crews
+import ./flags
 import ./main { play }
 import ./people { crew_member }
 import ./state { Job }
-import ./walls { build, order_strip }
+import ./walls { build, order_correction, order_strip }
 
 fn is_all_in_view(tab: BrowserTab) -> Bool {
   not tab.overflows_horizontally(css("html, .paper, .ruled, .people, dialog"))
@@ -26,6 +27,9 @@ fn open_wordy_site() -> WordySite {
   _ = ida.send(Server.account.rename(Edit.of("Instructor", "M".repeat(100))))
   build(ann, id, Wall { near: 3, far: 1 })
   order_strip(ida, id, 2, "W".repeat(160))
+  for line in [1, 2, 4] { _ = ann.send(Server.flags.raise(id, line)) }
+  ida.send(Server.flags.let_stand(id, 1))
+  order_correction(ida, id, :far, 0, "W".repeat(160))
   WordySite { ida, ann, crew, id }
 }
 
@@ -46,8 +50,11 @@ test "whatever people have typed, nothing is pushed out of view" with scenarios,
       for (tab, path, button) in [
         (office, "/crews/{id}", "Order a strip"),
         (office, "/crews/{id}", "Make a correction"),
+        (office, "/crews/{id}", "Correct line 2"),
+        (office, "/crews/{id}", "It stands: line 2"),
         (office, "/crews", "Edit {crew}"),
         (office, "/crews", "File {crew}"),
+        (phone, "/crews/{id}", "Flag line 1"),
         (phone, "/crews/{id}", "Record course 3 of the near face"),
       ] {
         tab.visit(path)
@@ -65,11 +72,11 @@ test "on a phone, each date is wholly in view, with its year" with scenarios, te
   set_time_limit(2m)
   play(() => {
     WordySite { ann, id, .. } = open_wordy_site()
-    (phone, dates) = (ann.open_tab("/"), css(".stamp small, .cell-signed small"))
+    (phone, dates) = (ann.open_tab("/"), css(".stamp small, .cell-signed small, .flag-note small"))
     phone.resize(360, 800)
 
-    // The sheet has five lines, and the stamp at its head.
-    for (path, count) in [("/", 1), ("/crews/{id}", 6)] {
+    // The sheet has six lines, three flags, an answer, and the stamp at its head.
+    for (path, count) in [("/", 1), ("/crews/{id}", 11)] {
       phone.visit(path)
       expect phone.texts(dates).count(it => it.ends_with("Mar 1, 2027, 9:00 AM")) == count
       expect phone.bounding_boxes(dates).all(box => 0.0 <= box.x and box.x + box.width <= 360.0)

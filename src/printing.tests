@@ -6,9 +6,10 @@ import ../share/wall { Wall }
 import ./account { signed_in }
 import ./board
 import ./crews { set_out }
+import ./flags
 import ./main { play }
 import ./people { crew_member }
-import ./walls { build, open_site, order_strip }
+import ./walls { build, open_site, order_correction, order_strip }
 
 fn controls(tab: BrowserTab) -> List<Text> {
   tab.texts(css("button, .button, input, select, textarea, nav"))
@@ -138,6 +139,32 @@ test "a sheet prints the same whatever is open over it" with scenarios, test_tab
       expect line_numbers(tab) == countdown(count) and controls(tab).is_empty()
       tab.set_printing(false)
       expect tab.screen() == shown
+    }
+  })
+}
+
+test "flags, answers and corrections print, and their buttons don't" with scenarios, test_tabs {
+  set_time_limit(2m)
+  play(() => {
+    site = open_site()
+    build(site.ann, site.gate, Wall { near: 3 })
+    for line in 1..=3 { _ = site.bo.send(Server.flags.raise(site.gate, line)) }
+    site.ida.send(Server.flags.let_stand(site.gate, 1))
+    order_correction(site.ida, site.gate, :near, 2)
+    for reader in [copy site.ida, copy site.ann] {
+      tab = reader.open_tab("/crews/{site.gate}")
+      tab.set_printing(true)
+      flagged = "Flagged by bo, Mar 1, 2027, 9:00 AM"
+      expect controls(tab).is_empty()
+        and tab.texts(css("td.cell-entry")) == [
+          "Near face corrected to course 2 Wrong button",
+          "Near face, course 3 corrected at line 4 {flagged}",
+          "Near face, course 2 {flagged}",
+          "Near face, course 1 {flagged} It stands, said Instructor, Mar 1, 2027, 9:00 AM",
+        ]
+
+      tab.visit("/")
+      expect tab.texts(css(".flagged p")) == ["Flagged: near face, course 2"]
     }
   })
 }

@@ -17,8 +17,8 @@ pub data Sheet {
   is_filed: Bool,
   top_courses: List<TopCourse>,
   stamp: Stamp?,
-  may_record: Bool,
-  may_lower: Bool,  // By a strip or a correction.
+  may_record: Bool,  // And flag a course.
+  may_lower: Bool,   // By a strip or a correction. She may also answer a flag.
 }
 
 export query sheet(user: User, db: State, crew_id: Text) -> Sheet {

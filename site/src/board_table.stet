@@ -68,6 +68,11 @@ view Remarks(standing: Standing) {
     <p class="progress" class.behind={not standing.wall.is_level()}>
       {wording.progress(standing.wall, standing.job.planned)}
     </p>
+    if not standing.flagged.is_empty() {
+      <div class="flagged">
+        for laid in standing.flagged { <p>"Flagged: {laid.part.noun}, course {laid.course}"</p> }
+      </div>
+    }
     if standing.stamp is some(stamp) { <StampMark stamp={stamp}/> }
   </div>
 }

@@ -4,7 +4,9 @@ import extra/data_table
 import ../../share/wall { Course, Part }
 import ../../src/board { Stamp }
 import ../../src/history { Entry }
+import ./correction_dialog { Proposal }
 import ./form_columns { drawn_column, one_page }
+import ./line_flag { LineFlag }
 import ./section { Section }
 import ./stamp { StampMark }
 import ./wording
@@ -19,7 +21,14 @@ const columns = [
   drawn_column("score", "Score"),
 ]
 
-pub view HistoryTable(entries: List<Entry>, planned: Course) {
+pub view HistoryTable(
+  crew_id: Str,
+  entries: List<Entry>,
+  planned: Course,
+  may_flag: Bool,
+  may_answer: Bool,
+  on.correct: Proposal,
+) {
   live table =
     data_table.table(entries, entry => "{entry.number}", columns, query: one_page(entries.size))
 
@@ -29,6 +38,17 @@ pub view HistoryTable(entries: List<Entry>, planned: Course) {
     <data_table.Table table={@table} label="History" class="ruled history" cards={false}>
       view cell(entry, field) {
         <EntryCell entry={entry} field={field} planned={planned}/>
+        if field == "entry" and entry.event is :laid(part, course) {
+          <LineFlag
+            crew_id={crew_id}
+            entry={entry}
+            part={part}
+            course={course}
+            may_flag={may_flag}
+            may_answer={may_answer}
+            on.correct={on.correct(Proposal { part, course: course - 1 })}
+          />
+        }
       }
     </data_table.Table>
   }

@@ -45,7 +45,14 @@ view SheetScreen(id: Text) at "/crews/{id}" in Shell {
       <div><dt>"Crew"</dt><dd>{members_of(@sheet)}</dd></div>
     </dl>
     <h2>"History"</h2>
-    <HistoryTable entries={@entries} planned={@sheet.job.planned}/>
+    <HistoryTable
+      crew_id={id}
+      entries={@entries}
+      planned={@sheet.job.planned}
+      may_flag={@sheet.may_record}
+      may_answer={@sheet.may_lower}
+      on.correct={@correcting = value}
+    />
   </article>
   if @is_stripping {
     <StripDialog sheet={@sheet} on.close={@is_stripping = false}/>

@@ -12,6 +12,7 @@
 .crew-heading .row { --gap: 0.1rem 0.5rem }
 .crew-heading a { font: 700 1.15rem var(--font-heading) }
 .remarks { display: grid; gap: 0.6rem; padding-block: 0.35rem }
+.flagged { color: var(--ink); font: 700 0.85rem/1.4 var(--font-typed) }
 
 .height { display: inline-grid; place-items: center; width: 2.2rem; height: 2.2rem; font: 1.3rem var(--font-typed) }
 .height.lagging { border: 1.5px solid; border-radius: 50%; background: var(--hollow); color: var(--lagging); font-weight: 700 }

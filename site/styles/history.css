@@ -14,6 +14,18 @@
 .correction p { font-weight: 700 }
 .correction small { color: inherit }
 
+/* The button keeps to the edge of its cell, and the words wrap short of it. */
+@media screen {
+  .history tbody tr > td.cell-entry[class]:has(.flag-button) { position: relative; padding-inline-end: 5.75rem }
+}
+
+.flag-button { position: absolute; inset: 50% 0.7rem auto auto; translate: 0 -50% }
+.flag-note { color: var(--ink); overflow-wrap: anywhere }
+.flag-note small { display: block; color: inherit }
+.flag-note.open small { font-weight: 700 }
+.flag-answers { margin-block: 0.35rem }
+.history :is(.flag-button, .flag-answers) { font-family: var(--font-sans) }
+
 .strip-order { display: grid; grid-template-columns: 7rem 1fr; align-items: center; gap: 1rem; padding-block: 0.5rem }
 .strip-order .losses { display: block; margin-top: 0.6rem }
 
@@ -25,6 +37,9 @@
   .history tbody tr + tr { border-top: 1px solid var(--rule) }
   .history tbody tr > td[class] { width: auto; height: auto; padding: 0; overflow: visible; border: 0; text-align: start }
   .history .cell-signed { grid-column: 2; color: var(--muted-foreground); font-size: 0.8rem }
+  .history tbody tr > td.cell-entry[class]:has(.flag-button) { min-height: 2rem; padding-inline-end: 3.5rem }
+  .flag-button { inset: 0 0 auto auto; translate: none }
+  .flag-button svg { display: none }
   .history .cell-signed small { display: inline; font-size: inherit }
   .strip-order { grid-template-columns: 1fr; gap: 0.5rem; padding-top: 0 }
   .strip-order svg { max-width: 8rem }
