@@ -8,12 +8,13 @@ import ./account
 import ./board
 import ./crews { job_for, set_out }
 import ./crews
-import ./history
+import ./flags
+import ./history { Entry }
 import ./main { play }
 import ./people { id_of, invited }
 import ./people
 import ./sheets
-import ./site_model { Model, ModelCrew, Person, board_row }
+import ./site_model { Flag, Model, ModelCrew, Person, board_row }
 import ./state { Planned }
 import ./walls { Survey, open_site, report_on, survey }
 import ./walls
@@ -36,6 +37,14 @@ type Work =
   | lay_whole_course(Person)
   | strip(Pick, courses_down: Few)
   | restart
+
+type Back = Int where 0 <= it <= 7  // A line, counting back from one past the end of the sheet.
+
+type Remedy =
+  | flag(Person, Back)  // On whichever sheet they last opened.
+  | answer(Person, Pick)
+  | correct(Part, courses_down: Few)
+  | correct_unseen(Person, Part, courses_down: Few)
 
 type Upheaval =
   | visit(Person, Pick)  // They open a sheet, which may be another crew's.
@@ -127,7 +136,9 @@ fn Day.press(edit self, who: Person, part: Part) {
   call = Server.walls.record(now.id, report_on(seen, part, course))
   if @model.places.get(who) != crew {
     expect client.send(call) fails e and e.kind is :forbidden
-  } else if known.orders != now.orders or course > now.planned {
+  } else if known.orders != now.orders
+      or known.times_corrected(part) != now.times_corrected(part)
+      or course > now.planned {
     expect client.send(call) fails e and e.kind is :invalid
   } else if now.stone(part, course) is some(stone) {
     expect client.send(call) == :already_counted(@model.credit(stone.author))
@@ -151,6 +162,69 @@ fn Day.order(edit self, who: Person, courses_down: Few) {
   } else {
     client.send(call)
     @model.crews[crew].strip(kept, reason, @model.signer(who))
+  }
+}
+
+// ## Putting it right
+
+fn Day.remedy(edit self, step: Remedy) {
+  match step {
+    :flag(who, back) => @flag(who, back)
+    :answer(who, pick) => @answer(who, pick)
+    :correct(part, courses_down) => {
+      @open_sheet(:ida, @phones[Int(Person.ida)].crew)
+      @correct(:ida, part, courses_down)
+    }
+    :correct_unseen(who, part, courses_down) => @correct(who, part, courses_down)
+  }
+}
+
+fn Day.flag(edit self, who: Person, back: Back) {
+  Phone { client, crew, known, .. } = copy @phones[Int(who)]
+  (now, line) = (copy @model.crews[crew], known.line_count() + 1 - back)
+  call = Server.flags.raise(now.id, line)
+  if @model.places.get(who) != crew {
+    expect client.send(call) fails e and e.kind is :forbidden
+  } else if not now.stones.any(stone => stone.line == line) {
+    expect client.send(call) fails e and e.kind is :invalid
+  } else if now.flags.get(line) is some(earlier) {
+    expect client.send(call) == :already_flagged(@model.credit(earlier.author))
+  } else {
+    expect client.send(call) == :flagged
+    @model.crews[crew].flags[line] = Flag { author: @model.signer(who) }
+  }
+}
+
+// They pick one of the sheet's latest flags, open or not, or else line 1.
+fn Day.answer(edit self, who: Person, pick: Pick) {
+  Phone { client, crew, .. } = copy @phones[Int(who)]
+  now = copy @model.crews[crew]
+  line = now.flags.keys().reversed().get(pick) else 1
+  call = Server.flags.let_stand(now.id, line)
+  if who != :ida {
+    expect client.send(call) fails e and e.kind is :forbidden
+  } else if now.flags.get(line) is some(flag) and flag.is_open {
+    client.send(call)
+    @model.crews[crew].flags[line] = Flag { ..flag, answerer: @model.signer(who), is_open: false }
+  } else {
+    expect client.send(call) fails e and e.kind is :invalid
+  }
+}
+
+fn Day.correct(edit self, who: Person, part: Part, courses_down: Few) {
+  Phone { client, crew, seen, known, .. } = copy @phones[Int(who)]
+  now = copy @model.crews[crew]
+  (kept, reason) = (max(0, known.height(part) - courses_down), "Slip {now.line_count()}")
+  call = Server.walls.correct(Seen.of(seen), part, kept, reason)
+  if who != :ida {
+    expect client.send(call) fails e and e.kind is :forbidden
+  } else if known.line_count() != now.line_count() {
+    expect client.send(call) fails e and e.message.contains("has changed since you saw it")
+  } else if now.is_filed or now.height(part) == 0 {
+    expect client.send(call) fails e and e.kind is :invalid
+  } else {
+    client.send(call)
+    @model.crews[crew].correct(part, kept, reason, @model.signer(who))
   }
 }
 
@@ -202,9 +276,14 @@ fn Day.upheave(edit self, step: Upheaval) {
       @edit_crew(@picked(pick), name.text, @model.crews[@picked(pick)].planned)
     :file(pick) => {
       crew = @picked(pick)
-      ida.send(Server.crews.file(Seen.of(ida.send(Server.crews.list())[crew])))
-      @model.crews[crew].is_filed = true
-      @model.places.retain((_, place) => place != crew)
+      call = Server.crews.file(Seen.of(ida.send(Server.crews.list())[crew]))
+      if @model.crews[crew].flags.any((_, flag) => flag.is_open) {
+        expect ida.send(call) fails e and e.message.contains("has an open flag")
+      } else {
+        ida.send(call)
+        @model.crews[crew].is_filed = true
+        @model.places.retain((_, place) => place != crew)
+      }
     }
     :restore(pick) => {
       ModelCrew { id, name, .. } = copy @model.crews[@picked(pick)]
@@ -245,6 +324,7 @@ fn Day.compare_board(self, who: Person) {
       row.job.planned,
       row.members,
       row.stamp.map(stamp => Text("{stamp.reason} to {stamp.course} by {stamp.author}")),
+      row.flagged.map(laid => Text("{laid.part.name} {laid.course}")),
     )
   )
 
@@ -255,19 +335,29 @@ fn Day.compare_board(self, who: Person) {
 
 fn Day.compare_sheet(self, crew: ModelCrew) {
   viewer = @client(:ida)
-  in_words = viewer.send(Server.history.entries(crew.id))
-    .map(entry => match (entry.event, entry.struck_out?.line) {
-      (:laid(part, course), none) => Text("{entry.author}: {part.name} {course}")
-      (:laid(part, course), some(line)) =>
-        "{entry.author}: {part.name} {course}, struck out at {line}"
-      (:stripped(course, reason), _) => "{entry.author}: down to {course}, {reason}"
-      (:corrected(part, course, reason), _) => "{entry.author}: {part.name} to {course}, {reason}"
-    })
-
-  expect in_words == crew.history(@model)
+  expect viewer.send(Server.history.entries(crew.id)).map(entry_in_words) == crew.history(@model)
   credited = viewer.send(Server.sheets.sheet(crew.id)).top_courses.map(top => copy top.author)
   top_stones = Part.all.filter_map(part => crew.stone(part, crew.height(part)))
   expect credited == top_stones.map(stone => @model.credit(stone.author))
+}
+
+fn entry_in_words(entry: Entry) -> Text {
+  var words: Text = match entry.event {
+    :laid(part, course) => "{entry.author}: {part.name} {course}"
+    :stripped(course, reason) => "{entry.author}: down to {course}, {reason}"
+    :corrected(part, course, reason) => "{entry.author}: {part.name} to {course}, {reason}"
+  }
+
+  if entry.struck_out is some(strike) {
+    words.add(", {if strike.is_correction { "corrected" } else { "stripped" }} at {strike.line}")
+  }
+
+  if entry.flag is some(flag) {
+    words.add(", flagged by {flag.raised.author}")
+    if flag.answer is some(answer) { words.add(", stands by {answer.author}") }
+  }
+
+  words
 }
 
 fn Day.compare(self, who: Person) {
@@ -320,6 +410,25 @@ test "everyone is credited with their own work, however they swap names" (
       day.work(:record(who, part))
       day.work(step)
       day.compare(:bo)
+    }
+  })
+}
+
+test "they still match while courses are flagged, answered for and corrected" (
+  rounds: [(Upheaval?, [(Work, Remedy); 3]); 10],
+) with scenarios {
+  set_time_limit(2m)
+  play(() => {
+    var day = begin_day()
+    for who in [Person.cy, :ida] { day.upheave(:move(who, 0)) }
+    for who in Person.all { day.work(:lay_whole_course(who)) }
+    for (upheaval, steps) in rounds {
+      if upheaval is some(step) { day.upheave(step) }
+      for (work, remedy) in steps {
+        day.work(work)
+        day.remedy(remedy)
+        day.compare(:ida)
+      }
     }
   })
 }

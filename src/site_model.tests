@@ -9,6 +9,8 @@ pub data Signer { person: Person, name: Text }
 
 pub data Stone { part: Part, course: Int, author: Signer, line: Int }
 pub data Order { course: Int, reason: Text, author: Signer, line: Int }
+pub data Correction { part: Part, course: Int, reason: Text, author: Signer, line: Int }
+pub data Flag { author: Signer, answerer: Signer? = none, is_open: Bool = true }
 
 pub data ModelCrew {
   id: Text,
@@ -18,12 +20,26 @@ pub data ModelCrew {
   stones: List<Stone> = [],
   fallen: List<(Stone, Int)> = [],  // Each has the line of the order that took it down.
   orders: List<Order> = [],
+  corrections: List<Correction> = [],
+  flags: Map<Int, Flag> = Map(),  // by line
 }
 
 pub fn ModelCrew.height(self, part: Part) -> Int { @stones.count(stone => stone.part == part) }
 pub fn ModelCrew.heights(self) -> List<Int> { Part.all.map(part => @height(part)) }
 pub fn ModelCrew.top(self) -> Int { @stones.map(stone => stone.course).max() else 0 }
-pub fn ModelCrew.line_count(self) -> Int { @stones.size + @fallen.size + @orders.size }
+
+pub fn ModelCrew.line_count(self) -> Int {
+  @stones.size + @fallen.size + @orders.size + @corrections.size
+}
+
+pub fn ModelCrew.times_corrected(self, part: Part) -> Int {
+  @corrections.count(it => it.part == part)
+}
+
+// The stones whose flags are open, lowest line first.
+pub fn ModelCrew.flagged(self) -> List<Stone> {
+  @stones.filter(stone => @flags.get(stone.line)?.is_open == true).sorted_by(stone => stone.line)
+}
 
 pub fn ModelCrew.stone(self, part: Part, course: Int) -> Stone? {
   @stones.first_where(stone => stone.part == part and stone.course == course)
@@ -42,8 +58,22 @@ pub fn ModelCrew.lay(edit self, part: Part, course: Int, author: Signer) {
 pub fn ModelCrew.strip(edit self, course: Int, reason: Str, author: Signer) {
   line = @line_count() + 1
   @orders.push(Order { course, reason, author, line })
-  for stone in @stones.filter(stone => stone.course > course) { @fallen.push((stone, line)) }
-  @stones.retain(stone => stone.course <= course)
+  for part in Part.all { @take_down(part, course, line) }
+}
+
+pub fn ModelCrew.correct(edit self, part: Part, course: Int, reason: Str, author: Signer) {
+  line = @line_count() + 1
+  @corrections.push(Correction { part, course, reason, author, line })
+  @take_down(part, course, line)
+}
+
+fn ModelCrew.take_down(edit self, part: Part, kept: Int, line: Int) {
+  for stone in @stones.filter(stone => stone.part == part and stone.course > kept) {
+    @fallen.push((stone, line))
+    if edit @flags.get(stone.line) is some(flag) { flag.is_open = false }
+  }
+
+  @stones.retain(stone => stone.part != part or stone.course <= kept)
 }
 
 // Each line in words, with the newest first.
@@ -54,12 +84,24 @@ pub fn ModelCrew.history(self, site: Model) -> List<Text> {
   }
 
   for (stone, line) in @fallen {
+    how = if @orders.any(order => order.line == line) { "stripped" } else { "corrected" }
     lines[stone.line - 1] =
-      "{site.credit(stone.author)}: {stone.part.name} {stone.course}, struck out at {line}"
+      "{site.credit(stone.author)}: {stone.part.name} {stone.course}, {how} at {line}"
   }
 
   for order in @orders {
     lines[order.line - 1] = "{site.credit(order.author)}: down to {order.course}, {order.reason}"
+  }
+
+  for Correction { part, course, reason, author, line } in @corrections {
+    lines[line - 1] = "{site.credit(author)}: {part.name} to {course}, {reason}"
+  }
+
+  for line, flag in @flags {
+    lines[line - 1].add(", flagged by {site.credit(flag.author)}")
+    if flag.answerer is some(answerer) {
+      lines[line - 1].add(", stands by {site.credit(answerer)}")
+    }
   }
 
   lines.reversed()
@@ -109,8 +151,18 @@ pub fn Model.board(self) -> List<Text> {
       crew = @crews[position]
       stamp = crew.orders.last()
         .map(order => Text("{order.reason} to {order.course} by {@credit(order.author)}"))
+      flagged = crew.flagged().map(stone => Text("{stone.part.name} {stone.course}"))
       rows.push(
-        board_row(place, crew.name, crew.heights(), score, crew.planned, @members(position), stamp)
+        board_row(
+          place,
+          crew.name,
+          crew.heights(),
+          score,
+          crew.planned,
+          @members(position),
+          stamp,
+          flagged,
+        )
       )
     }
   }
@@ -126,6 +178,7 @@ pub fn board_row(
   planned: Int,
   members: [Text],
   stamp: Text?,
+  flagged: [Text],
 ) -> Text {
-  "{place} {name} ({members.join(", ")}): {heights.map(it => Text("{it}")).join("/")}, {score} of {planned}, {stamp else "no stamp"}"
+  "{place} {name} ({members.join(", ")}): {heights.map(it => Text("{it}")).join("/")}, {score} of {planned}, {stamp else "no stamp"}, [{flagged.join(", ")}]"
 }
