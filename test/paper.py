@@ -4,7 +4,7 @@
 A test tab's printout isn't split into pieces of paper, so only this sees where the breaks fall.
 Nor can a test tab say how a shape is painted, so this checks that too.
 """
-import base64, json, os, re, shutil, subprocess, tempfile, time, urllib.request, uuid, zlib
+import base64, contextlib, json, os, re, shutil, subprocess, sys, tempfile, time, urllib.request, uuid, zlib
 
 URL = os.environ["URL"]
 LOGIN = {"email": "ida@example.com", "password": "a-long-password"}
@@ -26,6 +26,18 @@ def is_serving():
         return client.open(f"{URL}/healthz")
     except OSError:
         return False
+
+
+@contextlib.contextmanager
+def serving(data):
+    settings = {"DATA": data, "ADMIN_EMAIL": LOGIN["email"], "ADMIN_PASSWORD": LOGIN["password"]}
+    server = subprocess.Popen([os.environ["PROGRAM"]], env=os.environ | settings, stderr=subprocess.DEVNULL)
+    try:
+        wait_for("the server", is_serving)
+        yield
+    finally:
+        server.terminate()
+        server.wait()
 
 
 def call(export, **arguments):
@@ -81,6 +93,7 @@ class Browser:
         return json.loads(message)
 
     def open_signed_in_tab(self):
+        self.tab = {}
         target = self.send("Target.createTarget", url="about:blank")
         self.tab = self.send("Target.attachToTarget", flatten=True, **target)
         for cookie in cookies.cookiejar:
@@ -98,6 +111,25 @@ class Browser:
         self.visit(path)
         pdf = self.send("Page.printToPDF", paperWidth=8.27, paperHeight=11.69, generateTaggedPDF=True)
         return base64.b64decode(pdf["data"])
+
+
+@contextlib.contextmanager
+def chromium():
+    """Skips the script if there's no Chromium."""
+    names = [os.environ.get("CHROME_PATH", "chromium"), "chromium-browser", "google-chrome"]
+    program = next(filter(None, map(shutil.which, names)), None)
+    if not program:
+        with open(os.environ["SKIP_FILE"], "w") as reason:
+            reason.write("Chromium isn't installed.")
+        sys.exit()
+
+    with tempfile.TemporaryDirectory(ignore_cleanup_errors=True) as profile:
+        browser = Browser(program, profile)
+        try:
+            yield browser
+        finally:
+            browser.process.terminate()
+            browser.process.wait()
 
 
 # Reading a PDF, as Chromium writes them
@@ -208,27 +240,12 @@ def check_board(browser):
 
 
 def main():
-    names = [os.environ.get("CHROME_PATH", "chromium"), "chromium-browser", "google-chrome"]
-    chromium = next(filter(None, map(shutil.which, names)), None)
-    if not chromium:
-        with open(os.environ["SKIP_FILE"], "w") as reason:
-            return reason.write("Chromium isn't installed.")
-
-    with tempfile.TemporaryDirectory(ignore_cleanup_errors=True) as folder:
-        settings = {"DATA": f"{folder}/data", "ADMIN_EMAIL": LOGIN["email"], "ADMIN_PASSWORD": LOGIN["password"]}
-        server = subprocess.Popen([os.environ["PROGRAM"]], env=os.environ | settings, stderr=subprocess.DEVNULL)
-        browser = Browser(chromium, f"{folder}/profile")
-        try:
-            wait_for("the server", is_serving)
-            call("account/sign_in", **LOGIN)
-            browser.open_signed_in_tab()
-            check_sheets(browser)
-            check_missing_courses(browser)
-            check_board(browser)
-        finally:
-            for process in [browser.process, server]:
-                process.terminate()
-                process.wait()
+    with tempfile.TemporaryDirectory() as folder, chromium() as browser, serving(f"{folder}/data"):
+        call("account/sign_in", **LOGIN)
+        browser.open_signed_in_tab()
+        check_sheets(browser)
+        check_missing_courses(browser)
+        check_board(browser)
 
 
 if __name__ == "__main__":

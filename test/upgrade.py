@@ -1,0 +1,99 @@
+#!/usr/bin/env python3
+"""Opens a site that was saved before there were flags or corrections, and puts it right.
+
+saved_site.zip is the data folder that the build of commit 5636dc1 wrote. Ann recorded Gate's wall,
+and Cy built Beck level at 4, which was then stripped to course 3. Everyone has the same password.
+"""
+import os, re, tempfile, zipfile
+from paper import LOGIN, Printout, call, check_table, chromium, serving, squeezed, strip
+
+
+def sign_in(name):
+    call("account/sign_in", email=f"{name}@example.com", password=LOGIN["password"])
+
+
+def board():
+    return {row["job"]["name"]: row for row in call("board/standings")}
+
+
+def heights(wall):
+    return [wall["near"], wall["hearting"], wall["far"]]
+
+
+def texts(browser, selector):
+    found = browser.evaluate(f"[...document.querySelectorAll('{selector}')].map(it => it.innerText)")
+    return [" ".join(text.split()) for text in found]
+
+
+def courses(label, top):
+    return [f"{label}, course {course}" for course in range(1, top + 1)]
+
+
+def check_as_saved(browser):
+    browser.visit("/")
+    for column, expected in [("place", ["1", "2"]), ("near", ["6", "3"]), ("hearting", ["5", "3"]), ("far", ["4", "3"])]:
+        assert texts(browser, f"td.cell-{column}") == expected, column
+    assert texts(browser, "td.cell-crew") == ["Gate By the beck Ann, Bo", "Beck By the beck Cy"]
+    assert texts(browser, ".stamp strong, .stamp p, .flagged") == ["STRIPPED TO COURSE 3", "Running joint"]
+    assert board()["Beck"]["stamp"]["at"] == "2027-01-09T00:47:10.745Z"
+
+    browser.visit(f"/crews/{board()['Gate']['id']}")
+    laid = courses("Near face", 6) + courses("Hearting", 5) + courses("Far face", 4)
+    assert texts(browser, "td.cell-entry")[::-1] == laid
+    assert [signed.split()[0] for signed in texts(browser, "td.cell-signed")] == ["Ann"] * 15
+
+    browser.visit(f"/crews/{board()['Beck']['id']}")
+    assert len(texts(browser, "td.cell-entry")) == 13
+    assert texts(browser, "del") == ["Far face, course 4", "Hearting, course 4", "Near face, course 4"]
+    assert texts(browser, ".struck") == ["stripped at line 13"] * 3
+
+
+def check_gate(wall, flagged):
+    row = board()["Gate"]
+    assert (heights(row["wall"]), [flag["line"] for flag in row["flagged"]]) == (wall, flagged), row
+
+
+def put_gate_right(gate):
+    sign_in("bo")
+    for line in [15, 6, 4]:
+        call("flags/raise", crew_id=gate, line=line)
+    check_gate([6, 5, 4], flagged=[4, 6, 15])
+
+    sign_in("ida")
+    strip(gate, 5, "Traced")
+    check_gate([5, 5, 4], flagged=[4, 15])
+    seen = call("sheets/sheet", crew_id=gate)["survey"]
+    call("walls/correct", seen=seen, part="near", course=2, reason="Wrong button")
+    check_gate([2, 5, 4], flagged=[15])
+    assert board()["Gate"]["stamp"]["course"] == 5
+    strip(gate, 3, "Hollow")
+    check_gate([2, 3, 3], flagged=[])
+
+
+def check_printout(browser, gate):
+    printout = Printout(browser.print_to_a4(f"/crews/{gate}"))
+    check_table(printout, 18, "Line Entry Signed Near Hearting Far Score")
+    assert texts(browser, "td.cell-line") == [str(line) for line in range(18, 0, -1)]
+    paper = "".join(printout.pages.values())
+    for words, count in [
+        ("Flagged by Bo,", 3), ("Near face corrected to course 2 Wrong button", 1),
+        ("stripped at line 16", 1), ("corrected at line 17", 3), ("stripped at line 18", 3),
+    ]:
+        assert paper.count(squeezed(words)) == count, words
+    assert not re.search("FLAG(?!GED)|RECORDCOURSE|PRINT", paper), "a control was printed"
+
+
+with tempfile.TemporaryDirectory() as data, chromium() as browser:
+    zipfile.ZipFile(os.path.join(os.path.dirname(__file__), "saved_site.zip")).extractall(data)
+    with serving(data):
+        sign_in("ida")
+        browser.open_signed_in_tab()
+        check_as_saved(browser)
+        gate = board()["Gate"]["id"]
+        put_gate_right(gate)
+
+    with serving(data):
+        sign_in("bo")
+        browser.open_signed_in_tab()
+        check_gate([2, 3, 3], flagged=[])
+        check_printout(browser, gate)
