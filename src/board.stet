@@ -4,7 +4,7 @@ import extra/text_order
 import server/backend { User }
 import ../share/wall { Height, Wall }
 import ./ranking { Place }
-import ./state { Crew, Job, LaidCourse, State, Viewer }
+import ./state { Crew, Job, LaidCourse, State, Viewer, all_stand }
 
 // An instructor's order to strip a wall.
 pub data Stamp { course: Height, reason: Text, author: Text, at: Moment }
@@ -26,6 +26,11 @@ pub Standing is fields.Fields
 // Gives the leaders first, or none to someone who is waiting to be put on a crew.
 export query standings(user: User, db: State) -> List<Standing>? {
   claim if succeeds and result is some(rows) { lists_each_crew(rows, db) and is_ranked(rows) }
+
+  // No instructor is sent to look at a course that isn't there.
+  claim if succeeds and db.has_true_sheets() and result is some(rows) {
+    every row in rows { all_stand(row.flagged, row.wall) }
+  }
 
   // Or a board that was kept from everyone would pass.
   claim succeeds and (result is none) == db.is_outsider(user)

@@ -70,6 +70,10 @@ pub spec fn State.are_open_flags(self, id: Str, listed: [LaidCourse]) -> Bool {
     }
 }
 
+pub spec fn all_stand(listed: [LaidCourse], wall: Wall) -> Bool {
+  every laid in listed { laid.course <= wall.height(laid.part) }
+}
+
 // Returns none if the line is struck out, or never laid a course.
 fn State.standing_course(self, id: Str, number: Int) -> LaidCourse? {
   claim (result is not none) == @line_stands(id, number)
@@ -88,8 +92,22 @@ fn State.standing_course(self, id: Str, number: Int) -> LaidCourse? {
 
 fn State.flagged_courses(self, id: Str) -> List<LaidCourse> {
   claim @are_open_flags(id, result)
+  claim if @has_true_sheets() { all_stand(result, @standing_wall(id)) }
 
-  @flags.all().under(id).to_list().filter_map((((_, number), flag)) => {
-    if flag.answer is none { @standing_course(id, number) } else { none }
-  })
+  keys = @flags.all().under(id).keys()
+  prove every number: Int {
+    if @has_open_flag(id, number) { keys.has((id, number)) }
+  }
+
+  keys.filter_map(((_, number)) => @flagged_course(id, number))
+}
+
+fn State.flagged_course(self, id: Str, number: Int) -> LaidCourse? {
+  claim (result is not none) == @has_open_flag(id, number)
+  claim if @has_true_sheets() and result is some(laid) {
+    laid.course <= @standing_wall(id).height(laid.part)
+  }
+
+  flag = try @flags.get((id, number))
+  if flag.answer is none { @standing_course(id, number) } else { none }
 }

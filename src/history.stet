@@ -42,8 +42,26 @@ export query entries(user: User, db: State, crew_id: Text) -> List<Entry> {
       and credits_nothing_twice(result)
   }
 
+  // Flags go by `line_stands`, so the lines that can be flagged are those that are shown standing.
+  claim if succeeds and db.has_true_sheets() {
+    every entry in result {
+      db.line_stands(crew_id, entry.number)
+        == (entry.event is :laid(_, _) and entry.struck_out is none)
+    }
+  }
+
   viewer = db.viewer(user)
-  entries_of(db, viewer, crew_id, db.sheet_lines(viewer, crew_id)).reversed()
+  lines = db.sheet_lines(viewer, crew_id)
+  prove every i in 0..lines.size {
+    if db.has_true_sheets() {
+      db.line_stands(crew_id, i + 1)
+        == (lines[i].event is :laid(_, _) and strike_of(lines, i) is none)
+    }
+  } by {
+    stands_until_struck_out(db, crew_id, lines, i)
+  }
+
+  entries_of(db, viewer, crew_id, lines).reversed()
 }
 
 spec fn Entry.shows(self, db: State, line: Line) -> Bool {
@@ -217,4 +235,17 @@ proof fn standing_course_has_a_line(lines: [Line], part: Part, course: Course, c
   }
 
   if count > 0 { standing_course_has_a_line(lines, part, course, count - 1) }
+}
+
+proof fn stands_until_struck_out(db: State, crew_id: Str, lines: [Line], position: Int) {
+  require 0 <= position < lines.size and lines.size == db.saved_line_count(crew_id)
+  require every i, line in lines { db.saved_line(crew_id, i + 1) == line }
+  claim if is_true_history(lines) {
+    db.line_stands(crew_id, position + 1)
+      == (lines[position].event is :laid(_, _) and strike_of(lines, position) is none)
+  }
+
+  prove every number in 1..=lines.size {
+    db.saved_line(crew_id, number)?.after() == wall_at(lines, number)
+  }
 }

@@ -203,9 +203,7 @@ fn skips_no_course(before: State, after: State) -> Bool {
 
 fn marks_each_lowering(before: State, after: State) -> Bool {
   after.crews.all_changes(before.crews, (_, was, now) => {
-    is_marked_if_lowered(was, now, :near)
-      and is_marked_if_lowered(was, now, :hearting)
-      and is_marked_if_lowered(was, now, :far)
+    was is none or Part.all.all(part => is_marked_if_lowered(was, now, part))
   })
 }
 
