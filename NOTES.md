@@ -39,6 +39,7 @@ Who may see and do what:
 - A member can flag any course that stands on their crew's sheet, whoever recorded it, and the page asks first. A flag belongs to that one line, and isn't a line itself. It can't be withdrawn, and stays if its author leaves the crew.
 - Flagging a struck-out line is refused, even if its course has been laid again, and so is flagging a strip or a correction. Otherwise a second flag on a line changes nothing, and is told who flagged it, even after an answer.
 - A flag is open until an instructor answers "It stands", or its course comes down. The page asks before it sends that answer, and answering a flag that isn't open is refused. The line shows for good who flagged it and who answered, and when.
+- If a line's button goes while the page is asking about it, the question is withdrawn, with a notice.
 - The board lists a crew's open flags by line number, lowest first, each as "Flagged: far face, course 4".
 - An instructor can correct any wall on the board, flagged or not. She chooses one part and a lower height, down to the ground, and gives a reason as for a strip. She first sees what comes off, and the new score. Starting from a flag fills in its part, and the height just below its course.
 - A correction is one line, as in "Far face corrected to course 3", and each course that it takes off is struck out with "corrected at line 16". It isn't a stamp, and leaves the crew's stamp as it was. Flags and corrections are in blue ink, and red is kept for strips.

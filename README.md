@@ -1,6 +1,6 @@
 # Dry Stone Walling Scores
 
-A shared scoreboard for walling crews in training. Trainees record courses from their phones, on the near face, the far face or the hearting between them, and a crew's score is the lowest of the three. The board is a site return that can be printed, with a cross-section of each wall that shows which part is holding the crew back. The instructor can order a wall stripped to a course, and her reason is stamped on its sheet, which can be printed too.
+A shared scoreboard for walling crews in training. Trainees record courses from their phones, on the near face, the far face or the hearting between them, and a crew's score is the lowest of the three. The board is a site return that can be printed, with a cross-section of each wall that shows which part is holding the crew back. The instructor can order a wall stripped to a course, and her reason is stamped on its sheet, which can be printed too. A slip of the finger needs no strip: the crew flags the line, and she corrects that one part, or answers that it stands.
 
 ## Starting it
     ADMIN_EMAIL=you@example.com ADMIN_PASSWORD=a-long-password stet run --watch
@@ -15,23 +15,26 @@ Open http://127.0.0.1:8081 and sign in with those, as the first instructor. The 
 Any instructor can demote or disable any other. NOTES.md has who may do what, and the rules.
 
 ## What's proved
-`stet prove` shows that no mutation can break these, including one that's added later (src/rules.stet and src/sheet_rules.stet). Each is also checked on every change.
+`stet prove` shows that no mutation can break these, including one that's added later (src/rules.stet, src/sheet_rules.stet and src/flag_rules.stet). Each is also checked on every change.
 - Only a crew's own members add to its wall or sign for a course on it, one course at a time.
 - Only an instructor lowers a wall, stamps a sheet, sets up or files a crew, says who is on one, or sets someone else's name.
 - Every change to a wall adds one line to its sheet, with the caller's account, the name that they had, and the time. No line is changed or removed.
 - Every line lays the next course or takes something down, so a course that stands can't get a second line. A sheet's lines add up to its wall, and a crew's stamp is its latest strip.
+- Only its own crew flags a course, and only one that stands. Only an instructor answers a flag, and only an open one. Each is signed like a line, is never changed or removed, and changes no wall.
 - A crew is never deleted, and never becomes a sample or stops being one. Samples are only loaded on an empty board, though a filed one can be put back beside real crews.
-- A filed crew has no members, gains no lines and can't be edited. Everyone on a crew has a name.
+- A crew with an open flag isn't filed. A filed crew has no members, gains no lines, flags or answers, and can't be edited. Everyone on a crew has a name.
 - A new name, stretch or reason passes the test for text that can be read (src/legibility.stet). Which characters that test lets through is only tested.
 
 The history that a sample crew is loaded with is made up, so it's excepted from the rules about who lays and signs, how much at once, and readable text. That it could really have happened is checked as it's loaded. A new release checks the saved rows for the fourth rule, and for who is on a crew, before it starts.
 
 It shows these of what the server does and replies:
 - **Scoring** (share/wall.stet, src/board.stet). The score is the lowest of the three parts, and raising a part that isn't alone at the bottom earns nothing. Everyone on the course gets the board, which has every crew that isn't filed, with its saved wall, and no others. A higher score gets a better place and is listed first, and equal scores share a place.
-- **Recording** (src/wall_changes.stet, src/walls.stet). A member's report of the next course is accepted, up to the planned height. A report of a course that already stands changes nothing, and one that was made before the latest strip is refused.
+- **Recording** (src/wall_changes.stet, src/walls.stet). A member's report of the next course is accepted, up to the planned height. A report of a course that already stands changes nothing, and one that was made before the latest strip, or the latest correction of its part, is refused. A report says for itself which of those it has seen.
 - **Stripping** (the same files). A strip lowers what stood above its course to that course, leaves the other parts and the other crews alone, and saves the reason. It's only carried out on the wall that the instructor was shown.
-- **The history** (src/history.stet). It has every line, as it was saved, with a note after the name of any signer who has since been renamed. It strikes out just the courses that came down, each at the line that took it down. Every course that stands has exactly one line that isn't struck out. Looking up that line, or a crew's stamp, always finds the right one.
-- **Outsiders** (src/privacy.stet). Someone who isn't on the course gets the same reply or refusal from the board, a sheet, a history or a report, whatever crews, walls and other names are saved.
+- **Correcting** (the same files). A correction lowers just the chosen part, to just the chosen height, saves the reason, and leaves the stamp and the other crews alone. It's only carried out on the wall that the instructor was shown. Earlier reports of that part are then refused, and those of the other parts are still accepted.
+- **Flagging** (src/flag_changes.stet, src/flags.stet, src/board.stet). A member's flag is accepted just on a line of their crew's sheet that the history shows standing, and an answer just on an open flag. A second flag changes nothing, and is told who raised the first. The board has every open flag and no other, and each is on a course that stands.
+- **The history** (src/history.stet). It has every line, flag and answer, as it was saved, with a note after the name of any signer who has since been renamed. It strikes out just the courses that came down, each at the line that took it down, and says whether that was a strip or a correction. Every course that stands has exactly one line that isn't struck out. Looking up that line, or a crew's stamp, always finds the right one.
+- **Outsiders** (src/privacy.stet). Someone who isn't on the course gets the same reply or refusal from the board, a sheet, a history, a report or a flag, whatever crews, walls, flags and other names are saved.
 
 Where the proofs stop:
 - They trust Stet's store, and its sign-in to say who is calling and whether they're an instructor.
@@ -40,20 +43,22 @@ Where the proofs stop:
 - The proof about outsiders covers only the calls that it lists. It leaves out timing, and the calls for accounts and for instructors. A new call is left to the compiler and the tests, as below.
 
 ## What the compiler checks
-Every table is private to src/state.stet and its parts. To read a crew, a line or someone else's name, a query needs a `Viewer` from src/access.stet, which an outsider can't get. That a new function in those parts doesn't give one away is only tested.
+Every table is private to src/state.stet and its parts. To read a crew, a line, a flag or someone else's name, a query needs a `Viewer` from src/access.stet, which an outsider can't get. That a new function in those parts doesn't give one away is only tested.
 
 ## What's only checked as it runs
 A wall never stands above its plan, and a name, a stretch or a reason is never too long. Their types check those whenever one is made.
 
 ## What's only tested
 `stet test` covers the rest, with several people using the real page and server in a simulation:
-- That the screens send the right report, and show the right figures, drawings, stamps and history.
-- The places' exact numbers, the order of crews that tie, that no crew is listed twice, and each crew's list of members.
+- That the screens send the right report, and show the right figures, drawings, stamps, flags and history.
+- The places' exact numbers, the order of crews that tie and of a crew's flags, that no crew or flag is listed twice, and each crew's list of members.
 - That the right stamp and author are put in each row of a reply, and that the note on a renamed signer gives their present name.
-- That a valid request to read a sheet, to strip a wall, to set out, edit, file or restore a crew, or to place someone, is accepted, and that two crews on the board can't share a name.
-- Random days with several crews, in which people move, plans change and crews are filed. These are compared with a plain model after every step.
+- That a valid request to read a sheet, to strip or correct a wall, to set out, edit, file or restore a crew, or to place someone, is accepted, and that two crews on the board can't share a name.
+- Random days with several crews, in which people move, plans change, courses are flagged and corrected, and crews are filed. These are compared with a plain model after every step.
 - That no other route tells an outsider about a wall or a name, or lets them test a guess at a name, and that only instructors see email addresses. These tests find the routes by themselves, and a new one fails them unless it refuses outsiders.
 - That a printout has every row once, in order, and no control (src/printing.tests), and that on A4 its headings repeat and no row is cut (test/paper.py). Both use Chromium alone.
+- That a missing course is drawn as an empty amber outline, on screen and on paper (test/paper.py).
+- That a site saved before there were flags and corrections opens as it was, and takes both (test/upgrade.py).
 - That each date has its year, in the reader's format and time zone.
 - What happens when calls cross, a reply is lost, the server restarts or its disk fails. Each race is tried in only about 10 to 20 orders.
 - Accounts and roles, and that disabling someone takes them off their crew.
@@ -75,3 +80,5 @@ For a hosting service, run `stet release --verify --target x86_64-linux-gnu` and
 - DATA is the folder that it saves in, which has to be on a disk that lasts. After the first start, set DATA_THERE=1, so that it won't start empty if that disk is missing. Back it up with `out/backup --from FOLDER --to NEW_FOLDER`, and never with cp.
 - ADMIN_EMAIL and ADMIN_PASSWORD add an instructor. Use an address that's yours, since its mail can reset the password. If no instructor can sign in, a new address adds another.
 - SMTP is the mail relay's HOST:PORT, and SMTP_LOGIN is user:password@HOST if it needs a login. MAIL_FROM is the sender's address, and SITE_URL is where a mail's links lead.
+
+Once a flag or a correction has been saved, a release from before those won't start on that data. So take a backup before you upgrade from one. Reload any page that was left open over that upgrade.
