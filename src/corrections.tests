@@ -159,20 +159,21 @@ test "a late order is refused, even if the wall is back at the same heights" wit
 
 test "of a report and two corrections that cross, only the first is carried out" with scenarios {
   play(() => {
-    BusySite { ida, jo, bo, gate, .. } = open_busy_site()
+    walls.Site { ida, bo, gate, .. } = open_site()
+    build(bo, gate, Wall { far: 2 })
     seen = survey(ida, gate)
     var done = (false, false, false)
     simulate(only: [], () => {
       done = tasks.all(
-        () => not (lay_on(bo, seen, :far, 5) fails _),
-        () => not (ida.send(Server.walls.correct(Seen.of(seen), :far, 3, "Slip")) fails _),
-        () => not (jo.send(Server.walls.correct(Seen.of(seen), :far, 2, "Slip")) fails _),
+        () => not (lay_on(bo, seen, :far, 3) fails _),
+        () => not (ida.send(Server.walls.correct(Seen.of(seen), :far, 1, "Slip")) fails _),
+        () => not (ida.send(Server.walls.correct(Seen.of(seen), :far, 0, "Slip")) fails _),
       )
     })
 
-    expect (done, wall_of(bo, gate).far) is ((true, false, false), 5)
-      | ((false, true, false), 3)
-      | ((false, false, true), 2)
+    expect (done, wall_of(bo, gate).far) is ((true, false, false), 3)
+      | ((false, true, false), 1)
+      | ((false, false, true), 0)
   })
 }
 

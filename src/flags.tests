@@ -4,11 +4,13 @@ import test_tabs { BrowserTab, css }
 import server/scenarios { TestClient, anonymous, kill, start, wait }
 import ../share/wall { Wall }
 import ./account
+import ./board
 import ./corrections { BusySite, as_built, open_busy_site, sign_correction, strikes }
+import ./history
 import ./main { play }
 import ./people { id_of }
 import ./people
-import ./walls { build, order_correction, order_strip, survey, wall_of }
+import ./walls { Site, build, open_site, order_correction, order_strip, survey, wall_of }
 import ./walls
 import ./crews
 
@@ -95,12 +97,27 @@ test "a flag or an answer holds up no report and no order" with scenarios {
 
 // ## When things cross, or the server fails
 
+// Gate has one line. The shorter the set-up, the more orders a simulation tries.
+fn one_course_site() -> Site {
+  site = open_site()
+  build(site.ann, site.gate, Wall { far: 1 })
+  site
+}
+
+fn has_open_flag(site: Site) -> Bool {
+  site.ida.send(Server.board.standings())?.first()?.flagged.size == 1
+}
+
+fn is_first_line_flagged(site: Site) -> Bool {
+  site.ida.send(Server.history.entries(site.gate)).last()?.flag is not none
+}
+
 test "of two people who flag a line at once, one is told of the other" with scenarios {
   play(() => {
-    BusySite { ann, bo, gate, .. } = open_busy_site()
+    Site { ann, bo, gate, .. } = one_course_site()
     var receipts = List<FlagReceipt>()
     simulate(only: [], () => {
-      receipts = tasks.map([copy ann, copy bo], trainee => flag(trainee, gate, 15))
+      receipts = tasks.map([copy ann, copy bo], trainee => flag(trainee, gate, 1))
     })
 
     expect receipts is [:flagged, :already_flagged("ann")] | [:already_flagged("bo"), :flagged]
@@ -109,43 +126,43 @@ test "of two people who flag a line at once, one is told of the other" with scen
 
 test "of a flag and a filing that cross, the second is refused" with scenarios {
   play(() => {
-    site = open_busy_site()
+    site = one_course_site()
     filing = Server.crews.file(Seen.of(site.ida.send(Server.crews.list())[0]))
     var is_flagged = false, is_filed = false
     simulate(only: [], () => {
       (is_flagged, is_filed) = tasks.all(
-        () => not (flag(site.bo, site.gate, 15) fails _),
+        () => not (flag(site.bo, site.gate, 1) fails _),
         () => not (site.ida.send(filing) fails _),
       )
     })
 
-    expect is_flagged != is_filed and (site.gate_entries()[0].flag is not none) == is_flagged
+    expect is_flagged != is_filed and is_first_line_flagged(site) == is_flagged
   })
 }
 
 test "a flag that crosses a correction is kept or refused, and isn't left open" with scenarios {
   play(() => {
-    site = open_busy_site()
-    order = Server.walls.correct(Seen.of(survey(site.ida, site.gate)), :far, 3, "Slip")
+    site = one_course_site()
+    order = Server.walls.correct(Seen.of(survey(site.ida, site.gate)), :far, 0, "Slip")
     var is_flagged = false
     simulate(only: [], () => {
       (is_flagged, _) =
-        tasks.all(() => not (flag(site.bo, site.gate, 15) fails _), () => site.ida.send(order))
+        tasks.all(() => not (flag(site.bo, site.gate, 1) fails _), () => site.ida.send(order))
     })
 
-    expect open_lines(site).is_empty() and (site.gate_entries()[1].flag is not none) == is_flagged
+    expect not has_open_flag(site) and is_first_line_flagged(site) == is_flagged
   })
 }
 
 test "whatever fails, a confirmed flag isn't lost" with scenarios {
   play(() => {
-    site = open_busy_site()
+    site = one_course_site()
     same_call = site.bo.with_header("idempotency-key", "k1")
     var is_confirmed = false
-    simulate(() => { is_confirmed = not (flag(same_call, site.gate, 15) fails _) })
+    simulate(() => { is_confirmed = not (flag(same_call, site.gate, 1) fails _) })
 
-    if is_confirmed { expect open_lines(site) == [15] }
-    expect flag(same_call, site.gate, 15) == :flagged and open_lines(site) == [15]
+    if is_confirmed { expect has_open_flag(site) }
+    expect flag(same_call, site.gate, 1) == :flagged and has_open_flag(site)
   })
 }
 
