@@ -31,20 +31,27 @@ Who may see and do what:
 15. A course that was corrected away comes back only by a report from someone who had seen the correction.
 16. Only its own crew flags a course.
 17. No flag changes a wall or is lost, and every open flag is on a course that stands.
+18. One press of "Record all of course 5" records all that's missing of that course, or nothing, and never any other course.
+19. The sheet then reads as if that trainee had recorded those parts one by one.
 
 ## Other rules
 - Anyone may create an account, but the board is private to those on the course.
 - An instructor records courses only for a crew that she's on.
 - A trainee can't take back a course, so the page asks before it records one. They can flag it, for an instructor to put right.
+- Under the three parts' buttons, a member has "Record all of course 5", for the course just above the score, until the wall is finished. The page asks first, and names the parts that lack it. Each part that still lacks it then gets an ordinary line, in the order near face, far face, hearting, all with one signature and time.
+- If all three parts have that course by then, nothing changes, and the trainee is told that it counts once. That goes for the wall's last course too, though the button has gone. A course above the plan, or more than one above the score, is refused with the reason.
+- A whole course is a report of each part that lacks it when it arrives, and if one of those is refused, they all are. So it's refused after a strip that it hadn't seen, or such a correction of one of those parts (rules 3 and 15). A correction of a part that still has the course doesn't stop it.
 - A member can flag any course that stands on their crew's sheet, whoever recorded it, and the page asks first. A flag belongs to that one line, and isn't a line itself. It can't be withdrawn, and stays if its author leaves the crew.
 - Flagging a struck-out line is refused, even if its course has been laid again, and so is flagging a strip or a correction. Otherwise a second flag on a line changes nothing, and is told who flagged it, even after an answer.
 - A flag is open until an instructor answers "It stands", or its course comes down. The page asks before it sends that answer, and answering a flag that isn't open is refused. The line shows for good who flagged it and who answered, and when.
 - If a line's button goes while the page is asking about it, the question is withdrawn, with a notice.
 - The board lists a crew's open flags by line number, lowest first, each as "Flagged: far face, course 4".
-- An instructor can correct any wall on the board, flagged or not. She chooses one part and a lower height, down to the ground, and gives a reason as for a strip. She first sees what comes off, and the new score. Starting from a flag fills in its part, and the height just below its course.
+- An instructor can correct any wall on the board, flagged or not. She chooses one part and a lower height, down to the ground, and gives a reason as for a strip. She first sees what comes off, and the new score. Starting from a flag, by "Make a correction" beside "It stands", fills in its part, and the height just below its course.
 - A correction is one line, as in "Far face corrected to course 3", and each course that it takes off is struck out with "corrected at line 16". It isn't a stamp, and leaves the crew's stamp as it was. Flags and corrections are in blue ink, and red is kept for strips.
 - The section and its key draw a course that's holding the crew back as an empty amber outline.
 - A face that runs ahead is warned of, and not refused.
+- A strip suggests four reasons, which are all faults in the walling. A mistaken entry is for a correction.
+- On a phone, a line's signature is above its flag and answer.
 - "Stripped to course 3" leaves course 3 standing. Course 0 is the ground.
 - Crews with the same score share a place, shown as "=2", and are listed by name. The next place is skipped.
 - A person is on one crew at a time. If they move, what they recorded stays on the old crew's sheet.
