@@ -197,7 +197,7 @@ fn raises_only_own_wall(before: State, after: State, tx: Tx) -> Bool {
 
 fn skips_no_course(before: State, after: State) -> Bool {
   after.crews.all_changes(before.crews, (_, was, now) => {
-    is_new_sample(was, now) or courses_added(was, now) <= 1
+    is_new_sample(was, now) or courses_added(was, now) <= 1 or completes_a_course(was, now)
   })
 }
 
@@ -304,6 +304,12 @@ fn line_count_of(crew: Crew?) -> Int { crew?.line_count else 0 }
 fn courses_added(was: Crew?, now: Crew?) -> Int { wall_of(now).courses_above(wall_of(was)) }
 fn is_lowered(was: Crew?, now: Crew?) -> Bool { wall_of(was).courses_above(wall_of(now)) > 0 }
 
+// Whether the course just above the score has gone up wherever it was missing, and no other has.
+fn completes_a_course(was: Crew?, now: Crew?) -> Bool {
+  course = wall_of(was).score() + 1
+  Part.all.all(part => wall_of(now).height(part) == max(course, wall_of(was).height(part)))
+}
+
 // A report has to quote both of these marks, so neither may ever return to a value that it has had.
 fn is_marked_if_lowered(was: Crew?, now: Crew?, part: Part) -> Bool {
   (earlier, later) = (marks_of(was, part), marks_of(now, part))
@@ -316,13 +322,19 @@ fn marks_of(crew: Crew?, part: Part) -> (Int, Int) {
   (crew?.last_strip else 0, crew?.last_corrections.line_for(part) else 0)
 }
 
-// Whether the sheet's one new line is a true account of what the caller has just done to the wall.
-// If the wall and the sheet are as they were, there's nothing to tell.
+// Whether the sheet's new lines are a true account of what the caller has just done to the wall.
+// There's one, or for a whole course, one for each part that rose. If the wall and the sheet are as
+// they were, there's nothing to tell.
 fn State.tells_of(self, tx: Tx, id: Str, was: Crew?, now: Crew?) -> Bool {
-  number = line_count_of(now)
-  if number == line_count_of(was) { return wall_of(now) == wall_of(was) }
-  line = @lines.get((id, number)) else return false
-  number - 1 == line_count_of(was)
-    and (line.before, line.after()) == (wall_of(was), wall_of(now))
-    and (line.author_id, line.at) == (tx.user_id, tx.now)
+  (earlier, last) = (line_count_of(was), line_count_of(now))
+  if last == earlier { return wall_of(now) == wall_of(was) }
+  expected = if completes_a_course(was, now) { courses_added(was, now) } else { 1 }
+  if last - expected != earlier { return false }
+  for number in earlier + 1..=last {
+    line = @lines.get((id, number)) else return false
+    if (line.author_id, line.at) != (tx.user_id, tx.now) { return false }
+  }
+
+  @lines.get((id, earlier + 1))?.before == wall_of(was)
+    and @lines.get((id, last))?.after() == wall_of(now)
 }

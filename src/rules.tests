@@ -71,6 +71,35 @@ test "a wall rises one course at a time" {
     == "a wall rises one course at a time"
 }
 
+fn force_all(edit db: State, author_id: Str, events: [Event]) {
+  for event in events { force(edit db, author_id, event) }
+}
+
+test "several parts rise together only to complete the course above the score" {
+  rest: List<Event> = [:laid(:far, 1), :laid(:hearting, 1)]
+  expect broken_rule("ann", db => force_all(edit db, "ann", rest)) == ""
+  expect broken_rule("bo", db => force_all(edit db, "bo", rest))
+    == "only its own crew adds to a wall"
+
+  too_much: List<List<Event>> = [
+    [:laid(:far, 1), :laid(:far, 2)],
+    [:laid(:near, 3), :laid(:far, 1)],
+    [:laid(:near, 3), :laid(:far, 1), :laid(:hearting, 1)],
+    [:laid(:far, 1), :laid(:hearting, 1), :laid(:far, 2), :laid(:hearting, 2)],
+  ]
+  for events in too_much {
+    expect broken_rule("ann", db => force_all(edit db, "ann", events))
+      == "a wall rises one course at a time"
+  }
+
+  // These leave out the hearting.
+  var bare = site()
+  force(edit bare, "ida", :stripped(0, "Loose"))
+  faces: List<Event> = [:laid(:near, 1), :laid(:far, 1)]
+  expect broken_rule("ann", before: bare, db => force_all(edit db, "ann", faces))
+    == "a wall rises one course at a time"
+}
+
 test "only an instructor lowers a wall" {
   course = each(0, 1)
   order = each(Event.stripped(course, "Loose"), Event.corrected(:near, course, "Slip"))
@@ -136,6 +165,35 @@ test "every change to a wall is signed on its sheet" {
   })
 
   expect padded == rule
+}
+
+test "a whole course has one line for each part, all signed by the caller at that time" {
+  rule = "every change to a wall is signed on its sheet"
+  var bare = site()
+  force(edit bare, "ida", :stripped(0, "Loose"))
+  (odd_part, (author_id, at)) =
+    (each(Part.all), each(("bo", Moment.epoch()), ("ann", Moment.epoch() + 1h)))
+  forged = broken_rule("ann", before: bare, db => {
+    for part in Part.all {
+      if part == odd_part {
+        force(edit db, author_id, :laid(part, 1), at)
+      } else {
+        force(edit db, "ann", :laid(part, 1))
+      }
+    }
+  })
+
+  expect forged == rule
+
+  line_missing = broken_rule("ann", db => {
+    force(edit db, "ann", :laid(:far, 1))
+    set_wall(edit db, Wall { near: 2, hearting: 1, far: 1 })
+  })
+
+  expect line_missing == rule
+
+  padded: List<Event> = [:laid(:near, 1), :laid(:far, 1), :laid(:hearting, 1)]
+  expect broken_rule("ann", db => force_all(edit db, "ann", padded)) == rule
 }
 
 test "a sheet only gains lines at its end" {
