@@ -7,6 +7,9 @@ pub table Part | label: Str  | noun: Str {
   far          | "Far face"  | "far face"
 }
 
+// A waller puts up both faces of a course before its hearting.
+pub const building_order: [Part] = [:near, :far, :hearting]
+
 pub const max_courses = 30
 
 // How many courses stand, which is also the number of the top one. The ground is 0.
@@ -50,6 +53,13 @@ pub fn Wall.is_held_back_by(self, part: Part) -> Bool {
       and any other: Part { @height(part) < @height(other) })
 
   @height(part) == @score() and not @is_level()
+}
+
+// In the order that they're built.
+pub fn Wall.parts_lacking(self, course: Course) -> List<Part> {
+  claim every part: Part { result.has(part) == (@height(part) < course) }
+
+  building_order.filter(part => @height(part) < course)
 }
 
 // How many courses this wall has that the other lacks, counting each part separately.

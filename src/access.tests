@@ -14,7 +14,7 @@ import ./walls
 import ./crews { set_out }
 import ./main { play }
 import ./people { crew_member, id_of, invited }
-import ./walls { build, open_site, order_correction, order_strip, survey }
+import ./walls { build, lay_whole, open_site, order_correction, order_strip, survey }
 
 // This fails if one crew can change another's wall, or a trainee can use what's only for
 // instructors. It finds each export by itself, and the list has what the app is meant to share.
@@ -57,6 +57,7 @@ test "no request breaks a rule or panics between courses" (seed: request_search.
       "POST /_calls/people/set_role",
       "POST /_calls/walls/correct",
       "POST /_calls/walls/record",
+      "POST /_calls/walls/record_whole",
       "POST /_calls/walls/strip",
     ],
     requests: 150,
@@ -116,6 +117,7 @@ fn set_up_crew(name: Str) -> Customer {
   ida.send(Server.flags.let_stand(crew_id, 1))
   order_strip(ida, crew_id, 2)
   order_correction(ida, crew_id, :near, 1)
+  expect lay_whole(trainee, survey(trainee, crew_id), 1)
   Customer {
     people: [trainee],
     staff: [copy ida],

@@ -1,7 +1,7 @@
 // A made-up day's walling, so that an instructor can try the board before her trainees arrive.
 import calls
 import server/backend { Staff, Tx }
-import ../share/wall { Height, Part, Wall }
+import ../share/wall { Height, Wall, building_order }
 import ./state { Event, Job, Line, Reason, Sample, State }
 
 type Step = build(Wall) | strip(Height, Reason)
@@ -87,11 +87,10 @@ fn events_of(step: Step, standing: Wall) -> List<Event> {
   }
 }
 
-// Both faces of a course go up before its hearting.
 fn courses_between(standing: Wall, wanted: Wall) -> List<Event> {
   var events = List<Event>()
   for course in 1..=wanted.top() {
-    for part in [Part.near, Part.far, Part.hearting] {
+    for part in building_order {
       if standing.height(part) < course <= wanted.height(part) { events.push(:laid(part, course)) }
     }
   }

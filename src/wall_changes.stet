@@ -59,6 +59,23 @@ fn check_report(crew: Crew, report: Report) {
   }
 }
 
+// A trainee's word that a course is up on all three parts. It has the marks of each, since a part
+// that had the course when they looked may have lost it since.
+pub data WholeReport { course: Course, last_strip: Int, last_corrections: LastCorrections }
+
+fn WholeReport.for_part(self, part: Part) -> Report {
+  last_correction = @last_corrections.line_for(part)
+  Report { part, course: @course, last_strip: @last_strip, last_correction }
+}
+
+// Records the course on each part that lacks it. If one is refused, the failure also undoes those
+// before it, since the store saves all of a change or none. Returns false if none lacked it.
+pub fn State.record_whole(edit self, tx: Tx, crew_id: Str, report: WholeReport) -> Bool {
+  lacking = @own_crew(tx.user_id, crew_id, "record").wall.parts_lacking(report.course)
+  for part in lacking { _ = @record(tx, crew_id, report.for_part(part)) }
+  not lacking.is_empty()
+}
+
 pub fn State.strip(
   edit self,
   _instructor: Staff,

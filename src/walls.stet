@@ -3,7 +3,7 @@ import calls { Seen }
 import server/backend { Staff, Tx, User }
 import ../share/wall { Height, LastCorrections, Part, Wall }
 import ./history
-import ./state { Crew, Reason, Report, State }
+import ./state { Crew, Reason, Report, State, WholeReport }
 
 // A wall as someone saw it. With the last two, one that has been lowered and rebuilt is different.
 pub data Survey {
@@ -51,6 +51,16 @@ export mutation record(
   viewer = db.viewer(user)
   line = history.line_that_laid(db, viewer, crew_id, report.part, report.course)
   :already_counted(db.signature(viewer, line))
+}
+
+// Returns false if all three parts already had the course.
+export mutation record_whole(
+  edit db: State,
+  edit tx: Tx,
+  crew_id: Text,
+  report: WholeReport,
+) -> Bool {
+  db.record_whole(tx, crew_id, report)
 }
 
 // An order that arrives late is refused, since it could take down work that she has never seen.

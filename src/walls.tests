@@ -45,6 +45,13 @@ pub fn report_on(seen: Survey, part: Part, course: Course) -> Report {
   Report { part, course, last_strip: seen.last_strip, last_correction }
 }
 
+// Reports all of a course from a screen that shows this.
+pub fn lay_whole(trainee: TestClient, seen: Survey, course: Course) -> Bool {
+  Survey { crew_id, last_strip, last_corrections, .. } = copy seen
+  report = WholeReport { course, last_strip, last_corrections }
+  trainee.send(Server.walls.record_whole(crew_id, report))
+}
+
 // Records each course that's missing, a part at a time.
 pub fn build(trainee: TestClient, crew_id: Str, wanted: Wall) {
   seen = survey(trainee, crew_id)
