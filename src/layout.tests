@@ -56,6 +56,7 @@ test "whatever people have typed, nothing is pushed out of view" with scenarios,
         (office, "/crews", "File {crew}"),
         (phone, "/crews/{id}", "Flag line 1"),
         (phone, "/crews/{id}", "Record course 3 of the near face"),
+        (phone, "/crews/{id}", "Record all of course 1"),
       ] {
         tab.visit(path)
         tab.click(button)

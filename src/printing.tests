@@ -132,6 +132,7 @@ test "a sheet prints the same whatever is open over it" with scenarios, test_tab
       (second_office, "Make a correction", 2),
       (phone, "Record course 3 of the near face", 2),
       (phone, "Yes, record it", 3),  // This leaves a toast.
+      (phone, "Record all of course 1", 3),
     ] {
       tab.click(button)
       shown = tab.screen()

@@ -1,6 +1,7 @@
 // Recording a whole course in one go.
 import tasks
-import server/scenarios { anonymous }
+import test_tabs { BrowserTab, css }
+import server/scenarios { TestClient, anonymous, becomes_true, kill, start, wait }
 import ../share/wall { Part, Wall }
 import ./account { joined }
 import ./crews { set_out }
@@ -193,5 +194,174 @@ test "whatever fails, a whole course is saved in full or not at all, and a confi
     expect saved == ([3, 3, 3], 9) or (saved == ([2, 2, 2], 6) and not is_confirmed)
     expect lay_whole(same_call, seen, 3)
     expect lines_from(site, 7) == ["ann: near 3", "ann: far 3", "ann: hearting 3"]
+  })
+}
+
+// ## Through the page
+
+fn sheet_of(site: Site, reader: TestClient) -> BrowserTab { reader.open_tab("/crews/{site.gate}") }
+
+fn whole_buttons(tab: BrowserTab) -> List<Text> { tab.texts(css(".whole-course")) }
+
+// Oldest first.
+fn column(tab: BrowserTab, name: Str) -> List<Text> { tab.texts(css("td.cell-{name}")).reversed() }
+
+test "one press records a course on all three parts, with a line each" with scenarios, test_tabs {
+  play(() => {
+    site = open_site()
+    board = crew_member("cy", set_out(site.ida, "Beck")).open_tab("/")
+    tab = sheet_of(site, site.ann)
+    tab.click("Record all of course 1")
+    expect tab.is_visible("Is course 1 up on the near face, the far face and the hearting?")
+    tab.click("Not yet")
+    expect heights(site) == [0, 0, 0] and entries(site).is_empty()
+
+    tab.click("Record all of course 1")
+    tab.click("Yes, record it")
+    expect tab.is_visible("Course 1 is recorded.")
+    wait(2s)
+    for part in Part.all { expect board.texts(css("td.cell-{part.name}")) == ["1", "0"] }
+    saved = entries(site)
+    expect saved.all(entry => entry.at == saved[0].at)
+
+    for is_restarted in [false, true] {
+      if is_restarted {
+        kill()
+        start([])
+        tab.reload()
+      }
+
+      expect column(tab, "line") == ["1", "2", "3"] and column(tab, "score") == ["0", "0", "1"]
+      expect column(tab, "entry")
+        == ["Near face, course 1 Flag", "Far face, course 1 Flag", "Hearting, course 1 Flag"]
+      expect column(tab, "signed") == List.filled(3, Text("ann Mar 1, 2027, 9:00 AM"))
+      expect whole_buttons(tab) == ["Record all of course 2"] and entries(site) == saved
+    }
+  })
+}
+
+test "the question names the two parts that lack the course" with scenarios, test_tabs {
+  play(() => {
+    site = site_at(6, 4, 4)
+    tab = sheet_of(site, site.bo)
+    tab.click("Record all of course 5")
+    expect tab.is_visible("Is course 5 up on the far face and the hearting?")
+    tab.click("Yes, record it")
+    expect lines_from(site, 15) == ["bo: far 5", "bo: hearting 5"] and heights(site) == [6, 5, 5]
+  })
+}
+
+test "the question names the one part that lacks the course" with scenarios, test_tabs {
+  play(() => {
+    site = site_at(6, 2, 4)
+    tab = sheet_of(site, site.bo)
+    tab.click("Record all of course 3")
+    expect tab.is_visible("Is course 3 up on the hearting?")
+    tab.click("Yes, record it")
+    expect lines_from(site, 13) == ["bo: hearting 3"] and heights(site) == [6, 3, 4]
+    expect tab.texts(css(".score")) == ["3 of 8"]
+  })
+}
+
+test "the question says who last recorded the course below" with scenarios, test_tabs {
+  play(() => {
+    site = site_at(1, 1, 0)
+    wait(1h)
+    build(site.bo, site.gate, Wall { far: 1 })
+    wait(5m)
+    build(site.ann, site.gate, Wall { near: 2 })
+    tab = sheet_of(site, site.ann)
+    tab.click("Record all of course 2")
+    expect tab.is_visible(
+      "bo recorded the course below it 5 minutes ago. Course 2 brings your score to 2. Only an instructor can take it off again."
+    )
+  })
+}
+
+// Course 8 finishes the wall, so Bo's button goes while he's being asked.
+test "two phones that are asked about the same whole course count it once"
+    with scenarios, test_tabs {
+  course = each(3, 8)
+  play(() => {
+    site = site_at(course - 1, course - 1, course - 1)
+    (ann, bo) = (sheet_of(site, site.ann), sheet_of(site, site.bo))
+    for tab in [ann, bo] { tab.click("Record all of course {course}") }
+    ann.click("Yes, record it")
+    wait(5s)
+    bo.click("Yes, record it")
+    expect bo.is_visible("Course {course} was already recorded. It counts once.")
+    expect heights(site) == [course, course, course] and entries(site).size == 3 * course
+    expect entries(site).all(entry => entry.author == "ann")
+  })
+}
+
+test "a part that's recorded while the question is open keeps its lines" with scenarios, test_tabs {
+  play(() => {
+    site = site_at(2, 2, 2)
+    tab = sheet_of(site, site.ann)
+    tab.click("Record all of course 3")
+    build(site.bo, site.gate, Wall { near: 4 })
+    wait(5s)
+    tab.click("Yes, record it")
+    expect tab.is_visible("Course 3 is recorded.") and heights(site) == [4, 3, 3]
+    expect lines_from(site, 7) == ["bo: near 3", "bo: near 4", "ann: far 3", "ann: hearting 3"]
+  })
+}
+
+test "a trainee is told if the course came down while they were asked, and can give it again"
+    with scenarios, test_tabs {
+  is_strip = each(true, false)
+  play(() => {
+    site = site_at(3, 2, 2)
+    tab = sheet_of(site, site.bo)
+    tab.click("Record all of course 3")
+    if is_strip {
+      order_strip(site.ida, site.gate, 2)
+    } else {
+      order_correction(site.ida, site.gate, :near, 2)
+    }
+
+    wait(5s)
+    tab.click("Yes, record it")
+    why = if is_strip {
+      "this wall has just been stripped"
+    } else {
+      "the near face has just been corrected"
+    }
+
+    expect tab.screen().contains("Not recorded: {why}.") and heights(site) == [2, 2, 2]
+
+    tab.click("Record all of course 3")
+    tab.click("Yes, record it")
+    expect heights(site) == [3, 3, 3]
+  })
+}
+
+test "a whole course whose reply is lost is recorded once" with scenarios, test_tabs {
+  play(() => {
+    site = open_site()
+    tab = sheet_of(site, site.ann)
+    tab.click("Record all of course 1")
+    tab.set_network(:lost_reply(1))
+    tab.click("Yes, record it")
+    expect becomes_true(20s, () => tab.is_visible("Course 1 is recorded."))
+    expect heights(site) == [1, 1, 1] and entries(site).size == 3
+  })
+}
+
+test "the button is only for the crew, and goes once the wall is finished"
+    with scenarios, test_tabs {
+  play(() => {
+    site = site_at(8, 7, 8)
+    for other in [crew_member("cy", set_out(site.ida, "Beck")), copy site.ida] {
+      visitor = sheet_of(site, other)
+      expect column(visitor, "line").size == 23 and whole_buttons(visitor).is_empty()
+    }
+
+    tab = sheet_of(site, site.ann)
+    tab.click("Record all of course 8")
+    tab.click("Yes, record it")
+    expect tab.is_visible("Course 8 is recorded.") and lines_from(site, 24) == ["ann: hearting 8"]
+    expect tab.is_visible("Finished") and whole_buttons(tab).is_empty()
   })
 }

@@ -10,7 +10,7 @@ import ./print_button { PrintButton }
 import ./section { Section }
 import ./stamp { StampMark }
 import ./strip_dialog { StripDialog }
-import ./tally { Tally }
+import ./tally { Tally, WholeCourseButton }
 import ./wording
 
 view SheetScreen(id: Text) at "/crews/{id}" in Shell {
@@ -86,6 +86,7 @@ view StateOfWall(sheet: Sheet) {
     </div>
     <div class="tallies">
       for part in Part.all key part { <Tally sheet={sheet} part={part}/> }
+      <WholeCourseButton sheet={sheet}/>
     </div>
     if sheet.stamp is some(stamp) { <div class="latest-stamp"><StampMark stamp={stamp}/></div> }
   </div>

@@ -1,10 +1,10 @@
-// The height of one part of a wall, with the button that records its next course.
+// The height of each part of a wall, and the buttons that record its next course.
 import locale
 import widgets/dialog
 import widgets/toasts
 import ../../share/wall { Course, Part }
 import ../../src/sheets { Sheet }
-import ../../src/state { Report }
+import ../../src/state { Report, WholeReport }
 import ../../src/walls
 import ./wording
 
@@ -43,16 +43,8 @@ fn ask_and_record(sheet: Sheet, part: Part, course: Course) {
   last_correction = sheet.survey.last_corrections.line_for(part)
   report = Report { part, course, last_strip: sheet.survey.last_strip, last_correction }
   question = "Is course {course} of the {part.noun} up?"
-  detail = what_to_know(sheet, part, course)
-  if not await dialog.confirm(
-    question,
-    detail: detail,
-    accept: "Yes, record it",
-    decline: "Not yet",
-  ) {
-    return
-  }
-
+  outlook = wording.outlook(sheet.survey.wall, part, course)
+  if not await ask(question, what_to_know(sheet, [part], outlook)) { return }
   match await Server.walls.record(crew_id, report) {
     :counted => toasts.show("Course {course} of the {part.noun} is recorded.", kind: :success)
     :already_counted(author) =>
@@ -60,17 +52,52 @@ fn ask_and_record(sheet: Sheet, part: Part, course: Course) {
   }
 }
 
-// A crewmate's report can move the button on to the next course just as it's pressed, so this
-// starts by saying who recorded the last one, and when.
-fn what_to_know(sheet: Sheet, part: Part, course: Course) -> Text {
+pub view WholeCourseButton(sheet: Sheet) {
+  live course = sheet.survey.wall.score() + 1
+
+  // On a finished wall it's hidden, and not removed. That would withdraw a crewmate's open question
+  // about the last course, and they wouldn't be told that it counts once.
+  if sheet.may_record {
+    <button
+      class="whole-course screen-only"
+      hidden={@course > sheet.job.planned}
+      on.click={await ask_and_record_whole(sheet, @course)}
+    >
+      "Record all of course {@course}"
+    </button>
+  }
+}
+
+// As for one part, the report is made before the question is asked.
+fn ask_and_record_whole(sheet: Sheet, course: Course) {
+  walls.Survey { crew_id, wall, last_strip, last_corrections } = copy sheet.survey
+  report = WholeReport { course, last_strip, last_corrections }
+  lacking = wall.parts_lacking(course)
+  question = "Is course {course} up on {wording.each_of(lacking)}?"
+  outlook = "Course {course} brings your score to {course}."
+  if not await ask(question, what_to_know(sheet, lacking, outlook)) { return }
+  if await Server.walls.record_whole(crew_id, report) {
+    toasts.show("Course {course} is recorded.", kind: :success)
+  } else {
+    toasts.show("Course {course} was already recorded. It counts once.")
+  }
+}
+
+fn ask(question: Str, detail: Str) -> Bool {
+  await dialog.confirm(question, detail: detail, accept: "Yes, record it", decline: "Not yet")
+}
+
+// A crewmate's report can move a button on to the next course just as it's pressed, so this starts
+// by saying who last recorded one of these parts, and when.
+fn what_to_know(sheet: Sheet, parts: [Part], outlook: Str) -> Text {
   var sentences = List<Text>()
-  if sheet.top_courses.first_where(it => it.part == part) is some(top) {
+  if sheet.top_courses.filter(it => parts.has(it.part)).max_by(it => it.at) is some(top) {
     now = Clock.now()
     ago = if now - top.at < 1m { "just now" } else { locale.relative_time(top.at, now) }
     sentences.push("{top.author} recorded the course below it {ago}.")
   }
 
-  sentences.push(wording.outlook(sheet.survey.wall, part, course))
+  sentences.push(outlook)
   sentences.push("Only an instructor can take it off again.")
   sentences.join(" ")
 }

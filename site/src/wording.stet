@@ -53,6 +53,17 @@ fn names_of(parts: [Part]) -> Text {
   if parts == [:near, :far] { "both faces" } else { "the {parts.map(it => it.noun).join(" and ")}" }
 }
 
+// `locale.list` would put a comma before "and" for some readers.
+pub fn each_of(parts: [Part]) -> Text {
+  var words = ""
+  for i, part in parts {
+    if i > 0 { words.add(if i == parts.size - 1 { " and " } else { ", " }) }
+    words.add("the {part.noun}")
+  }
+
+  words
+}
+
 pub fn level_name(course: Height) -> Text {
   if course == 0 { "the ground" } else { "course {course}" }
 }
