@@ -16,7 +16,7 @@ import ./people
 import ./sheets
 import ./site_model { Flag, Model, ModelCrew, Person, board_row }
 import ./state { Planned }
-import ./walls { Survey, open_site, report_on, survey }
+import ./walls { Survey, lay_whole, open_site, report_on, survey }
 import ./walls
 
 type Few = Int where 1 <= it <= 3
@@ -30,11 +30,16 @@ table Name     | text: Str {
 
 type Pick = Int where 0 <= it <= 2  // One of the crews, counting round if there are fewer.
 
+// Which course they ask for. The button is always for the next.
+type Aim = next | one_lower | one_higher
+
 type Work =
   | glance(Person)
   | record_unseen(Person, Part)  // From whatever their screen last showed.
   | record(Person, Part)
-  | lay_whole_course(Person)
+  | record_each_part(Person)
+  | record_whole_unseen(Person, Aim)
+  | record_whole(Person)
   | strip(Pick, courses_down: Few)
   | restart
 
@@ -96,9 +101,14 @@ fn Day.work(edit self, step: Work) {
       @open_own_sheet(who)
       @press(who, part)
     }
-    :lay_whole_course(who) => {
+    :record_each_part(who) => {
       @open_own_sheet(who)
       for part in Part.all { @press(who, part) }
+    }
+    :record_whole_unseen(who, aim) => @press_whole(who, aim)
+    :record_whole(who) => {
+      @open_own_sheet(who)
+      @press_whole(who, :next)
     }
     :strip(pick, courses_down) => {
       @open_sheet(:ida, @picked(pick))
@@ -145,6 +155,31 @@ fn Day.press(edit self, who: Person, part: Part) {
   } else {
     expect client.send(call) == :counted
     @model.crews[crew].lay(part, course, @model.signer(who))
+  }
+}
+
+fn Day.press_whole(edit self, who: Person, aim: Aim) {
+  Phone { client, crew, seen, known, .. } = copy @phones[Int(who)]
+  now = copy @model.crews[crew]
+  course: Course = match aim {
+    :next => known.score() + 1
+    :one_lower => max(1, known.score())
+    :one_higher => known.score() + 2
+  }
+
+  missing = [Part.near, Part.far, Part.hearting].filter(part => now.stone(part, course) is none)
+  if @model.places.get(who) != crew {
+    expect lay_whole(client, seen, course) fails e and e.kind is :forbidden
+  } else if missing.is_empty() {
+    expect not lay_whole(client, seen, course)
+  } else if known.orders != now.orders
+      or missing.any(part => known.times_corrected(part) != now.times_corrected(part))
+      or course > now.planned
+      or course > now.score() + 1 {
+    expect lay_whole(client, seen, course) fails e and e.kind is :invalid
+  } else {
+    expect lay_whole(client, seen, course)
+    for part in missing { @model.crews[crew].lay(part, course, @model.signer(who)) }
   }
 }
 
@@ -421,7 +456,7 @@ test "they still match while courses are flagged, answered for and corrected" (
   play(() => {
     var day = begin_day()
     for who in [Person.cy, :ida] { day.upheave(:move(who, 0)) }
-    for who in Person.all { day.work(:lay_whole_course(who)) }
+    for who in Person.all { day.work(:record_each_part(who)) }
     for (upheaval, steps) in rounds {
       if upheaval is some(step) { day.upheave(step) }
       for (work, remedy) in steps {
