@@ -197,7 +197,7 @@ test "a stray course is flagged, corrected from its flag, and recorded again"
     ann.click("Yes, flag it")
     expect ann.is_visible("bo had already flagged line 15.")
 
-    ida.click("Correct line 15")
+    ida.click("Make a correction: line 15")
     expect (ida.value("Part"), ida.value("Really stands at")) == ("far", "3")
     expect ida.is_visible("Takes off 1 course of the far face. The score drops from 4 to 3.")
     sign_correction(ida)
@@ -283,7 +283,7 @@ test "a flag fills in its own course, whatever she chose before" with scenarios,
     tab.type("Part", "Hearting")
     tab.type("Really stands at", "the ground")
     if each(true, false) { tab.click("Cancel") } else { tab.reload() }
-    tab.click("Correct line 4")
+    tab.click("Make a correction: line 4")
     expect (tab.value("Part"), tab.value("Really stands at")) == ("near", "3")
 
     // A flag that comes while she writes doesn't stop her.

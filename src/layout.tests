@@ -10,7 +10,7 @@ import ./flags
 import ./main { play }
 import ./people { crew_member }
 import ./state { Job }
-import ./walls { build, order_correction, order_strip }
+import ./walls { build, lay_whole, open_site, order_correction, order_strip, survey }
 
 fn is_all_in_view(tab: BrowserTab) -> Bool {
   not tab.overflows_horizontally(css("html, .paper, .ruled, .people, dialog"))
@@ -50,7 +50,7 @@ test "whatever people have typed, nothing is pushed out of view" with scenarios,
       for (tab, path, button) in [
         (office, "/crews/{id}", "Order a strip"),
         (office, "/crews/{id}", "Make a correction"),
-        (office, "/crews/{id}", "Correct line 2"),
+        (office, "/crews/{id}", "Make a correction: line 2"),
         (office, "/crews/{id}", "It stands: line 2"),
         (office, "/crews", "Edit {crew}"),
         (office, "/crews", "File {crew}"),
@@ -83,6 +83,55 @@ test "on a phone, each date is wholly in view, with its year" with scenarios, te
       expect phone.bounding_boxes(dates).all(box => 0.0 <= box.x and box.x + box.width <= 360.0)
       expect is_all_in_view(phone) and not phone.overflows_horizontally(css(".stamp"))
     }
+  })
+}
+
+// Whether these are each wholly above the next.
+fn are_stacked(tab: BrowserTab, targets: [Text]) -> Bool {
+  boxes = targets.map(target => tab.bounding_box(css(target)))
+  for i in 1..boxes.size {
+    if boxes[i - 1].y + boxes[i - 1].height > boxes[i].y { return false }
+  }
+
+  true
+}
+
+test "on a phone, a line's signature is above its flag and answer" with scenarios, test_tabs {
+  set_time_limit(2m)
+  play(() => {
+    site = open_site()
+    _ = lay_whole(site.ann, survey(site.ann, site.gate), 1)
+    for line in [1, 2] { _ = site.bo.send(Server.flags.raise(site.gate, line)) }
+    site.ida.send(Server.flags.let_stand(site.gate, 1))
+    (first, second) = ("tbody tr:nth-child(3)", "tbody tr:nth-child(2)")
+    (phone, office) =
+      (site.ann.open_tab("/crews/{site.gate}"), site.ida.open_tab("/crews/{site.gate}"))
+    for tab in [phone, office] {
+      tab.resize(360, 800)
+      for row in [first, second] {
+        expect are_stacked(tab, ["{row} .cell-line", "{row} .cell-signed", "{row} .flag-note"])
+      }
+
+      expect is_all_in_view(tab)
+    }
+
+    expect are_stacked(office, ["{second} .flag-note", "{second} .flag-answers"])
+  })
+}
+
+test "the whole course's button is under the parts', until the tallest wall is finished"
+    with scenarios, test_tabs {
+  set_time_limit(2m)
+  play(() => {
+    WordySite { ann, id, .. } = open_wordy_site()
+    seen = survey(ann, id)
+    for course in 1..=29 { expect lay_whole(ann, seen, course) }
+    phone = ann.open_tab("/crews/{id}")
+    phone.resize(360, 800)
+    expect are_stacked(phone, [".tally:first-child", ".whole-course"])
+    phone.click("Record all of course 30")
+    phone.click("Yes, record it")
+    expect phone.is_visible("Finished") and not phone.screen().contains("Record all")
   })
 }
 

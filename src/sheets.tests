@@ -147,6 +147,19 @@ test "the instructor sees what would come down, and stamps her reason" with scen
   })
 }
 
+test "a strip suggests four reasons, and a mistaken entry isn't one" with scenarios, test_tabs {
+  play(() => {
+    site = open_site()
+    build(site.ann, site.gate, Wall { near: 1 })
+    tab = site.ida.open_tab("/crews/{site.gate}")
+    tab.click("Order a strip")
+    suggested = [1, 2, 3, 4].map(n => tab.attribute(css("datalist option:nth-child({n})"), "value"))
+    expect suggested.map(reason => reason.map(it => Text(it.cut('.').0)) else "")
+      == ["Hollow", "Running joint", "Traced stones", "Out of batter"]
+    expect tab.count(css("datalist option")) == 4
+  })
+}
+
 test "an order is stopped once if the wall changes while it's written" with scenarios, test_tabs {
   play(() => {
     site = open_site()

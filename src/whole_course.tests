@@ -5,6 +5,7 @@ import server/scenarios { TestClient, anonymous, becomes_true, kill, start, wait
 import ../share/wall { Part, Wall }
 import ./account { joined }
 import ./crews { set_out }
+import ./flags { flag }
 import ./history
 import ./main { play }
 import ./people { crew_member }
@@ -363,5 +364,18 @@ test "the button is only for the crew, and goes once the wall is finished"
     tab.click("Yes, record it")
     expect tab.is_visible("Course 8 is recorded.") and lines_from(site, 24) == ["ann: hearting 8"]
     expect tab.is_visible("Finished") and whole_buttons(tab).is_empty()
+  })
+}
+
+test "each line of a whole course is flagged by itself" with scenarios, test_tabs {
+  play(() => {
+    site = open_site()
+    _ = lay_whole(site.ann, survey(site.ann, site.gate), 1)
+    expect flag(site.bo, site.gate, 2) == :flagged
+    tab = site.ida.open_tab("/")
+    expect tab.texts(css(".flagged p")) == ["Flagged: far face, course 1"]
+    tab.click("Gate")
+    expect tab.texts(css("tr:has(button) .cell-line")) == ["2"]
+    expect tab.texts(css(".history button")) == ["Make a correction", "It stands"]
   })
 }

@@ -26,8 +26,8 @@ pub view LineFlag(
     <FlagNote flag={flag} is_open={is_open}/>
     if is_open and may_answer {
       <div class="row flag-answers screen-only">
-        <button class="small" aria-label="Correct line {@line}" on.click={on.correct()}>
-          <Icon name={icons.pen_line}/>"Correct"
+        <button class="small" aria-label="Make a correction: line {@line}" on.click={on.correct()}>
+          <Icon name={icons.pen_line}/>"Make a correction"
         </button>
         <button
           class="small"

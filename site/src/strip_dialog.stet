@@ -14,7 +14,6 @@ const usual_reasons: List<Text> = [
   "Running joint. One on two, two on one.",
   "Traced stones. Lay the length into the wall.",
   "Out of batter. Build to the line.",
-  "Recorded by mistake.",
 ]
 
 pub view StripDialog(sheet: Sheet, on.close) {

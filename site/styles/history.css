@@ -43,4 +43,11 @@
   .history .cell-signed small { display: inline; font-size: inherit }
   .strip-order { grid-template-columns: 1fr; gap: 0.5rem; padding-top: 0 }
   .strip-order svg { max-width: 8rem }
+
+  /* A flag is in the entry's cell, so that cell is opened up to let the signature in above it. */
+  .history tbody tr:has(.flag-note) { grid-template-columns: 2rem minmax(0, 1fr) auto }
+  .history tr:has(.flag-note) > .cell-entry { display: contents }
+  .history tr:has(.flag-note) > .cell-signed { grid-column: 2 / -1 }
+  .flag-note, .flag-answers { order: 1; grid-column: 2 / -1 }
+  .flag-note ~ .flag-button { position: static; grid-area: 1 / 3 }
 }
