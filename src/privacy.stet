@@ -7,7 +7,7 @@ import ./board
 import ./flags
 import ./history
 import ./sheets
-import ./state { Report, State }
+import ./state { Report, State, WholeReport }
 import ./walls
 
 type Outcome<T, E> = replied(T) | refused(E)
@@ -55,6 +55,23 @@ pub fn outsider_guesses_nothing(
 
   first = outcome(() => walls.record(user, edit one, edit tx, crew_id, report))
   second = outcome(() => walls.record(user, edit other, edit tx, crew_id, report))
+  proof_only(identical(first, second))
+}
+
+// The same goes for reporting a whole course.
+pub fn outsider_guesses_no_whole_course(
+  user: User,
+  edit one: State,
+  edit other: State,
+  edit tx: Tx,
+  crew_id: Text,
+  report: WholeReport,
+) -> ProofOnly<Bool> fails nothing {
+  proved require tx.user_id == user.id and one.is_outsider(user) and other.is_outsider(user)
+  claim result
+
+  first = outcome(() => walls.record_whole(edit one, edit tx, crew_id, report))
+  second = outcome(() => walls.record_whole(edit other, edit tx, crew_id, report))
   proof_only(identical(first, second))
 }
 

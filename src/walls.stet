@@ -1,7 +1,7 @@
 // Recording courses on a wall, and taking them down by a strip or a correction.
 import calls { Seen }
 import server/backend { Staff, Tx, User }
-import ../share/wall { Height, LastCorrections, Part, Wall }
+import ../share/wall { Course, Height, LastCorrections, Part, Wall }
 import ./history
 import ./state { Crew, Reason, Report, State, WholeReport }
 
@@ -60,6 +60,21 @@ export mutation record_whole(
   crew_id: Text,
   report: WholeReport,
 ) -> Bool {
+  spec was = (old db).standing_wall(crew_id)
+  claim succeeds == (old db).takes_whole_report(tx.user_id, crew_id, report)
+  claim if succeeds {
+    db.has_laid_whole(old db, tx, crew_id, report.course)
+      and result == (report.course > was.score())
+  }
+
+  // All that was missing of the course goes up, and no other course does.
+  claim every part: Part, course: Course {
+    if succeeds {
+      (course <= db.standing_wall(crew_id).height(part))
+        == (course <= was.height(part) or course == report.course)
+    }
+  }
+
   db.record_whole(tx, crew_id, report)
 }
 

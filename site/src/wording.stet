@@ -57,7 +57,10 @@ fn names_of(parts: [Part]) -> Text {
 pub fn each_of(parts: [Part]) -> Text {
   var words = ""
   for i, part in parts {
-    if i > 0 { words.add(if i == parts.size - 1 { " and " } else { ", " }) }
+    if i > 0 {
+      words.add(if i == parts.size - 1 { " and " } else { ", " })
+    }
+
     words.add("the {part.noun}")
   }
 
