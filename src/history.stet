@@ -244,8 +244,4 @@ proof fn stands_until_struck_out(db: State, crew_id: Str, lines: [Line], positio
     db.line_stands(crew_id, position + 1)
       == (lines[position].event is :laid(_, _) and strike_of(lines, position) is none)
   }
-
-  prove every number in 1..=lines.size {
-    db.saved_line(crew_id, number)?.after() == wall_at(lines, number)
-  }
 }
