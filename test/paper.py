@@ -46,8 +46,8 @@ def call(export, **arguments):
     return json.load(client.open(request))
 
 
-def join_new_crew(name):
-    crew = call("crews/add", job={"name": name, "stretch": "By the beck", "planned": 10})
+def join_new_crew(name, planned=10):
+    crew = call("crews/add", job={"name": name, "stretch": "By the beck", "planned": planned})
     call("people/place", id=call("people/list")[0]["id"], crew_id=crew)
     return crew
 
@@ -59,6 +59,12 @@ def build(crew, **heights):
             report = {"part": part, "course": course, "last_strip": seen["last_strip"],
                       "last_correction": seen["last_corrections"][part]}
             call("walls/record", crew_id=crew, report=report)
+
+
+def record_whole(crew, course):
+    seen = call("sheets/sheet", crew_id=crew)["survey"]
+    report = {"course": course, "last_strip": seen["last_strip"], "last_corrections": seen["last_corrections"]}
+    return call("walls/record_whole", crew_id=crew, report=report)
 
 
 def strip(crew, course, reason):
@@ -212,6 +218,17 @@ def check_sheets(browser):
     call("crews/file", seen=call("crews/list")[1])
 
 
+def check_tallest_wall(browser):
+    crew = join_new_crew("Tall", planned=30)
+    for courses in [range(1, 30), [30]]:
+        assert all(record_whole(crew, course) is True for course in courses)
+        printout = Printout(browser.print_to_a4(f"/crews/{crew}"))
+        check_table(printout, 3 * courses[-1], "Line Entry Signed Near Hearting Far Score")
+        assert not any("RECORD" in text for text in printout.pages.values()), "a button was printed"
+    assert record_whole(crew, 30) is False
+    call("crews/file", seen=call("crews/list")[-1])
+
+
 def check_missing_courses(browser):
     crew = join_new_crew("Hollow")
     build(crew, near=6, hearting=2, far=4)
@@ -244,6 +261,7 @@ def main():
         call("account/sign_in", **LOGIN)
         browser.open_signed_in_tab()
         check_sheets(browser)
+        check_tallest_wall(browser)
         check_missing_courses(browser)
         check_board(browser)
 
