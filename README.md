@@ -1,6 +1,6 @@
 # Dry Stone Walling Scores
 
-A shared scoreboard for walling crews in training. Trainees record courses from their phones, on the near face, the far face or the hearting between them, and a crew's score is the lowest of the three. The board is a site return that can be printed, with a cross-section of each wall that shows which part is holding the crew back. The instructor can order a wall stripped to a course, and her reason is stamped on its sheet, which can be printed too. A slip of the finger needs no strip: the crew flags the line, and she corrects that one part, or answers that it stands.
+A shared scoreboard for walling crews in training. Trainees record courses from their phones, on the near face, the far face or the hearting between them, or on all three with one button, and a crew's score is the lowest of the three. The board is a site return that can be printed, with a cross-section of each wall that shows which part is holding the crew back. The instructor can order a wall stripped to a course, and her reason is stamped on its sheet, which can be printed too. A slip of the finger needs no strip: the crew flags the line, and she corrects that one part, or answers that it stands.
 
 ## Starting it
     ADMIN_EMAIL=you@example.com ADMIN_PASSWORD=a-long-password stet run --watch
@@ -16,9 +16,9 @@ Any instructor can demote or disable any other. NOTES.md has who may do what, an
 
 ## What's proved
 `stet prove` shows that no mutation can break these, including one that's added later (src/rules.stet, src/sheet_rules.stet and src/flag_rules.stet). Each is also checked on every change.
-- Only a crew's own members add to its wall or sign for a course on it, one course at a time.
+- Only a crew's own members add to its wall or sign for a course on it. One change raises one part by one course, or else completes the course just above the score.
 - Only an instructor lowers a wall, stamps a sheet, sets up or files a crew, says who is on one, or sets someone else's name.
-- Every change to a wall adds one line to its sheet, with the caller's account, the name that they had, and the time. No line is changed or removed.
+- Every change to a wall adds one line to its sheet, or for a whole course, one for each part that rose. Each has the caller's account, the name that they had, and the time. No line is changed or removed.
 - Every line lays the next course or takes something down, so a course that stands can't get a second line. A sheet's lines add up to its wall, and a crew's stamp is its latest strip.
 - Only its own crew flags a course, and only one that stands. Only an instructor answers a flag, and only an open one. Each is signed like a line, is never changed or removed, and changes no wall.
 - A crew is never deleted, and never becomes a sample or stops being one. Samples are only loaded on an empty board, though a filed one can be put back beside real crews.
@@ -30,14 +30,15 @@ The history that a sample crew is loaded with is made up, so it's excepted from 
 It shows these of what the server does and replies:
 - **Scoring** (share/wall.stet, src/board.stet). The score is the lowest of the three parts, and raising a part that isn't alone at the bottom earns nothing. Everyone on the course gets the board, which has every crew that isn't filed, with its saved wall, and no others. A higher score gets a better place and is listed first, and equal scores share a place.
 - **Recording** (src/wall_changes.stet, src/walls.stet). A member's report of the next course is accepted, up to the planned height. A report of a course that already stands changes nothing, and one that was made before the latest strip, or the latest correction of its part, is refused. A report says for itself which of those it has seen.
+- **A whole course** (the same files). It goes up on every part that lacked it, and no other course does. Each of those parts gets an ordinary line, in the order near face, far face, hearting, with one signature and time. If none lacked it, nothing changes, and the reply says so. A member's request is refused just if it's above the plan, or more than one above the score, or if a part that lacks the course would refuse it as late.
 - **Stripping** (the same files). A strip lowers what stood above its course to that course, leaves the other parts and the other crews alone, and saves the reason. It's only carried out on the wall that the instructor was shown.
 - **Correcting** (the same files). A correction lowers just the chosen part, to just the chosen height, saves the reason, and leaves the stamp and the other crews alone. It's only carried out on the wall that the instructor was shown. Earlier reports of that part are then refused, and those of the other parts are still accepted.
 - **Flagging** (src/flag_changes.stet, src/flags.stet, src/board.stet). A member's flag is accepted just on a line of their crew's sheet that the history shows standing, and an answer just on an open flag. A second flag changes nothing, and is told who raised the first. The board has every open flag and no other, and each is on a course that stands.
 - **The history** (src/history.stet). It has every line, flag and answer, as it was saved, with a note after the name of any signer who has since been renamed. It strikes out just the courses that came down, each at the line that took it down, and says whether that was a strip or a correction. Every course that stands has exactly one line that isn't struck out. Looking up that line, or a crew's stamp, always finds the right one.
-- **Outsiders** (src/privacy.stet). Someone who isn't on the course gets the same reply or refusal from the board, a sheet, a history, a report or a flag, whatever crews, walls, flags and other names are saved.
+- **Outsiders** (src/privacy.stet). Someone who isn't on the course gets the same reply or refusal from the board, a sheet, a history, a report of a part or of a whole course, or a flag, whatever crews, walls, flags and other names are saved.
 
 Where the proofs stop:
-- They trust Stet's store, and its sign-in to say who is calling and whether they're an instructor.
+- They trust Stet's store, and its sign-in to say who is calling and whether they're an instructor. It's the store that saves all of a whole course or none, if one part is refused or the server fails, so that's only tested.
 - They end at the server's reply, and don't cover how the page draws it.
 - A claim about a call says nothing if that call panics, which saves nothing. The panics for a missing line, a wrong stamp or a course that nobody laid are proved to be out of reach, and the rest are only searched for by tests.
 - The proof about outsiders covers only the calls that it lists. It leaves out timing, and the calls for accounts and for instructors. A new call is left to the compiler and the tests, as below.
@@ -57,6 +58,7 @@ A wall never stands above its plan, and a name, a stretch or a reason is never t
 - Random days with several crews, in which people move, plans change, courses are flagged and corrected, and crews are filed. These are compared with a plain model after every step.
 - That no other route tells an outsider about a wall or a name, or lets them test a guess at a name, and that only instructors see email addresses. These tests find the routes by themselves, and a new one fails them unless it refuses outsiders.
 - That a printout has every row once, in order, and no control (src/printing.tests), and that on A4 its headings repeat and no row is cut (test/paper.py). Both use Chromium alone.
+- That on a phone a line's signature is above its flag and answer (src/layout.tests).
 - That a missing course is drawn as an empty amber outline, on screen and on paper (test/paper.py).
 - That a site saved before there were flags and corrections opens as it was, and takes both (test/upgrade.py).
 - That each date has its year, in the reader's format and time zone.
