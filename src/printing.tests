@@ -119,6 +119,18 @@ test "however long the board grows, it prints each crew once, in its order"
   })
 }
 
+test "a printout ends with its form, so no blank page can follow it" with scenarios, test_tabs {
+  set_time_limit(2m)
+  play(() => {
+    site = open_site()
+    build(site.ann, site.gate, Wall { near: 2 })
+    tab = site.ann.open_tab(each("/", "/crews/{site.gate}"))
+    tab.set_printing(true)
+    (page, form) = (tab.bounding_box(css("html")), tab.bounding_box(css(".paper")))
+    expect page.y + page.height - (form.y + form.height) < 1.0
+  })
+}
+
 test "a sheet prints the same whatever is open over it" with scenarios, test_tabs {
   set_time_limit(2m)
   play(() => {

@@ -48,6 +48,7 @@
 @media print {
   /* The return is laid out for a wide screen, and is scaled down to fit the sheet. */
   .paper { padding: 0; border: 0; box-shadow: none; zoom: 0.68 }
+  main { padding-bottom: 0 }  /* Or it could spill over, onto a blank page. */
   .ruled :is(tr, td) { box-shadow: none }
   .screen-only, .shell > header, dialog[open] { display: none }
   .signature { display: block; width: 100%; max-width: none; padding-top: 2.5rem; border-bottom: 1px solid var(--rule) }
