@@ -15,31 +15,32 @@ Open http://127.0.0.1:8081 and sign in with those, as the first instructor. The 
 Any instructor can demote or disable any other. NOTES.md has who may do what, and the rules.
 
 ## What's proved
-`stet prove` shows that no mutation can break these, including one that's added later (src/rules.stet, src/sheet_rules.stet and src/flag_rules.stet). Each is also checked on every change.
+`stet prove` shows that no change to the saved data can break these, even by code that's added later (src/rules.stet, src/sheet_rules.stet and src/flag_rules.stet). Each is also checked on every change.
 - Only a crew's own members add to its wall or sign for a course on it. One change raises one part by one course, or else completes the course just above the score.
 - Only an instructor lowers a wall, stamps a sheet, sets up or files a crew, says who is on one, or sets someone else's name.
-- Every change to a wall adds one line to its sheet, or for a whole course, one for each part that rose. Each has the caller's account, the name that they had, and the time. No line is changed or removed.
+- Every change to a wall adds one line to its sheet, or for a whole course, one for each part that rose. Each has its author's account, the name that they had, and the time. No line is changed or removed. The sheet shows only the name, which two people may share.
 - Every line lays the next course or takes something down, so a course that stands can't get a second line. A sheet's lines add up to its wall, and a crew's stamp is its latest strip.
 - Only its own crew flags a course, and only one that stands. Only an instructor answers a flag, and only an open one. Each is signed like a line, is never changed or removed, and changes no wall.
 - A crew is never deleted, and never becomes a sample or stops being one. Samples are only loaded on an empty board, though a filed one can be put back beside real crews.
 - A crew with an open flag isn't filed. A filed crew has no members, gains no lines, flags or answers, and can't be edited. Everyone on a crew has a name.
-- A new name, stretch or reason passes the test for text that can be read (src/legibility.stet). Which characters that test lets through is only tested.
+- A new name, stretch or reason has been checked for hidden characters (src/legibility.stet). That the check catches them all isn't proved, and it misses some, so a name or a reason can still look blank (REVIEWS.md).
 
-The history that a sample crew is loaded with is made up, so it's excepted from the rules about who lays and signs, how much at once, and readable text. That it could really have happened is checked as it's loaded. A new release checks the saved rows for the fourth rule, and for who is on a crew, before it starts.
+A sample crew's starting history is made up, so the rules on who lays and signs, how much at once, and hidden characters don't apply to it. That it could really have happened is checked as it's loaded. Before a new release starts, it checks that the saved sheets add up to their walls and stamps, and that each member has a name and a crew that isn't filed.
 
-It shows these of what the server does and replies:
+It also shows these things about what the server does and replies:
 - **Scoring** (share/wall.stet, src/board.stet). The score is the lowest of the three parts, and raising a part that isn't alone at the bottom earns nothing. Everyone on the course gets the board, which has every crew that isn't filed, with its saved wall, and no others. A higher score gets a better place and is listed first, and equal scores share a place.
-- **Recording** (src/wall_changes.stet, src/walls.stet). A member's report of the next course is accepted, up to the planned height. A report of a course that already stands changes nothing, and one that was made before the latest strip, or the latest correction of its part, is refused. A report says for itself which of those it has seen.
-- **A whole course** (the same files). It goes up on every part that lacked it, and no other course does. Each of those parts gets an ordinary line, in the order near face, far face, hearting, with one signature and time. If none lacked it, nothing changes, and the reply says so. A member's request is refused just if it's above the plan, or more than one above the score, or if a part that lacks the course would refuse it as late.
+- **Recording** (src/wall_changes.stet, src/walls.stet). A report is late if it was made before the latest strip, or the latest correction of its part. A late report is refused. Otherwise, a member's report of the next course is accepted, up to the planned height, and one of a course that already stands changes nothing.
+- **A whole course** (the same files). It goes up on every part that lacked it, and no other course does. Each of those parts gets an ordinary line, in the order near face, far face, hearting, with one signature and time. If none lacked it, nothing changes, and the reply says so. A member's report is accepted unless it's above the plan, more than one above the score, or late for a part that lacks the course.
 - **Stripping** (the same files). A strip lowers what stood above its course to that course, leaves the other parts and the other crews alone, and saves the reason. It's only carried out on the wall that the instructor was shown.
 - **Correcting** (the same files). A correction lowers just the chosen part, to just the chosen height, saves the reason, and leaves the stamp and the other crews alone. It's only carried out on the wall that the instructor was shown. Earlier reports of that part are then refused, and those of the other parts are still accepted.
-- **Flagging** (src/flag_changes.stet, src/flags.stet, src/board.stet). A member's flag is accepted just on a line of their crew's sheet that the history shows standing, and an answer just on an open flag. A second flag changes nothing, and is told who raised the first. The board has every open flag and no other, and each is on a course that stands.
+- **Flagging** (src/flag_changes.stet, src/flags.stet, src/board.stet). A member can flag any course that their crew's history shows standing, and nothing else. An instructor can answer any open flag, and no other. A second flag changes nothing, and is told who raised the first. The board has every open flag and no other, and each is on a course that stands.
 - **The history** (src/history.stet). It has every line, flag and answer, as it was saved, with a note after the name of any signer who has since been renamed. It strikes out just the courses that came down, each at the line that took it down, and says whether that was a strip or a correction. Every course that stands has exactly one line that isn't struck out. Looking up that line, or a crew's stamp, always finds the right one.
-- **Outsiders** (src/privacy.stet). Someone who isn't on the course gets the same reply or refusal from the board, a sheet, a history, a report of a part or of a whole course, or a flag, whatever crews, walls, flags and other names are saved.
+- **Outsiders** (src/privacy.stet). Someone who is neither an instructor nor on a crew learns nothing by asking for the board, a sheet or a history, or by trying to record or flag a course. They get the same answer, whatever crews, walls, flags and other names are saved.
 
 Where the proofs stop:
 - They trust Stet's store, and its sign-in to say who is calling and whether they're an instructor. It's the store that saves all of a whole course or none, if one part is refused or the server fails, so that's only tested.
-- They end at the server's reply, and don't cover how the page draws it.
+- They end at the server's reply, and don't cover how the page draws it. They also leave out the reply that fills the top of a crew's sheet, so the heights, score and stamp there are only tested.
+- The server takes the page's word for which wall, strip and correction someone had seen. That the page says so truly is only tested, and every refusal of a late report or order depends on it.
 - A claim about a call says nothing if that call panics, which saves nothing. The panics for a missing line, a wrong stamp or a course that nobody laid are proved to be out of reach, and the rest are only searched for by tests.
 - The proof about outsiders covers only the calls that it lists. It leaves out timing, and the calls for accounts and for instructors. A new call is left to the compiler and the tests, as below.
 
@@ -54,7 +55,7 @@ A wall never stands above its plan, and a name, a stretch or a reason is never t
 - That the screens send the right report, and show the right figures, drawings, stamps, flags and history.
 - The places' exact numbers, the order of crews that tie and of a crew's flags, that no crew or flag is listed twice, and each crew's list of members.
 - That the right stamp and author are put in each row of a reply, and that the note on a renamed signer gives their present name.
-- That a valid request to read a sheet, to strip or correct a wall, to set out, edit, file or restore a crew, or to place someone, is accepted, and that two crews on the board can't share a name.
+- That a valid request to read a sheet, to strip or correct a wall, to set out, edit, file or restore a crew, or to place someone, is accepted, and that two crews on the board can't share a name. A few invisible characters get past that (REVIEWS.md).
 - Random days with several crews, in which people move, plans change, courses are flagged and corrected, and crews are filed. These are compared with a plain model after every step.
 - That no other route tells an outsider about a wall or a name, or lets them test a guess at a name, and that only instructors see email addresses. These tests find the routes by themselves, and a new one fails them unless it refuses outsiders.
 - That a printout has every row once, in order, and no control (src/printing.tests), and that on A4 its headings repeat and no row is cut (test/paper.py). Both use Chromium alone.
