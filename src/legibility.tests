@@ -1,13 +1,15 @@
 import calls { Edit }
-import server/scenarios { anonymous }
+import server/scenarios { anonymous, checkpoint }
 import ../share/wall { Wall }
+import ./account { mailed_code }
 import ./account
-import ./crews { job_for }
+import ./crews { ListedCrew, job_for }
 import ./crews
+import ./history { Entry }
 import ./main { play }
-import ./people
+import ./people { Person }
 import ./state { Job }
-import ./walls { Site, build, open_site, order_strip }
+import ./walls { Site, build, open_site, order_correction, order_strip }
 
 test "no form takes text that shows nothing, or turns the words after it backward" with scenarios {
   play(() => {
@@ -28,6 +30,79 @@ test "no form takes text that shows nothing, or turns the words after it backwar
           and e.kind is :invalid
       }
     }
+  })
+}
+
+// Everywhere that someone can type what others will read.
+type Box =
+  | own_name
+  | joining_name
+  | invited_name
+  | new_crew_name
+  | new_stretch
+  | edited_crew_name
+  | edited_stretch
+  | strip_reason
+  | correction_reason
+
+fn level_site() -> Site {
+  site = open_site()
+  build(site.ann, site.gate, Wall { near: 1, hearting: 1, far: 1 })
+  site
+}
+
+fn Site.enter(self, box: Box, text: Text) {
+  job = job_for("Gate")
+  match box {
+    :own_name => _ = @ann.send(Server.account.rename(Edit.of("ann", text)))
+    :joining_name => {
+      since = checkpoint()
+      anonymous().send(Server.account.join(text, "cy@example.com", "a-password", none))
+      code = mailed_code("cy", since)
+      anonymous().send(Server.account.join(text, "cy@example.com", "a-password", code))
+    }
+    :invited_name => @ida.send(Server.people.invite(text, "di@example.com", :trainee))
+    :new_crew_name => _ = @ida.send(Server.crews.add(job_for(text)))
+    :new_stretch => _ = @ida.send(Server.crews.add(Job { ..job_for("Beck"), stretch: text }))
+    :edited_crew_name => _ = @ida.send(Server.crews.update(@gate, Edit.of(job, job_for(text))))
+    :edited_stretch =>
+      _ = @ida.send(Server.crews.update(@gate, Edit.of(job, Job { ..job, stretch: text })))
+    :strip_reason => order_strip(@ida, @gate, 0, text)
+    :correction_reason => order_correction(@ida, @gate, :near, 0, text)
+  }
+}
+
+// All that an instructor can read.
+fn Site.contents(self) -> (List<Person>, List<ListedCrew>, List<Entry>) {
+  (
+    @ida.send(Server.people.list()),
+    @ida.send(Server.crews.list()),
+    @ida.send(Server.history.entries(@gate)),
+  )
+}
+
+test "text with no letter or digit is refused everywhere, with the reason" with scenarios {
+  play(() => {
+    site = level_site()
+    before = site.contents()
+    for text in ["\u{fffc}", "\u{fffc} \u{2800}", "\u{1d159}", "\u{3164}", "\u{301}", "???"] {
+      for box in Box.all {
+        expect site.enter(box, text) fails e
+          and "{e}".contains("needs at least one letter or digit that shows.")
+      }
+    }
+
+    expect site.contents() == before
+  })
+}
+
+test "one letter or digit is enough everywhere, in any script" with scenarios {
+  box = each(Box.all)
+  text = each("7", "Siân", "李", "محمد", "Gate 🐑")
+  play(() => {
+    site = level_site()
+    site.enter(box, text)
+    expect "{site.contents()}".contains(text)
   })
 }
 
