@@ -106,6 +106,50 @@ test "one letter or digit is enough everywhere, in any script" with scenarios {
   })
 }
 
+// These are sorted by how they look, and not by Unicode's tables.
+table Keystroke | text: Str   | is_read_out: Bool {
+  latin         | "ß"         | true
+  hebrew        | "ש"         | true
+  chinese       | "石"        | true
+  arabic_digit  | "٣"         | true
+  ethiopic_one  | "፩"         | true
+  space         | "\u{a0}"    | false
+  dash          | "—"         | false
+  sheep         | "🐑"        | false
+  accent        | "\u{301}"   | false
+  joiner        | "\u{200d}"  | false
+  control       | "\u{1}"     | false
+  private_use   | "\u{e000}"  | false
+  lost_picture  | "\u{fffc}"  | false
+  empty_braille | "\u{2800}"  | false
+  empty_note    | "\u{1d159}" | false
+  hangul_filler | "\u{ffa0}"  | false  // Unicode counts these three as letters.
+  full_blank    | "\u{13441}" | false
+  half_blank    | "\u{13442}" | false
+}
+
+test "text is saved just when it has a letter or a digit that shows" (
+  box: Box,
+  first: Keystroke,
+  others: [Keystroke?; 2],
+) with scenarios {
+  keys = [first] + others.filter_map(key => key)
+  text = keys.map(key => Text(key.text)).join("")
+  if text.is_blank() { return }  // Its type refuses it, so no call can be made with it.
+  play(() => {
+    site = level_site()
+    before = site.contents()
+    is_saved = not (site.enter(box, text) fails _)
+    expect is_saved == keys.any(key => key.is_read_out)
+    expect is_saved == (site.contents() != before)
+  })
+}
+
+test "a single character can be read just when it's a letter or a digit that shows" {
+  key = each(Keystroke.all)
+  expect is_legible(key.text) == key.is_read_out
+}
+
 test "any script can be read, along with the invisible marks that it needs" {
   expect is_legible(
     each("Ann", " 7 ", "?", "Siân", "石垣", "דנה\u{200f}", "علی\u{200c}رضا", "👷\u{200d}♀\u{fe0f}")
