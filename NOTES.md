@@ -33,6 +33,7 @@ Who may see and do what:
 17. No flag changes a wall or is lost, and every open flag is on a course that stands.
 18. One press of "Record all of course 5" records all that's missing of that course, or nothing, and never any other course.
 19. The sheet then reads as if that trainee had recorded those parts one by one.
+20. Every new name, stretch and reason has a letter or a digit that shows.
 
 ## Other rules
 - Anyone may create an account, but the board is private to those on the course.
@@ -61,7 +62,8 @@ Who may see and do what:
 - Filing takes a crew off the board and its members off the crew, so they stop seeing the board. Its sheet can still be read. It can't be edited, flagged or corrected, but it can be put back, without its members. A crew with an open flag can't be filed, and the refusal says why.
 - Disabling someone takes them off their crew.
 - People can change their own name, and two may have the same one. A line, a flag or an answer keeps the name that it was signed with, and adds its author's present one if that's different, as in "Ann (now Bo)". That goes for someone who has left the course too.
-- A name, a stretch or a reason is refused if none of it shows, or if it has a hidden character that sets the direction of text, as one pasted from a contacts list may.
+- A name, a stretch or a reason with no letter or digit that shows, in any script, is refused with the reason. Any numeral counts as a digit. It's also refused if it has a hidden character that sets the direction of text, as one pasted from a contacts list may.
+- Text that's already saved stays as it is, even if it would now be refused, and stops nothing. Editing a crew checks only the name or stretch that has changed.
 - Every date on a line, a stamp, a flag or an answer has its year, and is in the reader's own format and time zone.
 - The board and a sheet show all their rows, with no pages. They print in the same order, a sheet's newest line first, by the browser's own command or by the Print button, which a phone doesn't show. A filed sheet prints too.
 - Flags and corrections print with them, but no control or dialog does. Column headings repeat on each piece of paper, and no row or stamp is cut in two.

@@ -14,6 +14,9 @@ Open http://127.0.0.1:8081 and sign in with those, as the first instructor. The 
 
 Any instructor can demote or disable any other. NOTES.md has who may do what, and the rules.
 
+## Limits
+- A name, a stretch or a reason needs one letter or digit that shows, and that's all. It needn't mean anything, and the rest of it may be invisible. The rule goes by Unicode's tables and not by the reader's fonts, so a rare letter may be drawn as a box, or not at all. Text that was saved without one stays as it is.
+
 ## What's proved
 `stet prove` shows that no change to the saved data can break these, even by code that's added later (src/rules.stet, src/sheet_rules.stet and src/flag_rules.stet). Each is also checked on every change.
 - Only a crew's own members add to its wall or sign for a course on it. One change raises one part by one course, or else completes the course just above the score.
@@ -23,9 +26,9 @@ Any instructor can demote or disable any other. NOTES.md has who may do what, an
 - Only its own crew flags a course, and only one that stands. Only an instructor answers a flag, and only an open one. Each is signed like a line, is never changed or removed, and changes no wall.
 - A crew is never deleted, and never becomes a sample or stops being one. Samples are only loaded on an empty board, though a filed one can be put back beside real crews.
 - A crew with an open flag isn't filed. A filed crew has no members, gains no lines, flags or answers, and can't be edited. Everyone on a crew has a name.
-- A new name, stretch or reason has been checked for hidden characters (src/legibility.stet). That the check catches them all isn't proved, and it misses some, so a name or a reason can still look blank (REVIEWS.md).
+- A new name, stretch or reason has passed the check for a letter or a digit that shows (src/legibility.stet). That the check knows which characters those are is only tested.
 
-A sample crew's starting history is made up, so the rules on who lays and signs, how much at once, and hidden characters don't apply to it. That it could really have happened is checked as it's loaded. Before a new release starts, it checks that the saved sheets add up to their walls and stamps, and that each member has a name and a crew that isn't filed.
+A sample crew's starting history is made up, so the rules on who lays and signs, how much at once, and letters that show don't apply to it. That it could really have happened is checked as it's loaded. Before a new release starts, it checks that the saved sheets add up to their walls and stamps, and that each member has a name and a crew that isn't filed.
 
 It also shows these things about what the server does and replies:
 - **Scoring** (share/wall.stet, src/board.stet). The score is the lowest of the three parts, and raising a part that isn't alone at the bottom earns nothing. Everyone on the course gets the board, which has every crew that isn't filed, with its saved wall, and no others. A higher score gets a better place and is listed first, and equal scores share a place.
@@ -61,7 +64,7 @@ A wall never stands above its plan, and a name, a stretch or a reason is never t
 - That a printout has every row once, in order, and no control (src/printing.tests), and that on A4 its headings repeat and no row is cut (test/paper.py). Both use Chromium alone.
 - That on a phone a line's signature is above its flag and answer (src/layout.tests).
 - That a missing course is drawn as an empty amber outline, on screen and on paper (test/paper.py).
-- That a site saved before there were flags and corrections opens as it was, and takes both (test/upgrade.py).
+- That a site saved before there were flags and corrections opens as it was, and takes both, and that text saved with no letter or digit stops nothing (test/upgrade.py).
 - That each date has its year, in the reader's format and time zone.
 - What happens when calls cross, a reply is lost, the server restarts or its disk fails. Each race is tried in only about 10 to 20 orders.
 - Accounts and roles, and that disabling someone takes them off their crew.

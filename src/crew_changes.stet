@@ -121,10 +121,13 @@ pub fn State.take_off_crew(edit self, _instructor: Staff, person_id: Str) {
   @places.remove(person_id)
 }
 
+// Only new text is checked, since an earlier release may have saved what would now be refused.
 fn State.check_job(self, id: Str, job: Job) {
-  check_legible(job.name, "name")
-  check_legible(job.stretch, "stretch")
-  @check_name_is_free(id, job.name)
+  saved = @crews.get(id)?.job
+  is_new_name = saved?.name != job.name
+  if is_new_name { check_legible(job.name, "name") }
+  if saved?.stretch != job.stretch { check_legible(job.stretch, "stretch") }
+  if is_new_name { @check_name_is_free(id, job.name) }
 }
 
 fn State.check_name_is_free(self, own_id: Str, name: Str) {

@@ -7,19 +7,25 @@ import unicode
 pub fn check_legible(text: Str, what: Str) {
   claim succeeds == is_legible(text)
 
-  if not is_legible(text) {
+  if not has_char(text, shows_as_letter_or_digit) {
+    fail calls.invalid("That {what} needs at least one letter or digit that shows.")
+  }
+
+  if has_char(text, sets_direction) {
     fail calls.invalid("That {what} has hidden characters. Clear it, and type it again.")
   }
 }
 
 pub fn is_legible(text: Str) -> Bool {
-  var has_ink = false
+  has_char(text, shows_as_letter_or_digit) and not has_char(text, sets_direction)
+}
+
+fn has_char(text: Str, is_wanted: fn(Char) -> Bool) -> Bool {
   for c in text.chars {
-    if sets_direction(c) { return false }
-    if leaves_ink(c) { has_ink = true }
+    if is_wanted(c) { return true }
   }
 
-  has_ink
+  false
 }
 
 // Two names have the same key if they differ only in capitals, extra spaces and hidden characters.
@@ -35,8 +41,13 @@ pub fn reading_key(name: Str) -> Text {
 // These can run on past the end of a name, and turn the words after it backward.
 fn sets_direction(c: Char) -> Bool { c is '\u{202a}'..='\u{202e}' | '\u{2066}'..='\u{2069}' }
 
-fn leaves_ink(c: Char) -> Bool {
-  unicode.is_printable(c)
-    and not unicode.is_default_ignorable(c)
-    and c is not ' ' | '\u{2800}'  // The second is an empty Braille cell.
+// Not every script's digits are decimal ones.
+fn shows_as_letter_or_digit(c: Char) -> Bool {
+  is_digit = unicode.category(c) is :decimal_number | :letter_number | :other_number
+  (unicode.is_letter(c) or is_digit) and not is_hidden(c)
+}
+
+// The two blank hieroglyphs count as letters, and Unicode doesn't mark them as invisible.
+fn is_hidden(c: Char) -> Bool {
+  unicode.is_default_ignorable(c) or c is '\u{13441}' | '\u{13442}'
 }

@@ -152,7 +152,7 @@ test "a single character can be read just when it's a letter or a digit that sho
 
 test "any script can be read, along with the invisible marks that it needs" {
   expect is_legible(
-    each("Ann", " 7 ", "?", "Siân", "石垣", "דנה\u{200f}", "علی\u{200c}رضا", "👷\u{200d}♀\u{fe0f}")
+    each("Ann", " 7 ", "Siân", "石垣", "דנה\u{200f}", "علی\u{200c}رضا", "Jo 👷\u{200d}♀\u{fe0f}")
   )
 }
 

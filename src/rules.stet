@@ -281,9 +281,10 @@ fn leaves_filed_jobs(before: State, after: State) -> Bool {
 fn adds_only_legible_text(before: State, after: State) -> Bool {
   after.names.all_changes(before.names, (_, _, now) => now.map(name => is_legible(name)) != false)
     and after.crews.all_changes(before.crews, (_, was, now) => {
+      job = now?.job else return true
       is_new_sample(was, now)
-        or was?.job == now?.job
-        or (now is some(crew) and is_legible(crew.job.name) and is_legible(crew.job.stretch))
+        or ((was?.job.name == job.name or is_legible(job.name))
+          and (was?.job.stretch == job.stretch or is_legible(job.stretch)))
     })
     and after.lines.all_changes(before.lines, ((id, _), _, line) => {
       some(:stripped(_, reason) | :corrected(_, _, reason)) = line?.event else return true

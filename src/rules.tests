@@ -246,6 +246,21 @@ test "what people type can be read" {
   expect broken_rule("ida", db => db.crews.put(each("beck", "new"), Crew { job })) == rule
 }
 
+test "a crew's unreadable name or stretch can be kept, but not swapped for another" {
+  var before = site()
+  odd = Job { ..gate_job, name: "???", stretch: "???" }
+  before.crews.put("beck", Crew { job: odd })
+  for (job, rule) in [
+    (Job { ..odd, planned: 9 }, ""),
+    (Job { ..odd, name: "Beck" }, ""),
+    (Job { ..odd, stretch: "By the beck" }, ""),
+    (Job { ..odd, name: "!!!" }, "what people type can be read"),
+    (Job { ..odd, stretch: "!!!" }, "what people type can be read"),
+  ] {
+    expect broken_rule("ida", before: before, db => db.crews.put("beck", Crew { job })) == rule
+  }
+}
+
 // Loads Gate on an empty board, as a sample with this history, which `spoil` may then tamper with.
 fn broken_by_sample(events: [Event], spoil: fn(edit State) = leave_alone) -> Text {
   broken_rule("ida", before: State {}, db => {

@@ -1,11 +1,15 @@
 #!/usr/bin/env python3
-"""Opens a site that was saved before there were flags or corrections, and puts it right.
+"""Opens sites that earlier releases saved, and puts them right. Everyone has the same password.
 
-saved_site.zip is the data folder that the build of commit 5636dc1 wrote. Ann recorded Gate's wall,
-and Cy built Beck level at 4, which was then stripped to course 3. Everyone has the same password.
+saved_site.zip is the data folder that the build of commit 5636dc1 wrote, before there were flags or
+corrections. Ann recorded Gate's wall, and Cy built Beck level at 4, which was then stripped to 3.
+
+saved_odd_text.zip is from commit a905394, which took text with no letter or digit. Ann built the
+wall of "???", which was stripped to course 1. Her name, its stretch and the reason are all U+FFFC.
+The other crews are bare, and one is "Gate" followed by U+FFFC.
 """
 import os, re, tempfile, zipfile
-from paper import LOGIN, Printout, call, check_table, chromium, serving, squeezed, strip
+from paper import LOGIN, Printout, call, check_table, chromium, record_whole, serving, squeezed, strip
 
 
 def sign_in(name):
@@ -83,8 +87,7 @@ def check_printout(browser, gate):
     assert not re.search("FLAG(?!GED)|RECORDCOURSE|PRINT", paper), "a control was printed"
 
 
-with tempfile.TemporaryDirectory() as data, chromium() as browser:
-    zipfile.ZipFile(os.path.join(os.path.dirname(__file__), "saved_site.zip")).extractall(data)
+def check_site_before_flags(browser, data):
     with serving(data):
         sign_in("ida")
         browser.open_signed_in_tab()
@@ -97,3 +100,51 @@ with tempfile.TemporaryDirectory() as data, chromium() as browser:
         browser.open_signed_in_tab()
         check_gate([2, 3, 3], flagged=[])
         check_printout(browser, gate)
+
+
+def edit_crew(name, /, **changes):
+    row = board()[name]
+    call("crews/update", id=row["id"], change={"was": row["job"], "now": row["job"] | changes})
+
+
+def file_crew(name):
+    call("crews/file", seen=next(crew for crew in call("crews/list") if crew["job"]["name"] == name))
+
+
+def check_blank_text(browser):
+    blank = "\ufffc"
+    sign_in("ann")
+    browser.open_signed_in_tab()
+    crew = board()["???"]
+    assert len(board()) == 9 and heights(crew["wall"]) == [1, 1, 1]
+    assert (crew["job"]["stretch"], crew["members"], crew["stamp"]["reason"]) == (blank, [blank], blank)
+    browser.visit(f"/crews/{crew['id']}")
+    assert texts(browser, "td.cell-line") == ["5", "4", "3", "2", "1"]
+
+    assert record_whole(crew["id"], 2) is True
+    call("flags/raise", crew_id=crew["id"], line=8)
+    call("account/rename", name={"was": blank, "now": "Ann"})
+    browser.visit(f"/crews/{crew['id']}")
+    renamed = [signed.startswith(f"{blank} (now Ann) ") for signed in texts(browser, "td.cell-signed")]
+    assert renamed == [True] * 3 + [False] + [True] * 4, renamed
+
+    sign_in("ida")
+    strip(crew["id"], 0, "Hollow")
+    edit_crew("???", planned=9)
+    edit_crew("???", name="Stile")
+    assert board()["Stile"]["job"] == {"name": "Stile", "stretch": blank, "planned": 9}
+    file_crew("Stile")
+    edit_crew(f"Gate{blank}", planned=9)
+    file_crew(f"Gate{blank}")
+    assert len(board()) == 7
+
+
+def check_site_with_odd_text(browser, data):
+    with serving(data):
+        check_blank_text(browser)
+
+
+for saved, check in [("saved_site.zip", check_site_before_flags), ("saved_odd_text.zip", check_site_with_odd_text)]:
+    with tempfile.TemporaryDirectory() as data, chromium() as browser:
+        zipfile.ZipFile(os.path.join(os.path.dirname(__file__), saved)).extractall(data)
+        check(browser, data)
