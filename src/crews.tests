@@ -57,15 +57,36 @@ test "a second space doesn't make a crew's name a new one" with scenarios {
   })
 }
 
+test "a character that draws nothing doesn't make a crew's name a new one" with scenarios {
+  play(() => {
+    ida = signed_in("ida")
+    _ = set_out(ida, "Gate")
+    for name in ["Gate\u{fffc}", "Gate\u{2800}", "Gate \u{1d159}"] {
+      expect set_out(ida, name) fails e
+        and e.message == "There's already a crew called Gate on the board."
+    }
+  })
+}
+
 type Gap = Int where 0 <= it <= 4
-type Speck = Int where 0 <= it <= 4
+type Speck = Int where 0 <= it <= 8
 
 // One way to type a name of two words. Only the second word changes how it reads.
 data Spelling { is_beck: Bool, is_shouted: Bool, gap: Gap, speck: Speck, speck_follows_gap: Bool }
 
 fn Spelling.typed(self) -> CrewName {
   gaps: [Str] = [" ", "  ", "\t", "\u{a0}", " \u{2009}"]
-  specks: [Str] = ["", "\u{ad}", "\u{200b}", "\u{200e}", "\u{feff}"]
+  specks: [Str] = [
+    "",
+    "\u{ad}",
+    "\u{200b}",
+    "\u{200e}",
+    "\u{feff}",
+    "\u{2800}",
+    "\u{fffc}",
+    "\u{1d159}",
+    "\u{13441}",
+  ]
   (gap, speck, word) = (gaps[@gap], specks[@speck], if @is_beck { "Beck" } else { "Gate" })
   name: Text = if @speck_follows_gap { "Top{gap}{speck} {word}" } else { "To{speck}p{gap}{word}" }
   if @is_shouted { name.upper_ascii() } else { name }
