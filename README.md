@@ -16,6 +16,7 @@ Any instructor can demote or disable any other. NOTES.md has who may do what, an
 
 ## Limits
 - A name, a stretch or a reason needs one letter or digit that shows, and that's all. It needn't mean anything, and the rest of it may be invisible. The rule goes by Unicode's tables and not by the reader's fonts, so a rare letter may be drawn as a box, or not at all. Text that was saved without one stays as it is.
+- Two people may share a name. Two crews on the board can't, but theirs can still look alike, as with letters from different scripts.
 
 ## What's proved
 `stet prove` shows that no change to the saved data can break these, even by code that's added later (src/rules.stet, src/sheet_rules.stet and src/flag_rules.stet). Each is also checked on every change.
@@ -58,7 +59,7 @@ A wall never stands above its plan, and a name, a stretch or a reason is never t
 - That the screens send the right report, and show the right figures, drawings, stamps, flags and history.
 - The places' exact numbers, the order of crews that tie and of a crew's flags, that no crew or flag is listed twice, and each crew's list of members.
 - That the right stamp and author are put in each row of a reply, and that the note on a renamed signer gives their present name.
-- That a valid request to read a sheet, to strip or correct a wall, to set out, edit, file or restore a crew, or to place someone, is accepted, and that two crews on the board can't share a name. A few invisible characters get past that (REVIEWS.md).
+- That a valid request to read a sheet, to strip or correct a wall, to set out, edit, file or restore a crew, or to place someone, is accepted, and that two crews on the board can't share a name.
 - Random days with several crews, in which people move, plans change, courses are flagged and corrected, and crews are filed. These are compared with a plain model after every step.
 - That no other route tells an outsider about a wall or a name, or lets them test a guess at a name, and that only instructors see email addresses. These tests find the routes by themselves, and a new one fails them unless it refuses outsiders.
 - That a printout has every row once, in order, and no control (src/printing.tests), and that on A4 its headings repeat and no row is cut (test/paper.py). Both use Chromium alone.

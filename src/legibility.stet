@@ -32,7 +32,7 @@ fn has_char(text: Str, is_wanted: fn(Char) -> Bool) -> Bool {
 pub fn reading_key(name: Str) -> Text {
   var shown = ""
   for c in name.chars {
-    if not unicode.is_default_ignorable(c) { shown.push_char(c) }
+    if not is_hidden(c) { shown.push_char(c) }
   }
 
   unicode.name_key(unicode.words(shown).join(" "))
@@ -47,7 +47,9 @@ fn shows_as_letter_or_digit(c: Char) -> Bool {
   (unicode.is_letter(c) or is_digit) and not is_hidden(c)
 }
 
-// The two blank hieroglyphs count as letters, and Unicode doesn't mark them as invisible.
+// Unicode doesn't mark these as invisible: an empty Braille cell, the stand-in for a picture, an
+// empty notehead, and two blank hieroglyphs, which count as letters.
 fn is_hidden(c: Char) -> Bool {
-  unicode.is_default_ignorable(c) or c is '\u{13441}' | '\u{13442}'
+  unicode.is_default_ignorable(c)
+    or c is '\u{2800}' | '\u{fffc}' | '\u{1d159}' | '\u{13441}' | '\u{13442}'
 }
