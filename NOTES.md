@@ -34,6 +34,7 @@ Who may see and do what:
 18. One press of "Record all of course 5" records all that's missing of that course, or nothing, and never any other course.
 19. The sheet then reads as if that trainee had recorded those parts one by one.
 20. Every new name, stretch and reason has a letter or a digit that shows.
+21. A page that knows it's out of date never prints without saying so.
 
 ## Other rules
 - Anyone may create an account, but the board is private to those on the course.
@@ -67,5 +68,6 @@ Who may see and do what:
 - Every date on a line, a stamp, a flag or an answer has its year, and is in the reader's own format and time zone.
 - The board and a sheet show all their rows, with no pages. They print in the same order, a sheet's newest line first, by the browser's own command or by the Print button, which a phone doesn't show. A filed sheet prints too.
 - Flags and corrections print with them, but no control or dialog does. Column headings repeat on each piece of paper, and no row or stamp is cut in two.
+- While a page is out of touch with the server, its printout starts with "Not up to date: the server couldn't be reached.", and still has every row. That's so even if the screen's notice was dismissed, or a save is what's waiting for the server, and it stops once the page shows what the server has.
 - The sample crews can only be loaded on an empty board. They arrive with a made-up history, are marked as samples on the board, on their sheets and under Crews, and then follow the same rules as any other crew. So they can stand beside real crews, and be ranked with them.
 - A wall is planned at 1 to 30 courses. The plan can be changed, but not to less than what's standing.

@@ -17,6 +17,7 @@ Any instructor can demote or disable any other. NOTES.md has who may do what, an
 ## Limits
 - A name, a stretch or a reason needs one letter or digit that shows, and that's all. It needn't mean anything, and the rest of it may be invisible. The rule goes by Unicode's tables and not by the reader's fonts, so a rare letter may be drawn as a box, or not at all. Text that was saved without one stays as it is.
 - Two people may share a name. Two crews on the board can't, but theirs can still look alike, as with letters from different scripts.
+- A printout warns that it's not up to date once the page has noticed. That takes about 5 seconds if the server has stopped or the device has lost its connection, and about 40 if the connection dies with no sign. A tab only starts to notice once it's in view. Until then it prints with no warning.
 
 ## What's proved
 `stet prove` shows that no change to the saved data can break these, even by code that's added later (src/rules.stet, src/sheet_rules.stet and src/flag_rules.stet). Each is also checked on every change.
@@ -63,6 +64,7 @@ A wall never stands above its plan, and a name, a stretch or a reason is never t
 - Random days with several crews, in which people move, plans change, courses are flagged and corrected, and crews are filed. These are compared with a plain model after every step.
 - That no other route tells an outsider about a wall or a name, or lets them test a guess at a name, and that only instructors see email addresses. These tests find the routes by themselves, and a new one fails them unless it refuses outsiders.
 - That a printout has every row once, in order, and no control (src/printing.tests), and that on A4 its headings repeat and no row is cut (test/paper.py). Both use Chromium alone.
+- That a printout warns while its page is out of touch with the server, and stops once it has caught up (src/outage.tests and test/paper.py).
 - That on a phone a line's signature is above its flag and answer (src/layout.tests).
 - That a missing course is drawn as an empty amber outline, on screen and on paper (test/paper.py).
 - That a site saved before there were flags and corrections opens as it was, and takes both, and that text saved with no letter or digit stops nothing (test/upgrade.py).

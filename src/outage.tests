@@ -1,7 +1,8 @@
 // What a printout says while the page is out of touch with the server.
 import test_tabs { BrowserTab, css }
-import server/scenarios { kill, start, wait }
+import server/scenarios { becomes_true, kill, start, wait }
 import ../share/wall { Wall }
+import ./account { joined }
 import ./main { play }
 import ./walls { Site, build, lay_whole, open_site, survey }
 
@@ -19,14 +20,14 @@ fn line_count(tab: BrowserTab) -> Int {
 
 fn print(tab: BrowserTab) -> Printout {
   tab.set_printing(true)
-  is_warned = tab.texts(css(".paper"))[0].starts_with(warning)
+  is_warned = tab.texts(css("main"))[0].starts_with(warning)
   printout = Printout { is_warned, line_count: line_count(tab) }
   tab.set_printing(false)
   printout
 }
 
 // This needs no Chromium, so a test that uses it can try far more cases.
-fn is_ready_to_warn(tab: BrowserTab) -> Bool { tab.count(css(".paper > .stale-warning")) == 1 }
+fn is_ready_to_warn(tab: BrowserTab) -> Bool { tab.count(css(".stale-warning")) == 1 }
 
 fn dismiss_notices(tab: BrowserTab) {
   while tab.is_visible("Dismiss") { tab.click(css("#notices > :first-child button")) }
@@ -58,8 +59,34 @@ test "a printout says that it's out of date, until the page has caught up"
     expect not tab.screen().contains(warning)
 
     tab.set_network(:ok)
-    wait(10s)
+    expect becomes_true(10s, () => line_count(tab) == 9)
+    wait(100ms)
     expect print(tab) == Printout { is_warned: false, line_count: 9 }
+  })
+}
+
+test "every other screen's printout says so too" with scenarios, test_tabs {
+  set_time_limit(2m)
+  play(() => {
+    ida = open_site().ida
+    tabs = [
+      ida.open_tab("/crews"),
+      ida.open_tab("/people"),
+      ida.open_tab("/account"),
+      joined("cy").open_tab("/"),
+    ]
+
+    for is_cut_off in [true, false] {
+      for tab in tabs {
+        tab.set_network(if is_cut_off { :offline } else { :ok })
+      }
+
+      wait(10s)
+      for tab in tabs {
+        dismiss_notices(tab)
+        expect print(tab).is_warned == is_cut_off
+      }
+    }
   })
 }
 

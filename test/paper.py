@@ -34,7 +34,7 @@ def serving(data):
     server = subprocess.Popen([os.environ["PROGRAM"]], env=os.environ | settings, stderr=subprocess.DEVNULL)
     try:
         wait_for("the server", is_serving)
-        yield
+        yield server
     finally:
         server.terminate()
         server.wait()
@@ -115,6 +115,9 @@ class Browser:
 
     def print_to_a4(self, path):
         self.visit(path)
+        return self.print_again()
+
+    def print_again(self):
         pdf = self.send("Page.printToPDF", paperWidth=8.27, paperHeight=11.69, generateTaggedPDF=True)
         return base64.b64decode(pdf["data"])
 
@@ -256,14 +259,26 @@ def check_board(browser):
     assert len(signatures) > 1 and sum(signatures) == signatures[-1] == 1, signatures
 
 
+def check_stale_board(browser, server):
+    warning = squeezed("Not up to date: the server couldn't be reached.")
+    assert not any(warning in text for text in Printout(browser.print_to_a4("/")).pages.values())
+    server.kill()
+    wait_for("the notice", lambda: browser.evaluate("!!document.querySelector('#notices button')"))
+    browser.evaluate("document.querySelector('#notices button').click(), true")
+    printout = Printout(browser.print_again())
+    check_table(printout, 27, "Place Crew and stretch Section Near Hearting Far Score Remarks")
+    assert next(iter(printout.pages.values())).startswith(warning)
+
+
 def main():
-    with tempfile.TemporaryDirectory() as folder, chromium() as browser, serving(f"{folder}/data"):
+    with tempfile.TemporaryDirectory() as folder, chromium() as browser, serving(f"{folder}/data") as server:
         call("account/sign_in", **LOGIN)
         browser.open_signed_in_tab()
         check_sheets(browser)
         check_tallest_wall(browser)
         check_missing_courses(browser)
         check_board(browser)
+        check_stale_board(browser, server)
 
 
 if __name__ == "__main__":

@@ -2,11 +2,16 @@
 import editing { Draft }
 import ../../src/account
 import ./layout { Field, Shell }
+import ./stale_warning { StaleWarning, note_caught_up }
 
 view AccountScreen() at "/account" in Shell {
   live name = await Server.account.my_name()
 
   <title>"Your account"</title>
+  <StaleWarning
+    shown={@name}
+    on.check={if await Server.account.my_name() == @name { note_caught_up() }}
+  />
   <h1>"Your account"</h1>
   <div class="columns">
     <NameForm name={@name}/>

@@ -5,6 +5,7 @@ import ./board_table { BoardTable }
 import ./layout { Shell }
 import ./print_button { PrintButton }
 import ./section { SectionKey }
+import ./stale_warning { StaleWarning, note_caught_up }
 import ../../src/account
 import ../../src/sample
 
@@ -19,8 +20,16 @@ view BoardScreen() at "/" in Shell {
   }
 }
 
+view StaleBoardWarning(standings: List<Standing>?) {
+  <StaleWarning
+    shown={standings}
+    on.check={if await Server.board.standings() == standings { note_caught_up() }}
+  />
+}
+
 view Waiting() {
   <div class="paper empty">
+    <StaleBoardWarning standings={none}/>
     <h1>"You're not on a crew yet"</h1>
     <p>
       "Tell your instructor that you've signed in. The board will appear here once you're on a crew."
@@ -30,6 +39,7 @@ view Waiting() {
 
 view SiteReturn(standings: List<Standing>, is_instructor: Bool) {
   <article class="paper">
+    <StaleBoardWarning standings={standings}/>
     <header>
       <hgroup>
         <p class="caption">"Dry stone walling · Crews in training"</p>

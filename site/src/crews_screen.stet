@@ -5,6 +5,7 @@ import widgets/dialog
 import ../../src/crews { ListedCrew }
 import ../../src/state { Job }
 import ./layout { Field, Shell }
+import ./stale_warning { StaleWarning, note_caught_up }
 
 view CrewsScreen() at "/crews" in Shell {
   live all_crews = await Server.crews.list()
@@ -13,6 +14,10 @@ view CrewsScreen() at "/crews" in Shell {
 
   <title>"Crews"</title>
   <article class="paper">
+    <StaleWarning
+      shown={@all_crews}
+      on.check={if await Server.crews.list() == @all_crews { note_caught_up() }}
+    />
     <header>
       <hgroup>
         <h1>"Crews"</h1>

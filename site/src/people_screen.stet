@@ -7,6 +7,7 @@ import ../../src/crews { ListedCrew }
 import ../../src/people { Person }
 import ../../src/roles { Role }
 import ./layout { Field, Shell }
+import ./stale_warning { StaleWarning, note_caught_up }
 
 const columns = [
   data_table.column("name", "Name", also_shows: ["email"]),
@@ -24,6 +25,13 @@ view PeopleScreen() at "/people" in Shell {
 
   <title>"People"</title>
   <article class="paper">
+    <StaleWarning
+      shown={(@everyone, @all_crews)}
+      on.check={
+        latest = (await Server.people.list(), await Server.crews.list())
+        if latest == (@everyone, @all_crews) { note_caught_up() }
+      }
+    />
     <header>
       <hgroup>
         <h1>"People"</h1>

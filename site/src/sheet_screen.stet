@@ -8,6 +8,7 @@ import ./history_table { HistoryTable }
 import ./layout { Shell }
 import ./print_button { PrintButton }
 import ./section { Section }
+import ./stale_warning { StaleWarning, note_caught_up }
 import ./stamp { StampMark }
 import ./strip_dialog { StripDialog }
 import ./tally { Tally, WholeCourseButton }
@@ -21,6 +22,13 @@ view SheetScreen(id: Text) at "/crews/{id}" in Shell {
 
   <title>{@sheet.job.name}</title>
   <article class="paper">
+    <StaleWarning
+      shown={(@sheet, @entries)}
+      on.check={
+        latest = (await Server.sheets.sheet(id), await Server.history.entries(id))
+        if latest == (@sheet, @entries) { note_caught_up() }
+      }
+    />
     <header>
       <hgroup>
         <p class="caption">{caption_of(@sheet)}</p>
