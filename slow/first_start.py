@@ -1,0 +1,82 @@
+#!/usr/bin/env python3
+"""Follows each of README.md's ways to start the app, in a fresh copy, and opens the links it prints.
+
+Run it by hand. It builds the app afresh, and needs README.md's own ports to be free.
+"""
+import contextlib, os, pathlib, re, shutil, signal, subprocess, sys, tempfile, time
+
+PROJECT = pathlib.Path(__file__).resolve().parent.parent
+os.environ |= {"URL": "", "SKIP_FILE": "/dev/stderr"}  # paper.py expects these from `stet test`.
+sys.path.insert(0, str(PROJECT / "test"))
+from paper import chromium, wait_for
+
+
+def ways_to_start():
+    """Each command that runs the app, with the address that the text below it says to open."""
+    readme = (PROJECT / "README.md").read_text()
+    found = re.findall(r"^    (.*\bstet run\b.*)\n\n.*?(http://[\d.:]+\d)", readme, re.M)
+    assert found and len(found) == len(re.findall(r"^    .*\bstet run\b", readme, re.M))
+    return found
+
+
+@contextlib.contextmanager
+def running(command):
+    """Gives a function that returns all that the command has printed."""
+    with tempfile.TemporaryDirectory(ignore_cleanup_errors=True) as folder:
+        copy, log = pathlib.Path(folder, "copy"), pathlib.Path(folder, "log")
+        shutil.copytree(PROJECT, copy, ignore=shutil.ignore_patterns(".git", ".env", "data", "out", "tmp"))
+        app = subprocess.Popen(command, shell=True, cwd=copy, stdin=subprocess.DEVNULL, stdout=log.open("w"),
+                               stderr=subprocess.STDOUT, start_new_session=True)
+        try:
+            deadline = time.monotonic() + 300
+            while "listening on" not in log.read_text():
+                assert app.poll() is None and time.monotonic() < deadline, log.read_text()
+                time.sleep(1)
+            yield log.read_text
+        finally:
+            os.killpg(app.pid, signal.SIGTERM)
+            app.wait()
+            time.sleep(3)  # The server takes a moment to give up its port.
+
+
+def find(browser, selector, words):
+    """Waits for an element with these words, and returns an expression for it."""
+    element = f"[...document.querySelectorAll('{selector}')].find(it => it.innerText.trim() == `{words}`)"
+    wait_for(words, lambda: browser.evaluate(f"!!{element}"))
+    return element
+
+
+def press(browser, words, fields={}):
+    for label, text in fields.items():
+        browser.evaluate(f"{find(browser, 'label', label)}.control.focus(), true")
+        browser.send("Input.insertText", text=text)
+    browser.evaluate(f"{find(browser, 'a, button', words)}.click(), true")
+
+
+def follow_link(browser, printed, number, email):
+    def links():
+        return re.findall(r"http://[^\s\"]+/reset#\w+", printed())
+
+    wait_for("a link", lambda: len(links()) == number)
+    browser.send("Page.navigate", url=links()[-1])
+    find(browser, "h1", "Choose a password")
+    press(browser, "Set password", {"Password": "another-password"})
+    press(browser, "Sign in with it")
+    press(browser, "Sign in", {"Email": email, "Password": "another-password"})
+    press(browser, "Sign out")
+
+
+for command, address in ways_to_start():
+    email, password = re.search(r"ADMIN_EMAIL=(\S+) ADMIN_PASSWORD=(\S+)", command).groups()
+    with running(command) as printed, chromium() as browser:
+        browser.open_signed_in_tab()  # There's no cookie yet, so it's a visitor's.
+        browser.send("Page.navigate", url=address)
+        press(browser, "Sign in", {"Email": email, "Password": password})
+        press(browser, "People")
+        press(browser, "Invite", {"Their name": "Cy", "Their email": "cy@example.com"})
+        follow_link(browser, printed, 1, "cy@example.com")
+        press(browser, "Forgot your password?")
+        find(browser, "h1", "Forgot your password?")
+        press(browser, "Send a link", {"Email": email})
+        follow_link(browser, printed, 2, email)
+    print(f"ok: {command}")
