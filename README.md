@@ -3,9 +3,9 @@
 A shared scoreboard for walling crews in training. Trainees record courses from their phones, on the near face, the far face or the hearting between them, or on all three with one button, and a crew's score is the lowest of the three. The board is a site return that can be printed, with a cross-section of each wall that shows which part is holding the crew back. The instructor can order a wall stripped to a course, and her reason is stamped on its sheet, which can be printed too. A slip of the finger needs no strip: the crew flags the line, and she corrects that one part, or answers that it stands.
 
 ## Starting it
-    ADMIN_EMAIL=you@example.com ADMIN_PASSWORD=a-long-password stet run --watch
+    ADMIN_EMAIL=you@example.com ADMIN_PASSWORD=a-long-password stet run
 
-Open http://127.0.0.1:8081 and sign in with those, as the first instructor. The server also starts without them, but then has no instructor. This and the tests need Node 22.15 or later, and the tests of layout and printing need Chromium and Python 3.9 or later.
+Open http://127.0.0.1:8080 and sign in with those, as the first instructor. The server also starts without them, but then has no instructor. This and the tests need Node 22.15 or later, and the tests of layout and printing need Chromium and Python 3.9 or later.
 
 1. Press your name, at the top, to change it. It goes on your stamps.
 2. Set out the crews under Crews, or press "Load sample crews" on the empty board.
@@ -70,6 +70,7 @@ A wall never stands above its plan, and a name, a stretch or a reason is never t
 - That a site saved before there were flags and corrections opens as it was, and takes both, and that text saved with no letter or digit stops nothing (test/upgrade.py).
 - That each date has its year, in the reader's format and time zone.
 - What happens when calls cross, a reply is lost, the server restarts or its disk fails. Each race is tried in only about 10 to 20 orders.
+- That links in mail lead to SITE_URL, and that they work after each way of starting that's given here. The second is slow/first_start.py, which `stet test` doesn't run.
 - Accounts and roles, and that disabling someone takes them off their crew.
 - That each rule above refuses a change that breaks it (src/rules.tests), and that generated requests cause no panic. Two searches share that work, and between them get every mutation to save.
 
@@ -77,6 +78,12 @@ Tests in Chromium check that the longest text pushes nothing out of view, or off
 
 ## The code
 Start at share/wall.stet, and then src/state.stet and its parts. The other files in src/ export what the screens in site/src/ call. After changing a saved type, run `stet accept`.
+
+To see each edit as you make it:
+
+    ADMIN_EMAIL=you@example.com ADMIN_PASSWORD=a-long-password SMTP=log SITE_URL=http://127.0.0.1:8081 stet run --watch
+
+The page is then only at http://127.0.0.1:8081, which the server can't tell, so its links need SITE_URL. SMTP=log keeps it printing its mail.
 
 The page uses Stet's look, data_table, dialog, toasts, menus and icons. It leaves out extra/sortable, which could drag people between crews, because a select is easier on a phone and a crew's members have no order. The Crews screen is a plain list, since it has no columns to compare.
 
