@@ -8,11 +8,19 @@ saved_odd_text.zip is from commit a905394, which took text with no letter or dig
 wall of "???", which was stripped to course 1. Her name, its stretch and the reason are all U+FFFC.
 The other crews are bare, and one is "Gate" followed by U+FFFC.
 """
-import os, re, tempfile, zipfile
-from paper import LOGIN, Printout, call, check_table, chromium, record_whole, serving, squeezed, strip
+import contextlib, os, re, tempfile, zipfile
+from paper import LOGIN, Printout, call, check_table, chromium, cookies, record_whole, serving, squeezed, strip
+
+
+@contextlib.contextmanager
+def unpacked(name):
+    with tempfile.TemporaryDirectory() as data:
+        zipfile.ZipFile(os.path.join(os.path.dirname(__file__), name)).extractall(data)
+        yield data
 
 
 def sign_in(name):
+    cookies.cookiejar.clear()  # Or this would end the session of a tab that shares the cookie.
     call("account/sign_in", email=f"{name}@example.com", password=LOGIN["password"])
 
 
@@ -144,7 +152,7 @@ def check_site_with_odd_text(browser, data):
         check_blank_text(browser)
 
 
-for saved, check in [("saved_site.zip", check_site_before_flags), ("saved_odd_text.zip", check_site_with_odd_text)]:
-    with tempfile.TemporaryDirectory() as data, chromium() as browser:
-        zipfile.ZipFile(os.path.join(os.path.dirname(__file__), saved)).extractall(data)
-        check(browser, data)
+if __name__ == "__main__":
+    for name, check in [("saved_site.zip", check_site_before_flags), ("saved_odd_text.zip", check_site_with_odd_text)]:
+        with unpacked(name) as data, chromium() as browser:
+            check(browser, data)

@@ -1,0 +1,135 @@
+#!/usr/bin/env python3
+"""Reads the page in Chromium from left to right, by where each character is drawn.
+
+A test tab gives text in the order that it's stored, so it can't see one word move another.
+"""
+import datetime
+from paper import Printout, build, call, chromium, serving, squeezed, strip
+from upgrade import sign_in, unpacked
+
+# For each paragraph in the elements that match, its text as stored and its lines as drawn. Both
+# leave out spaces and hidden characters.
+READ = r"""selector => {
+  for (const stamp of document.querySelectorAll('.stamp')) stamp.style.rotate = 'none'
+  const paragraphs = new Map(), nodes = document.createTreeWalker(document.body, NodeFilter.SHOW_TEXT)
+  while (nodes.nextNode()) {
+    let node = nodes.currentNode, block = node.parentElement
+    if (!block.closest(selector)) continue
+    while (getComputedStyle(block).display == 'inline') block = block.parentElement
+    for (const {0: char, index} of node.data.matchAll(/[^\p{C}\p{Z}]/gu)) {
+      const range = new Range()
+      range.setStart(node, index), range.setEnd(node, index + char.length)
+      const box = [...range.getClientRects()].find(it => it.width > 0)
+      if (!box) continue
+      const lines = paragraphs.get(block) ?? paragraphs.set(block, []).get(block)
+      if (!lines.length || box.y + box.height / 2 > lines.at(-1)[0].box.bottom) lines.push([])
+      lines.at(-1).push({char, box})
+    }
+  }
+  const join = chars => chars.map(it => it.char).join('')
+  return [...paragraphs.values()].map(lines =>
+    [join(lines.flat()), lines.map(line => join(line.toSorted((a, b) => a.box.x - b.box.x)))])
+}"""
+
+
+def paragraphs(browser, selector):
+    return browser.evaluate(f"({READ})({selector!r})")
+
+
+def shown(text):
+    return "".join(char for char in text if char.isprintable() and char != " ")
+
+
+def expect_drawn(browser, selector, *expected):
+    drawn = "".join(line for _, lines in paragraphs(browser, selector) for line in lines)
+    assert drawn == shown("".join(expected)), (selector, drawn, expected)
+
+
+def each_layout(browser):
+    for width, media in [(360, ""), (680, "print"), (1280, "")]:
+        browser.send("Emulation.setDeviceMetricsOverride", width=width, height=900, deviceScaleFactor=1, mobile=False)
+        browser.send("Emulation.setEmulatedMedia", media=media)
+        yield
+
+
+def open_british_tab(browser):
+    sign_in("ida")
+    browser.open_signed_in_tab()
+    browser.send("Emulation.setUserAgentOverride", userAgent="", acceptLanguage="en-GB")
+    browser.send("Emulation.setTimezoneOverride", timezoneId="UTC")
+
+
+def british(at):
+    moment = datetime.datetime.strptime(at[:16], "%Y-%m-%dT%H:%M")
+    return f"{moment.day} {moment:%b %Y, %H:%M}".replace("Sep", "Sept")
+
+
+def rename(person, name):
+    """Leaves them signed in."""
+    sign_in(person)
+    call("account/rename", name={"was": call("account/my_name"), "now": name})
+
+
+def set_out(name, members, stretch="By the beck"):
+    sign_in("ida")
+    crew = call("crews/add", job={"name": name, "stretch": stretch, "planned": 8})
+    for person in call("people/list"):
+        if person["email"].split("@")[0] in members:
+            call("people/place", id=person["id"], crew_id=crew)
+    return crew
+
+
+MUHAMMAD, ALI, SARAH, HOLLOW = "محمد", "علي", "שרה", "חלול"
+
+
+def check_dates(browser, bo, bo_drawn):
+    crew = set_out(f"Fold {bo}", ["bo"])
+    rename("bo", bo)
+    build(crew, near=1)
+    call("flags/raise", crew_id=crew, line=1)
+    rename("ida", SARAH)
+    call("flags/let_stand", crew_id=crew, line=1)
+    strip(crew, 0, f"{HOLLOW} 2")
+
+    order, course = call("history/entries", crew_id=crew)
+    stripped, laid, flagged, answered = (british(it["at"]) for it in [order, course, *course["flag"].values()])
+    ida = SARAH[::-1]
+    stamp = ["Stripped to the ground", f"2 {HOLLOW[::-1]}", f"{ida}, {stripped}"]
+    for _ in each_layout(browser):
+        browser.visit("/")
+        expect_drawn(browser, f"tr:has([href$='{crew}']) .stamp", *stamp)
+        browser.visit(f"/crews/{crew}")
+        expect_drawn(browser, ".stamp", *stamp, *stamp)
+        expect_drawn(browser, "tr:last-child .cell-signed", f"{bo_drawn} {laid}")
+        expect_drawn(browser, ".flag-note", f"Flagged by {bo_drawn}, {flagged}", f"It stands, said {ida}, {answered}")
+        for _, lines in paragraphs(browser, ".stamp small, .flag-note small, .cell-signed small"):
+            assert any(shown(date) in lines[-1] for date in [stripped, laid, flagged, answered]), lines
+
+    paper = "".join(Printout(browser.print_again()).pages.values())
+    assert squeezed(f", {flagged} It stands") in paper, paper
+
+
+def check_members(browser):
+    crew = set_out("Stile", ["ann", "bo", "cy"])
+    for person, name in [("ann", "Ed"), ("cy", ALI), ("bo", MUHAMMAD)]:
+        rename(person, name)
+    build(crew, near=1)
+    members = f"Ed, {ALI[::-1]}, {MUHAMMAD[::-1]}"
+    for _ in each_layout(browser):
+        browser.visit("/")
+        expect_drawn(browser, f".crew-heading:has([href$='{crew}']) small", members)
+        browser.visit(f"/crews/{crew}")
+        expect_drawn(browser, ".boxes div:last-child dd", members)
+
+    rename("bo", "Bo")
+    laid = british(call("history/entries", crew_id=crew)[0]["at"])
+    for _ in each_layout(browser):
+        browser.visit(f"/crews/{crew}")
+        expect_drawn(browser, "td.cell-signed", f"{MUHAMMAD[::-1]} (now Bo) {laid}")
+
+
+with unpacked("saved_site.zip") as data, chromium() as browser, serving(data):
+    open_british_tab(browser)
+    check_dates(browser, MUHAMMAD, MUHAMMAD[::-1])
+    check_dates(browser, "Ed\u200f", "Ed")
+    check_members(browser)
