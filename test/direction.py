@@ -4,7 +4,7 @@
 A test tab gives text in the order that it's stored, so it can't see one word move another.
 """
 import datetime
-from paper import Printout, build, call, chromium, serving, squeezed, strip
+from paper import Printout, build, call, chromium, serving, squeezed, strip, wait_for
 from upgrade import sign_in, unpacked
 
 # For each paragraph in the elements that match, its text as stored and its lines as drawn. Both
@@ -128,8 +128,96 @@ def check_members(browser):
         expect_drawn(browser, "td.cell-signed", f"{MUHAMMAD[::-1]} (now Bo) {laid}")
 
 
+# Kinds of text that can move what's around them, as typed and as they should be drawn. A digit
+# takes the place of the #, so that no two texts on a site are the same.
+KINDS = [
+    (f"{SARAH}#!", f"!#{SARAH[::-1]}"),
+    (f"#{MUHAMMAD}(", f"({MUHAMMAD[::-1]}#"),
+    ("Ed#\u200f", "Ed#"),
+    ("٣٤#", "٣٤#"),
+    (f"Ed#\u2029{SARAH}", f"Ed#{SARAH[::-1]}"),  # The end of a paragraph ends any isolation too.
+    (f"Ed#\x1c{SARAH}", f"Ed#{SARAH[::-1]}"),
+]
+
+
+def press(browser, words, then):
+    """Presses the first button whose label starts with these words, and waits for what `then` selects."""
+    button = f"""[...document.querySelectorAll('button')]
+        .find(it => (it.ariaLabel ?? it.innerText).trim().startsWith({words!r}))"""
+
+    def is_done():  # A press is lost if the page's script hasn't come yet.
+        return browser.evaluate(f"!!document.querySelector({then!r}) || ({button}?.click(), false)")
+
+    wait_for(words, is_done)
+
+
+def check_every_screen(browser, kind):
+    """Each paragraph has to be drawn in its stored order, with each typed text in its own."""
+    texts = [kind[0].replace("#", str(digit)) for digit in range(9)]
+    forms = [(shown(text), kind[1].replace("#", str(digit))) for digit, text in enumerate(texts)]
+    ida, ida_now, bo, bo_now, ann, name, stretch, strip_reason, correction_reason = texts
+
+    def check(selector="body"):
+        found = paragraphs(browser, selector)
+        assert any(typed in stored for stored, _ in found for typed, _ in forms), (selector, found)
+        for expected, lines in found:
+            for typed, drawn in forms:
+                expected = expected.replace(typed, drawn)
+            assert "".join(lines) == expected, (lines, expected)
+
+    crew = set_out(name, ["ida", "ann", "bo"], stretch)
+    rename("ann", ann)
+    rename("bo", bo)
+    build(crew, near=3, far=1)
+    call("flags/raise", crew_id=crew, line=1)
+    rename("ida", ida)
+    call("flags/let_stand", crew_id=crew, line=1)
+    strip(crew, 2, strip_reason)
+    seen = call("sheets/sheet", crew_id=crew)["survey"]
+    call("walls/correct", seen=seen, part="far", course=0, reason=correction_reason)
+    rename("ida", ida_now)
+    rename("bo", bo_now)
+
+    sheet = f"/crews/{crew}"
+    for path in ["/", sheet, "/crews", "/people", "/account"]:
+        browser.visit(path, until=".own-name")
+        check()
+
+    for path, button in [(sheet, "Order a strip"), (sheet, "Make a correction"), (sheet, "Record course 3"),
+                         ("/crews", f"File {name}"), ("/crews", f"Edit {name}")]:
+        browser.visit(path, until=".own-name")
+        press(browser, button, then="dialog[open]")
+        check("dialog")
+
+    # That last dialog has the name and the stretch in its fields.
+    directions = browser.evaluate("[...document.querySelectorAll('dialog input')].map(it => getComputedStyle(it).direction)")
+    own_direction = "rtl" if kind in KINDS[:2] else "ltr"
+    assert directions == [own_direction, own_direction, "ltr"], directions
+
+    # Bo gets in first, both times.
+    for button, answer in [("Flag line 1", "Yes, flag it"), ("Record course 3", "Yes, record it")]:
+        browser.visit(sheet)
+        press(browser, button, then="dialog[open]")
+        build(crew, near=3 if "Record" in button else 2)
+        press(browser, answer, then=".toasts li")
+        check(".toasts")
+
+    browser.visit("/crews", until=".own-name")
+    for field, text in [("name", name), ("stretch", "By the beck")]:
+        browser.evaluate(f"document.querySelector('[name={field}]').focus(), true")
+        browser.send("Input.insertText", text=text)
+    press(browser, "Add crew", then=".form-error")
+    check(".form-error")
+
+
 with unpacked("saved_site.zip") as data, chromium() as browser, serving(data):
     open_british_tab(browser)
     check_dates(browser, MUHAMMAD, MUHAMMAD[::-1])
     check_dates(browser, "Ed\u200f", "Ed")
     check_members(browser)
+
+for kind in KINDS:
+    with unpacked("saved_site.zip") as data, chromium() as browser, serving(data):
+        open_british_tab(browser)
+        browser.send("Emulation.setDeviceMetricsOverride", width=1280, height=900, deviceScaleFactor=1, mobile=False)
+        check_every_screen(browser, kind)

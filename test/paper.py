@@ -108,9 +108,9 @@ class Browser:
     def evaluate(self, expression):
         return self.send("Runtime.evaluate", expression=expression, returnByValue=True)["result"]["value"]
 
-    def visit(self, path):
+    def visit(self, path, until="td.cell-score"):
         self.send("Page.navigate", url=URL + path)
-        is_drawn = "document.readyState == 'complete' && !!document.querySelector('td.cell-score')"
+        is_drawn = f"document.readyState == 'complete' && !!document.querySelector('{until}')"
         wait_for(path, lambda: self.evaluate(is_drawn))
 
     def print_to_a4(self, path):
