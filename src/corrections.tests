@@ -106,7 +106,8 @@ test "a correction needs an instructor, a lower height, a reason and a crew on t
     for (reason, why) in [
       (Text(" "), "Give a reason"),
       ("x".repeat(161), "up to 160 characters"),
-      ("\u{200e}", "hidden characters"),
+      ("\u{200e}", "at least one letter or digit"),
+      ("Slip\u{202e}", "hidden characters"),
     ] {
       reply = ida.post("/_calls/walls/correct", call.body.replace("REASON", reason))
       expect reply.status() == 400 and reply.text_at("message").contains(why)
