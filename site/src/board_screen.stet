@@ -20,16 +20,12 @@ view BoardScreen() at "/" in Shell {
   }
 }
 
-view StaleBoardWarning(standings: List<Standing>?) {
-  <StaleWarning
-    shown={standings}
-    on.check={if await Server.board.standings() == standings { note_caught_up() }}
-  />
-}
-
 view Waiting() {
   <div class="paper empty">
-    <StaleBoardWarning standings={none}/>
+    <StaleWarning
+      shown={()}
+      on.check={if await Server.board.standings() is none { note_caught_up() }}
+    />
     <h1>"You're not on a crew yet"</h1>
     <p>
       "Tell your instructor that you've signed in. The board will appear here once you're on a crew."
@@ -39,7 +35,10 @@ view Waiting() {
 
 view SiteReturn(standings: List<Standing>, is_instructor: Bool) {
   <article class="paper">
-    <StaleBoardWarning standings={standings}/>
+    <StaleWarning
+      shown={standings}
+      on.check={if await Server.board.standings() == standings { note_caught_up() }}
+    />
     <header>
       <hgroup>
         <p class="caption">"Dry stone walling · Crews in training"</p>

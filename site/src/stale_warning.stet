@@ -2,11 +2,11 @@
 import notices
 
 // A save that's waiting holds up the screen's queries too.
-live has_notice =
-  notices.all.any(it => it.kind is :out_of_date | :saved_but_out_of_date | :waiting)
+live has_notice = notices.all.any(it => it.kind is :out_of_date | :saved_but_out_of_date | :waiting)
 
 // Stet gives no sign that a dismissed notice's outage has ended, or that another has followed
-// closely. So after a notice the page checks for itself, until this many checks in a row have passed.
+// closely. So after a notice the page checks for itself, until this many checks in a row have
+// passed.
 const checks_after_outage = 15
 
 var checks_left = 0
@@ -27,10 +27,10 @@ pub fn note_caught_up() {
 // the server answers isn't enough, since the screen's own queries may still be behind.
 pub view StaleWarning<T: Copy + Owned + Equal>(shown: T, on.check) {
   task keep_checking {
-    run while @checks_left > 0 and not @has_notice
+    run while not @has_notice
     restart on shown
 
-    loop {
+    while @checks_left > 0 {
       await on.check() catch _ { note_out_of_touch() }
       await sleep(2s)
     }
