@@ -35,6 +35,7 @@ Who may see and do what:
 19. The sheet then reads as if that trainee had recorded those parts one by one.
 20. Every new name, stretch and reason has a letter or a digit that shows.
 21. A page that knows it's out of date never prints without saying so.
+22. Nothing that one person types disturbs the words around it.
 
 ## Other rules
 - Anyone may create an account, but the board is private to those on the course.
@@ -65,6 +66,7 @@ Who may see and do what:
 - People can change their own name, and two may have the same one. A line, a flag or an answer keeps the name that it was signed with, and adds its author's present one if that's different, as in "Ann (now Bo)". That goes for someone who has left the course too.
 - A name, a stretch or a reason with no letter or digit that shows, in any script, is refused with the reason. Any numeral counts as a digit. It's also refused if it has a hidden character that sets the direction of text, as one pasted from a contacts list may.
 - Text that's already saved stays as it is, even if it would now be refused, and stops nothing. Editing a crew checks only the name or stretch that has changed.
+- What people type reads in its own direction, which is that of its first letter, and keeps its place in the line. A name is followed by its date, which is never split, and each of the two names in "Ann (now Bo)" has its own direction.
 - Every date on a line, a stamp, a flag or an answer has its year, and is in the reader's own format and time zone.
 - The board and a sheet show all their rows, with no pages. They print in the same order, a sheet's newest line first, by the browser's own command or by the Print button, which a phone doesn't show. A filed sheet prints too.
 - Flags and corrections print with them, but no control or dialog does. Column headings repeat on each piece of paper, and no row or stamp is cut in two.

@@ -17,6 +17,7 @@ Any instructor can demote or disable any other. NOTES.md has who may do what, an
 ## Limits
 - A name, a stretch or a reason needs one letter or digit that shows, and that's all. It needn't mean anything, and the rest of it may be invisible. The rule goes by Unicode's tables and not by the reader's fonts, so a rare letter may be drawn as a box, or not at all. Text that was saved without one stays as it is.
 - Two people may share a name. Two crews on the board can't, but theirs can still look alike, as with letters from different scripts.
+- When one of Stet's own notices quotes what was typed, as it does if two edits clash, punctuation at the end of Arabic or Hebrew may be on the wrong side, within the quotation marks.
 - A printout warns that it's not up to date once the page has noticed. That takes about 5 seconds if the server has stopped or the device has lost its connection, and about 40 if the connection dies with no sign. A tab only starts to notice once it's in view. Until then it prints with no warning.
 
 ## What's proved
@@ -39,7 +40,7 @@ It also shows these things about what the server does and replies:
 - **Stripping** (the same files). A strip lowers what stood above its course to that course, leaves the other parts and the other crews alone, and saves the reason. It's only carried out on the wall that the instructor was shown.
 - **Correcting** (the same files). A correction lowers just the chosen part, to just the chosen height, saves the reason, and leaves the stamp and the other crews alone. It's only carried out on the wall that the instructor was shown. Earlier reports of that part are then refused, and those of the other parts are still accepted.
 - **Flagging** (src/flag_changes.stet, src/flags.stet, src/board.stet). A member can flag any course that their crew's history shows standing, and nothing else. An instructor can answer any open flag, and no other. A second flag changes nothing, and is told who raised the first. The board has every open flag and no other, and each is on a course that stands.
-- **The history** (src/history.stet). It has every line, flag and answer, as it was saved, with a note after the name of any signer who has since been renamed. It strikes out just the courses that came down, each at the line that took it down, and says whether that was a strip or a correction. Every course that stands has exactly one line that isn't struck out. Looking up that line, or a crew's stamp, always finds the right one.
+- **The history** (src/history.stet). It has every line, flag and answer, as it was saved, with the present name of any signer who has since been renamed. It strikes out just the courses that came down, each at the line that took it down, and says whether that was a strip or a correction. Every course that stands has exactly one line that isn't struck out. Looking up that line, or a crew's stamp, always finds the right one.
 - **Outsiders** (src/privacy.stet). Someone who is neither an instructor nor on a crew learns nothing by asking for the board, a sheet or a history, or by trying to record or flag a course. They get the same answer, whatever crews, walls, flags and other names are saved.
 
 Where the proofs stop:
@@ -59,12 +60,13 @@ A wall never stands above its plan, and a name, a stretch or a reason is never t
 `stet test` covers the rest, with several people using the real page and server in a simulation:
 - That the screens send the right report, and show the right figures, drawings, stamps, flags and history.
 - The places' exact numbers, the order of crews that tie and of a crew's flags, that no crew or flag is listed twice, and each crew's list of members.
-- That the right stamp and author are put in each row of a reply, and that the note on a renamed signer gives their present name.
+- That the right stamp and author are put in each row of a reply.
 - That a valid request to read a sheet, to strip or correct a wall, to set out, edit, file or restore a crew, or to place someone, is accepted, and that two crews on the board can't share a name.
 - Random days with several crews, in which people move, plans change, courses are flagged and corrected, and crews are filed. These are compared with a plain model after every step.
 - That no other route tells an outsider about a wall or a name, or lets them test a guess at a name, and that only instructors see email addresses. These tests find the routes by themselves, and a new one fails them unless it refuses outsiders.
 - That a printout has every row once, in order, and no control (src/printing.tests), and that on A4 its headings repeat and no row is cut (test/paper.py). Both use Chromium alone.
 - That a printout warns while its page is out of touch with the server, and stops once it has caught up (src/outage.tests and test/paper.py).
+- That what people type reads in its own direction and moves nothing around it, on each screen and on paper (test/direction.py, in Chromium alone).
 - That on a phone a line's signature is above its flag and answer (src/layout.tests).
 - That a missing course is drawn as an empty amber outline, on screen and on paper (test/paper.py).
 - That a site saved before there were flags and corrections opens as it was, and takes both, and that text saved with no letter or digit stops nothing (test/upgrade.py).

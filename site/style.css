@@ -30,6 +30,8 @@
 /* What people type may have no spaces to break at. */
 .crew-summary, .crew-summary small, .person, dialog :is(h2, p), .toasts { overflow-wrap: anywhere; white-space: normal }
 
+.when { white-space: nowrap }
+
 /* What a strip or a correction would take down. */
 .preview { display: grid; grid-template-columns: 1fr 1fr; align-items: center; gap: 1rem; --section-label: 11px }
 .preview .losses { min-height: 4lh; margin: 0; font-size: 0.875rem }

@@ -51,13 +51,13 @@ pub fn State.name_of(self, _viewer: Viewer, person_id: Str) -> Text {
 }
 
 // This takes a Viewer because anyone can make up a line, and so ask after any person's name.
-pub fn State.signature(self, _viewer: Viewer, line: Line) -> Text {
+pub fn State.signature(self, _viewer: Viewer, line: Line) -> Author {
   claim result == @saved_signature(line)
 
   @signed_as(line.author_id, line.author)
 }
 
-pub fn State.mark_signature(self, _viewer: Viewer, mark: Mark) -> Text {
+pub fn State.mark_signature(self, _viewer: Viewer, mark: Mark) -> Author {
   claim result == @saved_mark_signature(mark)
 
   @signed_as(mark.author_id, mark.author)

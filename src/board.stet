@@ -2,12 +2,13 @@
 import fields
 import extra/text_order
 import server/backend { User }
+import ../share/author { Author }
 import ../share/wall { Height, Wall }
 import ./ranking { Place }
 import ./state { Crew, Job, LaidCourse, State, Viewer, all_stand }
 
 // An instructor's order to strip a wall.
-pub data Stamp { course: Height, reason: Text, author: Text, at: Moment }
+pub data Stamp { course: Height, reason: Text, author: Author, at: Moment }
 
 pub data Standing {
   key id: Text,

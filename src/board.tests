@@ -41,7 +41,12 @@ test "a crew's stamp is its latest, and stays while they rebuild" with scenarios
     order_strip(site.ida, site.gate, 1, "Running joint")
     build(site.ann, site.gate, Wall { near: 2 })
     stamp = site.bo.send(Server.board.standings())?.first()?.stamp
-    expect stamp is some(Stamp { course: 1, reason: "Running joint", author: "Instructor", .. })
+    expect stamp is some(Stamp {
+      course: 1,
+      reason: "Running joint",
+      author: Author { name: "Instructor", present_name: none },
+      ..,
+    })
   })
 }
 

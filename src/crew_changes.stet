@@ -135,7 +135,8 @@ fn State.check_name_is_free(self, own_id: Str, name: Str) {
   for row in @crews.all() {
     other = row.value()
     if row.key() != own_id and not other.is_filed and reading_key(other.job.name) == wanted {
-      fail calls.invalid("There's already a crew called {other.job.name} on the board.")
+      taken = direction.isolated(other.job.name)
+      fail calls.invalid("There's already a crew called {taken} on the board.")
     }
   }
 }

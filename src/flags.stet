@@ -1,9 +1,10 @@
 // Flagging a course as a mistake, and answering that it stands. walls.stet has the correction.
 import server/backend { Staff, Tx, User }
+import ../share/author { Author }
 import ./state { State }
 
 // What became of a flag.
-pub type FlagReceipt = flagged | already_flagged(by: Text)
+pub type FlagReceipt = flagged | already_flagged(by: Author)
 
 // It names the line and not the course, so a late one can't land on a course that's been laid
 // again.

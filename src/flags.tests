@@ -67,14 +67,15 @@ test "only an instructor answers a flag, once, and nothing reopens it" with scen
     BusySite { ida, jo, ann, bo, gate, .. } = copy site
     answer = Server.flags.let_stand(gate, 15)
     expect ida.send(answer) fails e and e.message == "Line 15 isn't flagged."
-    expect flag(bo, gate, 15) == :flagged and flag(ann, gate, 15) == :already_flagged("bo")
+    expect flag(bo, gate, 15) == :flagged
+      and flag(ann, gate, 15) == :already_flagged(Author { name: "bo" })
     expect ann.send(answer) fails e and e.kind is :forbidden
     expect open_lines(site) == [15]
 
     ida.send(answer)
     answered = site.gate_entries()
     expect jo.send(answer) fails e and e.message == "That flag has already been answered."
-    expect flag(ann, gate, 15) == :already_flagged("bo")
+    expect flag(ann, gate, 15) == :already_flagged(Author { name: "bo" })
     expect open_lines(site).is_empty() and site.gate_entries() == answered
   })
 }
@@ -120,7 +121,8 @@ test "of two people who flag a line at once, one is told of the other" with scen
       receipts = tasks.map([copy ann, copy bo], trainee => flag(trainee, gate, 1))
     })
 
-    expect receipts is [:flagged, :already_flagged("ann")] | [:already_flagged("bo"), :flagged]
+    expect receipts is [:flagged, :already_flagged(Author { name: "ann", present_name: none })]
+      | [:already_flagged(Author { name: "bo", present_name: none }), :flagged]
   })
 }
 

@@ -1,13 +1,14 @@
 // The lines of a crew's sheet, as they're shown.
 import fields
 import server/backend { User }
+import ../share/author { Author }
 import ../share/wall { Course, Part, Wall }
 import ./state { Event, Line, Mark, State, Viewer, is_true_history, wall_at }
 
 // The line that took a course down, which is a correction or else a strip.
 pub data Strike { line: Int, is_correction: Bool }
 
-pub data Signature { author: Text, at: Moment }
+pub data Signature { author: Author, at: Moment }
 
 // Who flagged a line, and who said that it stands.
 pub data ShownFlag { raised: Signature, answer: Signature? }
@@ -15,7 +16,7 @@ pub data ShownFlag { raised: Signature, answer: Signature? }
 pub data Entry {
   key number: Int,
   at: Moment,
-  author: Text,
+  author: Author,
   event: Event,
   before: Wall,
   after: Wall,

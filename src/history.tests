@@ -58,7 +58,8 @@ test "a line keeps the name that it was signed with, beside its author's new one
     site = open_site()
     build(site.ann, site.gate, Wall { near: 1 })
     _ = site.ann.send(Server.account.rename(Edit.of("ann", "bo")))
-    expect site.ida.send(Server.history.entries(site.gate)).map(it => it.author) == ["ann (now bo)"]
+    expect site.ida.send(Server.history.entries(site.gate)).map(it => it.author)
+      == [Author { name: "ann", present_name: "bo" }]
   })
 }
 

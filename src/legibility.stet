@@ -2,6 +2,7 @@
 // this, since they have to accept every row that an earlier release saved.
 import calls
 import unicode
+import ../share/direction { sets_direction }
 
 // `what` names the field, as in "name".
 pub fn check_legible(text: Str, what: Str) {
@@ -37,9 +38,6 @@ pub fn reading_key(name: Str) -> Text {
 
   unicode.name_key(unicode.words(shown).join(" "))
 }
-
-// These can run on past the end of a name, and turn the words after it backward.
-fn sets_direction(c: Char) -> Bool { c is '\u{202a}'..='\u{202e}' | '\u{2066}'..='\u{2069}' }
 
 // Not every script's digits are decimal ones.
 fn shows_as_letter_or_digit(c: Char) -> Bool {

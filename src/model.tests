@@ -151,7 +151,8 @@ fn Day.press(edit self, who: Person, part: Part) {
       or course > now.planned {
     expect client.send(call) fails e and e.kind is :invalid
   } else if now.stone(part, course) is some(stone) {
-    expect client.send(call) == :already_counted(@model.credit(stone.author))
+    expect client.send(call) is :already_counted(author)
+      and author.in_words() == @model.credit(stone.author)
   } else {
     expect client.send(call) == :counted
     @model.crews[crew].lay(part, course, @model.signer(who))
@@ -223,7 +224,8 @@ fn Day.flag(edit self, who: Person, back: Back) {
   } else if not now.stones.any(stone => stone.line == line) {
     expect client.send(call) fails e and e.kind is :invalid
   } else if now.flags.get(line) is some(earlier) {
-    expect client.send(call) == :already_flagged(@model.credit(earlier.author))
+    expect client.send(call) is :already_flagged(author)
+      and author.in_words() == @model.credit(earlier.author)
   } else {
     expect client.send(call) == :flagged
     @model.crews[crew].flags[line] = Flag { author: @model.signer(who) }
@@ -358,7 +360,7 @@ fn Day.compare_board(self, who: Person) {
       row.wall.score(),
       row.job.planned,
       row.members,
-      row.stamp.map(stamp => Text("{stamp.reason} to {stamp.course} by {stamp.author}")),
+      row.stamp.map(stamp => Text("{stamp.reason} to {stamp.course} by {stamp.author.in_words()}")),
       row.flagged.map(laid => Text("{laid.part.name} {laid.course}")),
     )
   )
@@ -371,16 +373,17 @@ fn Day.compare_board(self, who: Person) {
 fn Day.compare_sheet(self, crew: ModelCrew) {
   viewer = @client(:ida)
   expect viewer.send(Server.history.entries(crew.id)).map(entry_in_words) == crew.history(@model)
-  credited = viewer.send(Server.sheets.sheet(crew.id)).top_courses.map(top => copy top.author)
+  credited = viewer.send(Server.sheets.sheet(crew.id)).top_courses.map(top => top.author.in_words())
   top_stones = Part.all.filter_map(part => crew.stone(part, crew.height(part)))
   expect credited == top_stones.map(stone => @model.credit(stone.author))
 }
 
 fn entry_in_words(entry: Entry) -> Text {
   var words: Text = match entry.event {
-    :laid(part, course) => "{entry.author}: {part.name} {course}"
-    :stripped(course, reason) => "{entry.author}: down to {course}, {reason}"
-    :corrected(part, course, reason) => "{entry.author}: {part.name} to {course}, {reason}"
+    :laid(part, course) => "{entry.author.in_words()}: {part.name} {course}"
+    :stripped(course, reason) => "{entry.author.in_words()}: down to {course}, {reason}"
+    :corrected(part, course, reason) =>
+      "{entry.author.in_words()}: {part.name} to {course}, {reason}"
   }
 
   if entry.struck_out is some(strike) {
@@ -388,8 +391,8 @@ fn entry_in_words(entry: Entry) -> Text {
   }
 
   if entry.flag is some(flag) {
-    words.add(", flagged by {flag.raised.author}")
-    if flag.answer is some(answer) { words.add(", stands by {answer.author}") }
+    words.add(", flagged by {flag.raised.author.in_words()}")
+    if flag.answer is some(answer) { words.add(", stands by {answer.author.in_words()}") }
   }
 
   words

@@ -59,11 +59,11 @@ proof fn has_no_gaps(db: State, id: Str, number: Int) {
 // For other modules' claims, since they can't name the tables.
 pub spec fn State.saved_name(self, id: Str) -> UserName? { @names.row(id) }
 
-pub spec fn State.saved_signature(self, line: Line) -> Text {
+pub spec fn State.saved_signature(self, line: Line) -> Author {
   @signed_as(line.author_id, line.author)
 }
 
-pub spec fn State.saved_mark_signature(self, mark: Mark) -> Text {
+pub spec fn State.saved_mark_signature(self, mark: Mark) -> Author {
   @signed_as(mark.author_id, mark.author)
 }
 

@@ -1,5 +1,6 @@
 // A crew's sheet, which has its wall and the history of it.
 import server/backend { User }
+import ../share/author { Author }
 import ../share/wall { Course, Part }
 import ./board { Stamp }
 import ./history
@@ -7,7 +8,7 @@ import ./state { Job, State, Viewer }
 import ./walls { Survey }
 
 // Who recorded the course that's now on top of a part.
-pub data TopCourse { part: Part, course: Course, author: Text, at: Moment }
+pub data TopCourse { part: Part, course: Course, author: Author, at: Moment }
 
 pub data Sheet {
   job: Job,

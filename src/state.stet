@@ -8,6 +8,8 @@ import server/backend { Staff, Tx, User }
 import server/members
 import server/saved_state
 import server/store
+import ../share/author { Author }
+import ../share/direction
 import ../share/wall { Course, Height, LastCorrections, Part, Wall, max_courses }
 import ./legibility { check_legible, is_legible, reading_key }
 import ./roles { Role }
@@ -119,14 +121,17 @@ pub State is store.Tables
 
 // How to name whoever signed something. Anyone can take another's name for a minute and sign with
 // it, so this adds the name that they go by now, if that's different.
-fn State.signed_as(self, author_id: Str, author: Str) -> Text {
+fn State.signed_as(self, author_id: Str, name: Str) -> Author {
   // The claims about stamps and the history call this too, so only these would notice a mistake.
-  claim result.starts_with(author)
-  claim (result == author) == (@names.row(author_id) is none or @names.row(author_id) == author)
+  claim result.name == name
+  claim match @names.row(author_id) {
+    some(today) if today != name => result.present_name == today
+    else => result.present_name is none
+  }
 
   match @names.get(author_id) {
-    some(today) if today != author => "{author} (now {today})"
-    else => Text(author)
+    some(today) if today != name => Author { name, present_name: today }
+    else => Author { name }
   }
 }
 

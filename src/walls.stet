@@ -1,6 +1,7 @@
 // Recording courses on a wall, and taking them down by a strip or a correction.
 import calls { Seen }
 import server/backend { Staff, Tx, User }
+import ../share/author { Author }
 import ../share/wall { Course, Height, LastCorrections, Part, Wall }
 import ./history
 import ./state { Crew, Reason, Report, State, WholeReport }
@@ -27,7 +28,7 @@ spec fn Survey.still_shows(self, crew: Crew) -> Bool {
 }
 
 // What became of a report.
-pub type Receipt = counted | already_counted(by: Text)
+pub type Receipt = counted | already_counted(by: Author)
 
 export mutation record(
   user: User,

@@ -80,9 +80,9 @@ test "a second report of a course is told who recorded it, and changes nothing" 
   play(() => {
     Site { ann, bo, gate, .. } = open_site()
     expect lay(ann, gate, :near, 1) == :counted
-    expect lay(bo, gate, :near, 1) == :already_counted("ann")
+    expect lay(bo, gate, :near, 1) == :already_counted(Author { name: "ann" })
     expect lay(bo, gate, :near, 2) == :counted
-    expect lay(bo, gate, :near, 1) == :already_counted("ann")
+    expect lay(bo, gate, :near, 1) == :already_counted(Author { name: "ann" })
     expect lay(bo, gate, :far, 1) == :counted
     expect wall_of(ann, gate) == Wall { near: 2, hearting: 0, far: 1 }
   })
@@ -96,7 +96,8 @@ test "of two people who report a course at once, just one is counted" with scena
       receipts = tasks.map([copy ann, copy bo], trainee => lay(trainee, gate, :hearting, 1))
     })
 
-    expect receipts is [:counted, :already_counted("ann")] | [:already_counted("bo"), :counted]
+    expect receipts is [:counted, :already_counted(Author { name: "ann", present_name: none })]
+      | [:already_counted(Author { name: "bo", present_name: none }), :counted]
     expect wall_of(ann, gate) == Wall { hearting: 1 }
   })
 }
@@ -184,7 +185,7 @@ test "a late report doesn't put back a course that has been stripped" with scena
 
     // Once it has really been laid again, it counts again, and is Bo's work.
     build(bo, gate, Wall { near: 3 })
-    expect lay_on(ann, survey(ann, gate), :near, 3) == :already_counted("bo")
+    expect lay_on(ann, survey(ann, gate), :near, 3) == :already_counted(Author { name: "bo" })
   })
 }
 

@@ -2,6 +2,7 @@
 import tasks
 import test_tabs { BrowserTab, css }
 import server/scenarios { TestClient, anonymous, becomes_true, kill, start, wait }
+import ../share/author { Author }
 import ../share/wall { Part, Wall }
 import ./account { joined }
 import ./crews { set_out }
@@ -30,7 +31,7 @@ fn entries(site: Site) -> List<history.Entry> { site.ida.send(Server.history.ent
 // The lines from this number on, oldest first.
 fn lines_from(site: Site, first: Int) -> List<Text> {
   entries(site).reversed()[first - 1..].map(entry => match entry.event {
-    :laid(part, course) => Text("{entry.author}: {part.name} {course}")
+    :laid(part, course) => Text("{entry.author.in_words()}: {part.name} {course}")
     else => Text("lowered")
   })
 }
@@ -176,7 +177,7 @@ test "a part that crosses a whole course gets one line" with scenarios {
     if done == (true, :counted) {
       expect lines_from(site, 1) == ["bo: far 1", "ann: near 1", "ann: hearting 1"]
     } else {
-      expect done == (true, :already_counted("ann"))
+      expect done == (true, :already_counted(Author { name: "ann" }))
       expect lines_from(site, 1) == ["ann: near 1", "ann: far 1", "ann: hearting 1"]
     }
   })
@@ -292,7 +293,7 @@ test "two phones that are asked about the same whole course count it once"
     bo.click("Yes, record it")
     expect bo.is_visible("Course {course} was already recorded. It counts once.")
     expect heights(site) == [course, course, course] and entries(site).size == 3 * course
-    expect entries(site).all(entry => entry.author == "ann")
+    expect entries(site).all(entry => entry.author == Author { name: "ann" })
   })
 }
 

@@ -199,7 +199,7 @@ def check_every_screen(browser, kind):
         browser.visit(sheet)
         press(browser, button, then="dialog[open]")
         build(crew, near=3 if "Record" in button else 2)
-        press(browser, answer, then=".toasts li")
+        press(browser, answer, then=".toasts button")
         check(".toasts")
 
     browser.visit("/crews", until=".own-name")

@@ -5,6 +5,7 @@ import ../../src/board { Standing }
 import ./form_columns { drawn_column, one_page }
 import ./section { Section }
 import ./stamp { StampMark }
+import ./typed { NameList, Typed }
 import ./wording
 
 const columns = [
@@ -48,13 +49,13 @@ view StandingCell(standing: Standing, field: Str) {
 view CrewHeading(standing: Standing) {
   <div class="crew-heading">
     <div class="row">
-      <a class="row-link" href="/crews/{standing.id}">{standing.job.name}</a>
+      <a class="row-link" href="/crews/{standing.id}"><Typed text={standing.job.name}/></a>
       if standing.is_own { <span class="badge primary own">"Your crew"</span> }
     </div>
-    <span>{standing.job.stretch}</span>
+    <span><Typed text={standing.job.stretch}/></span>
     if standing.is_sample { <small class="muted">"Sample crew"</small> }
     if not standing.members.is_empty() {
-      <small class="muted">{standing.members.join(", ")}</small>
+      <small class="muted"><NameList names={standing.members}/></small>
     }
   </div>
 }

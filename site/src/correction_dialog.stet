@@ -6,6 +6,7 @@ import ../../src/sheets { Sheet }
 import ../../src/walls
 import ./layout { Field }
 import ./section { Section }
+import ./typed { Typed }
 import ./wording
 
 // The part to correct, and the height at which it really stands.
@@ -23,7 +24,7 @@ pub view CorrectionDialog(sheet: Sheet, offered: Proposal, on.close) {
   live corrected = @wall.corrected_to(@chosen.part, @chosen.course)
 
   <dialog.Dialog aria-label="Correct this wall" on.close={on.close()}>
-    <h2>"Correct {sheet.job.name}"</h2>
+    <h2>"Correct " <Typed text={sheet.job.name}/></h2>
     <form
       on.submit={
         await Server.walls.correct(@decision.seen, @chosen.part, @chosen.course, form)

@@ -2,10 +2,12 @@
 import calls
 import editing { Draft }
 import widgets/dialog
+import ../../share/direction { isolated }
 import ../../src/crews { ListedCrew }
 import ../../src/state { Job }
 import ./layout { Field, Shell }
 import ./stale_warning { StaleWarning, note_caught_up }
+import ./typed { NameList, Typed }
 
 view CrewsScreen() at "/crews" in Shell {
   live all_crews = await Server.crews.list()
@@ -60,7 +62,8 @@ view CrewRow(crew: ListedCrew) {
       class="small"
       aria-label="File {@name}"
       on.click={
-        if await dialog.confirm("File {@name}?", detail: what_filing_does, accept: "File it") {
+        question = "File {isolated(@name)}?"
+        if await dialog.confirm(question, detail: what_filing_does, accept: "File it") {
           await Server.crews.file(@decision.seen)
         }
       }
@@ -89,10 +92,12 @@ view FiledRow(crew: ListedCrew) {
 
 view CrewSummary(crew: ListedCrew) {
   <div class="crew-summary">
-    <a href="/crews/{crew.id}">{crew.job.name}</a>
-    <small>"{crew.job.stretch} · {crew.job.planned.with_noun("course", "courses")}"</small>
+    <a href="/crews/{crew.id}"><Typed text={crew.job.name}/></a>
+    <small>
+      <Typed text={crew.job.stretch}/> " · {crew.job.planned.with_noun("course", "courses")}"
+    </small>
     if crew.is_sample { <small>"Sample crew"</small> }
-    if not crew.members.is_empty() { <small>{crew.members.join(", ")}</small> }
+    if not crew.members.is_empty() { <small><NameList names={crew.members}/></small> }
   </div>
 }
 
@@ -114,7 +119,7 @@ view CrewEditor(crew: ListedCrew, on.close) {
   var draft = Draft.of(crew.job)
 
   <dialog.Dialog aria-label="Edit {crew.job.name}" on.close={on.close()}>
-    <h2>"Edit {crew.job.name}"</h2>
+    <h2>"Edit " <Typed text={crew.job.name}/></h2>
     <form
       edits={edit @draft}
       key={crew.id}

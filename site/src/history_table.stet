@@ -9,6 +9,7 @@ import ./form_columns { drawn_column, one_page }
 import ./line_flag { LineFlag }
 import ./section { Section }
 import ./stamp { StampMark }
+import ./typed { AuthorName, Typed }
 import ./wording
 
 const columns = [
@@ -62,7 +63,8 @@ view EntryCell(entry: Entry, field: Str, planned: Course) {
       "line" => "{entry.number}"
       "entry" => <WhatHappened entry={entry} planned={planned}/>
       "signed" => <div>
-        {entry.author} " " <small class="muted">{wording.when(entry.at)}</small>
+        <AuthorName author={entry.author}/> " "
+        <small class="muted when">{wording.when(entry.at)}</small>
       </div>
       else => <span class.moved={entry.after.score() != entry.before.score()}>
         "{entry.after.score()}"
@@ -99,7 +101,7 @@ view WhatHappened(entry: Entry, planned: Course) {
     :corrected(part, course, reason) => {
       <div class="correction">
         <p>"{part.label} corrected to {wording.level_name(course)}"</p>
-        <small>{reason}</small>
+        <small><Typed text={reason}/></small>
       </div>
     }
   }

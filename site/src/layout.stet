@@ -6,6 +6,7 @@ import widgets/toasts
 import ../../src/account
 import ../../src/sheets
 import ./sign_in { SignInAgain }
+import ./typed { Typed }
 
 // Goes around every screen.
 pub view Layout(children: view()) {
@@ -42,7 +43,7 @@ pub view Shell(children: view()) in Layout {
         }
       </nav>
       <div class="row">
-        <a class="own-name" href="/account">{@name}</a>
+        <a class="own-name" href="/account"><Typed text={@name}/></a>
         <button class="ghost small" on.click={Server.sign_out("/")}>"Sign out"</button>
       </div>
     </header>
@@ -65,4 +66,4 @@ pub view Entrance(children: view()) in Layout { <main class="flow narrow">childr
 
 // An input and its label. If what's typed is refused, Stet puts the reason after the label, inside
 // the div.
-pub view Field(label: Str, ...input) {<div><label>{label} <input .../></label></div>}
+pub view Field(label: Str, ...input) {<div><label>{label} <input dir="auto" .../></label></div>}

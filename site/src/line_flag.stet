@@ -5,7 +5,7 @@ import widgets/toasts
 import ../../share/wall { Course, Part }
 import ../../src/flags
 import ../../src/history { Entry, ShownFlag }
-import ./wording
+import ./typed { Signed }
 
 const what_a_flag_does = "Everyone on the course will see your flag, and it can't be withdrawn. The course stays up unless an instructor takes it off."
 
@@ -55,9 +55,9 @@ pub view LineFlag(
 
 view FlagNote(flag: ShownFlag, is_open: Bool) {
   <div class="flag-note" class.open={is_open}>
-    <small>"Flagged by {flag.raised.author}, {wording.when(flag.raised.at)}"</small>
+    <small>"Flagged by " <Signed author={flag.raised.author} at={flag.raised.at}/></small>
     if flag.answer is some(answer) {
-      <small>"It stands, said {answer.author}, {wording.when(answer.at)}"</small>
+      <small>"It stands, said " <Signed author={answer.author} at={answer.at}/></small>
     }
   </div>
 }
@@ -67,7 +67,7 @@ fn ask_and_flag(crew_id: Str, line: Int, part: Part, course: Course) {
   if not await dialog.confirm(question, detail: what_a_flag_does, accept: "Yes, flag it") { return }
   match await Server.flags.raise(crew_id, line) {
     :flagged => toasts.show("Line {line} is flagged.", kind: :success)
-    :already_flagged(author) => toasts.show("{author} had already flagged line {line}.")
+    :already_flagged(author) => toasts.show("{author.in_words()} had already flagged line {line}.")
   }
 }
 

@@ -3,11 +3,13 @@
 import icons { Icon }
 import extra/data_table
 import widgets/menus
+import ../../share/direction { isolated }
 import ../../src/crews { ListedCrew }
 import ../../src/people { Person }
 import ../../src/roles { Role }
 import ./layout { Field, Shell }
 import ./stale_warning { StaleWarning, note_caught_up }
+import ./typed { Typed }
 
 const columns = [
   data_table.column("name", "Name", also_shows: ["email"]),
@@ -45,12 +47,13 @@ view PeopleScreen() at "/people" in Shell {
         "{@waiting.with_noun("trainee isn't", "trainees aren't")} on a crew."
       </p>
     }
-    <data_table.Search table={@table}/>
+    <data_table.Search table={@table} dir="auto"/>
     <data_table.Table table={@table} label="People" class="people">
       view cell(person, field) {
         match field {
           "name" => <div class="person">
-            {person.name} <small class="muted email">{person.email}</small>
+            <Typed text={person.name}/>
+            <small class="muted email"><Typed text={person.email}/></small>
           </div>
           "role" => <RoleLabel person={person}/>
           "crew" => <CrewPicker person={person} choices={@open_crews}/>
@@ -92,7 +95,9 @@ view CrewPicker(person: Person, choices: List<ListedCrew>) {
     on.change={Server.people.place(person.id, if value == "" { none } else { value })}
   >
     <option value="">"No crew"</option>
-    for crew in choices { <option value={crew.id}>{crew.job.name}</option> }
+    for crew in choices {
+      <option value={crew.id}>{isolated(crew.job.name)}</option>
+    }
   </select>
 }
 

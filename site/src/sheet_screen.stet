@@ -1,5 +1,6 @@
 // One crew's sheet. Its members record their courses here.
 import icons { Icon }
+import ../../share/direction { isolated }
 import ../../share/wall { Part }
 import ../../src/history
 import ../../src/sheets { Sheet }
@@ -12,6 +13,7 @@ import ./stale_warning { StaleWarning, note_caught_up }
 import ./stamp { StampMark }
 import ./strip_dialog { StripDialog }
 import ./tally { Tally, WholeCourseButton }
+import ./typed { NameList, Typed }
 import ./wording
 
 view SheetScreen(id: Text) at "/crews/{id}" in Shell {
@@ -20,7 +22,7 @@ view SheetScreen(id: Text) at "/crews/{id}" in Shell {
   var is_stripping = false
   var correcting: Proposal? = none
 
-  <title>{@sheet.job.name}</title>
+  <title>{isolated(@sheet.job.name)}</title>
   <article class="paper">
     <StaleWarning
       shown={(@sheet, @entries)}
@@ -32,7 +34,7 @@ view SheetScreen(id: Text) at "/crews/{id}" in Shell {
     <header>
       <hgroup>
         <p class="caption">{caption_of(@sheet)}</p>
-        <h1>{@sheet.job.name}</h1>
+        <h1><Typed text={@sheet.job.name}/></h1>
         if @sheet.is_sample { <p class="muted">"Sample crew"</p> }
       </hgroup>
       <div class="row screen-only">
@@ -49,8 +51,8 @@ view SheetScreen(id: Text) at "/crews/{id}" in Shell {
     </header>
     <StateOfWall sheet={@sheet}/>
     <dl class="boxes">
-      <div><dt>"Stretch"</dt><dd>{@sheet.job.stretch}</dd></div>
-      <div><dt>"Crew"</dt><dd>{members_of(@sheet)}</dd></div>
+      <div><dt>"Stretch"</dt><dd><Typed text={@sheet.job.stretch}/></dd></div>
+      <div><dt>"Crew"</dt><dd><Members names={@sheet.members}/></dd></div>
     </dl>
     <h2>"History"</h2>
     <HistoryTable
@@ -75,8 +77,8 @@ fn caption_of(sheet: Sheet) -> Text {
   if sheet.may_record { "Your crew's sheet" } else { "Crew's sheet" }
 }
 
-fn members_of(sheet: Sheet) -> Text {
-  if sheet.members.is_empty() { "Nobody at present" } else { sheet.members.join(", ") }
+view Members(names: [Text]) {
+  if names.is_empty() { "Nobody at present" } else { <NameList names={names}/> }
 }
 
 view StateOfWall(sheet: Sheet) {

@@ -1,11 +1,12 @@
 // An instructor's rubber stamp.
 import ../../src/board { Stamp }
+import ./typed { Signed, Typed }
 import ./wording
 
 pub view StampMark(stamp: Stamp) {
   <div class="stamp">
     <strong>"Stripped to {wording.level_name(stamp.course)}"</strong>
-    <p>{stamp.reason}</p>
-    <small>"{stamp.author}, {wording.when(stamp.at)}"</small>
+    <p><Typed text={stamp.reason}/></p>
+    <small><Signed author={stamp.author} at={stamp.at}/></small>
   </div>
 }

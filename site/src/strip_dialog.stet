@@ -7,6 +7,7 @@ import ../../src/sheets { Sheet }
 import ../../src/walls
 import ./layout { Field }
 import ./section { Section }
+import ./typed { Typed }
 import ./wording
 
 const usual_reasons: List<Text> = [
@@ -22,7 +23,7 @@ pub view StripDialog(sheet: Sheet, on.close) {
   var course = likeliest_course(sheet.survey.wall)
 
   <dialog.Dialog aria-label="Strip this wall" on.close={on.close()}>
-    <h2>"Strip {sheet.job.name}"</h2>
+    <h2>"Strip " <Typed text={sheet.job.name}/></h2>
     <form
       on.submit={
         await Server.walls.strip(@decision.seen, @course, form)

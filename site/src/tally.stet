@@ -6,6 +6,7 @@ import ../../share/wall { Course, Part }
 import ../../src/sheets { Sheet }
 import ../../src/state { Report, WholeReport }
 import ../../src/walls
+import ./typed { AuthorName }
 import ./wording
 
 pub view Tally(sheet: Sheet, part: Part) {
@@ -17,7 +18,7 @@ pub view Tally(sheet: Sheet, part: Part) {
     <p class="figure">"{@height}"</p>
     <small class="muted">
       if sheet.top_courses.first_where(it => it.part == part) is some(top) {
-        "by {top.author}"
+        "by " <AuthorName author={top.author}/>
       } else {
         "Nothing laid"
       }
@@ -48,7 +49,7 @@ fn ask_and_record(sheet: Sheet, part: Part, course: Course) {
   match await Server.walls.record(crew_id, report) {
     :counted => toasts.show("Course {course} of the {part.noun} is recorded.", kind: :success)
     :already_counted(author) =>
-      toasts.show("{author} had already recorded course {course}. It counts once.")
+      toasts.show("{author.in_words()} had already recorded course {course}. It counts once.")
   }
 }
 
@@ -94,7 +95,7 @@ fn what_to_know(sheet: Sheet, parts: [Part], outlook: Str) -> Text {
   if sheet.top_courses.filter(it => parts.has(it.part)).max_by(it => it.at) is some(top) {
     now = Clock.now()
     ago = if now - top.at < 1m { "just now" } else { locale.relative_time(top.at, now) }
-    sentences.push("{top.author} recorded the course below it {ago}.")
+    sentences.push("{top.author.in_words()} recorded the course below it {ago}.")
   }
 
   sentences.push(outlook)
