@@ -79,6 +79,25 @@ test "the board shows each crew's place, heights, score and remarks" with scenar
   })
 }
 
+test "crews that tie are listed by name, whatever spaces were typed" with scenarios, test_tabs {
+  set_time_limit(2m)
+  play(() => {
+    site = open_site()
+    yew = set_out(site.ida, " Yew")
+    for name in ["Crew 10", "Crew  9", "Crew 3", "beck", "Ash"] { _ = set_out(site.ida, name) }
+    others: List<Text> = ["Ash", "beck", "Crew 3", "Crew 9", "Crew 10", "Gate"]
+    tab = site.ida.open_tab("/")
+    tab.set_printing(each(false, true))
+    expect tab.texts(css("td .row-link")) == others + ["Yew"]
+    expect tab.texts(css("td.cell-place")) == List.filled(7, Text("=1"))
+
+    build(crew_member("cy", yew), yew, Wall { near: 1, hearting: 1, far: 1 })
+    wait(5s)
+    expect tab.texts(css("td .row-link")) == [Text("Yew")] + others
+    expect tab.texts(css("td.cell-place")) == [Text("1")] + List.filled(6, Text("=2"))
+  })
+}
+
 test "an open board redraws a section as it's built and stripped" with scenarios, test_tabs {
   play(() => {
     site = open_site()

@@ -6,7 +6,7 @@ corrections. Ann recorded Gate's wall, and Cy built Beck level at 4, which was t
 
 saved_odd_text.zip is from commit a905394, which took text with no letter or digit. Ann built the
 wall of "???", which was stripped to course 1. Her name, its stretch and the reason are all U+FFFC.
-The other crews are bare, and one is "Gate" followed by U+FFFC.
+The other crews are bare. They include " Yew", "Crew  9", and "Gate" followed by U+FFFC.
 """
 import contextlib, os, re, tempfile, zipfile
 from paper import LOGIN, Printout, call, check_table, chromium, cookies, record_whole, serving, squeezed, strip
@@ -150,6 +150,10 @@ def check_blank_text(browser):
 def check_site_with_odd_text(browser, data):
     with serving(data):
         check_blank_text(browser)
+        browser.open_signed_in_tab()
+        browser.visit("/")
+        assert texts(browser, "td .row-link") == ["Ash", "beck", "Crew 3", "Crew 9", "Crew 10", "Gate", "Yew"]
+        assert texts(browser, "td.cell-place") == ["=1"] * 7
 
 
 if __name__ == "__main__":
