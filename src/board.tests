@@ -3,7 +3,9 @@ import server/scenarios { anonymous, wait }
 import ../share/wall { Part }
 import ./account { join_by_form, signed_in }
 import ./crews { set_out }
-import ./people { crew_member }
+import ./crews
+import ./people { crew_member, id_of }
+import ./people
 import ./walls { build, open_site, order_strip }
 import ./main { play }
 
@@ -47,6 +49,42 @@ test "a crew's stamp is its latest, and stays while they rebuild" with scenarios
       author: Author { name: "Instructor", present_name: none },
       ..,
     })
+  })
+}
+
+table Padding | text: Str {
+  nothing     | ""
+  space       | " "
+  spaces      | "   "
+  tab         | "\t"
+  no_break    | "\u{a0}"
+  wide        | "\u{3000}"
+  hidden      | "\u{200b} "
+}
+
+fn padded(name: Str, paddings: [Padding; 3]) -> Text {
+  [before, between, after] = paddings
+  "{before.text}{name.replace(" ", " {between.text}")}{after.text}"
+}
+
+test "extra spaces change the order of no list of names" (paddings: [[Padding; 3]; 4])
+    with scenarios, test_tabs {
+  set_time_limit(2m)
+  in_order: [Str] = ["Ash", "ash 3", "Ash 10", "Yew"]
+  typed = List.filled_by(4, i => padded(in_order[i], paddings[i]))
+  play(() => {
+    ida = signed_in("ida")
+    for i in [2, 0, 3, 1] {
+      _ = set_out(ida, typed[i])
+      ida.send(Server.people.invite(typed[i], "{i}@example.com", :trainee))
+      ida.send(Server.people.place(id_of(ida, "{i}"), ida.send(Server.crews.list())[0].id))
+    }
+
+    rows = ida.send(Server.board.standings()) else []
+    expect rows.map(row => Text(row.job.name)) == typed
+    expect rows[2].members == typed
+    expect ida.open_tab("/people").texts(css(".email")).map(email => Text(email.cut('@').0))
+      == ["0", "1", "2", "ida", "3"]
   })
 }
 
