@@ -57,6 +57,7 @@ Who may see and do what:
 - On a phone, a line's signature is above its flag and answer.
 - "Stripped to course 3" leaves course 3 standing. Course 0 is the ground.
 - Crews with the same score share a place, shown as "=2", and are listed by name. The next place is skipped.
+- Capitals, extra spaces and invisible characters make no difference to the order of names, whether of crews or of people, and "Crew 9" comes before "Crew 10".
 - A person is on one crew at a time. If they move, what they recorded stays on the old crew's sheet.
 - Two crews on the board can't have the same name, whatever its capitals, extra spaces or invisible characters.
 - The board shows each crew's latest stamp, even after they've rebuilt. A stamp can't be withdrawn or reworded.

@@ -67,7 +67,7 @@ pub fn State.mark_signature(self, _viewer: Viewer, mark: Mark) -> Author {
 pub fn State.member_names(self, _viewer: Viewer, crew_id: Str) -> List<Text> {
   ids = @places.all_with_key(it => it.crew, crew_id).keys()
   var found: List<Text> = ids.map(id => @names.get(id) else panic("every account has a name"))
-  text_order.sort_by(edit found, name => name)
+  text_order.sort_by(edit found, name => as_read(name))
   found
 }
 

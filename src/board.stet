@@ -4,6 +4,7 @@ import extra/text_order
 import server/backend { User }
 import ../share/author { Author }
 import ../share/wall { Height, Wall }
+import ./legibility { as_read }
 import ./ranking { Place }
 import ./state { Crew, Job, LaidCourse, State, Viewer, all_stand }
 
@@ -63,7 +64,7 @@ export query standings(user: User, db: State) -> List<Standing>? {
   }
 
   prove lists_each_crew(rows, db)
-  rows.sort_by(row => (row.place.number, text_order.sort_key(row.job.name)))
+  rows.sort_by(row => (row.place.number, text_order.sort_key(as_read(row.job.name))))
   rows
 }
 

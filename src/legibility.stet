@@ -30,13 +30,16 @@ fn has_char(text: Str, is_wanted: fn(Char) -> Bool) -> Bool {
 }
 
 // Two names have the same key if they differ only in capitals, extra spaces and hidden characters.
-pub fn reading_key(name: Str) -> Text {
+pub fn reading_key(name: Str) -> Text { unicode.name_key(as_read(name)) }
+
+// A name without its extra spaces and hidden characters. Sort by this, and not by what was typed.
+pub fn as_read(name: Str) -> Text {
   var shown = ""
   for c in name.chars {
     if not is_hidden(c) { shown.push_char(c) }
   }
 
-  unicode.name_key(unicode.words(shown).join(" "))
+  unicode.words(shown).join(" ")
 }
 
 // Not every script's digits are decimal ones.

@@ -10,7 +10,7 @@ import server/members
 import server/password_reset
 import ./account { UserName }
 import ./account_mail
-import ./legibility { check_legible, is_legible }
+import ./legibility { as_read, check_legible, is_legible }
 import ./roles
 import ./roles { Role }
 import ./state { database, State }
@@ -36,6 +36,7 @@ pub fn add_first_instructor() {
 pub data Person {
   key id: Text,
   name: Text,
+  listed_as: Text,  // The name to sort by.
   email: Text,
   role: Role,
   crew_id: Text?,
@@ -52,6 +53,7 @@ export query list(staff: Staff) -> List<Person> {
   database.members().list().items.map(member => Person {
     id: member.id,
     name: db.name_of(viewer, member.id),
+    listed_as: as_read(db.name_of(viewer, member.id)),
     email: member.name,
     role: roles.with_rank(member.role),
     crew_id: db.place_of(viewer, member.id),

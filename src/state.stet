@@ -11,7 +11,7 @@ import server/store
 import ../share/author { Author }
 import ../share/direction
 import ../share/wall { Course, Height, LastCorrections, Part, Wall, max_courses }
-import ./legibility { check_legible, is_legible, reading_key }
+import ./legibility { as_read, check_legible, is_legible, reading_key }
 import ./roles { Role }
 
 // A form shows the message that follows each `where`.

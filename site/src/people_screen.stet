@@ -12,7 +12,7 @@ import ./stale_warning { StaleWarning, note_caught_up }
 import ./typed { Typed }
 
 const columns = [
-  data_table.column("name", "Name", also_shows: ["email"]),
+  data_table.column("listed_as", "Name", also_shows: ["name", "email"]),
   data_table.column("role", "Role"),
   data_table.column("crew", "Crew", has_data: false),
   data_table.actions_column("Account"),
@@ -22,7 +22,7 @@ view PeopleScreen() at "/people" in Shell {
   live everyone = await Server.people.list()
   live all_crews = await Server.crews.list()
   live open_crews = @all_crews.filter(crew => not crew.is_filed)
-  live table = data_table.table(@everyone, person => person.id, columns, default_sort: "name")
+  live table = data_table.table(@everyone, person => person.id, columns, default_sort: "listed_as")
   live waiting = @everyone.count(is_waiting)
 
   <title>"People"</title>
@@ -51,7 +51,7 @@ view PeopleScreen() at "/people" in Shell {
     <data_table.Table table={@table} label="People" class="people">
       view cell(person, field) {
         match field {
-          "name" => <div class="person">
+          "listed_as" => <div class="person">
             <Typed text={person.name}/>
             <small class="muted email"><Typed text={person.email}/></small>
           </div>
