@@ -5,6 +5,7 @@ import server/scenarios { TestClient }
 import ../share/wall { Wall }
 import ./account { signed_in }
 import ./account
+import ./crews { job_for }
 import ./crews
 import ./flags
 import ./main { play }
@@ -83,6 +84,23 @@ test "on a phone, each date is wholly in view, with its year" with scenarios, te
       expect phone.bounding_boxes(dates).all(box => 0.0 <= box.x and box.x + box.width <= 360.0)
       expect is_all_in_view(phone) and not phone.overflows_horizontally(css(".stamp"))
     }
+  })
+}
+
+test "when two edits of a crew clash, both answers are in view" with scenarios, test_tabs {
+  set_time_limit(2m)
+  play(() => {
+    site = open_site()
+    tab = site.ida.open_tab("/crews")
+    tab.resize(each(360, 1280), 800)
+    tab.click("Edit Gate")
+    tab.type("Name", "Stile")
+    _ = site.ida.send(
+      Server.crews.update(site.gate, Edit.of(job_for("Gate"), job_for("W".repeat(40))))
+    )
+    tab.click("Save")
+    expect tab.count(css(".field-error button")) == 2
+    expect not tab.overflows_horizontally(css("dialog, .field-error"))
   })
 }
 
