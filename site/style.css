@@ -28,7 +28,7 @@
 }
 
 /* What people type may have no spaces to break at. */
-.crew-summary, .crew-summary small, .person, dialog :is(h2, p), .toasts { overflow-wrap: anywhere; white-space: normal }
+.crew-summary, .crew-summary small, .person, .field-error, dialog :is(h2, p), .toasts { overflow-wrap: anywhere; white-space: normal }
 
 .when { white-space: nowrap }
 
