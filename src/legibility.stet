@@ -8,13 +8,12 @@ import ../share/direction { sets_direction }
 pub fn check_legible(text: Str, what: Str) {
   claim succeeds == is_legible(text)
 
-  if not has_char(text, shows_as_letter_or_digit) {
-    fail calls.invalid("That {what} needs at least one letter or digit that shows.")
-  }
-
-  if has_char(text, sets_direction) {
+  if is_legible(text) { return }
+  if has_char(text, shows_as_letter_or_digit) {
     fail calls.invalid("That {what} has hidden characters. Clear it, and type it again.")
   }
+
+  fail calls.invalid("That {what} needs at least one letter or digit that shows.")
 }
 
 pub fn is_legible(text: Str) -> Bool {
