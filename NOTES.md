@@ -68,9 +68,9 @@ Who may see and do what:
 - A name, a stretch or a reason with no letter or digit that shows, in any script, is refused with the reason. Any numeral counts as a digit. It's also refused if it has a hidden character that sets the direction of text, as one pasted from a contacts list may.
 - Text that's already saved stays as it is, even if it would now be refused, and stops nothing. Editing a crew checks only the name or stretch that has changed.
 - What people type reads in its own direction, which is that of its first letter, and keeps its place in the line. A name is followed by its date, which is never split, and each of the two names in "Ann (now Bo)" has its own direction.
-- Every date on a line, a stamp, a flag or an answer has its year, and is in the reader's own format and time zone.
+- Every date on a line, a stamp, a flag or an answer has its year, and is in the reader's own time zone. It's in their own format if their browser has English among its languages, and otherwise in the American one.
 - The board and a sheet show all their rows, with no pages. They print in the same order, a sheet's newest line first, by the browser's own command or by the Print button, which a phone doesn't show. A filed sheet prints too.
-- Flags and corrections print with them, but no control or dialog does. Column headings repeat on each piece of paper, and no row or stamp is cut in two.
+- Flags and corrections print with them, but no control or dialog does. Column headings repeat on each piece of paper, and no row or stamp is cut in two, unless it's taller than a page.
 - While a page is out of touch with the server, its printout starts with "Not up to date: the server couldn't be reached.", and still has every row. That's so even if the screen's notice was dismissed, or a save is what's waiting for the server, and it stops once the page shows what the server has.
 - The sample crews can only be loaded on an empty board. They arrive with a made-up history, are marked as samples on the board, on their sheets and under Crews, and then follow the same rules as any other crew. So they can stand beside real crews, and be ranked with them.
 - A wall is planned at 1 to 30 courses. The plan can be changed, but not to less than what's standing.

@@ -19,6 +19,10 @@ Any instructor can demote or disable any other. NOTES.md has who may do what, an
 - Two people may share a name. Two crews on the board can't, but theirs can still look alike, as with letters from different scripts.
 - When one of Stet's own notices quotes what was typed, as it does if two edits clash, punctuation at the end of Arabic or Hebrew may be on the wrong side, within the quotation marks.
 - A printout warns that it's not up to date once the page has noticed. That takes about 5 seconds if the server has stopped or the device has lost its connection, and about 40 if the connection dies with no sign. A tab only starts to notice once it's in view. Until then it prints with no warning.
+- A row that's taller than a page is cut, as a crew's is with about 80 open flags.
+- A browser with no English among its languages gets American dates.
+- A disabled instructor's invitations last until they're withdrawn or expire.
+- An invitation waits without a word while the mail relay is down.
 
 ## What's proved
 `stet prove` shows that no change to the saved data can break these, even by code that's added later (src/rules.stet, src/sheet_rules.stet and src/flag_rules.stet). Each is also checked on every change.
@@ -59,7 +63,7 @@ A wall never stands above its plan, and a name, a stretch or a reason is never t
 ## What's only tested
 `stet test` covers the rest, with several people using the real page and server in a simulation:
 - That the screens send the right report, and show the right figures, drawings, stamps, flags and history.
-- The places' exact numbers, the order of crews that tie and of a crew's flags, that no crew or flag is listed twice, and each crew's list of members.
+- The places' exact numbers, the order of names, including crews that tie, the order of a crew's flags, that no crew or flag is listed twice, and each crew's list of members.
 - That the right stamp and author are put in each row of a reply.
 - That a valid request to read a sheet, to strip or correct a wall, to set out, edit, file or restore a crew, or to place someone, is accepted, and that two crews on the board can't share a name.
 - Random days with several crews, in which people move, plans change, courses are flagged and corrected, and crews are filed. These are compared with a plain model after every step.
@@ -70,7 +74,7 @@ A wall never stands above its plan, and a name, a stretch or a reason is never t
 - That on a phone a line's signature is above its flag and answer (src/layout.tests).
 - That a missing course is drawn as an empty amber outline, on screen and on paper (test/paper.py).
 - That a site saved before there were flags and corrections opens as it was, and takes both, and that text saved with no letter or digit stops nothing (test/upgrade.py).
-- That each date has its year, in the reader's format and time zone.
+- That each date has its year, in the reader's time zone, and in British or American format as their browser asks.
 - What happens when calls cross, a reply is lost, the server restarts or its disk fails. Each race is tried in only about 10 to 20 orders.
 - That links in mail lead to SITE_URL, and that they work after each way of starting that's given here. The second is slow/first_start.py, which `stet test` doesn't run.
 - Accounts and roles, and that disabling someone takes them off their crew.
@@ -99,4 +103,4 @@ For a hosting service, run `stet release --verify --target x86_64-linux-gnu` and
 - ADMIN_EMAIL and ADMIN_PASSWORD add an instructor. Use an address that's yours, since its mail can reset the password. If no instructor can sign in, a new address adds another.
 - SMTP is the mail relay's HOST:PORT, and SMTP_LOGIN is user:password@HOST if it needs a login. MAIL_FROM is the sender's address, and SITE_URL is where a mail's links lead.
 
-Once a flag or a correction has been saved, a release from before those won't start on that data. So take a backup before you upgrade from one. Reload any page that was left open over that upgrade.
+Once a flag or a correction has been saved, a release from before those won't start on that data. So take a backup before you upgrade from one. Reload any page that was left open over an upgrade.
