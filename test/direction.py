@@ -59,6 +59,12 @@ def open_british_tab(browser):
     browser.send("Emulation.setTimezoneOverride", timezoneId="UTC")
 
 
+def visit(browser, path):
+    """The server's first HTML has American dates, so this waits for the page to draw its own."""
+    browser.visit(path, until=".own-name")
+    wait_for("British dates", lambda: browser.evaluate(r"!/\d\s[AP]M/.test(document.querySelector('main').textContent)"))
+
+
 def british(at):
     moment = datetime.datetime.strptime(at[:16], "%Y-%m-%dT%H:%M")
     return f"{moment.day} {moment:%b %Y, %H:%M}".replace("Sep", "Sept")
@@ -96,9 +102,9 @@ def check_dates(browser, bo, bo_drawn):
     ida = SARAH[::-1]
     stamp = ["Stripped to the ground", f"2 {HOLLOW[::-1]}", f"{ida}, {stripped}"]
     for _ in each_layout(browser):
-        browser.visit("/")
+        visit(browser, "/")
         expect_drawn(browser, f"tr:has([href$='{crew}']) .stamp", *stamp)
-        browser.visit(f"/crews/{crew}")
+        visit(browser, f"/crews/{crew}")
         expect_drawn(browser, ".stamp", *stamp, *stamp)
         expect_drawn(browser, "tr:last-child .cell-signed", f"{bo_drawn} {laid}")
         expect_drawn(browser, ".flag-note", f"Flagged by {bo_drawn}, {flagged}", f"It stands, said {ida}, {answered}")
@@ -116,15 +122,15 @@ def check_members(browser):
     build(crew, near=1)
     members = f"Ed, {ALI[::-1]}, {MUHAMMAD[::-1]}"
     for _ in each_layout(browser):
-        browser.visit("/")
+        visit(browser, "/")
         expect_drawn(browser, f".crew-heading:has([href$='{crew}']) small", members)
-        browser.visit(f"/crews/{crew}")
+        visit(browser, f"/crews/{crew}")
         expect_drawn(browser, ".boxes div:last-child dd", members)
 
     rename("bo", "Bo")
     laid = british(call("history/entries", crew_id=crew)[0]["at"])
     for _ in each_layout(browser):
-        browser.visit(f"/crews/{crew}")
+        visit(browser, f"/crews/{crew}")
         expect_drawn(browser, "td.cell-signed", f"{MUHAMMAD[::-1]} (now Bo) {laid}")
 
 
@@ -180,12 +186,12 @@ def check_every_screen(browser, kind):
 
     sheet = f"/crews/{crew}"
     for path in ["/", sheet, "/crews", "/people", "/account"]:
-        browser.visit(path, until=".own-name")
+        visit(browser, path)
         check()
 
     for path, button in [(sheet, "Order a strip"), (sheet, "Make a correction"), (sheet, "Record course 3"),
                          ("/crews", f"File {name}"), ("/crews", f"Edit {name}")]:
-        browser.visit(path, until=".own-name")
+        visit(browser, path)
         press(browser, button, then="dialog[open]")
         check("dialog")
 
@@ -196,13 +202,13 @@ def check_every_screen(browser, kind):
 
     # Bo gets in first, both times.
     for button, answer in [("Flag line 1", "Yes, flag it"), ("Record course 3", "Yes, record it")]:
-        browser.visit(sheet)
+        visit(browser, sheet)
         press(browser, button, then="dialog[open]")
         build(crew, near=3 if "Record" in button else 2)
         press(browser, answer, then=".toasts button")
         check(".toasts")
 
-    browser.visit("/crews", until=".own-name")
+    visit(browser, "/crews")
     for field, text in [("name", name), ("stretch", "By the beck")]:
         browser.evaluate(f"document.querySelector('[name={field}]').focus(), true")
         browser.send("Input.insertText", text=text)
