@@ -8,21 +8,30 @@ import ../share/direction { sets_direction }
 pub fn check_legible(text: Str, what: Str) {
   claim succeeds == is_legible(text)
 
-  if is_legible(text) { return }
-  if has_char(text, shows_as_letter_or_digit) {
-    fail calls.invalid("That {what} has hidden characters. Clear it, and type it again.")
+  if not has_letter_or_digit(text) {
+    fail calls.invalid("That {what} needs at least one letter or digit that shows.")
   }
 
-  fail calls.invalid("That {what} needs at least one letter or digit that shows.")
+  if sets_any_direction(text) {
+    fail calls.invalid("That {what} has hidden characters. Clear it, and type it again.")
+  }
 }
 
-pub fn is_legible(text: Str) -> Bool {
-  has_char(text, shows_as_letter_or_digit) and not has_char(text, sets_direction)
-}
+pub fn is_legible(text: Str) -> Bool { has_letter_or_digit(text) and not sets_any_direction(text) }
 
-fn has_char(text: Str, is_wanted: fn(Char) -> Bool) -> Bool {
+fn has_letter_or_digit(text: Str) -> Bool {
   for c in text.chars {
-    if is_wanted(c) { return true }
+    // Not every script's digits are decimal ones.
+    is_digit = unicode.category(c) is :decimal_number | :letter_number | :other_number
+    if (unicode.is_letter(c) or is_digit) and not is_hidden(c) { return true }
+  }
+
+  false
+}
+
+fn sets_any_direction(text: Str) -> Bool {
+  for c in text.chars {
+    if sets_direction(c) { return true }
   }
 
   false
@@ -39,12 +48,6 @@ pub fn as_read(name: Str) -> Text {
   }
 
   unicode.words(shown).join(" ")
-}
-
-// Not every script's digits are decimal ones.
-fn shows_as_letter_or_digit(c: Char) -> Bool {
-  is_digit = unicode.category(c) is :decimal_number | :letter_number | :other_number
-  (unicode.is_letter(c) or is_digit) and not is_hidden(c)
 }
 
 // Unicode doesn't mark these as invisible: an empty Braille cell, the stand-in for a picture, an
