@@ -5,16 +5,16 @@ import server/scenarios { TestClient, anonymous, checkpoint }
 import server/two_worlds
 import ../share/wall { Wall }
 import ./account { joined, mailed_code, signed_in }
-import ./account
 import ./flags
-import ./people
 import ./reset
 import ./sample
 import ./walls
-import ./crews { set_out }
+import ./crews
 import ./main { play }
-import ./people { crew_member, id_of, invited }
-import ./walls { build, lay_whole, open_site, order_correction, order_strip, survey }
+import ./people { id_of, invited }
+import ./scenes {
+  build, crew_member, flag, lay_whole, open_site, order_correction, order_strip, set_out, survey,
+}
 
 // This fails if one crew can change another's wall, or a trainee can use what's only for
 // instructors. It finds each export by itself, and the list has what the app is meant to share.
@@ -113,7 +113,7 @@ fn set_up_crew(name: Str) -> Customer {
   build(trainee, crew_id, Wall { near: 3, far: 1 })
   ida.send(Server.people.invite("gone-{name}", "gone-{name}@example.com", :trainee))
   ida.send(Server.people.withdraw(id_of(ida, "gone-{name}")))
-  for line in [1, 3] { _ = trainee.send(Server.flags.raise(crew_id, line)) }
+  for line in [1, 3] { _ = flag(trainee, crew_id, line) }
   ida.send(Server.flags.let_stand(crew_id, 1))
   order_strip(ida, crew_id, 2)
   order_correction(ida, crew_id, :near, 1)
@@ -202,7 +202,7 @@ test "nobody outside the course can learn a name, or test a guess at one" with s
 
     // This puts copies of the names on a sheet.
     build(site.ann, site.gate, Wall { near: 2 })
-    _ = site.ann.send(Server.flags.raise(site.gate, 1))
+    _ = flag(site.ann, site.gate, 1)
     site.ida.send(Server.flags.let_stand(site.gate, 1))
     order_strip(site.ida, site.gate, 1)
 

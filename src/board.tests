@@ -2,12 +2,10 @@ import test_tabs { BrowserTab, css, open_tab }
 import server/scenarios { anonymous, wait }
 import ../share/wall { Part }
 import ./account { join_by_form, signed_in }
-import ./crews { set_out }
 import ./crews
-import ./people { crew_member, id_of }
-import ./people
-import ./walls { build, open_site, order_strip }
+import ./people { id_of }
 import ./main { play }
+import ./scenes { build, crew_member, open_site, order_strip, set_out, site_at }
 
 test "a visitor is asked to sign in, and a sign-out clears every tab" with scenarios, test_tabs {
   play(() => {
@@ -37,8 +35,7 @@ test "crews are ranked by their lowest part, and by name if they tie" with scena
 
 test "a crew's stamp is its latest, and stays while they rebuild" with scenarios {
   play(() => {
-    site = open_site()
-    build(site.ann, site.gate, Wall { near: 4 })
+    site = site_at(4, 0, 0)
     order_strip(site.ida, site.gate, 3, "Hollow")
     order_strip(site.ida, site.gate, 1, "Running joint")
     build(site.ann, site.gate, Wall { near: 2 })

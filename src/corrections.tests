@@ -2,55 +2,15 @@
 import calls { Seen }
 import tasks
 import test_tabs { BrowserTab, css }
-import server/scenarios { TestClient, wait }
+import server/scenarios { wait }
 import ../share/wall { Part, Wall }
-import ./account { joined, signed_in }
 import ./board { Standing, drawn }
-import ./board
-import ./crews { set_out }
-import ./crews
-import ./history
 import ./main { play }
-import ./people { crew_member, invited }
-import ./walls { build, lay_on, open_site, order_correction, order_strip, survey, wall_of }
+import ./scenes {
+  Site, as_built, build, file_crew, lay_on, open_busy_site, open_site, order_correction,
+  order_strip, standing_of, survey, wall_of,
+}
 import ./walls
-
-// Ida and Jo are instructors. Ann has recorded Gate's near 1 to 6 (lines 1 to 6), hearting 1 to 5
-// (lines 7 to 11) and far 1 to 4 (lines 12 to 15), and Bo is her crewmate. Cy is on Beck, which is
-// level at 4. Di has no crew.
-pub data BusySite {
-  ida: TestClient,
-  jo: TestClient,
-  ann: TestClient,
-  bo: TestClient,
-  cy: TestClient,
-  di: TestClient,
-  gate: Text,
-  beck: Text,
-}
-
-pub const as_built = Wall { near: 6, hearting: 5, far: 4 }
-
-pub fn open_busy_site() -> BusySite {
-  walls.Site { ida, ann, bo, gate } = open_site()
-  beck = set_out(ida, "Beck")
-  cy = crew_member("cy", beck)
-  build(ann, gate, as_built)
-  build(cy, beck, Wall { near: 4, hearting: 4, far: 4 })
-  BusySite { ida, jo: invited("jo", :instructor).0, ann, bo, cy, di: joined("di"), gate, beck }
-}
-
-pub fn BusySite.gate_row(self) -> Standing {
-  @cy.send(Server.board.standings())?.first_where(it => it.id == @gate) else panic("it's not filed")
-}
-
-pub fn BusySite.gate_entries(self) -> List<history.Entry> {
-  @ida.send(Server.history.entries(@gate))
-}
-
-pub fn BusySite.file_gate(self) {
-  @ida.send(Server.crews.file(Seen.of(@ida.send(Server.crews.list())[0])))
-}
 
 // Each struck-out line's number and its note, from line 1 on.
 pub fn strikes(tab: BrowserTab) -> List<Text> {
@@ -61,16 +21,17 @@ pub fn strikes(tab: BrowserTab) -> List<Text> {
 test "a correction is one line, strikes out just its own courses, and isn't a stamp"
     with scenarios, test_tabs {
   play(() => {
-    site = open_busy_site()
+    (site, others) = open_busy_site()
     order_correction(site.ida, site.gate, :far, 3)
-    expect site.gate_row().stamp is none
+    expect standing_of(others.cy, site.gate).stamp is none
     order_strip(site.ida, site.gate, 5)
-    order_correction(site.jo, site.gate, :hearting, 0, "Never packed")
-    expect site.gate_row() is Standing { wall: Wall { near: 5, hearting: 0, far: 3 }, .. }
-    expect site.gate_row().stamp?.course == 5
-    expect wall_of(site.cy, site.beck) == Wall { near: 4, hearting: 4, far: 4 }
+    order_correction(others.jo, site.gate, :hearting, 0, "Never packed")
+    expect standing_of(others.cy, site.gate)
+      is Standing { wall: Wall { near: 5, hearting: 0, far: 3 }, .. }
+    expect standing_of(others.cy, site.gate).stamp?.course == 5
+    expect wall_of(others.cy, others.beck) == Wall { near: 4, hearting: 4, far: 4 }
 
-    tab = site.cy.open_tab("/crews/{site.gate}")
+    tab = others.cy.open_tab("/crews/{site.gate}")
     expect tab.texts(css(".correction")) == [
       "Hearting corrected to the ground Never packed",
       "Far face corrected to course 3 Wrong button",
@@ -92,9 +53,9 @@ test "a correction is one line, strikes out just its own courses, and isn't a st
 test "a correction needs an instructor, a lower height, a reason and a crew on the board"
     with scenarios {
   play(() => {
-    site = open_busy_site()
-    BusySite { ida, ann, gate, .. } = copy site
-    before = site.gate_entries()
+    (site, _) = open_busy_site()
+    Site { ida, ann, gate, .. } = copy site
+    before = site.entries()
     expect order_correction(ann, gate, :far, 3) fails e and e.kind is :forbidden
     for course in 4..=5 {
       expect order_correction(ida, gate, :far, course) fails e
@@ -113,10 +74,10 @@ test "a correction needs an instructor, a lower height, a reason and a crew on t
       expect reply.status() == 400 and reply.text_at("message").contains(why)
     }
 
-    site.file_gate()
+    file_crew(ida, gate)
     expect order_correction(ida, gate, :far, 3) fails e
       and e.message == "That crew's sheet has been filed."
-    expect wall_of(ida, gate) == as_built and site.gate_entries() == before
+    expect wall_of(ida, gate) == as_built and site.entries() == before
   })
 }
 
@@ -125,7 +86,7 @@ test "a correction needs an instructor, a lower height, a reason and a crew on t
 test "a late report is refused if its own part has been corrected, and not otherwise"
     with scenarios {
   play(() => {
-    BusySite { ida, bo, gate, .. } = open_busy_site()
+    (Site { ida, bo, gate, .. }, _) = open_busy_site()
     seen = survey(bo, gate)
     order_correction(ida, gate, :far, 3)
     order_correction(ida, gate, :near, 5)
@@ -143,9 +104,14 @@ test "a late report is refused if its own part has been corrected, and not other
 
 test "a late order is refused, even if the wall is back at the same heights" with scenarios {
   play(() => {
-    BusySite { ida, jo, ann, gate, .. } = open_busy_site()
+    (Site { ida, ann, gate, .. }, others) = open_busy_site()
     seen = Seen.of(survey(ida, gate))
-    if each(true, false) { order_correction(jo, gate, :far, 3) } else { order_strip(jo, gate, 3) }
+    if each(true, false) {
+      order_correction(others.jo, gate, :far, 3)
+    } else {
+      order_strip(others.jo, gate, 3)
+    }
+
     build(ann, gate, as_built)
     for order in [
       Server.walls.correct(seen, :near, 5, "Slip"),
@@ -160,7 +126,7 @@ test "a late order is refused, even if the wall is back at the same heights" wit
 
 test "of a report and two corrections that cross, only the first is carried out" with scenarios {
   play(() => {
-    walls.Site { ida, bo, gate, .. } = open_site()
+    Site { ida, bo, gate, .. } = open_site()
     build(bo, gate, Wall { far: 2 })
     seen = survey(ida, gate)
     var done = (false, false, false)
@@ -188,7 +154,7 @@ pub fn sign_correction(tab: BrowserTab, reason: Str = "Wrong button") {
 test "the instructor chooses a part and a height, and first sees what comes off"
     with scenarios, test_tabs {
   play(() => {
-    site = open_busy_site()
+    (site, _) = open_busy_site()
     (tab, phone) = (site.ida.open_tab("/crews/{site.gate}"), site.bo.open_tab("/"))
     tab.click("Make a correction")
     expect tab.texts(css(".losses"))
@@ -218,7 +184,7 @@ test "the instructor chooses a part and a height, and first sees what comes off"
 test "a trainee is told that the part was corrected, and can then record the course again"
     with scenarios, test_tabs {
   play(() => {
-    site = open_busy_site()
+    (site, _) = open_busy_site()
     phone = site.bo.open_tab("/crews/{site.gate}")
     phone.click("Record course 5 of the far face")
     phone.set_network(:late_request(5s))
@@ -239,7 +205,7 @@ test "an order is stopped if the wall is corrected and rebuilt, before or after 
     each(("Make a correction", "Sign the correction"), ("Order a strip", "Stamp the order"))
   is_held_up = each(true, false)
   play(() => {
-    site = open_busy_site()
+    (site, others) = open_busy_site()
     tab = site.ida.open_tab("/crews/{site.gate}")
     tab.click(opener)
     tab.type("Reason", "Slip")
@@ -248,12 +214,12 @@ test "an order is stopped if the wall is corrected and rebuilt, before or after 
       tab.click(signer)
     }
 
-    order_correction(site.jo, site.gate, :far, 3)
+    order_correction(others.jo, site.gate, :far, 3)
     build(site.ann, site.gate, as_built)
     wait(8s)
     if not is_held_up { tab.click(signer) }
-    expect tab.screen().contains("has changed") and site.gate_entries().size == 17
+    expect tab.screen().contains("has changed") and site.entries().size == 17
     tab.click(signer)
-    expect site.gate_entries().size == 18
+    expect site.entries().size == 18
   })
 }

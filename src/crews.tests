@@ -1,21 +1,12 @@
 import test_tabs { css }
-import server/scenarios { TestClient }
+import server/scenarios
 import ./account { joined, signed_in }
 import ./main { play }
 import ./people { id_of }
-import ./walls { build, open_site, order_strip }
 import ../share/wall { Wall }
 import ./board
-import ./state { CrewName, Planned }
-
-pub fn job_for(name: CrewName, planned: Planned = 8) -> Job {
-  Job { name, stretch: "By the beck", planned }
-}
-
-// Returns the new crew's id.
-pub fn set_out(instructor: TestClient, name: CrewName, planned: Planned = 8) -> Text {
-  instructor.send(Server.crews.add(job_for(name, planned)))
-}
+import ./scenes { file_crew, job_for, order_strip, set_out, site_at }
+import ./state { CrewName }
 
 test "an instructor sets out a crew, and edits it" with scenarios, test_tabs {
   play(() => {
@@ -99,7 +90,7 @@ test "a name is taken just when it reads the same as another on the board" (
   play(() => {
     (ida, is_taken) = (signed_in("ida"), first.is_beck == second.is_beck)
     filed = set_out(ida, second.typed())
-    file_first_crew(ida)
+    file_crew(ida, filed)
     (_, stile) = (set_out(ida, first.typed()), set_out(ida, "Stile"))
     renaming = Edit.of(job_for("Stile"), job_for(second.typed()))
     is_refused = match each(0, 1, 2) {
@@ -133,15 +124,10 @@ test "a trainee can't set out or edit a crew" with scenarios {
 
 // ## Filing
 
-fn file_first_crew(instructor: TestClient) {
-  instructor.send(Server.crews.file(Seen.of(instructor.send(Server.crews.list())[0])))
-}
-
 test "a filed crew leaves the board, keeps its history, and can be put back"
     with scenarios, test_tabs {
   play(() => {
-    site = open_site()
-    build(site.ann, site.gate, Wall { near: 2 })
+    site = site_at(2, 0, 0)
     tab = site.ida.open_tab("/crews")
     expect tab.is_visible("ann, bo")
     tab.click("File Gate")
@@ -164,9 +150,8 @@ test "a filed crew leaves the board, keeps its history, and can be put back"
 
 test "a filed crew can't be stripped, edited or joined" with scenarios {
   play(() => {
-    site = open_site()
-    build(site.ann, site.gate, Wall { near: 2 })
-    file_first_crew(site.ida)
+    site = site_at(2, 0, 0)
+    file_crew(site.ida, site.gate)
     filed = "That crew's sheet has been filed."
     expect order_strip(site.ida, site.gate, 0) fails e and e.message == filed
     editing = Server.crews.update(site.gate, Edit.of(job_for("Gate"), job_for("Stile")))
@@ -180,7 +165,7 @@ test "the next course can reuse a filed crew's name" with scenarios {
   play(() => {
     ida = signed_in("ida")
     old_gate = set_out(ida, "Gate")
-    file_first_crew(ida)
+    file_crew(ida, old_gate)
     _ = set_out(ida, "Gate")
     expect ida.send(Server.crews.restore(old_gate)) fails e and e.message.contains("already a crew")
   })

@@ -2,19 +2,17 @@
 import test_tabs { css, open_blank_tab }
 import time
 import server/scenarios { wait }
-import ../share/wall { Wall }
 import ./account { sign_in_by_form }
 import ./flags
 import ./main { play }
-import ./walls { Site, build, open_site, order_strip }
+import ./scenes { Site, flag, order_strip, site_at }
 
 // In UTC, a course is laid and flagged in the last minute of 2027. The answer and a strip come two
 // minutes later.
 fn site_at_new_year() -> Site {
   wait((time.parse("2027-12-31T23:59:00Z") else panic("that's a time")) - Clock.now())
-  site = open_site()
-  build(site.ann, site.gate, Wall { near: 1 })
-  _ = site.ann.send(Server.flags.raise(site.gate, 1))
+  site = site_at(1, 0, 0)
+  _ = flag(site.ann, site.gate, 1)
   wait(2m)
   site.ida.send(Server.flags.let_stand(site.gate, 1))
   order_strip(site.ida, site.gate, 0)

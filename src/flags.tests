@@ -4,27 +4,26 @@ import test_tabs { BrowserTab, css }
 import server/scenarios { TestClient, anonymous, kill, start, wait }
 import ../share/wall { Wall }
 import ./account
-import ./board
-import ./corrections { BusySite, as_built, open_busy_site, sign_correction, strikes }
-import ./history
+import ./corrections { sign_correction, strikes }
 import ./main { play }
 import ./people { id_of }
-import ./people
-import ./walls { Site, build, open_site, order_correction, order_strip, survey, wall_of }
 import ./walls
 import ./crews
-
-pub fn flag(trainee: TestClient, crew_id: Str, line: Int) -> FlagReceipt {
-  trainee.send(Server.flags.raise(crew_id, line))
+import ./scenes {
+  Site, as_built, build, file_crew, flag, listing_of, open_busy_site, order_correction, order_strip,
+  site_at, standing_of, survey, wall_of,
 }
 
-fn open_lines(site: BusySite) -> List<Int> { site.gate_row().flagged.map(it => it.line) }
+// The lines that the board lists as flagged.
+fn open_lines(viewer: TestClient, crew_id: Str) -> List<Int> {
+  standing_of(viewer, crew_id).flagged.map(it => it.line)
+}
 
 test "only its own crew flags a course, and the refusal tells an outsider nothing" with scenarios {
   play(() => {
-    site = open_busy_site()
-    before = site.gate_entries()
-    for outsider in [copy site.cy, copy site.ida, copy site.di] {
+    (site, others) = open_busy_site()
+    before = site.entries()
+    for outsider in [copy others.cy, copy site.ida, copy others.di] {
       for (crew_id, line) in [(copy site.gate, 15), (copy site.gate, 99), (Text("none"), 15)] {
         expect flag(outsider, crew_id, line) fails e
           and e.kind is :forbidden
@@ -37,15 +36,15 @@ test "only its own crew flags a course, and the refusal tells an outsider nothin
       expect flag(site.bo, site.gate, line) fails e and e.kind is :invalid
     }
 
-    expect site.gate_entries() == before and open_lines(site).is_empty()
+    expect site.entries() == before and open_lines(others.cy, site.gate).is_empty()
   })
 }
 
 test "a struck-out line can't be flagged or answered for, even once its course is laid again"
     with scenarios {
   play(() => {
-    site = open_busy_site()
-    BusySite { ida, ann, bo, gate, .. } = copy site
+    (site, others) = open_busy_site()
+    Site { ida, ann, bo, gate } = copy site
     if each(true, false) { expect flag(bo, gate, 15) == :flagged }
     if each(true, false) { order_correction(ida, gate, :far, 3) } else { order_strip(ida, gate, 3) }
     build(ann, gate, as_built)
@@ -55,67 +54,57 @@ test "a struck-out line can't be flagged or answered for, even once its course i
       expect ida.send(Server.flags.let_stand(gate, line)) fails e and e.kind is :invalid
     }
 
-    expect open_lines(site).is_empty() and site.gate_entries()[0].flag is none
-    site.file_gate()
+    expect open_lines(others.cy, gate).is_empty() and site.entries()[0].flag is none
+    file_crew(ida, gate)
     expect flag(bo, gate, 1) fails e and e.kind is :forbidden
   })
 }
 
 test "only an instructor answers a flag, once, and nothing reopens it" with scenarios {
   play(() => {
-    site = open_busy_site()
-    BusySite { ida, jo, ann, bo, gate, .. } = copy site
+    (site, others) = open_busy_site()
+    Site { ida, ann, bo, gate } = copy site
     answer = Server.flags.let_stand(gate, 15)
     expect ida.send(answer) fails e and e.message == "Line 15 isn't flagged."
     expect flag(bo, gate, 15) == :flagged
       and flag(ann, gate, 15) == :already_flagged(Author { name: "bo" })
     expect ann.send(answer) fails e and e.kind is :forbidden
-    expect open_lines(site) == [15]
+    expect open_lines(others.cy, gate) == [15]
 
     ida.send(answer)
-    answered = site.gate_entries()
-    expect jo.send(answer) fails e and e.message == "That flag has already been answered."
+    answered = site.entries()
+    expect others.jo.send(answer) fails e and e.message == "That flag has already been answered."
     expect flag(ann, gate, 15) == :already_flagged(Author { name: "bo" })
-    expect open_lines(site).is_empty() and site.gate_entries() == answered
+    expect open_lines(others.cy, gate).is_empty() and site.entries() == answered
   })
 }
 
 test "a flag or an answer holds up no report and no order" with scenarios {
   play(() => {
-    site = open_busy_site()
-    BusySite { ida, jo, bo, gate, .. } = copy site
+    (site, others) = open_busy_site()
+    Site { ida, bo, gate, .. } = copy site
     seen = Seen.of(survey(ida, gate))
     for line in [15, 1] { _ = flag(bo, gate, line) }
-    jo.send(Server.flags.let_stand(gate, 1))
+    others.jo.send(Server.flags.let_stand(gate, 1))
     ida.send(
       each(Server.walls.correct(seen, :near, 5, "Slip"), Server.walls.strip(seen, 5, "Loose"))
     )
-    expect wall_of(bo, gate) == Wall { near: 5, hearting: 5, far: 4 } and open_lines(site) == [15]
+    expect wall_of(bo, gate) == Wall { near: 5, hearting: 5, far: 4 }
+      and open_lines(others.cy, gate) == [15]
     build(bo, gate, Wall { far: 6 })
-    expect open_lines(site) == [15]
+    expect open_lines(others.cy, gate) == [15]
   })
 }
 
 // ## When things cross, or the server fails
 
-// Gate has one line. The shorter the set-up, the more orders a simulation tries.
-fn one_course_site() -> Site {
-  site = open_site()
-  build(site.ann, site.gate, Wall { far: 1 })
-  site
-}
+fn has_open_flag(site: Site) -> Bool { open_lines(site.ida, site.gate) == [1] }
 
-fn has_open_flag(site: Site) -> Bool {
-  site.ida.send(Server.board.standings())?.first()?.flagged.size == 1
-}
-
-fn is_first_line_flagged(site: Site) -> Bool {
-  site.ida.send(Server.history.entries(site.gate)).last()?.flag is not none
-}
+fn is_first_line_flagged(site: Site) -> Bool { site.entries().last()?.flag is not none }
 
 test "of two people who flag a line at once, one is told of the other" with scenarios {
   play(() => {
-    Site { ann, bo, gate, .. } = one_course_site()
+    Site { ann, bo, gate, .. } = site_at(0, 0, 1)
     var receipts = List<FlagReceipt>()
     simulate(only: [], () => {
       receipts = tasks.map([copy ann, copy bo], trainee => flag(trainee, gate, 1))
@@ -128,8 +117,8 @@ test "of two people who flag a line at once, one is told of the other" with scen
 
 test "of a flag and a filing that cross, the second is refused" with scenarios {
   play(() => {
-    site = one_course_site()
-    filing = Server.crews.file(Seen.of(site.ida.send(Server.crews.list())[0]))
+    site = site_at(0, 0, 1)
+    filing = Server.crews.file(Seen.of(listing_of(site.ida, site.gate)))
     var is_flagged = false, is_filed = false
     simulate(only: [], () => {
       (is_flagged, is_filed) = tasks.all(
@@ -144,7 +133,7 @@ test "of a flag and a filing that cross, the second is refused" with scenarios {
 
 test "a flag that crosses a correction is kept or refused, and isn't left open" with scenarios {
   play(() => {
-    site = one_course_site()
+    site = site_at(0, 0, 1)
     order = Server.walls.correct(Seen.of(survey(site.ida, site.gate)), :far, 0, "Slip")
     var is_flagged = false
     simulate(only: [], () => {
@@ -158,7 +147,7 @@ test "a flag that crosses a correction is kept or refused, and isn't left open" 
 
 test "whatever fails, a confirmed flag isn't lost" with scenarios {
   play(() => {
-    site = one_course_site()
+    site = site_at(0, 0, 1)
     same_call = site.bo.with_header("idempotency-key", "k1")
     var is_confirmed = false
     simulate(() => { is_confirmed = not (flag(same_call, site.gate, 1) fails _) })
@@ -181,19 +170,20 @@ fn listed(board: BrowserTab) -> List<Text> { board.texts(css(".flagged p")) }
 test "a stray course is flagged, corrected from its flag, and recorded again"
     with scenarios, test_tabs {
   play(() => {
-    site = open_busy_site()
+    (site, others) = open_busy_site()
     sheet = "/crews/{site.gate}"
     (bo, ann) = (site.bo.open_tab(sheet), site.ann.open_tab(sheet))
-    (ida, board) = (site.ida.open_tab(sheet), site.cy.open_tab("/"))
+    (ida, board) = (site.ida.open_tab(sheet), others.cy.open_tab("/"))
     bo.click("Flag line 15")
     expect bo.is_visible("Flag course 4 of the far face as a mistake?")
     bo.click("Cancel")
-    expect open_lines(site).is_empty()
+    expect open_lines(others.cy, site.gate).is_empty()
 
     ann.click("Flag line 15")
     flag_on(bo, 15)
     expect bo.is_visible("Line 15 is flagged.")
-    expect site.gate_row().wall == as_built and ida.count(css("td.cell-line")) == 15
+    expect standing_of(others.cy, site.gate).wall == as_built
+      and ida.count(css("td.cell-line")) == 15
     expect board.texts(css("td.cell-place")) == ["=1", "=1"]
     expect listed(board) == ["Flagged: far face, course 4"]
     ann.click("Yes, flag it")
@@ -204,7 +194,7 @@ test "a stray course is flagged, corrected from its flag, and recorded again"
     expect ida.is_visible("Takes off 1 course of the far face. The score drops from 4 to 3.")
     sign_correction(ida)
     wait(2s)
-    expect site.gate_row().wall == Wall { ..as_built, far: 3 }
+    expect standing_of(others.cy, site.gate).wall == Wall { ..as_built, far: 3 }
     expect board.texts(css("td.cell-place")) == ["1", "2"]
     expect board.count(css(".stamp, .flagged")) == 0
     expect bo.texts(css("td.cell-entry"))[..2] == [
@@ -226,7 +216,7 @@ test "a stray course is flagged, corrected from its flag, and recorded again"
 test "a trainee is told if the course came down while their flag was on its way"
     with scenarios, test_tabs {
   play(() => {
-    site = open_busy_site()
+    (site, others) = open_busy_site()
     phone = site.bo.open_tab("/crews/{site.gate}")
     phone.click("Flag line 15")
     phone.set_network(:late_request(5s))
@@ -234,15 +224,16 @@ test "a trainee is told if the course came down while their flag was on its way"
     order_correction(site.ida, site.gate, :far, 3)
     build(site.ann, site.gate, as_built)
     wait(8s)
-    expect phone.screen().contains("Not flagged: line 15") and open_lines(site).is_empty()
+    expect phone.screen().contains("Not flagged: line 15")
+      and open_lines(others.cy, site.gate).is_empty()
   })
 }
 
 test "flags are listed by line, and close as their courses come down" with scenarios, test_tabs {
   play(() => {
-    site = open_busy_site()
-    BusySite { ida, bo, cy, gate, .. } = copy site
-    (phone, board) = (bo.open_tab("/crews/{gate}"), cy.open_tab("/"))
+    (site, others) = open_busy_site()
+    Site { ida, bo, gate, .. } = copy site
+    (phone, board) = (bo.open_tab("/crews/{gate}"), others.cy.open_tab("/"))
     for line in [15, 6, 4] { flag_on(phone, line) }
     (near_4, far_4) = ("Flagged: near face, course 4", "Flagged: far face, course 4")
     expect listed(board) == [near_4, "Flagged: near face, course 6", far_4]
@@ -278,7 +269,7 @@ test "flags are listed by line, and close as their courses come down" with scena
 
 test "a flag fills in its own course, whatever she chose before" with scenarios, test_tabs {
   play(() => {
-    site = open_busy_site()
+    (site, others) = open_busy_site()
     _ = flag(site.bo, site.gate, 4)
     tab = site.ida.open_tab("/crews/{site.gate}")
     tab.click("Make a correction")
@@ -292,27 +283,28 @@ test "a flag fills in its own course, whatever she chose before" with scenarios,
     _ = flag(site.bo, site.gate, 15)
     wait(2s)
     sign_correction(tab)
-    expect site.gate_row().wall == Wall { ..as_built, near: 3 } and open_lines(site) == [15]
+    expect standing_of(others.cy, site.gate).wall == Wall { ..as_built, near: 3 }
+      and open_lines(others.cy, site.gate) == [15]
   })
 }
 
 test "a flag outlasts its author's move, and holds up filing until it's answered"
     with scenarios, test_tabs {
   play(() => {
-    site = open_busy_site()
-    BusySite { ida, bo, gate, beck, .. } = copy site
+    (site, others) = open_busy_site()
+    Site { ida, bo, gate, .. } = copy site
     _ = flag(bo, gate, 15)
-    ida.send(Server.people.place(id_of(ida, "bo"), beck))
+    ida.send(Server.people.place(id_of(ida, "bo"), others.beck))
     _ = bo.send(Server.account.rename(Edit.of("bo", "bob")))
     tab = ida.open_tab("/crews")
     tab.click("File Gate")
     tab.click("File it")
     expect tab.screen().contains("Not filed: line 15 of its sheet has an open flag.")
-    expect open_lines(site) == [15] and site.gate_row().members == ["ann"]
+    expect open_lines(others.cy, gate) == [15] and standing_of(others.cy, gate).members == ["ann"]
 
     wait(1h)
     tab.click("Gate")
-    jo = site.jo.open_tab("/crews/{gate}")
+    jo = others.jo.open_tab("/crews/{gate}")
     for asked in [tab, jo] { asked.click("It stands: line 15") }
     jo.set_network(:late_request(5s))
     for asked in [jo, tab] { asked.click("Yes, it stands") }
@@ -323,9 +315,9 @@ test "a flag outlasts its author's move, and holds up filing until it's answered
       "It stands, said Instructor, Mar 1, 2027, 10:00 AM",
     ]
     expect tab.texts(css(".flag-note small")) == notes and tab.count(css("td.cell-line")) == 15
-    expect open_lines(site).is_empty() and tab.count(css(".history button")) == 0
+    expect open_lines(others.cy, gate).is_empty() and tab.count(css(".history button")) == 0
 
-    site.file_gate()
+    file_crew(ida, gate)
     wait(2s)
     expect tab.texts(css(".paper button")) == ["Print"]
     expect order_correction(ida, gate, :hearting, 0) fails e and e.kind is :invalid

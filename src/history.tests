@@ -4,7 +4,7 @@ import server/scenarios { wait }
 import ./account
 import ./board { drawn }
 import ./main { play }
-import ./walls { build, open_site, order_strip }
+import ./scenes { build, open_site, order_strip, site_at }
 
 test "stripped work is struck out, but stays on the sheet" with scenarios, test_tabs {
   play(() => {
@@ -44,8 +44,7 @@ test "stripped work is struck out, but stays on the sheet" with scenarios, test_
 
 test "a long sheet's oldest lines are on the screen too" with scenarios, test_tabs {
   play(() => {
-    site = open_site()
-    build(site.ann, site.gate, Wall { near: 8, hearting: 8, far: 8 })
+    site = site_at(8, 8, 8)
     order_strip(site.ida, site.gate, 7)
     build(site.ann, site.gate, Wall { near: 8, far: 8 })
     tab = site.ida.open_tab("/crews/{site.gate}")
@@ -55,19 +54,16 @@ test "a long sheet's oldest lines are on the screen too" with scenarios, test_ta
 
 test "a line keeps the name that it was signed with, beside its author's new one" with scenarios {
   play(() => {
-    site = open_site()
-    build(site.ann, site.gate, Wall { near: 1 })
+    site = site_at(1, 0, 0)
     _ = site.ann.send(Server.account.rename(Edit.of("ann", "bo")))
-    expect site.ida.send(Server.history.entries(site.gate)).map(it => it.author)
-      == [Author { name: "ann", present_name: "bo" }]
+    expect site.entries().map(it => it.author) == [Author { name: "ann", present_name: "bo" }]
   })
 }
 
 test "a course that's signed in a crewmate's name shows who really signed it"
     with scenarios, test_tabs {
   play(() => {
-    site = open_site()
-    build(site.ann, site.gate, Wall { near: 1 })
+    site = site_at(1, 0, 0)
     _ = site.bo.send(Server.account.rename(Edit.of("bo", "ann")))
     build(site.bo, site.gate, Wall { near: 1, far: 1 })
     _ = site.bo.send(Server.account.rename(Edit.of("ann", "bo")))

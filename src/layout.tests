@@ -4,14 +4,13 @@ import test_tabs { BrowserTab, css }
 import server/scenarios { TestClient }
 import ../share/wall { Wall }
 import ./account { signed_in }
-import ./account
-import ./crews { job_for }
 import ./crews
 import ./flags
 import ./main { play }
-import ./people { crew_member }
+import ./scenes {
+  build, crew_member, flag, job_for, lay_whole, open_site, order_correction, order_strip, survey,
+}
 import ./state { Job }
-import ./walls { build, lay_whole, open_site, order_correction, order_strip, survey }
 
 fn is_all_in_view(tab: BrowserTab) -> Bool {
   not tab.overflows_horizontally(css("html, .paper, .ruled, .people, dialog"))
@@ -28,7 +27,7 @@ fn open_wordy_site() -> WordySite {
   _ = ida.send(Server.account.rename(Edit.of("Instructor", "M".repeat(100))))
   build(ann, id, Wall { near: 3, far: 1 })
   order_strip(ida, id, 2, "W".repeat(160))
-  for line in [1, 2, 4] { _ = ann.send(Server.flags.raise(id, line)) }
+  for line in [1, 2, 4] { _ = flag(ann, id, line) }
   ida.send(Server.flags.let_stand(id, 1))
   order_correction(ida, id, :far, 0, "W".repeat(160))
   WordySite { ida, ann, crew, id }
@@ -119,7 +118,7 @@ test "on a phone, a line's signature is above its flag and answer" with scenario
   play(() => {
     site = open_site()
     _ = lay_whole(site.ann, survey(site.ann, site.gate), 1)
-    for line in [1, 2] { _ = site.bo.send(Server.flags.raise(site.gate, line)) }
+    for line in [1, 2] { _ = flag(site.bo, site.gate, line) }
     site.ida.send(Server.flags.let_stand(site.gate, 1))
     (first, second) = ("tbody tr:nth-child(3)", "tbody tr:nth-child(2)")
     (phone, office) =

@@ -1,20 +1,16 @@
 import calls { Edit }
 import server/scenarios { anonymous, checkpoint }
-import ../share/wall { Wall }
 import ./account { mailed_code }
-import ./account
-import ./crews { ListedCrew, job_for }
-import ./crews
+import ./crews { ListedCrew }
 import ./history { Entry }
 import ./main { play }
 import ./people { Person }
+import ./scenes { Site, job_for, order_correction, order_strip, site_at }
 import ./state { Job }
-import ./walls { Site, build, open_site, order_correction, order_strip }
 
 test "no form takes text that shows nothing, or turns the words after it backward" with scenarios {
   play(() => {
-    Site { ida, ann, gate, .. } = open_site()
-    build(ann, gate, Wall { near: 1 })
+    Site { ida, ann, gate, .. } = site_at(1, 0, 0)
     job = job_for("Gate")
     for text in ["\u{200e}", "\u{ad} \u{3164}", "ann\u{202e}"] {
       expect ann.send(Server.account.rename(Edit.of("ann", text))) fails e and e.kind is :invalid
@@ -45,12 +41,6 @@ type Box =
   | strip_reason
   | correction_reason
 
-fn level_site() -> Site {
-  site = open_site()
-  build(site.ann, site.gate, Wall { near: 1, hearting: 1, far: 1 })
-  site
-}
-
 fn Site.enter(self, box: Box, text: Text) {
   job = job_for("Gate")
   match box {
@@ -74,16 +64,12 @@ fn Site.enter(self, box: Box, text: Text) {
 
 // All that an instructor can read.
 fn Site.contents(self) -> (List<Person>, List<ListedCrew>, List<Entry>) {
-  (
-    @ida.send(Server.people.list()),
-    @ida.send(Server.crews.list()),
-    @ida.send(Server.history.entries(@gate)),
-  )
+  (@ida.send(Server.people.list()), @ida.send(Server.crews.list()), @entries())
 }
 
 test "text with no letter or digit is refused everywhere, with the reason" with scenarios {
   play(() => {
-    site = level_site()
+    site = site_at(1, 1, 1)
     before = site.contents()
     for text in ["\u{fffc}", "\u{fffc} \u{2800}", "\u{1d159}", "\u{3164}", "\u{301}", "???"] {
       for box in Box.all {
@@ -100,7 +86,7 @@ test "one letter or digit is enough everywhere, in any script" with scenarios {
   box = each(Box.all)
   text = each("7", "Siân", "李", "محمد", "Gate 🐑")
   play(() => {
-    site = level_site()
+    site = site_at(1, 1, 1)
     site.enter(box, text)
     expect "{site.contents()}".contains(text)
   })
@@ -137,7 +123,7 @@ test "text is saved just when it has a letter or a digit that shows" (
   text = keys.map(key => Text(key.text)).join("")
   if text.is_blank() { return }  // Its type refuses it, so no call can be made with it.
   play(() => {
-    site = level_site()
+    site = site_at(1, 1, 1)
     before = site.contents()
     is_saved = not (site.enter(box, text) fails _)
     expect is_saved == keys.any(key => key.is_read_out)

@@ -4,20 +4,17 @@ import calls { Edit, Seen }
 import server/scenarios { TestClient, kill, start }
 import ../share/wall { Course, Part }
 import ./account { signed_in }
-import ./account
 import ./board
-import ./crews { job_for, set_out }
 import ./crews
 import ./flags
 import ./history { Entry }
 import ./main { play }
 import ./people { id_of, invited }
-import ./people
+import ./scenes { job_for, lay_whole, open_site, report_on, set_out, survey }
 import ./sheets
 import ./site_model { Flag, Model, ModelCrew, Person, board_row }
 import ./state { Planned }
-import ./walls { Survey, lay_whole, open_site, report_on, survey }
-import ./walls
+import ./walls { Survey }
 
 type Few = Int where 1 <= it <= 3
 

@@ -1,10 +1,9 @@
 // What a printout says while the page is out of touch with the server.
 import test_tabs { BrowserTab, css }
 import server/scenarios { becomes_true, kill, start, wait }
-import ../share/wall { Wall }
 import ./account { joined }
 import ./main { play }
-import ./walls { Site, build, lay_whole, open_site, survey }
+import ./scenes { lay_whole, open_site, site_at, survey }
 
 const warning = "Not up to date: the server couldn't be reached."
 
@@ -33,17 +32,11 @@ fn dismiss_notices(tab: BrowserTab) {
   while tab.is_visible("Dismiss") { tab.click(css("#notices > :first-child button")) }
 }
 
-fn site_at_course_2() -> Site {
-  site = open_site()
-  build(site.ann, site.gate, Wall { near: 2, hearting: 2, far: 2 })
-  site
-}
-
 test "a printout says that it's out of date, until the page has caught up"
     with scenarios, test_tabs {
   set_time_limit(2m)
   play(() => {
-    site = site_at_course_2()
+    site = site_at(2, 2, 2)
     tab = site.ida.open_tab(each("/", "/crews/{site.gate}"))
     expect print(tab) == Printout { is_warned: false, line_count: 6 }
 
@@ -108,7 +101,7 @@ test "however the connection comes and goes, a page that knows it's behind says 
 ) with scenarios, test_tabs {
   set_time_limit(2m)
   play(() => {
-    site = site_at_course_2()
+    site = site_at(2, 2, 2)
     tab = site.ida.open_tab(if is_on_board { "/" } else { "/crews/{site.gate}" })
     var course = 2
     for spell in spells {
@@ -161,7 +154,7 @@ test "a second outage is noticed, however soon it follows one that was dismissed
 test "the warning is still there after going back to another screen" with scenarios, test_tabs {
   set_time_limit(2m)
   play(() => {
-    tab = site_at_course_2().ida.open_tab("/")
+    tab = site_at(2, 2, 2).ida.open_tab("/")
     tab.click("Gate")
     tab.set_network(:offline)
     wait(10s)
@@ -174,7 +167,7 @@ test "the warning is still there after going back to another screen" with scenar
 test "a save that's waiting for the server doesn't hide the warning" with scenarios, test_tabs {
   set_time_limit(2m)
   play(() => {
-    site = site_at_course_2()
+    site = site_at(2, 2, 2)
     tab = site.bo.open_tab("/crews/{site.gate}")
     tab.click("Record all of course 3")
     tab.set_network(:offline)

@@ -1,12 +1,12 @@
-import test_tabs { open_tab }
+import test_tabs
 import server/scenarios { TestClient, anonymous, becomes_true, checkpoint }
 import ./account { joined, mailed_code, signed_in }
 import ./board
-import ./crews { set_out }
 import ./main { play }
 import ./people
 import ./reset
 import ./roles { Role }
+import ./scenes { crew_member, set_out }
 
 // Returns someone whom the instructor has invited, and their account's id.
 pub fn invited(name: Str, role: Role = :trainee) -> (TestClient, Text) {
@@ -14,13 +14,6 @@ pub fn invited(name: Str, role: Role = :trainee) -> (TestClient, Text) {
   ida.send(Server.people.invite(name, "{name}@example.com", role))
   anonymous().send(Server.reset.set_password(mailed_code(name, since), "a-password"))
   (signed_in(name), id_of(ida, name))
-}
-
-// Returns a trainee who is on this crew.
-pub fn crew_member(name: Str, crew_id: Str) -> TestClient {
-  (trainee, id) = invited(name)
-  signed_in("ida").send(Server.people.place(id, crew_id))
-  trainee
 }
 
 pub fn id_of(staff: TestClient, name: Str) -> Text {

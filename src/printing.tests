@@ -1,15 +1,15 @@
 // What a printout has. `set_printing` stands for the browser's own print command.
-import calls { Seen }
+import calls
 import test_tabs { BrowserTab, css }
 import server/scenarios { wait }
 import ../share/wall { Wall }
 import ./account { signed_in }
 import ./board
-import ./crews { set_out }
 import ./flags
 import ./main { play }
-import ./people { crew_member }
-import ./walls { build, open_site, order_correction, order_strip }
+import ./scenes {
+  build, crew_member, file_crew, flag, open_site, order_correction, order_strip, set_out, site_at,
+}
 
 fn controls(tab: BrowserTab) -> List<Text> {
   tab.texts(css("button, .button, input, select, textarea, nav"))
@@ -29,9 +29,7 @@ test "a finished wall's printout has all 33 lines, filed or not" with scenarios,
     order_strip(ida, gate, 1, "Hollow")
     build(ann, gate, Wall { near: 10, hearting: 10, far: 10 })
     is_filed = each(false, true)
-    if is_filed {
-      ida.send(Server.crews.file(Seen.of(ida.send(Server.crews.list())[0])))
-    }
+    if is_filed { file_crew(ida, gate) }
 
     tab = ida.open_tab("/crews/{gate}")
     tab.click("Print")
@@ -122,8 +120,7 @@ test "however long the board grows, it prints each crew once, in its order"
 test "a printout ends with its form, so no blank page can follow it" with scenarios, test_tabs {
   set_time_limit(2m)
   play(() => {
-    site = open_site()
-    build(site.ann, site.gate, Wall { near: 2 })
+    site = site_at(2, 0, 0)
     tab = site.ann.open_tab(each("/", "/crews/{site.gate}"))
     tab.set_printing(true)
     (page, form) = (tab.bounding_box(css("html")), tab.bounding_box(css(".paper")))
@@ -134,8 +131,7 @@ test "a printout ends with its form, so no blank page can follow it" with scenar
 test "a sheet prints the same whatever is open over it" with scenarios, test_tabs {
   set_time_limit(2m)
   play(() => {
-    site = open_site()
-    build(site.ann, site.gate, Wall { near: 2 })
+    site = site_at(2, 0, 0)
     (office, phone) =
       (site.ida.open_tab("/crews/{site.gate}"), site.ann.open_tab("/crews/{site.gate}"))
     second_office = site.ida.open_tab("/crews/{site.gate}")
@@ -159,9 +155,8 @@ test "a sheet prints the same whatever is open over it" with scenarios, test_tab
 test "flags, answers and corrections print, and their buttons don't" with scenarios, test_tabs {
   set_time_limit(2m)
   play(() => {
-    site = open_site()
-    build(site.ann, site.gate, Wall { near: 3 })
-    for line in 1..=3 { _ = site.bo.send(Server.flags.raise(site.gate, line)) }
+    site = site_at(3, 0, 0)
+    for line in 1..=3 { _ = flag(site.bo, site.gate, line) }
     site.ida.send(Server.flags.let_stand(site.gate, 1))
     order_correction(site.ida, site.gate, :near, 2)
     for reader in [copy site.ida, copy site.ann] {

@@ -3,10 +3,9 @@ import test_tabs
 import server/scenarios
 import ./account { joined, signed_in }
 import ./board
-import ./crews { set_out }
 import ./crews
 import ./main { play }
-import ./people { crew_member }
+import ./scenes { crew_member, set_out }
 
 test "each sample sheet is in order, and ends before now" {
   now = Moment.epoch() + 24h

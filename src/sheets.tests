@@ -3,10 +3,9 @@ import server/scenarios { kill, start, wait }
 import ../share/wall { Wall }
 import ./account { joined }
 import ./board { drawn }
-import ./crews { set_out }
 import ./main { play }
 import ./people { id_of }
-import ./walls { build, open_site, order_strip, wall_of }
+import ./scenes { build, open_site, order_strip, set_out, site_at, wall_of }
 
 fn record_on(tab: BrowserTab, what: Str) {
   tab.click("Record {what}")
@@ -37,8 +36,7 @@ test "a course scores once a trainee has recorded all three parts" with scenario
 
 test "the question warns of racing ahead, and Not yet records nothing" with scenarios, test_tabs {
   play(() => {
-    site = open_site()
-    build(site.ann, site.gate, Wall { near: 2, hearting: 1 })
+    site = site_at(2, 1, 0)
     build(site.bo, site.gate, Wall { near: 3, hearting: 1, far: 2 })
     wait(5m)
     tab = site.ann.open_tab("/")
@@ -83,8 +81,7 @@ test "a course whose reply is lost counts once, and outlasts a restart" with sce
 
 test "a trainee is told if the wall was stripped while they were asked" with scenarios, test_tabs {
   play(() => {
-    site = open_site()
-    build(site.ann, site.gate, Wall { near: 2 })
+    site = site_at(2, 0, 0)
     tab = site.bo.open_tab("/crews/{site.gate}")
     tab.click("Record course 3 of the near face")
     order_strip(site.ida, site.gate, 1, "Traced stones")
@@ -97,8 +94,7 @@ test "a trainee is told if the wall was stripped while they were asked" with sce
 
 test "there's no button for a finished part, or on another crew's sheet" with scenarios, test_tabs {
   play(() => {
-    site = open_site()
-    build(site.ann, site.gate, Wall { near: 8 })
+    site = site_at(8, 0, 0)
     tab = site.bo.open_tab("/crews/{site.gate}")
     expect tab.texts(css(".tally button")) == ["Record course 1", "Record course 1"]
 
@@ -121,8 +117,7 @@ test "a link to a sheet tells someone without a crew what to do" with scenarios,
 
 test "the instructor sees what would come down, and stamps her reason" with scenarios, test_tabs {
   play(() => {
-    site = open_site()
-    build(site.ann, site.gate, Wall { near: 6, hearting: 2, far: 4 })
+    site = site_at(6, 2, 4)
     (tab, phone) = (site.ida.open_tab("/"), site.bo.open_tab("/crews/{site.gate}"))
     tab.click("Gate")
     tab.click("Order a strip")
@@ -149,8 +144,7 @@ test "the instructor sees what would come down, and stamps her reason" with scen
 
 test "a strip suggests four reasons, and a mistaken entry isn't one" with scenarios, test_tabs {
   play(() => {
-    site = open_site()
-    build(site.ann, site.gate, Wall { near: 1 })
+    site = site_at(1, 0, 0)
     tab = site.ida.open_tab("/crews/{site.gate}")
     tab.click("Order a strip")
     suggested = [1, 2, 3, 4].map(n => tab.attribute(css("datalist option:nth-child({n})"), "value"))
@@ -162,8 +156,7 @@ test "a strip suggests four reasons, and a mistaken entry isn't one" with scenar
 
 test "an order is stopped once if the wall changes while it's written" with scenarios, test_tabs {
   play(() => {
-    site = open_site()
-    build(site.ann, site.gate, Wall { near: 2 })
+    site = site_at(2, 0, 0)
     tab = site.ida.open_tab("/crews/{site.gate}")
     tab.click("Order a strip")
     tab.type("Reason", "Hollow")

@@ -2,28 +2,14 @@ import calls { Edit }
 import tasks
 import server/scenarios { TestClient, anonymous, kill, start }
 import ../share/wall { Course, Part }
-import ./account { joined, signed_in }
-import ./crews { job_for, set_out }
+import ./account { joined }
 import ./crews
 import ./main { play }
-import ./people { crew_member, id_of }
-import ./people
-import ./sheets
-
-// Ida is the instructor. Ann and Bo are the Gate crew, whose wall is planned at 8 courses.
-pub data Site { ida: TestClient, ann: TestClient, bo: TestClient, gate: Text }
-
-pub fn open_site() -> Site {
-  ida = signed_in("ida")
-  gate = set_out(ida, "Gate")
-  Site { ida, ann: crew_member("ann", gate), bo: crew_member("bo", gate), gate }
+import ./people { id_of }
+import ./scenes {
+  Site, build, crew_member, job_for, lay_on, listing_of, open_site, order_strip, set_out, site_at,
+  survey, wall_of,
 }
-
-pub fn survey(viewer: TestClient, crew_id: Str) -> Survey {
-  viewer.send(Server.sheets.sheet(crew_id)).survey
-}
-
-pub fn wall_of(viewer: TestClient, crew_id: Str) -> Wall { survey(viewer, crew_id).wall }
 
 // Reports a course from a screen that hasn't heard of any strip or correction.
 fn lay(trainee: TestClient, crew_id: Str, part: Part, course: Course) -> Receipt {
@@ -33,47 +19,6 @@ fn lay(trainee: TestClient, crew_id: Str, part: Part, course: Course) -> Receipt
     last_strip: 0,
     last_correction: 0,
   }))
-}
-
-// Reports a course from a screen that shows this.
-pub fn lay_on(trainee: TestClient, seen: Survey, part: Part, course: Course) -> Receipt {
-  trainee.send(Server.walls.record(seen.crew_id, report_on(seen, part, course)))
-}
-
-pub fn report_on(seen: Survey, part: Part, course: Course) -> Report {
-  last_correction = seen.last_corrections.line_for(part)
-  Report { part, course, last_strip: seen.last_strip, last_correction }
-}
-
-// Reports all of a course from a screen that shows this.
-pub fn lay_whole(trainee: TestClient, seen: Survey, course: Course) -> Bool {
-  Survey { crew_id, last_strip, last_corrections, .. } = copy seen
-  report = WholeReport { course, last_strip, last_corrections }
-  trainee.send(Server.walls.record_whole(crew_id, report))
-}
-
-// Records each course that's missing, a part at a time.
-pub fn build(trainee: TestClient, crew_id: Str, wanted: Wall) {
-  seen = survey(trainee, crew_id)
-  for part in Part.all {
-    for course in seen.wall.height(part) + 1..=wanted.height(part) {
-      expect lay_on(trainee, seen, part, course) == :counted
-    }
-  }
-}
-
-pub fn order_strip(instructor: TestClient, crew_id: Str, course: Height, reason: Reason = "Loose") {
-  instructor.send(Server.walls.strip(Seen.of(survey(instructor, crew_id)), course, reason))
-}
-
-pub fn order_correction(
-  instructor: TestClient,
-  crew_id: Str,
-  part: Part,
-  course: Height,
-  reason: Reason = "Wrong button",
-) {
-  instructor.send(Server.walls.correct(Seen.of(survey(instructor, crew_id)), part, course, reason))
 }
 
 test "a second report of a course is told who recorded it, and changes nothing" with scenarios {
@@ -127,8 +72,7 @@ test "a course can't float above a gap, or go above the plan" with scenarios {
 
 test "the plan can come down to what's standing, but no further" with scenarios {
   play(() => {
-    Site { ida, ann, gate, .. } = open_site()
-    build(ann, gate, Wall { far: 3 })
+    Site { ida, ann, gate, .. } = site_at(0, 0, 3)
     expect ida.send(Server.crews.update(gate, Edit.of(job_for("Gate"), job_for("Gate", 2)))) fails e
       and e.message == "This wall is already up to course 3. Plan at least that, or strip it."
     _ = ida.send(Server.crews.update(gate, Edit.of(job_for("Gate"), job_for("Gate", 3))))
@@ -168,8 +112,7 @@ test "a strip lowers what stood above the course, on that wall alone" with scena
 
 test "a trainee can't strip a wall, even their own" with scenarios {
   play(() => {
-    Site { ann, gate, .. } = open_site()
-    build(ann, gate, Wall { near: 2 })
+    Site { ann, gate, .. } = site_at(2, 0, 0)
     expect order_strip(ann, gate, 0) fails e and e.kind is :forbidden
     expect wall_of(ann, gate) == Wall { near: 2 }
   })
@@ -177,8 +120,7 @@ test "a trainee can't strip a wall, even their own" with scenarios {
 
 test "a late report doesn't put back a course that has been stripped" with scenarios {
   play(() => {
-    Site { ida, ann, bo, gate } = open_site()
-    build(ann, gate, Wall { near: 3 })
+    Site { ida, ann, bo, gate } = site_at(3, 0, 0)
     order_strip(ida, gate, 2)
     expect lay(bo, gate, :near, 3) fails e and e.message.contains("has just been stripped")
     expect wall_of(bo, gate) == Wall { near: 2 }
@@ -192,8 +134,7 @@ test "a late report doesn't put back a course that has been stripped" with scena
 test "a late order doesn't take down a wall that has been rebuilt to the same height"
     with scenarios {
   play(() => {
-    Site { ida, ann, gate, .. } = open_site()
-    build(ann, gate, Wall { far: 2 })
+    Site { ida, ann, gate, .. } = site_at(0, 0, 2)
     late_order = Server.walls.strip(Seen.of(survey(ida, gate)), 0, "Loose")
     order_strip(ida, gate, 0)
     build(ann, gate, Wall { far: 2 })
@@ -204,8 +145,7 @@ test "a late order doesn't take down a wall that has been rebuilt to the same he
 
 test "of a report and a strip that cross, the second is refused" with scenarios {
   play(() => {
-    Site { ida, ann, gate, .. } = open_site()
-    build(ann, gate, Wall { near: 2 })
+    Site { ida, ann, gate, .. } = site_at(2, 0, 0)
     order = Server.walls.strip(Seen.of(survey(ida, gate)), 1, "Loose")
     var is_laid = false, is_stripped = false
     simulate(only: [], () => {
@@ -224,7 +164,7 @@ test "a report that crosses with a move or a filing is counted in full, or refus
   play(() => {
     Site { ida, ann, gate, .. } = open_site()
     (ann_id, beck) = (id_of(ida, "ann"), set_out(ida, "Beck"))
-    listed = Seen.of(ida.send(Server.crews.list())[0])
+    listed = Seen.of(listing_of(ida, gate))
     is_filing = each(false, true)
     var is_laid = false
     simulate(only: [], () => {
@@ -248,8 +188,7 @@ test "a report that crosses with a move or a filing is counted in full, or refus
 test "whatever fails, a strip that's sent again is stamped once, and a confirmed one isn't lost"
     with scenarios {
   play(() => {
-    Site { ida, ann, gate, .. } = open_site()
-    build(ann, gate, Wall { near: 2, far: 1 })
+    Site { ida, ann, gate, .. } = site_at(2, 0, 1)
     order = Server.walls.strip(Seen.of(survey(ida, gate)), 1, "Loose")
     same_call = ida.with_header("idempotency-key", "k1")
     var is_confirmed = false

@@ -5,32 +5,22 @@ import server/scenarios { TestClient, anonymous, becomes_true, kill, start, wait
 import ../share/author { Author }
 import ../share/wall { Part, Wall }
 import ./account { joined }
-import ./crews { set_out }
-import ./flags { flag }
 import ./history
 import ./main { play }
-import ./people { crew_member }
-import ./walls {
-  Site, build, lay_on, lay_whole, open_site, order_correction, order_strip, survey, wall_of,
+import ./scenes {
+  Site, build, crew_member, flag, lay_on, lay_whole, open_site, order_correction, order_strip,
+  set_out, site_at, survey, wall_of,
 }
-
-// Ann has recorded what stands, part by part.
-fn site_at(near: Int, hearting: Int, far: Int) -> Site {
-  site = open_site()
-  build(site.ann, site.gate, Wall { near, hearting, far })
-  site
-}
+import ./walls
 
 fn heights(site: Site) -> List<Int> {
   wall = wall_of(site.ida, site.gate)
   Part.all.map(part => Int(wall.height(part)))
 }
 
-fn entries(site: Site) -> List<history.Entry> { site.ida.send(Server.history.entries(site.gate)) }
-
 // The lines from this number on, oldest first.
 fn lines_from(site: Site, first: Int) -> List<Text> {
-  entries(site).reversed()[first - 1..].map(entry => match entry.event {
+  site.entries().reversed()[first - 1..].map(entry => match entry.event {
     :laid(part, course) => Text("{entry.author.in_words()}: {part.name} {course}")
     else => Text("lowered")
   })
@@ -63,12 +53,12 @@ test "a course that's up on all three parts counts once, and nothing above it ri
     with scenarios {
   play(() => {
     site = site_at(3, 2, 2)
-    before = entries(site)
+    before = site.entries()
     for course in 1..=2 {
       expect not lay_whole(site.bo, survey(site.bo, site.gate), course)
     }
 
-    expect entries(site) == before
+    expect site.entries() == before
   })
 }
 
@@ -78,12 +68,12 @@ test "a whole course above the plan, or above a gap, is refused in full" with sc
     seen = survey(site.ann, site.gate)
     expect lay_whole(site.ann, seen, 4) fails e
       and e.message == "Course 3 of the hearting has to be recorded first."
-    expect heights(site) == [3, 2, 3] and entries(site).size == 8
+    expect heights(site) == [3, 2, 3] and site.entries().size == 8
 
     build(site.ann, site.gate, Wall { near: 8, hearting: 8, far: 8 })
     expect lay_whole(site.ann, seen, 9) fails e
       and e.message == "This wall is only planned up to course 8."
-    expect heights(site) == [8, 8, 8] and entries(site).size == 24
+    expect heights(site) == [8, 8, 8] and site.entries().size == 24
   })
 }
 
@@ -104,7 +94,7 @@ test "only its own crew records a whole course, and the refusal tells an outside
     }
 
     expect lay_whole(anonymous(), seen, 2) fails e and e.kind is :signed_out
-    expect heights(site) == [1, 1, 1] and entries(site).size == 3
+    expect heights(site) == [1, 1, 1] and site.entries().size == 3
   })
 }
 
@@ -134,7 +124,7 @@ test "a late whole course doesn't put back what has been corrected away" with sc
     expect lay_whole(site.bo, seen, 2) fails e
       and e.message
         == "Not recorded: the {part.noun} has just been corrected. Look at it again first."
-    expect heights(site) == [1, 1, 1] and entries(site).size == 5
+    expect heights(site) == [1, 1, 1] and site.entries().size == 5
 
     expect lay_whole(site.bo, survey(site.bo, site.gate), 2) and heights(site) == [2, 2, 2]
   })
@@ -192,7 +182,7 @@ test "whatever fails, a whole course is saved in full or not at all, and a confi
     var is_confirmed = false
     simulate(() => { is_confirmed = not (lay_whole(same_call, seen, 3) fails _) })
 
-    saved = (heights(site), entries(site).size)
+    saved = (heights(site), site.entries().size)
     expect saved == ([3, 3, 3], 9) or (saved == ([2, 2, 2], 6) and not is_confirmed)
     expect lay_whole(same_call, seen, 3)
     expect lines_from(site, 7) == ["ann: near 3", "ann: far 3", "ann: hearting 3"]
@@ -216,14 +206,14 @@ test "one press records a course on all three parts, with a line each" with scen
     tab.click("Record all of course 1")
     expect tab.is_visible("Is course 1 up on the near face, the far face and the hearting?")
     tab.click("Not yet")
-    expect heights(site) == [0, 0, 0] and entries(site).is_empty()
+    expect heights(site) == [0, 0, 0] and site.entries().is_empty()
 
     tab.click("Record all of course 1")
     tab.click("Yes, record it")
     expect tab.is_visible("Course 1 is recorded.")
     wait(2s)
     for part in Part.all { expect board.texts(css("td.cell-{part.name}")) == ["1", "0"] }
-    saved = entries(site)
+    saved = site.entries()
     expect saved.all(entry => entry.at == saved[0].at)
 
     for is_restarted in [false, true] {
@@ -237,7 +227,7 @@ test "one press records a course on all three parts, with a line each" with scen
       expect column(tab, "entry")
         == ["Near face, course 1 Flag", "Far face, course 1 Flag", "Hearting, course 1 Flag"]
       expect column(tab, "signed") == List.filled(3, Text("ann Mar 1, 2027, 9:00 AM"))
-      expect whole_buttons(tab) == ["Record all of course 2"] and entries(site) == saved
+      expect whole_buttons(tab) == ["Record all of course 2"] and site.entries() == saved
     }
   })
 }
@@ -292,8 +282,8 @@ test "two phones that are asked about the same whole course count it once"
     wait(5s)
     bo.click("Yes, record it")
     expect bo.is_visible("Course {course} was already recorded. It counts once.")
-    expect heights(site) == [course, course, course] and entries(site).size == 3 * course
-    expect entries(site).all(entry => entry.author == Author { name: "ann" })
+    expect heights(site) == [course, course, course] and site.entries().size == 3 * course
+    expect site.entries().all(entry => entry.author == Author { name: "ann" })
   })
 }
 
@@ -347,7 +337,7 @@ test "a whole course whose reply is lost is recorded once" with scenarios, test_
     tab.set_network(:lost_reply(1))
     tab.click("Yes, record it")
     expect becomes_true(20s, () => tab.is_visible("Course 1 is recorded."))
-    expect heights(site) == [1, 1, 1] and entries(site).size == 3
+    expect heights(site) == [1, 1, 1] and site.entries().size == 3
   })
 }
 

@@ -1,0 +1,144 @@
+// The helpers that scenes share. A scene usually starts like this:
+//
+//     play(() => {
+//       site = site_at(3, 2, 2)
+//       tab = site.ann.open_tab("/")
+//
+// The starter's own helpers are where Stet's guide says: `play` in main.tests, `joined` and
+// `signed_in` in account.tests, and `invited` and `id_of` in people.tests.
+import calls { Seen }
+import server/scenarios { TestClient }
+import ../share/wall { Course, Height, Part, Wall }
+import ./account { joined, signed_in }
+import ./board { Standing }
+import ./crews { ListedCrew }
+import ./flags { FlagReceipt }
+import ./history { Entry }
+import ./people { invited }
+import ./sheets
+import ./state { CrewName, Job, Planned, Reason, Report, WholeReport }
+import ./walls { Receipt, Survey }
+
+// ## Sites to start from
+
+// Ida is the instructor. Ann and Bo are the Gate crew, whose wall is planned at 8 courses.
+pub data Site { ida: TestClient, ann: TestClient, bo: TestClient, gate: Text }
+
+// Gate's wall is bare. The shorter the set-up, the more orders a simulation tries.
+pub fn open_site() -> Site {
+  ida = signed_in("ida")
+  gate = set_out(ida, "Gate")
+  Site { ida, ann: crew_member("ann", gate), bo: crew_member("bo", gate), gate }
+}
+
+// Ann has recorded Gate's near face, then its hearting and then its far face, up to these heights.
+pub fn site_at(near: Height, hearting: Height, far: Height) -> Site {
+  site = open_site()
+  build(site.ann, site.gate, Wall { near, hearting, far })
+  site
+}
+
+// Jo is a second instructor. Cy is on Beck, which is level at 4. Di has no crew.
+pub data Others { jo: TestClient, cy: TestClient, di: TestClient, beck: Text }
+
+// Gate's wall on the busy site. Lines 1 to 6 are its near face, 7 to 11 its hearting, and 12 to 15
+// its far face.
+pub const as_built = Wall { near: 6, hearting: 5, far: 4 }
+
+pub fn open_busy_site() -> (Site, Others) {
+  site = site_at(as_built.near, as_built.hearting, as_built.far)
+  beck = set_out(site.ida, "Beck")
+  cy = crew_member("cy", beck)
+  build(cy, beck, Wall { near: 4, hearting: 4, far: 4 })
+  (site, Others { jo: invited("jo", :instructor).0, cy, di: joined("di"), beck })
+}
+
+// ## Crews
+
+pub fn job_for(name: CrewName, planned: Planned = 8) -> Job {
+  Job { name, stretch: "By the beck", planned }
+}
+
+// Returns the new crew's id.
+pub fn set_out(instructor: TestClient, name: CrewName, planned: Planned = 8) -> Text {
+  instructor.send(Server.crews.add(job_for(name, planned)))
+}
+
+// Returns a new trainee, who is on this crew.
+pub fn crew_member(name: Str, crew_id: Str) -> TestClient {
+  (trainee, id) = invited(name)
+  signed_in("ida").send(Server.people.place(id, crew_id))
+  trainee
+}
+
+// A crew as the Crews screen shows it.
+pub fn listing_of(instructor: TestClient, crew_id: Str) -> ListedCrew {
+  instructor.send(Server.crews.list()).first_where(it => it.id == crew_id) else panic("not listed")
+}
+
+pub fn file_crew(instructor: TestClient, crew_id: Str) {
+  instructor.send(Server.crews.file(Seen.of(listing_of(instructor, crew_id))))
+}
+
+// ## Changing a wall, and flagging it
+
+// Reports a course from a screen that shows this.
+pub fn lay_on(trainee: TestClient, seen: Survey, part: Part, course: Course) -> Receipt {
+  trainee.send(Server.walls.record(seen.crew_id, report_on(seen, part, course)))
+}
+
+pub fn report_on(seen: Survey, part: Part, course: Course) -> Report {
+  last_correction = seen.last_corrections.line_for(part)
+  Report { part, course, last_strip: seen.last_strip, last_correction }
+}
+
+// Reports all of a course from a screen that shows this.
+pub fn lay_whole(trainee: TestClient, seen: Survey, course: Course) -> Bool {
+  Survey { crew_id, last_strip, last_corrections, .. } = copy seen
+  report = WholeReport { course, last_strip, last_corrections }
+  trainee.send(Server.walls.record_whole(crew_id, report))
+}
+
+// Records each course that's missing, a part at a time.
+pub fn build(trainee: TestClient, crew_id: Str, wanted: Wall) {
+  seen = survey(trainee, crew_id)
+  for part in Part.all {
+    for course in seen.wall.height(part) + 1..=wanted.height(part) {
+      expect lay_on(trainee, seen, part, course) == :counted
+    }
+  }
+}
+
+pub fn order_strip(instructor: TestClient, crew_id: Str, course: Height, reason: Reason = "Loose") {
+  instructor.send(Server.walls.strip(Seen.of(survey(instructor, crew_id)), course, reason))
+}
+
+pub fn order_correction(
+  instructor: TestClient,
+  crew_id: Str,
+  part: Part,
+  course: Height,
+  reason: Reason = "Wrong button",
+) {
+  instructor.send(Server.walls.correct(Seen.of(survey(instructor, crew_id)), part, course, reason))
+}
+
+pub fn flag(trainee: TestClient, crew_id: Str, line: Int) -> FlagReceipt {
+  trainee.send(Server.flags.raise(crew_id, line))
+}
+
+// ## Asking the server
+
+pub fn survey(viewer: TestClient, crew_id: Str) -> Survey {
+  viewer.send(Server.sheets.sheet(crew_id)).survey
+}
+
+pub fn wall_of(viewer: TestClient, crew_id: Str) -> Wall { survey(viewer, crew_id).wall }
+
+// A crew's row on the board.
+pub fn standing_of(viewer: TestClient, crew_id: Str) -> Standing {
+  viewer.send(Server.board.standings())?.first_where(it => it.id == crew_id) else panic("no row")
+}
+
+// Gate's history, newest first.
+pub fn Site.entries(self) -> List<Entry> { @ida.send(Server.history.entries(@gate)) }
