@@ -1,11 +1,11 @@
-import test_tabs { BrowserTab, css, open_tab }
+import test_tabs { css, open_tab }
 import server/scenarios { anonymous, wait }
-import ../share/wall { Part }
+import ../share/wall
 import ./account { join_by_form, signed_in }
 import ./crews
 import ./people { id_of }
 import ./main { play }
-import ./scenes { build, crew_member, open_site, order_strip, set_out, site_at }
+import ./scenes { build, column, crew_member, drawn, open_site, order_strip, set_out, site_at }
 
 test "a visitor is asked to sign in, and a sign-out clears every tab" with scenarios, test_tabs {
   play(() => {
@@ -95,11 +95,11 @@ test "the board shows each crew's place, heights, score and remarks" with scenar
 
     expect tab.texts(css("td .row-link"))
       == ["Throughstones", "Beck Side", "Cheek Enders", "Lunky Gang", "Hares"]
-    expect tab.texts(css("td.cell-place")) == ["1", "2", "=3", "=3", "5"]
-    expect tab.texts(css("td.cell-near")) == ["7", "6", "5", "7", "8"]
-    expect tab.texts(css("td.cell-hearting")) == ["7", "6", "6", "6", "3"]
-    expect tab.texts(css("td.cell-far")) == ["7", "6", "5", "5", "6"]
-    expect tab.texts(css("td.cell-score")) == ["7 of 10", "6 of 6", "5 of 10", "5 of 10", "3 of 10"]
+    expect column(tab, "place") == ["1", "2", "=3", "=3", "5"]
+    expect column(tab, "near") == ["7", "6", "5", "7", "8"]
+    expect column(tab, "hearting") == ["7", "6", "6", "6", "3"]
+    expect column(tab, "far") == ["7", "6", "5", "5", "6"]
+    expect column(tab, "score") == ["7 of 10", "6 of 6", "5 of 10", "5 of 10", "3 of 10"]
     expect tab.texts(css(".lagging")) == ["5", "5", "5", "3"]
     expect tab.texts(css(".progress")) == [
       "Level",
@@ -124,12 +124,12 @@ test "crews that tie are listed by name, whatever spaces were typed" with scenar
     tab = site.ida.open_tab("/")
     tab.set_printing(each(false, true))
     expect tab.texts(css("td .row-link")) == others + ["Yew"]
-    expect tab.texts(css("td.cell-place")) == List.filled(7, Text("=1"))
+    expect column(tab, "place") == List.filled(7, Text("=1"))
 
     build(crew_member("cy", yew), yew, Wall { near: 1, hearting: 1, far: 1 })
     wait(5s)
     expect tab.texts(css("td .row-link")) == [Text("Yew")] + others
-    expect tab.texts(css("td.cell-place")) == [Text("1")] + List.filled(6, Text("=2"))
+    expect column(tab, "place") == [Text("1")] + List.filled(6, Text("=2"))
   })
 }
 
@@ -162,9 +162,4 @@ test "a board that's left open overnight has the new day's date" with scenarios,
     wait(16h)
     expect tab.is_visible("Mar 2, 2027")
   })
-}
-
-// How many courses of the near face, the hearting and the far face are drawn with this class.
-pub fn drawn(tab: BrowserTab, class: Str, inside: Str = ".cell-section") -> List<Int> {
-  Part.all.map(part => tab.count(css("{inside} .part-{part.name}.{class}")))
 }

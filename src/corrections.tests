@@ -1,22 +1,17 @@
 // Correcting one part of a wall.
 import calls { Seen }
 import tasks
-import test_tabs { BrowserTab, css }
+import test_tabs { css }
 import server/scenarios { wait }
 import ../share/wall { Part, Wall }
-import ./board { Standing, drawn }
+import ./board { Standing }
 import ./main { play }
 import ./scenes {
-  Site, as_built, build, file_crew, lay_on, open_busy_site, open_site, order_correction,
-  order_strip, standing_of, survey, wall_of,
+  Site, as_built, build, column, drawn, file_crew, lay_on, open_busy_site, open_sheet, open_site,
+  order_correction, order_strip, record_on, says, sign_correction, standing_of, strikes, survey,
+  wall_of,
 }
 import ./walls
-
-// Each struck-out line's number and its note, from line 1 on.
-pub fn strikes(tab: BrowserTab) -> List<Text> {
-  (numbers, notes) = (tab.texts(css("tr:has(del) .cell-line")), tab.texts(css(".struck")))
-  List.filled_by(notes.size, i => Text("{numbers[i]} {notes[i]}")).reversed()
-}
 
 test "a correction is one line, strikes out just its own courses, and isn't a stamp"
     with scenarios, test_tabs {
@@ -31,12 +26,12 @@ test "a correction is one line, strikes out just its own courses, and isn't a st
     expect standing_of(others.cy, site.gate).stamp?.course == 5
     expect wall_of(others.cy, others.beck) == Wall { near: 4, hearting: 4, far: 4 }
 
-    tab = others.cy.open_tab("/crews/{site.gate}")
+    tab = open_sheet(others.cy, site.gate)
     expect tab.texts(css(".correction")) == [
       "Hearting corrected to the ground Never packed",
       "Far face corrected to course 3 Wrong button",
     ]
-    expect tab.texts(css("td.cell-signed"))[0] == "jo Mar 1, 2027, 9:00 AM"
+    expect column(tab, "signed")[0] == "jo Mar 1, 2027, 9:00 AM"
     expect tab.texts(css(".stamp strong")) == ["Stripped to course 5", "Stripped to course 5"]
     expect strikes(tab) == [
       "6 stripped at line 17",
@@ -146,16 +141,11 @@ test "of a report and two corrections that cross, only the first is carried out"
 
 // ## Through the page
 
-pub fn sign_correction(tab: BrowserTab, reason: Str = "Wrong button") {
-  tab.type("Reason", reason)
-  tab.click("Sign the correction")
-}
-
 test "the instructor chooses a part and a height, and first sees what comes off"
     with scenarios, test_tabs {
   play(() => {
     (site, _) = open_busy_site()
-    (tab, phone) = (site.ida.open_tab("/crews/{site.gate}"), site.bo.open_tab("/"))
+    (tab, phone) = (open_sheet(site.ida, site.gate), site.bo.open_tab("/"))
     tab.click("Make a correction")
     expect tab.texts(css(".losses"))
       == ["Takes off 1 course of the near face. The score stays at 4."]
@@ -185,15 +175,14 @@ test "a trainee is told that the part was corrected, and can then record the cou
     with scenarios, test_tabs {
   play(() => {
     (site, _) = open_busy_site()
-    phone = site.bo.open_tab("/crews/{site.gate}")
+    phone = open_sheet(site.bo, site.gate)
     phone.click("Record course 5 of the far face")
     phone.set_network(:late_request(5s))
     phone.click("Yes, record it")
     order_correction(site.ida, site.gate, :far, 3)
     wait(8s)
-    expect phone.screen().contains("Not recorded: the far face has just been corrected.")
-    phone.click("Record course 4 of the far face")
-    phone.click("Yes, record it")
+    expect says(phone, "Not recorded: the far face has just been corrected.")
+    record_on(phone, "course 4 of the far face")
     expect phone.texts(css(".tally small")) == ["by ann", "by ann", "by bo"]
     expect wall_of(site.bo, site.gate) == as_built
   })
@@ -206,7 +195,7 @@ test "an order is stopped if the wall is corrected and rebuilt, before or after 
   is_held_up = each(true, false)
   play(() => {
     (site, others) = open_busy_site()
-    tab = site.ida.open_tab("/crews/{site.gate}")
+    tab = open_sheet(site.ida, site.gate)
     tab.click(opener)
     tab.type("Reason", "Slip")
     if is_held_up {
@@ -218,7 +207,7 @@ test "an order is stopped if the wall is corrected and rebuilt, before or after 
     build(site.ann, site.gate, as_built)
     wait(8s)
     if not is_held_up { tab.click(signer) }
-    expect tab.screen().contains("has changed") and site.entries().size == 17
+    expect says(tab, "has changed") and site.entries().size == 17
     tab.click(signer)
     expect site.entries().size == 18
   })

@@ -5,7 +5,7 @@ import ./main { play }
 import ./people { id_of }
 import ../share/wall { Wall }
 import ./board
-import ./scenes { file_crew, job_for, order_strip, set_out, site_at }
+import ./scenes { column, file_crew, job_for, order_strip, set_out, site_at }
 import ./state { CrewName }
 
 test "an instructor sets out a crew, and edits it" with scenarios, test_tabs {
@@ -137,7 +137,7 @@ test "a filed crew leaves the board, keeps its history, and can be put back"
 
     tab.click("Gate")
     expect tab.is_visible("Filed sheet") and not tab.is_visible("Order a strip")
-    expect tab.texts(css("td.cell-entry")) == ["Near face, course 2", "Near face, course 1"]
+    expect column(tab, "entry") == ["Near face, course 2", "Near face, course 1"]
 
     tab.click("People")
     expect tab.count(css("option", text: "Gate")) == 0

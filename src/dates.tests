@@ -5,7 +5,7 @@ import server/scenarios { wait }
 import ./account { sign_in_by_form }
 import ./flags
 import ./main { play }
-import ./scenes { Site, flag, order_strip, site_at }
+import ./scenes { Site, flag, open_sheet, order_strip, site_at }
 
 // In UTC, a course is laid and flagged in the last minute of 2027. The answer and a strip come two
 // minutes later.
@@ -22,7 +22,7 @@ fn site_at_new_year() -> Site {
 test "every line and stamp has its own year, even if that's this one" with scenarios, test_tabs {
   play(() => {
     site = site_at_new_year()
-    tab = site.ann.open_tab("/crews/{site.gate}")
+    tab = open_sheet(site.ann, site.gate)
     expect tab.texts(css("td.cell-signed small"))
       == ["Jan 1, 2028, 12:01 AM", "Dec 31, 2027, 11:59 PM"]
 

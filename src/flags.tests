@@ -4,14 +4,14 @@ import test_tabs { BrowserTab, css }
 import server/scenarios { TestClient, anonymous, kill, start, wait }
 import ../share/wall { Wall }
 import ./account
-import ./corrections { sign_correction, strikes }
 import ./main { play }
 import ./people { id_of }
 import ./walls
 import ./crews
 import ./scenes {
-  Site, as_built, build, file_crew, flag, listing_of, open_busy_site, order_correction, order_strip,
-  site_at, standing_of, survey, wall_of,
+  Site, as_built, build, column, file_crew, flag, listing_of, open_busy_site, open_sheet,
+  order_correction, order_strip, record_on, says, sign_correction, site_at, standing_of, strikes,
+  survey, wall_of,
 }
 
 // The lines that the board lists as flagged.
@@ -171,9 +171,8 @@ test "a stray course is flagged, corrected from its flag, and recorded again"
     with scenarios, test_tabs {
   play(() => {
     (site, others) = open_busy_site()
-    sheet = "/crews/{site.gate}"
-    (bo, ann) = (site.bo.open_tab(sheet), site.ann.open_tab(sheet))
-    (ida, board) = (site.ida.open_tab(sheet), others.cy.open_tab("/"))
+    (bo, ann) = (open_sheet(site.bo, site.gate), open_sheet(site.ann, site.gate))
+    (ida, board) = (open_sheet(site.ida, site.gate), others.cy.open_tab("/"))
     bo.click("Flag line 15")
     expect bo.is_visible("Flag course 4 of the far face as a mistake?")
     bo.click("Cancel")
@@ -184,7 +183,7 @@ test "a stray course is flagged, corrected from its flag, and recorded again"
     expect bo.is_visible("Line 15 is flagged.")
     expect standing_of(others.cy, site.gate).wall == as_built
       and ida.count(css("td.cell-line")) == 15
-    expect board.texts(css("td.cell-place")) == ["=1", "=1"]
+    expect column(board, "place") == ["=1", "=1"]
     expect listed(board) == ["Flagged: far face, course 4"]
     ann.click("Yes, flag it")
     expect ann.is_visible("bo had already flagged line 15.")
@@ -195,18 +194,17 @@ test "a stray course is flagged, corrected from its flag, and recorded again"
     sign_correction(ida)
     wait(2s)
     expect standing_of(others.cy, site.gate).wall == Wall { ..as_built, far: 3 }
-    expect board.texts(css("td.cell-place")) == ["1", "2"]
+    expect column(board, "place") == ["1", "2"]
     expect board.count(css(".stamp, .flagged")) == 0
-    expect bo.texts(css("td.cell-entry"))[..2] == [
+    expect column(bo, "entry")[..2] == [
       "Far face corrected to course 3 Wrong button",
       "Far face, course 4 corrected at line 16 Flagged by bo, Mar 1, 2027, 9:00 AM",
     ]
     expect strikes(bo) == ["15 corrected at line 16"] and ida.count(css(".history button")) == 0
 
-    ann.click("Record course 4 of the far face")
-    ann.click("Yes, record it")
-    expect ann.texts(css("td.cell-line"))[0] == "17"
-    expect ann.texts(css("td.cell-entry"))[0] == "Far face, course 4 Flag"
+    record_on(ann, "course 4 of the far face")
+    expect column(ann, "line")[0] == "17"
+    expect column(ann, "entry")[0] == "Far face, course 4 Flag"
     expect ann.count(css(".flag-button")) == 15
     board.click("Gate")
     expect board.count(css(".flag-note")) == 1 and board.count(css(".history button")) == 0
@@ -217,15 +215,14 @@ test "a trainee is told if the course came down while their flag was on its way"
     with scenarios, test_tabs {
   play(() => {
     (site, others) = open_busy_site()
-    phone = site.bo.open_tab("/crews/{site.gate}")
+    phone = open_sheet(site.bo, site.gate)
     phone.click("Flag line 15")
     phone.set_network(:late_request(5s))
     phone.click("Yes, flag it")
     order_correction(site.ida, site.gate, :far, 3)
     build(site.ann, site.gate, as_built)
     wait(8s)
-    expect phone.screen().contains("Not flagged: line 15")
-      and open_lines(others.cy, site.gate).is_empty()
+    expect says(phone, "Not flagged: line 15") and open_lines(others.cy, site.gate).is_empty()
   })
 }
 
@@ -233,7 +230,7 @@ test "flags are listed by line, and close as their courses come down" with scena
   play(() => {
     (site, others) = open_busy_site()
     Site { ida, bo, gate, .. } = copy site
-    (phone, board) = (bo.open_tab("/crews/{gate}"), others.cy.open_tab("/"))
+    (phone, board) = (open_sheet(bo, gate), others.cy.open_tab("/"))
     for line in [15, 6, 4] { flag_on(phone, line) }
     (near_4, far_4) = ("Flagged: near face, course 4", "Flagged: far face, course 4")
     expect listed(board) == [near_4, "Flagged: near face, course 6", far_4]
@@ -246,7 +243,7 @@ test "flags are listed by line, and close as their courses come down" with scena
     order_correction(ida, gate, :near, 2)
     wait(2s)
     expect wall_of(bo, gate) == Wall { near: 2, hearting: 5, far: 4 } and listed(board) == [far_4]
-    expect board.texts(css("td.cell-score")) == ["4 of 8", "2 of 8"]
+    expect column(board, "score") == ["4 of 8", "2 of 8"]
     expect board.texts(css(".stamp strong")) == ["Stripped to course 5"]
 
     order_strip(ida, gate, 3)
@@ -271,7 +268,7 @@ test "a flag fills in its own course, whatever she chose before" with scenarios,
   play(() => {
     (site, others) = open_busy_site()
     _ = flag(site.bo, site.gate, 4)
-    tab = site.ida.open_tab("/crews/{site.gate}")
+    tab = open_sheet(site.ida, site.gate)
     tab.click("Make a correction")
     tab.type("Part", "Hearting")
     tab.type("Really stands at", "the ground")
@@ -299,17 +296,17 @@ test "a flag outlasts its author's move, and holds up filing until it's answered
     tab = ida.open_tab("/crews")
     tab.click("File Gate")
     tab.click("File it")
-    expect tab.screen().contains("Not filed: line 15 of its sheet has an open flag.")
+    expect says(tab, "Not filed: line 15 of its sheet has an open flag.")
     expect open_lines(others.cy, gate) == [15] and standing_of(others.cy, gate).members == ["ann"]
 
     wait(1h)
     tab.click("Gate")
-    jo = others.jo.open_tab("/crews/{gate}")
+    jo = open_sheet(others.jo, gate)
     for asked in [tab, jo] { asked.click("It stands: line 15") }
     jo.set_network(:late_request(5s))
     for asked in [jo, tab] { asked.click("Yes, it stands") }
     wait(8s)
-    expect jo.screen().contains("That flag has already been answered.")
+    expect says(jo, "That flag has already been answered.")
     notes: List<Text> = [
       "Flagged by bo (now bob), Mar 1, 2027, 9:00 AM",
       "It stands, said Instructor, Mar 1, 2027, 10:00 AM",

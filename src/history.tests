@@ -2,14 +2,13 @@ import calls { Edit }
 import test_tabs { css }
 import server/scenarios { wait }
 import ./account
-import ./board { drawn }
 import ./main { play }
-import ./scenes { build, open_site, order_strip, site_at }
+import ./scenes { build, column, drawn, open_sheet, open_site, order_strip, site_at }
 
 test "stripped work is struck out, but stays on the sheet" with scenarios, test_tabs {
   play(() => {
     site = open_site()
-    tab = site.bo.open_tab("/crews/{site.gate}")
+    tab = open_sheet(site.bo, site.gate)
     expect tab.is_visible("Nothing has been recorded on this wall yet.")
     build(site.ann, site.gate, Wall { near: 2, hearting: 1, far: 1 })
     order_strip(site.ida, site.gate, 1, "Traced")
@@ -19,19 +18,19 @@ test "stripped work is struck out, but stays on the sheet" with scenarios, test_
     build(site.bo, site.gate, Wall { far: 1 })
     tab.reload()
 
-    expect tab.texts(css("td.cell-line")) == ["8", "7", "6", "5", "4", "3", "2", "1"]
-    expect tab.texts(css("td.cell-near")) == ["0", "0", "2", "1", "2", "2", "2", "1"]
-    expect tab.texts(css("td.cell-hearting")) == ["0", "0", "1", "1", "1", "1", "0", "0"]
-    expect tab.texts(css("td.cell-far")) == ["1", "0", "1", "1", "1", "0", "0", "0"]
-    expect tab.texts(css("td.cell-score")) == ["0", "0", "1", "1", "1", "0", "0", "0"]
-    expect tab.texts(css("td.cell-signed")).map(signed => Text(signed.cut(' ').0))
+    expect column(tab, "line") == ["8", "7", "6", "5", "4", "3", "2", "1"]
+    expect column(tab, "near") == ["0", "0", "2", "1", "2", "2", "2", "1"]
+    expect column(tab, "hearting") == ["0", "0", "1", "1", "1", "1", "0", "0"]
+    expect column(tab, "far") == ["1", "0", "1", "1", "1", "0", "0", "0"]
+    expect column(tab, "score") == ["0", "0", "1", "1", "1", "0", "0", "0"]
+    expect column(tab, "signed").map(signed => Text(signed.cut(' ').0))
       == ["bo", "Instructor", "bo", "Instructor", "ann", "ann", "ann", "ann"]
     expect tab.texts(css("td.cell-signed small"))[..2]
       == ["Mar 1, 2027, 10:35 AM", "Mar 1, 2027, 9:00 AM"]
     expect drawn(tab, "is-condemned", inside: ".strip-order") == [3, 1, 1]
     expect tab.texts(css("td .stamp p")) == ["Footings rock", "Traced"]
     expect tab.texts(css("td .losses"))[1] == "Took off 1 course of the near face."
-    expect tab.texts(css("td.cell-entry")).filter(it => not it.contains("Took off")) == [
+    expect column(tab, "entry").filter(it => not it.contains("Took off")) == [
       "Far face, course 1 Flag",
       "Near face, course 2 stripped at line 7",
       "Far face, course 1 stripped at line 7",
@@ -47,8 +46,8 @@ test "a long sheet's oldest lines are on the screen too" with scenarios, test_ta
     site = site_at(8, 8, 8)
     order_strip(site.ida, site.gate, 7)
     build(site.ann, site.gate, Wall { near: 8, far: 8 })
-    tab = site.ida.open_tab("/crews/{site.gate}")
-    expect tab.texts(css("td.cell-line"))[25..] == ["2", "1"]
+    tab = open_sheet(site.ida, site.gate)
+    expect column(tab, "line")[25..] == ["2", "1"]
   })
 }
 
@@ -68,8 +67,8 @@ test "a course that's signed in a crewmate's name shows who really signed it"
     build(site.bo, site.gate, Wall { near: 1, far: 1 })
     _ = site.bo.send(Server.account.rename(Edit.of("ann", "bo")))
 
-    tab = site.ida.open_tab("/crews/{site.gate}")
-    expect tab.texts(css("td.cell-signed"))
+    tab = open_sheet(site.ida, site.gate)
+    expect column(tab, "signed")
       == ["ann (now bo) Mar 1, 2027, 9:00 AM", "ann Mar 1, 2027, 9:00 AM"]
     expect tab.texts(css(".tally small")) == ["by ann", "Nothing laid", "by ann (now bo)"]
   })
@@ -81,7 +80,7 @@ test "a long name doesn't push the history's figures off the sheet" with scenari
     _ = site.ann.send(Server.account.rename(Edit.of("ann", "M".repeat(100))))
     build(site.ann, site.gate, Wall { near: 2 })
     order_strip(site.ida, site.gate, 1, "Hollow. Pack the hearting as you go.")
-    tab = site.ida.open_tab("/crews/{site.gate}")
+    tab = open_sheet(site.ida, site.gate)
     expect not tab.overflows_horizontally(css(".history"))
     stamp = tab.bounding_box(css("td .stamp"))
     expect stamp.width > stamp.height

@@ -8,7 +8,8 @@ import ./crews
 import ./flags
 import ./main { play }
 import ./scenes {
-  build, crew_member, flag, job_for, lay_whole, open_site, order_correction, order_strip, survey,
+  build, crew_member, flag, job_for, lay_whole, open_sheet, open_site, order_correction,
+  order_strip, record_on, says, survey,
 }
 import ./state { Job }
 
@@ -37,7 +38,7 @@ test "whatever people have typed, nothing is pushed out of view" with scenarios,
   set_time_limit(2m)
   play(() => {
     WordySite { ida, ann, crew, id } = open_wordy_site()
-    (office, phone) = (ida.open_tab("/"), ann.open_tab("/crews/{id}"))
+    (office, phone) = (ida.open_tab("/"), open_sheet(ann, id))
     var spoiled = List<Text>()
     for width in [360, 1000, 1280] {
       office.resize(width, 800)
@@ -121,8 +122,7 @@ test "on a phone, a line's signature is above its flag and answer" with scenario
     for line in [1, 2] { _ = flag(site.bo, site.gate, line) }
     site.ida.send(Server.flags.let_stand(site.gate, 1))
     (first, second) = ("tbody tr:nth-child(3)", "tbody tr:nth-child(2)")
-    (phone, office) =
-      (site.ann.open_tab("/crews/{site.gate}"), site.ida.open_tab("/crews/{site.gate}"))
+    (phone, office) = (open_sheet(site.ann, site.gate), open_sheet(site.ida, site.gate))
     for tab in [phone, office] {
       tab.resize(360, 800)
       for row in [first, second] {
@@ -143,12 +143,11 @@ test "the whole course's button is under the parts', until the tallest wall is f
     WordySite { ann, id, .. } = open_wordy_site()
     seen = survey(ann, id)
     for course in 1..=29 { expect lay_whole(ann, seen, course) }
-    phone = ann.open_tab("/crews/{id}")
+    phone = open_sheet(ann, id)
     phone.resize(360, 800)
     expect are_stacked(phone, [".tally:first-child", ".whole-course"])
-    phone.click("Record all of course 30")
-    phone.click("Yes, record it")
-    expect phone.is_visible("Finished") and not phone.screen().contains("Record all")
+    record_on(phone, "all of course 30")
+    expect phone.is_visible("Finished") and not says(phone, "Record all")
   })
 }
 

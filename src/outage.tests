@@ -3,7 +3,7 @@ import test_tabs { BrowserTab, css }
 import server/scenarios { becomes_true, kill, start, wait }
 import ./account { joined }
 import ./main { play }
-import ./scenes { lay_whole, open_site, site_at, survey }
+import ./scenes { column, lay_whole, open_sheet, open_site, says, site_at, survey }
 
 const warning = "Not up to date: the server couldn't be reached."
 
@@ -13,7 +13,7 @@ data Printout { is_warned: Bool, line_count: Int }
 fn line_count(tab: BrowserTab) -> Int {
   match tab.texts(css(".standings .score b")).first() {
     some(score) => 3 * (score.to_int() else panic("a score is a number"))
-    none => tab.texts(css("td.cell-line")).size
+    none => column(tab, "line").size
   }
 }
 
@@ -49,7 +49,7 @@ test "a printout says that it's out of date, until the page has caught up"
     wait(1m)
     tab.click("Print")
     expect print(tab) == Printout { is_warned: true, line_count: 6 }
-    expect not tab.screen().contains(warning)
+    expect not says(tab, warning)
 
     tab.set_network(:ok)
     expect becomes_true(10s, () => line_count(tab) == 9)
@@ -117,7 +117,7 @@ test "however the connection comes and goes, a page that knows it's behind says 
       }
 
       wait(if spell.is_long { 1m } else { 6s })
-      is_known = spell.is_long or tab.screen().contains("brought up to date")
+      is_known = spell.is_long or says(tab, "brought up to date")
       if spell.is_dismissed { dismiss_notices(tab) }
       expect is_ready_to_warn(tab) or not is_known
 
@@ -168,7 +168,7 @@ test "a save that's waiting for the server doesn't hide the warning" with scenar
   set_time_limit(2m)
   play(() => {
     site = site_at(2, 2, 2)
-    tab = site.bo.open_tab("/crews/{site.gate}")
+    tab = open_sheet(site.bo, site.gate)
     tab.click("Record all of course 3")
     tab.set_network(:offline)
     tab.click("Yes, record it")

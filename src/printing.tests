@@ -8,14 +8,13 @@ import ./board
 import ./flags
 import ./main { play }
 import ./scenes {
-  build, crew_member, file_crew, flag, open_site, order_correction, order_strip, set_out, site_at,
+  build, column, crew_member, file_crew, flag, open_sheet, open_site, order_correction, order_strip,
+  says, set_out, site_at,
 }
 
 fn controls(tab: BrowserTab) -> List<Text> {
   tab.texts(css("button, .button, input, select, textarea, nav"))
 }
-
-fn line_numbers(tab: BrowserTab) -> List<Text> { tab.texts(css("td.cell-line")) }
 
 fn countdown(first: Size) -> List<Text> { List.filled_by(first, i => "{first - i}") }
 
@@ -31,18 +30,18 @@ test "a finished wall's printout has all 33 lines, filed or not" with scenarios,
     is_filed = each(false, true)
     if is_filed { file_crew(ida, gate) }
 
-    tab = ida.open_tab("/crews/{gate}")
+    tab = open_sheet(ida, gate)
     tab.click("Print")
     tab.set_printing(true)
-    expect line_numbers(tab) == countdown(33)
-    entries = tab.texts(css("td.cell-entry"))
+    expect column(tab, "line") == countdown(33)
+    entries = column(tab, "entry")
     expect entries[29].contains("Stripped to course 1 Hollow")
     expect entries[30..] == [
       "Near face, course 3 stripped at line 4",
       "Near face, course 2 stripped at line 4",
       "Near face, course 1",
     ]
-    expect controls(tab).is_empty() and not tab.screen().contains("Rows per page")
+    expect controls(tab).is_empty() and not says(tab, "Rows per page")
   })
 }
 
@@ -57,7 +56,7 @@ test "a printed return has all 27 crews, above the place to sign" with scenarios
     tab = ida.open_tab("/")
     tab.click("Print")
     tab.set_printing(true)
-    places = tab.texts(css("td.cell-place"))
+    places = column(tab, "place")
     expect places.size == 27 and places[0] == "1" and places[1..].all(it => it == "=2")
     expect tab.texts(css(".signature")) == ["Checked on site by"]
     last_row = tab.bounding_boxes(css("tbody tr"))[26]
@@ -74,7 +73,7 @@ test "however long a sheet grows, it prints each line once, newest first"
   set_time_limit(5m)
   play(() => {
     site = open_site()
-    tab = site.ann.open_tab("/crews/{site.gate}")
+    tab = open_sheet(site.ann, site.gate)
     var written = 0
     for count in row_counts {
       while written < count {
@@ -88,7 +87,7 @@ test "however long a sheet grows, it prints each line once, newest first"
 
       wait(5s)
       tab.set_printing(true)
-      expect line_numbers(tab) == countdown(count) and controls(tab).is_empty()
+      expect column(tab, "line") == countdown(count) and controls(tab).is_empty()
       tab.set_printing(false)
     }
   })
@@ -132,9 +131,8 @@ test "a sheet prints the same whatever is open over it" with scenarios, test_tab
   set_time_limit(2m)
   play(() => {
     site = site_at(2, 0, 0)
-    (office, phone) =
-      (site.ida.open_tab("/crews/{site.gate}"), site.ann.open_tab("/crews/{site.gate}"))
-    second_office = site.ida.open_tab("/crews/{site.gate}")
+    (office, phone) = (open_sheet(site.ida, site.gate), open_sheet(site.ann, site.gate))
+    second_office = open_sheet(site.ida, site.gate)
     for (tab, button, count) in [
       (office, "Order a strip", 2),
       (second_office, "Make a correction", 2),
@@ -145,7 +143,7 @@ test "a sheet prints the same whatever is open over it" with scenarios, test_tab
       tab.click(button)
       shown = tab.screen()
       tab.set_printing(true)
-      expect line_numbers(tab) == countdown(count) and controls(tab).is_empty()
+      expect column(tab, "line") == countdown(count) and controls(tab).is_empty()
       tab.set_printing(false)
       expect tab.screen() == shown
     }
@@ -160,11 +158,11 @@ test "flags, answers and corrections print, and their buttons don't" with scenar
     site.ida.send(Server.flags.let_stand(site.gate, 1))
     order_correction(site.ida, site.gate, :near, 2)
     for reader in [copy site.ida, copy site.ann] {
-      tab = reader.open_tab("/crews/{site.gate}")
+      tab = open_sheet(reader, site.gate)
       tab.set_printing(true)
       flagged = "Flagged by bo, Mar 1, 2027, 9:00 AM"
       expect controls(tab).is_empty()
-        and tab.texts(css("td.cell-entry")) == [
+        and column(tab, "entry") == [
           "Near face corrected to course 2 Wrong button",
           "Near face, course 3 corrected at line 4 {flagged}",
           "Near face, course 2 {flagged}",

@@ -2,11 +2,12 @@
 //
 //     play(() => {
 //       site = site_at(3, 2, 2)
-//       tab = site.ann.open_tab("/")
+//       tab = open_sheet(site.ann, site.gate)
 //
 // The starter's own helpers are where Stet's guide says: `play` in main.tests, `joined` and
 // `signed_in` in account.tests, and `invited` and `id_of` in people.tests.
 import calls { Seen }
+import test_tabs { BrowserTab, css }
 import server/scenarios { TestClient }
 import ../share/wall { Course, Height, Part, Wall }
 import ./account { joined, signed_in }
@@ -142,3 +143,41 @@ pub fn standing_of(viewer: TestClient, crew_id: Str) -> Standing {
 
 // Gate's history, newest first.
 pub fn Site.entries(self) -> List<Entry> { @ida.send(Server.history.entries(@gate)) }
+
+// ## Using the page
+
+pub fn open_sheet(reader: TestClient, crew_id: Str) -> BrowserTab {
+  reader.open_tab("/crews/{crew_id}")
+}
+
+// `what` is the rest of a button's label, such as "course 1 of the near face" or "all of course 1".
+pub fn record_on(tab: BrowserTab, what: Str) {
+  tab.click("Record {what}")
+  tab.click("Yes, record it")
+}
+
+pub fn sign_correction(tab: BrowserTab, reason: Str = "Wrong button") {
+  tab.type("Reason", reason)
+  tab.click("Sign the correction")
+}
+
+// ## Reading the page
+
+pub fn says(tab: BrowserTab, words: Str) -> Bool { tab.screen().contains(words) }
+
+// One column of the board or of a history, from the top.
+pub fn column(tab: BrowserTab, name: Str) -> List<Text> { tab.texts(css("td.cell-{name}")) }
+
+// The heights at the head of a sheet.
+pub fn figures(tab: BrowserTab) -> List<Text> { tab.texts(css(".tally .figure")) }
+
+// Each struck-out line's number and its note, from line 1 on.
+pub fn strikes(tab: BrowserTab) -> List<Text> {
+  (numbers, notes) = (tab.texts(css("tr:has(del) .cell-line")), tab.texts(css(".struck")))
+  List.filled_by(notes.size, i => Text("{numbers[i]} {notes[i]}")).reversed()
+}
+
+// How many courses of the near face, the hearting and the far face are drawn with this class.
+pub fn drawn(tab: BrowserTab, class: Str, inside: Str = ".cell-section") -> List<Int> {
+  Part.all.map(part => tab.count(css("{inside} .part-{part.name}.{class}")))
+}

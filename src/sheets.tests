@@ -1,20 +1,13 @@
-import test_tabs { BrowserTab, css }
+import test_tabs { css }
 import server/scenarios { kill, start, wait }
 import ../share/wall { Wall }
 import ./account { joined }
-import ./board { drawn }
 import ./main { play }
 import ./people { id_of }
-import ./scenes { build, open_site, order_strip, set_out, site_at, wall_of }
-
-fn record_on(tab: BrowserTab, what: Str) {
-  tab.click("Record {what}")
-  tab.click("Yes, record it")
+import ./scenes {
+  build, drawn, figures, open_sheet, open_site, order_strip, record_on, says, set_out, site_at,
+  wall_of,
 }
-
-fn figures(tab: BrowserTab) -> List<Text> { tab.texts(css(".tally .figure")) }
-
-fn says(tab: BrowserTab, words: Str) -> Bool { tab.screen().contains(words) }
 
 test "a course scores once a trainee has recorded all three parts" with scenarios, test_tabs {
   play(() => {
@@ -54,7 +47,7 @@ test "the question warns of racing ahead, and Not yet records nothing" with scen
 test "two phones that are asked about the same course count it once" with scenarios, test_tabs {
   play(() => {
     site = open_site()
-    (ann, bo) = (site.ann.open_tab("/crews/{site.gate}"), site.bo.open_tab("/crews/{site.gate}"))
+    (ann, bo) = (open_sheet(site.ann, site.gate), open_sheet(site.bo, site.gate))
     bo.click("Record course 1 of the hearting")
     record_on(ann, "course 1 of the hearting")
     wait(5s)
@@ -67,7 +60,7 @@ test "two phones that are asked about the same course count it once" with scenar
 test "a course whose reply is lost counts once, and outlasts a restart" with scenarios, test_tabs {
   play(() => {
     site = open_site()
-    tab = site.ann.open_tab("/crews/{site.gate}")
+    tab = open_sheet(site.ann, site.gate)
     tab.click("Record course 1 of the far face")
     tab.set_network(:lost_reply(1))
     tab.click("Yes, record it")
@@ -82,7 +75,7 @@ test "a course whose reply is lost counts once, and outlasts a restart" with sce
 test "a trainee is told if the wall was stripped while they were asked" with scenarios, test_tabs {
   play(() => {
     site = site_at(2, 0, 0)
-    tab = site.bo.open_tab("/crews/{site.gate}")
+    tab = open_sheet(site.bo, site.gate)
     tab.click("Record course 3 of the near face")
     order_strip(site.ida, site.gate, 1, "Traced stones")
     wait(5s)
@@ -95,7 +88,7 @@ test "a trainee is told if the wall was stripped while they were asked" with sce
 test "there's no button for a finished part, or on another crew's sheet" with scenarios, test_tabs {
   play(() => {
     site = site_at(8, 0, 0)
-    tab = site.bo.open_tab("/crews/{site.gate}")
+    tab = open_sheet(site.bo, site.gate)
     expect tab.texts(css(".tally button")) == ["Record course 1", "Record course 1"]
 
     site.ida.send(Server.people.place(id_of(site.ida, "bo"), set_out(site.ida, "Beck")))
@@ -118,7 +111,7 @@ test "a link to a sheet tells someone without a crew what to do" with scenarios,
 test "the instructor sees what would come down, and stamps her reason" with scenarios, test_tabs {
   play(() => {
     site = site_at(6, 2, 4)
-    (tab, phone) = (site.ida.open_tab("/"), site.bo.open_tab("/crews/{site.gate}"))
+    (tab, phone) = (site.ida.open_tab("/"), open_sheet(site.bo, site.gate))
     tab.click("Gate")
     tab.click("Order a strip")
     expect tab.value("Strip back to") == "2"
@@ -145,7 +138,7 @@ test "the instructor sees what would come down, and stamps her reason" with scen
 test "a strip suggests four reasons, and a mistaken entry isn't one" with scenarios, test_tabs {
   play(() => {
     site = site_at(1, 0, 0)
-    tab = site.ida.open_tab("/crews/{site.gate}")
+    tab = open_sheet(site.ida, site.gate)
     tab.click("Order a strip")
     suggested = [1, 2, 3, 4].map(n => tab.attribute(css("datalist option:nth-child({n})"), "value"))
     expect suggested.map(reason => reason.map(it => Text(it.cut('.').0)) else "")
@@ -157,7 +150,7 @@ test "a strip suggests four reasons, and a mistaken entry isn't one" with scenar
 test "an order is stopped once if the wall changes while it's written" with scenarios, test_tabs {
   play(() => {
     site = site_at(2, 0, 0)
-    tab = site.ida.open_tab("/crews/{site.gate}")
+    tab = open_sheet(site.ida, site.gate)
     tab.click("Order a strip")
     tab.type("Reason", "Hollow")
     build(site.ann, site.gate, Wall { near: 2, hearting: 2 })

@@ -1,15 +1,15 @@
 // Recording a whole course in one go.
 import tasks
 import test_tabs { BrowserTab, css }
-import server/scenarios { TestClient, anonymous, becomes_true, kill, start, wait }
+import server/scenarios { anonymous, becomes_true, kill, start, wait }
 import ../share/author { Author }
 import ../share/wall { Part, Wall }
 import ./account { joined }
 import ./history
 import ./main { play }
 import ./scenes {
-  Site, build, crew_member, flag, lay_on, lay_whole, open_site, order_correction, order_strip,
-  set_out, site_at, survey, wall_of,
+  Site, build, column, crew_member, flag, lay_on, lay_whole, open_sheet, open_site,
+  order_correction, order_strip, record_on, says, set_out, site_at, survey, wall_of,
 }
 import ./walls
 
@@ -191,28 +191,22 @@ test "whatever fails, a whole course is saved in full or not at all, and a confi
 
 // ## Through the page
 
-fn sheet_of(site: Site, reader: TestClient) -> BrowserTab { reader.open_tab("/crews/{site.gate}") }
-
 fn whole_buttons(tab: BrowserTab) -> List<Text> { tab.texts(css(".whole-course")) }
-
-// Oldest first.
-fn column(tab: BrowserTab, name: Str) -> List<Text> { tab.texts(css("td.cell-{name}")).reversed() }
 
 test "one press records a course on all three parts, with a line each" with scenarios, test_tabs {
   play(() => {
     site = open_site()
     board = crew_member("cy", set_out(site.ida, "Beck")).open_tab("/")
-    tab = sheet_of(site, site.ann)
+    tab = open_sheet(site.ann, site.gate)
     tab.click("Record all of course 1")
     expect tab.is_visible("Is course 1 up on the near face, the far face and the hearting?")
     tab.click("Not yet")
     expect heights(site) == [0, 0, 0] and site.entries().is_empty()
 
-    tab.click("Record all of course 1")
-    tab.click("Yes, record it")
+    record_on(tab, "all of course 1")
     expect tab.is_visible("Course 1 is recorded.")
     wait(2s)
-    for part in Part.all { expect board.texts(css("td.cell-{part.name}")) == ["1", "0"] }
+    for part in Part.all { expect column(board, "{part.name}") == ["1", "0"] }
     saved = site.entries()
     expect saved.all(entry => entry.at == saved[0].at)
 
@@ -223,9 +217,9 @@ test "one press records a course on all three parts, with a line each" with scen
         tab.reload()
       }
 
-      expect column(tab, "line") == ["1", "2", "3"] and column(tab, "score") == ["0", "0", "1"]
+      expect column(tab, "line") == ["3", "2", "1"] and column(tab, "score") == ["1", "0", "0"]
       expect column(tab, "entry")
-        == ["Near face, course 1 Flag", "Far face, course 1 Flag", "Hearting, course 1 Flag"]
+        == ["Hearting, course 1 Flag", "Far face, course 1 Flag", "Near face, course 1 Flag"]
       expect column(tab, "signed") == List.filled(3, Text("ann Mar 1, 2027, 9:00 AM"))
       expect whole_buttons(tab) == ["Record all of course 2"] and site.entries() == saved
     }
@@ -235,7 +229,7 @@ test "one press records a course on all three parts, with a line each" with scen
 test "the question names the two parts that lack the course" with scenarios, test_tabs {
   play(() => {
     site = site_at(6, 4, 4)
-    tab = sheet_of(site, site.bo)
+    tab = open_sheet(site.bo, site.gate)
     tab.click("Record all of course 5")
     expect tab.is_visible("Is course 5 up on the far face and the hearting?")
     tab.click("Yes, record it")
@@ -246,7 +240,7 @@ test "the question names the two parts that lack the course" with scenarios, tes
 test "the question names the one part that lacks the course" with scenarios, test_tabs {
   play(() => {
     site = site_at(6, 2, 4)
-    tab = sheet_of(site, site.bo)
+    tab = open_sheet(site.bo, site.gate)
     tab.click("Record all of course 3")
     expect tab.is_visible("Is course 3 up on the hearting?")
     tab.click("Yes, record it")
@@ -262,7 +256,7 @@ test "the question says who last recorded the course below" with scenarios, test
     build(site.bo, site.gate, Wall { far: 1 })
     wait(5m)
     build(site.ann, site.gate, Wall { near: 2 })
-    tab = sheet_of(site, site.ann)
+    tab = open_sheet(site.ann, site.gate)
     tab.click("Record all of course 2")
     expect tab.is_visible(
       "bo recorded the course below it 5 minutes ago. Course 2 brings your score to 2. Only an instructor can take it off again."
@@ -276,7 +270,7 @@ test "two phones that are asked about the same whole course count it once"
   course = each(3, 8)
   play(() => {
     site = site_at(course - 1, course - 1, course - 1)
-    (ann, bo) = (sheet_of(site, site.ann), sheet_of(site, site.bo))
+    (ann, bo) = (open_sheet(site.ann, site.gate), open_sheet(site.bo, site.gate))
     for tab in [ann, bo] { tab.click("Record all of course {course}") }
     ann.click("Yes, record it")
     wait(5s)
@@ -290,7 +284,7 @@ test "two phones that are asked about the same whole course count it once"
 test "a part that's recorded while the question is open keeps its lines" with scenarios, test_tabs {
   play(() => {
     site = site_at(2, 2, 2)
-    tab = sheet_of(site, site.ann)
+    tab = open_sheet(site.ann, site.gate)
     tab.click("Record all of course 3")
     build(site.bo, site.gate, Wall { near: 4 })
     wait(5s)
@@ -305,7 +299,7 @@ test "a trainee is told if the course came down while they were asked, and can g
   is_strip = each(true, false)
   play(() => {
     site = site_at(3, 2, 2)
-    tab = sheet_of(site, site.bo)
+    tab = open_sheet(site.bo, site.gate)
     tab.click("Record all of course 3")
     if is_strip {
       order_strip(site.ida, site.gate, 2)
@@ -321,10 +315,9 @@ test "a trainee is told if the course came down while they were asked, and can g
       "the near face has just been corrected"
     }
 
-    expect tab.screen().contains("Not recorded: {why}.") and heights(site) == [2, 2, 2]
+    expect says(tab, "Not recorded: {why}.") and heights(site) == [2, 2, 2]
 
-    tab.click("Record all of course 3")
-    tab.click("Yes, record it")
+    record_on(tab, "all of course 3")
     expect heights(site) == [3, 3, 3]
   })
 }
@@ -332,7 +325,7 @@ test "a trainee is told if the course came down while they were asked, and can g
 test "a whole course whose reply is lost is recorded once" with scenarios, test_tabs {
   play(() => {
     site = open_site()
-    tab = sheet_of(site, site.ann)
+    tab = open_sheet(site.ann, site.gate)
     tab.click("Record all of course 1")
     tab.set_network(:lost_reply(1))
     tab.click("Yes, record it")
@@ -346,13 +339,12 @@ test "the button is only for the crew, and goes once the wall is finished"
   play(() => {
     site = site_at(8, 7, 8)
     for other in [crew_member("cy", set_out(site.ida, "Beck")), copy site.ida] {
-      visitor = sheet_of(site, other)
+      visitor = open_sheet(other, site.gate)
       expect column(visitor, "line").size == 23 and whole_buttons(visitor).is_empty()
     }
 
-    tab = sheet_of(site, site.ann)
-    tab.click("Record all of course 8")
-    tab.click("Yes, record it")
+    tab = open_sheet(site.ann, site.gate)
+    record_on(tab, "all of course 8")
     expect tab.is_visible("Course 8 is recorded.") and lines_from(site, 24) == ["ann: hearting 8"]
     expect tab.is_visible("Finished") and whole_buttons(tab).is_empty()
   })
