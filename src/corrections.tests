@@ -7,9 +7,9 @@ import ../share/wall { Part, Wall }
 import ./board { Standing }
 import ./main { play }
 import ./scenes {
-  Site, as_built, build, column, drawn, file_crew, lay_on, open_busy_site, open_sheet, open_site,
-  order_correction, order_strip, record_on, says, sign_correction, standing_of, strikes, survey,
-  wall_of,
+  Site, as_built, build, column, drawn, file_crew, lay_on, open_british_tab, open_busy_site,
+  open_sheet, open_site, order_correction, order_strip, record_on, says, sign_correction,
+  standing_of, strikes, survey, wall_of,
 }
 import ./walls
 
@@ -168,6 +168,24 @@ test "the instructor chooses a part and a height, and first sees what comes off"
     expect drawn(phone, "is-missing") == [0, 4, 0] and phone.count(css(".stamp")) == 0
     phone.click("My wall")
     expect not phone.is_visible("Make a correction")
+  })
+}
+
+test "only a part that has been started can be corrected" with scenarios, test_tabs {
+  play(() => {
+    site = open_site()
+    tab = open_british_tab("ida", "/crews/{site.gate}")
+    expect tab.texts(css(".paper button")) == ["Print"]
+
+    build(site.ann, site.gate, Wall { hearting: 2, far: 1 })
+    wait(5s)
+    tab.click("Make a correction")
+    expect tab.texts(css("dialog label:first-child option")) == ["Hearting", "Far face"]
+    expect (tab.value("Part"), tab.value("Really stands at")) == ("hearting", "1")
+    expect tab.is_visible("Takes off 1 course of the hearting. The score stays at 0.")
+    tab.type("Part", "Far face")
+    expect tab.value("Really stands at") == "0"
+    expect tab.is_visible("Takes off 1 course of the far face. The score stays at 0.")
   })
 }
 

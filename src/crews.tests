@@ -5,7 +5,9 @@ import ./main { play }
 import ./people { id_of }
 import ../share/wall { Wall }
 import ./board
-import ./scenes { column, file_crew, job_for, order_strip, set_out, site_at }
+import ./scenes {
+  column, file_crew, job_for, open_british_tab, open_site, order_strip, set_out, site_at,
+}
 import ./state { CrewName }
 
 test "an instructor sets out a crew, and edits it" with scenarios, test_tabs {
@@ -145,6 +147,24 @@ test "a filed crew leaves the board, keeps its history, and can be put back"
     tab.click("Crews")
     tab.click("Put back Gate")
     expect site.ida.send(Server.board.standings())?.first()?.wall == Wall { near: 2 }
+  })
+}
+
+test "crews are listed in the order that they were set out, and filed ones in reverse"
+    with scenarios, test_tabs {
+  play(() => {
+    site = open_site()
+    for name in ["Yew", "Ash", "Stile", "Beck"] { _ = set_out(site.ida, name) }
+    tab = open_british_tab("ida", "/crews")
+    for name in ["Beck", "Yew", "Stile"] {
+      tab.click("File {name}")
+      tab.click("File it")
+    }
+
+    (on_board, filed) = (css(".wide .crew-summary a"), css(".paper > section .crew-summary a"))
+    expect tab.texts(on_board) == ["Gate", "Ash"] and tab.texts(filed) == ["Beck", "Stile", "Yew"]
+    tab.click("Put back Yew")
+    expect tab.texts(on_board) == ["Gate", "Yew", "Ash"] and tab.texts(filed) == ["Beck", "Stile"]
   })
 }
 

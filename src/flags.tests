@@ -9,9 +9,9 @@ import ./people { id_of }
 import ./walls
 import ./crews
 import ./scenes {
-  Site, as_built, build, column, file_crew, flag, listing_of, open_busy_site, open_sheet,
-  order_correction, order_strip, record_on, says, sign_correction, site_at, standing_of, strikes,
-  survey, wall_of,
+  Site, as_built, build, column, file_crew, flag, listing_of, open_british_tab, open_busy_site,
+  open_sheet, order_correction, order_strip, record_on, says, sign_correction, site_at, standing_of,
+  strikes, survey, wall_of,
 }
 
 // The lines that the board lists as flagged.
@@ -223,6 +223,21 @@ test "a trainee is told if the course came down while their flag was on its way"
     build(site.ann, site.gate, as_built)
     wait(8s)
     expect says(phone, "Not flagged: line 15") and open_lines(others.cy, site.gate).is_empty()
+  })
+}
+
+test "the question about a flag goes if its course comes down first" with scenarios, test_tabs {
+  play(() => {
+    site = site_at(1, 1, 1)
+    phone = open_british_tab("bo", "/crews/{site.gate}")
+    phone.click("Flag line 3")
+    order_correction(site.ida, site.gate, :far, 0)
+    wait(5s)
+    question = "Flag course 1 of the far face as a mistake?"
+    expect not phone.is_visible("Yes, flag it")
+    expect says(phone, "This page changed before you could answer “{question}”")
+    expect strikes(phone) == ["3 corrected at line 4"]
+    expect phone.count(css("tr:has(del) :is(.flag-note, button)")) == 0
   })
 }
 

@@ -2,8 +2,12 @@ import calls { Edit }
 import test_tabs { css }
 import server/scenarios { wait }
 import ./account
+import ./flags
 import ./main { play }
-import ./scenes { build, column, drawn, open_sheet, open_site, order_strip, site_at }
+import ./scenes {
+  build, column, drawn, flag, open_british_tab, open_sheet, open_site, order_correction,
+  order_strip, site_at,
+}
 
 test "stripped work is struck out, but stays on the sheet" with scenarios, test_tabs {
   play(() => {
@@ -71,6 +75,31 @@ test "a course that's signed in a crewmate's name shows who really signed it"
     expect column(tab, "signed")
       == ["ann (now bo) Mar 1, 2027, 9:00 AM", "ann Mar 1, 2027, 9:00 AM"]
     expect tab.texts(css(".tally small")) == ["by ann", "Nothing laid", "by ann (now bo)"]
+  })
+}
+
+test "stamps, lines and answers all follow their author's change of name, and her change back"
+    with scenarios, test_tabs {
+  play(() => {
+    site = site_at(2, 2, 2)
+    _ = flag(site.bo, site.gate, 1)
+    site.ida.send(Server.flags.let_stand(site.gate, 1))
+    order_strip(site.ida, site.gate, 1)
+    order_correction(site.ida, site.gate, :far, 0)
+    (board, sheet) = (open_british_tab("ann", "/"), open_british_tab("bo", "/crews/{site.gate}"))
+    at = "1 Mar 2027, 09:00"
+    for (was, now, shown) in [
+      ("Instructor", "Ida", "Instructor (now Ida)"),
+      ("Ida", "Instructor", "Instructor"),
+    ] {
+      _ = site.ida.send(Server.account.rename(Edit.of(was, now)))
+      wait(5s)
+      expect board.texts(css(".stamp small")) == ["{shown}, {at}"]
+      expect sheet.texts(css(".stamp small")) == ["{shown}, {at}", "{shown}, {at}"]
+      expect column(sheet, "signed")[..2] == ["{shown} {at}", "{shown} {at}"]
+      expect sheet.texts(css(".flag-note small"))
+        == ["Flagged by bo, {at}", "It stands, said {shown}, {at}"]
+    }
   })
 }
 

@@ -6,11 +6,11 @@
 //
 // The starter's own helpers are where Stet's guide says: `play` in main.tests, `joined` and
 // `signed_in` in account.tests, and `invited` and `id_of` in people.tests.
-import calls { Seen }
-import test_tabs { BrowserTab, css }
+import calls { Edit, Seen }
+import test_tabs { BrowserTab, css, open_blank_tab }
 import server/scenarios { TestClient }
 import ../share/wall { Course, Height, Part, Wall }
-import ./account { joined, signed_in }
+import ./account { joined, sign_in_by_form, signed_in }
 import ./board { Standing }
 import ./crews { ListedCrew }
 import ./flags { FlagReceipt }
@@ -63,6 +63,11 @@ pub fn job_for(name: CrewName, planned: Planned = 8) -> Job {
 // Returns the new crew's id.
 pub fn set_out(instructor: TestClient, name: CrewName, planned: Planned = 8) -> Text {
   instructor.send(Server.crews.add(job_for(name, planned)))
+}
+
+pub fn replan(instructor: TestClient, crew_id: Str, planned: Planned) {
+  job = listing_of(instructor, crew_id).job
+  _ = instructor.send(Server.crews.update(crew_id, Edit.of(job, Job { ..job, planned })))
 }
 
 // Returns a new trainee, who is on this crew.
@@ -148,6 +153,15 @@ pub fn Site.entries(self) -> List<Entry> { @ida.send(Server.history.entries(@gat
 
 pub fn open_sheet(reader: TestClient, crew_id: Str) -> BrowserTab {
   reader.open_tab("/crews/{crew_id}")
+}
+
+// Any other tab is in American English.
+pub fn open_british_tab(name: Str, address: Str) -> BrowserTab {
+  tab = open_blank_tab(browser: "{name} in Britain")
+  tab.set_language("en-GB")
+  tab.visit(address)
+  sign_in_by_form(tab, name, "a-password")
+  tab
 }
 
 // `what` is the rest of a button's label, such as "course 1 of the near face" or "all of course 1".

@@ -1,12 +1,13 @@
 import test_tabs { css }
-import server/scenarios { kill, start, wait }
+import server/scenarios { anonymous, checkpoint, kill, start, wait }
 import ../share/wall { Wall }
-import ./account { joined }
+import ./account { joined, mailed_code, sign_in_by_form }
 import ./main { play }
 import ./people { id_of }
+import ./reset
 import ./scenes {
-  build, drawn, figures, open_sheet, open_site, order_strip, record_on, says, set_out, site_at,
-  wall_of,
+  build, column, drawn, figures, open_british_tab, open_sheet, open_site, order_strip, record_on,
+  replan, says, set_out, site_at, wall_of,
 }
 
 test "a course scores once a trainee has recorded all three parts" with scenarios, test_tabs {
@@ -57,6 +58,21 @@ test "two phones that are asked about the same course count it once" with scenar
   })
 }
 
+test "a question about a part's last course goes if a crewmate records it first"
+    with scenarios, test_tabs {
+  play(() => {
+    site = site_at(7, 0, 0)
+    tab = open_british_tab("ann", "/crews/{site.gate}")
+    tab.click("Record course 8 of the near face")
+    build(site.bo, site.gate, Wall { near: 8 })
+    wait(5s)
+    expect not tab.is_visible("Yes, record it")
+    expect says(tab, "This page changed before you could answer “Is course 8 of the near face up?”")
+    expect figures(tab) == ["8", "0", "0"] and tab.texts(css(".tally small"))[0] == "by bo"
+    expect tab.count(css(".tally:first-child button")) == 0
+  })
+}
+
 test "a course whose reply is lost counts once, and outlasts a restart" with scenarios, test_tabs {
   play(() => {
     site = open_site()
@@ -94,6 +110,28 @@ test "there's no button for a finished part, or on another crew's sheet" with sc
     site.ida.send(Server.people.place(id_of(site.ida, "bo"), set_out(site.ida, "Beck")))
     wait(5s)
     expect figures(tab) == ["8", "0", "0"] and tab.texts(css(".paper button")) == ["Print"]
+  })
+}
+
+test "a wall is finished by lowering its plan, and a strip's drawing keeps what stood"
+    with scenarios, test_tabs {
+  play(() => {
+    site = site_at(6, 2, 2)
+    order_strip(site.ida, site.gate, 2)
+    tab = open_british_tab("ann", "/crews/{site.gate}")
+    replan(site.ida, site.gate, 2)
+    wait(5s)
+    expect tab.texts(css(".result :is(.score, .progress)")) == ["2 of 2", "Finished"]
+    expect tab.count(css(".drawing .cope")) == 1 and tab.texts(css(".tallies button")).is_empty()
+    expect drawn(tab, "is-condemned", inside: ".strip-order") == [4, 0, 0]
+    expect tab.texts(css(".strip-order .losses")) == ["Took off 4 courses of the near face."]
+
+    replan(site.ida, site.gate, 3)
+    wait(5s)
+    expect tab.texts(css(".result :is(.score, .progress)")) == ["2 of 3", "Level"]
+    expect tab.count(css(".cope")) == 0
+    expect tab.texts(css(".tallies button"))
+      == ["Record course 3", "Record course 3", "Record course 3", "Record all of course 3"]
   })
 }
 
@@ -135,6 +173,25 @@ test "the instructor sees what would come down, and stamps her reason" with scen
   })
 }
 
+test "a level wall is offered one course down, and Cancel strips nothing"
+    with scenarios, test_tabs {
+  play(() => {
+    site = site_at(3, 3, 3)
+    tab = open_british_tab("ida", "/crews/{site.gate}")
+    tab.click("Order a strip")
+    expect tab.texts(css("dialog select option")) == ["course 2", "course 1", "the ground"]
+    expect tab.value("Strip back to") == "2"
+    expect tab.is_visible(
+      "Takes off 1 course of the near face, 1 of the hearting and 1 of the far face. The score drops from 3 to 2."
+    )
+
+    tab.type("Reason", "Hollow")
+    tab.click("Cancel")
+    wait(5s)
+    expect tab.count(css("dialog")) == 0 and column(tab, "line").size == 9
+  })
+}
+
 test "a strip suggests four reasons, and a mistaken entry isn't one" with scenarios, test_tabs {
   play(() => {
     site = site_at(1, 0, 0)
@@ -161,5 +218,27 @@ test "an order is stopped once if the wall changes while it's written" with scen
     tab.click("Stamp the order")
     expect figures(tab) == ["0", "0", "0"] and says(tab, "Stripped to the ground")
     expect not tab.is_visible("Order a strip")
+  })
+}
+
+test "an order outlasts the end of her session, and is stamped once she signs in again"
+    with scenarios, test_tabs {
+  play(() => {
+    site = site_at(2, 1, 1)
+    tab = open_british_tab("ida", "/crews/{site.gate}")
+    tab.click("Order a strip")
+    tab.type("Reason", "Traced stones")
+    since = checkpoint()
+    anonymous().send(Server.reset.send_link("ida@example.com"))
+    anonymous().send(Server.reset.set_password(mailed_code("ida", since), "another-password"))
+    wait(5s)
+    expect tab.is_visible("Your session has ended.")
+
+    sign_in_by_form(tab, "ida", "another-password")
+    expect tab.value("Reason") == "Traced stones"
+    tab.click("Stamp the order")
+    expect figures(tab) == ["1", "1", "1"]
+    expect tab.texts(css(".latest-stamp :is(strong, p)"))
+      == ["Stripped to course 1", "Traced stones"]
   })
 }

@@ -1,4 +1,3 @@
-import calls { Edit }
 import tasks
 import server/scenarios { TestClient, anonymous, kill, start }
 import ../share/wall { Course, Part }
@@ -7,7 +6,7 @@ import ./crews
 import ./main { play }
 import ./people { id_of }
 import ./scenes {
-  Site, build, crew_member, job_for, lay_on, listing_of, open_site, order_strip, set_out, site_at,
+  Site, build, crew_member, lay_on, listing_of, open_site, order_strip, replan, set_out, site_at,
   survey, wall_of,
 }
 
@@ -73,9 +72,9 @@ test "a course can't float above a gap, or go above the plan" with scenarios {
 test "the plan can come down to what's standing, but no further" with scenarios {
   play(() => {
     Site { ida, ann, gate, .. } = site_at(0, 0, 3)
-    expect ida.send(Server.crews.update(gate, Edit.of(job_for("Gate"), job_for("Gate", 2)))) fails e
+    expect replan(ida, gate, 2) fails e
       and e.message == "This wall is already up to course 3. Plan at least that, or strip it."
-    _ = ida.send(Server.crews.update(gate, Edit.of(job_for("Gate"), job_for("Gate", 3))))
+    replan(ida, gate, 3)
     expect wall_of(ann, gate) == Wall { far: 3 }
   })
 }
