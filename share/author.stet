@@ -6,6 +6,8 @@ pub data Author {
   present_name: Text? = none,  // If that's different.
 }
 
+pub data Signature { author: Author, at: Moment }
+
 // For a message that has to be plain text. In markup, use the view `AuthorName`.
 pub fn Author.in_words(self) -> Text {
   match @present_name {

@@ -50,19 +50,6 @@ pub fn State.name_of(self, _viewer: Viewer, person_id: Str) -> Text {
   @names.get(person_id) else ""
 }
 
-// This takes a Viewer because anyone can make up a line, and so ask after any person's name.
-pub fn State.signature(self, _viewer: Viewer, line: Line) -> Author {
-  claim result == @saved_signature(line)
-
-  @signed_as(line.author_id, line.author)
-}
-
-pub fn State.mark_signature(self, _viewer: Viewer, mark: Mark) -> Author {
-  claim result == @saved_mark_signature(mark)
-
-  @signed_as(mark.author_id, mark.author)
-}
-
 // In the order of the alphabet.
 pub fn State.member_names(self, _viewer: Viewer, crew_id: Str) -> List<Text> {
   ids = @places.all_with_key(it => it.crew, crew_id).keys()

@@ -2,7 +2,7 @@
 import fields
 import extra/text_order
 import server/backend { User }
-import ../share/author { Author }
+import ../share/author { Author, Signature }
 import ../share/wall { Height, Wall }
 import ./legibility { as_read }
 import ./ranking { Place }
@@ -96,7 +96,8 @@ pub fn latest_stamp(db: State, viewer: Viewer, crew_id: Str, crew: Crew) -> Stam
   claim if result is some(stamp) {
     db.saved_line(crew_id, crew.last_strip) is some(line)
       and line.event is :stripped(course, reason)
-      and stamp == Stamp { course, reason, author: db.saved_signature(line), at: line.at }
+      and stamp
+        == Stamp { course, reason, author: db.saved_signature(line.mark()).author, at: line.at }
   }
 
   claim every number: Int {
@@ -111,5 +112,6 @@ pub fn latest_stamp(db: State, viewer: Viewer, crew_id: Str, crew: Crew) -> Stam
     panic("last_strip is the number of a strip")
   }
 
-  Stamp { course, reason, author: db.signature(viewer, line), at: line.at }
+  Signature { author, at } = db.signature(viewer, line.mark())
+  Stamp { course, reason, author, at }
 }

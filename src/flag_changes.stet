@@ -17,7 +17,7 @@ pub fn State.raise_flag(edit self, tx: Tx, crew_id: Str, number: Int) -> Flag? {
   }
 
   if @flags.get((crew_id, number)) is some(earlier) { return earlier }
-  @flags.insert((crew_id, number), Flag { raised: @mark_of(tx) })
+  @flags.insert((crew_id, number), Flag { raised: @callers_mark(tx) })
   none
 }
 
@@ -35,12 +35,7 @@ pub fn State.let_stand(edit self, _instructor: Staff, tx: Tx, crew_id: Str, numb
     fail calls.invalid("That flag is closed, since its course has come down.")
   }
 
-  @flags.put((crew_id, number), Flag { ..flag, answer: @mark_of(tx) })
-}
-
-fn State.mark_of(self, tx: Tx) -> Mark {
-  author = @names.get(tx.user_id) else panic("every account has a name")
-  Mark { at: tx.now, author_id: tx.user_id, author }
+  @flags.put((crew_id, number), Flag { ..flag, answer: @callers_mark(tx) })
 }
 
 // ## Which flags are open

@@ -20,12 +20,12 @@ export mutation raise(
     match (old db).saved_flag(crew_id, line) {
       none => result == :flagged and db.has_open_flag(crew_id, line)
       some(earlier) => identical(db, old db)
-        and result == :already_flagged(db.saved_mark_signature(earlier.raised))
+        and result == :already_flagged(db.saved_signature(earlier.raised).author)
     }
   }
 
   earlier = db.raise_flag(tx, crew_id, line) else return :flagged
-  :already_flagged(db.mark_signature(db.viewer(user), earlier.raised))
+  :already_flagged(db.signature(db.viewer(user), earlier.raised).author)
 }
 
 export mutation let_stand(staff: Staff, edit db: State, edit tx: Tx, crew_id: Text, line: Int) {

@@ -1,14 +1,12 @@
 // The lines of a crew's sheet, as they're shown.
 import fields
 import server/backend { User }
-import ../share/author { Author }
+import ../share/author { Author, Signature }
 import ../share/wall { Course, Part, Wall }
-import ./state { Event, Line, Mark, State, Viewer, is_true_history, wall_at }
+import ./state { Event, Line, State, Viewer, is_true_history, wall_at }
 
 // The line that took a course down, which is a correction or else a strip.
 pub data Strike { line: Int, is_correction: Bool }
-
-pub data Signature { author: Author, at: Moment }
 
 // Who flagged a line, and who said that it stands.
 pub data ShownFlag { raised: Signature, answer: Signature? }
@@ -66,7 +64,7 @@ export query entries(user: User, db: State, crew_id: Text) -> List<Entry> {
 }
 
 spec fn Entry.shows(self, db: State, line: Line) -> Bool {
-  (@at, @author, @event) == (line.at, db.saved_signature(line), line.event)
+  (@at, @author, @event) == (line.at, db.saved_signature(line.mark()).author, line.event)
     and (@before, @after) == (line.before, line.after())
 }
 
@@ -74,15 +72,8 @@ spec fn Entry.shows_flag(self, db: State, crew_id: Str) -> Bool {
   match db.saved_flag(crew_id, @number) {
     none => @flag is none
     some(saved) => @flag is some(shown)
-      and tells_of(db, shown.raised, saved.raised)
-      and tells_of(db, shown.answer, saved.answer)
-  }
-}
-
-spec fn tells_of(db: State, shown: Signature?, saved: Mark?) -> Bool {
-  match saved {
-    none => shown is none
-    some(mark) => shown?.at == mark.at and shown?.author == db.saved_mark_signature(mark)
+      and shown.raised == db.saved_signature(saved.raised)
+      and shown.answer == saved.answer.map(mark => db.saved_signature(mark))
   }
 }
 
@@ -148,7 +139,7 @@ fn entries_of(db: State, viewer: Viewer, crew_id: Str, lines: [Line]) -> List<En
   List.filled_by(lines.size, i => Entry {
     number: i + 1,
     at: lines[i].at,
-    author: db.signature(viewer, lines[i]),
+    author: db.signature(viewer, lines[i].mark()).author,
     event: lines[i].event,
     before: lines[i].before,
     after: lines[i].after(),
@@ -160,13 +151,9 @@ fn entries_of(db: State, viewer: Viewer, crew_id: Str, lines: [Line]) -> List<En
 fn flag_on(db: State, viewer: Viewer, crew_id: Str, number: Int) -> ShownFlag? {
   flag = try db.sheet_flag(viewer, crew_id, number)
   ShownFlag {
-    raised: signature_of(db, viewer, flag.raised),
-    answer: flag.answer.map(mark => signature_of(db, viewer, mark)),
+    raised: db.signature(viewer, flag.raised),
+    answer: flag.answer.map(mark => db.signature(viewer, mark)),
   }
-}
-
-fn signature_of(db: State, viewer: Viewer, mark: Mark) -> Signature {
-  Signature { author: db.mark_signature(viewer, mark), at: mark.at }
 }
 
 fn strike_of(lines: [Line], position: Int) -> Strike? {

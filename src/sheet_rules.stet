@@ -59,14 +59,6 @@ proof fn has_no_gaps(db: State, id: Str, number: Int) {
 // For other modules' claims, since they can't name the tables.
 pub spec fn State.saved_name(self, id: Str) -> UserName? { @names.row(id) }
 
-pub spec fn State.saved_signature(self, line: Line) -> Author {
-  @signed_as(line.author_id, line.author)
-}
-
-pub spec fn State.saved_mark_signature(self, mark: Mark) -> Author {
-  @signed_as(mark.author_id, mark.author)
-}
-
 pub spec fn State.saved_flag(self, id: Str, number: Int) -> Flag? { @flags.row((id, number)) }
 pub spec fn State.saved_crew(self, id: Str) -> Crew? { @crews.row(id) }
 pub spec fn State.saved_line(self, id: Str, number: Int) -> Line? { @lines.row((id, number)) }

@@ -1,6 +1,6 @@
 // A crew's sheet, which has its wall and the history of it.
 import server/backend { User }
-import ../share/author { Author }
+import ../share/author { Author, Signature }
 import ../share/wall { Course, Part }
 import ./board { Stamp }
 import ./history
@@ -44,5 +44,6 @@ export query own_crew(user: User, db: State) -> Text? { db.admit(user)?.crew_id 
 fn top_course(db: State, viewer: Viewer, crew_id: Str, part: Part) -> TopCourse? {
   course = try Course.of(db.crew(viewer, crew_id).wall.height(part))
   line = history.line_that_laid(db, viewer, crew_id, part, course)
-  TopCourse { part, course, author: db.signature(viewer, line), at: line.at }
+  Signature { author, at } = db.signature(viewer, line.mark())
+  TopCourse { part, course, author, at }
 }

@@ -1,6 +1,14 @@
 // What the server saves. rules.stet has the rules that every change has to follow, and access.stet
 // says who may see what.
-part access, crew_changes, flag_changes, flag_rules, name_changes, rules, sheet_rules, wall_changes
+part access
+part crew_changes
+part flag_changes
+part flag_rules
+part name_changes
+part rules
+part sheet_rules
+part signing
+part wall_changes
 
 import calls
 import extra/text_order
@@ -8,7 +16,7 @@ import server/backend { Staff, Tx, User }
 import server/members
 import server/saved_state
 import server/store
-import ../share/author { Author }
+import ../share/author { Author, Signature }
 import ../share/direction
 import ../share/wall { Course, Height, LastCorrections, Part, Wall, max_courses }
 import ./legibility { as_read, check_legible, is_legible, reading_key }
@@ -50,8 +58,12 @@ pub type Event =
   | stripped(course: Height, reason: Reason)
   | corrected(part: Part, course: Height, reason: Reason)
 
-// One line of a crew's sheet. `author` is the name that they had when they signed it, which may
-// have been someone else's, so show `State.signature` in its place.
+// Who signed a line, a flag or an answer, and when. `author` is the name that they had then, which
+// may have been someone else's, so show `State.signature` in its place.
+pub data Mark { at: Moment, author_id: Text, author: Text }
+
+// One line of a crew's sheet. Its first three fields are its `mark()`. They're loose because that's
+// how lines are saved.
 pub data Line { at: Moment, author_id: Text, author: Text, before: Wall, event: Event }
 
 pub fn Line.after(self) -> Wall {
@@ -92,9 +104,6 @@ fn Crew.with_line(self, line: Line) -> Crew {
   }
 }
 
-// Who flagged a line or answered its flag, and when. Show `State.mark_signature` for the author.
-pub data Mark { at: Moment, author_id: Text, author: Text }
-
 // A crew's word that a line is a mistake. The only answer is an instructor's "It stands". Whether
 // it's open isn't saved, but read off the sheet, so a flag closes when its course comes down.
 pub data Flag { raised: Mark, answer: Mark? = none }
@@ -118,22 +127,6 @@ pub type State {
 }
 
 pub State is store.Tables
-
-// How to name whoever signed something. Anyone can take another's name for a minute and sign with
-// it, so this adds the name that they go by now, if that's different.
-fn State.signed_as(self, author_id: Str, name: Str) -> Author {
-  // The claims about stamps and the history call this too, so only these would notice a mistake.
-  claim result.name == name
-  claim match @names.row(author_id) {
-    some(today) if today != name => result.present_name == today
-    else => result.present_name is none
-  }
-
-  match @names.get(author_id) {
-    some(today) if today != name => Author { name, present_name: today }
-    else => Author { name }
-  }
-}
 
 pub const database = saved_state.Database<State>.new()
 

@@ -218,8 +218,8 @@ pub fn State.correct(
 }
 
 fn State.write_line(edit self, tx: Tx, crew_id: Str, crew: Crew, event: Event) {
-  author = @names.get(tx.user_id) else panic("every account has a name")
-  line = Line { at: tx.now, author_id: tx.user_id, author, before: crew.wall, event }
+  Mark { at, author_id, author } = @callers_mark(tx)
+  line = Line { at, author_id, author, before: crew.wall, event }
   written = crew.with_line(line)
   @lines.insert((crew_id, written.line_count), line)
   @crews.put(crew_id, written)

@@ -51,7 +51,7 @@ export mutation record(
   if db.record(tx, crew_id, report) { return :counted }
   viewer = db.viewer(user)
   line = history.line_that_laid(db, viewer, crew_id, report.part, report.course)
-  :already_counted(db.signature(viewer, line))
+  :already_counted(db.signature(viewer, line.mark()).author)
 }
 
 // Returns false if all three parts already had the course.
