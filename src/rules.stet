@@ -298,10 +298,6 @@ fn adds_only_legible_text(before: State, after: State) -> Bool {
 // rest.
 fn is_new_sample(was: Crew?, now: Crew?) -> Bool { was is none and now?.is_sample == true }
 
-// A crew that isn't there has a bare wall, and an empty sheet.
-fn wall_of(crew: Crew?) -> Wall { crew?.wall else Wall {} }
-fn line_count_of(crew: Crew?) -> Int { crew?.line_count else 0 }
-
 fn courses_added(was: Crew?, now: Crew?) -> Int { wall_of(now).courses_above(wall_of(was)) }
 fn is_lowered(was: Crew?, now: Crew?) -> Bool { wall_of(was).courses_above(wall_of(now)) > 0 }
 

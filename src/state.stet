@@ -5,9 +5,11 @@ part crew_changes
 part flag_changes
 part flag_rules
 part name_changes
+part open_flags
 part rules
-part sheet_rules
+part saved_rows
 part signing
+part true_sheets
 part wall_changes
 
 import calls

@@ -56,22 +56,6 @@ proof fn has_no_gaps(db: State, id: Str, number: Int) {
   if 1 <= number < db.saved_line_count(id) { has_no_gaps(db, id, number + 1) }
 }
 
-// For other modules' claims, since they can't name the tables.
-pub spec fn State.saved_name(self, id: Str) -> UserName? { @names.row(id) }
-
-pub spec fn State.saved_flag(self, id: Str, number: Int) -> Flag? { @flags.row((id, number)) }
-pub spec fn State.saved_crew(self, id: Str) -> Crew? { @crews.row(id) }
-pub spec fn State.saved_line(self, id: Str, number: Int) -> Line? { @lines.row((id, number)) }
-pub spec fn State.saved_line_count(self, id: Str) -> Int { line_count_of(@crews.row(id)) }
-pub spec fn State.standing_wall(self, id: Str) -> Wall { wall_of(@crews.row(id)) }
-
-// Whether the course has been up after every line from this one on.
-pub spec fn State.stands_since(self, id: Str, first: Int, part: Part, course: Course) -> Bool {
-  every number in first..=@saved_line_count(id) {
-    @saved_line(id, number) is some(line) and course <= line.after().height(part)
-  }
-}
-
 spec fn State.is_true_line(self, id: Str, number: Int, line: Line) -> Bool {
   line.is_real_work() and @is_in_sequence(id, number, line) and @is_marked(id, number, line)
 }
