@@ -30,7 +30,7 @@ fn State.is_callers_mark(self, tx: Tx, mark: Mark?) -> Bool {
     and mark == Mark { at: tx.now, author_id: tx.user_id, author: name }
 }
 
-fn marks_only_what_stands(before: State, after: State) -> Bool {
+fn flags_only_what_stands(before: State, after: State) -> Bool {
   after.flags.all_changes(before.flags, ((id, number), _, _) => {
     before.crews.get(id)?.is_filed == false and before.standing_course(id, number) is not none
   })

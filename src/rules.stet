@@ -43,7 +43,7 @@ pub State is saved_state.Stored {
 
     kept_marks = tx.keeps_rule(
       "lowering a part puts every earlier report of it out of date",
-      marks_each_lowering(before, after),
+      outdates_earlier_reports(before, after),
     )
     proved require kept_marks
 
@@ -83,7 +83,7 @@ pub State is saved_state.Stored {
 
     kept_samples = tx.keeps_rule(
       "a crew never becomes a sample, or stops being one",
-      keeps_sample_marks(before, after),
+      keeps_which_are_samples(before, after),
     )
     proved require kept_samples
 
@@ -122,7 +122,7 @@ pub State is saved_state.Stored {
 
     kept_live = tx.keeps_rule(
       "only a standing course on the board is flagged or answered for",
-      marks_only_what_stands(before, after),
+      flags_only_what_stands(before, after),
     )
     proved require kept_live
 
@@ -169,7 +169,7 @@ pub State is saved_state.Stored {
 
     kept_stamp = checks.keeps_rule(
       "a crew's stamp is the latest strip on its sheet",
-      marks_latest_strip(before, after),
+      has_latest_strip_as_stamp(before, after),
     )
     proved require kept_stamp
 
@@ -201,15 +201,15 @@ fn skips_no_course(before: State, after: State) -> Bool {
   })
 }
 
-fn marks_each_lowering(before: State, after: State) -> Bool {
+fn outdates_earlier_reports(before: State, after: State) -> Bool {
   after.crews.all_changes(before.crews, (_, was, now) => {
-    was is none or Part.all.all(part => is_marked_if_lowered(was, now, part))
+    was is none or Part.all.all(part => outdates_reports_if_lowered(was, now, part))
   })
 }
 
 fn signs_each_change(before: State, after: State, tx: Tx) -> Bool {
   after.crews.all_changes(before.crews, (id, was, now) => {
-    is_new_sample(was, now) or after.tells_of(tx, id, was, now)
+    is_new_sample(was, now) or after.has_lines_for_change(tx, id, was, now)
   })
 }
 
@@ -250,7 +250,7 @@ fn deletes_no_crew(before: State, after: State) -> Bool {
   after.crews.all_changes(before.crews, (_, _, now) => now is not none)
 }
 
-fn keeps_sample_marks(before: State, after: State) -> Bool {
+fn keeps_which_are_samples(before: State, after: State) -> Bool {
   after.crews.all_changes(before.crews, (_, was, now) => {
     was is none or was?.is_sample == now?.is_sample
   })
@@ -307,22 +307,23 @@ fn completes_a_course(was: Crew?, now: Crew?) -> Bool {
   Part.all.all(part => wall_of(now).height(part) == max(course, wall_of(was).height(part)))
 }
 
-// A report has to quote both of these marks, so neither may ever return to a value that it has had.
-fn is_marked_if_lowered(was: Crew?, now: Crew?, part: Part) -> Bool {
-  (earlier, later) = (marks_of(was, part), marks_of(now, part))
+// A report has to quote both `last_lowerings`, so neither may return to a value that it has had.
+fn outdates_reports_if_lowered(was: Crew?, now: Crew?, part: Part) -> Bool {
+  (earlier, later) = (last_lowerings(was, part), last_lowerings(now, part))
   later.0 >= earlier.0
     and later.1 >= earlier.1
     and (later != earlier or wall_of(now).height(part) >= wall_of(was).height(part))
 }
 
-fn marks_of(crew: Crew?, part: Part) -> (Int, Int) {
+// The lines that last stripped the wall, and last corrected this part.
+fn last_lowerings(crew: Crew?, part: Part) -> (Int, Int) {
   (crew?.last_strip else 0, crew?.last_corrections.line_for(part) else 0)
 }
 
 // Whether the sheet's new lines are a true account of what the caller has just done to the wall.
 // There's one, or for a whole course, one for each part that rose. If the wall and the sheet are as
 // they were, there's nothing to tell.
-fn State.tells_of(self, tx: Tx, id: Str, was: Crew?, now: Crew?) -> Bool {
+fn State.has_lines_for_change(self, tx: Tx, id: Str, was: Crew?, now: Crew?) -> Bool {
   (earlier, last) = (line_count_of(was), line_count_of(now))
   if last == earlier { return wall_of(now) == wall_of(was) }
   expected = if completes_a_course(was, now) { courses_added(was, now) } else { 1 }

@@ -121,16 +121,16 @@ test "lowering a part puts every earlier report of it out of date" {
 
   var corrected = site()
   force(edit corrected, "ida", :corrected(:near, 1, "Slip"))
-  unmarked = Crew { ..gate(corrected), last_corrections: LastCorrections {} }
-  expect broken_rule("ida", before: corrected, db => db.crews.put("gate", unmarked)) == rule
+  unrecorded = Crew { ..gate(corrected), last_corrections: LastCorrections {} }
+  expect broken_rule("ida", before: corrected, db => db.crews.put("gate", unrecorded)) == rule
 
-  // The near face has come down, but it's the far face that's marked.
-  mismarked = broken_rule("ida", db => {
+  // The near face has come down, but it's the far face whose reports are put out of date.
+  misplaced = broken_rule("ida", db => {
     force(edit db, "ida", :corrected(:near, 1, "Slip"))
     db.crews.put("gate", Crew { ..gate(db), last_corrections: LastCorrections { far: 3 } })
   })
 
-  expect mismarked == rule
+  expect misplaced == rule
 }
 
 test "every change to a wall is signed on its sheet" {

@@ -57,11 +57,13 @@ proof fn has_no_gaps(db: State, id: Str, number: Int) {
 }
 
 spec fn State.is_true_line(self, id: Str, number: Int, line: Line) -> Bool {
-  line.is_real_work() and @is_in_sequence(id, number, line) and @is_marked(id, number, line)
+  line.is_real_work()
+    and @is_in_sequence(id, number, line)
+    and @is_no_strip_after_stamp(id, number, line)
 }
 
 fn State.is_true_crew(self, id: Str, crew: Crew) -> Bool {
-  @ends_at_wall(id, crew) and @marks_a_strip(id, crew)
+  @ends_at_wall(id, crew) and @stamp_is_a_strip(id, crew)
 }
 
 fn State.wall_at_line(self, id: Str, number: Int) -> Wall? {
@@ -76,12 +78,11 @@ fn State.ends_at_wall(self, id: Str, crew: Crew) -> Bool {
   @wall_at_line(id, crew.line_count) == crew.wall
 }
 
-// No strip comes after the crew's `last_strip`.
-fn State.is_marked(self, id: Str, number: Int, line: Line) -> Bool {
+fn State.is_no_strip_after_stamp(self, id: Str, number: Int, line: Line) -> Bool {
   line.event is not :stripped(_, _) or number <= (@crews.get(id)?.last_strip else 0)
 }
 
-fn State.marks_a_strip(self, id: Str, crew: Crew) -> Bool {
+fn State.stamp_is_a_strip(self, id: Str, crew: Crew) -> Bool {
   crew.last_strip == 0 or @lines.get((id, crew.last_strip))?.event is some(:stripped(_, _))
 }
 
@@ -100,12 +101,12 @@ fn adds_up_to_wall(before: State, after: State) -> Bool {
     })
 }
 
-fn marks_latest_strip(before: State, after: State) -> Bool {
+fn has_latest_strip_as_stamp(before: State, after: State) -> Bool {
   after.lines.all_changes(before.lines, ((id, number), _, now) => {
-    now is some(line) and after.is_marked(id, number, line)
+    now is some(line) and after.is_no_strip_after_stamp(id, number, line)
   })
     and after.crews.all_changes(before.crews, (id, _, now) => {
-      before.is_broken(id) or (now is some(crew) and after.marks_a_strip(id, crew))
+      before.is_broken(id) or (now is some(crew) and after.stamp_is_a_strip(id, crew))
     })
 }
 

@@ -59,8 +59,8 @@ fn check_report(crew: Crew, report: Report) {
   }
 }
 
-// A trainee's word that a course is up on all three parts. It has the marks of each, since a part
-// that had the course when they looked may have lost it since.
+// A trainee's word that a course is up on all three parts. It has the last correction of each,
+// since a part that had the course when they looked may have lost it since.
 pub data WholeReport { course: Course, last_strip: Int, last_corrections: LastCorrections }
 
 fn WholeReport.for_part(self, part: Part) -> Report {

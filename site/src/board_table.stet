@@ -4,7 +4,7 @@ import ../../share/wall { Part, Wall }
 import ../../src/board { Standing }
 import ./form_columns { drawn_column, one_page }
 import ./section { Section }
-import ./stamp { StampMark }
+import ./stamp { RubberStamp }
 import ./typed { NameList, Typed }
 import ./wording
 
@@ -74,6 +74,6 @@ view Remarks(standing: Standing) {
         for laid in standing.flagged { <p>"Flagged: {laid.part.noun}, course {laid.course}"</p> }
       </div>
     }
-    if standing.stamp is some(stamp) { <StampMark stamp={stamp}/> }
+    if standing.stamp is some(stamp) { <RubberStamp stamp={stamp}/> }
   </div>
 }

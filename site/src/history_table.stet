@@ -8,7 +8,7 @@ import ./correction_dialog { Proposal }
 import ./form_columns { drawn_column, one_page }
 import ./line_flag { LineFlag }
 import ./section { Section }
-import ./stamp { StampMark }
+import ./stamp { RubberStamp }
 import ./typed { AuthorName, Typed }
 import ./wording
 
@@ -93,7 +93,7 @@ view WhatHappened(entry: Entry, planned: Course) {
         // The plan may have been lowered since, to less than what stood then.
         <Section wall={entry.before} planned={max(planned, entry.before.top())} strip_to={course}/>
         <div>
-          <StampMark stamp={Stamp { course, reason, author: entry.author, at: entry.at }}/>
+          <RubberStamp stamp={Stamp { course, reason, author: entry.author, at: entry.at }}/>
           <small class="losses">"Took off {wording.losses(entry.before, entry.after)}."</small>
         </div>
       </div>

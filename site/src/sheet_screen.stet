@@ -10,7 +10,7 @@ import ./layout { Shell }
 import ./print_button { PrintButton }
 import ./section { Section }
 import ./stale_warning { StaleWarning, note_caught_up }
-import ./stamp { StampMark }
+import ./stamp { RubberStamp }
 import ./strip_dialog { StripDialog }
 import ./tally { Tally, WholeCourseButton }
 import ./typed { NameList, Typed }
@@ -98,6 +98,6 @@ view StateOfWall(sheet: Sheet) {
       for part in Part.all key part { <Tally sheet={sheet} part={part}/> }
       <WholeCourseButton sheet={sheet}/>
     </div>
-    if sheet.stamp is some(stamp) { <div class="latest-stamp"><StampMark stamp={stamp}/></div> }
+    if sheet.stamp is some(stamp) { <div class="latest-stamp"><RubberStamp stamp={stamp}/></div> }
   </div>
 }
