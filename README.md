@@ -25,7 +25,7 @@ Any instructor can demote or disable any other. NOTES.md has who may do what, an
 - An invitation waits without a word while the mail relay is down.
 
 ## What's proved
-`stet prove` shows that no change to the saved data can break these, even by code that's added later (src/rules.stet, src/true_sheets.stet and src/flag_rules.stet). Each is also checked on every change.
+`stet prove` shows that no change to the saved data can break these, even by code that's added later (src/rules.stet). Each is also checked on every change.
 - Only a crew's own members add to its wall or sign for a course on it. One change raises one part by one course, or else completes the course just above the score.
 - Only an instructor lowers a wall, stamps a sheet, sets up or files a crew, says who is on one, or sets someone else's name.
 - Every change to a wall adds one line to its sheet, or for a whole course, one for each part that rose. Each has its author's account, the name that they had, and the time. No line is changed or removed. The sheet shows only the name, which two people may share.

@@ -2,15 +2,19 @@
 // says who may see what.
 part access
 part crew_changes
+part crew_rules
 part flag_changes
 part flag_rules
 part name_changes
 part open_flags
+part people_rules
 part rules
 part saved_rows
+part sheet_rules
 part signing
 part true_sheets
 part wall_changes
+part wall_rules
 
 import calls
 import extra/text_order

@@ -2,6 +2,24 @@
 // samples too, and of the rows that a release starts with.
 part of state
 
+fn keep_sheet_invariants(before: State, after: State, edit checks: saved_state.Checks) {
+  lines_are_real_work = checks.keeps_rule(
+    "a line lays the next course, or takes something down",
+    has_only_real_work(before, after),
+  )
+  proved require lines_are_real_work
+
+  lines_add_up =
+    checks.keeps_rule("a sheet's lines add up to its wall", adds_up_to_wall(before, after))
+  proved require lines_add_up
+
+  stamp_is_latest_strip = checks.keeps_rule(
+    "a crew's stamp is the latest strip on its sheet",
+    has_latest_strip_as_stamp(before, after),
+  )
+  proved require stamp_is_latest_strip
+}
+
 // ## A sheet, as a list of lines
 
 // Read from the top, the lines build the wall from the ground, one real change at a time.

@@ -98,6 +98,8 @@ view StateOfWall(sheet: Sheet) {
       for part in Part.all key part { <Tally sheet={sheet} part={part}/> }
       <WholeCourseButton sheet={sheet}/>
     </div>
-    if sheet.stamp is some(stamp) { <div class="latest-stamp"><RubberStamp stamp={stamp}/></div> }
+    if sheet.stamp is some(stamp) {
+      <div class="latest-stamp"><RubberStamp stamp={stamp}/></div>
+    }
   </div>
 }
