@@ -2,16 +2,13 @@
 import editing { Draft }
 import ../../src/account
 import ./layout { Field, Shell }
-import ./stale_warning { StaleWarning, note_caught_up }
+import ./stale_warning { StaleWarning }
 
 view AccountScreen() at "/account" in Shell {
   live name = await Server.account.my_name()
 
   <title>"Your account"</title>
-  <StaleWarning
-    shown={@name}
-    on.check={if await Server.account.my_name() == @name { note_caught_up() }}
-  />
+  <StaleWarning shown={@name} ask_again={() => await Server.account.my_name()}/>
   <h1>"Your account"</h1>
   <div class="columns">
     <NameForm name={@name}/>

@@ -5,7 +5,7 @@ import ./board_table { BoardTable }
 import ./layout { Shell }
 import ./print_button { PrintButton }
 import ./section { SectionKey }
-import ./stale_warning { StaleWarning, note_caught_up }
+import ./stale_warning { StaleWarning }
 import ../../src/account
 import ../../src/sample
 
@@ -15,17 +15,20 @@ view BoardScreen() at "/" in Shell {
 
   <title>"Site return"</title>
   match @standings {
-    some(standings) => <SiteReturn standings={standings} is_instructor={@is_instructor}/>
-    none => <Waiting/>
+    some(standings) => <SiteReturn standings={standings} is_instructor={@is_instructor}>
+      <BoardWarning shown={@standings}/>
+    </SiteReturn>
+    none => <Waiting><BoardWarning shown={none}/></Waiting>
   }
 }
 
-view Waiting() {
+view BoardWarning(shown: List<Standing>?) {
+  <StaleWarning shown={shown} ask_again={() => await Server.board.standings()}/>
+}
+
+view Waiting(children: view()) {
   <div class="paper empty">
-    <StaleWarning
-      shown={()}
-      on.check={if await Server.board.standings() is none { note_caught_up() }}
-    />
+    children()
     <h1>"You're not on a crew yet"</h1>
     <p>
       "Tell your instructor that you've signed in. The board will appear here once you're on a crew."
@@ -33,12 +36,9 @@ view Waiting() {
   </div>
 }
 
-view SiteReturn(standings: List<Standing>, is_instructor: Bool) {
+view SiteReturn(standings: List<Standing>, is_instructor: Bool, children: view()) {
   <article class="paper">
-    <StaleWarning
-      shown={standings}
-      on.check={if await Server.board.standings() == standings { note_caught_up() }}
-    />
+    children()
     <header>
       <hgroup>
         <p class="caption">"Dry stone walling · Crews in training"</p>

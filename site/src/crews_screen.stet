@@ -6,7 +6,7 @@ import ../../share/direction { isolated }
 import ../../src/crews { ListedCrew }
 import ../../src/state { Job }
 import ./layout { Field, Shell }
-import ./stale_warning { StaleWarning, note_caught_up }
+import ./stale_warning { StaleWarning }
 import ./typed { NameList, Typed }
 
 view CrewsScreen() at "/crews" in Shell {
@@ -16,10 +16,7 @@ view CrewsScreen() at "/crews" in Shell {
 
   <title>"Crews"</title>
   <article class="paper">
-    <StaleWarning
-      shown={@all_crews}
-      on.check={if await Server.crews.list() == @all_crews { note_caught_up() }}
-    />
+    <StaleWarning shown={@all_crews} ask_again={() => await Server.crews.list()}/>
     <header>
       <hgroup>
         <h1>"Crews"</h1>

@@ -8,7 +8,7 @@ import ../../src/crews { ListedCrew }
 import ../../src/people { Person }
 import ../../src/roles { Role }
 import ./layout { Field, Shell }
-import ./stale_warning { StaleWarning, note_caught_up }
+import ./stale_warning { StaleWarning }
 import ./typed { Typed }
 
 const columns = [
@@ -29,10 +29,7 @@ view PeopleScreen() at "/people" in Shell {
   <article class="paper">
     <StaleWarning
       shown={(@everyone, @all_crews)}
-      on.check={
-        latest = (await Server.people.list(), await Server.crews.list())
-        if latest == (@everyone, @all_crews) { note_caught_up() }
-      }
+      ask_again={() => (await Server.people.list(), await Server.crews.list())}
     />
     <header>
       <hgroup>

@@ -9,7 +9,7 @@ import ./history_table { HistoryTable }
 import ./layout { Shell }
 import ./print_button { PrintButton }
 import ./section { Section }
-import ./stale_warning { StaleWarning, note_caught_up }
+import ./stale_warning { StaleWarning }
 import ./stamp { RubberStamp }
 import ./strip_dialog { StripDialog }
 import ./tally { Tally, WholeCourseButton }
@@ -26,10 +26,7 @@ view SheetScreen(id: Text) at "/crews/{id}" in Shell {
   <article class="paper">
     <StaleWarning
       shown={(@sheet, @entries)}
-      on.check={
-        latest = (await Server.sheets.sheet(id), await Server.history.entries(id))
-        if latest == (@sheet, @entries) { note_caught_up() }
-      }
+      ask_again={() => (await Server.sheets.sheet(id), await Server.history.entries(id))}
     />
     <header>
       <hgroup>
