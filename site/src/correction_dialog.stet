@@ -4,10 +4,9 @@ import widgets/dialog
 import ../../share/wall { Height, Part }
 import ../../src/sheets { Sheet }
 import ../../src/walls
-import ./layout { Field }
-import ./section { Section }
+import ./layout { DialogButtons, Field }
+import ./lowering_form { HeightPicker, Preview }
 import ./typed { Typed }
-import ./wording
 
 // The part to correct, and the height at which it really stands.
 pub data Proposal { part: Part, course: Height }
@@ -21,7 +20,6 @@ pub view CorrectionDialog(sheet: Sheet, offered: Proposal, on.close) {
   live wall = sheet.survey.wall
   live decision = calls.deciding_on(sheet.survey)
   var chosen = offered
-  live corrected = @wall.corrected_to(@chosen.part, @chosen.course)
 
   <dialog.Dialog aria-label="Correct this wall" on.close={on.close()}>
     <h2>"Correct " <Typed text={sheet.job.name}/></h2>
@@ -31,35 +29,27 @@ pub view CorrectionDialog(sheet: Sheet, offered: Proposal, on.close) {
         on.close()
       }
     >
-      <div class="preview">
-        <Section wall={@wall} planned={sheet.job.planned} corrected={@corrected}/>
-        // Her choices stay on the lists, even if someone else lowers the wall meanwhile.
-        <div class="stack">
-          <label>
-            "Part"
-            <select value={@chosen.part} on.change={@chosen = one_course_off(sheet, value)}>
-              for part in Part.all if @wall.height(part) > 0 or part == @chosen.part {
-                <option value={part.name}>{part.label}</option>
-              }
-            </select>
-          </label>
-          <label>
-            "Really stands at"
-            <select value={edit @chosen.course}>
-              for choice in reverse 0..max(@wall.height(@chosen.part), @chosen.course + 1) {
-                <option value="{choice}">{wording.level_name(choice)}</option>
-              }
-            </select>
-          </label>
-          <p class="losses" role="status">{wording.forecast(@wall, @corrected)}</p>
-        </div>
-      </div>
+      <Preview sheet={sheet} lowering={:correction(@chosen.part, @chosen.course)}>
+        <label>
+          "Part"
+          <select value={@chosen.part} on.change={@chosen = one_course_off(sheet, value)}>
+            // Her choice stays on the list, even if someone else takes that part down meanwhile.
+            for part in Part.all if @wall.height(part) > 0 or part == @chosen.part {
+              <option value={part.name}>{part.label}</option>
+            }
+          </select>
+        </label>
+        <HeightPicker
+          label="Really stands at"
+          below={@wall.height(@chosen.part)}
+          course={edit @chosen.course}
+        />
+      </Preview>
       <Field label="Reason" name="reason" required autocomplete="off"/>
       <p class="muted">"This adds a signed line to the sheet, and no stamp. It can't be undone."</p>
-      <footer>
-        <button type="button" on.click={on.close()}>"Cancel"</button>
+      <DialogButtons on.cancel={on.close()}>
         <button class="primary">"Sign the correction"</button>
-      </footer>
+      </DialogButtons>
     </form>
   </dialog.Dialog>
 }

@@ -5,7 +5,7 @@ import widgets/dialog
 import ../../share/direction { isolated }
 import ../../src/crews { ListedCrew }
 import ../../src/state { Job }
-import ./layout { Field, Shell }
+import ./layout { DialogButtons, Field, Shell }
 import ./stale_warning { StaleWarning }
 import ./typed { NameList, Typed }
 
@@ -128,10 +128,9 @@ view CrewEditor(crew: ListedCrew, on.close) {
       <Field label="Name" value={edit @draft.name} required/>
       <Field label="Stretch" value={edit @draft.stretch} required/>
       <Field label="Courses planned" value={edit @draft.planned} inputmode="numeric" required/>
-      <footer>
-        <button type="button" on.click={on.close()}>"Cancel"</button>
+      <DialogButtons on.cancel={on.close()}>
         <button class="primary">"Save"</button>
-      </footer>
+      </DialogButtons>
     </form>
   </dialog.Dialog>
 }

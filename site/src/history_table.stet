@@ -91,7 +91,11 @@ view WhatHappened(entry: Entry, planned: Course) {
     :stripped(course, reason) => {
       <div class="strip-order">
         // The plan may have been lowered since, to less than what stood then.
-        <Section wall={entry.before} planned={max(planned, entry.before.top())} strip_to={course}/>
+        <Section
+          wall={entry.before}
+          planned={max(planned, entry.before.top())}
+          lowering={:strip(course)}
+        />
         <div>
           <RubberStamp stamp={Stamp { course, reason, author: entry.author, at: entry.at }}/>
           <small class="losses">"Took off {wording.losses(entry.before, entry.after)}."</small>

@@ -67,3 +67,11 @@ pub view Entrance(children: view()) in Layout { <main class="flow narrow">childr
 // An input and its label. If what's typed is refused, Stet puts the reason after the label, inside
 // the div.
 pub view Field(label: Str, ...input) {<div><label>{label} <input dir="auto" .../></label></div>}
+
+// The foot of a dialog's form, with Cancel and then the button that sends it.
+pub view DialogButtons(children: view(), on.cancel) {
+  <footer>
+    <button type="button" on.click={on.cancel()}>"Cancel"</button>
+    children()
+  </footer>
+}

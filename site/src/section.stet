@@ -1,23 +1,17 @@
 // A wall's cross-section.
-import ../../share/wall { Course, Height, Wall }
+import ../../share/wall { Course, Wall }
+import ./lowering { Lowering }
 import ./section_shapes { Profile }
 import ./wording
 
-// With `strip_to`, it marks what a strip to that course takes down. With `corrected`, it marks what
-// comes off to leave that wall.
-pub view Section(
-  wall: Wall,
-  planned: Course,
-  strip_to: Height? = none,
-  corrected: Wall? = none,
-  ...svg,
-) {
+// With `lowering`, it picks out what that takes down.
+pub view Section(wall: Wall, planned: Course, lowering: Lowering? = none, ...svg) {
   live profile = Profile(planned)
-  live left = if strip_to is some(course) { some(wall.stripped_to(course)) } else { corrected }
+  live left = lowering?.leaves(wall)
 
   <svg
     viewBox="14 0 172 168"
-    class.correcting={corrected is not none}
+    class.correcting={lowering is some(:correction(_, _))}
     role="img"
     aria-label="Cross-section: {wording.heights(wall)}"
     ...
@@ -28,9 +22,9 @@ pub view Section(
     }
     if wall.score() == planned and @left is none { <path class="cope" d={@profile.cope()}/> }
     <path class="ground" d="M16,{section_shapes.ground + 0.5}H184"/>
-    if strip_to is some(course) {
+    if lowering is some(:strip(course)) {
       <path class="string cut" d="M16,{@profile.level(course)}H184"/>
-    } else if corrected is none and not wall.is_level() and wall.score() > 0 {
+    } else if lowering is none and not wall.is_level() and wall.score() > 0 {
       <path class="string" d="M16,{@profile.level(wall.score())}H184"/>
     }
     <text x="56" y="165">"near"</text>

@@ -5,10 +5,9 @@ import widgets/dialog
 import ../../share/wall { Height, Wall }
 import ../../src/sheets { Sheet }
 import ../../src/walls
-import ./layout { Field }
-import ./section { Section }
+import ./layout { DialogButtons, Field }
+import ./lowering_form { HeightPicker, Preview }
 import ./typed { Typed }
-import ./wording
 
 const usual_reasons: List<Text> = [
   "Hollow. Pack the hearting as you go.",
@@ -18,7 +17,6 @@ const usual_reasons: List<Text> = [
 ]
 
 pub view StripDialog(sheet: Sheet, on.close) {
-  live wall = sheet.survey.wall
   live decision = calls.deciding_on(sheet.survey)
   var course = likeliest_course(sheet.survey.wall)
 
@@ -30,30 +28,17 @@ pub view StripDialog(sheet: Sheet, on.close) {
         on.close()
       }
     >
-      <div class="preview">
-        <Section wall={@wall} planned={sheet.job.planned} strip_to={@course}/>
-        <div class="stack">
-          <label>
-            "Strip back to"
-            <select value={edit @course}>
-              // Her choice stays on the list, even if someone else strips the wall meanwhile.
-              for choice in reverse 0..max(@wall.top(), @course + 1) {
-                <option value="{choice}">{wording.level_name(choice)}</option>
-              }
-            </select>
-          </label>
-          <p class="losses" role="status">{wording.forecast(@wall, @wall.stripped_to(@course))}</p>
-        </div>
-      </div>
+      <Preview sheet={sheet} lowering={:strip(@course)}>
+        <HeightPicker label="Strip back to" below={sheet.survey.wall.top()} course={edit @course}/>
+      </Preview>
       <Field label="Reason" name="reason" list="usual-reasons" required autocomplete="off"/>
       <datalist id="usual-reasons">
         for reason in usual_reasons { <option value={reason}></option> }
       </datalist>
       <p class="muted">"Everyone on the course will see your stamp, and it can't be undone."</p>
-      <footer>
-        <button type="button" on.click={on.close()}>"Cancel"</button>
+      <DialogButtons on.cancel={on.close()}>
         <button class="danger"><Icon name={icons.stamp}/>"Stamp the order"</button>
-      </footer>
+      </DialogButtons>
     </form>
   </dialog.Dialog>
 }
