@@ -2,6 +2,7 @@
 // reply, the board and the sheets with the plain model in site_model.tests.
 import calls { Edit, Seen }
 import server/scenarios { TestClient, kill, start }
+import ../share/reports { Survey }
 import ../share/wall { Course, Part }
 import ./account { signed_in }
 import ./board
@@ -10,11 +11,11 @@ import ./flags
 import ./history { Entry }
 import ./main { play }
 import ./people { id_of, invited }
-import ./scenes { job_for, lay_whole, open_site, report_on, set_out, survey }
+import ./scenes { job_for, lay_whole, open_site, set_out, survey }
 import ./sheets
 import ./site_model { Flag, Model, ModelCrew, Person, board_row }
 import ./state { Planned }
-import ./walls { Survey }
+import ./walls
 
 type Few = Int where 1 <= it <= 3
 
@@ -140,7 +141,7 @@ fn Day.press(edit self, who: Person, part: Part) {
   Phone { client, crew, seen, known, .. } = copy @phones[Int(who)]
   now = copy @model.crews[crew]
   course: Course = known.height(part) + 1
-  call = Server.walls.record(now.id, report_on(seen, part, course))
+  call = Server.walls.record(now.id, seen.report(part, course))
   if @model.places.get(who) != crew {
     expect client.send(call) fails e and e.kind is :forbidden
   } else if known.orders != now.orders

@@ -2,12 +2,13 @@
 // make. Nothing calls this code. The exports that take `Staff` refuse them before any of our code
 // runs.
 import server/backend { Tx, User }
+import ../share/reports { Report, WholeReport }
 import ./account
 import ./board
 import ./flags
 import ./history
 import ./sheets
-import ./state { Report, State, WholeReport }
+import ./state { State }
 import ./walls
 
 type Outcome<T, E> = replied(T) | refused(E)

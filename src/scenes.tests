@@ -9,6 +9,7 @@
 import calls { Edit, Seen }
 import test_tabs { BrowserTab, css, open_blank_tab }
 import server/scenarios { TestClient }
+import ../share/reports { Survey }
 import ../share/wall { Course, Height, Part, Wall }
 import ./account { joined, sign_in_by_form, signed_in }
 import ./board { Standing }
@@ -17,8 +18,8 @@ import ./flags { FlagReceipt }
 import ./history { Entry }
 import ./people { invited }
 import ./sheets
-import ./state { CrewName, Job, Planned, Reason, Report, WholeReport }
-import ./walls { Receipt, Survey }
+import ./state { CrewName, Job, Planned, Reason }
+import ./walls { Receipt }
 
 // ## Sites to start from
 
@@ -90,19 +91,12 @@ pub fn file_crew(instructor: TestClient, crew_id: Str) {
 
 // Reports a course from a screen that shows this.
 pub fn lay_on(trainee: TestClient, seen: Survey, part: Part, course: Course) -> Receipt {
-  trainee.send(Server.walls.record(seen.crew_id, report_on(seen, part, course)))
-}
-
-pub fn report_on(seen: Survey, part: Part, course: Course) -> Report {
-  last_correction = seen.last_corrections.line_for(part)
-  Report { part, course, last_strip: seen.last_strip, last_correction }
+  trainee.send(Server.walls.record(seen.crew_id, seen.report(part, course)))
 }
 
 // Reports all of a course from a screen that shows this.
 pub fn lay_whole(trainee: TestClient, seen: Survey, course: Course) -> Bool {
-  Survey { crew_id, last_strip, last_corrections, .. } = copy seen
-  report = WholeReport { course, last_strip, last_corrections }
-  trainee.send(Server.walls.record_whole(crew_id, report))
+  trainee.send(Server.walls.record_whole(seen.crew_id, seen.whole_report(course)))
 }
 
 // Records each course that's missing, a part at a time.

@@ -1,11 +1,12 @@
 // A crew's sheet, which has its wall and the history of it.
 import server/backend { User }
 import ../share/author { Author, Signature }
+import ../share/reports { Survey }
 import ../share/wall { Course, Part }
 import ./board { Stamp }
 import ./history
 import ./state { Job, State, Viewer }
-import ./walls { Survey }
+import ./walls
 
 // Who recorded the course that's now on top of a part.
 pub data TopCourse { part: Part, course: Course, author: Author, at: Moment }

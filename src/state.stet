@@ -24,6 +24,7 @@ import server/saved_state
 import server/store
 import ../share/author { Author, Signature }
 import ../share/direction
+import ../share/reports { Report, WholeReport }
 import ../share/wall { Course, Height, LastCorrections, Part, Wall, max_courses }
 import ./legibility { as_read, check_legible, is_legible, reading_key }
 import ./roles { Role }

@@ -1,12 +1,6 @@
 // How a wall changes. Each change is also written on the crew's sheet.
 part of state
 
-// A trainee's word that a course is up. It names the course, and doesn't say "one more", so that a
-// second report of the same work can be told from new work. `last_strip` is the crew's and
-// `last_correction` is this part's, as the trainee saw them, so that a late report can't put back a
-// course that has come down.
-pub data Report { part: Part, course: Course, last_strip: Int, last_correction: Int }
-
 // Returns false if the course had already been counted.
 pub fn State.record(edit self, tx: Tx, crew_id: Str, report: Report) -> Bool {
   spec was = (old self).crews.row(crew_id)
@@ -57,15 +51,6 @@ fn check_report(crew: Crew, report: Report) {
   if report.course > next {
     fail calls.invalid("Course {next} of the {report.part.noun} has to be recorded first.")
   }
-}
-
-// A trainee's word that a course is up on all three parts. It has the last correction of each,
-// since a part that had the course when they looked may have lost it since.
-pub data WholeReport { course: Course, last_strip: Int, last_corrections: LastCorrections }
-
-fn WholeReport.for_part(self, part: Part) -> Report {
-  last_correction = @last_corrections.line_for(part)
-  Report { part, course: @course, last_strip: @last_strip, last_correction }
 }
 
 // Records the course on each part that lacks it. If one is refused, the failure also undoes those

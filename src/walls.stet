@@ -2,17 +2,10 @@
 import calls { Seen }
 import server/backend { Staff, Tx, User }
 import ../share/author { Author }
-import ../share/wall { Course, Height, LastCorrections, Part, Wall }
+import ../share/reports { Report, Survey, WholeReport }
+import ../share/wall { Course, Height, Part }
 import ./history
-import ./state { Crew, Reason, Report, State, WholeReport }
-
-// A wall as someone saw it. With the last two, one that has been lowered and rebuilt is different.
-pub data Survey {
-  key crew_id: Text,
-  wall: Wall,
-  last_strip: Int,
-  last_corrections: LastCorrections,
-}
+import ./state { Crew, Reason, State }
 
 pub fn survey_of(crew_id: Str, crew: Crew) -> Survey {
   Survey {
@@ -23,8 +16,9 @@ pub fn survey_of(crew_id: Str, crew: Crew) -> Survey {
   }
 }
 
-spec fn Survey.still_shows(self, crew: Crew) -> Bool {
-  (@wall, @last_strip, @last_corrections) == (crew.wall, crew.last_strip, crew.last_corrections)
+spec fn still_shows(seen: Survey, crew: Crew) -> Bool {
+  (seen.wall, seen.last_strip, seen.last_corrections)
+    == (crew.wall, crew.last_strip, crew.last_corrections)
 }
 
 // What became of a report.
@@ -92,7 +86,7 @@ export mutation strip(
   spec id = seen.value.crew_id
   claim if succeeds {
     (old db).saved_crew(id) is some(crew)
-      and seen.value.still_shows(crew)
+      and still_shows(seen.value, crew)
       and db.standing_wall(id) == seen.value.wall.stripped_to(course)
       and db.saved_line(id, crew.line_count + 1)?.event == :stripped(course, reason)
   }
@@ -123,7 +117,7 @@ export mutation correct(
   spec id = seen.value.crew_id
   claim if succeeds {
     (old db).saved_crew(id) is some(crew)
-      and seen.value.still_shows(crew)
+      and still_shows(seen.value, crew)
       and db.saved_crew(id)?.last_strip == crew.last_strip
       and db.saved_line(id, crew.line_count + 1)?.event == :corrected(part, course, reason)
       and every any_part: Part {

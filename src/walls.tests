@@ -1,6 +1,6 @@
 import tasks
 import server/scenarios { TestClient, anonymous, kill, start }
-import ../share/wall { Course, Part }
+import ../share/wall { Course, Part, Wall }
 import ./account { joined }
 import ./crews
 import ./main { play }
@@ -12,12 +12,8 @@ import ./scenes {
 
 // Reports a course from a screen that hasn't heard of any strip or correction.
 fn lay(trainee: TestClient, crew_id: Str, part: Part, course: Course) -> Receipt {
-  trainee.send(Server.walls.record(crew_id, Report {
-    part,
-    course,
-    last_strip: 0,
-    last_correction: 0,
-  }))
+  report = Report { part, course, last_strip: 0, last_correction: 0 }
+  trainee.send(Server.walls.record(crew_id, report))
 }
 
 test "a second report of a course is told who recorded it, and changes nothing" with scenarios {

@@ -3,6 +3,7 @@ import tasks
 import test_tabs { BrowserTab, css }
 import server/scenarios { anonymous, becomes_true, kill, start, wait }
 import ../share/author { Author }
+import ../share/reports { Survey }
 import ../share/wall { Part, Wall }
 import ./account { joined }
 import ./history
@@ -82,7 +83,7 @@ test "only its own crew records a whole course, and the refusal tells an outside
   play(() => {
     site = site_at(1, 1, 1)
     seen = survey(site.ann, site.gate)
-    nowhere = walls.Survey { ..seen, crew_id: "none" }
+    nowhere = Survey { ..seen, crew_id: "none" }
     for outsider in [crew_member("cy", set_out(site.ida, "Beck")), copy site.ida, joined("di")] {
       for course in [1, 2, 9] {
         for target in [copy seen, copy nowhere] {

@@ -4,7 +4,6 @@ import widgets/dialog
 import widgets/toasts
 import ../../share/wall { Course, Part }
 import ../../src/sheets { Sheet }
-import ../../src/state { Report, WholeReport }
 import ../../src/walls
 import ./typed { AuthorName }
 import ./wording
@@ -40,9 +39,7 @@ pub view Tally(sheet: Sheet, part: Part) {
 // The report is made before the question is asked. If a crewmate records the same course while it's
 // open, this is then a second report of that one, and not a report of the next.
 fn ask_and_record(sheet: Sheet, part: Part, course: Course) {
-  crew_id = copy sheet.survey.crew_id
-  last_correction = sheet.survey.last_corrections.line_for(part)
-  report = Report { part, course, last_strip: sheet.survey.last_strip, last_correction }
+  (crew_id, report) = (copy sheet.survey.crew_id, sheet.survey.report(part, course))
   question = "Is course {course} of the {part.noun} up?"
   outlook = wording.outlook(sheet.survey.wall, part, course)
   if not await ask(question, what_to_know(sheet, [part], outlook)) { return }
@@ -71,9 +68,8 @@ pub view WholeCourseButton(sheet: Sheet) {
 
 // As for one part, the report is made before the question is asked.
 fn ask_and_record_whole(sheet: Sheet, course: Course) {
-  walls.Survey { crew_id, wall, last_strip, last_corrections } = copy sheet.survey
-  report = WholeReport { course, last_strip, last_corrections }
-  lacking = wall.parts_lacking(course)
+  (crew_id, report) = (copy sheet.survey.crew_id, sheet.survey.whole_report(course))
+  lacking = sheet.survey.wall.parts_lacking(course)
   question = "Is course {course} up on {wording.each_of(lacking)}?"
   outlook = "Course {course} brings your score to {course}."
   if not await ask(question, what_to_know(sheet, lacking, outlook)) { return }
