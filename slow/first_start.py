@@ -6,9 +6,9 @@ Run it by hand. It builds the app afresh, and needs README.md's own ports to be 
 import contextlib, os, pathlib, re, shutil, signal, subprocess, sys, tempfile, time
 
 PROJECT = pathlib.Path(__file__).resolve().parent.parent
-os.environ |= {"URL": "", "SKIP_FILE": "/dev/stderr"}  # paper.py expects these from `stet test`.
 sys.path.insert(0, str(PROJECT / "test"))
-from paper import chromium, wait_for
+from helpers.browser import chromium
+from helpers.waiting import wait_for
 
 
 def ways_to_start():
@@ -39,44 +39,35 @@ def running(command):
             time.sleep(3)  # The server takes a moment to give up its port.
 
 
-def find(browser, selector, words):
-    """Waits for an element with these words, and returns an expression for it."""
-    element = f"[...document.querySelectorAll('{selector}')].find(it => it.innerText.trim() == `{words}`)"
-    wait_for(words, lambda: browser.evaluate(f"!!{element}"))
-    return element
-
-
-def press(browser, words, fields={}):
-    for label, text in fields.items():
-        browser.evaluate(f"{find(browser, 'label', label)}.control.focus(), true")
-        browser.send("Input.insertText", text=text)
-    browser.evaluate(f"{find(browser, 'a, button', words)}.click(), true")
-
-
 def follow_link(browser, printed, number, email):
     def links():
         return re.findall(r"http://[^\s\"]+/reset#\w+", printed())
 
     wait_for("a link", lambda: len(links()) == number)
     browser.send("Page.navigate", url=links()[-1])
-    find(browser, "h1", "Choose a password")
-    press(browser, "Set password", {"Password": "another-password"})
-    press(browser, "Sign in with it")
-    press(browser, "Sign in", {"Email": email, "Password": "another-password"})
-    press(browser, "Sign out")
+    browser.wait_to_see("h1", "Choose a password")
+    browser.fill({"Password": "another-password"})
+    browser.press("Set password")
+    browser.press("Sign in with it")
+    browser.fill({"Email": email, "Password": "another-password"})
+    browser.press("Sign in")
+    browser.press("Sign out")
 
 
 for command, address in ways_to_start():
     email, password = re.search(r"ADMIN_EMAIL=(\S+) ADMIN_PASSWORD=(\S+)", command).groups()
     with running(command) as printed, chromium() as browser:
-        browser.open_signed_in_tab()  # There's no cookie yet, so it's a visitor's.
-        browser.send("Page.navigate", url=address)
-        press(browser, "Sign in", {"Email": email, "Password": password})
-        press(browser, "People")
-        press(browser, "Invite", {"Their name": "Cy", "Their email": "cy@example.com"})
+        browser.open_tab(address)
+        browser.visit("/", until=".sign-in")
+        browser.fill({"Email": email, "Password": password})
+        browser.press("Sign in")
+        browser.press("People")
+        browser.fill({"Their name": "Cy", "Their email": "cy@example.com"})
+        browser.press("Invite")
         follow_link(browser, printed, 1, "cy@example.com")
-        press(browser, "Forgot your password?")
-        find(browser, "h1", "Forgot your password?")
-        press(browser, "Send a link", {"Email": email})
+        browser.press("Forgot your password?")
+        browser.wait_to_see("h1", "Forgot your password?")
+        browser.fill({"Email": email})
+        browser.press("Send a link")
         follow_link(browser, printed, 2, email)
     print(f"ok: {command}")

@@ -4,8 +4,11 @@
 A test tab gives text in the order that it's stored, so it can't see one word move another.
 """
 import datetime
-from paper import Printout, build, call, chromium, serving, squeezed, strip, wait_for
-from upgrade import sign_in, unpacked
+from helpers.browser import chromium
+from helpers.client import build, call, correct, open_tab_as, rename, set_out, sign_in, strip
+from helpers.printout import Printout, squeezed
+from helpers.server import serving, unpacked
+from helpers.waiting import wait_for
 
 # For each paragraph in the elements that match, its text as stored and its lines as drawn. Both
 # leave out spaces and hidden characters.
@@ -47,14 +50,13 @@ def expect_drawn(browser, selector, *expected):
 
 def each_layout(browser):
     for width, media in [(360, ""), (680, "print"), (1280, "")]:
-        browser.send("Emulation.setDeviceMetricsOverride", width=width, height=900, deviceScaleFactor=1, mobile=False)
+        browser.resize(width)
         browser.send("Emulation.setEmulatedMedia", media=media)
         yield
 
 
 def open_british_tab(browser):
-    sign_in("ida")
-    browser.open_signed_in_tab()
+    open_tab_as(browser, "ida")
     browser.send("Emulation.setUserAgentOverride", userAgent="", acceptLanguage="en-GB")
     browser.send("Emulation.setTimezoneOverride", timezoneId="UTC")
 
@@ -70,25 +72,11 @@ def british(at):
     return f"{moment.day} {moment:%b %Y, %H:%M}".replace("Sep", "Sept")
 
 
-def rename(person, name):
-    """Leaves them signed in."""
-    sign_in(person)
-    call("account/rename", name={"was": call("account/my_name"), "now": name})
-
-
-def set_out(name, members, stretch="By the beck"):
-    sign_in("ida")
-    crew = call("crews/add", job={"name": name, "stretch": stretch, "planned": 8})
-    for person in call("people/list"):
-        if person["email"].split("@")[0] in members:
-            call("people/place", id=person["id"], crew_id=crew)
-    return crew
-
-
 MUHAMMAD, ALI, SARAH, HOLLOW = "محمد", "علي", "שרה", "חלול"
 
 
 def check_dates(browser, bo, bo_drawn):
+    sign_in("ida")
     crew = set_out(f"Fold {bo}", ["bo"])
     rename("bo", bo)
     build(crew, near=1)
@@ -116,6 +104,7 @@ def check_dates(browser, bo, bo_drawn):
 
 
 def check_members(browser):
+    sign_in("ida")
     crew = set_out("Stile", ["ann", "bo", "cy"])
     for person, name in [("ann", "Ed"), ("cy", ALI), ("bo", MUHAMMAD)]:
         rename(person, name)
@@ -146,17 +135,6 @@ KINDS = [
 ]
 
 
-def press(browser, words, then):
-    """Presses the first button whose label starts with these words, and waits for what `then` selects."""
-    button = f"""[...document.querySelectorAll('button')]
-        .find(it => (it.ariaLabel ?? it.innerText).trim().startsWith({words!r}))"""
-
-    def is_done():  # A press is lost if the page's script hasn't come yet.
-        return browser.evaluate(f"!!document.querySelector({then!r}) || ({button}?.click(), false)")
-
-    wait_for(words, is_done)
-
-
 def check_every_screen(browser, kind):
     """Each paragraph has to be drawn in its stored order, with each typed text in its own."""
     texts = [kind[0].replace("#", str(digit)) for digit in range(9)]
@@ -171,6 +149,7 @@ def check_every_screen(browser, kind):
                 expected = expected.replace(typed, drawn)
             assert "".join(lines) == expected, (lines, expected)
 
+    sign_in("ida")
     crew = set_out(name, ["ida", "ann", "bo"], stretch)
     rename("ann", ann)
     rename("bo", bo)
@@ -179,8 +158,7 @@ def check_every_screen(browser, kind):
     rename("ida", ida)
     call("flags/let_stand", crew_id=crew, line=1)
     strip(crew, 2, strip_reason)
-    seen = call("sheets/sheet", crew_id=crew)["survey"]
-    call("walls/correct", seen=seen, part="far", course=0, reason=correction_reason)
+    correct(crew, "far", 0, correction_reason)
     rename("ida", ida_now)
     rename("bo", bo_now)
 
@@ -189,10 +167,10 @@ def check_every_screen(browser, kind):
         visit(browser, path)
         check()
 
-    for path, button in [(sheet, "Order a strip"), (sheet, "Make a correction"), (sheet, "Record course 3"),
+    for path, button in [(sheet, "Order a strip"), (sheet, "Make a correction"), (sheet, "Record course 3 of the near face"),
                          ("/crews", f"File {name}"), ("/crews", f"Edit {name}")]:
         visit(browser, path)
-        press(browser, button, then="dialog[open]")
+        browser.press(button, until="dialog[open]")
         check("dialog")
 
     # That last dialog has the name and the stretch in its fields.
@@ -201,18 +179,16 @@ def check_every_screen(browser, kind):
     assert directions == [own_direction, own_direction, "ltr"], directions
 
     # Bo gets in first, both times.
-    for button, answer in [("Flag line 1", "Yes, flag it"), ("Record course 3", "Yes, record it")]:
+    for button, answer in [("Flag line 1", "Yes, flag it"), ("Record course 3 of the near face", "Yes, record it")]:
         visit(browser, sheet)
-        press(browser, button, then="dialog[open]")
+        browser.press(button, until="dialog[open]")
         build(crew, near=3 if "Record" in button else 2)
-        press(browser, answer, then=".toasts button")
+        browser.press(answer, until=".toasts button")
         check(".toasts")
 
     visit(browser, "/crews")
-    for field, text in [("name", name), ("stretch", "By the beck")]:
-        browser.evaluate(f"document.querySelector('[name={field}]').focus(), true")
-        browser.send("Input.insertText", text=text)
-    press(browser, "Add crew", then=".form-error")
+    browser.fill({"Crew's name": name, "Their stretch": "By the beck"})
+    browser.press("Add crew", until=".form-error")
     check(".form-error")
 
 
@@ -225,5 +201,5 @@ with unpacked("saved_site.zip") as data, chromium() as browser, serving(data):
 for kind in KINDS:
     with unpacked("saved_site.zip") as data, chromium() as browser, serving(data):
         open_british_tab(browser)
-        browser.send("Emulation.setDeviceMetricsOverride", width=1280, height=900, deviceScaleFactor=1, mobile=False)
+        browser.resize(1280)
         check_every_screen(browser, kind)

@@ -8,20 +8,11 @@ saved_odd_text.zip is from commit a905394, which took text with no letter or dig
 wall of "???", which was stripped to course 1. Her name, its stretch and the reason are all U+FFFC.
 The other crews are bare. They include " Yew", "Crew  9", and "Gate" followed by U+FFFC.
 """
-import contextlib, os, re, tempfile, zipfile
-from paper import LOGIN, Printout, call, check_table, chromium, cookies, record_whole, serving, squeezed, strip
-
-
-@contextlib.contextmanager
-def unpacked(name):
-    with tempfile.TemporaryDirectory() as data:
-        zipfile.ZipFile(os.path.join(os.path.dirname(__file__), name)).extractall(data)
-        yield data
-
-
-def sign_in(name):
-    cookies.cookiejar.clear()  # Or this would end the session of a tab that shares the cookie.
-    call("account/sign_in", email=f"{name}@example.com", password=LOGIN["password"])
+import re
+from helpers.browser import chromium
+from helpers.client import call, correct, file_crew, open_tab_as, record_whole, sign_in, strip
+from helpers.printout import SHEET_HEADINGS, Printout, expect_table, squeezed
+from helpers.server import serving, unpacked
 
 
 def board():
@@ -32,11 +23,6 @@ def heights(wall):
     return [wall["near"], wall["hearting"], wall["far"]]
 
 
-def texts(browser, selector):
-    found = browser.evaluate(f"[...document.querySelectorAll('{selector}')].map(it => it.innerText)")
-    return [" ".join(text.split()) for text in found]
-
-
 def courses(label, top):
     return [f"{label}, course {course}" for course in range(1, top + 1)]
 
@@ -44,20 +30,20 @@ def courses(label, top):
 def check_as_saved(browser):
     browser.visit("/")
     for column, expected in [("place", ["1", "2"]), ("near", ["6", "3"]), ("hearting", ["5", "3"]), ("far", ["4", "3"])]:
-        assert texts(browser, f"td.cell-{column}") == expected, column
-    assert texts(browser, "td.cell-crew") == ["Gate By the beck Ann, Bo", "Beck By the beck Cy"]
-    assert texts(browser, ".stamp strong, .stamp p, .flagged") == ["STRIPPED TO COURSE 3", "Running joint"]
+        assert browser.texts(f"td.cell-{column}") == expected, column
+    assert browser.texts("td.cell-crew") == ["Gate By the beck Ann, Bo", "Beck By the beck Cy"]
+    assert browser.texts(".stamp strong, .stamp p, .flagged") == ["STRIPPED TO COURSE 3", "Running joint"]
     assert board()["Beck"]["stamp"]["at"] == "2027-01-09T00:47:10.745Z"
 
     browser.visit(f"/crews/{board()['Gate']['id']}")
     laid = courses("Near face", 6) + courses("Hearting", 5) + courses("Far face", 4)
-    assert texts(browser, "td.cell-entry")[::-1] == laid
-    assert [signed.split()[0] for signed in texts(browser, "td.cell-signed")] == ["Ann"] * 15
+    assert browser.texts("td.cell-entry")[::-1] == laid
+    assert [signed.split()[0] for signed in browser.texts("td.cell-signed")] == ["Ann"] * 15
 
     browser.visit(f"/crews/{board()['Beck']['id']}")
-    assert len(texts(browser, "td.cell-entry")) == 13
-    assert texts(browser, "del") == ["Far face, course 4", "Hearting, course 4", "Near face, course 4"]
-    assert texts(browser, ".struck") == ["stripped at line 13"] * 3
+    assert len(browser.texts("td.cell-entry")) == 13
+    assert browser.texts("del") == ["Far face, course 4", "Hearting, course 4", "Near face, course 4"]
+    assert browser.texts(".struck") == ["stripped at line 13"] * 3
 
 
 def check_gate(wall, flagged):
@@ -74,8 +60,7 @@ def put_gate_right(gate):
     sign_in("ida")
     strip(gate, 5, "Traced")
     check_gate([5, 5, 4], flagged=[4, 15])
-    seen = call("sheets/sheet", crew_id=gate)["survey"]
-    call("walls/correct", seen=seen, part="near", course=2, reason="Wrong button")
+    correct(gate, "near", 2, "Wrong button")
     check_gate([2, 5, 4], flagged=[15])
     assert board()["Gate"]["stamp"]["course"] == 5
     strip(gate, 3, "Hollow")
@@ -84,8 +69,8 @@ def put_gate_right(gate):
 
 def check_printout(browser, gate):
     printout = Printout(browser.print_to_a4(f"/crews/{gate}"))
-    check_table(printout, 18, "Line Entry Signed Near Hearting Far Score")
-    assert texts(browser, "td.cell-line") == [str(line) for line in range(18, 0, -1)]
+    expect_table(printout, 18, SHEET_HEADINGS)
+    assert browser.texts("td.cell-line") == [str(line) for line in range(18, 0, -1)]
     paper = "".join(printout.pages.values())
     for words, count in [
         ("Flagged by Bo,", 3), ("Near face corrected to course 2 Wrong button", 1),
@@ -97,15 +82,13 @@ def check_printout(browser, gate):
 
 def check_site_before_flags(browser, data):
     with serving(data):
-        sign_in("ida")
-        browser.open_signed_in_tab()
+        open_tab_as(browser, "ida")
         check_as_saved(browser)
         gate = board()["Gate"]["id"]
         put_gate_right(gate)
 
     with serving(data):
-        sign_in("bo")
-        browser.open_signed_in_tab()
+        open_tab_as(browser, "bo")
         check_gate([2, 3, 3], flagged=[])
         check_printout(browser, gate)
 
@@ -115,25 +98,20 @@ def edit_crew(name, /, **changes):
     call("crews/update", id=row["id"], change={"was": row["job"], "now": row["job"] | changes})
 
 
-def file_crew(name):
-    call("crews/file", seen=next(crew for crew in call("crews/list") if crew["job"]["name"] == name))
-
-
 def check_blank_text(browser):
     blank = "\ufffc"
-    sign_in("ann")
-    browser.open_signed_in_tab()
+    open_tab_as(browser, "ann")
     crew = board()["???"]
     assert len(board()) == 9 and heights(crew["wall"]) == [1, 1, 1]
     assert (crew["job"]["stretch"], crew["members"], crew["stamp"]["reason"]) == (blank, [blank], blank)
     browser.visit(f"/crews/{crew['id']}")
-    assert texts(browser, "td.cell-line") == ["5", "4", "3", "2", "1"]
+    assert browser.texts("td.cell-line") == ["5", "4", "3", "2", "1"]
 
     assert record_whole(crew["id"], 2) is True
     call("flags/raise", crew_id=crew["id"], line=8)
     call("account/rename", name={"was": blank, "now": "Ann"})
     browser.visit(f"/crews/{crew['id']}")
-    renamed = [signed.startswith(f"{blank} (now Ann) ") for signed in texts(browser, "td.cell-signed")]
+    renamed = [signed.startswith(f"{blank} (now Ann) ") for signed in browser.texts("td.cell-signed")]
     assert renamed == [True] * 3 + [False] + [True] * 4, renamed
 
     sign_in("ida")
@@ -141,19 +119,19 @@ def check_blank_text(browser):
     edit_crew("???", planned=9)
     edit_crew("???", name="Stile")
     assert board()["Stile"]["job"] == {"name": "Stile", "stretch": blank, "planned": 9}
-    file_crew("Stile")
+    file_crew(board()["Stile"]["id"])
     edit_crew(f"Gate{blank}", planned=9)
-    file_crew(f"Gate{blank}")
+    file_crew(board()[f"Gate{blank}"]["id"])
     assert len(board()) == 7
 
 
 def check_site_with_odd_text(browser, data):
     with serving(data):
         check_blank_text(browser)
-        browser.open_signed_in_tab()
+        open_tab_as(browser, "ida")
         browser.visit("/")
-        assert texts(browser, "td .row-link") == ["Ash", "beck", "Crew 3", "Crew 9", "Crew 10", "Gate", "Yew"]
-        assert texts(browser, "td.cell-place") == ["=1"] * 7
+        assert browser.texts("td .row-link") == ["Ash", "beck", "Crew 3", "Crew 9", "Crew 10", "Gate", "Yew"]
+        assert browser.texts("td.cell-place") == ["=1"] * 7
 
 
 if __name__ == "__main__":
