@@ -5,7 +5,7 @@ import ../../share/wall { Height, Part }
 import ../../src/sheets { Sheet }
 import ../../src/walls
 import ./layout { DialogButtons, Field }
-import ./lowering_form { HeightPicker, Preview }
+import ./lowering_form { HeightOptions, Preview }
 import ./typed { Typed }
 
 // The part to correct, and the height at which it really stands.
@@ -39,11 +39,12 @@ pub view CorrectionDialog(sheet: Sheet, offered: Proposal, on.close) {
             }
           </select>
         </label>
-        <HeightPicker
-          label="Really stands at"
-          below={@wall.height(@chosen.part)}
-          course={edit @chosen.course}
-        />
+        <label>
+          "Really stands at"
+          <select value={edit @chosen.course}>
+            <HeightOptions below={@wall.height(@chosen.part)} chosen={@chosen.course}/>
+          </select>
+        </label>
       </Preview>
       <Field label="Reason" name="reason" required autocomplete="off"/>
       <p class="muted">"This adds a signed line to the sheet, and no stamp. It can't be undone."</p>

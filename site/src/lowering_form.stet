@@ -18,14 +18,10 @@ pub view Preview(sheet: Sheet, lowering: Lowering, children: view()) {
   </div>
 }
 
-// Her choice stays on the list, even if someone else lowers the wall meanwhile.
-pub view HeightPicker(label: Str, below: Height, edit course: Height) {
-  <label>
-    {label}
-    <select value={edit @course}>
-      for choice in reverse 0..max(below, @course + 1) {
-        <option value="{choice}">{wording.level_name(choice)}</option>
-      }
-    </select>
-  </label>
+// The heights to choose from. Her choice stays on the list, even if someone else lowers the wall
+// meanwhile.
+pub view HeightOptions(below: Height, chosen: Height) {
+  for choice in reverse 0..max(below, chosen + 1) {
+    <option value="{choice}">{wording.level_name(choice)}</option>
+  }
 }

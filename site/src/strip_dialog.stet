@@ -6,7 +6,7 @@ import ../../share/wall { Height, Wall }
 import ../../src/sheets { Sheet }
 import ../../src/walls
 import ./layout { DialogButtons, Field }
-import ./lowering_form { HeightPicker, Preview }
+import ./lowering_form { HeightOptions, Preview }
 import ./typed { Typed }
 
 const usual_reasons: List<Text> = [
@@ -29,7 +29,12 @@ pub view StripDialog(sheet: Sheet, on.close) {
       }
     >
       <Preview sheet={sheet} lowering={:strip(@course)}>
-        <HeightPicker label="Strip back to" below={sheet.survey.wall.top()} course={edit @course}/>
+        <label>
+          "Strip back to"
+          <select value={edit @course}>
+            <HeightOptions below={sheet.survey.wall.top()} chosen={@course}/>
+          </select>
+        </label>
       </Preview>
       <Field label="Reason" name="reason" list="usual-reasons" required autocomplete="off"/>
       <datalist id="usual-reasons">
