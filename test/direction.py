@@ -3,7 +3,7 @@
 
 A test tab gives text in the order that it's stored, so it can't see one word move another.
 """
-import datetime
+import collections, datetime
 from helpers.browser import chromium
 from helpers.client import build, call, correct, open_tab_as, rename, set_out, sign_in, strip
 from helpers.printout import Printout, squeezed
@@ -123,83 +123,112 @@ def check_members(browser):
         expect_drawn(browser, "td.cell-signed", f"{MUHAMMAD[::-1]} (now Bo) {laid}")
 
 
-# Kinds of text that can move what's around them, as typed and as they should be drawn. A digit
-# takes the place of the #, so that no two texts on a site are the same.
+# Kinds of text that can move what's around them, as typed and as they should be drawn, with the
+# direction of a field that holds one. A digit takes the place of the #, so that no two texts on a
+# site are the same.
+Kind = collections.namedtuple("Kind", "typed drawn direction")
 KINDS = [
-    (f"{SARAH}#!", f"!#{SARAH[::-1]}"),
-    (f"#{MUHAMMAD}(", f"({MUHAMMAD[::-1]}#"),
-    ("Ed#\u200f", "Ed#"),
-    ("٣٤#", "٣٤#"),
-    (f"Ed#\u2029{SARAH}", f"Ed#{SARAH[::-1]}"),  # The end of a paragraph ends any isolation too.
-    (f"Ed#\x1c{SARAH}", f"Ed#{SARAH[::-1]}"),
+    Kind(f"{SARAH}#!", f"!#{SARAH[::-1]}", "rtl"),
+    Kind(f"#{MUHAMMAD}(", f"({MUHAMMAD[::-1]}#", "rtl"),
+    Kind("Ed#\u200f", "Ed#", "ltr"),
+    Kind("٣٤#", "٣٤#", "ltr"),
+    Kind(f"Ed#\u2029{SARAH}", f"Ed#{SARAH[::-1]}", "ltr"),  # The end of a paragraph ends any isolation too.
+    Kind(f"Ed#\x1c{SARAH}", f"Ed#{SARAH[::-1]}", "ltr"),
 ]
 
 
-def check_every_screen(browser, kind):
+class Site:
+    """A crew at work, with one kind of text wherever people can type. Bo is left signed in."""
+
+    def __init__(self, kind):
+        self.kind = kind
+        texts = [kind.typed.replace("#", str(digit)) for digit in range(9)]
+        self.forms = [(shown(text), kind.drawn.replace("#", str(digit))) for digit, text in enumerate(texts)]
+        ida, ida_now, bo, bo_now, ann, self.crew_name, stretch, strip_reason, correction_reason = texts
+
+        sign_in("ida")
+        self.crew = set_out(self.crew_name, ["ida", "ann", "bo"], stretch)
+        self.sheet = f"/crews/{self.crew}"
+        rename("ann", ann)
+        rename("bo", bo)
+        build(self.crew, near=3, far=1)
+        call("flags/raise", crew_id=self.crew, line=1)
+        rename("ida", ida)
+        call("flags/let_stand", crew_id=self.crew, line=1)
+        strip(self.crew, 2, strip_reason)
+        correct(self.crew, "far", 0, correction_reason)
+        rename("ida", ida_now)
+        rename("bo", bo_now)
+
+
+def expect_in_order(browser, site, selector):
     """Each paragraph has to be drawn in its stored order, with each typed text in its own."""
-    texts = [kind[0].replace("#", str(digit)) for digit in range(9)]
-    forms = [(shown(text), kind[1].replace("#", str(digit))) for digit, text in enumerate(texts)]
-    ida, ida_now, bo, bo_now, ann, name, stretch, strip_reason, correction_reason = texts
+    found = paragraphs(browser, selector)
+    assert any(typed in stored for stored, _ in found for typed, _ in site.forms), (selector, found)
+    for expected, lines in found:
+        for typed, drawn in site.forms:
+            expected = expected.replace(typed, drawn)
+        assert "".join(lines) == expected, (lines, expected)
 
-    def check(selector="body"):
-        found = paragraphs(browser, selector)
-        assert any(typed in stored for stored, _ in found for typed, _ in forms), (selector, found)
-        for expected, lines in found:
-            for typed, drawn in forms:
-                expected = expected.replace(typed, drawn)
-            assert "".join(lines) == expected, (lines, expected)
 
-    sign_in("ida")
-    crew = set_out(name, ["ida", "ann", "bo"], stretch)
-    rename("ann", ann)
-    rename("bo", bo)
-    build(crew, near=3, far=1)
-    call("flags/raise", crew_id=crew, line=1)
-    rename("ida", ida)
-    call("flags/let_stand", crew_id=crew, line=1)
-    strip(crew, 2, strip_reason)
-    correct(crew, "far", 0, correction_reason)
-    rename("ida", ida_now)
-    rename("bo", bo_now)
+def open_dialog(browser, path, button):
+    visit(browser, path)
+    browser.press(button, until="dialog[open]")
 
-    sheet = f"/crews/{crew}"
-    for path in ["/", sheet, "/crews", "/people", "/account"]:
+
+def check_screens(browser, site):
+    for path in ["/", site.sheet, "/crews", "/people", "/account"]:
         visit(browser, path)
-        check()
+        expect_in_order(browser, site, "body")
 
-    for path, button in [(sheet, "Order a strip"), (sheet, "Make a correction"), (sheet, "Record course 3 of the near face"),
-                         ("/crews", f"File {name}"), ("/crews", f"Edit {name}")]:
-        visit(browser, path)
-        browser.press(button, until="dialog[open]")
-        check("dialog")
 
-    # That last dialog has the name and the stretch in its fields.
+def check_dialogs(browser, site):
+    for path, button in [
+        (site.sheet, "Order a strip"),
+        (site.sheet, "Make a correction"),
+        (site.sheet, "Record course 3 of the near face"),
+        ("/crews", f"File {site.crew_name}"),
+        ("/crews", f"Edit {site.crew_name}"),
+    ]:
+        open_dialog(browser, path, button)
+        expect_in_order(browser, site, "dialog")
+
+
+def check_fields(browser, site):
+    """They hold the crew's name, its stretch and its plan."""
+    open_dialog(browser, "/crews", f"Edit {site.crew_name}")
     directions = browser.evaluate("[...document.querySelectorAll('dialog input')].map(it => getComputedStyle(it).direction)")
-    own_direction = "rtl" if kind in KINDS[:2] else "ltr"
-    assert directions == [own_direction, own_direction, "ltr"], directions
+    assert directions == [site.kind.direction, site.kind.direction, "ltr"], directions
 
+
+def check_messages(browser, site):
     # Bo gets in first, both times.
-    for button, answer in [("Flag line 1", "Yes, flag it"), ("Record course 3 of the near face", "Yes, record it")]:
-        visit(browser, sheet)
-        browser.press(button, until="dialog[open]")
-        build(crew, near=3 if "Record" in button else 2)
-        browser.press(answer, until=".toasts button")
-        check(".toasts")
+    open_dialog(browser, site.sheet, "Flag line 1")
+    browser.press("Yes, flag it", until=".toasts button")
+    expect_in_order(browser, site, ".toasts")
+
+    open_dialog(browser, site.sheet, "Record course 3 of the near face")
+    build(site.crew, near=3)
+    browser.press("Yes, record it", until=".toasts button")
+    expect_in_order(browser, site, ".toasts")
 
     visit(browser, "/crews")
-    browser.fill({"Crew's name": name, "Their stretch": "By the beck"})
+    browser.fill({"Crew's name": site.crew_name, "Their stretch": "By the beck"})
     browser.press("Add crew", until=".form-error")
-    check(".form-error")
+    expect_in_order(browser, site, ".form-error")
 
 
-with unpacked("saved_site.zip") as data, chromium() as browser, serving(data):
-    open_british_tab(browser)
-    check_dates(browser, MUHAMMAD, MUHAMMAD[::-1])
-    check_dates(browser, "Ed\u200f", "Ed")
-    check_members(browser)
-
-for kind in KINDS:
+if __name__ == "__main__":
     with unpacked("saved_site.zip") as data, chromium() as browser, serving(data):
         open_british_tab(browser)
-        browser.resize(1280)
-        check_every_screen(browser, kind)
+        check_dates(browser, MUHAMMAD, MUHAMMAD[::-1])
+        check_dates(browser, "Ed\u200f", "Ed")
+        check_members(browser)
+
+    for kind in KINDS:
+        with unpacked("saved_site.zip") as data, chromium() as browser, serving(data):
+            open_british_tab(browser)
+            browser.resize(1280)
+            site = Site(kind)
+            for check in [check_screens, check_dialogs, check_fields, check_messages]:
+                check(browser, site)
