@@ -10,11 +10,11 @@ None.
 | Who | May see | May do |
 |-|-|-|
 | A visitor | Nothing | Create an account, and sign in |
-| Someone who isn't on a crew | Their own name | Change it, and wait to be put on a crew |
+| Someone who isn't on a crew | Their own name | Wait to be put on a crew |
 | A trainee on a crew | The board, and every crew's sheet | Record and flag courses on their own crew's wall |
 | An instructor | All of that, and people's email addresses | Strip or correct any wall on the board, answer flags, set up and file crews, place people on them, manage accounts, and load the sample crews |
 
-1. Nobody may do more than the table gives them. Even an instructor records, signs for or flags a course only on the wall of a crew that she's on.
+1. Nobody changes a wall, a sheet or a crew except as the table says. Even an instructor records, signs for or flags a course only on the wall of a crew that she's on.
 2. Nobody outside the course can see a crew or a wall, learn another person's name, or test a guess at one.
 
 ### Walls
@@ -32,7 +32,7 @@ None.
 12. A crew is never deleted, and never becomes a sample or stops being one.
 
 ### Text and paper
-13. Every new name, stretch and reason has a letter or a numeral that shows, in any script, and no hidden character that sets the direction of text. Any other is refused with the reason. Editing a crew checks only the text that has changed.
+13. Every new name, stretch and reason has a letter or a numeral that shows, in any script, and no hidden character that sets the direction of text. Any other is refused with the reason. What was saved earlier stops nothing, so editing a crew checks only the text that has changed.
 14. Nothing that one person types disturbs the words around it. Each text reads in the direction of its own first letter, and keeps its place in the line.
 15. A printout has every line of its sheet, or every crew on the board, exactly once and in the screen's order.
 16. A page that knows it's out of date never prints without saying so. Its printout starts with "Not up to date: the server couldn't be reached.", until the page shows what the server has. That's so even if the screen's notice was dismissed, or a save is what's waiting.
@@ -66,7 +66,7 @@ None.
 - A filed crew's members stop seeing the board. Its sheet can still be read and printed, and it can be put back, without its members. If an open flag stops a filing, the refusal says so.
 - Under Crews, those on the board are in the order that they were set out, and the filed ones in the reverse of that.
 - The sample crews are marked as samples on the board, on their sheets and under Crews. Once loaded, they follow the same rules as any other crew, and are ranked with them.
-- A line, a flag or an answer keeps the name that it was signed with, and adds its author's present one if that's different, as in "Ann (now Bo)". That goes for someone who has left the course too.
+- People can change their own name. A line, a flag or an answer keeps the name that it was signed with, and adds its author's present one if that's different, as in "Ann (now Bo)". That goes for someone who has left the course too.
 
 ### Screen and paper
 - A section and its key draw a course that's holding the crew back as an empty amber outline.

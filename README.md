@@ -1,22 +1,36 @@
 # Dry Stone Walling Scores
 
-A shared scoreboard for walling crews in training. Trainees record courses from their phones, on the near face, the far face or the hearting between them, or on all three with one button, and a crew's score is the lowest of the three. The board is a site return that can be printed, with a cross-section of each wall that shows which part is holding the crew back. The instructor can order a wall stripped to a course, and her reason is stamped on its sheet, which can be printed too. A slip of the finger needs no strip: the crew flags the line, and she corrects that one part, or answers that it stands.
+This is a shared scoreboard for crews who are learning to build dry stone walls. Keen trainees tend to race one side of a wall upward and leave the middle hollow, so the board rewards keeping level. Trainees record their work from their phones, and the instructor reads or prints the board. Each crew has a stretch of wall, and a sheet with the history of it.
 
-## Starting it
+- A **course** is one layer of stones. Courses are counted up from the ground.
+- A wall has three parts. The near face and the far face are its sides, and the **hearting** is the small stone that's packed between them. A crew's score is the height of its lowest part.
+- A **strip** is the instructor's order to take bad work down. Stripping to course 3 takes off everything above course 3, and stamps her reason on the sheet.
+- A **flag** is a crew's note that a course was recorded by mistake, since they can't take one back. It changes no wall, and can't be withdrawn.
+- A **correction** puts such a mistake right. The instructor lowers one part to its real height, and leaves no stamp. If the course was really there, she answers the flag with "It stands".
+
+## Trying it
+You need Stet, and Node 22.15 or later. Run this in the project's folder:
+
     ADMIN_EMAIL=you@example.com ADMIN_PASSWORD=a-long-password stet run
 
-Open http://127.0.0.1:8080 and sign in with those, as the first instructor. The server also starts without them, but then has no instructor. This and the tests need Node 22.15 or later, and the tests of layout and printing need Chromium and Python 3.9 or later.
+Open http://127.0.0.1:8080 and sign in with that address and password. They make you the first instructor, and your name is "Instructor" until you press it and change it.
 
-1. Press your name, at the top, to change it. It goes on your stamps.
-2. Set out the crews under Crews, or press "Load sample crews" on the empty board.
-3. Have the trainees create accounts, or invite them, and put each on a crew under People. Both go by email, which `stet run` prints in place of sending. To try recording, put yourself on a crew.
-4. When the course is over, file its crews.
+1. **Set out a crew.** Press Crews. Enter "Gate" as the crew's name, "Gate to the ash" as their stretch and 8 as the courses to build, and press "Add crew".
+2. **Put someone on it.** Press People, and in your own row change "No crew" to "Gate".
+3. **Record two courses.** Press "My wall", then "Record all of course 1", and then "Yes, record it". Do the same for course 2. The score is "2 of 8", and the wall is "Level".
+4. **Race ahead.** Under "Near face", press "Record course 3" and then "Yes, record it". Do the same for course 4.
+5. **Read the score.** Press Board. Gate's near face is at 4, its hearting at 2 and its far face at 2. It still scores "2 of 8", and is "Held back by the hearting and far face".
+6. **Order a strip.** Press "My wall", and then "Order a strip". Course 2 is chosen, and you read "Takes off 2 courses of the near face. The score stays at 2." Enter "Hollow" as the reason, and press "Stamp the order".
 
-Any instructor can demote or disable any other. NOTES.md has who may do what, and the rules.
+All three parts are now at 2, under the stamp "Stripped to course 2". The history has 9 lines, and lines 7 and 8 are struck out.
+
+Real trainees create their own accounts, or you invite them under People. Both need an email, which `stet run` prints in place of sending. When their training is over, file their crews under Crews, which takes them off the board and keeps their sheets. An empty board also offers "Load sample crews", which have a made-up history. Any instructor can demote or disable any other.
 
 ## Limits
 - A name, a stretch or a reason needs one letter or digit that shows, and that's all. It needn't mean anything, and the rest of it may be invisible. The rule goes by Unicode's tables and not by the reader's fonts, so a rare letter may be drawn as a box, or not at all. Text that was saved without one stays as it is.
 - Two people may share a name. Two crews on the board can't, but theirs can still look alike, as with letters from different scripts.
+- "Gate" followed by the character U+FFF9 is accepted beside "Gate", and looks the same.
+- If a crewmate records a part's last planned course while you're being asked about it, you're told that the page changed, and not that it counts once.
 - When one of Stet's own notices quotes what was typed, as it does if two edits clash, punctuation at the end of Arabic or Hebrew may be on the wrong side, within the quotation marks.
 - A printout warns that it's not up to date once the page has noticed. That takes about 5 seconds if the server has stopped or the device has lost its connection, and about 40 if the connection dies with no sign. A tab only starts to notice once it's in view. Until then it prints with no warning.
 - A row that's taller than a page is cut, as a crew's is with about 80 open flags.
@@ -25,71 +39,47 @@ Any instructor can demote or disable any other. NOTES.md has who may do what, an
 - An invitation waits without a word while the mail relay is down.
 
 ## What's proved
-`stet prove` shows that no change to the saved data can break these, even by code that's added later (src/rules.stet). Each is also checked on every change.
-- Only a crew's own members add to its wall or sign for a course on it. One change raises one part by one course, or else completes the course just above the score.
-- Only an instructor lowers a wall, stamps a sheet, sets up or files a crew, says who is on one, or sets someone else's name.
-- Every change to a wall adds one line to its sheet, or for a whole course, one for each part that rose. Each has its author's account, the name that they had, and the time. No line is changed or removed. The sheet shows only the name, which two people may share.
-- Every line lays the next course or takes something down, so a course that stands can't get a second line. A sheet's lines add up to its wall, and a crew's stamp is its latest strip.
-- Only its own crew flags a course, and only one that stands. Only an instructor answers a flag, and only an open one. Each is signed like a line, is never changed or removed, and changes no wall.
-- A crew is never deleted, and never becomes a sample or stops being one. Samples are only loaded on an empty board, though a filed one can be put back beside real crews.
-- A crew with an open flag isn't filed. A filed crew has no members, gains no lines, flags or answers, and can't be edited. Everyone on a crew has a name.
-- A new name, stretch or reason has passed the check for a letter or a digit that shows (src/legibility.stet). That the check knows which characters those are is only tested.
+`stet prove` shows that no change to the saved data can break these rules, even by code that's added later. The server also checks them on every change.
+- Only a crew's own members add to its wall, a course at a time, or flag a course that stands on it.
+- Only an instructor lowers a wall, stamps a sheet, answers a flag, sets up or files a crew, says who is on one, or sets someone else's name.
+- Every change to a wall is written on its sheet, with its author's account and name and the time. Flags and answers are signed in the same way, and change no wall. No line, flag or answer is ever changed or removed.
+- A sheet's lines add up to its wall, a course that stands can't get a second line, and a crew's stamp is its latest strip.
+- A crew is never deleted, and isn't filed while it has an open flag. A filed crew has no members, can't be edited, and gains nothing on its sheet.
+- Sample crews are only loaded on an empty board, and no crew becomes a sample or stops being one.
+- A new name, stretch or reason has passed the check for a letter or digit that shows.
 
-A sample crew's starting history is made up, so the rules on who lays and signs, how much at once, and letters that show don't apply to it. That it could really have happened is checked as it's loaded. Before a new release starts, it checks that the saved sheets add up to their walls and stamps, and that each member has a name and a crew that isn't filed.
+A sample crew's starting history is made up, so the rules on who builds and signs, how much at once, and letters that show don't apply to it.
 
-It also shows these things about what the server does and replies:
-- **Scoring** (share/wall.stet, src/board.stet). The score is the lowest of the three parts, and raising a part that isn't alone at the bottom earns nothing. Everyone on the course gets the board, which has every crew that isn't filed, with its saved wall, and no others. A higher score gets a better place and is listed first, and equal scores share a place.
-- **Recording** (src/wall_changes.stet, src/walls.stet). A report is late if it was made before the latest strip, or the latest correction of its part. A late report is refused. Otherwise, a member's report of the next course is accepted, up to the planned height, and one of a course that already stands changes nothing.
-- **A whole course** (the same files). It goes up on every part that lacked it, and no other course does. Each of those parts gets an ordinary line, in the order near face, far face, hearting, with one signature and time. If none lacked it, nothing changes, and the reply says so. A member's report is accepted unless it's above the plan, more than one above the score, or late for a part that lacks the course.
-- **Stripping** (the same files). A strip lowers what stood above its course to that course, leaves the other parts and the other crews alone, and saves the reason. It's only carried out on the wall that the instructor was shown.
-- **Correcting** (the same files). A correction lowers just the chosen part, to just the chosen height, saves the reason, and leaves the stamp and the other crews alone. It's only carried out on the wall that the instructor was shown. Earlier reports of that part are then refused, and those of the other parts are still accepted.
-- **Flagging** (src/flag_changes.stet, src/flags.stet, src/board.stet). A member can flag any course that their crew's history shows standing, and nothing else. An instructor can answer any open flag, and no other. A second flag changes nothing, and is told who raised the first. The board has every open flag and no other, and each is on a course that stands.
-- **The history** (src/history.stet). It has every line, flag and answer, as it was saved, with the present name of any signer who has since been renamed. It strikes out just the courses that came down, each at the line that took it down, and says whether that was a strip or a correction. Every course that stands has exactly one line that isn't struck out. Looking up that line, or a crew's stamp, always finds the right one.
-- **Outsiders** (src/privacy.stet). Someone who is neither an instructor nor on a crew learns nothing by asking for the board, a sheet or a history, or by trying to record or flag a course. They get the same answer, whatever crews, walls, flags and other names are saved.
+It also proves these things about what the server does and replies:
+- The score is the lowest of the three parts. The board has just the crews that aren't filed, with their walls and open flags. A higher score gets a better place, and equal scores share one.
+- A member's report of the next course is accepted up to the planned height, unless it was made before the latest strip, or the latest correction of its part. Reporting a course that already stands changes nothing.
+- Recording a whole course raises just the parts that lacked it.
+- A strip or a correction takes off just what was ordered, saves the reason, and is only carried out on the wall that the instructor was shown.
+- A member can flag any course that stands on their wall, and a second flag changes nothing. An instructor can answer any open flag, and no other.
+- The history has every line, flag and answer, and strikes out just the courses that came down.
+- Someone who is neither an instructor nor on a crew learns nothing by asking for the board or a sheet, or by trying to record or flag a course. That leaves out timing, and the other calls.
 
-Where the proofs stop:
-- They trust Stet's store, and its sign-in to say who is calling and whether they're an instructor. It's the store that saves all of a whole course or none, if one part is refused or the server fails, so that's only tested.
-- They end at the server's reply, and don't cover how the page draws it. They also leave out the reply that fills the top of a crew's sheet, so the heights, score and stamp there are only tested.
-- The server takes the page's word for which wall, strip and correction someone had seen. That the page says so truly is only tested, and every refusal of a late report or order depends on it.
-- A claim about a call says nothing if that call panics, which saves nothing. The panics for a missing line, a wrong stamp or a course that nobody laid are proved to be out of reach, and the rest are only searched for by tests.
-- The proof about outsiders covers only the calls that it lists. It leaves out timing, and the calls for accounts and for instructors. A new call is left to the compiler and the tests, as below.
-
-## What the compiler checks
-Every table is private to src/state.stet and its parts. To read a crew, a line, a flag or someone else's name, a query needs a `Viewer` from src/access.stet, which an outsider can't get. That a new function in those parts doesn't give one away is only tested.
-
-## What's only checked as it runs
-A wall never stands above its plan, and a name, a stretch or a reason is never too long. Their types check those whenever one is made.
+The proofs trust Stet's store and sign-in, and take the page's word for what someone had seen. They end at the server's reply, and say nothing about a call that panics, which saves nothing.
 
 ## What's only tested
-`stet test` covers the rest, with several people using the real page and server in a simulation:
-- That the screens send the right report, and show the right figures, drawings, stamps, flags and history.
-- The places' exact numbers, the order of names, including crews that tie, the order of a crew's flags, that no crew or flag is listed twice, and each crew's list of members.
-- That the right stamp and author are put in each row of a reply.
-- That a valid request to read a sheet, to strip or correct a wall, to set out, edit, file or restore a crew, or to place someone, is accepted, and that two crews on the board can't share a name.
-- Random days with several crews, in which people move, plans change, courses are flagged and corrected, and crews are filed. These are compared with a plain model after every step.
-- That no other route tells an outsider about a wall or a name, or lets them test a guess at a name, and that only instructors see email addresses. These tests find the routes by themselves, and a new one fails them unless it refuses outsiders.
-- That a printout has every row once, in order, and no control (src/printing.tests), and that on A4 its headings repeat and no row is cut (test/paper.py). Both use Chromium alone.
-- That a printout warns while its page is out of touch with the server, and stops once it has caught up (src/outage.tests and test/paper.py).
-- That what people type reads in its own direction and moves nothing around it, on each screen and on paper (test/direction.py, in Chromium alone).
-- That on a phone a line's signature is above its flag and answer (src/layout.tests).
-- That a missing course is drawn as an empty amber outline, on screen and on paper (test/paper.py).
-- That a site saved before there were flags and corrections opens as it was, and takes both, and that text saved with no letter or digit stops nothing (test/upgrade.py).
-- That each date has its year, in the reader's time zone, and in British or American format as their browser asks.
-- What happens when calls cross, a reply is lost, the server restarts or its disk fails. Each race is tried in only about 10 to 20 orders.
-- That links in mail lead to SITE_URL, and that they work after each way of starting that's given here. The second is slow/first_start.py, which `stet test` doesn't run.
-- Accounts and roles, and that disabling someone takes them off their crew.
-- That each rule above refuses a change that breaks it (src/rules.tests), and that generated requests cause no panic. Two searches share that work, and between them get every mutation to save.
+`stet test` has several people use the real page and server in a simulation, and compares random days with a plain model. `stet test --scripts` adds checks of the built server. They need Chromium, which is the only browser tried, and Python 3.9 or later. These things rest on the tests alone:
+- The screens send the right reports, and show the right figures, drawings, names and dates. The example above is one such test.
+- The heights, score and stamp at the top of a sheet are right, as are the exact places, the order of ties and flags, each crew's members, and the stamp and author in each row.
+- Valid requests to read a sheet, lower a wall or arrange the crews are accepted, and two crews on the board can't share a name.
+- The check of new text knows which characters show, and typed text moves nothing around it.
+- A printout has every row once, and warns when it's out of date.
+- A whole course is saved in full or not at all. The tests also cross calls, lose replies, restart the server and make its disk fail, but try each race in only about 10 to 20 orders.
+- Accounts, roles and mailed links work, no other route tells an outsider about a wall or a name, and only instructors see email addresses.
+- A site that an earlier release saved opens as it was.
 
-Tests in Chromium check that the longest text pushes nothing out of view, or off the paper. The rest of the layout was checked by eye, in Chromium alone. Recording needs a connection, and isn't queued for later.
+The server checks as it runs that a wall stays within its plan, and that no text is too long. Most of the layout was only checked by eye. Recording needs a connection, and isn't queued for later.
 
-## The code
-Start at share/wall.stet, and then src/state.stet and its parts. The other files in src/ export what the screens in site/src/ call. After changing a saved type, run `stet accept`.
-
-To see each edit as you make it:
+## Changing the code
+NOTES.md has the rules, and AGENTS.md says where things are. To see each edit as you make it, run this:
 
     ADMIN_EMAIL=you@example.com ADMIN_PASSWORD=a-long-password SMTP=log SITE_URL=http://127.0.0.1:8081 stet run --watch
 
-The page is then only at http://127.0.0.1:8081, which the server can't tell, so its links need SITE_URL. SMTP=log keeps it printing its mail.
+The page is then only at http://127.0.0.1:8081, so its links need SITE_URL, and SMTP=log keeps it printing its mail. slow/first_start.py tries both ways of starting, and has to be run by hand.
 
 The page uses Stet's look, data_table, dialog, toasts, menus and icons. It leaves out extra/sortable, which could drag people between crews, because a select is easier on a phone and a crew's members have no order. The Crews screen is a plain list, since it has no columns to compare.
 
